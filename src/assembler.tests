@@ -1,0 +1,58 @@
+import ./helpers { every_instruction, program_of }
+
+test "assembles every instruction" {
+  assembled = assemble(every_instruction)
+  code: List<Instruction> = [
+    :send(0),
+    :receive([Case { message: 1, target: 2 }, Case { message: 2, target: 0 }]),
+    :sense(3, 11),
+    :move(4),
+    :call(7),
+    :below(0, 6, 0),
+    :jump(0),
+    :set(1, 65_535),
+    :add(2, 1),
+    :sub(3, 2),
+    :ret,
+    :halt,
+  ]
+
+  expect assembled.code == code
+  expect assembled.names.join(" ") == "offer yes no gripped lift"
+}
+
+test "a name that's used twice is stored once" {
+  expect program_of("send a; receive b, a; halt").names.join(" ") == "a b"
+}
+
+test "a mistake is reported with its line" {
+  (line, problem) = each(
+    ("wave", Problem.unknown_instruction),
+    ("send", :unknown_instruction),
+    ("receive", :unknown_instruction),
+    ("receive a,", :unknown_instruction),
+    ("receive a b", :unknown_instruction),
+    ("send a-b", :invalid_name),
+    ("a b: halt", :invalid_name),
+    ("set c4 1", :invalid_counter),
+    ("set c0 65536", :invalid_number),
+    ("add c0 -1", :invalid_number),
+    ("jump away", :unknown_label("away")),
+    ("top: halt", :repeated_label("top")),
+    ("send a", :flawed(:leaves_program)),
+    ("jump end; end:", :flawed(:leaves_program)),
+    ("receive a, a; halt", :flawed(:repeated_case)),
+  )
+
+  _ = program_of("top: halt;;{line}") catch Error(error) {
+    expect error == Error { line_number: 3, problem }
+    return
+  }
+
+  expect false
+}
+
+test "an empty or oversized program is refused" {
+  expect assemble("# nothing\n") fails Flaw.empty
+  expect assemble("halt\n".repeat(65_536)) fails Flaw.too_large
+}

@@ -1,0 +1,23 @@
+import ./assembler
+import ./program { Program }
+
+// Assembles a program that's written on one line, with a semicolon in place of each line break.
+pub fn program_of(source: Str) -> Program { assembler.assemble(source.replace(";", "\n")) }
+
+pub const every_instruction = """
+  # A label can have a line of its own, or share one.
+  top:
+    send offer  # A comment: it can have a colon.
+    receive yes, no -> top
+    sense gripped -> end
+    move lift
+
+    call count
+    below c0 6 -> top
+    jump top
+  count: set c1 65535
+    add c2 1
+    sub c3 2
+    ret
+  end: halt
+  """
