@@ -32,6 +32,12 @@ pub type Instruction =
 
 // A program that's well formed, since `Program.new` is the only way to make one.
 pub type Program { pub readonly names: List<Text>, pub readonly code: List<Instruction> }
+  // Every size fits its field in the bytecode.
+  claim @names.size <= max_names and @code.size <= max_instructions
+  claim every name in @names { name.size <= max_name_size }
+  claim every instruction in @code {
+    if instruction is :receive(cases) { cases.size <= max_cases }
+  }
 
 pub type Flaw =
   | empty
