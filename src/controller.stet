@@ -1,0 +1,72 @@
+// What each instruction does to an arm's controller.
+import ./program { Address, NameId, Program, counter_count }
+
+pub const stack_size = 8
+
+type Depth = u8 where it <= stack_size
+
+// Everything that decides what an arm does next, apart from its sensors and its partner.
+pub type Controller {
+  pub readonly address: Address = 0,
+  counters: [u16; counter_count] = [0; counter_count],
+  depth: Depth = 0,
+  // Unused entries are zero, so that calls which have returned don't make two controllers differ.
+  stack: [Address; stack_size] = [0; stack_size],
+}
+
+pub type Activity =
+  | working  // It goes on without its partner.
+  | sending
+  | receiving
+  | halted
+  | crashed  // It made a call with a full stack, or returned with an empty one.
+  | looping  // It will work for ever, whatever its sensors read. One step can't show this.
+
+pub fn Controller.new() -> Controller { Controller {} }
+
+// Passes `visit` each way that the next instruction can end, with the message that it takes, if
+// any. A receive's are in the order of its cases, and a sensor's are in the order off, on.
+pub fn Controller.step<E>(
+  self,
+  program: Program,
+  visit: fn(NameId?, Controller) fails E,
+) -> Activity {
+  var next = @at(@address + 1)
+  match program.code[@address] {
+    :halt => return :halted
+    :send(message) => {
+      visit(message, next)
+      return :sending
+    }
+    :receive(cases) => {
+      for case in cases { visit(case.message, @at(case.target)) }
+      return :receiving
+    }
+    :sense(_, target) => {
+      visit(none, next)
+      next.address = target
+    }
+    :move(_) => {}
+    :jump(target) => next.address = target
+    :call(target) => {
+      if @depth == stack_size { return :crashed }
+      next.stack[@depth] = next.address
+      next.depth = @depth + 1
+      next.address = target
+    }
+    :ret => {
+      if @depth == 0 { return :crashed }
+      next.depth = @depth - 1
+      next.address = replace(edit next.stack[@depth - 1], 0)
+    }
+    :set(counter, value) => next.counters[counter] = value
+    :add(counter, amount) => next.counters[counter] = @counters[counter] +% amount
+    :sub(counter, amount) => next.counters[counter] = @counters[counter] -% amount
+    :below(counter, bound, target) => if @counters[counter] < bound { next.address = target }
+  }
+
+  visit(none, next)
+  :working
+}
+
+fn Controller.at(self, address: Address) -> Controller { Controller { ..self, address } }
