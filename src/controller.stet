@@ -1,4 +1,6 @@
 // What each instruction does to an arm's controller.
+import splitmix
+import ./numbering { Hashed }
 import ./program { Address, NameId, Program, counter_count }
 
 pub const stack_size = 8
@@ -12,6 +14,19 @@ pub type Controller {
   depth: Depth = 0,
   // Unused entries are zero, so that calls which have returned don't make two controllers differ.
   stack: [Address; stack_size] = [0; stack_size],
+}
+
+pub Controller is Hashed {
+  fn hash(self) -> u64 {
+    calls = splitmix.mix(splitmix.mix(pack(@stack[4..])) ^ pack(@stack[..4]))
+    splitmix.mix(splitmix.mix(calls ^ pack(@counters)) ^ @address)
+  }
+}
+
+fn pack(words: [u16]) -> u64 {
+  require words.size == 4
+
+  u64(words[0]) | (u64(words[1]) << 16) | (u64(words[2]) << 32) | (u64(words[3]) << 48)
 }
 
 pub type Activity =

@@ -1,8 +1,18 @@
 import ./assembler
+import ./machine { Machine }
+import ./memory { Budget }
 import ./program { Program }
+
+pub const plenty = Budget { bytes: 1 << 28 }
 
 // Assembles a program that's written on one line, with a semicolon in place of each line break.
 pub fn program_of(source: Str) -> Program { assembler.assemble(source.replace(";", "\n")) }
+
+// Describes every state of a machine, on one line.
+pub fn outline(machine: Machine, names: [Text]) -> Text {
+  states = List.filled_by(machine.states.size, id => "s{id} {machine.describe(id, names)}")
+  "start s{machine.start}; {states.join("; ")}"
+}
 
 pub const every_instruction = """
   # A label can have a line of its own, or share one.

@@ -1,0 +1,57 @@
+// A state machine for one arm, which each stage of the reduction makes smaller.
+import ./controller { Activity }
+import ./program { Address, NameId }
+
+pub type StateId = u32
+
+// An edge has a message if its state is sending or receiving, and is silent if it's working.
+pub data Edge { message: NameId?, target: StateId }
+
+// `address` is the instruction that the arm is at. The state's edges end where the next one's
+// begin.
+pub type State { pub readonly activity: Activity, pub readonly address: Address, edges_end: u32 }
+
+pub type Machine {
+  pub start: StateId = 0,
+  pub readonly states: List<State> = [],
+  pub readonly edges: List<Edge> = [],
+}
+
+const state_bytes = 8
+const edge_bytes = 8
+
+pub fn Machine.new() -> Machine { Machine {} }
+
+// Adds an edge from the state that will be added next.
+pub fn Machine.add_edge(edit self, message: NameId?, target: StateId) {
+  @edges.push(Edge { message, target })
+}
+
+pub fn Machine.add_state(edit self, activity: Activity, address: Address) -> ignorable StateId {
+  @states.push(State { activity, address, edges_end: u32(@edges.size) })
+  u32(@states.size - 1)
+}
+
+pub fn Machine.edges_from(self, state: Size) -> [Edge] {
+  first = if state == 0 { 0 } else { @states[state - 1].edges_end }
+  @edges[first..@states[state].edges_end]
+}
+
+pub fn Machine.bytes(self) -> Size { @states.size * state_bytes + @edges.size * edge_bytes }
+
+// Describes a state in one line, such as `receive yes -> s2, no -> s0`.
+pub fn Machine.describe(self, state: Size, names: [Text]) -> Text {
+  edges = @edges_from(state).map(edge => edge.describe(names)).join(", ")
+  match @states[state].activity {
+    :working => "choose {edges}"
+    :sending => "send {edges}"
+    :receiving => "receive {edges}"
+    :halted => "halt"
+    :crashed => "crash"
+    :looping => "loop for ever"
+  }
+}
+
+fn Edge.describe(self, names: [Text]) -> Text {
+  if @message is some(message) { "{names[message]} -> s{@target}" } else { "s{@target}" }
+}

@@ -1,0 +1,20 @@
+// The memory limit. Each stage of a check states what its tables take for each item, and asks the
+// budget as they grow. A list's spare capacity isn't counted, since it's never touched.
+
+// States and pairs are numbered with 32 bits, and this much memory can't hold too many for that.
+pub const max_bytes = 32 << 30
+
+pub type ByteCount = Int where 0 <= it <= max_bytes
+
+pub data Budget { bytes: ByteCount }
+pub data OverLimit {}
+
+// What's left once `bytes` are taken.
+pub fn Budget.less(self, bytes: Size) -> Budget {
+  @check(bytes)
+  Budget { bytes: @bytes - bytes }
+}
+
+pub fn Budget.check(self, bytes: Size) {
+  if bytes > @bytes { fail OverLimit {} }
+}
