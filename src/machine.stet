@@ -17,6 +17,9 @@ pub type Machine {
   pub readonly edges: List<Edge> = [],
 }
 
+// A smaller machine, and the state of it that stands for each state of the machine it came from.
+pub data Reduction { machine: Machine, state_of: List<StateId> }
+
 const state_bytes = 8
 const edge_bytes = 8
 
@@ -30,6 +33,23 @@ pub fn Machine.add_edge(edit self, message: NameId?, target: StateId) {
 pub fn Machine.add_state(edit self, activity: Activity, address: Address) -> ignorable StateId {
   @states.push(State { activity, address, edges_end: u32(@edges.size) })
   u32(@states.size - 1)
+}
+
+// Adds a state of another machine, with its edges.
+pub fn Machine.add_copy(edit self, original: Machine, state: Size) -> ignorable StateId {
+  @edges.extend(original.edges_from(state))
+  @add_state(original.states[state].activity, original.states[state].address)
+}
+
+// Finishes a reduced machine whose edges still lead to states of the original.
+pub fn Machine.into_reduction(
+  take self,
+  original: Machine,
+  take state_of: List<StateId>,
+) -> Reduction {
+  @start = state_of[original.start]
+  for edit edge in @edges { edge.target = state_of[edge.target] }
+  Reduction { machine: self, state_of }
 }
 
 pub fn Machine.edges_from(self, state: Size) -> [Edge] {

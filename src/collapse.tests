@@ -1,0 +1,39 @@
+import ./helpers { outline, plenty, program_of }
+import ./unfold { unfold }
+
+fn collapsed(source: Str) -> Text {
+  code = program_of(source)
+  outline(collapse(unfold(code, plenty), plenty).machine, code.names)
+}
+
+test "motions, calls and counted delays disappear" {
+  expect collapsed(
+    "top: move lift; call f; send a; jump top; f: sub c0 1; below c0 65500 -> x; jump f; x: set c0 0; ret"
+  ) == "start s0; s0 send a -> s0"
+}
+
+test "a polling loop disappears, and so does a branch whose ways meet again" {
+  source =
+    each("poll: sense busy -> poll; send a; halt", "sense wet -> x; move dry; x: send a; halt")
+  expect collapsed(source) == "start s0; s0 send a -> s1; s1 halt"
+}
+
+test "a sensor that decides the message stays as a choice" {
+  expect collapsed("top: sense s -> x; send a; jump top; x: receive b -> top")
+    == "start s2; s0 send a -> s2; s1 receive b -> s2; s2 choose s0, s1"
+}
+
+test "a loop that no reading leaves is found" {
+  expect collapsed(each("x: jump x", "x: sense s -> x; move stir; jump x"))
+    == "start s0; s0 loop for ever"
+}
+
+test "a loop that only some readings lead to is found too" {
+  expect collapsed("sense s -> x; halt; x: jump x")
+    == "start s2; s0 halt; s1 loop for ever; s2 choose s0, s1"
+}
+
+test "stops at the memory limit" {
+  unfolded = unfold(program_of("top: add c0 64; jump top"), plenty)
+  expect collapse(unfolded, Budget { bytes: 10_000 }) fails memory.OverLimit {}
+}
