@@ -1,0 +1,84 @@
+// Merges states that are at the same instruction and behave alike from there on, by Hopcroft's
+// algorithm. This removes the counters that don't affect messages, such as a count of rejects,
+// which would otherwise multiply the combinations of two arms.
+import ./machine { Machine, Reduction, StateId }
+import ./memory { Budget }
+import ./partition { Partition }
+
+// Something that's true of a state, and that sets it apart from the states it isn't true of.
+type Feature { key: u32, state: StateId }
+
+// The edges that arrive at each state. An edge's key is its position among its source's edges.
+type Arrivals { starts: List<u32>, edges: List<Feature> }
+
+// What the partition, the arrivals and the sorting of features take, apart from the new machine.
+const state_bytes = partition.item_bytes + 4
+const edge_bytes = 8
+const feature_bytes = 24
+
+pub fn merge(original: Machine, budget: Budget) -> Reduction {
+  (state_count, edge_count) = (original.states.size, original.edges.size)
+  remaining = budget.less(
+    state_count * state_bytes
+      + edge_count * edge_bytes
+      + max(state_count, edge_count) * feature_bytes
+  )
+
+  classes = equivalence_classes(original)
+  var merged = Machine.new()
+  for class in 0..classes.block_count() {
+    merged.add_copy(original, classes.members_of(class)[0])
+    remaining.check(merged.bytes())
+  }
+
+  merged.into_reduction(original, classes.block_of)
+}
+
+fn equivalence_classes(original: Machine) -> Partition {
+  var classes = Partition.new(u32(original.states.size)), features = List<Feature>()
+  for id, state in original.states {
+    features.push(Feature { key: u32((Int(state.activity) << 16) | state.address), state: u32(id) })
+  }
+
+  separate(edit classes, edit features)
+
+  // Each class is used once, to set apart the states that lead into it. If it's split later, it's
+  // enough to use the smaller part, which is the one that's added at the end.
+  arrivals = Arrivals.new(original)
+  var class = 0
+  while class < classes.block_count() {
+    features.clear()
+    for state in classes.members_of(class) { features.extend(arrivals.at(state)) }
+    separate(edit classes, edit features)
+    class += 1
+  }
+
+  classes
+}
+
+fn separate(edit classes: Partition, edit features: [Feature]) {
+  features.sort_by_int(feature => feature.key)
+  for position, feature in features {
+    classes.mark(feature.state)
+    if features.get(position + 1)?.key != feature.key { classes.split() }
+  }
+}
+
+// A counting sort of the edges by their targets.
+fn Arrivals.new(original: Machine) -> Arrivals {
+  var starts = List.filled(original.states.size + 1, u32(0))
+  for edge in original.edges { starts[edge.target] += 1 }
+  for state in 1..starts.size { starts[state] += starts[state - 1] }
+
+  var edges = List.filled(original.edges.size, Feature { key: 0, state: 0 })
+  for source in 0..original.states.size {
+    for position, edge in original.edges_from(source) {
+      starts[edge.target] -= 1
+      edges[starts[edge.target]] = Feature { key: u32(position), state: u32(source) }
+    }
+  }
+
+  Arrivals { starts, edges }
+}
+
+fn Arrivals.at(self, state: Size) -> [Feature] { @edges[@starts[state]..@starts[state + 1]] }

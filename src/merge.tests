@@ -1,0 +1,52 @@
+import ./collapse { collapse }
+import ./helpers { outline, plenty, program_of }
+import ./unfold { unfold }
+
+fn collapsed(source: Str) -> Machine {
+  collapse(unfold(program_of(source), plenty), plenty).machine
+}
+
+test "a counter that doesn't affect the messages is merged away" {
+  original = collapsed("top: send a; add c0 1; below c0 100 -> top; move clean; set c0 0; jump top")
+  expect original.states.size == 100
+  expect outline(merge(original, plenty).machine, ["a"]) == "start s0; s0 send a -> s0"
+  expect merge(original, Budget { bytes: 1000 }) fails memory.OverLimit {}
+}
+
+test "a counter that affects them, however late, is kept" {
+  original = collapsed("top: send a; add c0 1; below c0 5000 -> top; halt")
+  expect merge(original, plenty).machine.states.size == 5001
+}
+
+type Sketch { address: Bool, targets: List<u8> } where targets.size <= 2
+type Sketches = List<Sketch> where 1 <= it.size <= 12
+
+// Walks from both states in step, looking for a difference.
+fn behave_alike(original: Machine, first: Int, second: Int) -> Bool {
+  var seen = Set<(Int, Int)>(), pending: List<(Int, Int)> = [(first, second)]
+  while pending.pop() is some((a, b)) {
+    if not seen.add((a, b)) { continue }
+    if original.states[a].address != original.states[b].address { return false }
+    if original.edges_from(a).size != original.edges_from(b).size { return false }
+    for i, edge in original.edges_from(a) {
+      pending.push((edge.target, original.edges_from(b)[i].target))
+    }
+  }
+
+  true
+}
+
+test "merges exactly the states that behave alike" (sketches: Sketches) {
+  var original = Machine.new()
+  for sketch in sketches {
+    for target in sketch.targets { original.add_edge(none, u32(Int(target) % sketches.size)) }
+    original.add_state(:working, u16(Int(sketch.address)))
+  }
+
+  state_of = merge(original, plenty).state_of
+  for a in 0..sketches.size {
+    for b in 0..a {
+      expect (state_of[a] == state_of[b]) == behave_alike(original, a, b)
+    }
+  }
+}
