@@ -20,6 +20,7 @@ pub type Machine {
 // A smaller machine, and the state of it that stands for each state of the machine it came from.
 pub data Reduction { machine: Machine, state_of: List<StateId> }
 
+pub const id_bytes = 4
 const state_bytes = 8
 const edge_bytes = 8
 
@@ -75,3 +76,11 @@ pub fn Machine.describe(self, state: Size, names: [Text]) -> Text {
 fn Edge.describe(self, names: [Text]) -> Text {
   if @message is some(message) { "{names[message]} -> s{@target}" } else { "s{@target}" }
 }
+
+// Follows this reduction with a further one.
+pub fn Reduction.then(edit self, take next: Reduction) {
+  for edit state in @state_of { state = next.state_of[state] }
+  @machine = take next.machine
+}
+
+pub fn Reduction.bytes(self) -> Size { @machine.bytes() + @state_of.size * id_bytes }

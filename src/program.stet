@@ -83,6 +83,15 @@ pub fn Program.new(take names: List<Text>, take code: List<Instruction>) -> Prog
   Program { names, code }
 }
 
+// A generous estimate of the memory that the program takes.
+pub fn Program.bytes(self) -> Size {
+  @names.sum(name => 64 + name.size) + @code.sum(instruction => if instruction is :receive(cases) {
+    64 + 5 * cases.size
+  } else {
+    32
+  })
+}
+
 fn check_names(names: [Text]) {
   var seen = Set<Text>()
   for position, name in names {

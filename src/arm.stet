@@ -1,0 +1,32 @@
+// One arm's program, reduced to a small machine of sends and receives.
+import ./collapse { collapse }
+import ./machine { Machine, Reduction, StateId }
+import ./memory { Budget }
+import ./merge { merge }
+import ./program { Program }
+import ./unfold { unfold }
+
+pub type Arm {
+  pub readonly program: Program,
+  pub readonly machine: Machine,
+  // These two lead from a path in the machine back to a path in the program.
+  pub readonly unfolded: Machine,
+  pub readonly state_of: List<StateId>,
+}
+
+pub fn Arm.new(take program: Program, budget: Budget) -> Arm {
+  unfolded = unfold(program, budget.less(program.bytes()))
+  remaining = budget.less(program.bytes() + unfolded.bytes())
+
+  var reduction = collapse(unfolded, remaining)
+  reduction.then(merge(reduction.machine, remaining.less(reduction.bytes())))
+
+  // Merging can leave a choice whose ways all lead to the same state.
+  reduction.then(collapse(reduction.machine, remaining.less(reduction.bytes())))
+
+  Arm { program, machine: take reduction.machine, unfolded, state_of: take reduction.state_of }
+}
+
+pub fn Arm.bytes(self) -> Size {
+  @program.bytes() + @machine.bytes() + @unfolded.bytes() + @state_of.size * machine.id_bytes
+}
