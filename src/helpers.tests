@@ -1,3 +1,4 @@
+import ./arm { Arm }
 import ./assembler
 import ./machine { Machine }
 import ./memory { Budget }
@@ -7,6 +8,8 @@ pub const plenty = Budget { bytes: 1 << 28 }
 
 // Assembles a program that's written on one line, with a semicolon in place of each line break.
 pub fn program_of(source: Str) -> Program { assembler.assemble(source.replace(";", "\n")) }
+
+pub fn arm_of(source: Str) -> Arm { Arm.new(program_of(source), plenty) }
 
 // Describes every state of a machine, on one line.
 pub fn outline(machine: Machine, names: [Text]) -> Text {
