@@ -1,0 +1,39 @@
+import ./helpers { arm_of, plenty }
+
+// Follows the states at these addresses, leaving each by its first edge, and lists the readings.
+fn readings_along(source: Str, addresses: [Address]) -> Text {
+  traced = arm_of(source)
+  waypoints = addresses.map(address => {
+    state = traced.machine.states.find_where(state => state.address == address)
+      else panic("no such state")
+    Waypoint { state: u32(state), message: traced.machine.edges_from(state).first()?.message }
+  })
+
+  route = Route.new(traced, waypoints, plenty)
+  List
+    .filled_by(addresses.size, waypoint => {
+      route.readings_before(waypoint)
+        .map(reading => "{traced.program.names[reading.sensor]}={Int(reading.is_on)}")
+        .join(" ")
+    })
+    .join("|")
+}
+
+test "gives the readings that lead to each waypoint" {
+  source = "top: sense s -> x; send a; jump top; x: sense t -> top; send b; jump top"
+  expect readings_along(source, [4, 1, 1, 4, 1]) == "s=1 t=0|s=0|s=0|s=1 t=0|s=0"
+}
+
+test "goes round a loop as often as its counter demands" {
+  source = "top: sense s -> ok; add c0 1; below c0 3 -> top; send gave_up; ok: halt"
+  expect readings_along(source, [3, 4]) == "s=0 s=0 s=0|"
+}
+
+test "follows a counter that the machine has merged away" {
+  source = "top: send a; add c0 1; below c0 2 -> top; dry: sense wet -> dry; set c0 0; jump top"
+  expect readings_along(source, [0, 0, 0, 0, 0]) == "||wet=0||wet=0"
+}
+
+test "leads into an endless loop" {
+  expect readings_along("sense s -> x; halt; x: sense t -> x; y: jump y", [3]) == "s=1 t=0"
+}
