@@ -101,14 +101,9 @@ fn Scout.search(edit self, arm: Arm, journey: Journey) -> StateId {
   while @queue.pop() is some(state) { @came_from[state] = none }
   @reach(journey.from, journey.from)
 
-  // The goal also stands for the working states that can only lead to it, so compare addresses too.
-  goal_address = arm.machine.states[journey.to].address
   var visited = 0
   while @queue.get(visited) is some(state) {
-    if arm.state_of[state] == journey.to and arm.unfolded.states[state].address == goal_address {
-      return state
-    }
-
+    if has_arrived(arm, state, journey.to) { return state }
     for edge in arm.unfolded.edges_from(state) {
       if edge.message is none { @reach(edge.target, state) }
     }
@@ -123,4 +118,12 @@ fn Scout.reach(edit self, state: StateId, from: StateId) {
   if @came_from[state] is not none { return }
   @came_from[state] = from
   @queue.push(state)
+}
+
+// The goal also stands for the working states that can only lead to it, which aren't there yet.
+fn has_arrived(arm: Arm, state: StateId, goal: StateId) -> Bool {
+  (here, there) = (arm.unfolded.states[state], arm.machine.states[goal])
+  arm.state_of[state] == goal
+    and here.address == there.address
+    and (here.activity == there.activity or there.activity is :looping)
 }

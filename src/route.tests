@@ -37,3 +37,7 @@ test "follows a counter that the machine has merged away" {
 test "leads into an endless loop" {
   expect readings_along("sense s -> x; halt; x: sense t -> x; y: jump y", [3]) == "s=1 t=0"
 }
+
+test "goes on to the call that crashes, past those at the same address that don't" {
+  expect readings_along("f: sense s -> f; call f; halt", [1]) == "s=0 ".repeat(9).trim()
+}
