@@ -1,0 +1,93 @@
+// A slow and obvious checker, written from the spec. It runs both programs an instruction at a
+// time, in every order, and shares nothing with the real one but the Program type.
+import ./program { Program }
+
+pub data Run { address: Int = 0, counters: [Int; 4] = [0; 4], calls: List<Int> = [] }
+
+fn is_waiting(arm: Program, run: Run) -> Bool { arm.code[run.address] is :send(_) | :receive(_) }
+
+pub fn has_crashed(arm: Program, run: Run) -> Bool {
+  (arm.code[run.address] is :call(_) and run.calls.size == 8)
+    or (arm.code[run.address] is :ret and run.calls.is_empty())
+}
+
+// Carries out one instruction, unless the arm is waiting, halted or crashed.
+pub fn work(arm: Program, run: Run, is_sensor_on: Bool) -> Run? {
+  if has_crashed(arm, run) { return none }
+  var next = Run { ..run, address: run.address + 1 }
+  match arm.code[run.address] {
+    :halt | :send(_) | :receive(_) => return none
+    :move(_) => {}
+    :jump(target) => next.address = target
+    :sense(_, target) => if is_sensor_on { next.address = target }
+    :call(target) => next = Run { ..run, address: target, calls: run.calls + [run.address + 1] }
+    :ret => next.address = try next.calls.pop()
+    :set(c, value) => next.counters[c] = value
+    :add(c, amount) => next.counters[c] = (run.counters[c] + amount) % 65_536
+    :sub(c, amount) => next.counters[c] = (run.counters[c] - amount).floor_mod(65_536)
+    :below(c, bound, target) => if run.counters[c] < bound { next.address = target }
+  }
+
+  next
+}
+
+// Everywhere that an arm can get to by itself.
+pub fn futures(arm: Program, run: Run) -> List<Run> {
+  var seen = Set<Run>(), pending: List<Run> = [run]
+  while pending.pop() is some(next) {
+    if seen.add(next) {
+      pending.append([false, true].filter_map(is_on => work(arm, next, is_on)))
+    }
+  }
+
+  seen.keys()
+}
+
+// The message that passes from one arm to the other, and where each of them is afterward.
+fn deliver(sender: Program, from: Run, receiver: Program, to: Run) -> (Text, Run, Run)? {
+  :send(message) = sender.code[from.address] else return none
+  :receive(cases) = receiver.code[to.address] else return none
+  case = try cases.first_where(case => receiver.names[case.message] == sender.names[message])
+  (
+    sender.names[message],
+    Run { ..from, address: from.address + 1 },
+    Run { ..to, address: case.target },
+  )
+}
+
+pub data Cell { a: Program, b: Program }
+
+pub fn Cell.pass_message(self, a: Run, b: Run) -> (Text, Run, Run)? {
+  if deliver(@b, b, @a, a) is some((name, next_b, next_a)) { return (name, next_a, next_b) }
+  deliver(@a, a, @b, b)
+}
+
+// An arm has crashed, or is waiting and nothing that its partner can go on to do would release it.
+pub fn Cell.is_stuck(self, a: Run, b: Run) -> Bool {
+  has_crashed(@a, a)
+    or has_crashed(@b, b)
+    or (is_waiting(@a, a) and futures(@b, b).all(later => @pass_message(a, later) is none))
+    or (is_waiting(@b, b) and futures(@a, a).all(later => @pass_message(later, b) is none))
+}
+
+// The fewest messages after which the arms can be stuck, or none if they never are.
+pub fn Cell.fewest_messages_to_stuck(self) -> Int? {
+  var seen = Set<(Run, Run)>(), pending: List<(Run, Run)> = [(Run {}, Run {})], messages = 0
+  while not pending.is_empty() {
+    var after_message = List<(Run, Run)>()
+    while pending.pop() is some((a, b)) {
+      if not seen.add((a, b)) { continue }
+      if @is_stuck(a, b) { return messages }
+      if @pass_message(a, b) is some((_, next_a, next_b)) { after_message.push((next_a, next_b)) }
+      for is_on in [false, true] {
+        if work(@a, a, is_on) is some(next) { pending.push((next, b)) }
+        if work(@b, b, is_on) is some(next) { pending.push((a, next)) }
+      }
+    }
+
+    pending = after_message
+    messages += 1
+  }
+
+  none
+}

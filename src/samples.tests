@@ -1,0 +1,87 @@
+// Random pairs of programs, written on one line each.
+import random { Rng }
+
+const messages: List<Text> = ["a", "b", "c"]
+
+// Two programs for one protocol, with different work between the messages and a few slips.
+// Unrelated programs would nearly always be stuck at once.
+pub fn related_pair(edit rng: Rng) -> (Text, Text) {
+  size = rng.between(2, 7)
+  var first = "", second = ""
+  for step in 0..size {
+    var (leader, follower) = protocol_step(edit rng, step, size)
+    if rng.chance(0.5) { swap(edit leader, edit follower) }
+    first.add("s{step}:;{busywork(edit rng, step)};{leader};")
+    second.add("s{step}:;{busywork(edit rng, step)};{follower};")
+  }
+
+  routines = "outer: call inner; inner: sense s -> done; move m; done: ret"
+  (first + routines, second + routines)
+}
+
+fn protocol_step(edit rng: Rng, step: Int, size: Int) -> (Text, Text) {
+  following = (step + 1) % size
+  match rng.below(10) {
+    0 => ("halt", "halt")
+    1 | 2 => {
+      (bound, again) = (rng.between(2, 4), rng.below(size))
+      (repeat(bound, again), repeat(bound + Int(rng.chance(0.3)), again))
+    }
+    else => {
+      var sender = "", cases = List<Text>()
+      choices = rng.sample(messages, rng.between(1, 3))
+      for i, message in choices {
+        target = if i == 0 { following } else { rng.below(size) }
+        if i + 1 < choices.size { sender.add("sense s -> t{step}_{i};") }
+        sender.add("send {message}; jump s{target}; t{step}_{i}:;")
+        cases.push("{message} -> s{if rng.chance(0.08) { rng.below(size) } else { target }}")
+      }
+
+      rng.shuffle(edit cases)
+      (sender, "receive {cases.join(", ")}")
+    }
+  }
+}
+
+fn repeat(times: Int, step: Int) -> Text {
+  "add c0 1; below c0 {times} -> s{step}; set c0 0; jump s0"
+}
+
+fn busywork(edit rng: Rng, step: Int) -> Text {
+  match rng.below(20) {
+    0 | 1 => "w{step}: sense s -> w{step}"
+    2 | 3 => "call outer"
+    4 | 5 => "sense s -> w{step}; sub c1 16384; w{step}:"
+    6 | 7 => "add c2 1; below c2 3 -> w{step}; call inner; set c2 0; w{step}:"
+    8 =>
+      "sense s -> w{step}; add c3 16384; x{step}: below c3 40000 -> w{step}; jump x{step}; w{step}:"
+    9 => "sense s -> w{step}; add c3 16384; below c3 40000 -> w{step}; ret; w{step}:"
+    else => ""
+  }
+}
+
+// Any instructions at all, for the shapes that nobody would write on purpose.
+pub fn arbitrary_program(edit rng: Rng) -> Text {
+  size = rng.between(1, 8)
+  var source = "", has_call = false
+  for address in 0..size {
+    (label, other_label) = ("l{rng.below(size + 1)}", "l{rng.below(size + 1)}")
+    instruction = match rng.below(16) {
+      0..=2 => "send {messages[rng.below(2)]}"
+      3..=5 => "receive a -> {label}, b -> {other_label}"
+      6..=8 => "sense s -> {label}"
+      9 => "add c0 16384"
+      10 => "below c0 30000 -> {label}"
+      // Several recursive calls would make more stacks than the model can try in good time.
+      11 | 12 if not has_call => "call {label}"
+      13 => "ret"
+      14 => "halt"
+      else => "jump {label}"
+    }
+
+    has_call = has_call or instruction.starts_with("call")
+    source.add("l{address}: {instruction};")
+  }
+
+  "{source} l{size}: jump l0"
+}
