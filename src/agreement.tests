@@ -9,7 +9,7 @@ import ./samples
 // Runs an arm on to a waypoint, which has to take exactly the readings that its route gives.
 fn replay_leg(side: Side, waypoint: Size, take run: Run) -> Run {
   arm = side.arm.program
-  goal = side.arm.machine.states[side.route.waypoints[waypoint].state]
+  goal = side.state_at(waypoint)
   var readings = side.route.readings_before(waypoint)
   while not (goal.activity is :looping and readings.is_empty() and run.address == goal.address) {
     var is_on = false

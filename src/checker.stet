@@ -1,5 +1,6 @@
 // The whole check of two programs, within one memory budget.
 import ./arm { Arm }
+import ./machine { State }
 import ./memory { Budget, OverLimit }
 import ./pairing { Pair, Pairing, Trouble }
 import ./program { Program }
@@ -13,6 +14,10 @@ pub data Approval { a_states: Size, b_states: Size, combinations: Size }
 // The two routes have a waypoint for each message that passes, and a last one where they're stuck.
 pub data Exchange { trouble: Trouble, a: Side, b: Side }
 pub data Side { arm: Arm, route: Route }
+
+pub fn Side.state_at(self, waypoint: Size) -> State {
+  @arm.machine.states[@route.waypoints[waypoint].state]
+}
 
 // Where the memory ran out.
 pub table Stage | description: Str {

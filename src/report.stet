@@ -1,0 +1,68 @@
+// Words a verdict for the person who runs the check.
+import ./checker { Exchange, Side, Verdict }
+
+pub fn write_verdict<E>(verdict: Verdict, write_line: fn(Str) fails E) {
+  match verdict {
+    :approved(approval) => {
+      write_line("APPROVED: neither arm can be left waiting for good.")
+      write_line(
+        "A has {count(approval.a_states, "state")} and B has {approval.b_states}, "
+          + "and they can reach {count(approval.combinations, "combination")}."
+      )
+    }
+    :stuck(exchange) => write_exchange(exchange, write_line)
+    :undecided(stage) => {
+      write_line("UNDECIDED: the memory limit was reached while {stage.description}.")
+      write_line("This is not an approval. Try again with a larger --memory.")
+    }
+  }
+}
+
+fn write_exchange<E>(exchange: Exchange, write_line: fn(Str) fails E) {
+  messages = exchange.a.route.waypoints.size - 1
+  write_line("STUCK after {count(messages, "message")}: {exchange.trouble.description}.")
+  for waypoint in 0..=messages {
+    write_readings("A", exchange.a, waypoint, write_line)
+    write_readings("B", exchange.b, waypoint, write_line)
+    if waypoint < messages { write_line(describe_message(exchange, waypoint)) }
+  }
+
+  write_line("A {describe_end(exchange.a, messages)}.")
+  write_line("B {describe_end(exchange.b, messages)}.")
+}
+
+fn write_readings<E>(letter: Str, side: Side, waypoint: Size, write_line: fn(Str) fails E) {
+  for reading in side.route.readings_before(waypoint) {
+    sensor = side.arm.program.names[reading.sensor]
+    value = if reading.is_on { "on" } else { "off" }
+    write_line("       {letter} reads {sensor} as {value}, at {reading.address}")
+  }
+}
+
+fn describe_message(exchange: Exchange, waypoint: Size) -> Text {
+  (a, b) = (exchange.a.state_at(waypoint), exchange.b.state_at(waypoint))
+  message = exchange.a.route.waypoints[waypoint].message else panic("only the last has no message")
+  name = exchange.a.arm.program.names[message]
+  direction = if a.activity is :sending { "A -> B" } else { "B -> A" }
+  "{"{waypoint + 1}".pad_start(5)}. {direction}: {name} (A at {a.address}, B at {b.address})"
+}
+
+fn describe_end(side: Side, waypoint: Size) -> Text {
+  state = side.state_at(waypoint)
+  edges = side.arm.machine.edges_from(side.route.waypoints[waypoint].state)
+  messages =
+    edges.filter_map(edge => edge.message).map(id => side.arm.program.names[id]).join(" or ")
+  match state.activity {
+    :sending => "waits at {state.address} to send {messages}"
+    :receiving => "waits at {state.address} to receive {messages}"
+    :halted => "has halted at {state.address}"
+    :looping => "is at {state.address}, in a loop that never sends, receives or halts"
+    :crashed if side.arm.program.code[state.address] is :ret => {
+      "crashes at {state.address}, with no call to return from"
+    }
+    :crashed => "crashes at {state.address}, with too many nested calls"
+    :working => panic("a choice is never a waypoint")
+  }
+}
+
+fn count(number: Int, noun: Str) -> Text { number.with_noun(noun, "{noun}s") }
