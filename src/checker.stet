@@ -21,8 +21,8 @@ pub fn Side.state_at(self, waypoint: Size) -> State {
 
 // Where the memory ran out.
 pub table Stage | description: Str {
-  reducing_a    | "reducing program A"
-  reducing_b    | "reducing program B"
+  reducing_a    | "reading and reducing program A"
+  reducing_b    | "reading and reducing program B"
   exploring     | "exploring the combinations"
   tracing       | "tracing an exchange that leaves the arms stuck"
 }

@@ -1,9 +1,18 @@
-// Writes a program back out as assembly, with each instruction's address as its label.
+// Prints a program, or the machine that it reduces to.
+import ./arm { Arm }
 import ./program { Instruction, Program }
 
+// The listing is valid assembly, with each instruction's address as its label.
 pub fn write_program<E>(program: Program, write_line: fn(Str) fails E) {
   for address, instruction in program.code {
     write_line("{"{address}".pad_start(5)}: {describe(instruction, program.names)}")
+  }
+}
+
+pub fn write_machine<E>(arm: Arm, write_line: fn(Str) fails E) {
+  write_line("start in s{arm.machine.start}")
+  for id, state in arm.machine.states {
+    write_line("s{id} at {state.address}: {arm.machine.describe(id, arm.program.names)}")
   }
 }
 

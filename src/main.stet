@@ -2,24 +2,44 @@
 import cli
 import io
 import system
+import ./arm { Arm }
 import ./assembler
 import ./bytecode
+import ./checker { Verdict }
 import ./listing
+import ./memory { Budget, OverLimit }
 import ./program { Program }
+import ./report
 
 // Checks that two robot arms' programs can't leave either arm waiting for good.
 type Command =
+  // approve two compiled programs, or show how they get stuck
+  | check(a: cli.File, b: cli.File, Limits)
   | assemble(source: cli.File, AssembleOptions)  // compile assembly text to bytecode
   | list(program: cli.File)  // print a compiled program's instructions and their addresses
+  // print the state machine that a compiled program reduces to
+  | machine(program: cli.File, Limits)
+
+data Limits {
+  memory: Budget = default_budget,  // how much memory to use at most
+}
 
 data AssembleOptions {
   out: cli.File,  // where to write the bytecode
 }
 
 Command is cli.Cli
+Limits is cli.Cli { memory as "-m --memory SIZE" }
 AssembleOptions is cli.Cli { out as "-o --out FILE" }
 
+const default_budget = Budget { bytes: 512 << 20 }
+
+const exit_stuck: u8 = 1
 const exit_error: u8 = 2
+const exit_over_limit: u8 = 3
+
+// Reading and decoding a file, beside the other program, takes at most this many times its size.
+const loading_factor = 4
 
 // A file that was read, but can't be used.
 type Unusable { file: Text, reason: Text }
@@ -27,25 +47,47 @@ type Unusable { file: Text, reason: Text }
 fn main() -> u8 {
   command = cli.read<Command>("converse") catch e { return cli.report(e) }
   run(command) catch e {
-    message = match e {
-      Unusable(unusable) => "{unusable.file}: {unusable.reason}"
-      io.Error(error) => "{error.unquoted()}"
+    (exit_code, message) = match e {
+      Unusable(unusable) => (exit_error, "{unusable.file}: {unusable.reason}")
+      io.Error(error) => (exit_error, "{error.unquoted()}")
+      OverLimit(_) => (exit_over_limit, "the memory limit was reached")
     }
 
-    io.report(exit_error, "converse: {system.unquoted_line(message)}")
+    io.report(exit_code, "converse: {system.unquoted_line(message)}")
   }
 }
 
 fn run(command: Command) -> u8 {
   match command {
+    :check(a, b, limits) => return check(a, b, limits.memory)
     :assemble(source, options) => assemble(source, options.out.path())
     :list(file) => {
-      loaded = load(file)
+      loaded = load(file, default_budget)
       print_lines(write_line => listing.write_program(loaded, write_line))
+    }
+    :machine(file, limits) => {
+      reduced = Arm.new(load(file, limits.memory), limits.memory)
+      print_lines(write_line => listing.write_machine(reduced, write_line))
     }
   }
 
   0
+}
+
+fn check(a: cli.File, b: cli.File, budget: Budget) -> u8 {
+  verdict = check_files(a, b, budget)
+  print_lines(write_line => report.write_verdict(verdict, write_line))
+  match verdict {
+    :approved(_) => 0
+    :stuck(_) => exit_stuck
+    :undecided(_) => exit_over_limit
+  }
+}
+
+fn check_files(a_file: cli.File, b_file: cli.File, budget: Budget) -> Verdict {
+  a = load(a_file, budget) catch OverLimit(_) { return :undecided(:reducing_a) }
+  b = load(b_file, budget) catch OverLimit(_) { return :undecided(:reducing_b) }
+  checker.check(a, b, budget)
 }
 
 fn assemble(source: cli.File, out: Path) {
@@ -61,8 +103,12 @@ fn assemble(source: cli.File, out: Path) {
   io.save(out, bytecode.encode(assembled))
 }
 
-fn load(file: cli.File) -> Program {
-  bytes = io.read(file.path())
+fn load(file: cli.File, budget: Budget) -> Program {
+  max_bytes = budget.bytes / loading_factor
+  bytes = io.read(file.path(), max_bytes) catch io.Error { reason: :too_large, .. } {
+    fail OverLimit {}
+  }
+
   bytecode.decode(bytes) catch e { fail Unusable { file: file.text(), reason: "{e}" } }
 }
 

@@ -1,6 +1,6 @@
 // These tests run the real main on a simulated machine.
 import server/scenarios { CommandResult, check_all_or_nothing, read_file, run_command, write_file }
-import ./helpers { every_instruction }
+import ./helpers { every_instruction, program_of }
 
 fn with_tool(scene: fn()) { scenarios.run(main, autostart: false, scene) }
 
@@ -38,5 +38,86 @@ test "whatever fails, the output is the old program or the new one" with scenari
     write_file("in", every_instruction)
     write_file("out", bytecode.encode(assembler.assemble("halt")))
     check_all_or_nothing("assemble in -o out", reads: ["list out"])
+  })
+}
+
+const examples = embed "../examples/"
+
+// Runs on a machine that has the examples compiled, as feeder.arm and so on.
+fn with_examples(scene: fn()) {
+  with_tool(() => {
+    for (name, source) in examples {
+      write_file(name, source)
+      expect run_command("assemble {name} -o {name.trim_suffix(".asm")}.arm") == CommandResult {}
+    }
+
+    scene()
+  })
+}
+
+test "approves the example pair" with scenarios {
+  with_examples(() => {
+    stdout = """
+      APPROVED: neither arm can be left waiting for good.
+      A has 9 states and B has 15, and they can reach 15 combinations.
+
+      """
+
+    expect run_command("check feeder.arm packer.arm") == CommandResult { stdout }
+  })
+}
+
+test "shows how the edited feeder gets stuck" with scenarios {
+  with_examples(() => {
+    stdout = """
+      STUCK after 6 messages: one arm sends a message that the other doesn't accept there.
+             A reads belt_empty as off, at 11
+          1. A -> B: offer (A at 2, B at 1)
+          2. B -> A: gripped (A at 3, B at 3)
+             B reads cracked as off, at 4
+          3. B -> A: packed (A at 5, B at 6)
+             A reads belt_empty as off, at 11
+          4. A -> B: offer (A at 2, B at 1)
+          5. B -> A: gripped (A at 3, B at 3)
+             B reads cracked as on, at 4
+          6. B -> A: rejected (A at 5, B at 15)
+      A waits at 8 to send tray_done.
+      B waits at 1 to receive offer.
+
+      """
+
+    result = run_command("check edited_feeder.arm packer.arm")
+    expect result == CommandResult { exit_code: 1, stdout }
+  })
+}
+
+test "too little memory is undecided, even for a good pair" with scenarios {
+  with_examples(() => {
+    stdout = """
+      UNDECIDED: the memory limit was reached while reading and reducing program A.
+      This is not an approval. Try again with a larger --memory.
+
+      """
+
+    result = run_command("check feeder.arm packer.arm --memory {each("0", "100", "2K")}")
+    expect result == CommandResult { exit_code: 3, stdout }
+  })
+}
+
+test "a missing file or an impossible limit is an error" with scenarios {
+  with_examples(() => {
+    expect run_command("check feeder.arm x") == refusal("x: no such file or folder")
+    result = run_command("check feeder.arm packer.arm --memory={each("lots", "-1", "33G")}")
+    expect result.exit_code == 2 and result.stdout == "" and result.stderr.contains("at most 32G")
+  })
+}
+
+test "prints a program's machine" with scenarios {
+  with_tool(() => {
+    write_file("in", bytecode.encode(program_of("x: move m; send a; receive b -> x")))
+    stdout = "start in s1\ns0 at 2: receive b -> s1\ns1 at 1: send a -> s0\n"
+    expect run_command("machine in") == CommandResult { stdout }
+    expect run_command("machine in -m 200")
+      == CommandResult { exit_code: 3, stderr: "converse: the memory limit was reached\n" }
   })
 }

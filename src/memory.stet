@@ -1,5 +1,6 @@
 // The memory limit. Each stage of a check states what its tables take for each item, and asks the
 // budget as they grow. A list's spare capacity isn't counted, since it's never touched.
+import settings
 
 // States and pairs are numbered with 32 bits, and this much memory can't hold too many for that.
 pub const max_bytes = 32 << 30
@@ -17,4 +18,18 @@ pub fn Budget.less(self, bytes: Size) -> Budget {
 
 pub fn Budget.check(self, bytes: Size) {
   if bytes > @bytes { fail OverLimit {} }
+}
+
+pub Budget is Shown {
+  fn text(self) -> Text {
+    if @bytes % (1 << 20) == 0 { "{@bytes >> 20}M" } else { "{@bytes}" }
+  }
+}
+
+pub Budget is FromText {
+  misfit = "has to be a size of at most 32G, such as 500K or 64M"
+
+  fn read(text: Str) -> Budget? {
+    Budget { bytes: try ByteCount.of(try settings.SizeBase.binary.parse_size(text)) }
+  }
 }
