@@ -2,6 +2,7 @@
 import ./arm { Arm }
 import ./machine { State }
 import ./memory { Budget, OverLimit }
+import ./pair_set { pair_bytes }
 import ./pairing { Pair, Pairing, Trouble }
 import ./program { Program }
 import ./route { Route, Waypoint }
@@ -85,7 +86,7 @@ fn waypoints(
     if handshake is none and position < path.size - 1 { continue }
     for_a.push(Waypoint { state: pair.a, message: handshake?.a.message })
     for_b.push(Waypoint { state: pair.b, message: handshake?.b.message })
-    budget.check(path.size * search.pair_bytes + 2 * for_a.size * route.waypoint_bytes)
+    budget.check(path.size * pair_bytes + 2 * for_a.size * route.waypoint_bytes)
   }
 
   (for_a, for_b)

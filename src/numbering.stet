@@ -39,8 +39,6 @@ pub fn Numbering.add<T: Hashed + Equal + Plain>(edit self, item: T) -> u32 {
   u32(@items.size - 1)
 }
 
-pub fn Numbering.into_items(take self) -> List<T> { take @items }
-
 fn Numbering.grow<T: Hashed>(edit self) {
   // The table is rebuilt from the items, so the old one and the new one are never both in memory.
   size = 2 * @slots.size

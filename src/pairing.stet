@@ -1,17 +1,11 @@
 // Two arms' machines side by side: when a message passes, and when the arms are stuck.
-import splitmix
 import ./arm { Arm }
 import ./controller { Activity }
 import ./machine { Edge, Machine, StateId }
-import ./numbering { Hashed }
 import ./program { NameId }
 
 // A combination of a state of each arm.
 pub data Pair { a: StateId, b: StateId }
-
-pub Pair is Hashed {
-  fn hash(self) -> u64 { splitmix.mix((u64(@a) << 32) | @b) }
-}
 
 pub type Pairing {
   pub readonly a: read Machine,

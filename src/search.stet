@@ -1,31 +1,30 @@
 // Explores the combinations that two paired machines can reach, in order of the messages it takes.
 import ./memory { Budget }
-import ./numbering { Numbering }
+import ./pair_set { PairSet, pair_bytes }
 import ./pairing { Pair, Pairing, Trouble }
 
-pub const pair_bytes = 8
-const visit_bytes = pair_bytes + 4 + numbering.slot_bytes
+const parent_bytes = 4
 
 pub type Outcome = clear(combinations: Size) | stuck(path: List<Pair>, trouble: Trouble)
 
 // The pairs found so far, and for each of them the number of the pair that it was found from.
-type Search { pairs: Numbering<Pair>, parents: List<u32>, budget: Budget }
+type Search { found: PairSet, parents: List<u32>, budget: Budget }
 
 pub fn explore(pairing: Pairing, budget: Budget) -> Outcome {
-  var search = Search { pairs: Numbering.new(), parents: [], budget }
+  var search = Search { found: PairSet.new(), parents: [], budget }
   search.visit(pairing.start(), 0)
 
   // A layer has the pairs that take the same number of messages to reach. Choices add to the
   // current layer, and no message is followed until all of that layer has been checked.
   var layer_start = 0, checked = 0
-  while checked < search.pairs.items.size {
-    if pairing.trouble(search.pairs.items[checked]) is some(trouble) {
-      return :stuck(search.into_path(checked), trouble)
+  while checked < search.found.pairs.size {
+    if pairing.trouble(search.found.pairs[checked]) is some(trouble) {
+      return :stuck(search.path_to(checked), trouble)
     }
 
     search.follow_choices(pairing, checked)
     checked += 1
-    if checked == search.pairs.items.size {
+    if checked == search.found.pairs.size {
       for number in layer_start..checked { search.follow_message(pairing, number) }
       layer_start = checked
     }
@@ -36,7 +35,7 @@ pub fn explore(pairing: Pairing, budget: Budget) -> Outcome {
 
 // The arms choose independently, so nothing is lost by letting A finish choosing before B begins.
 fn Search.follow_choices(edit self, pairing: Pairing, number: Size) {
-  pair = @pairs.items[number]
+  pair = @found.pairs[number]
   if pairing.a.states[pair.a].activity is :working {
     for edge in pairing.a.edges_from(pair.a) { @visit(Pair { ..pair, a: edge.target }, number) }
   } else if pairing.b.states[pair.b].activity is :working {
@@ -45,26 +44,27 @@ fn Search.follow_choices(edit self, pairing: Pairing, number: Size) {
 }
 
 fn Search.follow_message(edit self, pairing: Pairing, number: Size) {
-  if pairing.handshake(@pairs.items[number]) is some(edges) {
+  if pairing.handshake(@found.pairs[number]) is some(edges) {
     @visit(Pair { a: edges.a.target, b: edges.b.target }, number)
   }
 }
 
 fn Search.visit(edit self, pair: Pair, parent: Size) {
-  if @pairs.add(pair) < @parents.size { return }
+  if not @found.add(pair) { return }
   @parents.push(u32(parent))
-  @budget.check(@parents.size * visit_bytes)
+  @budget.check(@bytes())
 }
 
-// The path takes less memory than was allowed for the hash table, which is freed first.
-fn Search.into_path(take self, last: Size) -> List<Pair> {
-  pairs = (take @pairs).into_items()
-  var path: List<Pair> = [pairs[last]], number = last
+fn Search.path_to(self, last: Size) -> List<Pair> {
+  var path: List<Pair> = [@found.pairs[last]], number = last
   while number > 0 {
     number = @parents[number]
-    path.push(pairs[number])
+    path.push(@found.pairs[number])
+    @budget.check(@bytes() + path.size * pair_bytes)
   }
 
   path.reverse()
   path
 }
+
+fn Search.bytes(self) -> Size { @found.bytes() + @parents.size * parent_bytes }

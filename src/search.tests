@@ -35,8 +35,7 @@ test "the shortest exchange has the fewest messages, however many choices it tak
 
 test "a search that's one byte short of memory isn't clear" {
   (a, b) = (arm_of(batch("send a", 9)), arm_of(batch("receive a", 9)))
-  expect explore(Pairing.new(a, b), Budget { bytes: 10 * visit_bytes }) == :clear(10)
-  expect explore(Pairing.new(a, b), Budget {
-    bytes: 10 * visit_bytes - 1,
-  }) fails memory.OverLimit {}
+  needed = 10 * 12 + 2 * 27  // Ten pairs, in two tiles.
+  expect explore(Pairing.new(a, b), Budget { bytes: needed }) == :clear(10)
+  expect explore(Pairing.new(a, b), Budget { bytes: needed - 1 }) fails memory.OverLimit {}
 }
