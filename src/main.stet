@@ -7,21 +7,21 @@ import ./assembler
 import ./bytecode
 import ./checker { Verdict }
 import ./listing
-import ./memory { Budget, OverLimit }
+import ./memory { Budget, Limit, OverLimit }
 import ./program { Program }
 import ./report
 
 // Checks that two robot arms' programs can't leave either arm waiting for good.
 type Command =
   // approve two compiled programs, or show how they get stuck
-  | check(a: cli.File, b: cli.File, Limits)
+  | check(a: cli.File, b: cli.File, CheckOptions)
   | assemble(source: cli.File, AssembleOptions)  // compile assembly text to bytecode
   | list(program: cli.File)  // print a compiled program's instructions and their addresses
   // print the state machine that a compiled program reduces to
-  | machine(program: cli.File, Limits)
+  | machine(program: cli.File, CheckOptions)
 
-data Limits {
-  memory: Budget = default_budget,  // how much memory to use at most
+data CheckOptions {
+  memory: Limit = default_limit,  // how much memory to use at most
 }
 
 data AssembleOptions {
@@ -29,10 +29,10 @@ data AssembleOptions {
 }
 
 Command is cli.Cli
-Limits is cli.Cli { memory as "-m --memory SIZE" }
+CheckOptions is cli.Cli { memory as "-m --memory SIZE" }
 AssembleOptions is cli.Cli { out as "-o --out FILE" }
 
-const default_budget = Budget { bytes: 512 << 20 }
+const default_limit = Limit { bytes: 512 << 20 }
 
 const exit_stuck: u8 = 1
 const exit_error: u8 = 2
@@ -59,14 +59,15 @@ fn main() -> u8 {
 
 fn run(command: Command) -> u8 {
   match command {
-    :check(a, b, limits) => return check(a, b, limits.memory)
+    :check(a, b, options) => return check(a, b, options.memory.budget())
     :assemble(source, options) => assemble(source, options.out.path())
     :list(file) => {
-      loaded = load(file, default_budget)
+      loaded = load(file, default_limit.budget())
       print_lines(write_line => listing.write_program(loaded, write_line))
     }
-    :machine(file, limits) => {
-      reduced = Arm.new(load(file, limits.memory), limits.memory)
+    :machine(file, options) => {
+      budget = options.memory.budget()
+      reduced = Arm.new(load(file, budget), budget)
       print_lines(write_line => listing.write_machine(reduced, write_line))
     }
   }

@@ -7,7 +7,9 @@ pub const max_bytes = 32 << 30
 
 pub type ByteCount = Int where 0 <= it <= max_bytes
 
+// What the tables may still take.
 pub data Budget { bytes: ByteCount }
+
 pub data OverLimit {}
 
 // What's left once `bytes` are taken.
@@ -20,16 +22,22 @@ pub fn Budget.check(self, bytes: Size) {
   if bytes > @bytes { fail OverLimit {} }
 }
 
-pub Budget is Shown {
+// What the user allows the whole process.
+pub data Limit { bytes: ByteCount }
+
+// A quarter is held back, because the allocator keeps some of what the earlier stages have freed.
+pub fn Limit.budget(self) -> Budget { Budget { bytes: @bytes - @bytes / 4 } }
+
+pub Limit is Shown {
   fn text(self) -> Text {
     if @bytes % (1 << 20) == 0 { "{@bytes >> 20}M" } else { "{@bytes}" }
   }
 }
 
-pub Budget is FromText {
+pub Limit is FromText {
   misfit = "has to be a size of at most 32G, such as 500K or 64M"
 
-  fn read(text: Str) -> Budget? {
-    Budget { bytes: try ByteCount.of(try settings.SizeBase.binary.parse_size(text)) }
+  fn read(text: Str) -> Limit? {
+    Limit { bytes: try ByteCount.of(try settings.SizeBase.binary.parse_size(text)) }
   }
 }
