@@ -54,8 +54,22 @@ pub fn Machine.into_reduction(
 }
 
 pub fn Machine.edges_from(self, state: Size) -> [Edge] {
+  claim result == @outgoing(state)
+
   first = if state == 0 { 0 } else { @states[state - 1].edges_end }
   @edges[first..@states[state].edges_end]
+}
+
+// The same for claims, which need an answer for any number.
+pub spec fn Machine.outgoing(self, state: Int) -> [Edge] {
+  if not 0 <= state < @states.size { return [] }
+  first = if state == 0 { 0 } else { @states[state - 1].edges_end }
+  end = @states[state].edges_end
+  if first <= end <= @edges.size { @edges[first..end] } else { [] }
+}
+
+pub spec fn Machine.is_doing(self, state: Int, activity: Activity) -> Bool {
+  0 <= state < @states.size and @states[state].activity == activity
 }
 
 pub fn Machine.bytes(self) -> Size { @states.size * state_bytes + @edges.size * edge_bytes }

@@ -31,8 +31,23 @@ pub fn Pairing.new(a: Arm, b: Arm) -> Pairing {
 }
 
 fn translate(names: [Text], into: [Text]) -> List<NameId?> {
+  claim result.size == names.size
+  claim every position, name in names {
+    if result[position] is some(number) {
+      number < into.size and into[number] == name
+    } else {
+      not into.has(name)
+    }
+  }
+
   var numbers = Map<Text, NameId>()
-  for number, name in into { numbers[name] = u16(number) }
+  for number, name in into {
+    invariant every key, value in numbers { value < into.size and into[value] == key }
+    invariant every earlier in into[..number] { numbers.has(earlier) }
+
+    numbers[name] = u16(number)
+  }
+
   names.map(name => numbers.get(name))
 }
 
@@ -40,20 +55,27 @@ pub fn Pairing.start(self) -> Pair { Pair { a: @a.start, b: @b.start } }
 
 // A send has one edge and a receive has no message twice, so at most one message can pass.
 pub fn Pairing.handshake(self, pair: Pair) -> Handshake? {
-  if @activities(pair) is not (:sending, :receiving) | (:receiving, :sending) { return none }
-  for b in @b.edges_from(pair.b) {
-    if b.message is some(name) and @translation[name] is some(message) {
-      for a in @a.edges_from(pair.a) {
-        if a.message == message { return Handshake { a, b } }
-      }
-    }
+  claim (result is not none) == @can_pass(pair)
+  claim if result is some(edges) {
+    @after_message(pair) == Pair { a: edges.a.target, b: edges.b.target }
   }
 
-  none
+  if @activities(pair) is not (:sending, :receiving) | (:receiving, :sending) { return none }
+  (a_edges, b_edges) = (@a.edges_from(pair.a), @b.edges_from(pair.b))
+  b = try b_edges.first_where(edge => a_edges.any(other => @agree(other, edge)))
+  a = try a_edges.first_where(edge => @agree(edge, b))
+  Handshake { a, b }
+}
+
+// Whether an edge of A and an edge of B have messages of the same name.
+fn Pairing.agree(self, a: Edge, b: Edge) -> Bool {
+  b.message is some(name) and @translation.get(name) is some(some(message)) and a.message == message
 }
 
 // Returns why the arms are stuck in this combination, if they are.
 pub fn Pairing.trouble(self, pair: Pair) -> Trouble? {
+  claim (result is not none) == @is_stuck(pair)
+
   if @handshake(pair) is not none { return none }
   (a, b) = @activities(pair)
   trouble_without_handshake(a, b)
@@ -78,3 +100,57 @@ table trouble_without_handshake(a: Activity, b: Activity) -> Trouble? {
 fn Pairing.activities(self, pair: Pair) -> (Activity, Activity) {
   (@a.states[pair.a].activity, @b.states[pair.b].activity)
 }
+
+// The rest of this file defines the words that the claims use.
+
+// Nothing can move, and yet an arm is waiting or has crashed.
+pub spec fn Pairing.is_stuck(self, pair: Pair) -> Bool {
+  can_move = @a.is_doing(pair.a, :working) or @b.is_doing(pair.b, :working) or @can_pass(pair)
+  not can_move and (is_unfinished(@a, pair.a) or is_unfinished(@b, pair.b))
+}
+
+spec fn is_unfinished(arm: Machine, state: StateId) -> Bool {
+  arm.is_doing(state, :sending) or arm.is_doing(state, :receiving) or arm.is_doing(state, :crashed)
+}
+
+pub spec fn Pairing.can_pass(self, pair: Pair) -> Bool { @after_message(pair) is not none }
+
+// Where the arms go next, if one sends a message that the other accepts.
+pub spec fn Pairing.after_message(self, pair: Pair) -> Pair? {
+  a_sends = @a.is_doing(pair.a, :sending) and @b.is_doing(pair.b, :receiving)
+  b_sends = @b.is_doing(pair.b, :sending) and @a.is_doing(pair.a, :receiving)
+  if not (a_sends or b_sends) { return none }
+
+  b = try @b.outgoing(pair.b)
+    .first_where(edge => @a.outgoing(pair.a).any(other => @agree(other, edge)))
+  a = try @a.outgoing(pair.a).first_where(edge => @agree(edge, b))
+  Pair { a: a.target, b: b.target }
+}
+
+// The arms choose independently, so nothing is lost by letting A finish choosing before B begins.
+pub spec fn Pairing.is_choice(self, from: Pair, to: Pair) -> Bool {
+  if @a.is_doing(from.a, :working) {
+    to.b == from.b and @a.outgoing(from.a).any(edge => edge.target == to.a)
+  } else {
+    @b.is_doing(from.b, :working)
+      and to.a == from.a
+      and @b.outgoing(from.b).any(edge => edge.target == to.b)
+  }
+}
+
+pub spec fn Pairing.is_step(self, from: Pair, to: Pair) -> Bool {
+  @is_choice(from, to) or @after_message(from) == to
+}
+
+pub spec fn Pairing.is_run(self, path: [Pair]) -> Bool {
+  path.size > 0
+    and path[0].a == @a.start
+    and path[0].b == @b.start
+    and every i in 1..path.size { @is_step(path[i - 1], path[i]) }
+}
+
+pub spec fn Pairing.is_stuck_run(self, path: [Pair]) -> Bool {
+  @is_run(path) and @is_stuck(path[path.size - 1])
+}
+
+pub spec fn Pairing.message_count(self, path: [Pair]) -> Int { path.count(pair => @can_pass(pair)) }

@@ -1,4 +1,6 @@
 // Explores the combinations that two paired machines can reach, in order of the messages it takes.
+part proofs/search
+
 import ./memory { Budget }
 import ./pair_set { PairSet, pair_bytes }
 import ./pairing { Pair, Pairing, Trouble }
@@ -7,57 +9,152 @@ const parent_bytes = 4
 
 pub type Outcome = clear(combinations: Size) | stuck(path: List<Pair>, trouble: Trouble)
 
-// The pairs found so far, and for each of them the number of the pair that it was found from.
-type Search { found: PairSet, parents: List<u32>, budget: Budget }
+type Search {
+  pairing: read Pairing,
+  budget: Budget,
+  found: PairSet,
+  parents: List<u32>,            // For each pair, the number of the pair that it was found from.
+  depths: ProofOnly<List<Int>>,  // For each pair, the number of its layer.
+}
+  claim is_tree(@pairing, @found.pairs, @parents, @depths)
 
 pub fn explore(pairing: Pairing, budget: Budget) -> Outcome {
-  var search = Search { found: PairSet.new(), parents: [], budget }
-  search.visit(pairing.start(), 0)
+  // The outcome is only clear if no run gets stuck, whatever the budget.
+  claim if succeeds and result is :clear(_) {
+    every run: List<Pair> { not pairing.is_stuck_run(run) }
+  }
 
-  // A layer has the pairs that take the same number of messages to reach. Choices add to the
-  // current layer, and no message is followed until all of that layer has been checked.
-  var layer_start = 0, checked = 0
-  while checked < search.found.pairs.size {
-    if pairing.trouble(search.found.pairs[checked]) is some(trouble) {
-      return :stuck(search.path_to(checked), trouble)
-    }
-
-    search.follow_choices(pairing, checked)
-    checked += 1
-    if checked == search.found.pairs.size {
-      for number in layer_start..checked { search.follow_message(pairing, number) }
-      layer_start = checked
+  // A reported path is a run that gets stuck, and no other does so with fewer messages.
+  claim if succeeds and result is :stuck(path, _) { pairing.is_stuck_run(path) }
+  claim if succeeds and result is :stuck(path, _) {
+    every run: List<Pair> {
+      if pairing.is_stuck_run(run) { pairing.message_count(path) <= pairing.message_count(run) }
     }
   }
 
-  :clear(checked)
+  // A layer has the pairs that take the same number of messages to reach. No message is followed
+  // until all of a layer has been checked.
+  var search = Search.new(pairing, budget), layer_start = 0
+  spec var depth = 0
+  while layer_start < search.found.pairs.size {
+    invariant 0 <= layer_start <= search.found.pairs.size
+    invariant identical(search.pairing, pairing) and search.deepest() <= depth
+    invariant are_checked(pairing, search.found.pairs, layer_start)
+    invariant are_followed(pairing, search.found.pairs, layer_start)
+    invariant covers(pairing, search.found.pairs[..layer_start], depth)
+
+    proof none_stuck_below(pairing, search.found.pairs, layer_start, depth)
+    if search.check_layer(layer_start) is some((number, trouble)) {
+      return :stuck(search.path_to(number), trouble)
+    }
+
+    proof covers_next_depth(pairing, search.found.pairs, layer_start, depth)
+    layer_end = search.found.pairs.size
+    search.follow_messages(layer_start)
+    layer_start = layer_end
+    spec depth += 1
+  }
+
+  proof none_stuck_if_closed(pairing, search.found.pairs)
+  :clear(layer_start)
 }
 
-// The arms choose independently, so nothing is lost by letting A finish choosing before B begins.
-fn Search.follow_choices(edit self, pairing: Pairing, number: Size) {
+fn Search.new(pairing: Pairing, budget: Budget) -> Search {
+  var found = PairSet.new()
+  _ = found.add(pairing.start())
+  Search { pairing, budget, found, parents: [0], depths: proof_only([0]) }
+}
+
+// Completes the last layer by following its choices, unless it finds a pair that's stuck.
+fn Search.check_layer(edit self, layer_start: Size) -> (Size, Trouble)? {
+  proved require layer_start <= @found.pairs.size
+    and are_checked(@pairing, @found.pairs, layer_start)
+  claim @extends(old self) and @deepest() == old @deepest()
+  claim if succeeds and result is none { are_checked(@pairing, @found.pairs, @found.pairs.size) }
+  claim if succeeds and result is some((number, _)) {
+    number < @found.pairs.size and @pairing.is_stuck(@found.pairs[number])
+  }
+
+  var number = layer_start
+  while number < @found.pairs.size {
+    invariant @extends(old self) and @deepest() == old @deepest()
+    invariant number <= @found.pairs.size and are_checked(@pairing, @found.pairs, number)
+
+    if @pairing.trouble(@found.pairs[number]) is some(trouble) { return (number, trouble) }
+    @follow_choices(number)
+    number += 1
+  }
+
+  none
+}
+
+fn Search.follow_choices(edit self, number: Size) {
+  proved require number < @found.pairs.size
+  claim @extends(old self) and @deepest() == old @deepest()
+  claim if succeeds { has_choices(@pairing, @found.pairs, @found.pairs[number]) }
+
   pair = @found.pairs[number]
-  if pairing.a.states[pair.a].activity is :working {
-    for edge in pairing.a.edges_from(pair.a) { @visit(Pair { ..pair, a: edge.target }, number) }
-  } else if pairing.b.states[pair.b].activity is :working {
-    for edge in pairing.b.edges_from(pair.b) { @visit(Pair { ..pair, b: edge.target }, number) }
+  is_a_choosing = @pairing.a.states[pair.a].activity is :working
+  if not is_a_choosing and @pairing.b.states[pair.b].activity is not :working { return }
+
+  edges = if is_a_choosing { @pairing.a.edges_from(pair.a) } else { @pairing.b.edges_from(pair.b) }
+  for position, edge in edges {
+    invariant @extends(old self) and @deepest() == old @deepest()
+    invariant every done in edges[..position] {
+      @found.pairs.has(moved(pair, is_a_choosing, done.target))
+    }
+
+    @visit(moved(pair, is_a_choosing, edge.target), number)
   }
 }
 
-fn Search.follow_message(edit self, pairing: Pairing, number: Size) {
-  if pairing.handshake(@found.pairs[number]) is some(edges) {
-    @visit(Pair { a: edges.a.target, b: edges.b.target }, number)
+fn moved(pair: Pair, is_a: Bool, target: u32) -> Pair {
+  if is_a { Pair { ..pair, a: target } } else { Pair { ..pair, b: target } }
+}
+
+// Starts the next layer with the pairs that the last layer's messages lead to.
+fn Search.follow_messages(edit self, layer_start: Size) {
+  proved require layer_start <= @found.pairs.size
+    and are_followed(@pairing, @found.pairs, layer_start)
+  claim @extends(old self) and @deepest() <= old @deepest() + 1
+  claim if succeeds { are_followed(@pairing, @found.pairs, old @found.pairs.size) }
+
+  layer_end = @found.pairs.size
+  for number in layer_start..layer_end {
+    invariant @extends(old self) and @deepest() <= old @deepest() + 1
+    invariant are_followed(@pairing, @found.pairs, number)
+
+    if @pairing.handshake(@found.pairs[number]) is some(edges) {
+      @visit(Pair { a: edges.a.target, b: edges.b.target }, number)
+    }
   }
 }
 
 fn Search.visit(edit self, pair: Pair, parent: Size) {
+  proved require parent < @found.pairs.size and @pairing.is_step(@found.pairs[parent], pair)
+  claim @extends(old self) and @found.pairs.has(pair)
+  claim @deepest() == old @deepest() or @deepest() == max(old @deepest(), old @depth_after(parent))
+
+  spec depth = max(@deepest(), @depth_after(parent))
   if not @found.add(pair) { return }
   @parents.push(u32(parent))
+  @depths = proof_only(@depths + [depth])
   @budget.check(@bytes())
 }
 
 fn Search.path_to(self, last: Size) -> List<Pair> {
+  proved require last < @found.pairs.size and @pairing.is_stuck(@found.pairs[last])
+  claim if succeeds {
+    @pairing.is_stuck_run(result) and @pairing.message_count(result) <= @deepest()
+  }
+
   var path: List<Pair> = [@found.pairs[last]], number = last
   while number > 0 {
+    invariant number <= last and path.size > 0
+    invariant path[0] == @found.pairs[last] and path[path.size - 1] == @found.pairs[number]
+    invariant every i in 1..path.size { @pairing.is_step(path[i], path[i - 1]) }
+    invariant @pairing.message_count(path) + @depths[number] <= @deepest()
+
     number = @parents[number]
     path.push(@found.pairs[number])
     @budget.check(@bytes() + path.size * pair_bytes)
