@@ -10,6 +10,7 @@ import ./listing
 import ./memory { Budget, Limit, OverLimit }
 import ./program { Program }
 import ./report
+import ./search
 
 // Checks that two robot arms' programs can't leave either arm waiting for good.
 type Command =
@@ -76,6 +77,12 @@ fn run(command: Command) -> u8 {
 }
 
 fn check(a: cli.File, b: cli.File, budget: Budget) -> u8 {
+  // Only a search that ran to its end can lead to an approval, so hitting the limit can't.
+  claim if succeeds and result == 0 { search.explore returned :clear(_) }
+  claim before report.write_verdict(written, _) {
+    if written is :approved(_) { search.explore returned :clear(_) }
+  }
+
   verdict = check_files(a, b, budget)
   print_lines(write_line => report.write_verdict(verdict, write_line))
   match verdict {
