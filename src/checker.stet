@@ -39,7 +39,13 @@ fn decide(take program_a: Program, take program_b: Program, budget: Budget) -> V
   remaining = budget.less(a.bytes() + b.bytes()) catch OverLimit(_) { fail Stage.reducing_b }
 
   pairing = Pairing.new(a, b)
-  outcome = search.explore(pairing, remaining) catch OverLimit(_) { fail Stage.exploring }
+  outcome = search.explore(pairing, remaining) catch e {
+    match e {
+      OverLimit(_) => fail Stage.exploring
+      search.PathOverLimit(_) => fail Stage.tracing
+    }
+  }
+
   match take outcome {
     :clear(combinations) => {
       :approved(Approval {

@@ -9,6 +9,9 @@ const parent_bytes = 4
 
 pub type Outcome = clear(combinations: Size) | stuck(path: List<Pair>, trouble: Trouble)
 
+// The arms can get stuck, but the path that shows it doesn't fit in the budget.
+pub data PathOverLimit {}
+
 type Search {
   pairing: read Pairing,
   budget: Budget,
@@ -157,7 +160,7 @@ fn Search.path_to(self, last: Size) -> List<Pair> {
 
     number = @parents[number]
     path.push(@found.pairs[number])
-    @budget.check(@bytes() + path.size * pair_bytes)
+    @budget.check(@bytes() + path.size * pair_bytes) catch _ { fail PathOverLimit {} }
   }
 
   path.reverse()

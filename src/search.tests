@@ -39,3 +39,9 @@ test "a search that's one byte short of memory isn't clear" {
   expect explore(Pairing.new(a, b), Budget { bytes: needed }) == :clear(10)
   expect explore(Pairing.new(a, b), Budget { bytes: needed - 1 }) fails memory.OverLimit {}
 }
+
+test "the path needs memory too" {
+  (a, b) = (arm_of(batch("send a", 10)), arm_of(batch("receive a", 9)))
+  expect explore(Pairing.new(a, b), Budget { bytes: 300 }) is :stuck(_, _)
+  expect explore(Pairing.new(a, b), Budget { bytes: 220 }) fails PathOverLimit {}
+}
