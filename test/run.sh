@@ -1,0 +1,56 @@
+#!/bin/sh
+# Runs the built program, $PROGRAM, on inputs that are too large for the other tests.
+set -eu
+
+# Assembles standard input to the named file. A semicolon stands for a line break.
+assemble() {
+  tr ';' '\n' > source.asm
+  "$PROGRAM" assemble source.asm -o "$1"
+}
+
+# Takes the expected exit code, some text that the output must have, and the check's arguments.
+expect_check() {
+  expected_code=$1
+  expected_text=$2
+  shift 2
+  code=0
+  "$PROGRAM" check "$@" > out || code=$?
+  if [ "$code" != "$expected_code" ] || ! grep -qF -- "$expected_text" out; then
+    echo "check $*: expected $expected_code and '$expected_text', but got $code: $(head -n 2 out)"
+    exit 1
+  fi
+}
+
+# Batches of two prime sizes only line up after the product of those sizes.
+sender() {
+  echo "top: add c0 1; below c0 $1 -> plain; send last; set c0 0; jump top"
+  echo "plain: send part; jump top"
+}
+
+receiver() {
+  echo "top: add c0 1; below c0 $1 -> plain; receive $2; set c0 0; jump top"
+  echo "plain: receive part -> top, last -> top"
+}
+
+sender 4001 | assemble sender
+receiver 5003 'part, last' | assemble receiver
+expect_check 0 '20,017,003 combinations' sender receiver
+expect_check 3 'while exploring' sender receiver --memory 64M
+
+receiver 251 part | assemble strict_receiver
+expect_check 1 'STUCK after 1,004,250 messages' sender strict_receiver
+[ "$(grep -c 'A -> B' out)" = 1004250 ]
+
+# Two counters that run freely have 2^32 values.
+echo 'top: add c0 1; sense s -> top; add c1 1; jump top' | assemble counting
+expect_check 3 'reducing program B' sender counting --memory 64M
+
+# The most instructions that a program can have, each with the most cases.
+cases=$(seq -s , 255)
+{ yes "receive $cases" | head -n 65534; echo halt; } | assemble widest
+{ yes 'send 255' | head -n 65534; echo halt; } | assemble longest
+expect_check 0 '65,535 combinations' longest widest --memory 2G
+
+# The most names, each of the greatest length.
+{ seq -f 'move %0255g' 65534; echo 'end: receive part -> end'; } | assemble names
+expect_check 1 'STUCK after 4,000 messages' sender names
