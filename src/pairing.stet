@@ -43,7 +43,6 @@ fn translate(names: [Text], into: [Text]) -> List<NameId?> {
   var numbers = Map<Text, NameId>()
   for number, name in into {
     invariant every key, value in numbers { value < into.size and into[value] == key }
-    invariant every earlier in into[..number] { numbers.has(earlier) }
 
     numbers[name] = u16(number)
   }

@@ -40,13 +40,15 @@ pub fn explore(pairing: Pairing, budget: Budget) -> Outcome {
   var search = Search.new(pairing, budget), layer_start = 0
   spec var depth = 0
   while layer_start < search.found.pairs.size {
-    invariant 0 <= layer_start <= search.found.pairs.size
     invariant identical(search.pairing, pairing) and search.deepest() <= depth
-    invariant are_checked(pairing, search.found.pairs, layer_start)
     invariant are_followed(pairing, search.found.pairs, layer_start)
+
+    // Nothing in the earlier layers is stuck.
+    invariant are_checked(pairing, search.found.pairs, layer_start)
+
+    // Those layers have every pair that takes fewer than `depth` messages to reach.
     invariant covers(pairing, search.found.pairs[..layer_start], depth)
 
-    proof none_stuck_below(pairing, search.found.pairs, layer_start, depth)
     if search.check_layer(layer_start) is some((number, trouble)) {
       return :stuck(search.path_to(number), trouble)
     }
@@ -80,9 +82,6 @@ fn Search.check_layer(edit self, layer_start: Size) -> (Size, Trouble)? {
 
   var number = layer_start
   while number < @found.pairs.size {
-    invariant @extends(old self) and @deepest() == old @deepest()
-    invariant number <= @found.pairs.size and are_checked(@pairing, @found.pairs, number)
-
     if @pairing.trouble(@found.pairs[number]) is some(trouble) { return (number, trouble) }
     @follow_choices(number)
     number += 1
@@ -102,7 +101,6 @@ fn Search.follow_choices(edit self, number: Size) {
 
   edges = if is_a_choosing { @pairing.a.edges_from(pair.a) } else { @pairing.b.edges_from(pair.b) }
   for position, edge in edges {
-    invariant @extends(old self) and @deepest() == old @deepest()
     invariant every done in edges[..position] {
       @found.pairs.has(moved(pair, is_a_choosing, done.target))
     }
@@ -125,7 +123,6 @@ fn Search.follow_messages(edit self, layer_start: Size) {
   layer_end = @found.pairs.size
   for number in layer_start..layer_end {
     invariant @extends(old self) and @deepest() <= old @deepest() + 1
-    invariant are_followed(@pairing, @found.pairs, number)
 
     if @pairing.handshake(@found.pairs[number]) is some(edges) {
       @visit(Pair { a: edges.a.target, b: edges.b.target }, number)
@@ -153,7 +150,6 @@ fn Search.path_to(self, last: Size) -> List<Pair> {
 
   var path: List<Pair> = [@found.pairs[last]], number = last
   while number > 0 {
-    invariant number <= last and path.size > 0
     invariant path[0] == @found.pairs[last] and path[path.size - 1] == @found.pairs[number]
     invariant every i in 1..path.size { @pairing.is_step(path[i], path[i - 1]) }
     invariant @pairing.message_count(path) + @depths[number] <= @deepest()

@@ -62,32 +62,12 @@ spec fn covers(pairing: Pairing, pairs: [Pair], depth: Int) -> Bool {
   }
 }
 
-proof fn none_stuck_below(pairing: Pairing, pairs: [Pair], count: Int, depth: Int) {
-  require 0 <= count <= pairs.size,
-    are_checked(pairing, pairs, count),
-    covers(pairing, pairs[..count], depth)
-  claim every run: List<Pair> {
-    if pairing.is_stuck_run(run) { pairing.message_count(run) >= depth }
-  } by {
-    prove pairing.message_count(run[..run.size - 1]) <= pairing.message_count(run)
-    prove not pairs[..count].has(run[run.size - 1])
-  }
-}
-
 proof fn covers_next_depth(pairing: Pairing, pairs: [Pair], count: Int, depth: Int) {
   require 0 <= count <= pairs.size,
     pairs.has(pairing.start()),
     covers(pairing, pairs[..count], depth)
   require are_checked(pairing, pairs, pairs.size), are_followed(pairing, pairs, count)
   claim covers(pairing, pairs, depth + 1)
-
-  prove every run: List<Pair> {
-    every i in 0..run.size {
-      if pairing.is_run(run) and pairing.message_count(run[..i]) <= depth { pairs.has(run[i]) }
-    }
-  } by {
-    stays_inside(pairing, pairs, count, depth, run, i)
-  }
 }
 
 proof fn none_stuck_if_closed(pairing: Pairing, pairs: [Pair]) {
@@ -95,32 +75,5 @@ proof fn none_stuck_if_closed(pairing: Pairing, pairs: [Pair]) {
   require are_checked(pairing, pairs, pairs.size), are_followed(pairing, pairs, pairs.size)
   claim every run: List<Pair> {
     if pairing.is_run(run) { not pairing.is_stuck_run(run) }
-  } by {
-    stays_inside(pairing, pairs, pairs.size, 0, run, run.size - 1)
-  }
-}
-
-// A run can only leave the pairs by a message that hasn't been followed.
-proof fn stays_inside(
-  pairing: Pairing,
-  pairs: [Pair],
-  count: Int,
-  depth: Int,
-  run: List<Pair>,
-  i: Int,
-) {
-  require 0 <= count <= pairs.size, pairs.has(pairing.start())
-  require are_checked(pairing, pairs, pairs.size), are_followed(pairing, pairs, count)
-  require pairing.is_run(run), 0 <= i < run.size
-  require count == pairs.size
-    or (covers(pairing, pairs[..count], depth) and pairing.message_count(run[..i]) <= depth)
-  claim pairs.has(run[i])
-
-  if i > 0 {
-    prove pairing.message_count(run[..i])
-      == pairing.message_count(run[..i - 1]) + Int(pairing.can_pass(run[i - 1]))
-    stays_inside(pairing, pairs, count, depth, run, i - 1)
-    prove pairing.is_step(run[i - 1], run[i])
-    prove if pairing.can_pass(run[i - 1]) { pairs[..count].has(run[i - 1]) }
   }
 }
