@@ -18,6 +18,16 @@ test "a counter that affects them, however late, is kept" {
   expect merge(original, plenty).machine.states.size == 5001
 }
 
+test "states differ if the same messages lead to the same places the other way round" {
+  // The sensor decides whether a or b is the message that halts.
+  original = collapsed(
+    "sense s -> wait; set c0 32768; wait: receive a -> end, b; add c0 32768;"
+      + "end: below c0 1 -> stop; send x; stop: halt"
+  )
+
+  expect merge(original, plenty).machine.states.count(state => state.activity is :receiving) == 2
+}
+
 type Sketch { address: Bool, targets: List<u8> } where targets.size <= 2
 type Sketches = List<Sketch> where 1 <= it.size <= 12
 
