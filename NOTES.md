@@ -14,7 +14,7 @@
 2. Hitting the memory limit never counts as approval.
 3. A reported exchange follows real paths in both programs, and really leaves them stuck.
 4. No exchange with fewer messages than the reported one leaves them stuck.
-5. A check stays within its memory limit.
+5. A check stays within its memory limit, if that is at least 16M.
 6. A file that isn't a well-formed program is refused, and never crashes the checker.
 
 ## Other rules
