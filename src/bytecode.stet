@@ -13,6 +13,9 @@ import ./program { Case, Counter, Flaw, Instruction, Program, max_cases }
 
 const header: [u8; 4] = ['A', 'R', 'M', 1]
 
+// A byte of a name or a case is held in the file and in the program, which rounds its blocks up.
+pub const loading_factor = 3
+
 pub type Damage =
   | wrong_header
   | truncated
@@ -38,6 +41,14 @@ pub fn decode(bytes: [u8]) -> Program {
   if not bytes.starts_with(header) { fail Damage.wrong_header }
   var input = cursor.new(bytes)
   read_program(edit input) catch cursor.Error(_) { fail Damage.truncated }
+}
+
+// The most that a file of this size and the program in it can take. Each name and each instruction
+// has at least one byte of the file.
+pub fn loading_bytes(file_size: Size) -> Int {
+  loading_factor * file_size
+    + min(file_size, program.max_names) * program.name_bytes
+    + min(file_size, program.max_instructions) * program.instruction_bytes
 }
 
 fn read_program(edit input: Cursor) -> Program {

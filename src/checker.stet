@@ -86,7 +86,11 @@ fn waypoints(
   take path: List<Pair>,
   budget: Budget,
 ) -> (List<Waypoint>, List<Waypoint>) {
+  // Lists that grew side by side would leave as much again behind them, in outgrown blocks.
   var for_a = List<Waypoint>(), for_b = List<Waypoint>()
+  for_a.reserve_exact(path.size)
+  for_b.reserve_exact(path.size)
+
   for position, pair in path {
     handshake = pairing.handshake(pair)
     if handshake is none and position < path.size - 1 { continue }

@@ -39,9 +39,6 @@ const exit_stuck: u8 = 1
 const exit_error: u8 = 2
 const exit_over_limit: u8 = 3
 
-// Reading and decoding a file, beside the other program, takes at most this many times its size.
-const loading_factor = 4
-
 // A file that was read, but can't be used.
 type Unusable { file: Text, reason: Text }
 
@@ -94,7 +91,7 @@ fn check(a: cli.File, b: cli.File, budget: Budget) -> u8 {
 
 fn check_files(a_file: cli.File, b_file: cli.File, budget: Budget) -> Verdict {
   a = load(a_file, budget) catch OverLimit(_) { return :undecided(:reducing_a) }
-  b = load(b_file, budget) catch OverLimit(_) { return :undecided(:reducing_b) }
+  b = load(b_file, budget.less(a.bytes())) catch OverLimit(_) { return :undecided(:reducing_b) }
   checker.check(a, b, budget)
 }
 
@@ -112,11 +109,12 @@ fn assemble(source: cli.File, out: Path) {
 }
 
 fn load(file: cli.File, budget: Budget) -> Program {
-  max_bytes = budget.bytes / loading_factor
+  max_bytes = budget.bytes / bytecode.loading_factor
   bytes = io.read(file.path(), max_bytes) catch io.Error { reason: :too_large, .. } {
     fail OverLimit {}
   }
 
+  budget.check(bytecode.loading_bytes(bytes.size))
   bytecode.decode(bytes) catch e { fail Unusable { file: file.text(), reason: "{e}" } }
 }
 

@@ -25,8 +25,14 @@ pub fn Budget.check(self, bytes: Size) {
 // What the user allows the whole process.
 pub data Limit { bytes: ByteCount }
 
-// A quarter is held back, because the allocator keeps some of what the earlier stages have freed.
-pub fn Limit.budget(self) -> Budget { Budget { bytes: @bytes - @bytes / 4 } }
+// The allocator keeps the blocks that small lists have outgrown, and gives large ones whole pages
+// of 2M. That has been seen to take over 30M, however low the limit is.
+const allocator_bytes = 64 << 20
+
+// From a quarter to a half of the limit is held back for the allocator.
+pub fn Limit.budget(self) -> Budget {
+  Budget { bytes: @bytes - allocator_bytes.clamp(@bytes / 4, @bytes / 2) }
+}
 
 pub Limit is Shown {
   fn text(self) -> Text {

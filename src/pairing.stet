@@ -40,7 +40,7 @@ fn translate(names: [Text], into: [Text]) -> List<NameId?> {
     }
   }
 
-  var numbers = Map<Text, NameId>()
+  var numbers = Map<Str, NameId>()
   for number, name in into {
     invariant every key, value in numbers { value < into.size and into[value] == key }
 

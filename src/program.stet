@@ -83,17 +83,20 @@ pub fn Program.new(take names: List<Text>, take code: List<Instruction>) -> Prog
   Program { names, code }
 }
 
+// What a name and an instruction take at most, apart from their letters and their cases. A name's
+// includes its entry in the table that finds repeats, or in the one that matches the partner's.
+pub const name_bytes = 96
+pub const instruction_bytes = 64
+
 // A generous estimate of the memory that the program takes.
 pub fn Program.bytes(self) -> Size {
-  @names.sum(name => 64 + name.size) + @code.sum(instruction => if instruction is :receive(cases) {
-    64 + 5 * cases.size
-  } else {
-    32
+  @names.sum(name => name_bytes + name.size) + @code.sum(instruction => {
+    if instruction is :receive(cases) { instruction_bytes + 5 * cases.size } else { 32 }
   })
 }
 
 fn check_names(names: [Text]) {
-  var seen = Set<Text>()
+  var seen = Set<Str>()
   for position, name in names {
     if not is_name(name) { fail Flaw.invalid_name(position) }
     if not seen.add(name) { fail Flaw.repeated_name(position) }

@@ -46,6 +46,7 @@ pub fn Route.new(arm: Arm, take waypoints: List<Waypoint>, budget: Budget) -> Ro
 
   var route = Route { waypoints }, scout = Scout { came_from: List.filled(state_count, none) }
   var journeys = Numbering<Journey>.new(), from = arm.unfolded.start
+  route.leg_to_waypoint.reserve_exact(route.waypoints.size)
   for waypoint in route.waypoints {
     journey = Journey { from, to: waypoint.state }
     leg = journeys.add(journey)

@@ -1,0 +1,91 @@
+#!/bin/sh
+# Checks that the real peak memory of the built program, $PROGRAM, stays within --memory.
+#
+# Each pair makes one stage's tables as large as it can, and is run at rising limits until it's
+# decided. So each stage has runs that it only just fits in, or only just doesn't, which is where an
+# estimate that's too low shows.
+set -eu
+
+if ! /usr/bin/time -f %M -o peak true; then
+  echo "measuring peak memory needs GNU time" > "$SKIP_FILE"
+  exit 0
+fi
+
+# Assembles standard input to the named file. A semicolon stands for a line break.
+assemble() {
+  tr ';' '\n' > source.asm
+  "$PROGRAM" assemble source.asm -o "$1"
+}
+
+# Takes the exit code that the pair ends with once it has enough memory, and the two programs.
+expect_within_limits() {
+  limit_kib=16384
+  while true; do
+    code=0
+    /usr/bin/time -f %M -o peak "$PROGRAM" check "$2" "$3" -m "${limit_kib}K" > out 2>&1 || code=$?
+    peak_kib=$(tail -n 1 peak)
+    if [ "$peak_kib" -gt "$limit_kib" ]; then
+      echo "check $2 $3 took ${peak_kib}K, with a limit of ${limit_kib}K: $(head -n 1 out)"
+      exit 1
+    fi
+
+    if [ "$code" != 3 ] || [ "$limit_kib" -gt 1048576 ]; then break; fi
+    limit_kib=$((limit_kib * 11 / 10))
+  done
+
+  if [ "$code" != "$1" ]; then
+    echo "check $2 $3: expected $1 at ${limit_kib}K, but got $code: $(head -n 1 out)"
+    exit 1
+  fi
+}
+
+# Takes some instructions, how many hundreds of times to run them, and what to do after that.
+repeat() {
+  echo "top: $1; add c0 1; below c0 100 -> top; set c0 0; add c1 1; below c1 $2 -> top; $3"
+}
+
+# Loading, and matching names. A name of 33 bytes is just too long for a block of 32.
+{ seq -f 'receive %033g' 65534; echo halt; } | assemble many_names
+{ seq -f 'move %0129g' 65534; echo halt; } | assemble long_names
+{ yes "receive $(seq -s , 9)" | head -n 65534; echo halt; } | assemble many_cases
+{ cat many_names; echo 'trailing bytes'; } > damaged
+expect_within_limits 1 many_names many_names
+expect_within_limits 0 long_names long_names
+expect_within_limits 1 many_cases many_names
+expect_within_limits 2 many_names damaged
+
+# Unfolding and collapsing: a chain of small groups, and then one large group.
+repeat 'move m' 2260 halt | assemble delay
+repeat 'sense s -> top' 2260 'set c1 0; jump top' | assemble polling
+expect_within_limits 0 delay polling
+
+# Merging: many states, and then many edges.
+repeat 'send a' 1030 halt | assemble sends
+repeat 'receive a' 1030 halt | assemble receives
+repeat "receive $(seq -s , 254), a" 60 halt | assemble wide_receives
+expect_within_limits 0 sends receives
+expect_within_limits 1 sends wide_receives
+
+# Searching. Batches of two sizes with no common factor line up after the product of those sizes.
+sender() {
+  echo "top: add c0 1; below c0 $1 -> plain; send last; set c0 0; jump top"
+  echo "plain: send part; jump top"
+}
+
+receiver() {
+  echo "top: add c0 1; below c0 $1 -> plain; receive $2; set c0 0; jump top"
+  echo "plain: receive part -> top, last -> top"
+}
+
+sender 2501 | assemble sender
+receiver 2500 'part, last' | assemble receiver
+expect_within_limits 0 sender receiver
+
+# Tracing: a long exchange, and then one whose legs all differ.
+sender 1180 | assemble short_sender
+receiver 1179 part | assemble strict_receiver
+expect_within_limits 1 short_sender strict_receiver
+
+repeat 'sense s -> top; send a' 1340 halt | assemble polls_and_sends
+repeat 'sense s -> top; receive a' 1340 ret | assemble polls_and_crashes
+expect_within_limits 1 polls_and_sends polls_and_crashes
