@@ -32,6 +32,7 @@ pub type Instruction =
 
 // A program that's well formed, since `Program.new` is the only way to make one.
 pub type Program { pub readonly names: List<Text>, pub readonly code: List<Instruction> }
+  claim is_well_formed(@names, @code)
   // Every size fits its field in the bytecode.
   claim @names.size <= max_names and @code.size <= max_instructions
   claim every name in @names { name.size <= max_name_size }
@@ -70,6 +71,10 @@ pub fn is_name(word: [u8]) -> Bool {
 }
 
 pub fn Program.new(take names: List<Text>, take code: List<Instruction>) -> Program {
+  // Every well-formed program is accepted as it is, and no other.
+  claim succeeds == is_well_formed(old names, old code)
+  claim if succeeds { result.names == old names and result.code == old code }
+
   if code.is_empty() { fail Flaw.empty }
   if code.size > max_instructions or names.size > max_names { fail Flaw.too_large }
 
@@ -96,14 +101,21 @@ pub fn Program.bytes(self) -> Size {
 }
 
 fn check_names(names: [Text]) {
+  claim succeeds == are_valid_names(names)
+
   var seen = Set<Str>()
   for position, name in names {
+    invariant are_valid_names(names[..position])
+    invariant every other: Text { seen.has(other) == names[..position].has(other) }
+
     if not is_name(name) { fail Flaw.invalid_name(position) }
     if not seen.add(name) { fail Flaw.repeated_name(position) }
   }
 }
 
 fn Instruction.flaw(self, address: Size, name_count: Size, code_size: Size) -> InstructionFlaw? {
+  claim (result is none) == @is_valid(address, name_count, code_size)
+
   if self is :receive(cases) {
     if not 1 <= cases.size <= max_cases { return :case_count }
     if Set.of(@names()).size < cases.size { return :repeated_case }
@@ -131,5 +143,44 @@ fn Instruction.continuations(self, address: Size) -> List<Int> {
     :receive(cases) => cases.map(case => Int(case.target))
     :sense(_, target) | :call(target) | :below(_, _, target) => [address + 1, target]
     :send(_) | :move(_) | :set(_, _) | :add(_, _) | :sub(_, _) => [address + 1]
+  }
+}
+
+// The rest of this file defines the words that the claims use.
+
+pub spec fn is_well_formed(names: [Text], code: [Instruction]) -> Bool {
+  names.size <= max_names
+    and are_valid_names(names)
+    and 1 <= code.size <= max_instructions
+    and every address, instruction in code { instruction.is_valid(address, names.size, code.size) }
+}
+
+spec fn are_valid_names(names: [Text]) -> Bool {
+  every j, name in names {
+    is_name(name) and every i in 0..j { names[i] != name }
+  }
+}
+
+// Its names and its targets are in range, and so is the next instruction if it can go on to that.
+spec fn Instruction.is_valid(self, address: Int, name_count: Int, code_size: Int) -> Bool {
+  has_next = address + 1 < code_size
+  match self {
+    :halt | :ret => true
+    :send(name) | :move(name) => name < name_count and has_next
+    :receive(cases) => {
+      1 <= cases.size <= max_cases
+        and messages_differ(cases)
+        and every case in cases { case.message < name_count and case.target < code_size }
+    }
+    :sense(name, target) => name < name_count and target < code_size and has_next
+    :jump(target) => target < code_size
+    :call(target) | :below(_, _, target) => target < code_size and has_next
+    :set(_, _) | :add(_, _) | :sub(_, _) => has_next
+  }
+}
+
+spec fn messages_differ(cases: [Case]) -> Bool {
+  every j, case in cases {
+    every i in 0..j { cases[i].message != case.message }
   }
 }
