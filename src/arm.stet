@@ -1,10 +1,11 @@
 // One arm's program, reduced to a small machine of sends and receives.
 import ./collapse { collapse }
 import ./machine { Machine, Reduction, StateId }
+import ./meaning { Status }
 import ./memory { Budget }
 import ./merge { merge }
 import ./program { Program }
-import ./unfold { unfold }
+import ./unfold { Unfolding, unfold, unfolds }
 
 pub type Arm {
   pub readonly program: Program,
@@ -12,10 +13,12 @@ pub type Arm {
   // These two lead from a path in the machine back to a path in the program.
   pub readonly unfolded: Machine,
   pub readonly state_of: List<StateId>,
+  pub readonly statuses: ProofOnly<List<Status>>,
 }
+  claim unfolds(@program, @unfolded, @statuses)
 
 pub fn Arm.new(take program: Program, budget: Budget) -> Arm {
-  unfolded = unfold(program, budget.less(program.bytes()))
+  Unfolding { machine: unfolded, statuses } = take unfold(program, budget.less(program.bytes()))
   remaining = budget.less(program.bytes() + unfolded.bytes())
 
   var reduction = collapse(unfolded, remaining)
@@ -24,7 +27,13 @@ pub fn Arm.new(take program: Program, budget: Budget) -> Arm {
   // Merging can leave a choice whose ways all lead to the same state.
   reduction.then(collapse(reduction.machine, remaining.less(reduction.bytes())))
 
-  Arm { program, machine: take reduction.machine, unfolded, state_of: take reduction.state_of }
+  Arm {
+    program,
+    machine: take reduction.machine,
+    unfolded,
+    state_of: take reduction.state_of,
+    statuses,
+  }
 }
 
 pub fn Arm.bytes(self) -> Size {

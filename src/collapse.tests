@@ -3,7 +3,7 @@ import ./unfold { unfold }
 
 fn collapsed(source: Str) -> Text {
   code = program_of(source)
-  outline(collapse(unfold(code, plenty), plenty).machine, code.names)
+  outline(collapse(unfold(code, plenty).machine, plenty).machine, code.names)
 }
 
 test "motions, calls and counted delays disappear" {
@@ -34,6 +34,6 @@ test "a loop that only some readings lead to is found too" {
 }
 
 test "stops at the memory limit" {
-  unfolded = unfold(program_of("top: add c0 64; jump top"), plenty)
+  unfolded = unfold(program_of("top: add c0 64; jump top"), plenty).machine
   expect collapse(unfolded, Budget { bytes: 10_000 }) fails memory.OverLimit {}
 }

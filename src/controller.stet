@@ -1,5 +1,6 @@
 // What each instruction does to an arm's controller.
 import splitmix
+import ./meaning { Status }
 import ./numbering { Hashed }
 import ./program { Address, NameId, Program, counter_count }
 
@@ -85,3 +86,18 @@ pub fn Controller.step<E>(
 }
 
 fn Controller.at(self, address: Address) -> Controller { Controller { ..self, address } }
+
+// The rest of this file defines the words that the claims use.
+
+pub spec fn Controller.status(self) -> Status {
+  Status { address: @address, counters: @counters, calls: @stack[..@depth].map(to => Int(to)) }
+}
+
+pub spec fn activity_of(program: Program, status: Status) -> Activity {
+  match meaning.next_instruction(program, status) {
+    :halt => :halted
+    :send(_) => :sending
+    :receive(_) => :receiving
+    else => if meaning.has_crashed(program, status) { :crashed } else { :working }
+  }
+}

@@ -16,6 +16,9 @@ pub type Machine {
   pub readonly states: List<State> = [],
   pub readonly edges: List<Edge> = [],
 }
+  claim every j, state in @states {
+    state.edges_end <= @edges.size and every i in 0..j { @states[i].edges_end <= state.edges_end }
+  }
 
 // A smaller machine, and the state of it that stands for each state of the machine it came from.
 pub data Reduction { machine: Machine, state_of: List<StateId> }
@@ -28,10 +31,17 @@ pub fn Machine.new() -> Machine { Machine {} }
 
 // Adds an edge from the state that will be added next.
 pub fn Machine.add_edge(edit self, message: NameId?, target: StateId) {
+  claim @extends(old self) and @states.size == old @states.size
+  claim @pending() == (old self).pending() + [Edge { message, target }]
+
   @edges.push(Edge { message, target })
 }
 
 pub fn Machine.add_state(edit self, activity: Activity, address: Address) -> ignorable StateId {
+  claim @extends(old self) and @states.size == old @states.size + 1 and result == old @states.size
+  claim @states[result].activity == activity and @states[result].address == address
+  claim @outgoing(result) == (old self).pending() and @pending().is_empty()
+
   @states.push(State { activity, address, edges_end: u32(@edges.size) })
   u32(@states.size - 1)
 }
@@ -66,6 +76,18 @@ pub spec fn Machine.outgoing(self, state: Int) -> [Edge] {
   first = if state == 0 { 0 } else { @states[state - 1].edges_end }
   end = @states[state].edges_end
   if first <= end <= @edges.size { @edges[first..end] } else { [] }
+}
+
+// The edges of the state that will be added next.
+pub spec fn Machine.pending(self) -> [Edge] { @edges[(@states.last()?.edges_end else 0)..] }
+
+// This machine was made by adding to an earlier one.
+pub spec fn Machine.extends(self, earlier: Machine) -> Bool {
+  @start == earlier.start
+    and earlier.states.size <= @states.size
+    and every id, state in earlier.states {
+      @states[id] == state and @outgoing(id) == earlier.outgoing(id)
+    }
 }
 
 pub spec fn Machine.is_doing(self, state: Int, activity: Activity) -> Bool {

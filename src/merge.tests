@@ -3,7 +3,7 @@ import ./helpers { outline, plenty, program_of }
 import ./unfold { unfold }
 
 fn collapsed(source: Str) -> Machine {
-  collapse(unfold(program_of(source), plenty), plenty).machine
+  collapse(unfold(program_of(source), plenty).machine, plenty).machine
 }
 
 test "a counter that doesn't affect the messages is merged away" {

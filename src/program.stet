@@ -95,9 +95,14 @@ pub const instruction_bytes = 64
 
 // A generous estimate of the memory that the program takes.
 pub fn Program.bytes(self) -> Size {
-  @names.sum(name => name_bytes + name.size) + @code.sum(instruction => {
-    if instruction is :receive(cases) { instruction_bytes + 5 * cases.size } else { 32 }
-  })
+  @names.sum(name => name_bytes + name.size) + @code.sum(instruction => instruction.bytes())
+}
+
+fn Instruction.bytes(self) -> Size {
+  require if self is :receive(cases) { cases.size <= max_cases }
+  claim result <= instruction_bytes + 5 * max_cases
+
+  if self is :receive(cases) { instruction_bytes + 5 * cases.size } else { 32 }
 }
 
 fn check_names(names: [Text]) {

@@ -1,25 +1,128 @@
 // The first stage of the reduction, which runs a program along all of its paths.
-import ./controller { Controller }
-import ./machine { Machine }
+import ./controller { Activity, Controller, activity_of }
+import ./machine { Edge, Machine }
+import ./meaning { Status, next_instruction, work }
 import ./memory { Budget }
 import ./numbering { Numbering }
 import ./program { Program }
 
 const controller_bytes = 28 + numbering.slot_bytes
 
+// A program's machine, and the status of the arm that each of its states stands for.
+pub data Unfolding { machine: Machine, statuses: ProofOnly<List<Status>> }
+
 // Returns a machine with a state for each value that the controller can reach. Counters and calls
 // are followed exactly, so every path in the machine is one that the program can take.
-pub fn unfold(program: Program, budget: Budget) -> Machine {
+pub fn unfold(program: Program, budget: Budget) -> Unfolding {
+  claim if succeeds { unfolds(program, result.machine, result.statuses) }
+
   var unfolded = Machine.new(), controllers = Numbering<Controller>.new()
   unfolded.start = controllers.add(Controller.new())
   while controllers.items.get(unfolded.states.size) is some(current) {
-    activity = current.step(program, (message, next) => {
-      unfolded.add_edge(message, controllers.add(next))
-    })
+    spec statuses = statuses_of(controllers.items)
 
+    invariant unfolded.start == 0 and statuses.size > 0 and statuses[0] == Status {}
+    invariant unfolded.states.size <= statuses.size and unfolded.pending().is_empty()
+    invariant every status in statuses { is_inside(program, status) }
+    invariant every id in 0..unfolded.states.size { is_unfolded(program, unfolded, statuses, id) }
+
+    spec before = unfolded
+    spec known = statuses_of(controllers.items)
+    activity = add_edges(edit unfolded, edit controllers, program, current)
+    spec middle = unfolded
     unfolded.add_state(activity, current.address)
+    prove every id in 0..before.states.size {
+      is_unfolded(program, unfolded, statuses_of(controllers.items), id)
+    } by {
+      prove unfolded.outgoing(id) == before.outgoing(id)
+      prove is_unfolded(program, before, known, id)
+    }
+
     budget.check(unfolded.bytes() + controllers.items.size * controller_bytes)
   }
 
-  unfolded
+  Unfolding { machine: unfolded, statuses: proof_only(statuses_of(controllers.items)) }
+}
+
+// Adds the edges of the next state, and numbers the controllers that they lead to.
+inline fn add_edges(
+  edit unfolded: Machine,
+  edit controllers: Numbering<Controller>,
+  program: Program,
+  current: Controller,
+) -> Activity {
+  proved require unfolded.pending().is_empty() and is_inside(program, current.status())
+  proved require every status in statuses_of(controllers.items) { is_inside(program, status) }
+  claim result == activity_of(program, current.status())
+  claim unfolded.extends(old unfolded) and unfolded.states.size == old unfolded.states.size
+  claim (old controllers.items).is_prefix_of(controllers.items)
+  claim every status in statuses_of(controllers.items) { is_inside(program, status) }
+  claim are_ways(program, current.status(), unfolded.pending(), statuses_of(controllers.items))
+
+  current.step(program, (message, next) => {
+    invariant unfolded.extends(old unfolded) and unfolded.states.size == old unfolded.states.size
+    invariant (old controllers.items).is_prefix_of(controllers.items)
+    invariant every status in statuses_of(controllers.items) { is_inside(program, status) }
+    invariant every i, edge in unfolded.pending() {
+      is_way(program, current.status(), i, edge, statuses_of(controllers.items))
+    }
+
+    unfolded.add_edge(message, controllers.add(next))
+  })
+}
+
+// The rest of this file defines the words that the claims use.
+
+// The machine starts as the program does, and each state does just what the program does there.
+pub spec fn unfolds(program: Program, machine: Machine, statuses: [Status]) -> Bool {
+  statuses.size == machine.states.size
+    and statuses.get(machine.start) == Status {}
+    and every id in 0..statuses.size { is_unfolded(program, machine, statuses, id) }
+}
+
+pub spec fn is_unfolded(program: Program, machine: Machine, statuses: [Status], id: Int) -> Bool {
+  0 <= id < statuses.size
+    and id < machine.states.size
+    and machine.states[id].address == statuses[id].address
+    and machine.states[id].address < program.code.size
+    and machine.states[id].activity == activity_of(program, statuses[id])
+    and are_ways(program, statuses[id], machine.outgoing(id), statuses)
+}
+
+spec fn are_ways(program: Program, from: Status, edges: [Edge], statuses: [Status]) -> Bool {
+  edges.size == way_count(program, from)
+    and every i, edge in edges { is_way(program, from, i, edge, statuses) }
+}
+
+// The number of ways in which the next instruction can end.
+spec fn way_count(program: Program, from: Status) -> Int {
+  match next_instruction(program, from) {
+    :halt => 0
+    :receive(cases) => cases.size
+    :sense(_, _) => 2
+    else => if meaning.has_crashed(program, from) { 0 } else { 1 }
+  }
+}
+
+// A receive's ways are in the order of its cases, and a sensor's are in the order off, on.
+spec fn is_way(program: Program, from: Status, way: Int, edge: Edge, statuses: [Status]) -> Bool {
+  if edge.target >= statuses.size { return false }
+  to = statuses[edge.target]
+  match next_instruction(program, from) {
+    :send(message) => edge.message == message and to == from.at(from.address + 1)
+    :receive(cases) => {
+      cases.get(way) is some(case) and edge.message == case.message and to == from.at(case.target)
+    }
+    else => edge.message is none and work(program, from, way == 1) == to
+  }
+}
+
+spec fn statuses_of(controllers: [Controller]) -> [Status] {
+  controllers.map(each => each.status())
+}
+
+// The arm is at one of its instructions, and each of its calls returns to one.
+spec fn is_inside(program: Program, status: Status) -> Bool {
+  0 <= status.address < program.code.size
+    and every to in status.calls { 0 <= to < program.code.size }
 }

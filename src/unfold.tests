@@ -2,7 +2,7 @@ import ./helpers { outline, plenty, program_of }
 
 fn unfolded(source: Str) -> Text {
   code = program_of(source)
-  outline(unfold(code, plenty), code.names)
+  outline(unfold(code, plenty).machine, code.names)
 }
 
 test "follows both ways of a sensor and every case of a receive" {
@@ -20,7 +20,7 @@ test "a routine returns only to its own caller" {
 }
 
 test "a counter that wraps comes back to a known state" {
-  expect unfold(program_of("top: add c0 256; jump top"), plenty).states.size == 2 * 256
+  expect unfold(program_of("top: add c0 256; jump top"), plenty).machine.states.size == 2 * 256
 }
 
 test "stops at the memory limit" {
