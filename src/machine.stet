@@ -1,10 +1,11 @@
 // A state machine for one arm, which each stage of the reduction makes smaller.
+part proofs/machine
+
 import ./controller { Activity }
 import ./program { Address, NameId }
 
 pub type StateId = u32
 
-// An edge has a message if its state is sending or receiving, and is silent if it's working.
 pub data Edge { message: NameId?, target: StateId }
 
 // `address` is the instruction that the arm is at. The state's edges end where the next one's
@@ -12,13 +13,14 @@ pub data Edge { message: NameId?, target: StateId }
 pub type State { pub readonly activity: Activity, pub readonly address: Address, edges_end: u32 }
 
 pub type Machine {
-  pub start: StateId = 0,
+  pub readonly start: StateId = 0,
   pub readonly states: List<State> = [],
   pub readonly edges: List<Edge> = [],
 }
   claim every j, state in @states {
     state.edges_end <= @edges.size and every i in 0..j { @states[i].edges_end <= state.edges_end }
   }
+  claim every id, state in @states { suit(@outgoing(id), state.activity) }
 
 // A smaller machine, and the state of it that stands for each state of the machine it came from.
 pub data Reduction { machine: Machine, state_of: List<StateId> }
@@ -38,6 +40,7 @@ pub fn Machine.add_edge(edit self, message: NameId?, target: StateId) {
 }
 
 pub fn Machine.add_state(edit self, activity: Activity, address: Address) -> ignorable StateId {
+  proved require suit(@pending(), activity)
   claim @extends(old self) and @states.size == old @states.size + 1 and result == old @states.size
   claim @states[result].activity == activity and @states[result].address == address
   claim @outgoing(result) == (old self).pending() and @pending().is_empty()
@@ -48,6 +51,11 @@ pub fn Machine.add_state(edit self, activity: Activity, address: Address) -> ign
 
 // Adds a state of another machine, with its edges.
 pub fn Machine.add_copy(edit self, original: Machine, state: Size) -> ignorable StateId {
+  proved require @pending().is_empty()
+  claim @extends(old self) and @states.size == old @states.size + 1 and result == old @states.size
+  claim state < original.states.size and @states[result].is_like(original.states[state])
+  claim @outgoing(result) == original.outgoing(state) and @pending().is_empty()
+
   @edges.extend(original.edges_from(state))
   @add_state(original.states[state].activity, original.states[state].address)
 }
@@ -58,9 +66,28 @@ pub fn Machine.into_reduction(
   original: Machine,
   take state_of: List<StateId>,
 ) -> Reduction {
+  claim result.state_of == old state_of and result.machine.states == old @states
+  claim result.state_of.get(original.start) == result.machine.start
+  claim every id in 0..old @states.size {
+    correspond((old self).outgoing(id), result.machine.outgoing(id), result.state_of)
+  }
+
   @start = state_of[original.start]
-  for edit edge in @edges { edge.target = state_of[edge.target] }
+  spec before = @edges
+  for position, edit edge in @edges {
+    invariant correspond(before[..position], @edges[..position], state_of)
+    invariant @edges.size == before.size
+      and every i in position..before.size { @edges[i] == before[i] }
+
+    edge.target = state_of[edge.target]
+  }
+
+  prove correspond(before, @edges, state_of)
   Reduction { machine: self, state_of }
+}
+
+pub fn State.is_like(self, other: State) -> Bool {
+  @activity == other.activity and @address == other.address
 }
 
 pub fn Machine.edges_from(self, state: Size) -> [Edge] {
@@ -76,6 +103,32 @@ pub spec fn Machine.outgoing(self, state: Int) -> [Edge] {
   first = if state == 0 { 0 } else { @states[state - 1].edges_end }
   end = @states[state].edges_end
   if first <= end <= @edges.size { @edges[first..end] } else { [] }
+}
+
+// An edge has a message if its state is sending or receiving, and is silent if it's working.
+pub spec fn suit(edges: [Edge], activity: Activity) -> Bool {
+  match activity {
+    :working => every edge in edges { edge.message is none }
+    :sending => edges.size == 1 and edges[0].message is not none
+    :receiving => every j, edge in edges {
+      edge.message is not none and every i in 0..j { edges[i].message != edge.message }
+    }
+    :halted | :crashed | :looping => edges.is_empty()
+  }
+}
+
+// Each reduced edge has its original's message, and leads to the state that stands for its target.
+pub spec fn correspond(original: [Edge], reduced: [Edge], state_of: [StateId]) -> Bool {
+  reduced.size == original.size and every i, edge in original {
+    reduced[i].message == edge.message and state_of.get(edge.target) == reduced[i].target
+  }
+}
+
+// It starts at one of its states, and its edges lead to them.
+pub spec fn Machine.is_closed(self) -> Bool {
+  @start < @states.size and every id in 0..@states.size {
+    every edge in @outgoing(id) { edge.target < @states.size }
+  }
 }
 
 // The edges of the state that will be added next.
@@ -120,3 +173,24 @@ pub fn Reduction.then(edit self, take next: Reduction) {
 }
 
 pub fn Reduction.bytes(self) -> Size { @machine.bytes() + @state_of.size * id_bytes }
+
+pub spec fn Machine.works_to(self, from: Int, to: Int) -> Bool {
+  @is_doing(from, :working) and any edge in @outgoing(from) { edge.target == to }
+}
+
+// Some silent steps, or none, lead from one state to the other.
+pub spec fn Machine.reaches(self, from: Int, to: Int) -> Bool {
+  opaque
+  any steps: Steps { @reaches_within(from, to, steps.count) }
+}
+
+spec data Steps { count: Int }
+
+spec fn Machine.reaches_within(self, from: Int, to: Int, steps: Int) -> Bool {
+  decreases steps
+
+  if from == to { return true }
+  steps > 0
+    and @is_doing(from, :working)
+    and any edge in @outgoing(from) { @reaches_within(edge.target, to, steps - 1) }
+}

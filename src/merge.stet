@@ -1,7 +1,8 @@
 // Merges states that are at the same instruction and behave alike from there on, by Hopcroft's
 // algorithm. This removes the counters that don't affect messages, such as a count of rejects,
 // which would otherwise multiply the combinations of two arms.
-import ./machine { Machine, Reduction, StateId }
+import ./faithful { is_faithful, is_mirror, mirror_is_faithful }
+import ./machine { Edge, Machine, Reduction, StateId, correspond }
 import ./memory { Budget }
 import ./partition { Partition }
 
@@ -17,6 +18,10 @@ const edge_bytes = 8
 const feature_bytes = 24
 
 pub fn merge(original: Machine, budget: Budget) -> Reduction {
+  claim if succeeds and original.is_closed() {
+    is_faithful(original, result.machine, result.state_of)
+  }
+
   (state_count, edge_count) = (original.states.size, original.edges.size)
   remaining = budget.less(
     state_count * state_bytes
@@ -27,11 +32,39 @@ pub fn merge(original: Machine, budget: Budget) -> Reduction {
   classes = equivalence_classes(original)
   var merged = Machine.new()
   for class in 0..classes.block_count() {
+    invariant merged.pending().is_empty()
+
     merged.add_copy(original, classes.members_of(class)[0])
     remaining.check(merged.bytes())
   }
 
-  merged.into_reduction(original, classes.block_of)
+  reduction = merged.into_reduction(original, classes.block_of)
+  if not keeps_every_state(original, reduction) { panic("merged states behave alike") }
+  proof if original.is_closed() {
+    mirror_is_faithful(original, reduction.machine, reduction.state_of)
+  }
+
+  reduction
+}
+
+// Hopcroft's algorithm isn't proved, so this checks its answer, in one pass over the edges.
+fn keeps_every_state(original: Machine, reduction: Reduction) -> Bool {
+  claim if result { is_mirror(original, reduction.machine, reduction.state_of) }
+
+  (merged, state_of) = (reduction.machine, reduction.state_of)
+  state_of.size == original.states.size and every id, state in original.states {
+    merged.states.get(state_of[id]) is some(image)
+      and state.is_like(image)
+      and edges_match(original.edges_from(id), merged.edges_from(state_of[id]), state_of)
+  }
+}
+
+fn edges_match(original: [Edge], merged: [Edge], state_of: [StateId]) -> Bool {
+  claim if result { correspond(original, merged, state_of) }
+
+  merged.size == original.size and every i, edge in original {
+    merged[i].message == edge.message and merged[i].target == state_of[edge.target]
+  }
 }
 
 fn equivalence_classes(original: Machine) -> Partition {

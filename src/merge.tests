@@ -60,3 +60,22 @@ test "merges exactly the states that behave alike" (sketches: Sketches) {
     }
   }
 }
+
+test "the check refuses a merge that loses an address, a message or a target" {
+  original = collapsed("x: receive a -> x, b; send a; halt")
+  state_of = List.filled_by(original.states.size, id => u32(id))
+  expect keeps_every_state(original, Reduction { machine: original, state_of })
+
+  wrong = collapsed(
+    each(
+      "x: receive a -> x, b; send a; move m; halt",
+      "x: receive a -> x, b; send b; halt",
+      "x: receive a -> x, b; receive a; halt",
+      "receive a, b; send a; halt",
+      "x: receive a -> x, b, c; send a; halt",
+      "x: receive a -> x, b; send a; jump x",
+    )
+  )
+
+  expect not keeps_every_state(original, Reduction { machine: wrong, state_of })
+}

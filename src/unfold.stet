@@ -17,7 +17,7 @@ pub fn unfold(program: Program, budget: Budget) -> Unfolding {
   claim if succeeds { unfolds(program, result.machine, result.statuses) }
 
   var unfolded = Machine.new(), controllers = Numbering<Controller>.new()
-  unfolded.start = controllers.add(Controller.new())
+  _ = controllers.add(Controller.new())  // This is state 0, where a new machine starts.
   while controllers.items.get(unfolded.states.size) is some(current) {
     spec statuses = statuses_of(controllers.items)
 
