@@ -3,7 +3,8 @@
 // States that can reach each other silently, such as those of a polling loop, form one group. A
 // group with no exit loops for ever, one with a single exit is skipped, and one with several is a
 // choice. Choices stay as states, because replacing each by all it leads to can square the size.
-import graph { Components, Graph }
+import graph { Components }
+import ./groups { silent_groups }
 import ./machine { Machine, Reduction, StateId }
 import ./memory { Budget }
 
@@ -44,17 +45,6 @@ pub fn collapse(original: Machine, budget: Budget) -> Reduction {
   }
 
   reduced.into_reduction(original, state_of)
-}
-
-// A group comes after those that it leads to. A state that isn't working is a group by itself.
-fn silent_groups(original: Machine) -> Components {
-  silent = Graph.filled_by(original.states.size, (edit successors, state) => {
-    for edge in original.edges_from(state) {
-      if edge.message is none { successors.add(edge.target) }
-    }
-  })
-
-  silent.strongly_connected_components()
 }
 
 fn each_exit(original: Machine, groups: Components, group: Size, visit: fn(StateId)) {
