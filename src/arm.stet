@@ -1,5 +1,6 @@
 // One arm's program, reduced to a small machine of sends and receives.
 import ./collapse { collapse }
+import ./faithful { is_faithful }
 import ./machine { Machine, Reduction, StateId }
 import ./meaning { Status }
 import ./memory { Budget }
@@ -16,8 +17,11 @@ pub type Arm {
   pub readonly statuses: ProofOnly<List<Status>>,
 }
   claim unfolds(@program, @unfolded, @statuses)
+  claim is_faithful(@unfolded, @machine, @state_of) and @machine.choices_end()
 
 pub fn Arm.new(take program: Program, budget: Budget) -> Arm {
+  claim if succeeds { result.program == old program }
+
   Unfolding { machine: unfolded, statuses } = take unfold(program, budget.less(program.bytes()))
   remaining = budget.less(program.bytes() + unfolded.bytes())
 

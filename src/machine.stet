@@ -2,6 +2,7 @@
 part proofs/machine
 
 import ./controller { Activity }
+import ./faithful { faithful_twice, is_faithful }
 import ./program { Address, NameId }
 
 pub type StateId = u32
@@ -168,11 +169,30 @@ fn Edge.describe(self, names: [Text]) -> Text {
 
 // Follows this reduction with a further one.
 pub fn Reduction.then(edit self, take next: Reduction) {
+  proved require is_faithful(@machine, next.machine, next.state_of)
+  claim identical(@machine, old next.machine)
+  claim every original: Machine {
+    if is_faithful(original, old @machine, old @state_of) {
+      is_faithful(original, @machine, @state_of)
+    }
+  } by {
+    faithful_twice(original, old @machine, @machine, old @state_of, old next.state_of, @state_of)
+  }
+
   for edit state in @state_of { state = next.state_of[state] }
   @machine = take next.machine
 }
 
 pub fn Reduction.bytes(self) -> Size { @machine.bytes() + @state_of.size * id_bytes }
+
+// Each choice has a way to go, and they all lead to earlier states, so no arm can choose for ever.
+pub spec fn Machine.choices_end(self) -> Bool {
+  every id, state in @states {
+    if state.activity is :working {
+      @outgoing(id).size > 0 and every edge in @outgoing(id) { edge.target < id }
+    }
+  }
+}
 
 pub spec fn Machine.works_to(self, from: Int, to: Int) -> Bool {
   @is_doing(from, :working) and any edge in @outgoing(from) { edge.target == to }

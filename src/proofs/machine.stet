@@ -9,6 +9,11 @@ pub proof fn reaches_itself(machine: Machine, state: Int) {
   has_steps(machine, state, state, Steps { count: 0 })
 }
 
+pub proof fn stays_put(machine: Machine, from: Int, to: Int) {
+  require machine.reaches(from, to), not machine.is_doing(from, :working)
+  claim to == from
+}
+
 proof fn has_steps(machine: Machine, from: Int, to: Int, steps: Steps) {
   require machine.reaches_within(from, to, steps.count)
   claim machine.reaches(from, to)
