@@ -53,3 +53,8 @@ pub spec fn passes(arm: Program, from: Status, message: NameId, to: Status) -> B
     else => false
   }
 }
+
+// Each program numbers its own names.
+pub spec fn is_same_name(a: Program, in_a: NameId, b: Program, in_b: NameId) -> Bool {
+  in_a < a.names.size and in_b < b.names.size and a.names[in_a] == b.names[in_b]
+}

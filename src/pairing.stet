@@ -1,7 +1,10 @@
 // Two arms' machines side by side: when a message passes, and when the arms are stuck.
+part proofs/pairing
+
 import ./arm { Arm }
 import ./controller { Activity }
-import ./machine { Edge, Machine, StateId }
+import ./machine { Edge, Machine, StateId, holds_along }
+import ./meaning { is_same_name }
 import ./program { NameId }
 
 // A combination of a state of each arm.
@@ -27,6 +30,8 @@ pub table Trouble | description: Str {
 }
 
 pub fn Pairing.new(a: Arm, b: Arm) -> Pairing {
+  claim result.joins(a, b)
+
   Pairing { a: a.machine, b: b.machine, translation: translate(b.program.names, a.program.names) }
 }
 
@@ -57,6 +62,7 @@ pub fn Pairing.handshake(self, pair: Pair) -> Handshake? {
   claim (result is not none) == @can_pass(pair)
   claim if result is some(edges) {
     @after_message(pair) == Pair { a: edges.a.target, b: edges.b.target }
+      and @can_take(pair, edges.a, edges.b)
   }
 
   if @activities(pair) is not (:sending, :receiving) | (:receiving, :sending) { return none }
@@ -102,6 +108,28 @@ fn Pairing.activities(self, pair: Pair) -> (Activity, Activity) {
 
 // The rest of this file defines the words that the claims use.
 
+// It has these arms' machines, and their messages agree exactly when they have the same name.
+pub spec fn Pairing.joins(self, a: Arm, b: Arm) -> Bool {
+  identical(@a, a.machine) and identical(@b, b.machine) and every in_a: Edge {
+    every in_b: Edge {
+      @agree(in_a, in_b)
+        == (in_a.message is some(x)
+          and in_b.message is some(y)
+          and is_same_name(a.program, x, b.program, y))
+    }
+  }
+}
+
+// One arm is sending and the other receiving, and these are edges of theirs that agree.
+pub spec fn Pairing.can_take(self, pair: Pair, a: Edge, b: Edge) -> Bool {
+  a_sends = @a.is_doing(pair.a, :sending) and @b.is_doing(pair.b, :receiving)
+  b_sends = @b.is_doing(pair.b, :sending) and @a.is_doing(pair.a, :receiving)
+  (a_sends or b_sends)
+    and @a.outgoing(pair.a).has(a)
+    and @b.outgoing(pair.b).has(b)
+    and @agree(a, b)
+}
+
 // Nothing can move, and yet an arm is waiting or has crashed.
 pub spec fn Pairing.is_stuck(self, pair: Pair) -> Bool {
   can_move = @a.is_doing(pair.a, :working) or @b.is_doing(pair.b, :working) or @can_pass(pair)
@@ -126,7 +154,7 @@ pub spec fn Pairing.after_message(self, pair: Pair) -> Pair? {
   Pair { a: a.target, b: b.target }
 }
 
-// The arms choose independently, so nothing is lost by letting A finish choosing before B begins.
+// A finishes choosing before B begins. `any_order_of_choices` proves that this loses nothing.
 pub spec fn Pairing.is_choice(self, from: Pair, to: Pair) -> Bool {
   if @a.is_doing(from.a, :working) {
     to.b == from.b and @a.outgoing(from.a).any(edge => edge.target == to.a)
@@ -139,6 +167,21 @@ pub spec fn Pairing.is_choice(self, from: Pair, to: Pair) -> Bool {
 
 pub spec fn Pairing.is_step(self, from: Pair, to: Pair) -> Bool {
   @is_choice(from, to) or @after_message(from) == to
+}
+
+// A list that can be longer than any that code could hold.
+pub spec data PairRun { pairs: List<Pair> }
+
+// Some run ends at this pair, after exactly this many messages.
+pub spec fn Pairing.can_reach(self, pair: Pair, messages: Int) -> Bool {
+  opaque
+  any path: PairRun { @is_run_to(path.pairs, pair, messages) }
+}
+
+pub spec fn Pairing.is_run_to(self, path: [Pair], pair: Pair, messages: Int) -> Bool {
+  @is_run(path)
+    and path[path.size - 1] == pair
+    and @message_count(path[..path.size - 1]) == messages
 }
 
 pub spec fn Pairing.is_run(self, path: [Pair]) -> Bool {

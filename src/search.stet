@@ -3,7 +3,7 @@ part proofs/search
 
 import ./memory { Budget }
 import ./pair_set { PairSet, pair_bytes }
-import ./pairing { Pair, Pairing, Trouble }
+import ./pairing { Pair, Pairing, PairRun, Trouble }
 
 const parent_bytes = 4
 
@@ -24,14 +24,16 @@ type Search {
 pub fn explore(pairing: Pairing, budget: Budget) -> Outcome {
   // The outcome is only clear if no run gets stuck, whatever the budget.
   claim if succeeds and result is :clear(_) {
-    every run: List<Pair> { not pairing.is_stuck_run(run) }
+    every run: PairRun { not pairing.is_stuck_run(run.pairs) }
   }
 
   // A reported path is a run that gets stuck, and no other does so with fewer messages.
   claim if succeeds and result is :stuck(path, _) { pairing.is_stuck_run(path) }
   claim if succeeds and result is :stuck(path, _) {
-    every run: List<Pair> {
-      if pairing.is_stuck_run(run) { pairing.message_count(path) <= pairing.message_count(run) }
+    every run: PairRun {
+      if pairing.is_stuck_run(run.pairs) {
+        pairing.message_count(path) <= pairing.message_count(run.pairs)
+      }
     }
   }
 

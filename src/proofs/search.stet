@@ -55,9 +55,11 @@ spec fn are_followed(pairing: Pairing, pairs: [Pair], count: Int) -> Bool {
 
 // Every run that takes fewer than `depth` messages to reach its end, ends at one of these pairs.
 spec fn covers(pairing: Pairing, pairs: [Pair], depth: Int) -> Bool {
-  every run: List<Pair> {
-    every i in 0..run.size {
-      if pairing.is_run(run) and pairing.message_count(run[..i]) < depth { pairs.has(run[i]) }
+  every run: PairRun {
+    every i in 0..run.pairs.size {
+      if pairing.is_run(run.pairs) and pairing.message_count(run.pairs[..i]) < depth {
+        pairs.has(run.pairs[i])
+      }
     }
   }
 }
@@ -73,7 +75,7 @@ proof fn covers_next_depth(pairing: Pairing, pairs: [Pair], count: Int, depth: I
 proof fn none_stuck_if_closed(pairing: Pairing, pairs: [Pair]) {
   require pairs.has(pairing.start())
   require are_checked(pairing, pairs, pairs.size), are_followed(pairing, pairs, pairs.size)
-  claim every run: List<Pair> {
-    if pairing.is_run(run) { not pairing.is_stuck_run(run) }
+  claim every run: PairRun {
+    if pairing.is_run(run.pairs) { not pairing.is_stuck_run(run.pairs) }
   }
 }
