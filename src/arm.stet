@@ -1,12 +1,15 @@
 // One arm's program, reduced to a small machine of sends and receives.
+part proofs/arm
+
 import ./collapse { collapse }
-import ./faithful { is_faithful }
-import ./machine { Machine, Reduction, StateId }
-import ./meaning { Status }
+import ./controller { activity_of }
+import ./faithful { arrival, can_arrive, is_at, is_faithful }
+import ./machine { Edge, Machine, Reduction, StateId, holds_along, reaches_back, reaches_itself }
+import ./meaning { Status, Steps, can_work_to, passes, work, works_to, works_within }
 import ./memory { Budget }
 import ./merge { merge }
-import ./program { Program }
-import ./unfold { Unfolding, unfold, unfolds }
+import ./program { NameId, Program }
+import ./unfold { Unfolding, is_unfolded, unfold, unfolds }
 
 pub type Arm {
   pub readonly program: Program,

@@ -1,10 +1,16 @@
 // The whole check of two programs, within one memory budget.
-import ./arm { Arm }
-import ./machine { State }
+part proofs/checker
+
+import ./arm { Arm, has_message, keeps_activity, keeps_message, path_is_real }
+import ./machine { Edge, State, StateId, path_extends, reaches_itself, stays_put }
+import ./meaning { Cell, Position, Run, Status, is_same_name, is_sending, passes, works_to }
 import ./memory { Budget, OverLimit }
 import ./pair_set { pair_bytes }
-import ./pairing { Pair, Pairing, Trouble }
-import ./program { Program }
+import ./pairing {
+  Pair, PairRun, Pairing, Trouble, any_order_of_choices, only_one_message_passes, reaches_next,
+  reaches_start,
+}
+import ./program { NameId, Program }
 import ./route { Route, Waypoint }
 import ./search
 
@@ -15,6 +21,8 @@ pub data Approval { a_states: Size, b_states: Size, combinations: Size }
 // The two routes have a waypoint for each message that passes, and a last one where they're stuck.
 pub data Exchange { trouble: Trouble, a: Side, b: Side }
 pub data Side { arm: Arm, route: Route }
+
+pub fn Exchange.message_count(self) -> Int { @a.route.waypoints.size - 1 }
 
 pub fn Side.state_at(self, waypoint: Size) -> State {
   @arm.machine.states[@route.waypoints[waypoint].state]
@@ -29,16 +37,23 @@ pub table Stage | description: Str {
 }
 
 pub fn check(take a: Program, take b: Program, budget: Budget) -> Verdict {
+  claim result.is_right_for(Cell { a: old a, b: old b })
+
   decide(a, b, budget) catch stage { :undecided(stage) }
 }
 
 fn decide(take program_a: Program, take program_b: Program, budget: Budget) -> Verdict fails Stage {
+  claim if succeeds {
+    result.is_right_for(Cell { a: old program_a, b: old program_b })
+  }
+
   b_bytes = program_b.bytes()
   a = Arm.new(program_a, budget.less(b_bytes)) catch OverLimit(_) { fail Stage.reducing_a }
   b = Arm.new(program_b, budget.less(a.bytes())) catch OverLimit(_) { fail Stage.reducing_b }
   remaining = budget.less(a.bytes() + b.bytes()) catch OverLimit(_) { fail Stage.reducing_b }
 
   pairing = Pairing.new(a, b)
+  proof misses_no_stuck_run(a, b, pairing)
   outcome = search.explore(pairing, remaining) catch e {
     match e {
       OverLimit(_) => fail Stage.exploring
@@ -75,6 +90,11 @@ fn routes(
   take path: List<Pair>,
   budget: Budget,
 ) -> (Route, Route) {
+  proved require pairing.is_stuck_run(path)
+  claim if succeeds {
+    result.0.waypoints.size == pairing.message_count(old path) + 1
+  }
+
   (for_a, for_b) = waypoints(pairing, path, budget)
   route_a = Route.new(a, for_a, budget.less(for_b.size * route.waypoint_bytes))
   route_b = Route.new(b, for_b, budget.less(route_a.bytes()))
@@ -86,12 +106,17 @@ fn waypoints(
   take path: List<Pair>,
   budget: Budget,
 ) -> (List<Waypoint>, List<Waypoint>) {
+  proved require pairing.is_stuck_run(path)
+  claim if succeeds { result.0.size == pairing.message_count(old path) + 1 }
+
   // Lists that grew side by side would leave as much again behind them, in outgrown blocks.
   var for_a = List<Waypoint>(), for_b = List<Waypoint>()
   for_a.reserve_exact(path.size)
   for_b.reserve_exact(path.size)
 
   for position, pair in path {
+    invariant for_a.size == pairing.message_count(path[..position]) + Int(position == path.size)
+
     handshake = pairing.handshake(pair)
     if handshake is none and position < path.size - 1 { continue }
     for_a.push(Waypoint { state: pair.a, message: handshake?.a.message })
@@ -100,4 +125,16 @@ fn waypoints(
   }
 
   (for_a, for_b)
+}
+
+// The rest of this file defines the words that the claims use.
+
+pub spec fn Verdict.is_right_for(self, cell: Cell) -> Bool {
+  match self {
+    :approved(_) => every run: Run { not cell.is_stuck_run(run) }
+    :stuck(exchange) => every run: Run {
+      if cell.is_stuck_run(run) { exchange.message_count() <= cell.message_count(run.earlier) }
+    }
+    :undecided(_) => true
+  }
 }

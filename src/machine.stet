@@ -3,6 +3,7 @@ part proofs/machine
 
 import ./controller { Activity }
 import ./faithful { faithful_twice, is_faithful }
+import ./meaning { Steps }
 import ./program { Address, NameId }
 
 pub type StateId = u32
@@ -203,8 +204,6 @@ pub spec fn Machine.reaches(self, from: Int, to: Int) -> Bool {
   opaque
   any steps: Steps { @reaches_within(from, to, steps.count) }
 }
-
-spec data Steps { count: Int }
 
 spec fn Machine.reaches_within(self, from: Int, to: Int, steps: Int) -> Bool {
   decreases steps

@@ -45,6 +45,36 @@ pub spec fn work(arm: Program, status: Status, is_sensor_on: Bool) -> Status? {
   }
 }
 
+pub spec fn works_to(arm: Program, from: Status, to: Status) -> Bool {
+  work(arm, from, false) == to or work(arm, from, true) == to
+}
+
+// For some readings of its sensors, the arm gets there by itself, if it isn't there already.
+pub spec fn can_work_to(arm: Program, from: Status, to: Status) -> Bool {
+  opaque
+  any steps: Steps { works_within(arm, from, to, steps.count) }
+}
+
+// A count that has no limit.
+pub spec data Steps { count: Int }
+
+pub spec fn works_within(arm: Program, from: Status, to: Status, steps: Int) -> Bool {
+  decreases steps
+
+  if from == to { return true }
+  steps > 0
+    and ((work(arm, from, false) is some(next) and works_within(arm, next, to, steps - 1))
+      or (work(arm, from, true) is some(next) and works_within(arm, next, to, steps - 1)))
+}
+
+pub spec fn is_sending(arm: Program, status: Status) -> Bool {
+  next_instruction(arm, status) is :send(_)
+}
+
+pub spec fn is_waiting(arm: Program, status: Status) -> Bool {
+  next_instruction(arm, status) is :send(_) | :receive(_)
+}
+
 // The arm waits to send or receive this message, and goes on to `to` once it has passed.
 pub spec fn passes(arm: Program, from: Status, message: NameId, to: Status) -> Bool {
   match next_instruction(arm, from) {
@@ -58,3 +88,58 @@ pub spec fn passes(arm: Program, from: Status, message: NameId, to: Status) -> B
 pub spec fn is_same_name(a: Program, in_a: NameId, b: Program, in_b: NameId) -> Bool {
   in_a < a.names.size and in_b < b.names.size and a.names[in_a] == b.names[in_b]
 }
+
+// The two arms' programs, and where both arms are.
+pub spec data Cell { a: Program, b: Program }
+pub spec data Position { a: Status = Status {}, b: Status = Status {} }
+
+// One arm sends a message, and the other receives one of the same name.
+pub spec fn Cell.passes_message(self, from: Position, to: Position) -> Bool {
+  is_sending(@a, from.a) != is_sending(@b, from.b) and any in_a: NameId {
+    any in_b: NameId {
+      is_same_name(@a, in_a, @b, in_b)
+        and passes(@a, from.a, in_a, to.a)
+        and passes(@b, from.b, in_b, to.b)
+    }
+  }
+}
+
+pub spec fn Cell.can_pass(self, from: Position) -> Bool {
+  any to: Position { @passes_message(from, to) }
+}
+
+// An arm has crashed, or is waiting and nothing that its partner can go on to do would release it.
+pub spec fn Cell.is_stuck(self, now: Position) -> Bool {
+  a_waits_for_good = is_waiting(@a, now.a) and every b: Status {
+    if can_work_to(@b, now.b, b) { not @can_pass(Position { a: now.a, b }) }
+  }
+
+  b_waits_for_good = is_waiting(@b, now.b) and every a: Status {
+    if can_work_to(@a, now.a, a) { not @can_pass(Position { a, b: now.b }) }
+  }
+
+  has_crashed(@a, now.a) or has_crashed(@b, now.b) or a_waits_for_good or b_waits_for_good
+}
+
+// Either arm may take the next step, at any time.
+pub spec fn Cell.is_step(self, from: Position, to: Position) -> Bool {
+  (works_to(@a, from.a, to.a) and to.b == from.b)
+    or (works_to(@b, from.b, to.b) and to.a == from.a)
+    or @passes_message(from, to)
+}
+
+// The positions that the arms go through before the last one, however many there are.
+pub spec data Run { earlier: List<Position>, last: Position }
+
+pub spec fn Run.at(self, index: Int) -> Position { @earlier.get(index) else @last }
+
+pub spec fn Cell.is_run(self, run: Run) -> Bool {
+  run.at(0) == Position {} and every i in 0..run.earlier.size { @is_step(run.at(i), run.at(i + 1)) }
+}
+
+// A step is a message exactly when both arms were waiting.
+pub spec fn Cell.message_count(self, left: [Position]) -> Int {
+  left.count(from => is_waiting(@a, from.a) and is_waiting(@b, from.b))
+}
+
+pub spec fn Cell.is_stuck_run(self, run: Run) -> Bool { @is_run(run) and @is_stuck(run.last) }

@@ -19,7 +19,7 @@ pub fn write_verdict<E>(verdict: Verdict, write_line: fn(Str) fails E) {
 }
 
 fn write_exchange<E>(exchange: Exchange, write_line: fn(Str) fails E) {
-  messages = exchange.a.route.waypoints.size - 1
+  messages = exchange.message_count()
   write_line("STUCK after {count(messages, "message")}: {exchange.trouble.description}.")
   for waypoint in 0..=messages {
     write_readings("A", exchange.a, waypoint, write_line)

@@ -41,6 +41,8 @@ const reading_bytes = 6
 const scout_bytes = 12 + reading_bytes  // A leg takes at most one reading for each state.
 
 pub fn Route.new(arm: Arm, take waypoints: List<Waypoint>, budget: Budget) -> Route {
+  claim if succeeds { result.waypoints == old waypoints }
+
   state_count = arm.unfolded.states.size
   remaining = budget.less(state_count * scout_bytes)
 

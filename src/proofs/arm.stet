@@ -1,0 +1,157 @@
+// How an arm's program and its two machines follow each other, a step or a path at a time.
+part of arm
+
+// This state of the unfolded machine stands for the status.
+pub spec fn Arm.has(self, state: Int, status: Status) -> Bool { @statuses.get(state) == status }
+
+// The unfolded state that a step of work leads to.
+pub spec fn Arm.after_work(self, state: Int, to: Status) -> Int {
+  opaque
+
+  claim if @statuses.get(state) is some(from) and works_to(@program, from, to) {
+    @has(result, to) and @unfolded.works_to(state, result)
+  } by {
+    prove is_unfolded(@program, @unfolded, @statuses, state)
+    prove @has(@unfolded.outgoing(state)[0].target, to)
+      or @has(@unfolded.outgoing(state)[1].target, to)
+  }
+
+  @unfolded.outgoing(state).first_where(edge => @has(edge.target, to))?.target else 0
+}
+
+// The unfolded state that a message leads to.
+pub spec fn Arm.after_message(self, state: Int, message: NameId) -> StateId {
+  @unfolded.outgoing(state).first_where(edge => edge.message == message)?.target else 0
+}
+
+// The machine has each message that the program has.
+pub proof fn keeps_message(arm: Arm, state: Int, from: Status, message: NameId, to: Status) {
+  spec next = arm.after_message(state, message)
+
+  require arm.has(state, from), passes(arm.program, from, message, to)
+
+  claim arm.has(next, to)
+  claim arm.machine.outgoing(arm.state_of[state]).has(Edge { message, target: arm.state_of[next] })
+
+  prove is_unfolded(arm.program, arm.unfolded, arm.statuses, state)
+  prove any edge in arm.unfolded.outgoing(state) {
+    edge.message == message and arm.has(edge.target, to)
+  }
+}
+
+// The program has each message that the machine has.
+pub proof fn has_message(arm: Arm, state: Int, from: Status, message: NameId, target: StateId) {
+  spec next = arm.after_message(state, message)
+
+  require arm.has(state, from), not arm.unfolded.is_doing(state, :working)
+  require arm.machine.outgoing(arm.state_of[state]).has(Edge { message, target })
+
+  claim arm.unfolded.outgoing(state).has(Edge { message, target: next })
+  claim next < arm.statuses.size
+    and arm.state_of[next] == target
+    and passes(arm.program, from, message, arm.statuses[next])
+
+  prove is_unfolded(arm.program, arm.unfolded, arm.statuses, state)
+  prove any edge in arm.unfolded.outgoing(state) {
+    edge.message == message and arm.state_of[edge.target] == target
+  }
+}
+
+pub proof fn keeps_activity(arm: Arm, state: Int, status: Status) {
+  spec activity = activity_of(arm.program, status)
+
+  require arm.has(state, status)
+
+  claim arm.unfolded.is_doing(state, activity)
+  claim activity is :working or arm.machine.is_doing(arm.state_of[state], activity)
+
+  prove is_unfolded(arm.program, arm.unfolded, arm.statuses, state)
+}
+
+proof fn has_steps(program: Program, from: Status, to: Status, steps: Steps) {
+  require works_within(program, from, to, steps.count)
+  claim can_work_to(program, from, to)
+}
+
+proof fn works_back(program: Program, from: Status, next: Status, to: Status) {
+  require works_to(program, from, next), can_work_to(program, next, to)
+  claim can_work_to(program, from, to)
+
+  prove every steps: Steps {
+    if works_within(program, next, to, steps.count) { can_work_to(program, from, to) }
+  } by {
+    prove works_within(program, next, to, max(steps.count, 0))
+    has_steps(program, from, to, Steps { count: max(steps.count, 0) + 1 })
+  }
+}
+
+pub proof fn step_is_real(arm: Arm, from: Int, to: Int) {
+  require arm.unfolded.works_to(from, to)
+  claim 0 <= to < arm.statuses.size and works_to(arm.program, arm.statuses[from], arm.statuses[to])
+
+  prove is_unfolded(arm.program, arm.unfolded, arm.statuses, from)
+}
+
+pub proof fn path_is_real(arm: Arm, from: Int, to: Int) {
+  require 0 <= from < arm.statuses.size, 0 <= to < arm.statuses.size, arm.unfolded.reaches(from, to)
+  claim can_work_to(arm.program, arm.statuses[from], arm.statuses[to])
+
+  goal = arm.statuses[to]
+  has_steps(arm.program, goal, goal, Steps { count: 0 })
+  prove every state, status in arm.statuses {
+    every next, later in arm.statuses {
+      if arm.unfolded.works_to(state, next) and can_work_to(arm.program, later, goal) {
+        can_work_to(arm.program, status, goal)
+      }
+    }
+  } by {
+    step_is_real(arm, state, next)
+    works_back(arm.program, status, later, goal)
+  }
+
+  // If the goal were out of reach at the start of the path, it would still be at the end.
+  if not can_work_to(arm.program, arm.statuses[from], goal) {
+    holds_along(
+      arm.unfolded,
+      from,
+      to,
+      state => arm.statuses.get(state) is some(status)
+        and not can_work_to(arm.program, status, goal),
+    )
+  }
+}
+
+// Where the machine ends up if it takes the first way at each choice.
+spec fn Arm.last_choice(self, state: Int) -> Int {
+  decreases state
+  claim @machine.reaches(state, result) and not @machine.is_doing(result, :working)
+  claim if 0 <= state < @machine.states.size { 0 <= result < @machine.states.size }
+
+  if not @machine.is_doing(state, :working) {
+    reaches_itself(@machine, state)
+    return state
+  }
+
+  next = @machine.outgoing(state)[0].target
+  last = @last_choice(next)
+  reaches_back(@machine, state, next, last)
+  last
+}
+
+// An unfolded state that the arm can work its way to, where it stops working or loops for ever.
+pub spec fn Arm.settled(self, state: Int) -> Int {
+  opaque
+
+  require 0 <= state < @statuses.size
+  claim @unfolded.reaches(state, result) and @is_settled(result)
+
+  goal = @last_choice(@state_of[state])
+  prove can_arrive(@unfolded, @machine, @state_of, state, goal)
+  arrival(@unfolded, @machine, @state_of, state, goal)
+}
+
+pub spec fn Arm.is_settled(self, state: Int) -> Bool {
+  0 <= state < @state_of.size
+    and is_at(@unfolded, @machine, @state_of, state, @state_of[state])
+    and not @machine.is_doing(@state_of[state], :working)
+}
