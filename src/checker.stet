@@ -131,7 +131,7 @@ fn waypoints(
 
 pub spec fn Verdict.is_right_for(self, cell: Cell) -> Bool {
   match self {
-    :approved(_) => every run: Run { not cell.is_stuck_run(run) }
+    :approved(_) => cell.is_safe()
     :stuck(exchange) => every run: Run {
       if cell.is_stuck_run(run) { exchange.message_count() <= cell.message_count(run.earlier) }
     }

@@ -7,6 +7,7 @@ import ./assembler
 import ./bytecode
 import ./checker { Verdict }
 import ./listing
+import ./meaning { Cell }
 import ./memory { Budget, Limit, OverLimit }
 import ./program { Program }
 import ./report
@@ -43,6 +44,18 @@ const exit_over_limit: u8 = 3
 type Unusable { file: Text, reason: Text }
 
 fn main() -> u8 {
+  // `check` exits with 0 only if the programs in the two files that it names can't get stuck.
+  claim after cli.read<Command>(_, _, _, _, _) returned :check(a, b, _) {
+    if result == 0 { were_safe(a, b) }
+  }
+
+  // Any verdict that's printed is right for those programs.
+  claim before report.write_verdict(written, _) {
+    any cli.read<Command>(_, _, _, _, _) returned command {
+      command is :check(a, b, _) and was_right_for(a, b, written)
+    }
+  }
+
   command = cli.read<Command>("converse") catch e { return cli.report(e) }
   run(command) catch e {
     (exit_code, message) = match e {
@@ -90,6 +103,8 @@ fn check(a: cli.File, b: cli.File, budget: Budget) -> u8 {
 }
 
 fn check_files(a_file: cli.File, b_file: cli.File, budget: Budget) -> Verdict {
+  claim if succeeds { was_right_for(a_file, b_file, result) }
+
   a = load(a_file, budget) catch OverLimit(_) { return :undecided(:reducing_a) }
   b = load(b_file, budget.less(a.bytes())) catch OverLimit(_) { return :undecided(:reducing_b) }
   checker.check(a, b, budget)
@@ -109,6 +124,12 @@ fn assemble(source: cli.File, out: Path) {
 }
 
 fn load(file: cli.File, budget: Budget) -> Program {
+  claim if succeeds {
+    any io.read(path, _) returned bytes {
+      path == file.path() and bytecode.decode(bytes) returns decoded and decoded == result
+    }
+  }
+
   max_bytes = budget.bytes / bytecode.loading_factor
   bytes = io.read(file.path(), max_bytes) catch io.Error { reason: :too_large, .. } {
     fail OverLimit {}
@@ -123,4 +144,22 @@ fn print_lines(write: fn(fn(Str) fails io.Error) fails io.Error) {
     add(line)
     add("\n")
   }))
+}
+
+// The rest of this file defines the words that the claims use.
+
+spec fn were_safe(a_file: cli.File, b_file: cli.File) -> Bool {
+  any load(first, _) returned a {
+    any load(second, _) returned b {
+      first == a_file and second == b_file and Cell { a, b }.is_safe()
+    }
+  }
+}
+
+spec fn was_right_for(a_file: cli.File, b_file: cli.File, verdict: Verdict) -> Bool {
+  verdict is :undecided(_) or any load(first, _) returned a {
+    any load(second, _) returned b {
+      first == a_file and second == b_file and verdict.is_right_for(Cell { a, b })
+    }
+  }
 }

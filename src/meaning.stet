@@ -143,3 +143,7 @@ pub spec fn Cell.message_count(self, left: [Position]) -> Int {
 }
 
 pub spec fn Cell.is_stuck_run(self, run: Run) -> Bool { @is_run(run) and @is_stuck(run.last) }
+
+pub spec fn Cell.is_safe(self) -> Bool {
+  every run: Run { not @is_stuck_run(run) }
+}
