@@ -1,8 +1,8 @@
 // The whole check of two programs, within one memory budget.
-part proofs/checker
+part proofs/checker, proofs/exchange
 
 import ./arm { Arm, has_message, keeps_activity, keeps_message, path_is_real }
-import ./machine { Edge, State, StateId, path_extends, reaches_itself, stays_put }
+import ./machine { Edge, Machine, State, StateId, path_extends, reaches_itself, stays_put }
 import ./meaning { Cell, Position, Run, Status, is_same_name, is_sending, passes, works_to }
 import ./memory { Budget, OverLimit }
 import ./pair_set { pair_bytes }
@@ -11,7 +11,7 @@ import ./pairing {
   reaches_start,
 }
 import ./program { NameId, Program }
-import ./route { Route, Waypoint }
+import ./route { Route, Waypoint, can_visit, departure, is_next }
 import ./search
 
 pub type Verdict = approved(Approval) | stuck(Exchange) | undecided(Stage)
@@ -90,7 +90,9 @@ fn routes(
   take path: List<Pair>,
   budget: Budget,
 ) -> (Route, Route) {
-  proved require pairing.is_stuck_run(path)
+  proved require pairing.joins(a, b) and pairing.is_stuck_run(path)
+  claim if succeeds { are_stops(pairing, result.0.waypoints, result.1.waypoints) }
+  claim if succeeds { result.0.is_traced(a) and result.1.is_traced(b) }
   claim if succeeds {
     result.0.waypoints.size == pairing.message_count(old path) + 1
   }
@@ -107,6 +109,7 @@ fn waypoints(
   budget: Budget,
 ) -> (List<Waypoint>, List<Waypoint>) {
   proved require pairing.is_stuck_run(path)
+  claim if succeeds { are_stops(pairing, result.0, result.1) }
   claim if succeeds { result.0.size == pairing.message_count(old path) + 1 }
 
   // Lists that grew side by side would leave as much again behind them, in outgrown blocks.
@@ -114,11 +117,32 @@ fn waypoints(
   for_a.reserve_exact(path.size)
   for_b.reserve_exact(path.size)
 
+  proof {
+    reaches_itself(pairing.a, pairing.a.start)
+    reaches_itself(pairing.b, pairing.b.start)
+  }
+
   for position, pair in path {
     invariant for_a.size == pairing.message_count(path[..position]) + Int(position == path.size)
+    invariant if position < path.size {
+      lead_to(pairing, for_a, for_b, path[position])
+    } else {
+      are_stops(pairing, for_a, for_b)
+    }
 
+    proof if position < path.size - 1 { prove pairing.is_step(pair, path[position + 1]) }
     handshake = pairing.handshake(pair)
-    if handshake is none and position < path.size - 1 { continue }
+    if handshake is none and position < path.size - 1 {
+      proof follows_choice(pairing, for_a, for_b, pair, path[position + 1])
+      continue
+    }
+
+    proof if handshake is some(edges) {
+      follows_handshake(pairing, for_a, for_b, pair, edges.a, edges.b)
+    } else {
+      ends_stuck(pairing, for_a, for_b, pair)
+    }
+
     for_a.push(Waypoint { state: pair.a, message: handshake?.a.message })
     for_b.push(Waypoint { state: pair.b, message: handshake?.b.message })
     budget.check(path.size * pair_bytes + 2 * for_a.size * route.waypoint_bytes)

@@ -186,6 +186,11 @@ pub fn Reduction.then(edit self, take next: Reduction) {
 
 pub fn Reduction.bytes(self) -> Size { @machine.bytes() + @state_of.size * id_bytes }
 
+// Where a state's edge for this message leads.
+pub spec fn Machine.target_of(self, state: Int, message: NameId?) -> StateId {
+  @outgoing(state).first_where(edge => edge.message == message)?.target else 0
+}
+
 // Each choice has a way to go, and they all lead to earlier states, so no arm can choose for ever.
 pub spec fn Machine.choices_end(self) -> Bool {
   every id, state in @states {

@@ -21,7 +21,7 @@ pub fn Numbering.new<T>() -> Numbering<T> {
 // Returns the item's number, which is the next one if the item is new.
 pub fn Numbering.add<T: Hashed + Equal + Plain>(edit self, item: T) -> u32 {
   claim result < @items.size and @items[result] == item
-  claim @items == old @items or @items == old @items + [item]
+  claim @items == old @items or (@items == old @items + [item] and result == old @items.size)
 
   if 4 * @items.size >= 3 * @slots.size { @grow() }
 

@@ -59,6 +59,7 @@ pub fn Pairing.start(self) -> Pair { Pair { a: @a.start, b: @b.start } }
 
 // A send has one edge and a receive has no message twice, so at most one message can pass.
 pub fn Pairing.handshake(self, pair: Pair) -> Handshake? {
+  claim pair.a < @a.states.size and pair.b < @b.states.size
   claim (result is not none) == @can_pass(pair)
   claim if result is some(edges) {
     @after_message(pair) == Pair { a: edges.a.target, b: edges.b.target }

@@ -1,11 +1,16 @@
 // Turns a path in an arm's machine back into a path in its program, with the readings that it
 // needs.
+part proofs/route
+
 import splitmix
-import ./arm { Arm }
-import ./machine { StateId }
+import ./arm { Arm, has_message, keeps_activity }
+import ./faithful { arrival, can_arrive, is_at }
+import ./machine { Edge, Machine, StateId, holds_along, reaches_back, reaches_itself }
+import ./meaning { Status, Steps, next_instruction, work }
+import ./unfold { is_unfolded }
 import ./memory { Budget }
 import ./numbering { Hashed, Numbering }
-import ./program { Address, NameId }
+import ./program { Address, NameId, Program }
 
 // A state of the machine that isn't a choice, and the message that the arm leaves it by, if it
 // does.
@@ -34,6 +39,10 @@ pub type Route {
 
 // A breadth-first search of the unfolded machine's silent edges.
 type Scout { came_from: List<StateId?>, queue: List<StateId> = [] }
+  claim every state in @queue { state < @came_from.size and @came_from[state] is not none }
+  claim every state, from in @came_from {
+    from is none or any queued in @queue { queued == state }
+  }
 
 pub const waypoint_bytes = 8
 const leg_bytes = 24 + 8 + numbering.slot_bytes  // This includes its Journey.
@@ -41,7 +50,11 @@ const reading_bytes = 6
 const scout_bytes = 12 + reading_bytes  // A leg takes at most one reading for each state.
 
 pub fn Route.new(arm: Arm, take waypoints: List<Waypoint>, budget: Budget) -> Route {
-  claim if succeeds { result.waypoints == old waypoints }
+  proved require can_visit(arm.machine, waypoints)
+  claim if succeeds { result.waypoints == old waypoints and result.is_traced(arm) }
+
+  // Every path in the machine can be traced. The hash table of journeys is only tested.
+  claim never panics except [Numbering.add, Numbering.grow]
 
   state_count = arm.unfolded.states.size
   remaining = budget.less(state_count * scout_bytes)
@@ -49,7 +62,17 @@ pub fn Route.new(arm: Arm, take waypoints: List<Waypoint>, budget: Budget) -> Ro
   var route = Route { waypoints }, scout = Scout { came_from: List.filled(state_count, none) }
   var journeys = Numbering<Journey>.new(), from = arm.unfolded.start
   route.leg_to_waypoint.reserve_exact(route.waypoints.size)
-  for waypoint in route.waypoints {
+  for position, waypoint in route.waypoints {
+    invariant route.waypoints == old waypoints and scout.came_from.size == state_count
+    invariant route.leg_to_waypoint.size == position and route.has_legs(arm, journeys.items)
+    invariant every i in 0..position { route.has_leg_to(arm, journeys.items, i) }
+    invariant position == route.waypoints.size
+      or (from == route.departure(arm, position)
+        and from < state_count
+        and arm.state_of[from] == departure(arm.machine, route.waypoints, position))
+
+    spec before = route
+    spec known = journeys.items
     journey = Journey { from, to: waypoint.state }
     leg = journeys.add(journey)
     if leg == route.legs.size {
@@ -57,20 +80,30 @@ pub fn Route.new(arm: Arm, take waypoints: List<Waypoint>, budget: Budget) -> Ro
     }
 
     route.leg_to_waypoint.push(leg)
+    prove route.has_legs(arm, journeys.items) by { keeps_legs(arm, before, route, known) }
+    prove every i in 0..position { route.has_leg_to(arm, journeys.items, i) } by {
+      prove before.has_leg_to(arm, known, i)
+    }
+
+    prove route.has_leg_to(arm, journeys.items, position)
     remaining.check(route.bytes())
 
     if waypoint.message is not none {
+      proof leaves_waypoint(arm, route.legs[leg].end, waypoint)
       edge = arm.unfolded.edges_from(route.legs[leg].end)
         .first_where(edge => edge.message == waypoint.message)
       from = edge?.target else panic("a state has the messages of the one that stands for it")
     }
   }
 
+  proof traced_when_done(arm, route, journeys.items)
   route
 }
 
 // What the sensors read on the way to a waypoint, in order.
 pub fn Route.readings_before(self, waypoint: Size) -> [Reading] {
+  claim result == @readings_to(waypoint)
+
   leg = @legs[@leg_to_waypoint[waypoint]]
   @readings[leg.readings_start..leg.readings_end]
 }
@@ -80,40 +113,73 @@ pub fn Route.bytes(self) -> Size {
 }
 
 fn Scout.find_leg(edit self, arm: Arm, journey: Journey, edit readings: List<Reading>) -> Leg {
+  proved require @came_from.size == arm.unfolded.states.size and can_travel(arm, journey)
+  claim @came_from.size == old @came_from.size and (old readings).is_prefix_of(readings)
+  claim result.makes(arm, journey, readings)
+  claim never panics
+
   end = @search(arm, journey)
 
   readings_start = readings.size
   var state = end
+  spec var ahead = List<Reading>()
+  proof {
+    reaches_itself(arm.unfolded, end)
+    has_steps(arm.program, arm.statuses[end], [], arm.statuses[end], Steps { count: 0 })
+  }
+
   while state != journey.from {
+    invariant @has_reached(state) and arm.unfolded.reaches(state, end)
+    invariant readings == old readings + ahead.reversed()
+    invariant reads(arm.program, arm.statuses[state], ahead, arm.statuses[end])
+
     previous = @came_from[state] else panic("the search reached this state")
+    proof {
+      reads_back(arm, previous, state, ahead, end)
+      reaches_back(arm.unfolded, previous, state, end)
+    }
+
     address = arm.unfolded.states[previous].address
     if arm.program.code[address] is :sense(sensor, _) {
       when_off = arm.unfolded.edges_from(previous)[0].target
       readings.push(Reading { address, sensor, is_on: state != when_off })
     }
 
+    spec ahead = readings_of_step(arm, previous, state) + ahead
     state = previous
   }
 
   readings[readings_start..].reverse()
+  prove readings[readings_start..] == ahead
   Leg { readings_start, readings_end: readings.size, end }
 }
 
 // Returns the nearest unfolded state at which the journey can end.
 fn Scout.search(edit self, arm: Arm, journey: Journey) -> StateId {
+  proved require @came_from.size == arm.unfolded.states.size and can_travel(arm, journey)
+  claim @is_tree(arm, journey.from) and @has_reached(result) and ends_at(arm, result, journey.to)
+  claim never panics
+
   while @queue.pop() is some(state) { @came_from[state] = none }
   @reach(journey.from, journey.from)
 
   var visited = 0
   while @queue.get(visited) is some(state) {
+    invariant @is_tree(arm, journey.from) and @has_visited(arm, journey.to, visited)
+
     if has_arrived(arm, state, journey.to) { return state }
-    for edge in arm.unfolded.edges_from(state) {
+    edges = arm.unfolded.edges_from(state)
+    for position, edge in edges {
+      invariant @is_tree(arm, journey.from) and @has_visited(arm, journey.to, visited)
+      invariant @queue.get(visited) == state and @has_followed(edges[..position])
+
       if edge.message is none { @reach(edge.target, state) }
     }
 
     visited += 1
   }
 
+  proof arrives_if_closed(self, arm, journey)
   panic("every path in the machine comes from one in the program")
 }
 
@@ -125,8 +191,104 @@ fn Scout.reach(edit self, state: StateId, from: StateId) {
 
 // The goal also stands for the working states that can only lead to it, which aren't there yet.
 fn has_arrived(arm: Arm, state: StateId, goal: StateId) -> Bool {
+  proved require state < arm.unfolded.states.size and goal < arm.machine.states.size
+  claim result == ends_at(arm, state, goal)
+
+  proof keeps_activity(arm, state, arm.statuses[state])
   (here, there) = (arm.unfolded.states[state], arm.machine.states[goal])
   arm.state_of[state] == goal
     and here.address == there.address
     and (here.activity == there.activity or there.activity is :looping)
+}
+
+// The rest of this file defines the words that the claims use.
+
+// The machine can go from each waypoint to the next, by its message and then by choices.
+pub spec fn can_visit(machine: Machine, waypoints: [Waypoint]) -> Bool {
+  every i, waypoint in waypoints {
+    is_next(machine, waypoints, i) and (waypoint.message is none) == (i == waypoints.size - 1)
+  }
+}
+
+pub spec fn is_next(machine: Machine, waypoints: [Waypoint], i: Int) -> Bool {
+  waypoint = waypoints.get(i) else return false
+  waypoint.state < machine.states.size
+    and machine.reaches(departure(machine, waypoints, i), waypoint.state)
+    and not machine.is_doing(waypoint.state, :working)
+    and (waypoint.message is none or machine.outgoing(waypoint.state).has(waypoint.edge(machine)))
+}
+
+pub spec fn Waypoint.edge(self, machine: Machine) -> Edge {
+  Edge { message: @message, target: machine.target_of(@state, @message) }
+}
+
+// Where the machine sets out from, on its way to a waypoint.
+pub spec fn departure(machine: Machine, waypoints: [Waypoint], i: Int) -> StateId {
+  if waypoints.get(i - 1) is some(previous) { previous.edge(machine).target } else { machine.start }
+}
+
+// The same in the unfolded machine.
+pub spec fn Route.departure(self, arm: Arm, i: Int) -> StateId {
+  previous = @waypoints.get(i - 1) else return arm.unfolded.start
+  arm.unfolded.target_of(@stop(i - 1), previous.message)
+}
+
+// The unfolded state that the arm is in at a waypoint.
+pub spec fn Route.stop(self, i: Int) -> StateId { @leg_to(i)?.end else 0 }
+
+pub spec fn Route.readings_to(self, i: Int) -> [Reading] {
+  leg = @leg_to(i) else return []
+  if leg.readings_start <= leg.readings_end <= @readings.size {
+    @readings[leg.readings_start..leg.readings_end]
+  } else {
+    []
+  }
+}
+
+spec fn Route.leg_to(self, i: Int) -> Leg? { @legs.get(try @leg_to_waypoint.get(i)) }
+
+pub spec fn Route.is_traced(self, arm: Arm) -> Bool {
+  every i, waypoint in @waypoints {
+    ends_at(arm, @stop(i), waypoint.state)
+      and travels(arm, @departure(arm, i), @readings_to(i), @stop(i))
+  }
+}
+
+spec fn ends_at(arm: Arm, state: Int, goal: Int) -> Bool {
+  is_at(arm.unfolded, arm.machine, arm.state_of, state, goal)
+}
+
+spec fn travels(arm: Arm, from: StateId, readings: [Reading], to: StateId) -> Bool {
+  from < arm.statuses.size
+    and to < arm.statuses.size
+    and arm.unfolded.reaches(from, to)
+    and reads(arm.program, arm.statuses[from], readings, arm.statuses[to])
+}
+
+// The program works its way from one status to the other, and takes exactly these readings.
+pub spec fn reads(program: Program, from: Status, readings: [Reading], to: Status) -> Bool {
+  opaque
+  any steps: Steps { reads_within(program, from, readings, to, steps.count) }
+}
+
+spec fn reads_within(
+  program: Program,
+  from: Status,
+  readings: [Reading],
+  to: Status,
+  steps: Int,
+) -> Bool {
+  decreases steps
+
+  if from == to and readings.is_empty() { return true }
+  if steps <= 0 { return false }
+  :sense(sensor, _) = next_instruction(program, from)
+    else return work(program, from, false) is some(next)
+      and reads_within(program, next, readings, to, steps - 1)
+
+  readings.first() is some(reading)
+    and reading.address == from.address
+    and reading.sensor == sensor
+    and work(program, from, reading.is_on) is some(next)
+    and reads_within(program, next, readings[1..], to, steps - 1)
 }

@@ -19,14 +19,9 @@ pub spec fn Arm.after_work(self, state: Int, to: Status) -> Int {
   @unfolded.outgoing(state).first_where(edge => @has(edge.target, to))?.target else 0
 }
 
-// The unfolded state that a message leads to.
-pub spec fn Arm.after_message(self, state: Int, message: NameId) -> StateId {
-  @unfolded.outgoing(state).first_where(edge => edge.message == message)?.target else 0
-}
-
 // The machine has each message that the program has.
 pub proof fn keeps_message(arm: Arm, state: Int, from: Status, message: NameId, to: Status) {
-  spec next = arm.after_message(state, message)
+  spec next = arm.unfolded.target_of(state, message)
 
   require arm.has(state, from), passes(arm.program, from, message, to)
 
@@ -41,7 +36,7 @@ pub proof fn keeps_message(arm: Arm, state: Int, from: Status, message: NameId, 
 
 // The program has each message that the machine has.
 pub proof fn has_message(arm: Arm, state: Int, from: Status, message: NameId, target: StateId) {
-  spec next = arm.after_message(state, message)
+  spec next = arm.unfolded.target_of(state, message)
 
   require arm.has(state, from), not arm.unfolded.is_doing(state, :working)
   require arm.machine.outgoing(arm.state_of[state]).has(Edge { message, target })

@@ -94,7 +94,7 @@ proof fn follow_run(
       }
     } by {
       follow_message(a, b, pairing, now, in_a, in_b, from, messages, x, y, next)
-      (to_a, to_b) = (a.after_message(in_a, x), b.after_message(in_b, y))
+      (to_a, to_b) = (a.unfolded.target_of(in_a, x), b.unfolded.target_of(in_b, y))
       follow_run(a, b, pairing, run, done + 1, to_a, to_b, Pair {
         a: a.state_of[to_a],
         b: b.state_of[to_b],
@@ -127,7 +127,7 @@ proof fn follow_message(
   y: NameId,
   next: Position,
 ) {
-  spec (to_a, to_b) = (a.after_message(in_a, x), b.after_message(in_b, y))
+  spec (to_a, to_b) = (a.unfolded.target_of(in_a, x), b.unfolded.target_of(in_b, y))
 
   require pairing.joins(a, b), is_followed(a, b, pairing, now, in_a, in_b, from, messages)
   require is_sending(a.program, now.a) != is_sending(b.program, now.b),
@@ -238,8 +238,8 @@ proof fn handshake_is_real(
     prove cell.passes_message(
       Position { a: a.statuses[in_a], b: b.statuses[in_b] },
       Position {
-        a: a.statuses[a.after_message(in_a, sent)],
-        b: b.statuses[b.after_message(in_b, received)],
+        a: a.statuses[a.unfolded.target_of(in_a, sent)],
+        b: b.statuses[b.unfolded.target_of(in_b, received)],
       },
     )
   }

@@ -1,0 +1,141 @@
+// Why the scout always arrives, and why a leg's readings take the program along it.
+part of route
+
+spec fn can_travel(arm: Arm, journey: Journey) -> Bool {
+  journey.from < arm.state_of.size
+    and journey.to < arm.machine.states.size
+    and arm.machine.reaches(arm.state_of[journey.from], journey.to)
+}
+
+spec fn Scout.has_reached(self, state: Int) -> Bool {
+  0 <= state < @came_from.size and @came_from[state] is not none
+}
+
+// Each state that has been reached, apart from the root, is one silent step from another.
+spec fn Scout.is_tree(self, arm: Arm, root: StateId) -> Bool {
+  @came_from.size == arm.unfolded.states.size
+    and @has_reached(root)
+    and every state, from in @came_from {
+      if from is some(previous) and state != root {
+        @has_reached(previous) and arm.unfolded.works_to(previous, state)
+      }
+    }
+}
+
+// None of the first states in the queue is the goal, and their silent edges have been followed.
+spec fn Scout.has_visited(self, arm: Arm, goal: StateId, count: Int) -> Bool {
+  0 <= count <= @queue.size and every i in 0..count {
+    not ends_at(arm, @queue[i], goal) and @has_followed(arm.unfolded.outgoing(@queue[i]))
+  }
+}
+
+spec fn Scout.has_followed(self, edges: [Edge]) -> Bool {
+  every edge in edges {
+    if edge.message is none { @has_reached(edge.target) }
+  }
+}
+
+// The queue can't run out before the scout has arrived.
+proof fn arrives_if_closed(scout: Scout, arm: Arm, journey: Journey) {
+  require can_travel(arm, journey), scout.is_tree(arm, journey.from)
+  claim not scout.has_visited(arm, journey.to, scout.queue.size)
+
+  prove can_arrive(arm.unfolded, arm.machine, arm.state_of, journey.from, journey.to)
+
+  end = arrival(arm.unfolded, arm.machine, arm.state_of, journey.from, journey.to)
+  if scout.has_visited(arm, journey.to, scout.queue.size) {
+    holds_along(arm.unfolded, journey.from, end, state => scout.has_reached(state))
+  }
+}
+
+spec fn readings_of_step(arm: Arm, from: StateId, to: StateId) -> [Reading] {
+  state = arm.unfolded.states.get(from) else return []
+  some(:sense(sensor, _)) = arm.program.code.get(state.address) else return []
+  [
+    Reading {
+      address: state.address,
+      sensor,
+      is_on: arm.unfolded.outgoing(from).first()?.target != to,
+    },
+  ]
+}
+
+proof fn has_steps(program: Program, from: Status, readings: [Reading], to: Status, steps: Steps) {
+  require reads_within(program, from, readings, to, steps.count)
+  claim reads(program, from, readings, to)
+}
+
+proof fn reads_back(arm: Arm, from: StateId, next: StateId, ahead: [Reading], end: StateId) {
+  spec readings = readings_of_step(arm, from, next) + ahead
+
+  require arm.unfolded.works_to(from, next), next < arm.statuses.size, end < arm.statuses.size
+  require reads(arm.program, arm.statuses[next], ahead, arm.statuses[end])
+
+  claim reads(arm.program, arm.statuses[from], readings, arm.statuses[end])
+  claim arm.unfolded.states[from].address < arm.program.code.size
+
+  prove is_unfolded(arm.program, arm.unfolded, arm.statuses, from)
+  (start, middle, goal) = (arm.statuses[from], arm.statuses[next], arm.statuses[end])
+  prove every steps: Steps {
+    if reads_within(arm.program, middle, ahead, goal, steps.count) {
+      reads(arm.program, start, readings, goal)
+    }
+  } by {
+    prove reads_within(arm.program, middle, ahead, goal, max(steps.count, 0))
+    has_steps(arm.program, start, readings, goal, Steps { count: max(steps.count, 0) + 1 })
+  }
+}
+
+spec fn Leg.makes(self, arm: Arm, journey: Journey, readings: [Reading]) -> Bool {
+  @readings_start <= @readings_end <= readings.size
+    and ends_at(arm, @end, journey.to)
+    and travels(arm, journey.from, readings[@readings_start..@readings_end], @end)
+}
+
+// The first legs make these journeys.
+spec fn Route.starts_with_legs(self, arm: Arm, journeys: [Journey]) -> Bool {
+  journeys.size <= @legs.size
+    and every i, journey in journeys { @legs[i].makes(arm, journey, @readings) }
+}
+
+spec fn Route.has_legs(self, arm: Arm, journeys: [Journey]) -> Bool {
+  @legs.size == journeys.size and @starts_with_legs(arm, journeys)
+}
+
+spec fn Route.has_leg_to(self, arm: Arm, journeys: [Journey], i: Int) -> Bool {
+  @waypoints.get(i) is some(waypoint)
+    and @leg_to_waypoint.get(i) is some(leg)
+    and journeys.get(leg) == Journey { from: @departure(arm, i), to: waypoint.state }
+}
+
+proof fn keeps_legs(arm: Arm, before: Route, after: Route, journeys: [Journey]) {
+  require before.has_legs(arm, journeys),
+    before.legs.is_prefix_of(after.legs),
+    before.readings.is_prefix_of(after.readings)
+  claim after.starts_with_legs(arm, journeys)
+
+  prove every leg in before.legs {
+    before.readings[leg.readings_start..leg.readings_end]
+      == after.readings[leg.readings_start..leg.readings_end]
+  }
+}
+
+proof fn leaves_waypoint(arm: Arm, stop: StateId, waypoint: Waypoint) {
+  spec next = arm.unfolded.target_of(stop, waypoint.message)
+
+  require ends_at(arm, stop, waypoint.state), waypoint.message is not none
+  require arm.machine.outgoing(waypoint.state).has(waypoint.edge(arm.machine))
+
+  claim arm.unfolded.outgoing(stop).has(Edge { message: waypoint.message, target: next })
+  claim next < arm.state_of.size and arm.state_of[next] == waypoint.edge(arm.machine).target
+
+  if waypoint.message is some(message) {
+    has_message(arm, stop, arm.statuses[stop], message, waypoint.edge(arm.machine).target)
+  }
+}
+
+proof fn traced_when_done(arm: Arm, route: Route, journeys: [Journey]) {
+  require route.has_legs(arm, journeys),
+    every i in 0..route.waypoints.size { route.has_leg_to(arm, journeys, i) }
+  claim route.is_traced(arm)
+}
