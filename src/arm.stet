@@ -4,7 +4,9 @@ part proofs/arm
 import ./collapse { collapse }
 import ./controller { activity_of }
 import ./faithful { arrival, can_arrive, is_at, is_faithful }
-import ./machine { Edge, Machine, Reduction, StateId, holds_along, reaches_back, reaches_itself }
+import ./machine {
+  Edge, Machine, Reduction, StateId, holds_along, path_extends, reaches_back, reaches_itself,
+}
 import ./meaning { Status, Steps, can_work_to, passes, work, works_to, works_within }
 import ./memory { Budget }
 import ./merge { merge }

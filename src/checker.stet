@@ -1,9 +1,15 @@
 // The whole check of two programs, within one memory budget.
 part proofs/checker, proofs/exchange
 
-import ./arm { Arm, has_message, keeps_activity, keeps_message, path_is_real }
+import ./arm {
+  Arm, first_step, has_message, keeps_activity, keeps_message, keeps_path, path_is_real,
+}
+import ./controller { activity_of }
 import ./machine { Edge, Machine, State, StateId, path_extends, reaches_itself, stays_put }
-import ./meaning { Cell, Position, Run, Status, is_same_name, is_sending, passes, works_to }
+import ./meaning {
+  Cell, Position, Run, Status, Steps, can_work_to, work, works_within, is_same_name, is_sending,
+  passes, works_to,
+}
 import ./memory { Budget, OverLimit }
 import ./pair_set { pair_bytes }
 import ./pairing {
@@ -11,8 +17,9 @@ import ./pairing {
   reaches_start,
 }
 import ./program { NameId, Program }
-import ./route { Route, Waypoint, can_visit, departure, is_next }
+import ./route { Route, Waypoint, can_visit, departure, is_next, reads }
 import ./search
+import ./unfold { is_unfolded }
 
 pub type Verdict = approved(Approval) | stuck(Exchange) | undecided(Stage)
 
@@ -74,6 +81,14 @@ fn decide(take program_a: Program, take program_b: Program, budget: Budget) -> V
         fail Stage.tracing
       }
 
+      proof exchange_is_real(
+        Exchange {
+          trouble,
+          a: Side { arm: a, route: route_a },
+          b: Side { arm: b, route: route_b },
+        },
+        pairing,
+      )
       :stuck(Exchange {
         trouble,
         a: Side { arm: a, route: route_a },
@@ -156,9 +171,69 @@ fn waypoints(
 pub spec fn Verdict.is_right_for(self, cell: Cell) -> Bool {
   match self {
     :approved(_) => cell.is_safe()
-    :stuck(exchange) => every run: Run {
-      if cell.is_stuck_run(run) { exchange.message_count() <= cell.message_count(run.earlier) }
-    }
+    :stuck(exchange) => exchange.is_real(cell) and exchange.is_shortest(cell)
     :undecided(_) => true
   }
 }
+
+// Some run gets stuck after this many messages, and none does after fewer.
+spec fn Exchange.is_shortest(self, cell: Cell) -> Bool {
+  messages = @message_count()
+  (any run: Run {
+    cell.is_stuck_run(run) and cell.message_count(run.earlier) == messages
+  })
+    and every run: Run {
+      if cell.is_stuck_run(run) { messages <= cell.message_count(run.earlier) }
+    }
+}
+
+// Both programs follow their routes, each message passes between them, and then they're stuck.
+spec fn Exchange.is_real(self, cell: Cell) -> Bool {
+  last = @a.route.waypoints.size - 1
+  last >= 0
+    and @b.route.waypoints.size == last + 1
+    and @a.follows(cell.a)
+    and @b.follows(cell.b)
+    and (every i in 0..last { @passes_message(cell, i) })
+    and cell.is_stuck(@position(last))
+}
+
+spec fn Exchange.passes_message(self, cell: Cell, i: Int) -> Bool {
+  is_sending(cell.a, @a.stop(i)) != is_sending(cell.b, @b.stop(i))
+    and @a.message(i) is some(in_a)
+    and @b.message(i) is some(in_b)
+    and is_same_name(cell.a, in_a, cell.b, in_b)
+}
+
+// From its start, the program gets to each waypoint by the readings that the route lists, and
+// leaves it by the route's message.
+spec fn Side.follows(self, program: Program) -> Bool {
+  @arm.program == program and @departure(0) == Status {} and every i in 0..@route.waypoints.size {
+    reads(program, @departure(i), @route.readings_to(i), @stop(i))
+      and @describes(program, i)
+      and if @message(i) is some(message) { passes(program, @stop(i), message, @departure(i + 1)) }
+  }
+}
+
+// The address and the activity that a report gives for a waypoint are the program's.
+spec fn Side.describes(self, program: Program, i: Int) -> Bool {
+  waypoint = @route.waypoints.get(i) else return false
+  state = @arm.machine.states.get(waypoint.state) else return false
+  state.address == @stop(i).address and match state.activity {
+    :working => false
+    :looping => every later: Status {
+      if can_work_to(program, @stop(i), later) { activity_of(program, later) is :working }
+    }
+    else => state.activity == activity_of(program, @stop(i))
+  }
+}
+
+spec fn Exchange.position(self, i: Int) -> Position { Position { a: @a.stop(i), b: @b.stop(i) } }
+
+spec fn Side.stop(self, i: Int) -> Status { @arm.statuses.get(@route.stop(i)) else Status {} }
+
+spec fn Side.departure(self, i: Int) -> Status {
+  @arm.statuses.get(@route.departure(@arm, i)) else Status {}
+}
+
+spec fn Side.message(self, i: Int) -> NameId? { (try @route.waypoints.get(i)).message }

@@ -116,6 +116,51 @@ pub proof fn path_is_real(arm: Arm, from: Int, to: Int) {
   }
 }
 
+// The unfolded machine has each path that the program has.
+pub proof fn keeps_path(arm: Arm, state: Int, from: Status, to: Status) {
+  require arm.has(state, from), can_work_to(arm.program, from, to)
+  claim arm.gets_to(state, to)
+
+  prove every steps: Steps {
+    if works_within(arm.program, from, to, steps.count) { arm.gets_to(state, to) }
+  } by {
+    keeps_steps(arm, state, from, to, steps.count)
+  }
+}
+
+pub spec fn Arm.gets_to(self, state: Int, to: Status) -> Bool {
+  any end, status in @statuses { status == to and @unfolded.reaches(state, end) }
+}
+
+proof fn keeps_steps(arm: Arm, state: Int, from: Status, to: Status, steps: Int) {
+  require arm.has(state, from), works_within(arm.program, from, to, steps)
+  decreases steps
+  claim arm.gets_to(state, to)
+
+  reaches_itself(arm.unfolded, state)
+  if from != to {
+    next = first_step(arm.program, from, to, steps)
+    path_extends(arm.unfolded, state, state, arm.after_work(state, next))
+    keeps_steps(arm, arm.after_work(state, next), next, to, steps - 1)
+  }
+}
+
+// Where the program goes first, on the way from one status to the other.
+pub spec fn first_step(program: Program, from: Status, to: Status, steps: Int) -> Status {
+  opaque
+
+  require from != to, works_within(program, from, to, steps)
+  claim steps > 0
+    and works_to(program, from, result)
+    and works_within(program, result, to, steps - 1)
+
+  if work(program, from, false) is some(next) and works_within(program, next, to, steps - 1) {
+    return next
+  }
+
+  work(program, from, true) else from
+}
+
 // Where the machine ends up if it takes the first way at each choice.
 spec fn Arm.last_choice(self, state: Int) -> Int {
   decreases state

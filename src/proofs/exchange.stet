@@ -95,3 +95,259 @@ proof fn ends_stuck(pairing: Pairing, for_a: [Waypoint], for_b: [Waypoint], pair
   adds_waypoint(pairing.a, for_a, at_a)
   adds_waypoint(pairing.b, for_b, at_b)
 }
+
+proof fn exchange_is_real(exchange: Exchange, pairing: Pairing) {
+  spec (a, b) = (exchange.a, exchange.b)
+  spec cell = Cell { a: a.arm.program, b: b.arm.program }
+  spec last = a.route.waypoints.size - 1
+
+  require pairing.joins(a.arm, b.arm), are_stops(pairing, a.route.waypoints, b.route.waypoints)
+  require a.route.is_traced(a.arm), b.route.is_traced(b.arm)
+
+  claim exchange.is_real(cell)
+  claim any run: Run {
+    cell.is_stuck_run(run) and cell.message_count(run.earlier) == last
+  }
+
+  side_follows(a)
+  side_follows(b)
+  prove every i in 0..last { exchange.passes_message(cell, i) } by {
+    prove meet(pairing, a.route.waypoints[i], b.route.waypoints[i])
+    prove a.describes(cell.a, i) and b.describes(cell.b, i)
+  }
+
+  prove is_next(pairing.a, a.route.waypoints, last) and is_next(pairing.b, b.route.waypoints, last)
+  programs_are_stuck(a.arm, b.arm, pairing, a.route.stop(last), b.route.stop(last))
+  prove exchange.is_real(cell)
+  reaches_stop(exchange, cell, last)
+}
+
+proof fn side_follows(side: Side) {
+  spec (arm, route) = (side.arm, side.route)
+
+  require can_visit(arm.machine, route.waypoints), route.is_traced(arm)
+
+  claim side.follows(arm.program)
+  claim side.is_walked(arm.program)
+
+  prove every i in 0..route.waypoints.size {
+    can_work_to(arm.program, side.departure(i), side.stop(i))
+  } by {
+    path_is_real(arm, route.departure(arm, i), route.stop(i))
+  }
+
+  prove every i in 0..route.waypoints.size { side.describes(arm.program, i) } by {
+    describes_stop(side, i)
+  }
+
+  prove every i, waypoint in route.waypoints {
+    if waypoint.message is some(message) {
+      passes(arm.program, side.stop(i), message, side.departure(i + 1))
+    }
+  } by {
+    prove is_next(arm.machine, route.waypoints, i)
+    has_message(
+      arm,
+      route.stop(i),
+      side.stop(i),
+      waypoint.message else 0,
+      waypoint.edge(arm.machine).target,
+    )
+  }
+}
+
+spec fn Side.is_walked(self, program: Program) -> Bool {
+  every i in 0..@route.waypoints.size { can_work_to(program, @departure(i), @stop(i)) }
+}
+
+proof fn describes_stop(side: Side, i: Int) {
+  spec (arm, stop) = (side.arm, side.route.stop(i))
+
+  require side.route.is_traced(arm), is_next(arm.machine, side.route.waypoints, i)
+
+  claim side.describes(arm.program, i)
+
+  prove arm.is_settled(stop) and is_unfolded(arm.program, arm.unfolded, arm.statuses, stop)
+  prove every later: Status {
+    if arm.machine.is_doing(arm.state_of[stop], :looping)
+        and can_work_to(arm.program, side.stop(i), later) {
+      activity_of(arm.program, later) is :working
+    }
+  } by {
+    keeps_activity(arm, stays_settled(arm, stop, later), later)
+  }
+}
+
+// Wherever a settled arm works its way to, its machine stays in the same state.
+spec fn stays_settled(arm: Arm, state: Int, later: Status) -> Int {
+  opaque
+
+  require arm.is_settled(state), can_work_to(arm.program, arm.statuses[state], later)
+  claim arm.has(result, later) and arm.state_of[result] == arm.state_of[state]
+
+  keeps_path(arm, state, arm.statuses[state], later)
+  end = range_list(0, arm.statuses.size)
+      .first_where(end => arm.statuses[end] == later and arm.unfolded.reaches(state, end))
+    else 0
+  prove arm.has(end, later) and arm.unfolded.reaches(state, end)
+  stays_put(arm.machine, arm.state_of[state], arm.state_of[end])
+  end
+}
+
+proof fn programs_are_stuck(a: Arm, b: Arm, pairing: Pairing, in_a: Int, in_b: Int) {
+  spec cell = Cell { a: a.program, b: b.program }
+
+  require pairing.joins(a, b), a.is_settled(in_a), b.is_settled(in_b)
+  require pairing.is_stuck(Pair { a: a.state_of[in_a], b: b.state_of[in_b] })
+
+  claim cell.is_stuck(Position { a: a.statuses[in_a], b: b.statuses[in_b] })
+
+  now = Position { a: a.statuses[in_a], b: b.statuses[in_b] }
+  keeps_activity(a, in_a, now.a)
+  keeps_activity(b, in_b, now.b)
+  prove every later: Status {
+    if can_work_to(b.program, now.b, later) { not cell.can_pass(Position { a: now.a, b: later }) }
+  } by {
+    keeps_handshake(
+      a,
+      b,
+      pairing,
+      Position { a: now.a, b: later },
+      in_a,
+      stays_settled(b, in_b, later),
+    )
+  }
+
+  prove every later: Status {
+    if can_work_to(a.program, now.a, later) { not cell.can_pass(Position { a: later, b: now.b }) }
+  } by {
+    keeps_handshake(
+      a,
+      b,
+      pairing,
+      Position { a: later, b: now.b },
+      stays_settled(a, in_a, later),
+      in_b,
+    )
+  }
+}
+
+proof fn keeps_handshake(a: Arm, b: Arm, pairing: Pairing, now: Position, in_a: Int, in_b: Int) {
+  spec cell = Cell { a: a.program, b: b.program }
+
+  require pairing.joins(a, b), a.has(in_a, now.a), b.has(in_b, now.b)
+
+  claim if cell.can_pass(now) {
+    pairing.can_pass(Pair { a: a.state_of[in_a], b: b.state_of[in_b] })
+  }
+
+  prove every next: Position {
+    every x: NameId {
+      every y: NameId {
+        if is_sending(a.program, now.a) != is_sending(b.program, now.b)
+            and is_same_name(a.program, x, b.program, y)
+            and passes(a.program, now.a, x, next.a)
+            and passes(b.program, now.b, y, next.b) {
+          pairing.can_pass(Pair { a: a.state_of[in_a], b: b.state_of[in_b] })
+        }
+      }
+    }
+  } by {
+    keeps_activity(a, in_a, now.a)
+    keeps_activity(b, in_b, now.b)
+    keeps_message(a, in_a, now.a, x, next.a)
+    keeps_message(b, in_b, now.b, y, next.b)
+    (to_a, to_b) = (a.unfolded.target_of(in_a, x), b.unfolded.target_of(in_b, y))
+    only_one_message_passes(
+      pairing,
+      a,
+      b,
+      Pair { a: a.state_of[in_a], b: b.state_of[in_b] },
+      Edge { message: x, target: a.state_of[to_a] },
+      Edge { message: y, target: b.state_of[to_b] },
+    )
+  }
+}
+
+// The rest of this file puts a real exchange's steps together as one run.
+
+spec fn can_reach(cell: Cell, position: Position, messages: Int) -> Bool {
+  any run: Run {
+    cell.is_run(run) and run.last == position and cell.message_count(run.earlier) == messages
+  }
+}
+
+proof fn reaches_stop(exchange: Exchange, cell: Cell, i: Int) {
+  require exchange.is_real(cell), exchange.a.is_walked(cell.a), exchange.b.is_walked(cell.b)
+  require 0 <= i < exchange.a.route.waypoints.size
+  decreases i
+  claim can_reach(cell, exchange.position(i), i)
+
+  start = Position { a: exchange.a.departure(i), b: exchange.b.departure(i) }
+  if i == 0 {
+    has_run(cell, Run { earlier: [], last: start }, 0)
+  } else {
+    reaches_stop(exchange, cell, i - 1)
+    prove exchange.passes_message(cell, i - 1)
+    prove cell.passes_message(exchange.position(i - 1), start)
+    run_extends(cell, exchange.position(i - 1), start, i - 1)
+  }
+
+  stop = exchange.position(i)
+  prove every in_a: Steps {
+    every in_b: Steps {
+      if works_within(cell.a, start.a, stop.a, in_a.count)
+          and works_within(cell.b, start.b, stop.b, in_b.count) {
+        can_reach(cell, stop, i)
+      }
+    }
+  } by {
+    run_works(cell, start, stop, i, in_a.count, in_b.count)
+  }
+}
+
+proof fn has_run(cell: Cell, run: Run, messages: Int) {
+  require cell.is_run(run), cell.message_count(run.earlier) == messages
+  claim can_reach(cell, run.last, messages)
+}
+
+proof fn run_extends(cell: Cell, from: Position, to: Position, messages: Int) {
+  spec total = messages + cell.message_count([from])
+
+  require can_reach(cell, from, messages), cell.is_step(from, to)
+
+  claim can_reach(cell, to, total)
+
+  prove every run: Run {
+    if cell.is_run(run) and run.last == from and cell.message_count(run.earlier) == messages {
+      can_reach(cell, to, total)
+    }
+  } by {
+    has_run(cell, Run { earlier: run.earlier + [from], last: to }, total)
+  }
+}
+
+proof fn run_works(
+  cell: Cell,
+  from: Position,
+  to: Position,
+  messages: Int,
+  a_steps: Int,
+  b_steps: Int,
+) {
+  require can_reach(cell, from, messages),
+    works_within(cell.a, from.a, to.a, a_steps),
+    works_within(cell.b, from.b, to.b, b_steps)
+  decreases max(a_steps, 0) + max(b_steps, 0)
+  claim can_reach(cell, to, messages)
+
+  if from.a != to.a {
+    next = Position { ..from, a: first_step(cell.a, from.a, to.a, a_steps) }
+    run_extends(cell, from, next, messages)
+    run_works(cell, next, to, messages, a_steps - 1, b_steps)
+  } else if from.b != to.b {
+    next = Position { ..from, b: first_step(cell.b, from.b, to.b, b_steps) }
+    run_extends(cell, from, next, messages)
+    run_works(cell, next, to, messages, a_steps, b_steps - 1)
+  }
+}
