@@ -38,6 +38,9 @@ Damage is Shown {
 // Fails with Damage if the bytes aren't in this format, and with a Flaw if the program is ill
 // formed.
 pub fn decode(bytes: [u8]) -> Program {
+  // A file is only accepted if it is exactly the program's bytecode.
+  claim if succeeds { bytes == file_of(result) }
+
   if not bytes.starts_with(header) { fail Damage.wrong_header }
   var input = cursor.new(bytes)
   read_program(edit input) catch cursor.Error(_) { fail Damage.truncated }
@@ -52,20 +55,54 @@ pub fn loading_bytes(file_size: Size) -> Int {
 }
 
 fn read_program(edit input: Cursor) -> Program {
+  claim if succeeds and (old input.rest).starts_with(header) { old input.rest == file_of(result) }
+
   _ = input.bytes(header.size)
 
-  var names = List<Text>(), code = List<Instruction>()
-  for position in 0..Int(input.le16()) {
-    size = input.u8()
-    names.push(input.bytes(size).utf8() else fail Flaw.invalid_name(position))
-  }
-
-  for _ in 0..input.le16() { code.push(read_instruction(edit input)) }
+  names = read_names(edit input)
+  code = read_code(edit input)
   if not input.is_at_end() { fail Damage.trailing_bytes(input.position()) }
   Program.new(names, code)
 }
 
+fn read_names(edit input: Cursor) -> List<Text> {
+  claim if succeeds {
+    old input.rest == word_of(result.size) + bytes_of_names(result) + input.rest
+  }
+
+  var names = List<Text>()
+  count = input.le16()
+  for position in 0..Int(count) {
+    invariant names.size == position
+      and old input.rest == word_of(count) + bytes_of_names(names) + input.rest
+
+    size = input.u8()
+    names.push(input.bytes(size).utf8() else fail Flaw.invalid_name(position))
+  }
+
+  names
+}
+
+fn read_code(edit input: Cursor) -> List<Instruction> {
+  claim if succeeds {
+    old input.rest == word_of(result.size) + bytes_of_code(result) + input.rest
+  }
+
+  var code = List<Instruction>()
+  count = input.le16()
+  for address in 0..count {
+    invariant code.size == address
+      and old input.rest == word_of(count) + bytes_of_code(code) + input.rest
+
+    code.push(read_instruction(edit input))
+  }
+
+  code
+}
+
 fn read_instruction(edit input: Cursor) -> Instruction {
+  claim if succeeds { old input.rest == bytes_of(result) + input.rest }
+
   offset = input.position()
   match input.u8() {
     0x00 => :halt
@@ -85,8 +122,21 @@ fn read_instruction(edit input: Cursor) -> Instruction {
 }
 
 fn read_cases(edit input: Cursor) -> List<Case> {
+  claim if succeeds {
+    old input.rest == [low_byte(result.size)] + bytes_of_cases(result) + input.rest
+  }
+
+  var cases = List<Case>()
   count = input.u8()
-  List.filled_by(count, _ => Case { message: input.le16(), target: input.le16() })
+  cases.reserve_exact(count)
+  for position in 0..count {
+    invariant cases.size == position
+      and old input.rest == [count] + bytes_of_cases(cases) + input.rest
+
+    cases.push(Case { message: input.le16(), target: input.le16() })
+  }
+
+  cases
 }
 
 fn read_counter(edit input: Cursor) -> Counter {
@@ -133,3 +183,46 @@ fn write(edit output: List<u8>, bytes: [u8], words: [u16]) {
   output.extend(bytes)
   for word in words { output.put_le16(word) }
 }
+
+// The rest of this file is the format again, as the claims use it.
+
+spec fn file_of(program: Program) -> [u8] {
+  header
+    + word_of(program.names.size)
+    + bytes_of_names(program.names)
+    + word_of(program.code.size)
+    + bytes_of_code(program.code)
+}
+
+spec fn bytes_of_names(names: [Text]) -> [u8] {
+  names.flat_map(name => [low_byte(name.size)] + name.bytes)
+}
+
+spec fn bytes_of_code(code: [Instruction]) -> [u8] {
+  code.flat_map(instruction => bytes_of(instruction))
+}
+
+spec fn bytes_of(instruction: Instruction) -> [u8] {
+  match instruction {
+    :halt => [0x00]
+    :send(message) => [0x01] + word_of(message)
+    :receive(cases) => [0x02, low_byte(cases.size)] + bytes_of_cases(cases)
+    :sense(sensor, target) => [0x03] + word_of(sensor) + word_of(target)
+    :move(motion) => [0x04] + word_of(motion)
+    :jump(target) => [0x05] + word_of(target)
+    :call(target) => [0x06] + word_of(target)
+    :ret => [0x07]
+    :set(counter, value) => [0x08, counter] + word_of(value)
+    :add(counter, amount) => [0x09, counter] + word_of(amount)
+    :sub(counter, amount) => [0x0a, counter] + word_of(amount)
+    :below(counter, bound, target) => [0x0b, counter] + word_of(bound) + word_of(target)
+  }
+}
+
+spec fn bytes_of_cases(cases: [Case]) -> [u8] {
+  cases.flat_map(case => word_of(case.message) + word_of(case.target))
+}
+
+spec fn word_of(number: Int) -> [u8] { [low_byte(number), low_byte(number / 256)] }
+
+spec fn low_byte(number: Int) -> u8 { u8(number.floor_mod(256)) }

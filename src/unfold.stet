@@ -16,6 +16,10 @@ pub data Unfolding { machine: Machine, statuses: ProofOnly<List<Status>> }
 pub fn unfold(program: Program, budget: Budget) -> Unfolding {
   claim if succeeds { unfolds(program, result.machine, result.statuses) }
 
+  // No program takes its controller out of range. These three can only run out of 32-bit numbers,
+  // which the budget prevents, or have a fault in the hash table, which is only tested.
+  claim never panics except [Machine.add_state, Numbering.add, Numbering.grow]
+
   var unfolded = Machine.new(), controllers = Numbering<Controller>.new()
   _ = controllers.add(Controller.new())  // This is state 0, where a new machine starts.
   while controllers.items.get(unfolded.states.size) is some(current) {
