@@ -2,16 +2,13 @@
 part proofs/arm
 
 import ./collapse { collapse }
-import ./controller { activity_of }
-import ./faithful { arrival, can_arrive, is_at, is_faithful }
-import ./machine {
-  Edge, Machine, Reduction, StateId, holds_along, path_extends, reaches_back, reaches_itself,
-}
-import ./meaning { Status, Steps, can_work_to, passes, work, works_to, works_within }
+import ./faithful { is_faithful }
+import ./machine { Machine, StateId }
+import ./meaning { Status }
 import ./memory { Budget }
 import ./merge { merge }
-import ./program { NameId, Program }
-import ./unfold { Unfolding, is_unfolded, unfold, unfolds }
+import ./program { Program }
+import ./unfold { Unfolding, unfold, unfolds }
 
 pub type Arm {
   pub readonly program: Program,

@@ -1,25 +1,16 @@
 // The whole check of two programs, within one memory budget.
 part proofs/checker, proofs/exchange
 
-import ./arm {
-  Arm, first_step, has_message, keeps_activity, keeps_message, keeps_path, path_is_real,
-}
+import ./arm { Arm }
 import ./controller { activity_of }
-import ./machine { Edge, Machine, State, StateId, path_extends, reaches_itself, stays_put }
-import ./meaning {
-  Cell, Position, Run, Status, Steps, can_work_to, work, works_within, is_same_name, is_sending,
-  passes, works_to,
-}
+import ./machine { State }
+import ./meaning { Cell, Position, Run, Status, can_work_to, is_same_name, is_sending, passes }
 import ./memory { Budget, OverLimit }
 import ./pair_set { pair_bytes }
-import ./pairing {
-  Pair, PairRun, Pairing, Trouble, any_order_of_choices, only_one_message_passes, reaches_next,
-  reaches_start,
-}
+import ./pairing { Pair, Pairing, Trouble }
 import ./program { NameId, Program }
-import ./route { Route, Waypoint, can_visit, departure, is_next, reads }
+import ./route { Route, Waypoint, reads }
 import ./search
-import ./unfold { is_unfolded }
 
 pub type Verdict = approved(Approval) | stuck(Exchange) | undecided(Stage)
 
@@ -81,19 +72,15 @@ fn decide(take program_a: Program, take program_b: Program, budget: Budget) -> V
         fail Stage.tracing
       }
 
-      proof exchange_is_real(
-        Exchange {
-          trouble,
-          a: Side { arm: a, route: route_a },
-          b: Side { arm: b, route: route_b },
-        },
-        pairing,
-      )
-      :stuck(Exchange {
+      spec joined = pairing
+      exchange = Exchange {
         trouble,
         a: Side { arm: a, route: route_a },
         b: Side { arm: b, route: route_b },
-      })
+      }
+
+      proof exchange_is_real(exchange, joined)
+      :stuck(exchange)
     }
   }
 }
@@ -132,11 +119,6 @@ fn waypoints(
   for_a.reserve_exact(path.size)
   for_b.reserve_exact(path.size)
 
-  proof {
-    reaches_itself(pairing.a, pairing.a.start)
-    reaches_itself(pairing.b, pairing.b.start)
-  }
-
   for position, pair in path {
     invariant for_a.size == pairing.message_count(path[..position]) + Int(position == path.size)
     invariant if position < path.size {
@@ -145,7 +127,6 @@ fn waypoints(
       are_stops(pairing, for_a, for_b)
     }
 
-    proof if position < path.size - 1 { prove pairing.is_step(pair, path[position + 1]) }
     handshake = pairing.handshake(pair)
     if handshake is none and position < path.size - 1 {
       proof follows_choice(pairing, for_a, for_b, pair, path[position + 1])

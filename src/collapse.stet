@@ -6,13 +6,9 @@
 part proofs/collapse
 
 import graph { Components }
-import ./controller { Activity }
-import ./faithful {
-  can_arrive, can_enter, faithful_by_steps, is_at, is_faithful, keeps_messages, loses_no_step,
-  maps_states,
-}
-import ./groups { are_groups, is_group, silent_groups }
-import ./machine { Edge, Machine, Reduction, StateId, correspond, stays_put }
+import ./faithful { is_faithful }
+import ./groups { silent_groups }
+import ./machine { Machine, Reduction, StateId }
 import ./memory { Budget }
 
 // What the graph, its components and the lists below take, apart from the new machine.
@@ -31,26 +27,10 @@ pub fn collapse(original: Machine, budget: Budget) -> Reduction {
   var exits = List<StateId>(), is_exit = List.filled(groups.count, false)
   spec var models = List<StateId>()
   for group in 0..groups.count {
-    spec progress = Progress {
-      original,
-      labels: groups.labels,
-      done: group,
-      reduced,
-      state_of,
-      models,
-    }
+    // What has been reduced so far keeps the steps of the groups that are done, and adds none.
+    invariant progress(original, groups, group, reduced, state_of, models).is_sound()
 
-    invariant progress.is_sound() and reduced.pending().is_empty()
-    invariant not is_exit.has(true)
-
-    spec before = Progress {
-      original,
-      labels: groups.labels,
-      done: group,
-      reduced,
-      state_of,
-      models,
-    }
+    spec before = progress(original, groups, group, reduced, state_of, models)
 
     members = groups.members(group)
     lowest =
@@ -61,28 +41,12 @@ pub fn collapse(original: Machine, budget: Budget) -> Reduction {
     assign(edit state_of, members, id)
 
     spec models = if reduced.states.size > models.size { models + [lowest] } else { models }
-    spec after = Progress {
-      original,
-      labels: groups.labels,
-      done: group + 1,
-      reduced,
-      state_of,
-      models,
-    }
-
+    spec after = progress(original, groups, group + 1, reduced, state_of, models)
     proof stays_sound(before, after, groups, lowest, exits, id)
     remaining.check(reduced.bytes())
   }
 
-  spec last = Progress {
-    original,
-    labels: groups.labels,
-    done: groups.count,
-    reduced,
-    state_of,
-    models,
-  }
-
+  spec last = progress(original, groups, groups.count, reduced, state_of, models)
   reduction = reduced.into_reduction(original, state_of)
   proof faithful_when_done(last, reduction.machine)
   reduction
@@ -105,17 +69,7 @@ fn find_exits(
   exits.clear()
   members = groups.members(group)
   for position, member in members {
-    invariant every id, is_set in is_exit {
-      if is_set { leads_to(exits, state_of, id) }
-    }
-
-    invariant every exit in exits { is_exit_of(original, groups.labels, group, members, exit) }
-    invariant every done in members[..position] {
-      has_exits(original.outgoing(done), groups.labels, group, state_of, exits)
-    }
-
-    edges = original.edges_from(member)
-    for count, edge in edges {
+    for edge in original.edges_from(member) {
       invariant every id, is_set in is_exit {
         if is_set { leads_to(exits, state_of, id) }
       }
@@ -125,20 +79,12 @@ fn find_exits(
         has_exits(original.outgoing(done), groups.labels, group, state_of, exits)
       }
 
-      invariant has_exits(edges[..count], groups.labels, group, state_of, exits)
-
       if edge.message is not none or groups.labels[edge.target] == group { continue }
       if not replace(edit is_exit[state_of[edge.target]], true) { exits.push(edge.target) }
     }
   }
 
-  for position, target in exits {
-    invariant every id, is_set in is_exit {
-      if is_set { leads_to(exits[position..], state_of, id) }
-    }
-
-    is_exit[state_of[target]] = false
-  }
+  for target in exits { is_exit[state_of[target]] = false }
 }
 
 // Returns the state that stands for a group, which is a new one unless the group is skipped.
@@ -157,13 +103,7 @@ fn add_group(
   if state.activity is not :working { return reduced.add_copy(original, lowest) }
   if exits is [only] { return state_of[only] }
 
-  for position, target in exits {
-    invariant reduced.extends(old reduced) and reduced.states.size == old reduced.states.size
-    invariant are_choices(reduced.pending(), exits[..position])
-
-    reduced.add_edge(none, target)
-  }
-
+  for target in exits { reduced.add_edge(none, target) }
   reduced.add_state(if exits.is_empty() { :looping } else { :working }, state.address)
 }
 

@@ -2,9 +2,7 @@
 // claims this, and it holds of two stages together.
 part proofs/faithful
 
-import ./machine {
-  Machine, StateId, correspond, holds_along, path_extends, paths_join, reaches_itself,
-}
+import ./machine { Machine, StateId, correspond }
 
 // `state_of` has the reduced state that stands for each original one.
 pub spec fn is_faithful(original: Machine, reduced: Machine, state_of: [StateId]) -> Bool {

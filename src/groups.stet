@@ -1,14 +1,17 @@
 // Groups the states that can reach each other silently. The graph library's search for them isn't
 // proved, so its answer is checked, in a few passes over the edges.
 import graph { Components, Graph }
-import ./machine { Machine, StateId, path_extends, reaches_back, reaches_itself }
+import ./machine { Machine, StateId, path_extends, reaches_back }
 
 // A group comes after those that it leads to. A state that isn't working is a group by itself.
 pub fn silent_groups(machine: Machine) -> Components {
   claim are_groups(machine, result)
 
   groups = silent_graph(machine).strongly_connected_components()
-  if not fit(machine, groups) { panic("the library finds the strongly connected components") }
+  if not check_groups(machine, groups) {
+    panic("the library finds the strongly connected components")
+  }
+
   groups
 }
 
@@ -20,7 +23,7 @@ fn silent_graph(machine: Machine) -> Graph {
   })
 }
 
-fn fit(machine: Machine, groups: Components) -> Bool {
+fn check_groups(machine: Machine, groups: Components) -> Bool {
   claim if result { are_groups(machine, groups) }
 
   labels = groups.labels
@@ -34,11 +37,7 @@ fn fit(machine: Machine, groups: Components) -> Bool {
     members = groups.members(group)
     for position, member in members { positions[member] = u32(position) }
     if not members.all(member => labels[member] == group) { return false }
-    if members.size == 1 {
-      proof reaches_itself(machine, members[0])
-    } else if not are_connected(machine, members, positions) {
-      return false
-    }
+    if members.size != 1 and not are_connected(machine, members, positions) { return false }
   }
 
   every state, label in labels {
@@ -53,25 +52,14 @@ fn fit(machine: Machine, groups: Components) -> Bool {
 fn are_connected(machine: Machine, members: [StateId], positions: [u32]) -> Bool {
   claim if result { reach_each_other(machine, members) }
 
-  proof {
-    prove every member in members { machine.reaches(member, member) } by {
-      reaches_itself(machine, member)
-    }
-  }
-
+  // For each member, the position of the latest one that it's known to reach.
   var furthest = List.filled_by(members.size, position => u32(position))
   for position, member in members {
-    invariant furthest.size == members.size
     invariant every i, j in furthest {
       j < members.size and machine.reaches(members[i], members[j])
     }
 
     for edge in machine.edges_from(member) {
-      invariant furthest.size == members.size
-      invariant every i, j in furthest {
-        j < members.size and machine.reaches(members[i], members[j])
-      }
-
       next = positions[edge.target]
       if edge.message is none and members.get(next) == edge.target {
         proof reaches_back(machine, member, edge.target, members[furthest[next]])
@@ -83,7 +71,6 @@ fn are_connected(machine: Machine, members: [StateId], positions: [u32]) -> Bool
   root = members.last() else return false
   var is_reached = List.filled(members.size, false)
   for position, member in reverse members {
-    invariant is_reached.size == members.size
     invariant every i, is_set in is_reached {
       if is_set { machine.reaches(root, members[i]) }
     }
@@ -97,11 +84,6 @@ fn are_connected(machine: Machine, members: [StateId], positions: [u32]) -> Bool
     }
 
     for edge in machine.edges_from(member) {
-      invariant is_reached.size == members.size
-      invariant every i, is_set in is_reached {
-        if is_set { machine.reaches(root, members[i]) }
-      }
-
       next = positions[edge.target]
       if edge.message is none and members.get(next) == edge.target {
         proof path_extends(machine, root, member, edge.target)

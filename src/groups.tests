@@ -18,7 +18,7 @@ test "the check accepts the library's groups, whatever the edges are" (
   successors: [Successors; 6],
 ) {
   made = machine_of(successors)
-  expect fit(made, silent_graph(made).strongly_connected_components())
+  expect check_groups(made, silent_graph(made).strongly_connected_components())
 }
 
 test "the check refuses the groups of another machine" {
@@ -27,13 +27,13 @@ test "the check refuses the groups of another machine" {
   expect silent_groups(ring).count == 1 and silent_groups(chain).count == 3
 
   // One member can't get back, one can't be reached, and an edge leads to a later group.
-  expect not fit(chain, silent_groups(ring))
-  expect not fit(machine_of([[1], [0], [0]]), silent_groups(ring))
-  expect not fit(ring, silent_groups(chain))
+  expect not check_groups(chain, silent_groups(ring))
+  expect not check_groups(machine_of([[1], [0], [0]]), silent_groups(ring))
+  expect not check_groups(ring, silent_groups(chain))
 }
 
 test "a loop through a message isn't a group" {
   talking = unfold(program_of("x: send a; jump x"), plenty).machine
   expect silent_groups(talking).count == 2
-  expect not fit(talking, silent_groups(machine_of([[1], [0]])))
+  expect not check_groups(talking, silent_groups(machine_of([[1], [0]])))
 }

@@ -78,13 +78,10 @@ pub fn Machine.into_reduction(
   spec before = @edges
   for position, edit edge in @edges {
     invariant correspond(before[..position], @edges[..position], state_of)
-    invariant @edges.size == before.size
-      and every i in position..before.size { @edges[i] == before[i] }
 
     edge.target = state_of[edge.target]
   }
 
-  prove correspond(before, @edges, state_of)
   Reduction { machine: self, state_of }
 }
 

@@ -138,8 +138,8 @@ pub spec fn Cell.is_run(self, run: Run) -> Bool {
 }
 
 // A step is a message exactly when both arms were waiting.
-pub spec fn Cell.message_count(self, left: [Position]) -> Int {
-  left.count(from => is_waiting(@a, from.a) and is_waiting(@b, from.b))
+pub spec fn Cell.message_count(self, earlier: [Position]) -> Int {
+  earlier.count(from => is_waiting(@a, from.a) and is_waiting(@b, from.b))
 }
 
 pub spec fn Cell.is_stuck_run(self, run: Run) -> Bool { @is_run(run) and @is_stuck(run.last) }

@@ -32,8 +32,6 @@ pub fn merge(original: Machine, budget: Budget) -> Reduction {
   classes = equivalence_classes(original)
   var merged = Machine.new()
   for class in 0..classes.block_count() {
-    invariant merged.pending().is_empty()
-
     merged.add_copy(original, classes.members_of(class)[0])
     remaining.check(merged.bytes())
   }

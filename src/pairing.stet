@@ -3,7 +3,7 @@ part proofs/pairing
 
 import ./arm { Arm }
 import ./controller { Activity }
-import ./machine { Edge, Machine, StateId, holds_along }
+import ./machine { Edge, Machine, StateId }
 import ./meaning { is_same_name }
 import ./program { NameId }
 

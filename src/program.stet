@@ -110,7 +110,6 @@ fn check_names(names: [Text]) {
 
   var seen = Set<Str>()
   for position, name in names {
-    invariant are_valid_names(names[..position])
     invariant every other: Text { seen.has(other) == names[..position].has(other) }
 
     if not is_name(name) { fail Flaw.invalid_name(position) }

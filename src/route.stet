@@ -3,11 +3,10 @@
 part proofs/route
 
 import splitmix
-import ./arm { Arm, has_message, keeps_activity }
-import ./faithful { arrival, can_arrive, is_at }
-import ./machine { Edge, Machine, StateId, holds_along, reaches_back, reaches_itself }
+import ./arm { Arm }
+import ./faithful { is_at }
+import ./machine { Edge, Machine, StateId, reaches_back }
 import ./meaning { Status, Steps, next_instruction, work }
-import ./unfold { is_unfolded }
 import ./memory { Budget }
 import ./numbering { Hashed, Numbering }
 import ./program { Address, NameId, Program }
@@ -123,15 +122,12 @@ fn Scout.find_leg(edit self, arm: Arm, journey: Journey, edit readings: List<Rea
   readings_start = readings.size
   var state = end
   spec var ahead = List<Reading>()
-  proof {
-    reaches_itself(arm.unfolded, end)
-    has_steps(arm.program, arm.statuses[end], [], arm.statuses[end], Steps { count: 0 })
-  }
-
   while state != journey.from {
     invariant @has_reached(state) and arm.unfolded.reaches(state, end)
-    invariant readings == old readings + ahead.reversed()
+
+    // The path is walked backward, so the readings from here on were pushed last one first.
     invariant reads(arm.program, arm.statuses[state], ahead, arm.statuses[end])
+    invariant readings == old readings + ahead.reversed()
 
     previous = @came_from[state] else panic("the search reached this state")
     proof {
@@ -194,7 +190,6 @@ fn has_arrived(arm: Arm, state: StateId, goal: StateId) -> Bool {
   proved require state < arm.unfolded.states.size and goal < arm.machine.states.size
   claim result == ends_at(arm, state, goal)
 
-  proof keeps_activity(arm, state, arm.statuses[state])
   (here, there) = (arm.unfolded.states[state], arm.machine.states[goal])
   arm.state_of[state] == goal
     and here.address == there.address

@@ -28,12 +28,13 @@ pub fn unfold(program: Program, budget: Budget) -> Unfolding {
     invariant unfolded.start == 0 and statuses.size > 0 and statuses[0] == Status {}
     invariant unfolded.states.size <= statuses.size and unfolded.pending().is_empty()
     invariant every status in statuses { is_inside(program, status) }
+
+    // The states that have been added are finished, and the other controllers are the queue.
     invariant every id in 0..unfolded.states.size { is_unfolded(program, unfolded, statuses, id) }
 
     spec before = unfolded
     spec known = statuses_of(controllers.items)
     activity = add_edges(edit unfolded, edit controllers, program, current)
-    spec middle = unfolded
     unfolded.add_state(activity, current.address)
     prove every id in 0..before.states.size {
       is_unfolded(program, unfolded, statuses_of(controllers.items), id)

@@ -1,6 +1,13 @@
 // How an arm's program and its two machines follow each other, a step or a path at a time.
 part of arm
 
+import ../controller { activity_of }
+import ../faithful { arrival, can_arrive, is_at }
+import ../machine { Edge, holds_along, reaches_back, reaches_itself }
+import ../meaning { Steps, can_work_to, passes, work, works_to, works_within }
+import ../program { NameId }
+import ../unfold { is_unfolded }
+
 // This state of the unfolded machine stands for the status.
 pub spec fn Arm.has(self, state: Int, status: Status) -> Bool { @statuses.get(state) == status }
 
@@ -29,9 +36,6 @@ pub proof fn keeps_message(arm: Arm, state: Int, from: Status, message: NameId, 
   claim arm.machine.outgoing(arm.state_of[state]).has(Edge { message, target: arm.state_of[next] })
 
   prove is_unfolded(arm.program, arm.unfolded, arm.statuses, state)
-  prove any edge in arm.unfolded.outgoing(state) {
-    edge.message == message and arm.has(edge.target, to)
-  }
 }
 
 // The program has each message that the machine has.
@@ -47,9 +51,6 @@ pub proof fn has_message(arm: Arm, state: Int, from: Status, message: NameId, ta
     and passes(arm.program, from, message, arm.statuses[next])
 
   prove is_unfolded(arm.program, arm.unfolded, arm.statuses, state)
-  prove any edge in arm.unfolded.outgoing(state) {
-    edge.message == message and arm.state_of[edge.target] == target
-  }
 }
 
 pub proof fn keeps_activity(arm: Arm, state: Int, status: Status) {
@@ -59,8 +60,6 @@ pub proof fn keeps_activity(arm: Arm, state: Int, status: Status) {
 
   claim arm.unfolded.is_doing(state, activity)
   claim activity is :working or arm.machine.is_doing(arm.state_of[state], activity)
-
-  prove is_unfolded(arm.program, arm.unfolded, arm.statuses, state)
 }
 
 proof fn has_steps(program: Program, from: Status, to: Status, steps: Steps) {
@@ -137,10 +136,8 @@ proof fn keeps_steps(arm: Arm, state: Int, from: Status, to: Status, steps: Int)
   decreases steps
   claim arm.gets_to(state, to)
 
-  reaches_itself(arm.unfolded, state)
   if from != to {
     next = first_step(arm.program, from, to, steps)
-    path_extends(arm.unfolded, state, state, arm.after_work(state, next))
     keeps_steps(arm, arm.after_work(state, next), next, to, steps - 1)
   }
 }

@@ -1,6 +1,13 @@
 // Why the machines get stuck whenever the programs do, and after as many messages.
 part of checker
 
+import ../arm { has_message, keeps_activity, keeps_message, path_is_real }
+import ../machine { Edge, StateId, reaches_itself, stays_put }
+import ../meaning { works_to }
+import ../pairing {
+  PairRun, any_order_of_choices, only_one_message_passes, reaches_next, reaches_start,
+}
+
 proof fn misses_no_stuck_run(a: Arm, b: Arm, pairing: Pairing) {
   spec cell = Cell { a: a.program, b: b.program }
 
@@ -80,6 +87,7 @@ proof fn follow_run(
     keeps_work(a, from.a, in_a, now.a, next.a)
     follow_run(a, b, pairing, run, done + 1, a.after_work(in_a, next.a), in_b, from)
   } else if works_to(b.program, now.b, next.b) and next.a == now.a {
+    // This is the same as for A.
     keeps_work(b, from.b, in_b, now.b, next.b)
     follow_run(a, b, pairing, run, done + 1, in_a, b.after_work(in_b, next.b), from)
   } else {
@@ -111,7 +119,6 @@ proof fn keeps_work(arm: Arm, start: StateId, state: Int, from: Status, to: Stat
     and arm.machine.reaches(start, arm.state_of[arm.after_work(state, to)])
 
   reaches_itself(arm.unfolded, state)
-  path_extends(arm.unfolded, state, state, arm.after_work(state, to))
 }
 
 proof fn follow_message(
@@ -147,7 +154,6 @@ proof fn follow_message(
   )
 
   keeps_activity(a, in_a, now.a)
-  keeps_activity(b, in_b, now.b)
   keeps_message(a, in_a, now.a, x, next.a)
   keeps_message(b, in_b, now.b, y, next.b)
   pair = Pair { a: a.state_of[in_a], b: b.state_of[in_b] }
@@ -163,7 +169,6 @@ proof fn follow_message(
   )
   reaches_next(pairing, pair, to, messages)
   reaches_itself(a.machine, to.a)
-  reaches_itself(b.machine, to.b)
 }
 
 // Once both arms have settled, the machines are stuck too.
@@ -230,8 +235,6 @@ proof fn handshake_is_real(
 
   claim cell.can_pass(Position { a: a.statuses[in_a], b: b.statuses[in_b] })
 
-  keeps_activity(a, in_a, a.statuses[in_a])
-  keeps_activity(b, in_b, b.statuses[in_b])
   if x.message is some(sent) and y.message is some(received) {
     has_message(a, in_a, a.statuses[in_a], sent, x.target)
     has_message(b, in_b, b.statuses[in_b], received, y.target)

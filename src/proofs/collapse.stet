@@ -1,6 +1,11 @@
 // Why collapsing a machine's groups, one after another, is faithful to it.
 part of collapse
 
+import ../controller { Activity }
+import ../faithful { can_enter, faithful_by_steps, loses_no_step, maps_states }
+import ../groups { are_groups, is_group }
+import ../machine { Edge, correspond, stays_put }
+
 // The reduction once `done` groups have been added. Its edges still lead to states of the original.
 // Each reduced state has a model, which is the original state whose address it took.
 spec data Progress {
@@ -10,6 +15,17 @@ spec data Progress {
   reduced: Machine,
   state_of: List<StateId>,
   models: List<StateId>,
+}
+
+spec fn progress(
+  original: Machine,
+  groups: Components,
+  done: Int,
+  reduced: Machine,
+  state_of: [StateId],
+  models: [StateId],
+) -> Progress {
+  Progress { original, labels: groups.labels, done, reduced, state_of, models }
 }
 
 spec fn Progress.is_sound(self) -> Bool {
@@ -226,21 +242,12 @@ proof fn faithful_when_done(last: Progress, reduced: Machine) {
     last.is_placed(state) and last.follows_model(state_of[state])
   }
 
-  prove reduced.choices_end()
   prove maps_states(original, reduced, state_of)
   prove every state in 0..state_of.size {
     if not original.is_doing(state, :working) { last.models[state_of[state]] == state }
-  } by {
-    stays_put(original, state, last.models[state_of[state]])
   }
 
-  prove keeps_messages(original, reduced, state_of)
   prove loses_no_step(original, reduced, state_of)
-  prove every from, reduced_from in state_of {
-    can_arrive(original, reduced, state_of, from, reduced_from)
-  } by {
-    prove is_at(original, reduced, state_of, last.models[reduced_from], reduced_from)
-  }
 
   prove every from in 0..state_of.size {
     every i, edge in reduced.outgoing(state_of[from]) {
@@ -249,7 +256,6 @@ proof fn faithful_when_done(last: Progress, reduced: Machine) {
       }
     }
   } by {
-    prove last.is_placed(from) and last.follows_model(state_of[from])
     prove original.reaches(from, last.reduced.outgoing(state_of[from])[i].target)
   }
 

@@ -1,6 +1,12 @@
 // Why a stuck path of the machines, traced back through the programs, is a real exchange.
 part of checker
 
+import ../arm { first_step, keeps_path }
+import ../machine { Machine, path_extends }
+import ../meaning { Steps, works_within }
+import ../route { can_visit, departure, is_next }
+import ../unfold { is_unfolded }
+
 // Both machines can visit their waypoints, with a message at each but the last, where they're
 // stuck.
 spec fn are_stops(pairing: Pairing, for_a: [Waypoint], for_b: [Waypoint]) -> Bool {
@@ -64,10 +70,8 @@ proof fn follows_handshake(
 
   claim lead_to(pairing, for_a + [at_a], for_b + [at_b], Pair { a: a.target, b: b.target })
 
-  prove at_a.edge(pairing.a) == a and at_b.edge(pairing.b) == b
   adds_waypoint(pairing.a, for_a, at_a)
   adds_waypoint(pairing.b, for_b, at_b)
-  reaches_itself(pairing.a, a.target)
   reaches_itself(pairing.b, b.target)
 }
 
@@ -77,10 +81,6 @@ proof fn adds_waypoint(machine: Machine, waypoints: [Waypoint], next: Waypoint) 
     not machine.is_doing(next.state, :working)
   require next.message is none or machine.outgoing(next.state).has(next.edge(machine))
   claim every i in 0..=waypoints.size { is_next(machine, waypoints + [next], i) }
-
-  prove every i in 0..waypoints.size { is_next(machine, waypoints + [next], i) } by {
-    prove is_next(machine, waypoints, i)
-  }
 }
 
 proof fn ends_stuck(pairing: Pairing, for_a: [Waypoint], for_b: [Waypoint], pair: Pair) {
@@ -91,9 +91,6 @@ proof fn ends_stuck(pairing: Pairing, for_a: [Waypoint], for_b: [Waypoint], pair
   require pair.a < pairing.a.states.size, pair.b < pairing.b.states.size
 
   claim are_stops(pairing, for_a + [at_a], for_b + [at_b])
-
-  adds_waypoint(pairing.a, for_a, at_a)
-  adds_waypoint(pairing.b, for_b, at_b)
 }
 
 proof fn exchange_is_real(exchange: Exchange, pairing: Pairing) {
@@ -118,7 +115,6 @@ proof fn exchange_is_real(exchange: Exchange, pairing: Pairing) {
 
   prove is_next(pairing.a, a.route.waypoints, last) and is_next(pairing.b, b.route.waypoints, last)
   programs_are_stuck(a.arm, b.arm, pairing, a.route.stop(last), b.route.stop(last))
-  prove exchange.is_real(cell)
   reaches_stop(exchange, cell, last)
 }
 
@@ -145,7 +141,6 @@ proof fn side_follows(side: Side) {
       passes(arm.program, side.stop(i), message, side.departure(i + 1))
     }
   } by {
-    prove is_next(arm.machine, route.waypoints, i)
     has_message(
       arm,
       route.stop(i),
@@ -203,8 +198,6 @@ proof fn programs_are_stuck(a: Arm, b: Arm, pairing: Pairing, in_a: Int, in_b: I
   claim cell.is_stuck(Position { a: a.statuses[in_a], b: b.statuses[in_b] })
 
   now = Position { a: a.statuses[in_a], b: b.statuses[in_b] }
-  keeps_activity(a, in_a, now.a)
-  keeps_activity(b, in_b, now.b)
   prove every later: Status {
     if can_work_to(b.program, now.b, later) { not cell.can_pass(Position { a: now.a, b: later }) }
   } by {
@@ -253,8 +246,6 @@ proof fn keeps_handshake(a: Arm, b: Arm, pairing: Pairing, now: Position, in_a: 
       }
     }
   } by {
-    keeps_activity(a, in_a, now.a)
-    keeps_activity(b, in_b, now.b)
     keeps_message(a, in_a, now.a, x, next.a)
     keeps_message(b, in_b, now.b, y, next.b)
     (to_a, to_b) = (a.unfolded.target_of(in_a, x), b.unfolded.target_of(in_b, y))

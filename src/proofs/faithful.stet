@@ -1,6 +1,8 @@
 // Why a reduction is faithful if each single step is, and why two in a row are.
 part of faithful
 
+import ../machine { holds_along, path_extends, reaches_itself }
+
 pub spec fn loses_no_step(original: Machine, reduced: Machine, state_of: [StateId]) -> Bool {
   every from, reduced_from in state_of {
     every to, reduced_to in state_of {
@@ -59,7 +61,6 @@ proof fn path_is_kept(
   require 0 <= from < state_of.size, 0 <= to < state_of.size, original.reaches(from, to)
   claim reduced.reaches(state_of[from], state_of[to])
 
-  reaches_itself(reduced, state_of[from])
   holds_along(
     original,
     from,
@@ -95,9 +96,6 @@ pub proof fn faithful_twice(
   require both.size == first.size, every id, state in first { both[id] == second[state] }
   claim is_faithful(original, last, both)
 
-  prove maps_states(original, last, both)
-  prove keeps_messages(original, last, both)
-  prove loses_no_path(original, last, both)
   prove every from, reduced_from in both {
     every goal in 0..last.states.size {
       if last.reaches(reduced_from, goal) { can_arrive(original, last, both, from, goal) }
@@ -121,14 +119,6 @@ proof fn arrives_twice(
   require both.size == first.size, every id, state in first { second.get(state) == both[id] }
   require 0 <= from < both.size, 0 <= goal < last.states.size, last.reaches(both[from], goal)
   claim can_arrive(original, last, both, from, goal)
-
-  prove can_arrive(middle, last, second, first[from], goal)
-
-  via = arrival(middle, last, second, first[from], goal)
-  prove middle.reaches(first[from], via)
-  prove can_arrive(original, middle, first, from, via)
-  to = arrival(original, middle, first, from, via)
-  prove is_at(original, last, both, to, goal)
 }
 
 // The original state that `can_arrive` says there is.
@@ -168,9 +158,6 @@ pub proof fn mirror_is_faithful(original: Machine, merged: Machine, state_of: [S
 
   prove every from, reduced_from in state_of {
     can_arrive(original, merged, state_of, from, reduced_from)
-  } by {
-    reaches_itself(original, from)
-    prove is_at(original, merged, state_of, from, reduced_from)
   }
 
   prove every from in 0..state_of.size {
@@ -180,7 +167,6 @@ pub proof fn mirror_is_faithful(original: Machine, merged: Machine, state_of: [S
       }
     }
   } by {
-    reaches_itself(original, from)
     path_extends(original, from, from, original.outgoing(from)[i].target)
   }
 

@@ -1,13 +1,7 @@
 // The facts about silent paths that the other proofs use.
 part of machine
 
-pub proof fn reaches_itself(machine: Machine, state: Int) {
-  claim machine.reaches(state, state)
-
-  prove machine.reaches_within(state, state, Steps { count: 0 }.count)
-
-  has_steps(machine, state, state, Steps { count: 0 })
-}
+pub proof fn reaches_itself(machine: Machine, state: Int) { claim machine.reaches(state, state) }
 
 pub proof fn stays_put(machine: Machine, from: Int, to: Int) {
   require machine.reaches(from, to), not machine.is_doing(from, :working)
@@ -31,8 +25,6 @@ pub proof fn reaches_back(machine: Machine, from: Int, next: Int, to: Int) {
   }
 }
 
-// Induction along a silent path: what holds at its end, and passes back over a step, holds at its
-// start.
 proof fn joins_within(machine: Machine, from: Int, middle: Int, to: Int, steps: Int) {
   require machine.reaches_within(from, middle, steps), machine.reaches(middle, to)
   decreases steps
@@ -66,9 +58,7 @@ pub proof fn path_extends(machine: Machine, from: Int, last: Int, to: Int) {
   about machine.reaches(from, last), machine.works_to(last, to)
   claim machine.reaches(from, to)
 
-  reaches_itself(machine, to)
   reaches_back(machine, last, to, to)
-  paths_join(machine, from, last, to)
 }
 
 // Induction along a silent path.

@@ -1,6 +1,8 @@
 // Why the search can follow one message from each pair, and let A choose before B.
 part of pairing
 
+import ../machine { holds_along }
+
 // A send has one edge, and no two of a receive's messages have the same name.
 pub proof fn only_one_message_passes(
   pairing: Pairing,
@@ -12,14 +14,6 @@ pub proof fn only_one_message_passes(
 ) {
   require pairing.joins(a, b), pairing.can_take(pair, in_a, in_b)
   claim pairing.after_message(pair) == Pair { a: in_a.target, b: in_b.target }
-
-  prove every x in pairing.a.outgoing(pair.a) {
-    every y in pairing.b.outgoing(pair.b) {
-      if pairing.agree(x, y) { x == in_a and y == in_b }
-    }
-  } by {
-    prove x.message == in_a.message and y.message == in_b.message
-  }
 }
 
 pub proof fn reaches_start(pairing: Pairing) {

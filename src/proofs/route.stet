@@ -1,6 +1,10 @@
 // Why the scout always arrives, and why a leg's readings take the program along it.
 part of route
 
+import ../faithful { arrival }
+import ../machine { holds_along }
+import ../unfold { is_unfolded }
+
 spec fn can_travel(arm: Arm, journey: Journey) -> Bool {
   journey.from < arm.state_of.size
     and journey.to < arm.machine.states.size
@@ -39,8 +43,6 @@ spec fn Scout.has_followed(self, edges: [Edge]) -> Bool {
 proof fn arrives_if_closed(scout: Scout, arm: Arm, journey: Journey) {
   require can_travel(arm, journey), scout.is_tree(arm, journey.from)
   claim not scout.has_visited(arm, journey.to, scout.queue.size)
-
-  prove can_arrive(arm.unfolded, arm.machine, arm.state_of, journey.from, journey.to)
 
   end = arrival(arm.unfolded, arm.machine, arm.state_of, journey.from, journey.to)
   if scout.has_visited(arm, journey.to, scout.queue.size) {
@@ -81,7 +83,6 @@ proof fn reads_back(arm: Arm, from: StateId, next: StateId, ahead: [Reading], en
       reads(arm.program, start, readings, goal)
     }
   } by {
-    prove reads_within(arm.program, middle, ahead, goal, max(steps.count, 0))
     has_steps(arm.program, start, readings, goal, Steps { count: max(steps.count, 0) + 1 })
   }
 }
@@ -128,10 +129,6 @@ proof fn leaves_waypoint(arm: Arm, stop: StateId, waypoint: Waypoint) {
 
   claim arm.unfolded.outgoing(stop).has(Edge { message: waypoint.message, target: next })
   claim next < arm.state_of.size and arm.state_of[next] == waypoint.edge(arm.machine).target
-
-  if waypoint.message is some(message) {
-    has_message(arm, stop, arm.statuses[stop], message, waypoint.edge(arm.machine).target)
-  }
 }
 
 proof fn traced_when_done(arm: Arm, route: Route, journeys: [Journey]) {
