@@ -1,9 +1,10 @@
 #!/bin/sh
 # Checks that the real peak memory of the built program, $PROGRAM, stays within --memory.
 #
-# Each pair makes one stage's tables as large as it can, and is run at rising limits until it's
-# decided. So each stage has runs that it only just fits in, or only just doesn't, which is where an
-# estimate that's too low shows.
+# Each pair makes one stage's tables as large as it can. It's run with plenty of memory, and then
+# again and again with a limit just under its last peak. A lower limit only stops a check sooner, so
+# that covers every limit in between. The small pairs show what the allocator keeps, and the large
+# ones show an estimate that's too low, since less of a large limit is held back.
 set -eu
 
 if ! /usr/bin/time -f %M -o peak true; then
@@ -17,26 +18,35 @@ assemble() {
   "$PROGRAM" assemble source.asm -o "$1"
 }
 
-# Takes the exit code that the pair ends with once it has enough memory, and the two programs.
-expect_within_limits() {
-  limit_kib=16384
-  while true; do
-    code=0
-    /usr/bin/time -f %M -o peak "$PROGRAM" check "$2" "$3" -m "${limit_kib}K" > out 2>&1 || code=$?
-    peak_kib=$(tail -n 1 peak)
-    if [ "$peak_kib" -gt "$limit_kib" ]; then
-      echo "check $2 $3 took ${peak_kib}K, with a limit of ${limit_kib}K: $(head -n 1 out)"
-      exit 1
-    fi
-
-    if [ "$code" != 3 ] || [ "$limit_kib" -gt 1048576 ]; then break; fi
-    limit_kib=$((limit_kib * 11 / 10))
-  done
-
-  if [ "$code" != "$1" ]; then
-    echo "check $2 $3: expected $1 at ${limit_kib}K, but got $code: $(head -n 1 out)"
+# Checks two programs at $limit_kib, and sets $code and $peak_kib.
+measure() {
+  code=0
+  /usr/bin/time -f %M -o peak "$PROGRAM" check "$1" "$2" -m "${limit_kib}K" > /dev/null 2>&1 ||
+    code=$?
+  peak_kib=$(tail -n 1 peak)
+  if [ "$peak_kib" -gt "$limit_kib" ]; then
+    echo "check $1 $2 took ${peak_kib}K, with a limit of ${limit_kib}K"
     exit 1
   fi
+}
+
+# Takes the exit code that the pair ends with when it has enough memory, and the two programs.
+expect_within_limits() {
+  limit_kib=$((4 << 20))
+  measure "$2" "$3"
+  if [ "$code" != "$1" ]; then
+    echo "check $2 $3: expected $1, but got $code"
+    exit 1
+  fi
+
+  while [ "$limit_kib" -gt 16384 ]; do
+    limit_kib=$((peak_kib > 16384 ? peak_kib - 1 : 16384))
+    measure "$2" "$3"
+    if [ "$code" != "$1" ] && [ "$code" != 3 ]; then
+      echo "check $2 $3: expected $1 or 3 at ${limit_kib}K, but got $code"
+      exit 1
+    fi
+  done
 }
 
 # Takes some instructions, how many hundreds of times to run them, and what to do after that.
@@ -89,3 +99,21 @@ expect_within_limits 1 short_sender strict_receiver
 repeat 'sense s -> top; send a' 1340 halt | assemble polls_and_sends
 repeat 'sense s -> top; receive a' 1340 ret | assemble polls_and_crashes
 expect_within_limits 1 polls_and_sends polls_and_crashes
+
+# The same stages again, with peaks of over 256M.
+echo halt | assemble halt
+{ yes "receive $(seq -s , 255)" | head -n 65534; echo halt; } | assemble widest
+expect_within_limits 1 widest long_names
+
+repeat 'move m' 15000 halt | assemble long_delay
+expect_within_limits 0 long_delay halt
+
+repeat "receive $(seq -s , 255)" 500 halt | assemble many_wide_receives
+expect_within_limits 1 many_wide_receives halt
+
+sender 5501 | assemble long_sender
+receiver 5500 'part, last' | assemble long_receiver
+expect_within_limits 0 long_sender long_receiver
+
+receiver 2200 part | assemble long_strict_receiver
+expect_within_limits 1 long_sender long_strict_receiver
