@@ -20,3 +20,5 @@
 ## Other rules
 - An arm that can crash is never approved, even if its partner isn't waiting for it.
 - An arm that works on for ever without messages is fine, so long as its partner never waits for it.
+- A file that might not load within the memory limit leaves the check undecided, even if it's
+  damaged. That's judged from its size alone, so at 16M it applies from about 50K.

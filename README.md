@@ -47,7 +47,7 @@ A is the first program and B the second. A number after "at" is an instruction's
 | 2 | A wrong argument, or a file that can't be used |
 | 3 | Undecided, because the memory limit was reached |
 
-The limit is 512M, unless you give another of up to 32G, as in `--memory 64M`. The default holds up to 30 million combinations, which take under two seconds. A limit below 16M may be exceeded, since starting up and reading the programs can take nearly that much.
+The limit is 512M, unless you give another of up to 32G, as in `--memory 64M`. The default holds up to 30 million combinations, which take under two seconds. Part of the limit is held back for the allocator: half of it up to 128M, and a quarter from 256M. A limit below 16M may be exceeded.
 
 ## Programs
 
@@ -76,24 +76,29 @@ A line of assembly is `label: instruction # comment`, and each part is optional.
 |-|-|
 | program, bytecode, assembler, listing | The instructions, as values, bytes and text |
 | controller, unfold | Runs one program along all of its paths |
-| collapse, merge, arm | Removes its silent steps, and merges the states that behave alike |
+| groups, collapse, merge, arm | Removes its silent steps, and merges the states that behave alike |
 | pairing, search | Explores two machines together, in order of the messages passed |
 | route, report | Traces a stuck path back through the programs, and words it |
 | checker, memory | Runs those stages within one budget |
+| meaning, faithful, proofs/ | What programs mean, what a reduction has to keep, and the lemmas. None of it runs |
 
 ## What's proved, and what's only tested
 
-Proved, about the two machines that the search is given:
-- If the search finds nothing, no run of those machines ends with an arm waiting or crashed and no move left.
-- If it finds a path, that's such a run, and no other has fewer messages.
+The proofs are about runs of the two programs themselves, an instruction at a time, with the arms' steps in any order, any sensor readings, and messages matched by name. The arms are *stuck* if one has crashed, or is waiting and nothing that its partner can go on to do would release it. src/meaning.stet has those definitions, and `Verdict.is_right_for` in src/checker.stet says what a verdict has to mean.
+
+Proved, for the programs in the two files that `check` is given:
+- It only reaches an approval, or its exit code 0 (apart from `--help`), if no run of the programs gets stuck, and only after a search that finished. So hitting the limit never counts as approval.
+- An exchange is real. Each program gets from one message to the next by exactly the readings listed, at the addresses given, and they end up stuck.
+- No run gets stuck after fewer messages than the exchange has.
 
 Also proved:
-- `check` only reaches an approval, or its exit code 0, after a search that finished and found nothing. So hitting the limit never counts as approval.
-- No bytes can crash the bytecode decoder.
+- A file is only accepted if it's exactly the bytecode of a well-formed program, and no bytes can crash the decoder. In a well-formed program, targets and names are in range, nothing runs on past the end, the names differ, and so do each receive's messages.
+- Running a program along its paths can't crash the checker, and nor can tracing a path back through it. That leaves out the hash table that both use, and running out of 32-bit numbers.
+
+Two steps of the reduction aren't proved themselves, but are checked on every call: the graph library's search for silent loops, and the choice of which states to merge. The proofs above rest on those checks. If one failed, `converse` would panic, with exit code 101, and give no verdict.
 
 Only tested:
-- That each machine behaves as its program does, that an endless silent loop is recognized, that messages match by name, and that it's enough to let A make its choices before B. Verdicts and the lengths of exchanges are compared with a plain checker that runs both programs an instruction at a time, on thousands of generated pairs.
-- That a reported exchange and its readings follow real paths in both programs. The same tests replay each one on the plain checker.
-- The assembler, the bytecode's round trip, which files are refused, and the wording of reports.
-
-The memory limit is checked at run time, against each stage's estimate of its tables. The real peak was measured by hand, and was under the limit for eleven large pairs, at limits from 16M to 1G.
+- That a check ends with a verdict when it has enough memory. The proofs allow it to panic, run for ever or be undecided. Verdicts are compared with a plain checker on generated pairs, and scripts run the largest inputs.
+- The words of a report, including its reason and its counts. The proofs stop at the verdict that's handed to src/report.stet. Tests act out the printed exchanges of generated pairs on the plain checker.
+- That every well-formed program's bytecode is accepted, the assembler, and what `list` and `machine` print.
+- The memory limit. It's checked at run time, against each stage's estimate of its tables. test/memory.sh measures the real peak of fifteen pairs that stress those stages, at limits from 16M to past what each needs. It needs GNU time, and is skipped without it.
