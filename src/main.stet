@@ -45,6 +45,7 @@ type Unusable { file: Text, reason: Text }
 
 fn main() -> u8 {
   // `check` exits with 0 only if the programs in the two files that it names can't get stuck.
+  claim cli.read<Command> called
   claim after cli.read<Command>(_, _, _, _, _) returned :check(a, b, _) {
     if result == 0 { were_safe(a, b) }
   }
