@@ -117,3 +117,8 @@ expect_within_limits 0 long_sender long_receiver
 
 receiver 2200 part | assemble long_strict_receiver
 expect_within_limits 1 long_sender long_strict_receiver
+
+# Reducing B, on top of the blocks that reducing A has left with the allocator.
+repeat "receive $(seq -s , 9), a, last" 10 halt | assemble few_wide_receives
+repeat 'sense s -> x; send last; x: send a' 100 'send last; set c1 0; jump top' | assemble choosing
+for limit_kib in 16500 16750 17000; do measure few_wide_receives choosing; done
