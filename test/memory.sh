@@ -39,8 +39,8 @@ expect_within_limits() {
     exit 1
   fi
 
-  while [ "$limit_kib" -gt 16384 ]; do
-    limit_kib=$((peak_kib > 16384 ? peak_kib - 1 : 16384))
+  while [ "$limit_kib" -gt 2048 ]; do
+    limit_kib=$((peak_kib > 2048 ? peak_kib - 1 : 2048))
     measure "$2" "$3"
     if [ "$code" != "$1" ] && [ "$code" != 3 ]; then
       echo "check $2 $3: expected $1 or 3 at ${limit_kib}K, but got $code"
@@ -122,3 +122,34 @@ expect_within_limits 1 long_sender long_strict_receiver
 repeat "receive $(seq -s , 9), a, last" 10 halt | assemble few_wide_receives
 repeat 'sense s -> x; send last; x: send a' 100 'send last; set c1 0; jump top' | assemble choosing
 for limit_kib in 16500 16750 17000; do measure few_wide_receives choosing; done
+
+# Drawn pairs, since what one stage leaves with the allocator adds to a later stage's peak.
+seed=1
+
+# Sets $drawn to a number below the one that it takes.
+draw() {
+  seed=$((seed * 48271 % 2147483647))
+  drawn=$((seed % $1))
+}
+
+# Takes a file's name, and two instructions that pass messages.
+draw_program() {
+  draw 4
+  case $drawn in
+    0) body=$2 ;;
+    1) body="sense s -> top; $2" ;;
+    2) body="sense s -> x; $3; x: $2" ;;
+    3) body="move m; below c0 99 -> x; $2; x:" ;;
+  esac
+
+  draw 7
+  draw $((4 << drawn))
+  repeat "$body" $((drawn + 1)) ret | assemble "$1"
+}
+
+for _ in $(seq 60); do
+  draw_program drawn_sender 'send a' 'send b'
+  draw_program drawn_receiver 'receive a, b' "receive $(seq -s , 9), a, b"
+  expect_within_limits 1 drawn_sender drawn_receiver
+  expect_within_limits 1 drawn_receiver drawn_sender
+done
