@@ -47,7 +47,7 @@ A is the first program and B the second. A number after "at" is an instruction's
 | 2 | A wrong argument, or a file that can't be used |
 | 3 | Undecided, because the memory limit was reached |
 
-The limit is 512M, unless you give another of up to 32G, as in `--memory 64M`. The default holds up to 30 million combinations, which take under two seconds. Part of the limit is held back for the allocator: half of it up to 128M, and a quarter from 256M. A limit below 16M may be exceeded.
+The limit is 512M, unless you give another of up to 32G, as in `--memory 64M`. The default holds up to 30 million combinations, which take under two seconds. Part of the limit is held back for the allocator: about two thirds of it up to 100M, and a quarter from 256M. The process itself needs up to 1M, so with no more than that a check is always undecided.
 
 ## Programs
 
@@ -101,4 +101,4 @@ Only tested:
 - That a check ends with a verdict when it has enough memory. The proofs allow it to panic, run for ever or be undecided. Verdicts are compared with a plain checker on generated pairs, and scripts run the largest inputs.
 - The words of a report, including its reason and its counts. The proofs stop at the verdict that's handed to src/report.stet. Tests act out the printed exchanges of generated pairs on the plain checker.
 - That every well-formed program's bytecode is accepted, the assembler, and what `list` and `machine` print.
-- The memory limit. It's checked at run time, against each stage's estimate of its tables. test/memory.sh measures the real peak of fifteen pairs that stress those stages, at limits from 16M to past what each needs. It needs GNU time, and is skipped without it.
+- The memory limit. It's checked at run time, against each stage's estimate of its tables. test/memory.sh measures the real peak of fifteen pairs that stress those stages, and of sixty drawn ones, at limits from 2M to past what each needs. It needs GNU time, and is skipped without it.

@@ -25,13 +25,18 @@ pub fn Budget.check(self, bytes: Size) {
 // What the user allows the whole process.
 pub data Limit { bytes: ByteCount }
 
-// The allocator keeps the blocks that small lists have outgrown, and gives large ones whole pages
-// of 2M. That has been seen to take over 30M, however low the limit is.
+// What the process takes before it has any tables.
+const base_bytes = 1 << 20
+
+// The allocator keeps the blocks that small lists have outgrown, even in earlier stages, and gives
+// large ones whole pages of 2M. That has been seen to take over 30M, and to more than double what
+// small tables take.
 const allocator_bytes = 64 << 20
 
-// From a quarter to a half of the limit is held back for the allocator.
+// From a quarter to two thirds of the rest is held back for the allocator.
 pub fn Limit.budget(self) -> Budget {
-  Budget { bytes: @bytes - allocator_bytes.clamp(@bytes / 4, @bytes / 2) }
+  rest = max(@bytes - base_bytes, 0)
+  Budget { bytes: rest - allocator_bytes.clamp(rest / 4, rest * 2 / 3) }
 }
 
 pub Limit is Shown {
@@ -41,7 +46,7 @@ pub Limit is Shown {
 }
 
 pub Limit is FromText {
-  misfit = "has to be a size of at most 32G, such as 500K or 64M"
+  misfit = "has to be a size of at most 32G, such as 64M or 2G"
 
   fn read(text: Str) -> Limit? {
     Limit { bytes: try ByteCount.of(try settings.SizeBase.binary.parse_size(text)) }
