@@ -121,3 +121,12 @@ test "prints a program's machine" with scenarios {
       == CommandResult { exit_code: 3, stderr: "converse: the memory limit was reached\n" }
   })
 }
+
+test "a source file in place of its bytecode is refused, and isn't a lack of memory"
+    with scenarios {
+  with_examples(() => {
+    write_file("long.asm", "send offer\n".repeat(10_000))
+    expect run_command("check long.asm packer.arm -m 16M")
+      == refusal("long.asm: it isn't a compiled arm program of version 1")
+  })
+}
