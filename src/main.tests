@@ -130,3 +130,12 @@ test "a source file in place of its bytecode is refused, and isn't a lack of mem
       == refusal("long.asm: it isn't a compiled arm program of version 1")
   })
 }
+
+test "any file without the header is refused at any limit" (bytes: List<u8>, limit_kib: u16)
+    with scenarios {
+  with_tool(() => {
+    write_file("in", concat([each("", "ARM\u{2}"), "?", bytes]))
+    expect run_command("{each("check in in", "machine in")} -m {limit_kib}K")
+      == refusal("in: it isn't a compiled arm program of version 1")
+  })
+}

@@ -54,3 +54,17 @@ expect_check 0 '65,535 combinations' longest widest --memory 2G
 # The most names, each of the greatest length.
 { seq -f 'move %0255g' 65534; echo 'end: receive part -> end'; } | assemble names
 expect_check 1 'STUCK after 4,000 messages' sender names
+
+# A file that's larger than any program is refused, with a header or without, whatever the limit.
+for start in /dev/null sender; do
+  cat "$start" > huge
+  truncate -s 200M huge
+  for command in 'list huge' 'check sender huge' 'check huge sender -m 2M'; do
+    code=0
+    "$PROGRAM" $command > out 2>&1 || code=$?
+    if [ "$code" != 2 ] || ! grep -q '^converse: huge: ' out; then
+      echo "$command: expected a refusal, but got $code: $(head -n 1 out)"
+      exit 1
+    fi
+  done
+done
