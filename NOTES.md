@@ -15,10 +15,12 @@
 3. A reported exchange follows real paths in both programs, and really leaves them stuck.
 4. No exchange with fewer messages than the reported one leaves them stuck.
 5. A check stays within its memory limit, if that is at least 1M. With less, it's undecided at once.
-6. A file that isn't a well-formed program is refused, and never crashes the checker.
+6. A file that isn't a well-formed program is never checked, and never crashes the checker. It's
+   refused if there's the memory to load it.
 
 ## Other rules
 - An arm that can crash is never approved, even if its partner isn't waiting for it.
 - An arm that works on for ever without messages is fine, so long as its partner never waits for it.
-- A file that might not load within the memory limit leaves the check undecided, even if it's
-  damaged. That's judged from its size alone, so at 16M it applies from about 30K.
+- A file that might not load within the memory limit leaves the check undecided. That's judged from
+  its size alone, so at 16M it applies from about 30K. Unless it's a pipe or a device, such a file
+  is still refused if its header is wrong, or if it's larger than any program.

@@ -11,13 +11,19 @@ must not panic
 import cursor { Cursor }
 import ./program { Case, Counter, Flaw, Instruction, Program, max_cases }
 
-const header: [u8; 4] = ['A', 'R', 'M', 1]
+pub const header: [u8; 4] = ['A', 'R', 'M', 1]
+
+// The longest names, and the receives with the most cases.
+const max_file_size = header.size
+  + (2 + program.max_names * (1 + program.max_name_size))
+  + (2 + program.max_instructions * (2 + 4 * max_cases))
 
 // A byte of a name or a case is held in the file and in the program, which rounds its blocks up.
 pub const loading_factor = 3
 
 pub type Damage =
   | wrong_header
+  | oversized
   | truncated
   | unknown_opcode(offset: Size)
   | unknown_counter(offset: Size)
@@ -27,6 +33,7 @@ Damage is Shown {
   fn text(self) -> Text {
     match self {
       :wrong_header => "it isn't a compiled arm program of version 1"
+      :oversized => "it's larger than any program can be"
       :truncated => "the program is cut short"
       :unknown_opcode(offset) => "unknown opcode at byte {offset}"
       :unknown_counter(offset) => "unknown counter at byte {offset}"
@@ -44,6 +51,12 @@ pub fn decode(bytes: [u8]) -> Program {
   if not bytes.starts_with(header) { fail Damage.wrong_header }
   var input = cursor.new(bytes)
   read_program(edit input) catch cursor.Error(_) { fail Damage.truncated }
+}
+
+// Fails with the Damage that shows in a file's first bytes and its size.
+pub fn check_outline(start: [u8], file_size: Int) {
+  if not start.starts_with(header) { fail Damage.wrong_header }
+  if file_size > max_file_size { fail Damage.oversized }
 }
 
 // The most that a file of this size and the program in it can take. Each name and each instruction

@@ -27,6 +27,12 @@ test "each kind of damage is named" {
   expect decode(from_hex("41524d01 0000 0100 050100")) fails Flaw.instruction(0, :leaves_program)
 }
 
+test "the largest program's size is allowed, and no more" {
+  largest = 8 + 65_535 * 256 + 65_535 * 1022
+  check_outline(header, largest)
+  expect check_outline(header, largest + 1) fails Damage.oversized
+}
+
 test "a file that's cut short anywhere is refused" {
   bytes = encode(assemble(every_instruction))
   for size in header.size..bytes.size { expect decode(bytes[..size]) fails Damage.truncated }

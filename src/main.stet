@@ -131,13 +131,30 @@ fn load(file: cli.File, budget: Budget) -> Program {
     }
   }
 
-  max_bytes = budget.bytes / bytecode.loading_factor
-  bytes = io.read(file.path(), max_bytes) catch io.Error { reason: :too_large, .. } {
-    fail OverLimit {}
+  bytes = read_within(file.path(), budget) catch OverLimit(over_limit) {
+    refuse_if_no_program(file)
+    fail over_limit
   }
 
-  budget.check(bytecode.loading_bytes(bytes.size))
   bytecode.decode(bytes) catch e { fail Unusable { file: file.text(), reason: "{e}" } }
+}
+
+// Fails with OverLimit unless there's room to decode the bytes too.
+fn read_within(path: Path, budget: Budget) -> List<u8> {
+  max_bytes = budget.bytes / bytecode.loading_factor
+  bytes = io.read(path, max_bytes) catch io.Error { reason: :too_large, .. } { fail OverLimit {} }
+  budget.check(bytecode.loading_bytes(bytes.size))
+  bytes
+}
+
+// More memory won't help a file whose header or size is wrong. A pipe can't be looked at again.
+fn refuse_if_no_program(file: cli.File) {
+  if io.stat(file.path()) is some(stat) and stat.kind is :file {
+    start = io.open(file.path()).read_exact(0, bytecode.header.size) else []
+    bytecode.check_outline(start, stat.size) catch e {
+      fail Unusable { file: file.text(), reason: "{e}" }
+    }
+  }
 }
 
 fn print_lines(write: fn(fn(Str) fails io.Error) fails io.Error) {
