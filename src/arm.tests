@@ -21,3 +21,19 @@ test "an arm that counts its rejects reduces to just its conversation" {
     expect reduced.state_of[id] == if state.activity is :receiving { 0 } else { 1 }
   }
 }
+
+test "a count of rejects in a row leaves no trace, though both readings clear it at the last" {
+  source = """
+    top:    sense cracked -> reject
+    clear:  set c0 0
+    pass:   send part
+            jump top
+    reject: add c0 1
+            below c0 500 -> pass
+            move clean
+            jump clear
+    """
+
+  reduced = Arm.new(program_of(source), plenty)
+  expect reduced.machine.states.size == 1
+}
