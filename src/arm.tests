@@ -1,4 +1,5 @@
-import ./helpers { outline, plenty, program_of }
+import random { Rng }
+import ./helpers { arm_of, outline, plenty, program_of }
 
 test "an arm that counts its rejects reduces to just its conversation" {
   source = """
@@ -36,4 +37,34 @@ test "a count of rejects in a row leaves no trace, though both readings clear it
 
   reduced = Arm.new(program_of(source), plenty)
   expect reduced.machine.states.size == 1
+}
+
+// Changes a counter, and always goes on to the label `next`.
+fn bookkeeping(edit rng: Rng, next: Str) -> Text {
+  counter = "c{rng.below(2)}"
+  match rng.below(5) {
+    0 => "add {counter} 8192"
+    1 => "set {counter} 0"
+    2 => "below {counter} 1 -> {next}; sub {counter} 8192"
+    3 => "add {counter} 8192; below {counter} 30000 -> {next}; move clean; set {counter} 0"
+    else => ""
+  }
+}
+
+test "counters that never decide the next reading or message add no states" (seed: u64) {
+  var rng = random.new(seed), plain = "", counting = ""
+  size = rng.between(1, 8)
+  for line in 0..size {
+    instruction = match rng.below(4) {
+      0 => "send a"
+      1 => "receive a, b -> l{rng.below(size)}"
+      else => "sense s -> l{rng.below(size)}"
+    }
+
+    plain.add("l{line}: {instruction};")
+    counting.add("l{line}:;{bookkeeping(edit rng, "m{line}")}; m{line}: {instruction};")
+  }
+
+  expect arm_of("{counting} jump l0").machine.states.size
+    == arm_of("{plain} jump l0").machine.states.size
 }
