@@ -76,7 +76,7 @@ A line of assembly is `label: instruction # comment`, and each part is optional.
 |-|-|
 | program, bytecode, assembler, listing | The instructions, as values, bytes and text |
 | controller, unfold | Runs one program along all of its paths |
-| groups, collapse, merge, arm | Removes its silent steps, and merges the states that behave alike |
+| shorten, groups, collapse, merge, arm | Removes its silent steps, and merges the states that behave alike |
 | pairing, search | Explores two machines together, in order of the messages passed |
 | route, report | Traces a stuck path back through the programs, and words it |
 | checker, memory | Runs those stages within one budget |

@@ -8,6 +8,7 @@ import ./meaning { Status }
 import ./memory { Budget }
 import ./merge { merge }
 import ./program { Program }
+import ./shorten { shorten }
 import ./unfold { Unfolding, unfold, unfolds }
 
 pub type Arm {
@@ -27,7 +28,11 @@ pub fn Arm.new(take program: Program, budget: Budget) -> Arm {
   Unfolding { machine: unfolded, statuses } = take unfold(program, budget.less(program.bytes()))
   remaining = budget.less(program.bytes() + unfolded.bytes())
 
-  var reduction = collapse(unfolded, remaining)
+  // Some states only look alike while every reading is still there, and others only once the
+  // readings that decide nothing are gone.
+  var reduction = shorten(unfolded, remaining)
+  reduction.then(merge(reduction.machine, remaining.less(reduction.bytes())))
+  reduction.then(collapse(reduction.machine, remaining.less(reduction.bytes())))
   reduction.then(merge(reduction.machine, remaining.less(reduction.bytes())))
 
   // Merging can leave a choice whose ways all lead to the same state.
