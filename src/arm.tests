@@ -68,3 +68,10 @@ test "counters that never decide the next reading or message add no states" (see
   expect arm_of("{counting} jump l0").machine.states.size
     == arm_of("{plain} jump l0").machine.states.size
 }
+
+test "a counter that only decides where a polling loop is entered leaves no trace" {
+  source = "top: sense p -> a; mid: sense q -> b; jump top;"
+    + "a: send a; add c0 1; below c0 100 -> {each("top", "mid")}; set c0 0; jump top;"
+    + "b: send b; below c0 50 -> top; jump mid"
+  expect arm_of(source).machine.states.size == 3
+}
