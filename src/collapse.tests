@@ -1,3 +1,4 @@
+import random
 import ./helpers { outline, plenty, program_of }
 import ./unfold { unfold }
 
@@ -36,4 +37,18 @@ test "a loop that only some readings lead to is found too" {
 test "stops at the memory limit" {
   unfolded = unfold(program_of("top: add c0 64; jump top"), plenty).machine
   expect collapse(unfolded, Budget { bytes: 10_000 }) fails memory.OverLimit {}
+}
+
+test "a loop's choice has its ways in one order, wherever the loop is entered" (seed: u64) {
+  var rng = random.new(seed), source = ""
+  for line in 0..5 { source.add("l{line}: sense s -> e{rng.below(3)};") }
+  source.add("jump l0; e0: halt; e1: halt; e2: halt")
+
+  orders = List.filled_by(5, entry => {
+    unfolded = unfold(program_of("jump l{entry}; {source}"), plenty).machine
+    reduced = collapse(unfolded, plenty).machine
+    reduced.edges_from(reduced.start).map(edge => reduced.states[edge.target].address)
+  })
+
+  expect orders.all(order => order == orders[0])
 }
