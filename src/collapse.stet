@@ -37,6 +37,9 @@ pub fn collapse(original: Machine, budget: Budget) -> Reduction {
       members.min_by(member => original.states[member].address) else panic("no group is empty")
 
     find_exits(original, groups, group, state_of, edit exits, edit is_exit)
+
+    // `merge` compares choices way by way, so their order mustn't depend on the way into a loop.
+    exits.sort_by_int(exit => reduced.states[state_of[exit]].address)
     id = add_group(edit reduced, original, lowest, exits, state_of)
     assign(edit state_of, members, id)
 
