@@ -68,3 +68,16 @@ for start in /dev/null sender; do
     fi
   done
 done
+
+# Each part passes a large diagnosis that the exchange never enters. Tracing takes about a second.
+{
+  echo 'top: send part; sense fault -> diagnose; wait: add c2 1; below c2 30 -> wait; set c2 0'
+  echo 'add c0 1; below c0 30000 -> top; halt; diagnose: set c0 0'
+  for bit in $(seq 0 18); do
+    echo "sense s -> d$bit; add c$((bit / 16)) $((1 << bit % 16)); d$bit:"
+  done
+  echo 'set c0 0; set c1 0; jump top'
+} | assemble diagnosing
+echo 'top: receive part -> top' | assemble taking
+timeout 60 "$PROGRAM" check diagnosing taking --memory 1G > out || true
+grep -q 'STUCK after 30,000 messages' out
