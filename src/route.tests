@@ -1,3 +1,4 @@
+import random
 import ./helpers { arm_of, plenty }
 
 // Follows the states at these addresses, leaving each by its first edge, and lists the readings.
@@ -40,4 +41,27 @@ test "leads into an endless loop" {
 
 test "goes on to the call that crashes, past those at the same address that don't" {
   expect readings_along("f: sense s -> f; call f; halt", [1]) == "s=0 ".repeat(9).trim()
+}
+
+// How many states the scout looks at, on the way from a program's start to its crash.
+fn states_scouted(source: Str) -> Size {
+  traced = arm_of(source)
+  goal = traced.machine.states.find_where(state => state.activity is :crashed)
+    else panic("no such state")
+  var scout = Scout { came_from: List.filled(traced.unfolded.states.size, none) }
+  _ = scout.search(traced, Journey { from: traced.unfolded.start, to: u32(goal) })
+  scout.queue.size
+}
+
+test "a branch that's bound for another message costs nothing, whatever it holds" (seed: u64) {
+  var rng = random.new(seed), branch = ""
+  size = rng.between(1, 8)
+  for line in 0..size {
+    work = if rng.chance(0.5) { "sense s -> l{rng.below(size + 1)}" } else { "add c1 8192" }
+    branch.add("l{line}: {work};")
+  }
+
+  start = "sense fault -> side; wait: add c0 1; below c0 20 -> wait; ret; side:;"
+  end = "l{size}: {each("send a; jump l{size}", "receive a -> side", "halt")}"
+  expect states_scouted(start + branch + end) == states_scouted(start + end)
 }
