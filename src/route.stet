@@ -167,9 +167,11 @@ fn Scout.search(edit self, arm: Arm, journey: Journey) -> StateId {
     edges = arm.unfolded.edges_from(state)
     for position, edge in edges {
       invariant @is_tree(arm, journey.from) and @has_visited(arm, journey.to, visited)
-      invariant @queue.get(visited) == state and @has_followed(edges[..position])
+      invariant @queue.get(visited) == state and @has_followed(arm, journey.to, edges[..position])
 
-      if edge.message is none { @reach(edge.target, state) }
+      if edge.message is none and may_lead_to(arm, edge.target, journey.to) {
+        @reach(edge.target, state)
+      }
     }
 
     visited += 1
@@ -183,6 +185,19 @@ fn Scout.reach(edit self, state: StateId, from: StateId) {
   if @came_from[state] is not none { return }
   @came_from[state] = from
   @queue.push(state)
+}
+
+// A state with no choice ahead of it is bound for the one that stands for it.
+fn may_lead_to(arm: Arm, state: StateId, goal: StateId) -> Bool {
+  proved require state < arm.unfolded.states.size
+  claim if can_travel(arm, Journey { from: state, to: goal }) { result } by {
+    if not arm.machine.is_doing(arm.state_of[state], :working) {
+      stays_put(arm.machine, arm.state_of[state], goal)
+    }
+  }
+
+  reduced = arm.state_of[state]
+  reduced == goal or arm.machine.states[reduced].activity is :working
 }
 
 // The goal also stands for the working states that can only lead to it, which aren't there yet.

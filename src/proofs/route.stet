@@ -2,7 +2,7 @@
 part of route
 
 import ../faithful { arrival }
-import ../machine { holds_along }
+import ../machine { holds_along, stays_put }
 import ../unfold { is_unfolded }
 
 spec fn can_travel(arm: Arm, journey: Journey) -> Bool {
@@ -29,13 +29,15 @@ spec fn Scout.is_tree(self, arm: Arm, root: StateId) -> Bool {
 // None of the first states in the queue is the goal, and their silent edges have been followed.
 spec fn Scout.has_visited(self, arm: Arm, goal: StateId, count: Int) -> Bool {
   0 <= count <= @queue.size and every i in 0..count {
-    not ends_at(arm, @queue[i], goal) and @has_followed(arm.unfolded.outgoing(@queue[i]))
+    not ends_at(arm, @queue[i], goal) and @has_followed(arm, goal, arm.unfolded.outgoing(@queue[i]))
   }
 }
 
-spec fn Scout.has_followed(self, edges: [Edge]) -> Bool {
+spec fn Scout.has_followed(self, arm: Arm, goal: StateId, edges: [Edge]) -> Bool {
   every edge in edges {
-    if edge.message is none { @has_reached(edge.target) }
+    if edge.message is none and can_travel(arm, Journey { from: edge.target, to: goal }) {
+      @has_reached(edge.target)
+    }
   }
 }
 
@@ -46,7 +48,22 @@ proof fn arrives_if_closed(scout: Scout, arm: Arm, journey: Journey) {
 
   end = arrival(arm.unfolded, arm.machine, arm.state_of, journey.from, journey.to)
   if scout.has_visited(arm, journey.to, scout.queue.size) {
-    holds_along(arm.unfolded, journey.from, end, state => scout.has_reached(state))
+    prove every state in 0..arm.unfolded.states.size {
+      every edge in arm.unfolded.outgoing(state) {
+        if arm.unfolded.is_doing(state, :working) and arm.unfolded.reaches(edge.target, end) {
+          arm.unfolded.reaches(state, end)
+        }
+      }
+    } by {
+      reaches_back(arm.unfolded, state, edge.target, end)
+    }
+
+    holds_along(
+      arm.unfolded,
+      journey.from,
+      end,
+      state => scout.has_reached(state) or not arm.unfolded.reaches(state, end),
+    )
   }
 }
 
