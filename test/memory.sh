@@ -153,3 +153,9 @@ for _ in $(seq 60); do
   expect_within_limits 1 drawn_sender drawn_receiver
   expect_within_limits 1 drawn_receiver drawn_sender
 done
+
+# Nearly every state is a reading, and then one choice has as many ways as it can.
+repeat "$(yes 'sense s -> top' | head -n 20)" 300 halt | assemble readings
+repeat 'sense s -> x; halt; x:' 2000 'set c1 0; jump top' | assemble many_ways
+expect_within_limits 0 readings halt
+expect_within_limits 0 many_ways halt
