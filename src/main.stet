@@ -94,6 +94,13 @@ fn check(a: cli.File, b: cli.File, budget: Budget) -> u8 {
     if written is :approved(_) { search.explore returned :clear(_) }
   }
 
+  // A verdict is always written, and the exit code is the one that README.md gives for it.
+  claim if succeeds {
+    any report.write_verdict(written, _) returned _ {
+      (written, result) is (:approved(_), 0) | (:stuck(_), 1) | (:undecided(_), 3)
+    }
+  }
+
   verdict = check_files(a, b, budget)
   print_lines(write_line => report.write_verdict(verdict, write_line))
   match verdict {
