@@ -84,21 +84,23 @@ A line of assembly is `label: instruction # comment`, and each part is optional.
 
 ## What's proved, and what's only tested
 
-The proofs are about runs of the two programs themselves, an instruction at a time, with the arms' steps in any order, any sensor readings, and messages matched by name. The arms are *stuck* if one has crashed, or is waiting and nothing that its partner can go on to do would release it. src/meaning.stet has those definitions, and `Verdict.is_right_for` in src/checker.stet says what a verdict has to mean.
+The proofs are about runs of the two programs themselves, an instruction at a time, with the arms' steps in any order, any sensor readings, and messages matched by name. The arms are *stuck* if one has crashed, or is waiting and nothing that its partner can go on to do would release it. So an approval doesn't cover a sensor that never changes: a partner that's polling it could still go on. src/meaning.stet has those definitions, and `Verdict.is_right_for` in src/checker.stet says what a verdict has to mean.
 
 Proved, for the programs in the two files that `check` is given:
 - It only reaches an approval, or its exit code 0 (apart from `--help`), if no run of the programs gets stuck, and only after a search that finished. So hitting the limit never counts as approval.
 - An exchange is real. Each program gets from one message to the next by exactly the readings listed, at the addresses given, and they end up stuck.
 - No run gets stuck after fewer messages than the exchange has.
+- Unless a file or the output fails, a check that ends writes a verdict, and its exit code is that verdict's.
 
 Also proved:
 - A file is only accepted if it's exactly the bytecode of a well-formed program, and no bytes can crash the decoder. In a well-formed program, targets and names are in range, nothing runs on past the end, the names differ, and so do each receive's messages.
-- Running a program along its paths can't crash the checker, and nor can tracing a path back through it. That leaves out the hash table that both use, and running out of 32-bit numbers.
+- Running a program along its paths can't crash the checker, and nor can finding the readings that lead from one message to the next. That leaves out the hash table that both use, and running out of 32-bit numbers.
 
 Two steps of the reduction aren't proved themselves, but are checked on every call: the graph library's search for silent loops, and the choice of which states to merge. The proofs above rest on those checks. If one failed, `converse` would panic, with exit code 101, and give no verdict.
 
 Only tested:
 - That a check ends with a verdict when it has enough memory. The proofs allow it to panic, run for ever or be undecided. Verdicts are compared with a plain checker on generated pairs, and scripts run the largest inputs.
+- That machines are small. The proofs allow any size. Generated programs show that a counter adds no states if it never decides the next reading or message.
 - The words of a report, including its reason and its counts. The proofs stop at the verdict that's handed to src/report.stet. Tests act out the printed exchanges of generated pairs on the plain checker.
 - That every well-formed program's bytecode is accepted, the assembler, and what `list` and `machine` print.
-- The memory limit. It's checked at run time, against each stage's estimate of its tables. test/memory.sh measures the real peak of fifteen pairs that stress those stages, and of sixty drawn ones, at limits from 2M to past what each needs. It needs GNU time, and is skipped without it.
+- The memory limit. It's checked at run time, against each stage's estimate of its tables. test/memory.sh measures the real peak of eighteen pairs that stress those stages, and of sixty drawn ones, at limits from 2M to past what each needs. It needs GNU time, and is skipped without it.
