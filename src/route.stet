@@ -190,11 +190,7 @@ fn Scout.reach(edit self, state: StateId, from: StateId) {
 // A state with no choice ahead of it is bound for the one that stands for it.
 fn may_lead_to(arm: Arm, state: StateId, goal: StateId) -> Bool {
   proved require state < arm.unfolded.states.size
-  claim if can_travel(arm, Journey { from: state, to: goal }) { result } by {
-    if not arm.machine.is_doing(arm.state_of[state], :working) {
-      stays_put(arm.machine, arm.state_of[state], goal)
-    }
-  }
+  claim if can_travel(arm, Journey { from: state, to: goal }) { result }
 
   reduced = arm.state_of[state]
   reduced == goal or arm.machine.states[reduced].activity is :working

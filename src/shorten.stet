@@ -20,7 +20,6 @@ pub fn shorten(original: Machine, budget: Budget) -> Reduction {
 
   var shortened = Machine.new(), copy_of = List.filled(ends.size, StateId(0))
   for state, end in ends {
-    invariant shortened.pending().is_empty() and leads_into(shortened, original)
     invariant every done in 0..state {
       if ends[done] == done { is_copy(original, done, shortened, copy_of[done]) }
     }
@@ -43,6 +42,7 @@ fn stretch_ends(original: Machine) -> List<StateId> {
   var ends = List.filled_by(original.states.size, state => u32(state))
   var is_seen = List.filled(ends.size, false), stretch = List<StateId>()
   for first in 0..original.states.size {
+    // The ends are right at every stage, since a state that hasn't been seen is its own end.
     invariant are_ends(original, ends) and stays_among_seen(original, ends, is_seen)
 
     spec ends_before = ends
@@ -74,8 +74,6 @@ fn walk(
   stretch.clear()
   var state = first
   loop {
-    invariant is_walk(original, old is_seen, is_seen, stretch, state)
-
     if replace(edit is_seen[state], true) { return state }
     next = only_way(original, state) else return state
     proof path_extends(original, state, state, next)

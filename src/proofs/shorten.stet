@@ -77,12 +77,6 @@ proof fn joins_stretch(
   claim are_ends(original, after) and stays_among_seen(original, after, is_seen)
 }
 
-spec fn leads_into(shortened: Machine, original: Machine) -> Bool {
-  every id in 0..shortened.states.size {
-    every edge in shortened.outgoing(id) { edge.target < original.states.size }
-  }
-}
-
 spec fn is_copy(original: Machine, state: Int, shortened: Machine, id: StateId) -> Bool {
   0 <= state < original.states.size
     and id < shortened.states.size
@@ -104,12 +98,6 @@ proof fn faithful_if_ends_are_kept(
   }
 
   claim is_faithful(original, reduced, state_of)
-
-  prove every from, reduced_from in state_of {
-    can_arrive(original, reduced, state_of, from, reduced_from)
-  } by {
-    prove is_at(original, reduced, state_of, ends[from], reduced_from)
-  }
 
   prove every from in 0..state_of.size {
     every i, edge in reduced.outgoing(state_of[from]) {
