@@ -159,3 +159,8 @@ repeat "$(yes 'sense s -> top' | head -n 20)" 300 halt | assemble readings
 repeat 'sense s -> x; halt; x:' 2000 'set c1 0; jump top' | assemble many_ways
 expect_within_limits 0 readings halt
 expect_within_limits 0 many_ways halt
+
+# Searching, on top of what a large reduction has left with the allocator.
+repeat 'sense s -> x; send last; x: send part' 3952 'send last; set c1 0; jump top' |
+  assemble long_choosing
+for limit_kib in $(seq 236000 2000 246000); do measure long_choosing long_receiver; done
