@@ -7,52 +7,7 @@
 # ones show an estimate that's too low, since less of a large limit is held back.
 set -eu
 
-if ! /usr/bin/time -f %M -o peak true; then
-  echo "measuring peak memory needs GNU time" > "$SKIP_FILE"
-  exit 0
-fi
-
-# Assembles standard input to the named file. A semicolon stands for a line break.
-assemble() {
-  tr ';' '\n' > source.asm
-  "$PROGRAM" assemble source.asm -o "$1"
-}
-
-# Checks two programs at $limit_kib, and sets $code and $peak_kib.
-measure() {
-  code=0
-  /usr/bin/time -f %M -o peak "$PROGRAM" check "$1" "$2" -m "${limit_kib}K" > /dev/null 2>&1 ||
-    code=$?
-  peak_kib=$(tail -n 1 peak)
-  if [ "$peak_kib" -gt "$limit_kib" ]; then
-    echo "check $1 $2 took ${peak_kib}K, with a limit of ${limit_kib}K"
-    exit 1
-  fi
-}
-
-# Takes the exit code that the pair ends with when it has enough memory, and the two programs.
-expect_within_limits() {
-  limit_kib=$((4 << 20))
-  measure "$2" "$3"
-  if [ "$code" != "$1" ]; then
-    echo "check $2 $3: expected $1, but got $code"
-    exit 1
-  fi
-
-  while [ "$limit_kib" -gt 2048 ]; do
-    limit_kib=$((peak_kib > 2048 ? peak_kib - 1 : 2048))
-    measure "$2" "$3"
-    if [ "$code" != "$1" ] && [ "$code" != 3 ]; then
-      echo "check $2 $3: expected $1 or 3 at ${limit_kib}K, but got $code"
-      exit 1
-    fi
-  done
-}
-
-# Takes some instructions, how many hundreds of times to run them, and what to do after that.
-repeat() {
-  echo "top: $1; add c0 1; below c0 100 -> top; set c0 0; add c1 1; below c1 $2 -> top; $3"
-}
+. "$(dirname "$0")/measuring.sh"
 
 # Loading, and matching names. A name of 33 bytes is just too long for a block of 32.
 { seq -f 'receive %033g' 65534; echo halt; } | assemble many_names
@@ -124,24 +79,9 @@ repeat 'sense s -> x; send last; x: send a' 100 'send last; set c1 0; jump top' 
 for limit_kib in 16500 16750 17000; do measure few_wide_receives choosing; done
 
 # Drawn pairs, since what one stage leaves with the allocator adds to a later stage's peak.
-seed=1
-
-# Sets $drawn to a number below the one that it takes.
-draw() {
-  seed=$((seed * 48271 % 2147483647))
-  drawn=$((seed % $1))
-}
-
 # Takes a file's name, and two instructions that pass messages.
 draw_program() {
-  draw 4
-  case $drawn in
-    0) body=$2 ;;
-    1) body="sense s -> top; $2" ;;
-    2) body="sense s -> x; $3; x: $2" ;;
-    3) body="move m; below c0 99 -> x; $2; x:" ;;
-  esac
-
+  draw_body "$2" "$3"
   draw 7
   draw $((4 << drawn))
   repeat "$body" $((drawn + 1)) ret | assemble "$1"
