@@ -47,7 +47,7 @@ A is the first program and B the second. A number after "at" is an instruction's
 | 2 | A wrong argument, or a file that can't be used |
 | 3 | Undecided, because the memory limit was reached |
 
-The limit is 512M, unless you give another of up to 32G, as in `--memory 64M`. The default holds up to 30 million combinations, which take under two seconds. Part of the limit is held back for the allocator: about two thirds of it up to 100M, and a quarter from 256M. The process itself needs up to 1M, so with no more than that a check is always undecided.
+The limit is 512M, unless you give another of up to 32G, as in `--memory 64M`. The default holds up to 30 million combinations, which take under two seconds. Part of the limit is held back for the allocator: about two thirds of it up to 216M, and a quarter from 576M. The process itself needs up to 1M, so with no more than that a check is always undecided.
 
 ## Programs
 
@@ -103,4 +103,4 @@ Only tested:
 - That machines are small. The proofs allow any size. Generated programs show that a counter adds no states if it never decides the next reading or message.
 - The words of a report, including its reason and its counts. The proofs stop at the verdict that's handed to src/report.stet. Tests act out the printed exchanges of generated pairs on the plain checker.
 - That every well-formed program's bytecode is accepted, the assembler, and what `list` and `machine` print.
-- The memory limit. It's checked at run time, against each stage's estimate of its tables. test/memory.sh measures the real peak of eighteen pairs that stress those stages, and of sixty drawn ones, at limits from 2M to past what each needs. It needs GNU time, and is skipped without it.
+- The memory limit. It's checked at run time, against each stage's estimate of its tables. test/memory.sh measures the real peak of eighteen pairs that stress those stages, and of sixty drawn ones, at limits from 2M to past what each needs. It needs GNU time, and is skipped without it. slow/memory.sh does the same for larger drawn programs, and is run by hand.

@@ -28,10 +28,10 @@ pub data Limit { bytes: ByteCount }
 // What the process takes before it has any tables.
 const base_bytes = 1 << 20
 
-// The allocator keeps the blocks that small lists have outgrown, even in earlier stages, and gives
-// large ones whole pages of 2M. That has been seen to take over 30M, and to more than double what
+// The allocator keeps the blocks that lists under 32M have outgrown, even in earlier stages, and
+// gives large ones whole pages of 2M. That has been seen to take 96M, and to more than double what
 // small tables take.
-const allocator_bytes = 64 << 20
+const allocator_bytes = 144 << 20
 
 // From a quarter to two thirds of the rest is held back for the allocator.
 pub fn Limit.budget(self) -> Budget {
