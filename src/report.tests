@@ -40,3 +40,9 @@ test "an endless loop and each kind of crash are explained" {
     B crashes at 0, with too many nested calls.
     """
 }
+
+test "an approval writes both arms' counts in the same way" {
+  rest = "add c0 1; below c0 1000 -> top; halt"
+  expect report("top: send a; {rest}", "top: receive a; {rest}").lines()[1]
+    == "A has 1,001 states and B has 1,001, and they can reach 1,001 combinations."
+}
