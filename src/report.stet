@@ -6,7 +6,7 @@ pub fn write_verdict<E>(verdict: Verdict, write_line: fn(Str) fails E) {
     :approved(approval) => {
       write_line("APPROVED: neither arm can be left waiting for good.")
       write_line(
-        "A has {count(approval.a_states, "state")} and B has {approval.b_states}, "
+        "A has {count(approval.a_states, "state")} and B has {approval.b_states.with_commas()}, "
           + "and they can reach {count(approval.combinations, "combination")}."
       )
     }
