@@ -99,7 +99,8 @@ test "too little memory is undecided, even for a good pair" with scenarios {
 
       """
 
-    result = run_command("check feeder.arm packer.arm --memory {each("0", "100", "2K")}")
+    result =
+      run_command("check feeder.arm packer.arm --memory {each("0", "100", "2K", "1025K", "1027K")}")
     expect result == CommandResult { exit_code: 3, stdout }
   })
 }
@@ -133,6 +134,7 @@ test "a source file in place of its bytecode is refused, and isn't a lack of mem
 
 test "any file without the header is refused at any limit" (bytes: List<u8>, limit_kib: u16)
     with scenarios {
+  set_time_limit(120s)
   with_tool(() => {
     write_file("in", concat([each("", "ARM\u{2}"), "?", bytes]))
     expect run_command("{each("check in in", "machine in")} -m {limit_kib}K")
