@@ -50,6 +50,10 @@ fn main() -> u8 {
     if result == 0 { were_safe(a, b) }
   }
 
+  // The exit code that `check` chooses is the program's.
+  claim after cli.read<Command>(_, _, _, _, _) returned :check(_, _, _) { check called }
+  claim after check(_, _, _) returned code { result == code }
+
   // Any verdict that's printed is right for those programs.
   claim before report.write_verdict(written, _) {
     any cli.read<Command>(_, _, _, _, _) returned command {
