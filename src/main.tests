@@ -141,3 +141,119 @@ test "any file without the header is refused at any limit" (bytes: List<u8>, lim
       == refusal("in: it isn't a compiled arm program of version 1")
   })
 }
+
+test "tallies that nothing tests leave the example's approval as it is" with scenarios {
+  with_examples(() => {
+    tray = each("2", "500")
+    for name in ["feeder", "packer"] {
+      source = read_file("{name}.asm") else panic("no such example")
+      write_file("{name}.asm", source.replace("below c0 2", "below c0 {tray}"))
+      expect run_command("assemble {name}.asm -o {name}.arm") == CommandResult {}
+    }
+
+    approval = run_command("check feeder.arm packer.arm -m 16M")
+    expect approval.exit_code == 0
+
+    packer = read_file("packer.asm") else panic("no such example")
+    tallying = packer
+      .replace("move pack", "move pack\nadd c1 1")
+      .replace("move discard", "move discard\nadd c2 1")
+    write_file("in", bytecode.encode(assembler.assemble(tallying)))
+    expect run_command("check feeder.arm in -m 16M") == approval
+  })
+}
+
+// Checks a program in 16M, against a partner that takes every part and every alarm.
+fn expect_with_taker(source: Str, expected: CommandResult) {
+  with_tool(() => {
+    write_file("in.asm", source)
+    write_file("taker.asm", "top: receive part -> top, alarm -> top")
+    expect run_command("assemble in.asm -o in.arm") == CommandResult {}
+    expect run_command("assemble taker.asm -o taker.arm") == CommandResult {}
+    expect run_command("check in.arm taker.arm --memory 16M") == expected
+  })
+}
+
+test "two tallies that run freely are approved" with scenarios {
+  source = """
+    top:    sense cracked -> reject
+            add c1 1
+            send part
+            jump top
+    reject: add c2 1
+            send alarm
+            jump top
+    """
+
+  stdout = """
+    APPROVED: neither arm can be left waiting for good.
+    A has 3 states and B has 1, and they can reach 3 combinations.
+
+    """
+
+  expect_with_taker(source, CommandResult { stdout })
+}
+
+test "two waits that share a routine are approved, with a counter each" with scenarios {
+  source = """
+    top:    set c0 0
+    arrive: sense part_here -> grip
+            call pause
+            add c0 1
+            below c0 1000 -> arrive
+            jump late
+    grip:   set c1 0
+    hold:   sense gripped -> pass
+            call pause
+            add c1 1
+            below c1 1000 -> hold
+    late:   send alarm
+            jump top
+    pass:   send part
+            jump top
+    pause:  move dwell
+            ret
+    """
+
+  stdout = """
+    APPROVED: neither arm can be left waiting for good.
+    A has 2,002 states and B has 1, and they can reach 2,002 combinations.
+
+    """
+
+  expect_with_taker(source, CommandResult { stdout })
+}
+
+test "a counter that is tested is followed through calls, beside tallies that aren't"
+    with scenarios {
+  source = """
+    top:    set c0 0
+    next:   call pass
+            below c0 3 -> next
+            send batch_done
+            jump top
+    pass:   sense cracked -> reject
+            add c0 1
+            add c1 1
+            send part
+            ret
+    reject: add c2 1
+            send alarm
+            ret
+    """
+
+  stdout = """
+    STUCK after 3 messages: one arm sends a message that the other doesn't accept there.
+           A reads cracked as off, at 5
+        1. A -> B: part (A at 8, B at 0)
+           A reads cracked as off, at 5
+        2. A -> B: part (A at 8, B at 0)
+           A reads cracked as off, at 5
+        3. A -> B: part (A at 8, B at 0)
+    A waits at 3 to send batch_done.
+    B waits at 0 to receive part or alarm.
+
+    """
+
+  expect_with_taker(source, CommandResult { exit_code: 1, stdout })
+}
