@@ -76,6 +76,14 @@ test "agrees with the model on arbitrary programs" (seed: u64) {
   _ = compare_with_model("x: send a; y: sense s -> x; send b; jump y", first)
 }
 
+test "agrees with the model on programs whose counters are idle in places" (seed: u64) {
+  var rng = random.new(seed)
+  first = samples.counting_program(edit rng)
+  _ = compare_with_model(first, samples.counting_program(edit rng))
+  _ = compare_with_model(first, "x: receive a -> x, b -> x")
+  _ = compare_with_model("x: send a; y: sense s -> x; send b; jump y", first)
+}
+
 test "the samples include approved pairs, and ones that take several messages to get stuck" {
   var rng = random.new(1)
   results = List.filled_by(200, _ => {

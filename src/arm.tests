@@ -1,5 +1,7 @@
 import random { Rng }
 import ./helpers { arm_of, outline, plenty, program_of }
+import ./model { Run }
+import ./samples
 
 test "an arm that counts its rejects reduces to just its conversation" {
   source = """
@@ -74,4 +76,23 @@ test "a counter that only decides where a polling loop is entered leaves no trac
     + "a: send a; add c0 1; below c0 100 -> {each("top", "mid")}; set c0 0; jump top;"
     + "b: send b; below c0 50 -> top; jump mid"
   expect arm_of(source).machine.states.size == 3
+}
+
+// The unfolded machine is what a reduction's time and memory grow with.
+test "an arm is unfolded to one state for each value of the counters that aren't idle" (seed: u64) {
+  var rng = random.new(seed)
+  for source in [samples.counting_program(edit rng), samples.arbitrary_program(edit rng)] {
+    reduced = arm_of(source)
+    var distinct = Set<Run>()
+    for run in model.all_runs(reduced.program) {
+      var kept = copy run
+      for counter in 0..4 {
+        if model.is_idle(reduced.program, run, counter) { kept.counters[counter] = 0 }
+      }
+
+      distinct.add(kept)
+    }
+
+    expect reduced.unfolded.states.size == distinct.size
+  }
 }

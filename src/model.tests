@@ -43,6 +43,45 @@ pub fn futures(arm: Program, run: Run) -> List<Run> {
   seen.keys()
 }
 
+// Where an arm can be after its next instruction, with a partner that does whatever it asks.
+fn next_runs(arm: Program, run: Run) -> List<Run> {
+  match arm.code[run.address] {
+    :send(_) => [Run { ..run, address: run.address + 1 }]
+    :receive(cases) => cases.map(case => Run { ..run, address: case.target })
+    else => [false, true].filter_map(is_on => work(arm, run, is_on))
+  }
+}
+
+// No way onward reaches a `below` on the counter before a `set` of it.
+pub fn is_idle(arm: Program, run: Run, counter: Int) -> Bool {
+  var seen = Set<Run>(), pending: List<Run> = [run]
+  while pending.pop() is some(next) {
+    here = Run { address: next.address, calls: next.calls }
+    if not seen.add(here) { continue }
+    match arm.code[here.address] {
+      :set(c, _) if c == counter => {}
+      :below(c, _, _) if c == counter => return false
+      :below(_, _, target) => {
+        pending.push(Run { ..here, address: here.address + 1 })
+        pending.push(Run { ..here, address: target })
+      }
+      else => pending.append(next_runs(arm, here))
+    }
+  }
+
+  true
+}
+
+// Everywhere that an arm can get to with such a partner, with every counter at its real value.
+pub fn all_runs(arm: Program) -> List<Run> {
+  var seen = Set<Run>(), pending: List<Run> = [Run {}]
+  while pending.pop() is some(next) {
+    if seen.add(next) { pending.append(next_runs(arm, next)) }
+  }
+
+  seen.keys()
+}
+
 // The message that passes from one arm to the other, and where each of them is afterward.
 fn deliver(sender: Program, from: Run, receiver: Program, to: Run) -> (Text, Run, Run)? {
   :send(message) = sender.code[from.address] else return none

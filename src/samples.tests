@@ -85,3 +85,35 @@ pub fn arbitrary_program(edit rng: Rng) -> Text {
 
   "{source} l{size}: jump l0"
 }
+
+// Routines that use all four counters, and call later ones. They may start near the stack's limit.
+pub fn counting_program(edit rng: Rng) -> Text {
+  var source = ""
+  depth = if rng.chance(0.5) { 0 } else { rng.between(5, 8) }
+  for level in 0..depth { source.add("call n{level}; halt; n{level}:;") }
+
+  routines = rng.between(1, 4)
+  for routine in 0..routines {
+    size = rng.between(2, 7)
+    for line in 0..size {
+      label = "r{routine}_{rng.below(size + 1)}"
+      counter = "c{rng.below(4)}"
+      instruction = match rng.below(16) {
+        0 => "send {messages[rng.below(2)]}"
+        1 => "receive a, b -> {label}"
+        2 | 3 => "sense s -> {label}"
+        4..=6 => "{if rng.chance(0.5) { "add" } else { "sub" }} {counter} 32768"
+        7 | 8 => "set {counter} {32_768 * rng.below(2)}"
+        9..=11 => "below {counter} {rng.below(3) * 30_000} -> {label}"
+        12..=14 if routine + 1 < routines => "call r{rng.between(routine + 1, routines - 1)}_0"
+        else => if rng.chance(0.2) { "halt" } else { "jump {label}" }
+      }
+
+      source.add("r{routine}_{line}: {instruction};")
+    }
+
+    source.add("r{routine}_{size}: {if routine == 0 { "jump r0_0" } else { "ret" }};")
+  }
+
+  source
+}
