@@ -40,6 +40,9 @@ pub type Activity =
 
 pub fn Controller.new() -> Controller { Controller {} }
 
+// Where each of its calls returns to, with the latest last.
+pub fn Controller.calls(self) -> [Address] { @stack[..@depth] }
+
 // Passes `visit` each way that the next instruction can end, with the message that it takes, if
 // any. A receive's are in the order of its cases, and a sensor's are in the order off, on.
 pub fn Controller.step<E>(

@@ -140,7 +140,7 @@ fn Instruction.names(self) -> List<NameId> {
 }
 
 // Where the program can go after this instruction. A return's address is counted with its call.
-fn Instruction.continuations(self, address: Size) -> List<Int> {
+pub fn Instruction.continuations(self, address: Size) -> List<Int> {
   match self {
     :halt | :ret => []
     :jump(target) => [target]
