@@ -3,6 +3,7 @@ part proofs/arm
 
 import ./collapse { collapse }
 import ./faithful { is_faithful }
+import ./idle { Idleness }
 import ./machine { Machine, StateId }
 import ./meaning { Status }
 import ./memory { Budget }
@@ -25,8 +26,10 @@ pub type Arm {
 pub fn Arm.new(take program: Program, budget: Budget) -> Arm {
   claim if succeeds { result.program == old program }
 
-  Unfolding { machine: unfolded, statuses } = take unfold(program, budget.less(program.bytes()))
-  remaining = budget.less(program.bytes() + unfolded.bytes())
+  for_tables = budget.less(program.bytes())
+  unfolding = unfold(program, Idleness.new(program, for_tables), for_tables)
+  Unfolding { machine: unfolded, statuses } = take unfolding
+  remaining = for_tables.less(unfolded.bytes())
 
   // Some states only look alike while every reading is still there, and others only once the
   // readings that decide nothing are gone.

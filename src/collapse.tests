@@ -1,10 +1,9 @@
 import random
-import ./helpers { outline, plenty, program_of }
-import ./unfold { unfold }
+import ./helpers { outline, plenty, program_of, unfolding_of }
 
 fn collapsed(source: Str) -> Text {
   code = program_of(source)
-  outline(collapse(unfold(code, plenty).machine, plenty).machine, code.names)
+  outline(collapse(unfolding_of(code), plenty).machine, code.names)
 }
 
 test "motions, calls and counted delays disappear" {
@@ -35,7 +34,7 @@ test "a loop that only some readings lead to is found too" {
 }
 
 test "stops at the memory limit" {
-  unfolded = unfold(program_of("top: add c0 64; jump top"), plenty).machine
+  unfolded = unfolding_of(program_of("top: add c0 64; below c0 0 -> top; jump top"))
   expect collapse(unfolded, Budget { bytes: 10_000 }) fails memory.OverLimit {}
 }
 
@@ -45,7 +44,7 @@ test "a loop's choice has its ways in one order, wherever the loop is entered" (
   source.add("jump l0; e0: halt; e1: halt; e2: halt")
 
   orders = List.filled_by(5, entry => {
-    unfolded = unfold(program_of("jump l{entry}; {source}"), plenty).machine
+    unfolded = unfolding_of(program_of("jump l{entry}; {source}"))
     reduced = collapse(unfolded, plenty).machine
     reduced.edges_from(reduced.start).map(edge => reduced.states[edge.target].address)
   })

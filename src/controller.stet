@@ -2,7 +2,7 @@
 import splitmix
 import ./meaning { Status }
 import ./numbering { Hashed }
-import ./program { Address, NameId, Program, counter_count }
+import ./program { Address, Counter, NameId, Program, counter_count }
 
 pub const stack_size = 8
 
@@ -11,7 +11,7 @@ type Depth = u8 where it <= stack_size
 // Everything that decides what an arm does next, apart from its sensors and its partner.
 pub type Controller {
   pub readonly address: Address = 0,
-  counters: [u16; counter_count] = [0; counter_count],
+  pub readonly counters: [u16; counter_count] = [0; counter_count],
   depth: Depth = 0,
   // Unused entries are zero, so that calls which have returned don't make two controllers differ.
   stack: [Address; stack_size] = [0; stack_size],
@@ -42,6 +42,8 @@ pub fn Controller.new() -> Controller { Controller {} }
 
 // Where each of its calls returns to, with the latest last.
 pub fn Controller.calls(self) -> [Address] { @stack[..@depth] }
+
+pub fn Controller.clear(edit self, counter: Counter) { @counters[counter] = 0 }
 
 // Passes `visit` each way that the next instruction can end, with the message that it takes, if
 // any. A receive's are in the order of its cases, and a sensor's are in the order off, on.

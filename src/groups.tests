@@ -1,5 +1,4 @@
-import ./unfold { unfold }
-import ./helpers { plenty, program_of }
+import ./helpers { program_of, unfolding_of }
 
 type Node = u8 where it < 6
 type Successors = List<Node> where it.size <= 3
@@ -33,7 +32,7 @@ test "the check refuses the groups of another machine" {
 }
 
 test "a loop through a message isn't a group" {
-  talking = unfold(program_of("x: send a; jump x"), plenty).machine
+  talking = unfolding_of(program_of("x: send a; jump x"))
   expect silent_groups(talking).count == 2
   expect not check_groups(talking, silent_groups(machine_of([[1], [0]])))
 }

@@ -1,13 +1,19 @@
 import ./arm { Arm }
 import ./assembler
+import ./idle { Idleness }
 import ./machine { Machine }
 import ./memory { Budget }
 import ./program { Program }
+import ./unfold { unfold }
 
 pub const plenty = Budget { bytes: 1 << 28 }
 
 // Assembles a program that's written on one line, with a semicolon in place of each line break.
 pub fn program_of(source: Str) -> Program { assembler.assemble(source.replace(";", "\n")) }
+
+pub fn unfolding_of(code: Program, budget: Budget = plenty) -> Machine {
+  unfold(code, Idleness.new(code, plenty), budget).machine
+}
 
 pub fn arm_of(source: Str) -> Arm { Arm.new(program_of(source), plenty) }
 

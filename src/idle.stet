@@ -1,22 +1,17 @@
 // Finds where each counter is idle, which is wherever no way onward reaches a `below` on it before
 // a `set` of it. Its value there makes no difference to what the arm does.
-import arrays
 import ./controller { Controller, stack_size }
 import ./memory { Budget }
 import ./program { Address, Counter, Instruction, Program, counter_count }
 
-// A way onward is open while the stack has fewer calls than this, since its own calls need room.
-type Limit = u8 where it <= stack_size + 1
+// Has a bit for each counter at each depth of the stack, since a way may need room for its calls.
+type Ways = u64
 
-const always: Limit = stack_size + 1
+const all_ways: Ways = (1 << (counter_count * (stack_size + 1))) - 1
 
-// The ways from an instruction that don't set a counter: to a test of it before the current routine
-// returns, and to that return. Neither depends on who called the routine.
-type Ways { to_test: Limit = 0, to_return: Limit = 0 }
-
-type Outlook = [Ways; counter_count]
-
-const no_ways: Outlook = [Ways {}; counter_count]
+// Whether there's a way from an instruction that doesn't set a counter, and reaches a test of it
+// before the current routine returns, or reaches that return. Neither depends on the caller.
+type Outlook { to_test: Ways = 0, to_return: Ways = 0 }
 
 // The outlook from each of a program's instructions.
 pub type Idleness { outlooks: List<Outlook> }
@@ -24,7 +19,7 @@ pub type Idleness { outlooks: List<Outlook> }
 // The instructions that can go on to each one.
 type Sources { starts: List<u32>, addresses: List<Address> }
 
-const outlook_bytes = 8
+const outlook_bytes = 16
 
 // What the sources and the queue take, apart from the outlooks.
 const instruction_bytes = 9
@@ -40,22 +35,32 @@ pub fn Idleness.new(program: Program, budget: Budget) -> Idleness {
 
 pub fn Idleness.bytes(self) -> Size { @outlooks.size * outlook_bytes }
 
+// Clears the idle counters, so that controllers which only differ in those become equal.
+pub fn Idleness.forget(self, controller: Controller) -> Controller {
+  var kept = controller
+  for counter, value in controller.counters {
+    if value != 0 and @is_idle(controller, u8(counter)) { kept.clear(u8(counter)) }
+  }
+
+  kept
+}
+
 // A routine's return leads on to its caller's ways, and so on down the stack.
-pub fn Idleness.is_idle(self, controller: Controller, counter: Counter) -> Bool {
+fn Idleness.is_idle(self, controller: Controller, counter: Counter) -> Bool {
   var address = controller.address, calls = controller.calls()
   loop {
-    ways = @outlooks[address][counter]
-    if calls.size < ways.to_test { return false }
-    if calls.size >= ways.to_return { return true }
+    outlook = @outlooks[address]
+    if has_way(outlook.to_test, counter, calls.size) { return false }
+    if not has_way(outlook.to_return, counter, calls.size) { return true }
     address = calls.last() else return true
     calls = calls[..calls.size - 1]
   }
 }
 
-// Spreads backward from the tests and the returns. An outlook only grows, and has few values, so
+// Spreads backward from the tests and the returns. An outlook only grows, and has 72 bits, so
 // the work is in proportion to the program's size.
 fn find_outlooks(code: [Instruction], sources: Sources) -> List<Outlook> {
-  var outlooks = List.filled(code.size, no_ways)
+  var outlooks = List.filled(code.size, Outlook {})
   var queue = Deque<Address>(), is_queued = List.filled(code.size, false)
   for address, instruction in code {
     if instruction is :below(_, _, _) | :ret {
@@ -92,48 +97,52 @@ fn is_complete(code: [Instruction], outlooks: [Outlook]) -> Bool {
 
 // Works out an instruction's outlook from those of the instructions that it can go on to.
 fn outlook_from(code: [Instruction], outlooks: [Outlook], address: Size) -> Outlook {
-  var outlook = no_ways
   match code[address] {
-    :halt => {}
-    :ret => outlook = [Ways { to_return: always }; counter_count]
-    :send(_) | :move(_) | :add(_, _) | :sub(_, _) => outlook = outlooks[address + 1]
-    :jump(target) => outlook = outlooks[target]
-    :receive(cases) => for case in cases { outlook = either(outlook, outlooks[case.target]) }
-    :sense(_, target) => outlook = either(outlooks[address + 1], outlooks[target])
-    :call(target) => {
-      outlook = arrays.filled_by(c => through_call(outlooks[target][c], outlooks[address + 1][c]))
+    :halt => Outlook {}
+    :ret => Outlook { to_return: all_ways }
+    :send(_) | :move(_) | :add(_, _) | :sub(_, _) => outlooks[address + 1]
+    :jump(target) => outlooks[target]
+    :sense(_, target) => either(outlooks[address + 1], outlooks[target])
+    :receive(cases) => {
+      var outlook = Outlook {}
+      for case in cases { outlook = either(outlook, outlooks[case.target]) }
+      outlook
     }
-    :set(counter, _) => {
-      outlook = outlooks[address + 1]
-      outlook[counter] = Ways {}
-    }
+    :call(target) => through_call(outlooks[target], outlooks[address + 1])
+    :set(counter, _) => outlooks[address + 1].only(~ways_of(counter))
     :below(counter, _, target) => {
-      outlook = either(outlooks[address + 1], outlooks[target])
-      outlook[counter].to_test = always
+      onward = either(outlooks[address + 1], outlooks[target])
+      either(onward, Outlook { to_test: ways_of(counter) })
     }
   }
-
-  outlook
 }
 
 fn either(a: Outlook, b: Outlook) -> Outlook {
-  arrays.filled_by(c => Ways {
-    to_test: max(a[c].to_test, b[c].to_test),
-    to_return: max(a[c].to_return, b[c].to_return),
-  })
+  Outlook { to_test: a.to_test | b.to_test, to_return: a.to_return | b.to_return }
 }
 
-// The routine runs with one more call on the stack, and the ways after it need it to return.
-fn through_call(routine: Ways, after: Ways) -> Ways {
-  (to_test, back) = (max(routine.to_test, 1) - 1, max(routine.to_return, 1) - 1)
-  Ways { to_test: max(to_test, min(back, after.to_test)), to_return: min(back, after.to_return) }
+fn Outlook.only(self, ways: Ways) -> Outlook {
+  Outlook { to_test: @to_test & ways, to_return: @to_return & ways }
 }
+
+// The routine runs one call deeper, and the ways after the call need it to return.
+fn through_call(routine: Outlook, after: Outlook) -> Outlook {
+  inside = Outlook { to_test: routine.to_test >> counter_count }
+  either(inside, after.only(routine.to_return >> counter_count))
+}
+
+fn has_way(ways: Ways, counter: Counter, depth: Size) -> Bool {
+  ((ways >> (counter_count * depth + counter)) & 1) == 1
+}
+
+// A counter's bit at every depth.
+fn ways_of(counter: Counter) -> Ways { u64(0x1_1111_1111) << counter }
 
 // A counting sort of the instructions by where they can go on to.
 fn Sources.new(code: [Instruction], budget: Budget) -> Sources {
   var starts = List.filled(code.size + 1, u32(0))
   for address, instruction in code {
-    for target in instruction.continuations(address) { starts[target] += 1 }
+    for target in targets_of(instruction, address) { starts[target] += 1 }
   }
 
   for address in 1..starts.size { starts[address] += starts[address - 1] }
@@ -141,13 +150,20 @@ fn Sources.new(code: [Instruction], budget: Budget) -> Sources {
 
   var addresses = List.filled(starts[code.size], Address(0))
   for address, instruction in code {
-    for target in instruction.continuations(address) {
+    for target in targets_of(instruction, address) {
       starts[target] -= 1
       addresses[starts[target]] = u16(address)
     }
   }
 
   Sources { starts, addresses }
+}
+
+// A wide receive's cases tend to share their targets.
+fn targets_of(instruction: Instruction, address: Size) -> List<Int> {
+  var targets = instruction.continuations(address)
+  targets.dedup()
+  targets
 }
 
 fn Sources.of(self, address: Size) -> [Address] {

@@ -57,13 +57,13 @@ test "the check refuses outlooks that miss a way" {
   var outlooks = find_outlooks(code, Sources.new(code, plenty))
   expect is_complete(code, outlooks)
 
-  outlooks[each(0..3)][0] = Ways {}
+  outlooks[each(0..3)] = Outlook {}
   expect not is_complete(code, outlooks)
 }
 
 test "stops at the memory limit" {
-  code = program_of("top: receive a -> top, b -> top, c; halt")
-  needed = 2 * 17 + 3 * 2  // Two instructions, and three cases.
-  expect Idleness.new(code, Budget { bytes: needed }).bytes() == 2 * 8
+  code = program_of("top: receive a -> top, b, c -> top; halt")
+  needed = 2 * 25 + 3 * 2  // Two instructions, and three cases.
+  expect Idleness.new(code, Budget { bytes: needed }).bytes() == 2 * 16
   expect Idleness.new(code, Budget { bytes: needed - 1 }) fails memory.OverLimit {}
 }

@@ -1,10 +1,7 @@
 import ./collapse { collapse }
-import ./helpers { outline, plenty, program_of }
-import ./unfold { unfold }
+import ./helpers { outline, plenty, program_of, unfolding_of }
 
-fn collapsed(source: Str) -> Machine {
-  collapse(unfold(program_of(source), plenty).machine, plenty).machine
-}
+fn collapsed(source: Str) -> Machine { collapse(unfolding_of(program_of(source)), plenty).machine }
 
 test "a counter that doesn't affect the messages is merged away" {
   original = collapsed("top: send a; add c0 1; below c0 100 -> top; move clean; set c0 0; jump top")

@@ -57,7 +57,8 @@ test "a branch that's bound for another message costs nothing, whatever it holds
   var rng = random.new(seed), branch = ""
   size = rng.between(1, 8)
   for line in 0..size {
-    work = if rng.chance(0.5) { "sense s -> l{rng.below(size + 1)}" } else { "add c1 8192" }
+    counts = "add c1 8192; below c1 0 -> side"
+    work = if rng.chance(0.5) { "sense s -> l{rng.below(size + 1)}" } else { counts }
     branch.add("l{line}: {work};")
   }
 

@@ -1,9 +1,8 @@
-import ./helpers { outline, plenty, program_of }
-import ./unfold { unfold }
+import ./helpers { outline, plenty, program_of, unfolding_of }
 
 fn shortened(source: Str) -> Text {
   code = program_of(source)
-  outline(shorten(unfold(code, plenty).machine, plenty).machine, code.names)
+  outline(shorten(unfolding_of(code), plenty).machine, code.names)
 }
 
 test "motions, jumps and calls are skipped" {
@@ -16,16 +15,16 @@ test "a reading stays, even if its ways meet again" {
 }
 
 test "a stretch that goes round for ever keeps one state" {
-  expect shortened(each("x: jump x", "move lift; x: add c0 4096; jump x"))
+  expect shortened(each("x: jump x", "move lift; x: add c0 4096; below c0 0 -> x; jump x"))
     == "start s0; s0 choose s0"
 }
 
 test "that state is at the loop's lowest address, wherever the loop is entered" {
   code = program_of("jump {each("x", "y", "z")}; x: move a; y: move b; z: jump x")
-  expect shorten(unfold(code, plenty).machine, plenty).machine.states[0].address == 1
+  expect shorten(unfolding_of(code), plenty).machine.states[0].address == 1
 }
 
 test "stops at the memory limit" {
-  unfolded = unfold(program_of("top: add c0 64; jump top"), plenty).machine
+  unfolded = unfolding_of(program_of("top: add c0 64; below c0 0 -> top; jump top"))
   expect shorten(unfolded, Budget { bytes: 10_000 }) fails memory.OverLimit {}
 }

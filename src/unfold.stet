@@ -1,5 +1,6 @@
 // The first stage of the reduction, which runs a program along all of its paths.
 import ./controller { Activity, Controller, activity_of }
+import ./idle { Idleness }
 import ./machine { Edge, Machine }
 import ./meaning { Status, next_instruction, work }
 import ./memory { Budget }
@@ -11,15 +12,17 @@ const controller_bytes = 28 + numbering.slot_bytes
 // A program's machine, and the status of the arm that each of its states stands for.
 pub data Unfolding { machine: Machine, statuses: ProofOnly<List<Status>> }
 
-// Returns a machine with a state for each value that the controller can reach. Counters and calls
-// are followed exactly, so every path in the machine is one that the program can take.
-pub fn unfold(program: Program, budget: Budget) -> Unfolding {
+// Returns a machine with a state for each value that the controller can reach, with its idle
+// counters cleared. The other counters and the calls are followed exactly, so every path in the
+// machine is one that the program can take.
+pub fn unfold(program: Program, idleness: Idleness, budget: Budget) -> Unfolding {
   claim if succeeds { unfolds(program, result.machine, result.statuses) }
 
   // No program takes its controller out of range. These three can only run out of 32-bit numbers,
   // which the budget prevents, or have a fault in the hash table, which is only tested.
   claim never panics except [Machine.add_state, Numbering.add, Numbering.grow]
 
+  remaining = budget.less(idleness.bytes())
   var unfolded = Machine.new(), controllers = Numbering<Controller>.new()
   _ = controllers.add(Controller.new())  // This is state 0, where a new machine starts.
   while controllers.items.get(unfolded.states.size) is some(current) {
@@ -34,7 +37,7 @@ pub fn unfold(program: Program, budget: Budget) -> Unfolding {
 
     spec before = unfolded
     spec known = statuses_of(controllers.items)
-    activity = add_edges(edit unfolded, edit controllers, program, current)
+    activity = add_edges(edit unfolded, edit controllers, program, idleness, current)
     unfolded.add_state(activity, current.address)
     prove every id in 0..before.states.size {
       is_unfolded(program, unfolded, statuses_of(controllers.items), id)
@@ -43,7 +46,7 @@ pub fn unfold(program: Program, budget: Budget) -> Unfolding {
       prove is_unfolded(program, before, known, id)
     }
 
-    budget.check(unfolded.bytes() + controllers.items.size * controller_bytes)
+    remaining.check(unfolded.bytes() + controllers.items.size * controller_bytes)
   }
 
   Unfolding { machine: unfolded, statuses: proof_only(statuses_of(controllers.items)) }
@@ -54,6 +57,7 @@ inline fn add_edges(
   edit unfolded: Machine,
   edit controllers: Numbering<Controller>,
   program: Program,
+  idleness: Idleness,
   current: Controller,
 ) -> Activity {
   proved require unfolded.pending().is_empty() and is_inside(program, current.status())
@@ -72,7 +76,7 @@ inline fn add_edges(
       is_way(program, current.status(), i, edge, statuses_of(controllers.items))
     }
 
-    unfolded.add_edge(message, controllers.add(next))
+    unfolded.add_edge(message, controllers.add(idleness.forget(next)))
   })
 }
 

@@ -1,8 +1,8 @@
-import ./helpers { outline, plenty, program_of }
+import ./helpers { outline, program_of, unfolding_of }
 
 fn unfolded(source: Str) -> Text {
   code = program_of(source)
-  outline(unfold(code, plenty).machine, code.names)
+  outline(unfolding_of(code), code.names)
 }
 
 test "follows both ways of a sensor and every case of a receive" {
@@ -20,10 +20,17 @@ test "a routine returns only to its own caller" {
 }
 
 test "a counter that wraps comes back to a known state" {
-  expect unfold(program_of("top: add c0 256; jump top"), plenty).machine.states.size == 2 * 256
+  wrapping = program_of("top: add c0 256; below c0 0 -> top; jump top")
+  expect unfolding_of(wrapping).states.size == 3 * 256
+}
+
+test "a counter that nothing tests stays at one value" {
+  expect unfolding_of(program_of("top: add c0 256; jump top")).states.size == 2
 }
 
 test "stops at the memory limit" {
-  counts_for_ages = program_of("top: add c0 1; sense s -> top; add c1 1; jump top")
-  expect unfold(counts_for_ages, Budget { bytes: 100_000 }) fails memory.OverLimit {}
+  counts_for_ages = program_of(
+    "top: add c0 1; sense s -> top; add c1 1;" + "below c0 0 -> top; below c1 0 -> top; jump top"
+  )
+  expect unfolding_of(counts_for_ages, Budget { bytes: 100_000 }) fails memory.OverLimit {}
 }

@@ -41,9 +41,13 @@ receiver 251 part | assemble strict_receiver
 expect_check 1 'STUCK after 1,004,250 messages' sender strict_receiver
 [ "$(grep -c 'A -> B' out)" = 1004250 ]
 
-# Two counters that run freely have 2^32 values.
-echo 'top: add c0 1; sense s -> top; add c1 1; jump top' | assemble counting
+# Two counters that run freely have 2^32 values, which only matter if something tests them.
+counts='top: add c0 1; sense s -> top; add c1 1'
+echo "$counts; below c0 0 -> top; below c1 0 -> top; jump top" | assemble counting
 expect_check 3 'reducing program B' sender counting --memory 64M
+
+echo "$counts; jump top" | assemble tallying
+expect_check 1 'loops for ever' sender tallying --memory 64M
 
 # The most instructions that a program can have, each with the most cases.
 cases=$(seq -s , 255)
@@ -76,7 +80,7 @@ done
   for bit in $(seq 0 18); do
     echo "sense s -> d$bit; add c$((bit / 16)) $((1 << bit % 16)); d$bit:"
   done
-  echo 'set c0 0; set c1 0; jump top'
+  echo 'below c0 0 -> top; below c1 0 -> top; set c0 0; set c1 0; jump top'
 } | assemble diagnosing
 echo 'top: receive part -> top' | assemble taking
 timeout 60 "$PROGRAM" check diagnosing taking --memory 1G > out || true
