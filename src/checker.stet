@@ -168,19 +168,34 @@ spec fn Exchange.is_shortest(self, cell: Cell) -> Bool {
     }
 }
 
-// Both programs follow their routes, each message passes between them, and then they're stuck.
+// An arm's statuses on its way to each waypoint and at it, with every counter at its real value.
+spec data Trail { departures: List<Status>, stops: List<Status> }
+
+spec fn Trail.departure(self, i: Int) -> Status { @departures.get(i) else Status {} }
+
+spec fn Trail.stop(self, i: Int) -> Status { @stops.get(i) else Status {} }
+
 spec fn Exchange.is_real(self, cell: Cell) -> Bool {
+  any a: Trail {
+    any b: Trail { @happens(cell, a, b) }
+  }
+}
+
+// Both programs follow their routes, each message passes between them, and then they're stuck.
+spec fn Exchange.happens(self, cell: Cell, a: Trail, b: Trail) -> Bool {
   last = @a.route.waypoints.size - 1
   last >= 0
     and @b.route.waypoints.size == last + 1
-    and @a.follows(cell.a)
-    and @b.follows(cell.b)
-    and (every i in 0..last { @passes_message(cell, i) })
-    and cell.is_stuck(@position(last))
+    and @a.follows(cell.a, a)
+    and @b.follows(cell.b, b)
+    and (every i in 0..last {
+      @passes_message(cell, i, Position { a: a.stop(i), b: b.stop(i) })
+    })
+    and cell.is_stuck(Position { a: a.stop(last), b: b.stop(last) })
 }
 
-spec fn Exchange.passes_message(self, cell: Cell, i: Int) -> Bool {
-  is_sending(cell.a, @a.stop(i)) != is_sending(cell.b, @b.stop(i))
+spec fn Exchange.passes_message(self, cell: Cell, i: Int, now: Position) -> Bool {
+  is_sending(cell.a, now.a) != is_sending(cell.b, now.b)
     and @a.message(i) is some(in_a)
     and @b.message(i) is some(in_b)
     and is_same_name(cell.a, in_a, cell.b, in_b)
@@ -188,33 +203,29 @@ spec fn Exchange.passes_message(self, cell: Cell, i: Int) -> Bool {
 
 // From its start, the program gets to each waypoint by the readings that the route lists, and
 // leaves it by the route's message.
-spec fn Side.follows(self, program: Program) -> Bool {
-  @arm.program == program and @departure(0) == Status {} and every i in 0..@route.waypoints.size {
-    reads(program, @departure(i), @route.readings_to(i), @stop(i))
-      and @describes(program, i)
-      and if @message(i) is some(message) { passes(program, @stop(i), message, @departure(i + 1)) }
-  }
+spec fn Side.follows(self, program: Program, trail: Trail) -> Bool {
+  @arm.program == program
+    and trail.departure(0) == Status {}
+    and every i in 0..@route.waypoints.size {
+      reads(program, trail.departure(i), @route.readings_to(i), trail.stop(i))
+        and @describes(program, i, trail.stop(i))
+        and if @message(i) is some(message) {
+          passes(program, trail.stop(i), message, trail.departure(i + 1))
+        }
+    }
 }
 
 // The address and the activity that a report gives for a waypoint are the program's.
-spec fn Side.describes(self, program: Program, i: Int) -> Bool {
+spec fn Side.describes(self, program: Program, i: Int, stop: Status) -> Bool {
   waypoint = @route.waypoints.get(i) else return false
   state = @arm.machine.states.get(waypoint.state) else return false
-  state.address == @stop(i).address and match state.activity {
+  state.address == stop.address and match state.activity {
     :working => false
     :looping => every later: Status {
-      if can_work_to(program, @stop(i), later) { activity_of(program, later) is :working }
+      if can_work_to(program, stop, later) { activity_of(program, later) is :working }
     }
-    else => state.activity == activity_of(program, @stop(i))
+    else => state.activity == activity_of(program, stop)
   }
-}
-
-spec fn Exchange.position(self, i: Int) -> Position { Position { a: @a.stop(i), b: @b.stop(i) } }
-
-spec fn Side.stop(self, i: Int) -> Status { @arm.statuses.get(@route.stop(i)) else Status {} }
-
-spec fn Side.departure(self, i: Int) -> Status {
-  @arm.statuses.get(@route.departure(@arm, i)) else Status {}
 }
 
 spec fn Side.message(self, i: Int) -> NameId? { (try @route.waypoints.get(i)).message }

@@ -106,3 +106,9 @@ pub spec fn activity_of(program: Program, status: Status) -> Activity {
     else => if meaning.has_crashed(program, status) { :crashed } else { :working }
   }
 }
+
+// The arm is at one of its instructions, and each of its calls returns to one.
+pub spec fn is_inside(program: Program, status: Status) -> Bool {
+  0 <= status.address < program.code.size
+    and every to in status.calls { 0 <= to < program.code.size }
+}

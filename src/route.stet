@@ -119,6 +119,7 @@ fn Scout.find_leg(edit self, arm: Arm, journey: Journey, edit readings: List<Rea
 
   end = @search(arm, journey)
 
+  proof reads_nothing(arm, end)
   readings_start = readings.size
   var state = end
   spec var ahead = List<Reading>()
@@ -126,7 +127,7 @@ fn Scout.find_leg(edit self, arm: Arm, journey: Journey, edit readings: List<Rea
     invariant @has_reached(state) and arm.unfolded.reaches(state, end)
 
     // The path is walked backward, so the readings from here on were pushed last one first.
-    invariant reads(arm.program, arm.statuses[state], ahead, arm.statuses[end])
+    invariant always_reads(arm, state, ahead, end)
     invariant readings == old readings + ahead.reversed()
 
     previous = @came_from[state] else panic("the search reached this state")
@@ -268,7 +269,19 @@ spec fn travels(arm: Arm, from: StateId, readings: [Reading], to: StateId) -> Bo
   from < arm.statuses.size
     and to < arm.statuses.size
     and arm.unfolded.reaches(from, to)
-    and reads(arm.program, arm.statuses[from], readings, arm.statuses[to])
+    and always_reads(arm, from, readings, to)
+}
+
+// The readings lead from one state to the other, whatever the idle counters hold at first.
+spec fn always_reads(arm: Arm, from: StateId, readings: [Reading], to: StateId) -> Bool {
+  opaque
+  every status: Status {
+    if arm.has(from, status) { can_read(arm, status, readings, to) }
+  }
+}
+
+pub spec fn can_read(arm: Arm, from: Status, readings: [Reading], to: StateId) -> Bool {
+  any end: Status { arm.has(to, end) and reads(arm.program, from, readings, end) }
 }
 
 // The program works its way from one status to the other, and takes exactly these readings.

@@ -1,6 +1,8 @@
 // The first stage of the reduction, which runs a program along all of its paths.
-import ./controller { Activity, Controller, activity_of }
-import ./idle { Idleness }
+part proofs/unfold
+
+import ./controller { Activity, Controller, activity_of, is_inside }
+import ./idle { Idleness, are_alike }
 import ./machine { Edge, Machine }
 import ./meaning { Status, next_instruction, work }
 import ./memory { Budget }
@@ -9,13 +11,15 @@ import ./program { Program }
 
 const controller_bytes = 28 + numbering.slot_bytes
 
-// A program's machine, and the status of the arm that each of its states stands for.
+// A program's machine, and a status of the arm for each of its states. A state also stands for the
+// statuses that differ from that one in idle counters alone.
 pub data Unfolding { machine: Machine, statuses: ProofOnly<List<Status>> }
 
 // Returns a machine with a state for each value that the controller can reach, with its idle
 // counters cleared. The other counters and the calls are followed exactly, so every path in the
 // machine is one that the program can take.
 pub fn unfold(program: Program, idleness: Idleness, budget: Budget) -> Unfolding {
+  proved require idleness.program == program
   claim if succeeds { unfolds(program, result.machine, result.statuses) }
 
   // No program takes its controller out of range. These three can only run out of 32-bit numbers,
@@ -60,6 +64,7 @@ inline fn add_edges(
   idleness: Idleness,
   current: Controller,
 ) -> Activity {
+  proved require idleness.program == program
   proved require unfolded.pending().is_empty() and is_inside(program, current.status())
   proved require every status in statuses_of(controllers.items) { is_inside(program, status) }
   claim result == activity_of(program, current.status())
@@ -98,7 +103,7 @@ pub spec fn is_unfolded(program: Program, machine: Machine, statuses: [Status], 
     and are_ways(program, statuses[id], machine.outgoing(id), statuses)
 }
 
-spec fn are_ways(program: Program, from: Status, edges: [Edge], statuses: [Status]) -> Bool {
+pub spec fn are_ways(program: Program, from: Status, edges: [Edge], statuses: [Status]) -> Bool {
   edges.size == way_count(program, from)
     and every i, edge in edges { is_way(program, from, i, edge, statuses) }
 }
@@ -118,20 +123,18 @@ spec fn is_way(program: Program, from: Status, way: Int, edge: Edge, statuses: [
   if edge.target >= statuses.size { return false }
   to = statuses[edge.target]
   match next_instruction(program, from) {
-    :send(message) => edge.message == message and to == from.at(from.address + 1)
+    :send(message) => edge.message == message and are_alike(program, to, from.at(from.address + 1))
     :receive(cases) => {
-      cases.get(way) is some(case) and edge.message == case.message and to == from.at(case.target)
+      cases.get(way) is some(case)
+        and edge.message == case.message
+        and are_alike(program, to, from.at(case.target))
     }
-    else => edge.message is none and work(program, from, way == 1) == to
+    else => edge.message is none
+      and work(program, from, way == 1) is some(next)
+      and are_alike(program, to, next)
   }
 }
 
 spec fn statuses_of(controllers: [Controller]) -> [Status] {
   controllers.map(each => each.status())
-}
-
-// The arm is at one of its instructions, and each of its calls returns to one.
-spec fn is_inside(program: Program, status: Status) -> Bool {
-  0 <= status.address < program.code.size
-    and every to in status.calls { 0 <= to < program.code.size }
 }

@@ -3,22 +3,35 @@ part of arm
 
 import ../controller { activity_of }
 import ../faithful { arrival, can_arrive, is_at }
+import ../idle { are_alike }
 import ../machine { Edge, holds_along, reaches_back, reaches_itself }
 import ../meaning { Steps, can_work_to, passes, work, works_to, works_within }
 import ../program { NameId }
-import ../unfold { is_unfolded }
+import ../unfold { are_ways, is_unfolded, stands_for }
 
 // This state of the unfolded machine stands for the status.
-pub spec fn Arm.has(self, state: Int, status: Status) -> Bool { @statuses.get(state) == status }
+pub spec fn Arm.has(self, state: Int, status: Status) -> Bool {
+  @statuses.get(state) is some(kept) and are_alike(@program, kept, status)
+}
+
+pub proof fn keeps_ways(arm: Arm, state: Int, status: Status) {
+  require arm.has(state, status)
+  claim arm.unfolded.is_doing(state, activity_of(arm.program, status))
+  claim arm.unfolded.states[state].address == status.address
+    and status.address < arm.program.code.size
+  claim are_ways(arm.program, status, arm.unfolded.outgoing(state), arm.statuses)
+
+  stands_for(arm.program, arm.unfolded, arm.statuses, state, status)
+}
 
 // The unfolded state that a step of work leads to.
-pub spec fn Arm.after_work(self, state: Int, to: Status) -> Int {
+pub spec fn Arm.after_work(self, state: Int, from: Status, to: Status) -> Int {
   opaque
 
-  claim if @statuses.get(state) is some(from) and works_to(@program, from, to) {
+  claim if @has(state, from) and works_to(@program, from, to) {
     @has(result, to) and @unfolded.works_to(state, result)
   } by {
-    prove is_unfolded(@program, @unfolded, @statuses, state)
+    keeps_ways(self, state, from)
     prove @has(@unfolded.outgoing(state)[0].target, to)
       or @has(@unfolded.outgoing(state)[1].target, to)
   }
@@ -35,22 +48,27 @@ pub proof fn keeps_message(arm: Arm, state: Int, from: Status, message: NameId, 
   claim arm.has(next, to)
   claim arm.machine.outgoing(arm.state_of[state]).has(Edge { message, target: arm.state_of[next] })
 
-  prove is_unfolded(arm.program, arm.unfolded, arm.statuses, state)
+  keeps_ways(arm, state, from)
+}
+
+// A message changes nothing but the address.
+pub spec fn Arm.after_message(self, state: Int, from: Status, message: NameId) -> Status {
+  from.at(@statuses.get(@unfolded.target_of(state, message))?.address else 0)
 }
 
 // The program has each message that the machine has.
 pub proof fn has_message(arm: Arm, state: Int, from: Status, message: NameId, target: StateId) {
   spec next = arm.unfolded.target_of(state, message)
+  spec to = arm.after_message(state, from, message)
 
   require arm.has(state, from), not arm.unfolded.is_doing(state, :working)
   require arm.machine.outgoing(arm.state_of[state]).has(Edge { message, target })
 
   claim arm.unfolded.outgoing(state).has(Edge { message, target: next })
-  claim next < arm.statuses.size
-    and arm.state_of[next] == target
-    and passes(arm.program, from, message, arm.statuses[next])
+  claim arm.has(next, to) and arm.state_of[next] == target
+  claim passes(arm.program, from, message, to)
 
-  prove is_unfolded(arm.program, arm.unfolded, arm.statuses, state)
+  keeps_ways(arm, state, from)
 }
 
 pub proof fn keeps_activity(arm: Arm, state: Int, status: Status) {
@@ -60,9 +78,11 @@ pub proof fn keeps_activity(arm: Arm, state: Int, status: Status) {
 
   claim arm.unfolded.is_doing(state, activity)
   claim activity is :working or arm.machine.is_doing(arm.state_of[state], activity)
+
+  keeps_ways(arm, state, status)
 }
 
-proof fn has_steps(program: Program, from: Status, to: Status, steps: Steps) {
+pub proof fn has_work(program: Program, from: Status, to: Status, steps: Steps) {
   require works_within(program, from, to, steps.count)
   claim can_work_to(program, from, to)
 }
@@ -75,43 +95,71 @@ proof fn works_back(program: Program, from: Status, next: Status, to: Status) {
     if works_within(program, next, to, steps.count) { can_work_to(program, from, to) }
   } by {
     prove works_within(program, next, to, max(steps.count, 0))
-    has_steps(program, from, to, Steps { count: max(steps.count, 0) + 1 })
+    has_work(program, from, to, Steps { count: max(steps.count, 0) + 1 })
   }
 }
 
-pub proof fn step_is_real(arm: Arm, from: Int, to: Int) {
-  require arm.unfolded.works_to(from, to)
-  claim 0 <= to < arm.statuses.size and works_to(arm.program, arm.statuses[from], arm.statuses[to])
+// Whatever status the first state stands for, the program has the step.
+pub proof fn step_is_real(arm: Arm, from: Int, status: Status, to: Int) {
+  spec is_on = arm.unfolded.outgoing(from).first()?.target != to
 
-  prove is_unfolded(arm.program, arm.unfolded, arm.statuses, from)
+  require arm.has(from, status), arm.unfolded.works_to(from, to)
+
+  claim work(arm.program, status, is_on) is some(next) and arm.has(to, next)
+
+  keeps_ways(arm, from, status)
 }
 
-pub proof fn path_is_real(arm: Arm, from: Int, to: Int) {
-  require 0 <= from < arm.statuses.size, 0 <= to < arm.statuses.size, arm.unfolded.reaches(from, to)
-  claim can_work_to(arm.program, arm.statuses[from], arm.statuses[to])
+// The program can work its way to a status that the state stands for.
+pub spec fn Arm.can_end_at(self, from: Status, state: Int) -> Bool {
+  any end: Status { @has(state, end) and can_work_to(@program, from, end) }
+}
 
-  goal = arm.statuses[to]
-  has_steps(arm.program, goal, goal, Steps { count: 0 })
-  prove every state, status in arm.statuses {
-    every next, later in arm.statuses {
-      if arm.unfolded.works_to(state, next) and can_work_to(arm.program, later, goal) {
-        can_work_to(arm.program, status, goal)
+spec fn Arm.always_ends_at(self, from: Int, to: Int) -> Bool {
+  every status: Status {
+    if @has(from, status) { @can_end_at(status, to) }
+  }
+}
+
+proof fn ends_back(arm: Arm, from: Int, next: Int, to: Int) {
+  require arm.unfolded.works_to(from, next), arm.always_ends_at(next, to)
+  claim every status: Status {
+    if arm.has(from, status) { arm.can_end_at(status, to) }
+  } by {
+    step_is_real(arm, from, status, next)
+    later =
+      work(arm.program, status, arm.unfolded.outgoing(from).first()?.target != next) else status
+    prove arm.can_end_at(later, to)
+    prove every end: Status {
+      if can_work_to(arm.program, later, end) { can_work_to(arm.program, status, end) }
+    } by {
+      works_back(arm.program, status, later, end)
+    }
+  }
+}
+
+pub proof fn path_is_real(arm: Arm, from: Int, status: Status, to: Int) {
+  require arm.has(from, status), arm.unfolded.reaches(from, to)
+  claim arm.can_end_at(status, to)
+
+  prove every end: Status { can_work_to(arm.program, end, end) } by {
+    has_work(arm.program, end, end, Steps { count: 0 })
+  }
+
+  prove arm.always_ends_at(to, to)
+  prove every state in 0..arm.unfolded.states.size {
+    every edge in arm.unfolded.outgoing(state) {
+      if arm.unfolded.is_doing(state, :working) and arm.always_ends_at(edge.target, to) {
+        arm.always_ends_at(state, to)
       }
     }
   } by {
-    step_is_real(arm, state, next)
-    works_back(arm.program, status, later, goal)
+    ends_back(arm, state, edge.target, to)
   }
 
   // If the goal were out of reach at the start of the path, it would still be at the end.
-  if not can_work_to(arm.program, arm.statuses[from], goal) {
-    holds_along(
-      arm.unfolded,
-      from,
-      to,
-      state => arm.statuses.get(state) is some(status)
-        and not can_work_to(arm.program, status, goal),
-    )
+  if not arm.always_ends_at(from, to) {
+    holds_along(arm.unfolded, from, to, state => not arm.always_ends_at(state, to))
   }
 }
 
@@ -128,7 +176,7 @@ pub proof fn keeps_path(arm: Arm, state: Int, from: Status, to: Status) {
 }
 
 pub spec fn Arm.gets_to(self, state: Int, to: Status) -> Bool {
-  any end, status in @statuses { status == to and @unfolded.reaches(state, end) }
+  any end in 0..@statuses.size { @has(end, to) and @unfolded.reaches(state, end) }
 }
 
 proof fn keeps_steps(arm: Arm, state: Int, from: Status, to: Status, steps: Int) {
@@ -138,7 +186,7 @@ proof fn keeps_steps(arm: Arm, state: Int, from: Status, to: Status, steps: Int)
 
   if from != to {
     next = first_step(arm.program, from, to, steps)
-    keeps_steps(arm, arm.after_work(state, next), next, to, steps - 1)
+    keeps_steps(arm, arm.after_work(state, from, next), next, to, steps - 1)
   }
 }
 

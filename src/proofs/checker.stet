@@ -3,7 +3,7 @@ part of checker
 
 import ../arm { has_message, keeps_activity, keeps_message, path_is_real }
 import ../machine { Edge, StateId, reaches_itself, stays_put }
-import ../meaning { works_to }
+import ../meaning { is_waiting, works_to }
 import ../pairing {
   PairRun, any_order_of_choices, only_one_message_passes, reaches_next, reaches_start,
 }
@@ -85,11 +85,11 @@ proof fn follow_run(
     stays_stuck(a, b, pairing, now, in_a, in_b, from, messages)
   } else if works_to(a.program, now.a, next.a) and next.b == now.b {
     keeps_work(a, from.a, in_a, now.a, next.a)
-    follow_run(a, b, pairing, run, done + 1, a.after_work(in_a, next.a), in_b, from)
+    follow_run(a, b, pairing, run, done + 1, a.after_work(in_a, now.a, next.a), in_b, from)
   } else if works_to(b.program, now.b, next.b) and next.a == now.a {
     // This is the same as for A.
     keeps_work(b, from.b, in_b, now.b, next.b)
-    follow_run(a, b, pairing, run, done + 1, in_a, b.after_work(in_b, next.b), from)
+    follow_run(a, b, pairing, run, done + 1, in_a, b.after_work(in_b, now.b, next.b), from)
   } else {
     prove cell.passes_message(now, next)
     prove every x: NameId {
@@ -115,8 +115,8 @@ proof fn keeps_work(arm: Arm, start: StateId, state: Int, from: Status, to: Stat
   require arm.has(state, from),
     works_to(arm.program, from, to),
     arm.machine.reaches(start, arm.state_of[state])
-  claim arm.has(arm.after_work(state, to), to)
-    and arm.machine.reaches(start, arm.state_of[arm.after_work(state, to)])
+  claim arm.has(arm.after_work(state, from, to), to)
+    and arm.machine.reaches(start, arm.state_of[arm.after_work(state, from, to)])
 
   reaches_itself(arm.unfolded, state)
 }
@@ -191,23 +191,38 @@ proof fn stays_stuck(
   claim machines_get_stuck(pairing, messages)
 
   (end_a, end_b) = (a.settled(in_a), b.settled(in_b))
-  end = Position { a: a.statuses[end_a], b: b.statuses[end_b] }
   pair = Pair { a: a.state_of[end_a], b: b.state_of[end_b] }
   prove a.machine.reaches(a.state_of[in_a], pair.a) and b.machine.reaches(b.state_of[in_b], pair.b)
   any_order_of_choices(pairing, from, pair, messages)
 
   keeps_activity(a, in_a, now.a)
   keeps_activity(b, in_b, now.b)
-  path_is_real(a, in_a, end_a)
-  path_is_real(b, in_b, end_b)
+  path_is_real(a, in_a, now.a, end_a)
+  path_is_real(b, in_b, now.b, end_b)
   if not a.unfolded.is_doing(in_a, :working) { stays_put(a.unfolded, in_a, end_a) }
   if not b.unfolded.is_doing(in_b, :working) { stays_put(b.unfolded, in_b, end_b) }
   prove every x in a.machine.outgoing(pair.a) {
     every y in b.machine.outgoing(pair.b) {
-      if pairing.can_take(pair, x, y) { cell.can_pass(end) }
+      if pairing.can_take(pair, x, y) { always_passes(a, b, end_a, end_b) }
     }
   } by {
     handshake_is_real(a, b, pairing, end_a, end_b, x, y)
+  }
+
+  prove if is_waiting(a.program, now.a) {
+    every later: Status {
+      if b.has(end_b, later) and always_passes(a, b, end_a, end_b) {
+        cell.can_pass(Position { a: now.a, b: later })
+      }
+    }
+  }
+
+  prove if is_waiting(b.program, now.b) {
+    every later: Status {
+      if a.has(end_a, later) and always_passes(a, b, end_a, end_b) {
+        cell.can_pass(Position { a: later, b: now.b })
+      }
+    }
   }
 
   prove not pairing.can_pass(pair)
@@ -215,6 +230,15 @@ proof fn stays_stuck(
   prove every run: PairRun {
     if pairing.is_run_to(run.pairs, pair, messages) {
       pairing.is_stuck_run(run.pairs) and pairing.message_count(run.pairs) == messages
+    }
+  }
+}
+
+// A message can pass in any position that the two states stand for.
+spec fn always_passes(a: Arm, b: Arm, in_a: Int, in_b: Int) -> Bool {
+  every now: Position {
+    if a.has(in_a, now.a) and b.has(in_b, now.b) {
+      Cell { a: a.program, b: b.program }.can_pass(now)
     }
   }
 }
@@ -233,17 +257,20 @@ proof fn handshake_is_real(
   require pairing.joins(a, b), a.is_settled(in_a), b.is_settled(in_b)
   require pairing.can_take(Pair { a: a.state_of[in_a], b: b.state_of[in_b] }, x, y)
 
-  claim cell.can_pass(Position { a: a.statuses[in_a], b: b.statuses[in_b] })
+  claim always_passes(a, b, in_a, in_b)
 
   if x.message is some(sent) and y.message is some(received) {
-    has_message(a, in_a, a.statuses[in_a], sent, x.target)
-    has_message(b, in_b, b.statuses[in_b], received, y.target)
-    prove cell.passes_message(
-      Position { a: a.statuses[in_a], b: b.statuses[in_b] },
-      Position {
-        a: a.statuses[a.unfolded.target_of(in_a, sent)],
-        b: b.statuses[b.unfolded.target_of(in_b, received)],
-      },
-    )
+    prove every now: Position {
+      if a.has(in_a, now.a) and b.has(in_b, now.b) { cell.can_pass(now) }
+    } by {
+      keeps_activity(a, in_a, now.a)
+      keeps_activity(b, in_b, now.b)
+      has_message(a, in_a, now.a, sent, x.target)
+      has_message(b, in_b, now.b, received, y.target)
+      prove cell.passes_message(now, Position {
+        a: a.after_message(in_a, now.a, sent),
+        b: b.after_message(in_b, now.b, received),
+      })
+    }
   }
 }

@@ -1,11 +1,10 @@
 // Why a stuck path of the machines, traced back through the programs, is a real exchange.
 part of checker
 
-import ../arm { first_step, keeps_path }
+import ../arm { first_step, keeps_path, keeps_ways }
 import ../machine { Machine, path_extends }
 import ../meaning { Steps, works_within }
-import ../route { can_visit, departure, is_next }
-import ../unfold { is_unfolded }
+import ../route { can_read, can_visit, departure, is_next, reading_is_work }
 
 // Both machines can visit their waypoints, with a message at each but the last, where they're
 // stuck.
@@ -101,103 +100,191 @@ proof fn exchange_is_real(exchange: Exchange, pairing: Pairing) {
   require pairing.joins(a.arm, b.arm), are_stops(pairing, a.route.waypoints, b.route.waypoints)
   require a.route.is_traced(a.arm), b.route.is_traced(b.arm)
 
-  claim exchange.is_real(cell)
-  claim any run: Run {
-    cell.is_stuck_run(run) and cell.message_count(run.earlier) == last
-  }
+  claim exchange.is_real(cell) and gets_stuck(cell, last)
 
-  side_follows(a)
-  side_follows(b)
-  prove every i in 0..last { exchange.passes_message(cell, i) } by {
+  has_trail(a, last + 1)
+  has_trail(b, last + 1)
+  prove every in_a: Trail {
+    every in_b: Trail {
+      if a.has_walked(in_a, last + 1) and b.has_walked(in_b, last + 1) {
+        exchange.happens(cell, in_a, in_b) and gets_stuck(cell, last)
+      }
+    }
+  } by {
+    exchange_happens(exchange, pairing, in_a, in_b)
+    reaches_stop(exchange, cell, in_a, in_b, last)
+  }
+}
+
+spec fn gets_stuck(cell: Cell, messages: Int) -> Bool {
+  any run: Run {
+    cell.is_stuck_run(run) and cell.message_count(run.earlier) == messages
+  }
+}
+
+proof fn exchange_happens(exchange: Exchange, pairing: Pairing, in_a: Trail, in_b: Trail) {
+  spec (a, b) = (exchange.a, exchange.b)
+  spec cell = Cell { a: a.arm.program, b: b.arm.program }
+  spec last = a.route.waypoints.size - 1
+
+  require pairing.joins(a.arm, b.arm), are_stops(pairing, a.route.waypoints, b.route.waypoints)
+  require a.route.is_traced(a.arm), b.route.is_traced(b.arm)
+  require a.has_walked(in_a, last + 1), b.has_walked(in_b, last + 1)
+
+  claim exchange.happens(cell, in_a, in_b)
+
+  prove a.follows(cell.a, in_a) and b.follows(cell.b, in_b)
+  prove every i in 0..last {
+    exchange.passes_message(cell, i, Position { a: in_a.stop(i), b: in_b.stop(i) })
+  } by {
     prove meet(pairing, a.route.waypoints[i], b.route.waypoints[i])
-    prove a.describes(cell.a, i) and b.describes(cell.b, i)
+    prove a.describes(cell.a, i, in_a.stop(i)) and b.describes(cell.b, i, in_b.stop(i))
   }
 
   prove is_next(pairing.a, a.route.waypoints, last) and is_next(pairing.b, b.route.waypoints, last)
-  programs_are_stuck(a.arm, b.arm, pairing, a.route.stop(last), b.route.stop(last))
-  reaches_stop(exchange, cell, last)
+  end = Position { a: in_a.stop(last), b: in_b.stop(last) }
+  programs_are_stuck(a.arm, b.arm, pairing, end, a.route.stop(last), b.route.stop(last))
 }
 
-proof fn side_follows(side: Side) {
+// The program gets to a waypoint by the route's readings, and leaves by its message.
+spec fn Side.is_leg(self, i: Int, from: Status, stop: Status, next: Status) -> Bool {
+  opaque
+  @arm.has(@route.stop(i), stop)
+    and reads(@arm.program, from, @route.readings_to(i), stop)
+    and @describes(@arm.program, i, stop)
+    and if @message(i) is some(message) { passes(@arm.program, stop, message, next) }
+}
+
+// The trail follows the route for this many waypoints, and is ready for the next.
+spec fn Side.has_walked(self, trail: Trail, count: Int) -> Bool {
+  trail.stops.size == count
+    and trail.departures.size == count + 1
+    and trail.departure(0) == Status {}
+    and (count == @route.waypoints.size
+      or @arm.has(@route.departure(@arm, count), trail.departure(count)))
+    and every i in 0..count {
+      @is_leg(i, trail.departure(i), trail.stop(i), trail.departure(i + 1))
+    }
+}
+
+spec fn Side.can_walk(self, count: Int) -> Bool {
+  any trail: Trail { @has_walked(trail, count) }
+}
+
+proof fn is_trail(side: Side, trail: Trail, count: Int) {
+  require side.has_walked(trail, count)
+  claim side.can_walk(count)
+}
+
+proof fn has_trail(side: Side, count: Int) {
   spec (arm, route) = (side.arm, side.route)
 
-  require can_visit(arm.machine, route.waypoints), route.is_traced(arm)
+  require can_visit(arm.machine, route.waypoints),
+    route.is_traced(arm),
+    0 <= count <= route.waypoints.size
+  decreases count
 
-  claim side.follows(arm.program)
-  claim side.is_walked(arm.program)
+  claim side.can_walk(count)
 
-  prove every i in 0..route.waypoints.size {
-    can_work_to(arm.program, side.departure(i), side.stop(i))
-  } by {
-    path_is_real(arm, route.departure(arm, i), route.stop(i))
-  }
-
-  prove every i in 0..route.waypoints.size { side.describes(arm.program, i) } by {
-    describes_stop(side, i)
-  }
-
-  prove every i, waypoint in route.waypoints {
-    if waypoint.message is some(message) {
-      passes(arm.program, side.stop(i), message, side.departure(i + 1))
+  if count == 0 {
+    is_trail(side, Trail { departures: [Status {}], stops: [] }, 0)
+  } else {
+    i = count - 1
+    has_trail(side, i)
+    prove every trail: Trail {
+      if side.has_walked(trail, i) { side.can_walk(count) }
+    } by {
+      prove can_read(arm, trail.departure(i), route.readings_to(i), route.stop(i))
+      prove every stop: Status {
+        if arm.has(route.stop(i), stop)
+            and reads(arm.program, trail.departure(i), route.readings_to(i), stop) {
+          side.can_walk(count)
+        }
+      } by {
+        trail_extends(side, trail, i, stop)
+      }
     }
-  } by {
-    has_message(
-      arm,
-      route.stop(i),
-      side.stop(i),
-      waypoint.message else 0,
-      waypoint.edge(arm.machine).target,
-    )
   }
 }
 
-spec fn Side.is_walked(self, program: Program) -> Bool {
-  every i in 0..@route.waypoints.size { can_work_to(program, @departure(i), @stop(i)) }
+proof fn trail_extends(side: Side, trail: Trail, i: Int, stop: Status) {
+  spec (arm, route) = (side.arm, side.route)
+
+  require can_visit(arm.machine, route.waypoints),
+    route.is_traced(arm),
+    0 <= i < route.waypoints.size
+  require side.has_walked(trail, i), arm.has(route.stop(i), stop)
+  require reads(arm.program, trail.departure(i), route.readings_to(i), stop)
+
+  claim side.can_walk(i + 1)
+
+  waypoint = route.waypoints[i]
+  prove is_next(arm.machine, route.waypoints, i)
+  describes_stop(side, i, stop)
+  if waypoint.message is some(message) {
+    has_message(arm, route.stop(i), stop, message, waypoint.edge(arm.machine).target)
+  }
+
+  next = arm.after_message(route.stop(i), stop, waypoint.message else 0)
+  prove side.is_leg(i, trail.departure(i), stop, next)
+  longer = Trail { departures: trail.departures + [next], stops: trail.stops + [stop] }
+  prove every j in 0..i {
+    side.is_leg(j, longer.departure(j), longer.stop(j), longer.departure(j + 1))
+  } by {
+    prove side.is_leg(j, trail.departure(j), trail.stop(j), trail.departure(j + 1))
+  }
+
+  is_trail(side, longer, i + 1)
 }
 
-proof fn describes_stop(side: Side, i: Int) {
+proof fn describes_stop(side: Side, i: Int, status: Status) {
   spec (arm, stop) = (side.arm, side.route.stop(i))
 
-  require side.route.is_traced(arm), is_next(arm.machine, side.route.waypoints, i)
+  require side.route.is_traced(arm),
+    is_next(arm.machine, side.route.waypoints, i),
+    arm.has(stop, status)
 
-  claim side.describes(arm.program, i)
+  claim side.describes(arm.program, i, status)
 
-  prove arm.is_settled(stop) and is_unfolded(arm.program, arm.unfolded, arm.statuses, stop)
+  prove arm.is_settled(stop)
+  keeps_ways(arm, stop, status)
   prove every later: Status {
     if arm.machine.is_doing(arm.state_of[stop], :looping)
-        and can_work_to(arm.program, side.stop(i), later) {
+        and can_work_to(arm.program, status, later) {
       activity_of(arm.program, later) is :working
     }
   } by {
-    keeps_activity(arm, stays_settled(arm, stop, later), later)
+    keeps_activity(arm, stays_settled(arm, stop, status, later), later)
   }
 }
 
 // Wherever a settled arm works its way to, its machine stays in the same state.
-spec fn stays_settled(arm: Arm, state: Int, later: Status) -> Int {
+spec fn stays_settled(arm: Arm, state: Int, status: Status, later: Status) -> Int {
   opaque
 
-  require arm.is_settled(state), can_work_to(arm.program, arm.statuses[state], later)
+  require arm.is_settled(state), arm.has(state, status), can_work_to(arm.program, status, later)
   claim arm.has(result, later) and arm.state_of[result] == arm.state_of[state]
 
-  keeps_path(arm, state, arm.statuses[state], later)
+  keeps_path(arm, state, status, later)
   end = range_list(0, arm.statuses.size)
-      .first_where(end => arm.statuses[end] == later and arm.unfolded.reaches(state, end))
+      .first_where(end => arm.has(end, later) and arm.unfolded.reaches(state, end))
     else 0
   prove arm.has(end, later) and arm.unfolded.reaches(state, end)
   stays_put(arm.machine, arm.state_of[state], arm.state_of[end])
   end
 }
 
-proof fn programs_are_stuck(a: Arm, b: Arm, pairing: Pairing, in_a: Int, in_b: Int) {
+proof fn programs_are_stuck(a: Arm, b: Arm, pairing: Pairing, now: Position, in_a: Int, in_b: Int) {
   spec cell = Cell { a: a.program, b: b.program }
 
   require pairing.joins(a, b), a.is_settled(in_a), b.is_settled(in_b)
+  require a.has(in_a, now.a), b.has(in_b, now.b)
   require pairing.is_stuck(Pair { a: a.state_of[in_a], b: b.state_of[in_b] })
 
-  claim cell.is_stuck(Position { a: a.statuses[in_a], b: b.statuses[in_b] })
+  claim cell.is_stuck(now)
 
-  now = Position { a: a.statuses[in_a], b: b.statuses[in_b] }
+  keeps_activity(a, in_a, now.a)
+  keeps_activity(b, in_b, now.b)
   prove every later: Status {
     if can_work_to(b.program, now.b, later) { not cell.can_pass(Position { a: now.a, b: later }) }
   } by {
@@ -207,7 +294,7 @@ proof fn programs_are_stuck(a: Arm, b: Arm, pairing: Pairing, in_a: Int, in_b: I
       pairing,
       Position { a: now.a, b: later },
       in_a,
-      stays_settled(b, in_b, later),
+      stays_settled(b, in_b, now.b, later),
     )
   }
 
@@ -219,7 +306,7 @@ proof fn programs_are_stuck(a: Arm, b: Arm, pairing: Pairing, in_a: Int, in_b: I
       b,
       pairing,
       Position { a: later, b: now.b },
-      stays_settled(a, in_a, later),
+      stays_settled(a, in_a, now.a, later),
       in_b,
     )
   }
@@ -268,23 +355,27 @@ spec fn can_reach(cell: Cell, position: Position, messages: Int) -> Bool {
   }
 }
 
-proof fn reaches_stop(exchange: Exchange, cell: Cell, i: Int) {
-  require exchange.is_real(cell), exchange.a.is_walked(cell.a), exchange.b.is_walked(cell.b)
-  require 0 <= i < exchange.a.route.waypoints.size
-  decreases i
-  claim can_reach(cell, exchange.position(i), i)
+proof fn reaches_stop(exchange: Exchange, cell: Cell, a: Trail, b: Trail, i: Int) {
+  spec stop = Position { a: a.stop(i), b: b.stop(i) }
 
-  start = Position { a: exchange.a.departure(i), b: exchange.b.departure(i) }
+  require exchange.happens(cell, a, b), 0 <= i < exchange.a.route.waypoints.size
+  decreases i
+
+  claim can_reach(cell, stop, i)
+
+  start = Position { a: a.departure(i), b: b.departure(i) }
   if i == 0 {
     has_run(cell, Run { earlier: [], last: start }, 0)
   } else {
-    reaches_stop(exchange, cell, i - 1)
-    prove exchange.passes_message(cell, i - 1)
-    prove cell.passes_message(exchange.position(i - 1), start)
-    run_extends(cell, exchange.position(i - 1), start, i - 1)
+    reaches_stop(exchange, cell, a, b, i - 1)
+    previous = Position { a: a.stop(i - 1), b: b.stop(i - 1) }
+    prove exchange.passes_message(cell, i - 1, previous)
+    prove cell.passes_message(previous, start)
+    run_extends(cell, previous, start, i - 1)
   }
 
-  stop = exchange.position(i)
+  reading_is_work(cell.a, start.a, exchange.a.route.readings_to(i), stop.a)
+  reading_is_work(cell.b, start.b, exchange.b.route.readings_to(i), stop.b)
   prove every in_a: Steps {
     every in_b: Steps {
       if works_within(cell.a, start.a, stop.a, in_a.count)

@@ -1,8 +1,10 @@
 // Why the scout always arrives, and why a leg's readings take the program along it.
 part of route
 
+import ../arm { has_work, keeps_ways, step_is_real }
 import ../faithful { arrival }
 import ../machine { holds_along, stays_put }
+import ../meaning { can_work_to, works_within }
 import ../unfold { is_unfolded }
 
 spec fn can_travel(arm: Arm, journey: Journey) -> Bool {
@@ -84,23 +86,87 @@ proof fn has_steps(program: Program, from: Status, readings: [Reading], to: Stat
   claim reads(program, from, readings, to)
 }
 
+proof fn reads_nothing(arm: Arm, state: StateId) {
+  claim always_reads(arm, state, [], state)
+
+  prove every status: Status { reads(arm.program, status, [], status) } by {
+    has_steps(arm.program, status, [], status, Steps { count: 0 })
+  }
+}
+
 proof fn reads_back(arm: Arm, from: StateId, next: StateId, ahead: [Reading], end: StateId) {
   spec readings = readings_of_step(arm, from, next) + ahead
 
-  require arm.unfolded.works_to(from, next), next < arm.statuses.size, end < arm.statuses.size
-  require reads(arm.program, arm.statuses[next], ahead, arm.statuses[end])
+  require arm.unfolded.works_to(from, next), always_reads(arm, next, ahead, end)
 
-  claim reads(arm.program, arm.statuses[from], readings, arm.statuses[end])
+  claim always_reads(arm, from, readings, end)
   claim arm.unfolded.states[from].address < arm.program.code.size
 
   prove is_unfolded(arm.program, arm.unfolded, arm.statuses, from)
-  (start, middle, goal) = (arm.statuses[from], arm.statuses[next], arm.statuses[end])
-  prove every steps: Steps {
-    if reads_within(arm.program, middle, ahead, goal, steps.count) {
-      reads(arm.program, start, readings, goal)
+  prove every status: Status {
+    if arm.has(from, status) { can_read(arm, status, readings, end) }
+  } by {
+    reads_step(arm, from, status, next, ahead, end)
+  }
+}
+
+proof fn reads_step(
+  arm: Arm,
+  from: StateId,
+  start: Status,
+  next: StateId,
+  ahead: [Reading],
+  end: StateId,
+) {
+  spec readings = readings_of_step(arm, from, next) + ahead
+
+  require arm.has(from, start),
+    arm.unfolded.works_to(from, next),
+    always_reads(arm, next, ahead, end)
+
+  claim can_read(arm, start, readings, end)
+
+  keeps_ways(arm, from, start)
+  step_is_real(arm, from, start, next)
+  middle = work(arm.program, start, arm.unfolded.outgoing(from).first()?.target != next) else start
+  prove can_read(arm, middle, ahead, end)
+  prove every goal: Status {
+    every steps: Steps {
+      if reads_within(arm.program, middle, ahead, goal, steps.count) {
+        reads(arm.program, start, readings, goal)
+      }
     }
   } by {
     has_steps(arm.program, start, readings, goal, Steps { count: max(steps.count, 0) + 1 })
+  }
+
+  prove every goal: Status {
+    if reads(arm.program, middle, ahead, goal) { reads(arm.program, start, readings, goal) }
+  }
+}
+
+pub proof fn reading_is_work(program: Program, from: Status, readings: [Reading], to: Status) {
+  require reads(program, from, readings, to)
+  claim can_work_to(program, from, to)
+
+  prove every steps: Steps {
+    if reads_within(program, from, readings, to, steps.count) { can_work_to(program, from, to) }
+  } by {
+    reading_is_work_within(program, from, readings, to, steps.count)
+    has_work(program, from, to, steps)
+  }
+}
+
+proof fn reading_is_work_within(
+  program: Program,
+  from: Status,
+  readings: [Reading],
+  to: Status,
+  steps: Int,
+) {
+  decreases steps
+  claim if reads_within(program, from, readings, to, steps) {
+    works_within(program, from, to, steps)
   }
 }
 
