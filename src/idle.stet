@@ -72,7 +72,6 @@ fn Idleness.is_idle(self, controller: Controller, counter: Counter) -> Bool {
   var address = controller.address, calls = controller.calls()
   loop {
     invariant calls.size <= status.calls.size and address < @outlooks.size
-    invariant every i, to in calls { to == status.calls[i] }
     invariant if is_in_use(@program, status.address, status.calls, counter) {
       may_test(@outlooks, address, status.calls[..calls.size], counter)
     }

@@ -125,9 +125,9 @@ fn Scout.find_leg(edit self, arm: Arm, journey: Journey, edit readings: List<Rea
   spec var ahead = List<Reading>()
   while state != journey.from {
     invariant @has_reached(state) and arm.unfolded.reaches(state, end)
+    invariant always_reads(arm, state, ahead, end)
 
     // The path is walked backward, so the readings from here on were pushed last one first.
-    invariant always_reads(arm, state, ahead, end)
     invariant readings == old readings + ahead.reversed()
 
     previous = @came_from[state] else panic("the search reached this state")

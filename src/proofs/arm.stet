@@ -78,11 +78,9 @@ pub proof fn keeps_activity(arm: Arm, state: Int, status: Status) {
 
   claim arm.unfolded.is_doing(state, activity)
   claim activity is :working or arm.machine.is_doing(arm.state_of[state], activity)
-
-  keeps_ways(arm, state, status)
 }
 
-pub proof fn has_work(program: Program, from: Status, to: Status, steps: Steps) {
+proof fn has_steps(program: Program, from: Status, to: Status, steps: Steps) {
   require works_within(program, from, to, steps.count)
   claim can_work_to(program, from, to)
 }
@@ -95,12 +93,12 @@ proof fn works_back(program: Program, from: Status, next: Status, to: Status) {
     if works_within(program, next, to, steps.count) { can_work_to(program, from, to) }
   } by {
     prove works_within(program, next, to, max(steps.count, 0))
-    has_work(program, from, to, Steps { count: max(steps.count, 0) + 1 })
+    has_steps(program, from, to, Steps { count: max(steps.count, 0) + 1 })
   }
 }
 
 // Whatever status the first state stands for, the program has the step.
-pub proof fn step_is_real(arm: Arm, from: Int, status: Status, to: Int) {
+proof fn step_is_real(arm: Arm, from: Int, status: Status, to: Int) {
   spec is_on = arm.unfolded.outgoing(from).first()?.target != to
 
   require arm.has(from, status), arm.unfolded.works_to(from, to)
@@ -129,7 +127,6 @@ proof fn ends_back(arm: Arm, from: Int, next: Int, to: Int) {
     step_is_real(arm, from, status, next)
     later =
       work(arm.program, status, arm.unfolded.outgoing(from).first()?.target != next) else status
-    prove arm.can_end_at(later, to)
     prove every end: Status {
       if can_work_to(arm.program, later, end) { can_work_to(arm.program, status, end) }
     } by {
@@ -142,11 +139,8 @@ pub proof fn path_is_real(arm: Arm, from: Int, status: Status, to: Int) {
   require arm.has(from, status), arm.unfolded.reaches(from, to)
   claim arm.can_end_at(status, to)
 
-  prove every end: Status { can_work_to(arm.program, end, end) } by {
-    has_work(arm.program, end, end, Steps { count: 0 })
-  }
+  prove every end: Status { can_work_to(arm.program, end, end) }
 
-  prove arm.always_ends_at(to, to)
   prove every state in 0..arm.unfolded.states.size {
     every edge in arm.unfolded.outgoing(state) {
       if arm.unfolded.is_doing(state, :working) and arm.always_ends_at(edge.target, to) {

@@ -18,7 +18,7 @@ proof fn misses_no_stuck_run(a: Arm, b: Arm, pairing: Pairing) {
   } by {
     reaches_start(pairing)
     reaches_itself(a.machine, a.machine.start)
-    reaches_itself(b.machine, b.machine.start)
+    reaches_itself(b.machine, b.machine.start)  // This is the same as for A.
     follow_run(a, b, pairing, run, 0, a.unfolded.start, b.unfolded.start, pairing.start())
   }
 }
@@ -263,8 +263,6 @@ proof fn handshake_is_real(
     prove every now: Position {
       if a.has(in_a, now.a) and b.has(in_b, now.b) { cell.can_pass(now) }
     } by {
-      keeps_activity(a, in_a, now.a)
-      keeps_activity(b, in_b, now.b)
       has_message(a, in_a, now.a, sent, x.target)
       has_message(b, in_b, now.b, received, y.target)
       prove cell.passes_message(now, Position {

@@ -138,7 +138,6 @@ proof fn exchange_happens(exchange: Exchange, pairing: Pairing, in_a: Trail, in_
     exchange.passes_message(cell, i, Position { a: in_a.stop(i), b: in_b.stop(i) })
   } by {
     prove meet(pairing, a.route.waypoints[i], b.route.waypoints[i])
-    prove a.describes(cell.a, i, in_a.stop(i)) and b.describes(cell.b, i, in_b.stop(i))
   }
 
   prove is_next(pairing.a, a.route.waypoints, last) and is_next(pairing.b, b.route.waypoints, last)
@@ -219,20 +218,13 @@ proof fn trail_extends(side: Side, trail: Trail, i: Int, stop: Status) {
   claim side.can_walk(i + 1)
 
   waypoint = route.waypoints[i]
-  prove is_next(arm.machine, route.waypoints, i)
   describes_stop(side, i, stop)
   if waypoint.message is some(message) {
     has_message(arm, route.stop(i), stop, message, waypoint.edge(arm.machine).target)
   }
 
   next = arm.after_message(route.stop(i), stop, waypoint.message else 0)
-  prove side.is_leg(i, trail.departure(i), stop, next)
   longer = Trail { departures: trail.departures + [next], stops: trail.stops + [stop] }
-  prove every j in 0..i {
-    side.is_leg(j, longer.departure(j), longer.stop(j), longer.departure(j + 1))
-  } by {
-    prove side.is_leg(j, trail.departure(j), trail.stop(j), trail.departure(j + 1))
-  }
 
   is_trail(side, longer, i + 1)
 }
@@ -283,8 +275,6 @@ proof fn programs_are_stuck(a: Arm, b: Arm, pairing: Pairing, now: Position, in_
 
   claim cell.is_stuck(now)
 
-  keeps_activity(a, in_a, now.a)
-  keeps_activity(b, in_b, now.b)
   prove every later: Status {
     if can_work_to(b.program, now.b, later) { not cell.can_pass(Position { a: now.a, b: later }) }
   } by {

@@ -133,7 +133,6 @@ proof fn finds_test(
   }
 
   if steps > 0 and program.code.get(address) is some(instruction) {
-    prove covers(outlooks[address], instruction, address, outlooks)
     finds_test(program, outlooks, address + 1, calls, counter, steps - 1)
     match instruction {
       :jump(target) | :sense(_, target) | :below(_, _, target) =>
@@ -146,10 +145,6 @@ proof fn finds_test(
       }
       :call(target) if calls.size < stack_size => {
         finds_test(program, outlooks, target, calls + [address + 1], counter, steps - 1)
-        prove (calls + [address + 1])[..calls.size] == calls
-        prove if may_test(outlooks, target, calls + [address + 1], counter) {
-          may_test(outlooks, address, calls, counter)
-        }
       }
       :ret if calls.size > 0 => finds_test(
         program,
@@ -203,10 +198,15 @@ pub proof fn work_alike(program: Program, a: Status, b: Status, is_sensor_on: Bo
   }
 
   if work(program, a, is_sensor_on) is some(next) {
-    was_in_use(program, a, next, 0)
-    was_in_use(program, a, next, 1)
-    was_in_use(program, a, next, 2)
-    was_in_use(program, a, next, 3)
+    // A counter in which they differ is idle, and stays so until it's set.
+    prove every counter in 0..counter_count {
+      if is_in_use(program, next.address, next.calls, counter) {
+        work(program, b, is_sensor_on) is some(other)
+          and other.counters[counter] == next.counters[counter]
+      }
+    } by {
+      was_in_use(program, a, next, counter)
+    }
   }
 }
 

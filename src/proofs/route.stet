@@ -1,7 +1,7 @@
 // Why the scout always arrives, and why a leg's readings take the program along it.
 part of route
 
-import ../arm { has_work, keeps_ways, step_is_real }
+import ../arm { keeps_ways }
 import ../faithful { arrival }
 import ../machine { holds_along, stays_put }
 import ../meaning { can_work_to, works_within }
@@ -89,9 +89,7 @@ proof fn has_steps(program: Program, from: Status, readings: [Reading], to: Stat
 proof fn reads_nothing(arm: Arm, state: StateId) {
   claim always_reads(arm, state, [], state)
 
-  prove every status: Status { reads(arm.program, status, [], status) } by {
-    has_steps(arm.program, status, [], status, Steps { count: 0 })
-  }
+  prove every status: Status { reads(arm.program, status, [], status) }
 }
 
 proof fn reads_back(arm: Arm, from: StateId, next: StateId, ahead: [Reading], end: StateId) {
@@ -102,7 +100,6 @@ proof fn reads_back(arm: Arm, from: StateId, next: StateId, ahead: [Reading], en
   claim always_reads(arm, from, readings, end)
   claim arm.unfolded.states[from].address < arm.program.code.size
 
-  prove is_unfolded(arm.program, arm.unfolded, arm.statuses, from)
   prove every status: Status {
     if arm.has(from, status) { can_read(arm, status, readings, end) }
   } by {
@@ -127,7 +124,6 @@ proof fn reads_step(
   claim can_read(arm, start, readings, end)
 
   keeps_ways(arm, from, start)
-  step_is_real(arm, from, start, next)
   middle = work(arm.program, start, arm.unfolded.outgoing(from).first()?.target != next) else start
   prove can_read(arm, middle, ahead, end)
   prove every goal: Status {
@@ -139,10 +135,6 @@ proof fn reads_step(
   } by {
     has_steps(arm.program, start, readings, goal, Steps { count: max(steps.count, 0) + 1 })
   }
-
-  prove every goal: Status {
-    if reads(arm.program, middle, ahead, goal) { reads(arm.program, start, readings, goal) }
-  }
 }
 
 pub proof fn reading_is_work(program: Program, from: Status, readings: [Reading], to: Status) {
@@ -153,7 +145,6 @@ pub proof fn reading_is_work(program: Program, from: Status, readings: [Reading]
     if reads_within(program, from, readings, to, steps.count) { can_work_to(program, from, to) }
   } by {
     reading_is_work_within(program, from, readings, to, steps.count)
-    has_work(program, from, to, steps)
   }
 }
 
@@ -197,11 +188,6 @@ proof fn keeps_legs(arm: Arm, before: Route, after: Route, journeys: [Journey]) 
     before.legs.is_prefix_of(after.legs),
     before.readings.is_prefix_of(after.readings)
   claim after.starts_with_legs(arm, journeys)
-
-  prove every leg in before.legs {
-    before.readings[leg.readings_start..leg.readings_end]
-      == after.readings[leg.readings_start..leg.readings_end]
-  }
 }
 
 proof fn leaves_waypoint(arm: Arm, stop: StateId, waypoint: Waypoint) {
