@@ -1,4 +1,6 @@
+import random
 import ./helpers { plenty, program_of }
+import ./samples
 
 // The sender marks every 31st part as the last of its batch, and the receiver treats every 37th
 // apart.
@@ -31,4 +33,27 @@ test "with less memory, the check gives up at each stage in turn, and never appr
   }
 
   expect stages == Stage.all
+}
+
+// How many messages pass before two programs are stuck, if they ever are.
+fn messages_to_stuck(a: Str, b: Str) -> Int? {
+  match check(program_of(a), program_of(b), Budget { bytes: 4 << 20 }) {
+    :approved(_) => none
+    :stuck(exchange) => exchange.message_count()
+    :undecided(_) => panic("the samples need far less memory than a tally's values would")
+  }
+}
+
+test "tallies that nothing tests change no verdict, in either arm" (seed: u64) {
+  var rng = random.new(seed)
+  (first, second) = samples.related_pair(edit rng)
+
+  // The samples never test c1, which trades places with any of the counters.
+  other = "c{rng.below(4)}"
+  tallying = [first, second].map(source => {
+    lines = source.split(';').map(line => if rng.chance(0.3) { "add c1 1; {line}" } else { line })
+    lines.join(";").replace("c1", "c_").replace(other, "c1").replace("c_", other)
+  })
+
+  expect messages_to_stuck(tallying[0], tallying[1]) == messages_to_stuck(first, second)
 }

@@ -123,6 +123,15 @@ test "prints a program's machine" with scenarios {
   })
 }
 
+test "a machine has no states for its tallies, and keeps the program's addresses" with scenarios {
+  with_tool(() => {
+    source = "x: add c0 1; sub c1 1; send a; add c2 3; sense s -> x; add c3 5; jump x"
+    write_file("in", bytecode.encode(program_of(source)))
+    stdout = "start in s0\ns0 at 2: send a -> s0\n"
+    expect run_command("machine in -m 2M") == CommandResult { stdout }
+  })
+}
+
 test "a source file in place of its bytecode is refused, and isn't a lack of memory"
     with scenarios {
   with_examples(() => {

@@ -60,6 +60,15 @@ echo halt | assemble halt
 { yes "receive $(seq -s , 255)" | head -n 65534; echo halt; } | assemble widest
 expect_within_limits 1 widest long_names
 
+# Finding the idle counters, where every case has a target of its own and nothing is unfolded.
+{
+  echo halt
+  yes "receive $(seq 255 | sed 's/.*/& -> &/' | paste -sd ,)" | head -n 65278
+  seq -f '%g: below c0 1 -> 1' 255
+  echo ret
+} | assemble many_targets
+expect_within_limits 0 many_targets halt
+
 repeat 'move m' 15000 halt | assemble long_delay
 expect_within_limits 0 long_delay halt
 
@@ -69,6 +78,7 @@ expect_within_limits 1 many_wide_receives halt
 sender 5501 | assemble long_sender
 receiver 5500 'part, last' | assemble long_receiver
 expect_within_limits 0 long_sender long_receiver
+expect_within_limits 0 many_targets long_delay
 
 receiver 2200 part | assemble long_strict_receiver
 expect_within_limits 1 long_sender long_strict_receiver

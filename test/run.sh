@@ -55,6 +55,19 @@ cases=$(seq -s , 255)
 { yes 'send 255' | head -n 65534; echo halt; } | assemble longest
 expect_check 0 '65,535 combinations' longest widest --memory 2G
 
+# The most instructions again, with one test that they all lead to, forward and then backward.
+# Sweeping the program until nothing changes would take a sweep for each, in one of the two.
+{ yes 'add c0 1' | head -n 65532; echo 'below c0 65532 -> end; send part; end: halt'; } |
+  assemble forward
+{
+  echo 'add c0 1; jump 65534; end: halt; 3: below c0 1 -> end; send part; halt; 6: jump 3'
+  seq 7 65534 | awk '{ print $1 ": jump " $1 - 1 }'
+} | assemble backward
+for chain in forward backward; do
+  timeout 10 "$PROGRAM" check "$chain" sender > out || true
+  grep -q 'both arms wait to send' out
+done
+
 # The most names, each of the greatest length.
 { seq -f 'move %0255g' 65534; echo 'end: receive part -> end'; } | assemble names
 expect_check 1 'STUCK after 4,000 messages' sender names
