@@ -47,11 +47,18 @@ A is the first program and B the second. A number after "at" is an instruction's
 | 2 | A wrong argument, or a file that can't be used |
 | 3 | Undecided, because the memory limit was reached |
 
-The limit is 512M, unless you give another of up to 32G, as in `--memory 64M`. The default holds up to 30 million combinations, which take under two seconds. Part of the limit is held back for the allocator: about two thirds of it up to 216M, and a quarter from 576M. The process itself needs up to 1M, so with no more than that a check is always undecided.
+The limit is 512M, unless you give another of up to 32G, as in `--memory 64M`. The default holds up to 30 million combinations, which take under two seconds. Part of the limit is held back for the allocator: about two thirds of it up to 216M, and a quarter from 576M. The process itself needs up to 1M, so with no more than that a check is always undecided. The limit rests on measured margins, so if you need a hard limit, set the operating system's too.
+
+Three more things to know before you rely on a check:
+- A polling loop that some reading leaves isn't waiting for good, so an approval doesn't cover a sensor that never changes.
+- Two readings of one sensor are unrelated, so an exchange may need readings that a real sensor wouldn't give.
+- Neither a check's time nor a report's length has a limit, and a report lists every reading.
 
 ## Programs
 
 An arm has four 16-bit counters, `c0` to `c3`, which start at 0 and wrap around, and a stack for eight calls. It starts at its first instruction. A send waits for its receive, and messages match by name. Each reading of a sensor may go either way, while counters and calls are followed exactly.
+
+A counter is *idle* wherever no way onward reaches a `below` on it before a `set` of it. That counts both ways of every `sense` and `below`, and every case of a `receive`, whether or not they can happen, but a `ret` only goes back to its own call. The values that a counter holds while it's idle cost no memory, time or states. So a tally that nothing tests costs no more than a `move`, and a timeout's counter only counts during its own wait. If the other counters take too many values, a check is undecided.
 
 | Opcode | Assembly | Effect |
 |-|-|-|
@@ -75,7 +82,8 @@ A line of assembly is `label: instruction # comment`, and each part is optional.
 | In src/ | Job |
 |-|-|
 | program, bytecode, assembler, listing | The instructions, as values, bytes and text |
-| controller, unfold | Runs one program along all of its paths |
+| idle | Finds where each counter is idle |
+| controller, unfold | Runs one program along all of its paths, with its idle counters cleared |
 | shorten, groups, collapse, merge, arm | Removes its silent steps, and merges the states that behave alike |
 | pairing, search | Explores two machines together, in order of the messages passed |
 | route, report | Traces a stuck path back through the programs, and words it |
@@ -84,7 +92,7 @@ A line of assembly is `label: instruction # comment`, and each part is optional.
 
 ## What's proved, and what's only tested
 
-The proofs are about runs of the two programs themselves, an instruction at a time, with the arms' steps in any order, any sensor readings, and messages matched by name. The arms are *stuck* if one has crashed, or is waiting and nothing that its partner can go on to do would release it. So an approval doesn't cover a sensor that never changes: a partner that's polling it could still go on. src/meaning.stet has those definitions, and `Verdict.is_right_for` in src/checker.stet says what a verdict has to mean.
+The proofs are about runs of the two programs themselves, an instruction at a time, with the arms' steps in any order, any sensor readings, every counter at its real value even while it's idle, and messages matched by name. The arms are *stuck* if one has crashed, or is waiting and nothing that its partner can go on to do would release it. src/meaning.stet has those definitions, and `Verdict.is_right_for` in src/checker.stet says what a verdict has to mean.
 
 Proved, for the programs in the two files that `check` is given:
 - It only reaches an approval, or its exit code 0 (apart from `--help`), if no run of the programs gets stuck, and only after a search that finished. So hitting the limit never counts as approval.
@@ -96,11 +104,11 @@ Also proved:
 - A file is only accepted if it's exactly the bytecode of a well-formed program, and no bytes can crash the decoder. In a well-formed program, targets and names are in range, nothing runs on past the end, the names differ, and so do each receive's messages.
 - Running a program along its paths can't crash the checker, and nor can finding the readings that lead from one message to the next. That leaves out the hash table that both use, and running out of 32-bit numbers.
 
-Two steps of the reduction aren't proved themselves, but are checked on every call: the graph library's search for silent loops, and the choice of which states to merge. The proofs above rest on those checks. If one failed, `converse` would panic, with exit code 101, and give no verdict.
+Three steps of the reduction aren't proved themselves, but are checked on every call: the search for the ways that lead to each counter's tests, the graph library's search for silent loops, and the choice of which states to merge. The proofs above rest on those checks. If one failed, `converse` would panic, with exit code 101, and give no verdict.
 
 Only tested:
 - That a check ends with a verdict when it has enough memory. The proofs allow it to panic, run for ever or be undecided. Verdicts are compared with a plain checker on generated pairs, and scripts run the largest inputs.
-- That machines are small. The proofs allow any size. Generated programs show that a counter adds no states if it never decides the next reading or message.
+- That machines are small. The proofs allow any size. Generated programs show that an idle counter's values are never explored, that a tally leaves a pair decided, and that a counter adds no states if it never decides the next reading or message.
 - The words of a report, including its reason and its counts. The proofs stop at the verdict that's handed to src/report.stet. Tests act out the printed exchanges of generated pairs on the plain checker.
 - That every well-formed program's bytecode is accepted, the assembler, and what `list` and `machine` print.
-- The memory limit. It's checked at run time, against each stage's estimate of its tables. test/memory.sh measures the real peak of eighteen pairs that stress those stages, and of sixty drawn ones, at limits from 2M to past what each needs. It needs GNU time, and is skipped without it. slow/memory.sh does the same for larger drawn programs, and is run by hand.
+- The memory limit. It's checked at run time, against each stage's estimate of its tables. test/memory.sh measures the real peak of twenty pairs that stress those stages, and of sixty drawn ones, at limits from 2M to past what each needs. It needs GNU time, and is skipped without it. Run it by `stet test --thorough --scripts`, since a plain test's build is too large for its lowest limits. slow/memory.sh does the same for larger drawn programs, and is run by hand.

@@ -1,6 +1,7 @@
 // Merges states that are at the same instruction and behave alike from there on, by Hopcroft's
-// algorithm. This removes the counters that never decide the next reading or message, such as a
-// count of rejects, which would otherwise multiply the combinations of two arms.
+// algorithm. This removes the counters that are tested but never decide the next reading or
+// message, such as a count of parts between cleanings, which would multiply the combinations of two
+// arms.
 import ./faithful { is_faithful, is_mirror, mirror_is_faithful }
 import ./machine { Edge, Machine, Reduction, StateId, correspond }
 import ./memory { Budget }
