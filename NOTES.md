@@ -6,15 +6,20 @@ None.
 ## Rules that must always hold
 1. A pair is approved only if no run of the two programs, with every counter at its real value,
    leaves an arm waiting for good, which means that no later readings of the sensors could release
-   it.
+   it. With `--freeze`, and for a survey's line, that holds whenever those sensors freeze.
 2. Hitting the memory limit never counts as approval.
-3. A reported exchange follows real paths in both programs, and really leaves them stuck.
-4. No exchange with fewer messages than the reported one leaves them stuck.
+3. A reported exchange follows real paths in both programs, and really leaves them stuck. An arm that
+   it calls held really can't leave its loop while the sensors that it names stay frozen.
+4. No exchange with fewer messages than the reported one leaves them stuck, with or without
+   freezing. One that needs no freezing wins a tie.
 5. A check stays within its memory limit, if that is at least 1M. With less, it's undecided at once.
+   So does a whole survey, however many sensors it tries.
 6. A file that isn't a well-formed program is never checked, and never crashes the checker. It's
    refused if there's the memory to load it.
 7. Adding a tally that nothing tests never changes a verdict, and never multiplies the memory that a
    check needs. Its values cost nothing, and its instruction costs what a `move` there would.
+8. A survey's decided lines agree with `check`.
+9. Freezing many sensors takes little more memory than freezing one.
 
 ## Other rules
 - An arm that can crash is never approved, even if its partner isn't waiting for it.
@@ -28,3 +33,13 @@ None.
 - A file that might not load within the memory limit leaves the check undecided. That's judged from
   its size alone, so at 16M it applies from about 30K. Unless it's a pipe or a device, such a file
   is still refused if its header is wrong, or if it's larger than any program.
+- A loop is what a held arm goes round for good, counting its calls and the counters that aren't
+  idle. So if a counter has yet to settle, the arm isn't in the loop yet, and a report lists the
+  readings until it has.
+- Until the held arm is in its loop, a report may list either reading of a sensor that's to freeze,
+  since it hasn't frozen yet. In the loop, it lists the frozen one.
+- If either arm could be held after as few messages, the report may be about either.
+- When an exchange that needs no freezing wins, the report is just what it is without `--freeze`.
+- A `--freeze` is matched with its program once that's loaded. If the program doesn't fit in the
+  limit, the check is undecided, even if it has no such sensor.
+- A survey's line is undecided just when `check` would be, with that freeze and the same limit.
