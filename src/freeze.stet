@@ -1,0 +1,76 @@
+// The sensors that a check lets freeze.
+import ./program { NameId, Program }
+
+pub table Letter | text: Str {
+  a              | "A"
+  b              | "B"
+}
+
+// At any moment, or never, this arm's sensor may start to give this value at every reading.
+pub data Freeze { arm: Letter, sensor: Text, is_on: Bool }
+
+// An option that can't be used, as it was given.
+pub data BadFreeze { option: Text, problem: Problem }
+
+pub table Problem | description: Str {
+  wrong_form      | "it has to be ARM:SENSOR=VALUE, where ARM is A or B, and VALUE is on or off"
+  repeated        | "that arm's sensor is given twice"
+  no_such_sensor  | "that arm's program has no sense of that name"
+}
+
+pub Freeze is Shown {
+  fn text(self) -> Text { "{@arm.text}:{@sensor}={on_or_off(@is_on)}" }
+}
+
+pub fn on_or_off(is_on: Bool) -> Str {
+  if is_on { "on" } else { "off" }
+}
+
+// Reads options such as `A:belt_empty=on`, and keeps their order.
+pub fn parse_all(options: [Text]) -> List<Freeze> {
+  var freezes = List<Freeze>(), given = Set<(Letter, Text)>()
+  for option in options {
+    freeze = parse(option) else fail BadFreeze { option, problem: :wrong_form }
+    if not given.add((freeze.arm, freeze.sensor)) { fail BadFreeze { option, problem: :repeated } }
+    freezes.push(freeze)
+  }
+
+  freezes
+}
+
+fn parse(option: Str) -> Freeze? {
+  (letter, rest) = option.cut(':')
+  (sensor, value) = (try rest).cut('=')
+  arm = try Letter.all.first_where(arm => arm.text == letter)
+  if not program.is_name(sensor) or (value != "on" and value != "off") { return none }
+  Freeze { arm, sensor, is_on: value == "on" }
+}
+
+pub fn of_arm(freezes: [Freeze], arm: Letter) -> List<Freeze> {
+  freezes.filter(freeze => freeze.arm == arm)
+}
+
+// Fails unless the program has a `sense` of each of this arm's sensors.
+pub fn check_sensors(freezes: [Freeze], arm: Letter, program: Program) {
+  if not freezes.any(freeze => freeze.arm == arm) { return }
+
+  var sensors = Set<Str>()
+  for sensor in sensors_of(program) { sensors.add(program.names[sensor]) }
+  for freeze in freezes {
+    if freeze.arm == arm and not sensors.has(freeze.sensor) {
+      fail BadFreeze { option: "{freeze}", problem: :no_such_sensor }
+    }
+  }
+}
+
+// In the order of each one's first `sense`, whether or not that can be reached.
+pub fn sensors_of(program: Program) -> List<NameId> {
+  var sensors = List<NameId>(), is_listed = List.filled(program.names.size, false)
+  for instruction in program.code {
+    if instruction is :sense(sensor, _) and not replace(edit is_listed[sensor], true) {
+      sensors.push(sensor)
+    }
+  }
+
+  sensors
+}
