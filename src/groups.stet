@@ -15,7 +15,7 @@ pub fn silent_groups(machine: Machine) -> Components {
   groups
 }
 
-fn silent_graph(machine: Machine) -> Graph {
+pub fn silent_graph(machine: Machine) -> Graph {
   Graph.filled_by(machine.states.size, (edit successors, state) => {
     for edge in machine.edges_from(state) {
       if edge.message is none { successors.add(edge.target) }

@@ -1,5 +1,6 @@
 import ./arm { Arm }
 import ./assembler
+import ./freeze { Freeze }
 import ./idle { Idleness }
 import ./machine { Machine }
 import ./memory { Budget }
@@ -10,6 +11,11 @@ pub const plenty = Budget { bytes: 1 << 28 }
 
 // Assembles a program that's written on one line, with a semicolon in place of each line break.
 pub fn program_of(source: Str) -> Program { assembler.assemble(source.replace(";", "\n")) }
+
+// Reads options that are separated by spaces, such as `A:s=on B:t=off`.
+pub fn freezes_of(options: Str) -> List<Freeze> {
+  freeze.parse_all(options.words().map(word => "{word}"))
+}
 
 pub fn unfolding_of(code: Program, budget: Budget = plenty) -> Machine {
   unfold(code, Idleness.new(code, plenty), budget).machine
