@@ -3,8 +3,10 @@ part proofs/arm
 
 import ./collapse { collapse }
 import ./faithful { is_faithful }
+import ./freeze { Freeze }
+import ./holds { Holds }
 import ./idle { Idleness }
-import ./machine { Machine, StateId }
+import ./machine { Edge, Machine, Reduction, StateId }
 import ./meaning { Status }
 import ./memory { Budget }
 import ./merge { merge }
@@ -19,27 +21,31 @@ pub type Arm {
   pub readonly unfolded: Machine,
   pub readonly state_of: List<StateId>,
   pub readonly statuses: ProofOnly<List<Status>>,
+  pub readonly holds: Holds,
+  is_risky: List<Bool>,  // This is what `risky_edges` says of the machine.
 }
   claim unfolds(@program, @unfolded, @statuses)
   claim is_faithful(@unfolded, @machine, @state_of) and @machine.choices_end()
 
-pub fn Arm.new(take program: Program, budget: Budget) -> Arm {
+pub fn Arm.new(take program: Program, budget: Budget, take freezes: List<Freeze> = []) -> Arm {
   claim if succeeds { result.program == old program }
 
   for_tables = budget.less(program.bytes())
   unfolding = unfold(program, Idleness.new(program, for_tables), for_tables)
   Unfolding { machine: unfolded, statuses } = take unfolding
-  remaining = for_tables.less(unfolded.bytes())
+  holds = Holds.new(program, unfolded, freezes, for_tables.less(unfolded.bytes()))
+  remaining = for_tables.less(unfolded.bytes() + holds.bytes())
 
   // Some states only look alike while every reading is still there, and others only once the
   // readings that decide nothing are gone.
   var reduction = shorten(unfolded, remaining)
-  reduction.then(merge(reduction.machine, remaining.less(reduction.bytes())))
+  reduction.then(merge_by_risk(unfolded, holds, reduction, remaining.less(reduction.bytes())))
   reduction.then(collapse(reduction.machine, remaining.less(reduction.bytes())))
-  reduction.then(merge(reduction.machine, remaining.less(reduction.bytes())))
+  reduction.then(merge_by_risk(unfolded, holds, reduction, remaining.less(reduction.bytes())))
 
   // Merging can leave a choice whose ways all lead to the same state.
   reduction.then(collapse(reduction.machine, remaining.less(reduction.bytes())))
+  is_risky = risky_edges(unfolded, holds, reduction, remaining.less(reduction.bytes()))
 
   Arm {
     program,
@@ -47,9 +53,60 @@ pub fn Arm.new(take program: Program, budget: Budget) -> Arm {
     unfolded,
     state_of: take reduction.state_of,
     statuses,
+    holds,
+    is_risky,
+  }
+}
+
+// A machine has no states for its polling loops, so it's the messages before them that differ.
+fn merge_by_risk(
+  unfolded: Machine,
+  holds: Holds,
+  reduction: Reduction,
+  budget: Budget,
+) -> Reduction {
+  claim if succeeds and reduction.machine.is_closed() {
+    is_faithful(reduction.machine, result.machine, result.state_of)
+  }
+
+  is_risky = risky_edges(unfolded, holds, reduction, budget)
+  merge(reduction.machine, budget.less(is_risky.size), is_risky)
+}
+
+// For each edge of the reduced machine, whether it's a message after which the arm can be held
+// before its next one. The list is empty if nothing freezes.
+fn risky_edges(
+  unfolded: Machine,
+  holds: Holds,
+  reduction: Reduction,
+  budget: Budget,
+) -> List<Bool> {
+  if holds.freezes.is_empty() { return [] }
+
+  budget.check(reduction.machine.edges.size)
+  var is_risky = List.filled(reduction.machine.edges.size, false)
+  for state, reduced in reduction.state_of {
+    for position, edge in unfolded.edges_from(state) {
+      if edge.message is not none and holds.is_ahead_of(edge.target) {
+        is_risky[reduction.machine.first_edge(reduced) + position] = true
+      }
+    }
+  }
+
+  is_risky
+}
+
+// Frozen sensors can hold the arm before its first message.
+pub fn Arm.risks_start(self) -> Bool { @holds.is_ahead_of(@unfolded.start) }
+
+// They can hold it after it leaves a state of its machine by this message, and before the next.
+pub fn Arm.risks(self, state: StateId, taken: Edge) -> Bool {
+  not @is_risky.is_empty() and any position, edge in @machine.edges_from(state) {
+    edge == taken and @is_risky[@machine.first_edge(state) + position]
   }
 }
 
 pub fn Arm.bytes(self) -> Size {
-  @program.bytes() + @machine.bytes() + @unfolded.bytes() + @state_of.size * machine.id_bytes
+  tables = @state_of.size * machine.id_bytes + @holds.bytes() + @is_risky.size
+  @program.bytes() + @machine.bytes() + @unfolded.bytes() + tables
 }

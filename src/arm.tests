@@ -96,3 +96,35 @@ test "an arm is unfolded to one state for each value of the counters that aren't
     expect reduced.unfolded.states.size == distinct.size
   }
 }
+
+// Follows each state's first message, and writes a 1 for each one after which the arm can be held.
+fn risks_along(reduced: Arm, messages: Int) -> Text {
+  var state = reduced.machine.start, risks = ""
+  for _ in 0..messages {
+    edge = reduced.machine.edges_from(state)[0]
+    risks.add_int(Int(reduced.risks(state, edge)))
+    state = edge.target
+  }
+
+  risks
+}
+
+test "a counter that decides whether a sensor is polled is kept, if that sensor can hold the arm" {
+  source = "top: send a; add c0 1; below c0 3 -> top; dry: sense wet -> dry; set c0 0; jump top"
+  expect risks_along(arm_of(source, "A:wet=on"), 7) == "0010010"
+  expect arm_of(source, each("", "A:wet=off")).machine.states.size == 1
+}
+
+test "a counter that decides nothing is still merged away" {
+  source = "top: send a; x: sense s -> x; add c0 1; below c0 100 -> top; set c0 0; jump top"
+  reduced = arm_of(source, "A:s=on")
+  expect reduced.machine.states.size == 1 and risks_along(reduced, 2) == "11"
+  expect not reduced.risks_start()
+}
+
+test "each case of a receive has its own risk, and so does the start" {
+  reduced = arm_of("x: sense s -> x; y: receive a -> y, b -> x", "A:s=on")
+  start = reduced.machine.start
+  expect reduced.machine.edges_from(start).map(edge => reduced.risks(start, edge)) == [false, true]
+  expect reduced.risks_start()
+}

@@ -21,7 +21,9 @@ pub fn unfolding_of(code: Program, budget: Budget = plenty) -> Machine {
   unfold(code, Idleness.new(code, plenty), budget).machine
 }
 
-pub fn arm_of(source: Str) -> Arm { Arm.new(program_of(source), plenty) }
+pub fn arm_of(source: Str, options: Str = "") -> Arm {
+  Arm.new(program_of(source), plenty, freezes_of(options))
+}
 
 // Describes every state of a machine, on one line.
 pub fn outline(machine: Machine, names: [Text]) -> Text {

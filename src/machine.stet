@@ -92,8 +92,7 @@ pub fn State.is_like(self, other: State) -> Bool {
 pub fn Machine.edges_from(self, state: Size) -> [Edge] {
   claim result == @outgoing(state)
 
-  first = if state == 0 { 0 } else { @states[state - 1].edges_end }
-  @edges[first..@states[state].edges_end]
+  @edges[@first_edge(state)..@states[state].edges_end]
 }
 
 // The same for claims, which need an answer for any number.
@@ -102,6 +101,11 @@ pub spec fn Machine.outgoing(self, state: Int) -> [Edge] {
   first = if state == 0 { 0 } else { @states[state - 1].edges_end }
   end = @states[state].edges_end
   if first <= end <= @edges.size { @edges[first..end] } else { [] }
+}
+
+// Where a state's edges begin, among all of the machine's.
+pub fn Machine.first_edge(self, state: Size) -> Size {
+  if state == 0 { 0 } else { @states[state - 1].edges_end }
 }
 
 // An edge has a message if its state is sending or receiving, and is silent if it's working.

@@ -18,7 +18,8 @@ const state_bytes = partition.item_bytes + 4
 const edge_bytes = 8
 const feature_bytes = 24
 
-pub fn merge(original: Machine, budget: Budget) -> Reduction {
+// `is_marked` has a flag for each edge, or none at all. States stay apart if their flags differ.
+pub fn merge(original: Machine, budget: Budget, is_marked: [Bool] = []) -> Reduction {
   claim if succeeds and original.is_closed() {
     is_faithful(original, result.machine, result.state_of)
   }
@@ -30,7 +31,7 @@ pub fn merge(original: Machine, budget: Budget) -> Reduction {
       + max(state_count, edge_count) * feature_bytes
   )
 
-  classes = equivalence_classes(original)
+  classes = equivalence_classes(original, is_marked)
   var merged = Machine.new()
   for class in 0..classes.block_count() {
     merged.add_copy(original, classes.members_of(class)[0])
@@ -66,13 +67,18 @@ fn edges_match(original: [Edge], merged: [Edge], state_of: [StateId]) -> Bool {
   }
 }
 
-fn equivalence_classes(original: Machine) -> Partition {
+fn equivalence_classes(original: Machine, is_marked: [Bool]) -> Partition {
   var classes = Partition.new(u32(original.states.size)), features = List<Feature>()
   for id, state in original.states {
     features.push(Feature { key: u32((Int(state.activity) << 16) | state.address), state: u32(id) })
   }
 
   separate(edit classes, edit features)
+  if not is_marked.is_empty() {
+    features.clear()
+    add_marks(edit features, original, is_marked)
+    separate(edit classes, edit features)
+  }
 
   // Each class is used once, to set apart the states that lead into it. If it's split later, it's
   // enough to use the smaller part, which is the one that's added at the end.
@@ -86,6 +92,16 @@ fn equivalence_classes(original: Machine) -> Partition {
   }
 
   classes
+}
+
+fn add_marks(edit features: List<Feature>, original: Machine, is_marked: [Bool]) {
+  for state in 0..original.states.size {
+    for position in 0..original.edges_from(state).size {
+      if is_marked[original.first_edge(state) + position] {
+        features.push(Feature { key: u32(position), state: u32(state) })
+      }
+    }
+  }
 }
 
 fn separate(edit classes: Partition, edit features: [Feature]) {

@@ -4,7 +4,7 @@ part of arm
 import ../controller { activity_of }
 import ../faithful { arrival, can_arrive, is_at }
 import ../idle { are_alike }
-import ../machine { Edge, holds_along, reaches_back, reaches_itself }
+import ../machine { holds_along, reaches_back, reaches_itself }
 import ../meaning { Steps, can_work_to, passes, work, works_to, works_within }
 import ../program { NameId }
 import ../unfold { are_ways, is_unfolded, stands_for }
