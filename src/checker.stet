@@ -82,6 +82,7 @@ fn decide(take program_a: Program, take program_b: Program, budget: Budget) -> V
       proof exchange_is_real(exchange, joined)
       :stuck(exchange)
     }
+    :held(_) => panic("no sensor freezes")
   }
 }
 

@@ -150,6 +150,27 @@ pub spec fn Machine.is_doing(self, state: Int, activity: Activity) -> Bool {
   0 <= state < @states.size and @states[state].activity == activity
 }
 
+pub fn Machine.is_waiting(self, state: Size) -> Bool {
+  @states[state].activity is :sending | :receiving
+}
+
+// For each state, whether the arm waits there or can choose its way to a wait. Each choice has to
+// lead to earlier states.
+pub fn Machine.find_waits(self) -> List<Bool> {
+  var can_wait = List<Bool>()
+  for id, state in @states {
+    can_wait.push(
+      if state.activity is :working {
+        @edges_from(id).any(edge => can_wait[edge.target])
+      } else {
+        @is_waiting(id)
+      }
+    )
+  }
+
+  can_wait
+}
+
 pub fn Machine.bytes(self) -> Size { @states.size * state_bytes + @edges.size * edge_bytes }
 
 // Describes a state in one line, such as `receive yes -> s2, no -> s0`.

@@ -3,6 +3,7 @@ part proofs/pairing
 
 import ./arm { Arm }
 import ./controller { Activity }
+import ./freeze { Letter }
 import ./machine { Edge, Machine, StateId }
 import ./meaning { is_same_name }
 import ./program { NameId }
@@ -15,7 +16,13 @@ pub type Pairing {
   pub readonly b: read Machine,
   // The programs are compiled separately, so this has A's number for each of B's names.
   translation: List<NameId?>,
+  // There's a threat to each arm that has sensors to freeze.
+  to_a: Threat?,
+  to_b: Threat?,
 }
+
+// Holding an arm only matters if its partner can go on to wait.
+type Threat { arm: read Arm, partner_can_wait: List<Bool> }
 
 // The edge that each arm takes when a message passes.
 pub data Handshake { a: Edge, b: Edge }
@@ -32,7 +39,23 @@ pub table Trouble | description: Str {
 pub fn Pairing.new(a: Arm, b: Arm) -> Pairing {
   claim result.joins(a, b)
 
-  Pairing { a: a.machine, b: b.machine, translation: translate(b.program.names, a.program.names) }
+  Pairing {
+    a: a.machine,
+    b: b.machine,
+    translation: translate(b.program.names, a.program.names),
+    to_a: Threat.of(a, b.machine),
+    to_b: Threat.of(b, a.machine),
+  }
+}
+
+fn Threat.of(arm: Arm, partner: Machine) -> Threat? {
+  if arm.holds.freezes.is_empty() { return none }
+  Threat { arm, partner_can_wait: partner.find_waits() }
+}
+
+// What the threats take. The translation is counted with B's names.
+pub fn Pairing.bytes(self) -> Size {
+  (@to_a?.partner_can_wait.size else 0) + (@to_b?.partner_can_wait.size else 0)
 }
 
 fn translate(names: [Text], into: [Text]) -> List<NameId?> {
@@ -101,6 +124,31 @@ table trouble_without_handshake(a: Activity, b: Activity) -> Trouble? {
   :sending            | :sending            => :both_send
   :receiving          | :receiving          => :both_receive
   _                   | _                   => :mismatch
+}
+
+pub fn Pairing.has_threat(self) -> Bool { @to_a is not none or @to_b is not none }
+
+// The arm that can be held while its partner waits, before any message has passed.
+pub fn Pairing.held_at_start(self) -> Letter? {
+  if @to_a is some(threat) and threat.is_at_start(@b.start) { return :a }
+  if @to_b is some(threat) and threat.is_at_start(@a.start) { return :b }
+  none
+}
+
+// The same once this pair's message has passed, and before the next.
+pub fn Pairing.held_after(self, pair: Pair) -> Letter? {
+  edges = try @handshake(pair)
+  if @to_a is some(threat) and threat.follows(pair.a, edges.a, edges.b.target) { return :a }
+  if @to_b is some(threat) and threat.follows(pair.b, edges.b, edges.a.target) { return :b }
+  none
+}
+
+fn Threat.is_at_start(self, partner: StateId) -> Bool {
+  @arm.risks_start() and @partner_can_wait[partner]
+}
+
+fn Threat.follows(self, state: StateId, edge: Edge, partner: StateId) -> Bool {
+  @arm.risks(state, edge) and @partner_can_wait[partner]
 }
 
 fn Pairing.activities(self, pair: Pair) -> (Activity, Activity) {

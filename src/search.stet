@@ -7,7 +7,11 @@ import ./pairing { Pair, Pairing, PairRun, Trouble }
 
 const parent_bytes = 4
 
-pub type Outcome = clear(combinations: Size) | stuck(path: List<Pair>, trouble: Trouble)
+pub type Outcome =
+  | clear(combinations: Size)
+  | stuck(path: List<Pair>, trouble: Trouble)
+  // An arm can be held once the path's last pair has passed its message, or at once if it's empty.
+  | held(path: List<Pair>)
 
 // The arms can get stuck, but the path that shows it doesn't fit in the budget.
 pub data PathOverLimit {}
@@ -40,8 +44,9 @@ pub fn explore(pairing: Pairing, budget: Budget) -> Outcome {
   // A layer has the pairs that take the same number of messages to reach. No message is followed
   // until all of a layer has been checked.
   var search = Search.new(pairing, budget), layer_start = 0
+  var before_hold: Size? = none
   spec var depth = 0
-  while layer_start < search.found.pairs.size {
+  while layer_start < search.found.pairs.size or before_hold is not none {
     invariant identical(search.pairing, pairing) and search.deepest() <= depth
     invariant are_followed(pairing, search.found.pairs, layer_start)
 
@@ -55,7 +60,12 @@ pub fn explore(pairing: Pairing, budget: Budget) -> Outcome {
       return :stuck(search.path_to(number), trouble)
     }
 
+    // A hold has to wait until its layer has been checked, since it loses a tie.
+    if before_hold is some(number) { return :held(search.path_to(number)) }
+    if layer_start == 0 and pairing.held_at_start() is not none { return :held([]) }
+
     proof covers_next_depth(pairing, search.found.pairs, layer_start, depth)
+    before_hold = search.find_hold(layer_start)
     layer_end = search.found.pairs.size
     search.follow_messages(layer_start)
     layer_start = layer_end
@@ -113,6 +123,17 @@ fn Search.follow_choices(edit self, number: Size) {
 
 fn moved(pair: Pair, is_a: Bool, target: u32) -> Pair {
   if is_a { Pair { ..pair, a: target } } else { Pair { ..pair, b: target } }
+}
+
+// Returns the number of a pair in the last layer, after whose message an arm can be held.
+fn Search.find_hold(self, layer_start: Size) -> Size? {
+  if not @pairing.has_threat() { return none }
+
+  for number in layer_start..@found.pairs.size {
+    if @pairing.held_after(@found.pairs[number]) is not none { return number }
+  }
+
+  none
 }
 
 // Starts the next layer with the pairs that the last layer's messages lead to.

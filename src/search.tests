@@ -45,3 +45,43 @@ test "the path needs memory too" {
   expect explore(Pairing.new(a, b), Budget { bytes: 300 }) is :stuck(_, _)
   expect explore(Pairing.new(a, b), Budget { bytes: 220 }) fails PathOverLimit {}
 }
+
+// The outcome when each arm's sensor s may freeze on, and the number of messages that it takes.
+fn with_freezing(first: Str, second: Str) -> Text {
+  (a, b) = (arm_of(first, "A:s=on"), arm_of(second, "B:s=on"))
+  paired = Pairing.new(a, b)
+  match explore(paired, plenty) {
+    :clear(_) => "clear"
+    :stuck(path, _) => "stuck {path.count(pair => paired.handshake(pair) is not none)}"
+    :held(path) => "held {path.count(pair => paired.handshake(pair) is not none)}"
+  }
+}
+
+const poll = "w: sense s -> w"
+
+test "either arm can be held, before a message or after one" {
+  expect with_freezing("{poll}; send a; halt", "receive a; halt") == "held 0"
+  expect with_freezing("send a; halt", "{poll}; receive a; halt") == "held 0"
+  expect with_freezing("send a; {poll}; send a; halt", batch("receive a", 2)) == "held 1"
+}
+
+test "a hold is found after a message that leads to no new pair" {
+  expect with_freezing("x: send a; jump x", "x: receive a; {poll}; jump x") == "held 1"
+}
+
+test "a held arm is fine unless its partner can wait" {
+  expect with_freezing(
+    "send a; {poll}; halt",
+    "receive a; {each("halt", "x: jump x", "{poll}; halt")}",
+  ) == "clear"
+}
+
+test "the fewest messages win, and an exchange that needs no freezing wins a tie" {
+  sender = "send a; send a; {poll}; send a; halt"
+  expect with_freezing(sender, batch("receive a", 1)) == "stuck 1"
+  expect with_freezing(sender, batch("receive a", 2)) == "stuck 2"
+  expect with_freezing(sender, "receive a; receive a; sense t -> x; receive a; x: halt")
+    == "stuck 2"
+  expect with_freezing(sender, batch("receive a", 4)) == "held 2"
+  expect with_freezing("{poll}; send a; halt", "receive b; halt") == "stuck 0"
+}
