@@ -15,7 +15,7 @@ import ./shorten { shorten }
 import ./unfold { Unfolding, unfold, unfolds }
 
 pub type Arm {
-  pub readonly program: Program,
+  pub readonly program: Frozen<Program>,  // It's shared, so that checking it again takes no copy.
   pub readonly machine: Machine,
   // These two lead from a path in the machine back to a path in the program.
   pub readonly unfolded: Machine,
@@ -27,7 +27,11 @@ pub type Arm {
   claim unfolds(@program, @unfolded, @statuses)
   claim is_faithful(@unfolded, @machine, @state_of) and @machine.choices_end()
 
-pub fn Arm.new(take program: Program, budget: Budget, take freezes: List<Freeze> = []) -> Arm {
+pub fn Arm.new(
+  take program: Frozen<Program>,
+  budget: Budget,
+  take freezes: List<Freeze> = [],
+) -> Arm {
   claim if succeeds { result.program == old program }
 
   for_tables = budget.less(program.bytes())

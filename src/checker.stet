@@ -34,13 +34,17 @@ pub table Stage | description: Str {
   tracing       | "tracing an exchange that leaves the arms stuck"
 }
 
-pub fn check(take a: Program, take b: Program, budget: Budget) -> Verdict {
+pub fn check(take a: Frozen<Program>, take b: Frozen<Program>, budget: Budget) -> Verdict {
   claim result.is_right_for(Cell { a: old a, b: old b })
 
   decide(a, b, budget) catch stage { :undecided(stage) }
 }
 
-fn decide(take program_a: Program, take program_b: Program, budget: Budget) -> Verdict fails Stage {
+fn decide(
+  take program_a: Frozen<Program>,
+  take program_b: Frozen<Program>,
+  budget: Budget,
+) -> Verdict fails Stage {
   claim if succeeds {
     result.is_right_for(Cell { a: old program_a, b: old program_b })
   }
@@ -205,7 +209,7 @@ spec fn Exchange.passes_message(self, cell: Cell, i: Int, now: Position) -> Bool
 // From its start, the program gets to each waypoint by the readings that the route lists, and
 // leaves it by the route's message.
 spec fn Side.follows(self, program: Program, trail: Trail) -> Bool {
-  @arm.program == program
+  @arm.program.value == program
     and trail.departure(0) == Status {}
     and every i in 0..@route.waypoints.size {
       reads(program, trail.departure(i), @route.readings_to(i), trail.stop(i))

@@ -10,7 +10,9 @@ import ./unfold { unfold }
 pub const plenty = Budget { bytes: 1 << 28 }
 
 // Assembles a program that's written on one line, with a semicolon in place of each line break.
-pub fn program_of(source: Str) -> Program { assembler.assemble(source.replace(";", "\n")) }
+pub fn program_of(source: Str) -> Frozen<Program> {
+  Frozen.of(assembler.assemble(source.replace(";", "\n")))
+}
 
 // Reads options that are separated by spaces, such as `A:s=on B:t=off`.
 pub fn freezes_of(options: Str) -> List<Freeze> {

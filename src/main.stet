@@ -135,10 +135,10 @@ fn assemble(source: cli.File, out: Path) {
   io.save(out, bytecode.encode(assembled))
 }
 
-fn load(file: cli.File, budget: Budget) -> Program {
+fn load(file: cli.File, budget: Budget) -> Frozen<Program> {
   claim if succeeds {
     any io.read(path, _) returned bytes {
-      path == file.path() and bytecode.decode(bytes) returns decoded and decoded == result
+      path == file.path() and bytecode.decode(bytes) returns decoded and decoded == result.value
     }
   }
 
@@ -147,7 +147,7 @@ fn load(file: cli.File, budget: Budget) -> Program {
     fail over_limit
   }
 
-  bytecode.decode(bytes) catch e { fail Unusable { file: file.text(), reason: "{e}" } }
+  Frozen.of(bytecode.decode(bytes) catch e { fail Unusable { file: file.text(), reason: "{e}" } })
 }
 
 // Fails with OverLimit unless there's room to decode the bytes too.

@@ -94,7 +94,7 @@ fn deliver(sender: Program, from: Run, receiver: Program, to: Run) -> (Text, Run
   )
 }
 
-pub data Cell { a: Program, b: Program }
+pub data Cell { a: Frozen<Program>, b: Frozen<Program> }
 
 pub fn Cell.pass_message(self, a: Run, b: Run) -> (Text, Run, Run)? {
   if deliver(@b, b, @a, a) is some((name, next_b, next_a)) { return (name, next_a, next_b) }
