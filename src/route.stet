@@ -1,6 +1,6 @@
 // Turns a path in an arm's machine back into a path in its program, with the readings that it
 // needs.
-part proofs/route
+part held_leg, proofs/route
 
 import splitmix
 import ./arm { Arm }
@@ -118,12 +118,23 @@ fn Scout.find_leg(edit self, arm: Arm, journey: Journey, edit readings: List<Rea
   claim never panics
 
   end = @search(arm, journey)
+  readings_start = readings.size
+  @read_back(arm, journey.from, end, edit readings)
+  Leg { readings_start, readings_end: readings.size, end }
+}
+
+// Adds the readings that the search took on its way from its root to a state.
+fn Scout.read_back(self, arm: Arm, root: StateId, end: StateId, edit readings: List<Reading>) {
+  proved require @is_tree(arm, root) and @has_reached(end)
+  claim (old readings).is_prefix_of(readings)
+  claim travels(arm, root, readings[old readings.size..], end)
+  claim never panics
 
   proof reads_nothing(arm, end)
   readings_start = readings.size
   var state = end
   spec var ahead = List<Reading>()
-  while state != journey.from {
+  while state != root {
     invariant @has_reached(state) and arm.unfolded.reaches(state, end)
     invariant always_reads(arm, state, ahead, end)
 
@@ -148,7 +159,6 @@ fn Scout.find_leg(edit self, arm: Arm, journey: Journey, edit readings: List<Rea
 
   readings[readings_start..].reverse()
   prove readings[readings_start..] == ahead
-  Leg { readings_start, readings_end: readings.size, end }
 }
 
 // Returns the nearest unfolded state at which the journey can end.

@@ -66,3 +66,38 @@ test "a branch that's bound for another message costs nothing, whatever it holds
   end = "l{size}: {each("send a; jump l{size}", "receive a -> side", "halt")}"
   expect states_scouted(start + branch + end) == states_scouted(start + end)
 }
+
+// The readings from a program's start into its loop, the address that they end at, and the sensors.
+fn held_leg_of(source: Str, options: Str) -> Text {
+  traced = arm_of(source, options)
+  leg = HeldLeg.new(traced, Route.new(traced, [], plenty), plenty)
+  readings =
+    leg.readings.map(reading => "{traced.program.names[reading.sensor]}={Int(reading.is_on)}")
+  "{readings.join(" ")}|{leg.address}|{leg.freezes.map(freeze => freeze.sensor).join(" ")}"
+}
+
+test "a held leg names the given sensors that its loop reads, in the order given" {
+  source = "sense r -> x; halt; x: sense s -> y; sense free -> x; sense t -> y; jump x; y: halt"
+  expect held_leg_of(source, "A:t=off A:r=on A:s=off") == "r=1|2|t s"
+}
+
+test "it goes round to the lowest address that reads one of them" {
+  source = "jump z; x: sense free -> y; halt; y: sense s -> z; halt; z: sense t -> y; halt"
+  expect held_leg_of(source, "A:t=on A:s=on") == "t=1|3|t s"
+  expect held_leg_of("x: move m; sense u -> y; y: sense s -> x; halt", "A:s=on") == "u=0|2|s"
+}
+
+test "once in the loop it takes the frozen readings, though another would be quicker" {
+  source = "jump y; x: sense s -> y; halt; y: sense t -> x; move m; move m; jump x"
+  expect held_leg_of(source, "A:s=on A:t=off") == "t=0|1|s t"
+}
+
+test "tries that come before the loop are listed, though they're at its address" {
+  source = "x: sense s -> y; below c0 2 -> more; jump x; more: add c0 1; jump x; y: halt"
+  expect held_leg_of(source, "A:s=off") == "s=0 s=0|0|s"
+}
+
+test "a sensor is only named if the loop reads it with the counters as they are" {
+  source = "x: below c0 1 -> y; sense t -> x; y: sense s -> x; halt"
+  expect held_leg_of(source, "A:t=on A:s=on") == "|2|s"
+}

@@ -1,0 +1,103 @@
+// Traces an arm from its last message into a loop where frozen sensors hold it.
+part of route
+
+import ./freeze { Freeze }
+import ./holds { Readings }
+
+// `freezes` are those whose sensors the loop reads, and `address` is the lowest at which it does.
+pub data HeldLeg { readings: List<Reading>, address: Address, freezes: List<Freeze> }
+
+// The arm has to leave each of the route's waypoints by a message, and be at risk after the last.
+pub fn HeldLeg.new(arm: Arm, route: Route, budget: Budget) -> HeldLeg {
+  state_count = arm.unfolded.states.size
+  budget.check(state_count * scout_bytes)
+
+  var scout = Scout { came_from: List.filled(state_count, none) }
+  from = route.last_departure(arm)
+  scout.enter_loop(arm, from)
+  entry = scout.queue.size - 1
+  scout.go_round(arm, Readings.new(arm.holds.freezes))
+  (end, freezes) = find_frozen_readings(arm, scout.queue[entry..])
+  if not scout.is_trapped(arm, end, Readings.new(freezes)) {
+    panic("the sensors that the loop reads hold the arm in it")
+  }
+
+  var readings = List<Reading>()
+  scout.read_back(arm, from, end, edit readings)
+  HeldLeg { readings, address: arm.unfolded.states[end].address, freezes }
+}
+
+fn Route.last_departure(self, arm: Arm) -> StateId {
+  waypoint = @waypoints.last() else return arm.unfolded.start
+  edge = arm.unfolded.edges_from(@legs[@leg_to_waypoint[@waypoints.size - 1]].end)
+    .first_where(edge => edge.message == waypoint.message)
+  edge?.target else panic("a state has the messages of the one that stands for it")
+}
+
+// Stops as soon as it reaches a state of a loop, which is then the last in the queue.
+fn Scout.enter_loop(edit self, arm: Arm, from: StateId) {
+  @reach(from, from)
+  if arm.holds.is_held_at(from) { return }
+
+  var visited = 0
+  while @queue.get(visited) is some(state) {
+    for edge in arm.unfolded.edges_from(state) {
+      if edge.message is none and arm.holds.is_ahead_of(edge.target) {
+        @reach(edge.target, state)
+        if arm.holds.is_held_at(edge.target) { return }
+      }
+    }
+
+    visited += 1
+  }
+
+  panic("a risk in the machine comes from a loop in the program")
+}
+
+// Goes on from the last state in the queue, by the readings that frozen sensors give.
+fn Scout.go_round(edit self, arm: Arm, frozen: Readings) {
+  var visited = @queue.size - 1
+  while @queue.get(visited) is some(state) {
+    for way, edge in arm.unfolded.edges_from(state) {
+      if edge.message is none
+          and frozen.allow(arm.program, arm.unfolded.states[state].address, way) {
+        @reach(edge.target, state)
+      }
+    }
+
+    visited += 1
+  }
+}
+
+// Returns the first of a loop's states that's at the lowest address to read a frozen sensor, and
+// the freezes of all the sensors that the loop reads.
+fn find_frozen_readings(arm: Arm, members: [StateId]) -> (StateId, List<Freeze>) {
+  var is_read = Map.of(arm.holds.freezes, freeze => (freeze.sensor[..], false))
+  var lowest: StateId? = none
+  for state in members {
+    address = arm.unfolded.states[state].address
+    :sense(sensor, _) = arm.program.code[address] else continue
+    edit flag = is_read.get(arm.program.names[sensor]) else continue
+    flag = true
+    if not (lowest is some(best) and arm.unfolded.states[best].address <= address) {
+      lowest = state
+    }
+  }
+
+  end = lowest else panic("a loop that needs no freezing wins a tie")
+  (end, arm.holds.freezes.filter(freeze => is_read.get(freeze.sensor) == true))
+}
+
+// None of that is proved, so this checks that frozen readings can't lead out of the loop.
+fn Scout.is_trapped(self, arm: Arm, end: StateId, frozen: Readings) -> Bool {
+  @is_in_loop(arm, end) and every id, state in arm.unfolded.states {
+    not @is_in_loop(arm, u32(id))
+      or (state.activity is :working and every way, edge in arm.unfolded.edges_from(id) {
+        not frozen.allow(arm.program, state.address, way) or @is_in_loop(arm, edge.target)
+      })
+  }
+}
+
+fn Scout.is_in_loop(self, arm: Arm, state: StateId) -> Bool {
+  @came_from[state] is not none and arm.holds.is_held_at(state)
+}
