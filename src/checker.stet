@@ -3,24 +3,36 @@ part proofs/checker, proofs/exchange
 
 import ./arm { Arm }
 import ./controller { activity_of }
+import ./freeze { Freeze, Letter, of_arm }
 import ./machine { State }
 import ./meaning { Cell, Position, Run, Status, can_work_to, is_same_name, is_sending, passes }
 import ./memory { Budget, OverLimit }
 import ./pair_set { pair_bytes }
 import ./pairing { Pair, Pairing, Trouble }
 import ./program { NameId, Program }
-import ./route { Route, Waypoint, reads }
+import ./route { HeldLeg, Reading, Route, Waypoint, reads }
 import ./search
 
 pub type Verdict = approved(Approval) | stuck(Exchange) | undecided(Stage)
 
-pub data Approval { a_states: Size, b_states: Size, combinations: Size }
+pub data Approval { a_states: Size, b_states: Size, combinations: Size, freezes: List<Freeze> }
 
 // The two routes have a waypoint for each message that passes, and a last one where they're stuck.
+// An arm that's held has a leg into its loop in place of that one.
 pub data Exchange { trouble: Trouble, a: Side, b: Side }
-pub data Side { arm: Arm, route: Route }
+pub data Side { arm: Arm, route: Route, held: HeldLeg? = none }
 
-pub fn Exchange.message_count(self) -> Int { @a.route.waypoints.size - 1 }
+pub fn Exchange.message_count(self) -> Int { @a.message_count() }
+
+fn Side.message_count(self) -> Int { @route.waypoints.size - Int(@held is none) }
+
+fn Exchange.needs_freezing(self) -> Bool { @a.held is not none or @b.held is not none }
+
+// What the sensors read on the way to a message, or after the last one.
+pub fn Side.readings_before(self, message: Size) -> [Reading] {
+  if @held is some(leg) and message == @route.waypoints.size { return leg.readings }
+  @route.readings_before(message)
+}
 
 pub fn Side.state_at(self, waypoint: Size) -> State {
   @arm.machine.states[@route.waypoints[waypoint].state]
@@ -34,27 +46,48 @@ pub table Stage | description: Str {
   tracing       | "tracing an exchange that leaves the arms stuck"
 }
 
-pub fn check(take a: Frozen<Program>, take b: Frozen<Program>, budget: Budget) -> Verdict {
+pub fn check(
+  take a: Frozen<Program>,
+  take b: Frozen<Program>,
+  budget: Budget,
+  freezes: [Freeze] = [],
+) -> Verdict {
   claim result.is_right_for(Cell { a: old a, b: old b })
 
-  decide(a, b, budget) catch stage { :undecided(stage) }
+  if not freezes.is_empty() {
+    verdict = decide(a, b, freezes, budget) catch stage { :undecided(stage) }
+    if not (verdict is :stuck(exchange) and not exchange.needs_freezing()) { return verdict }
+  }
+
+  // Freezes keep more states apart, which could change the choice among exchanges that need none.
+  decide(a, b, [], budget) catch stage { :undecided(stage) }
 }
 
 fn decide(
   take program_a: Frozen<Program>,
   take program_b: Frozen<Program>,
+  freezes: [Freeze],
   budget: Budget,
 ) -> Verdict fails Stage {
   claim if succeeds {
     result.is_right_for(Cell { a: old program_a, b: old program_b })
   }
 
+  for_arms = budget.less(freeze.bytes_of(freezes)) catch OverLimit(_) { fail Stage.reducing_a }
   b_bytes = program_b.bytes()
-  a = Arm.new(program_a, budget.less(b_bytes)) catch OverLimit(_) { fail Stage.reducing_a }
-  b = Arm.new(program_b, budget.less(a.bytes())) catch OverLimit(_) { fail Stage.reducing_b }
-  remaining = budget.less(a.bytes() + b.bytes()) catch OverLimit(_) { fail Stage.reducing_b }
+  a = Arm.new(program_a, for_arms.less(b_bytes), of_arm(freezes, :a)) catch OverLimit(_) {
+    fail Stage.reducing_a
+  }
+
+  b = Arm.new(program_b, for_arms.less(a.bytes()), of_arm(freezes, :b)) catch OverLimit(_) {
+    fail Stage.reducing_b
+  }
 
   pairing = Pairing.new(a, b)
+  remaining = for_arms.less(a.bytes() + b.bytes() + pairing.bytes()) catch OverLimit(_) {
+    fail Stage.reducing_b
+  }
+
   proof misses_no_stuck_run(a, b, pairing)
   outcome = search.explore(pairing, remaining) catch e {
     match e {
@@ -69,6 +102,7 @@ fn decide(
         a_states: a.machine.states.size,
         b_states: b.machine.states.size,
         combinations,
+        freezes,
       })
     }
     :stuck(path, trouble) => {
@@ -86,7 +120,22 @@ fn decide(
       proof exchange_is_real(exchange, joined)
       :stuck(exchange)
     }
-    :held(_) => panic("no sensor freezes")
+    :held(path) => {
+      (route_a, route_b, held, leg) = held_routes(
+        a, b, pairing, path, remaining,
+      ) catch OverLimit(_) {
+        fail Stage.tracing
+      }
+
+      var exchange = Exchange {
+        trouble: :partner_held,
+        a: Side { arm: a, route: route_a },
+        b: Side { arm: b, route: route_b },
+      }
+
+      if held is :a { exchange.a.held = leg } else { exchange.b.held = leg }
+      :stuck(exchange)
+    }
   }
 }
 
@@ -105,6 +154,42 @@ fn routes(
   }
 
   (for_a, for_b) = waypoints(pairing, path, budget)
+  trace_both(a, b, for_a, for_b, budget)
+}
+
+fn held_routes(
+  a: Arm,
+  b: Arm,
+  pairing: Pairing,
+  take path: List<Pair>,
+  budget: Budget,
+) -> (Route, Route, Letter, HeldLeg) {
+  (held, after) = pairing.hold_at_end(path)
+  var (for_a, for_b) = waypoints(pairing, path, budget)
+  if held is :a {
+    for_b.push(Waypoint { state: b.machine.first_wait(after.b), message: none })
+  } else {
+    for_a.push(Waypoint { state: a.machine.first_wait(after.a), message: none })
+  }
+
+  (route_a, route_b) = trace_both(a, b, for_a, for_b, budget)
+  remaining = budget.less(route_a.bytes() + route_b.bytes())
+  leg = if held is :a {
+    HeldLeg.new(a, route_a, remaining)
+  } else {
+    HeldLeg.new(b, route_b, remaining)
+  }
+
+  (route_a, route_b, held, leg)
+}
+
+fn trace_both(
+  a: Arm,
+  b: Arm,
+  take for_a: List<Waypoint>,
+  take for_b: List<Waypoint>,
+  budget: Budget,
+) -> (Route, Route) {
   route_a = Route.new(a, for_a, budget.less(for_b.size * route.waypoint_bytes))
   route_b = Route.new(b, for_b, budget.less(route_a.bytes()))
   (route_a, route_b)
@@ -121,8 +206,8 @@ fn waypoints(
 
   // Lists that grew side by side would leave as much again behind them, in outgrown blocks.
   var for_a = List<Waypoint>(), for_b = List<Waypoint>()
-  for_a.reserve_exact(path.size)
-  for_b.reserve_exact(path.size)
+  for_a.reserve_exact(path.size + 1)
+  for_b.reserve_exact(path.size + 1)
 
   for position, pair in path {
     invariant for_a.size == pairing.message_count(path[..position]) + Int(position == path.size)

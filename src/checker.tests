@@ -19,7 +19,8 @@ test "finds a mismatch that takes over a thousand messages" {
 
 test "approves the mended pair" {
   verdict = check(program_of(sender), program_of(receiver("part, last")), plenty)
-  expect verdict is :approved(Approval { a_states: 31, b_states: 37, combinations: 1147 })
+  expect verdict
+    is :approved(Approval { a_states: 31, b_states: 37, combinations: 1147, freezes: [] })
 }
 
 test "with less memory, the check gives up at each stage in turn, and never approves" {

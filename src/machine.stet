@@ -171,6 +171,18 @@ pub fn Machine.find_waits(self) -> List<Bool> {
   can_wait
 }
 
+// Where the arm waits, if it takes the first way that can lead to a wait at each choice.
+pub fn Machine.first_wait(self, from: StateId) -> StateId {
+  can_wait = @find_waits()
+  var state = from
+  while not @is_waiting(state) {
+    edge = @edges_from(state).first_where(edge => can_wait[edge.target])
+    state = edge?.target else panic("the arm can wait")
+  }
+
+  state
+}
+
 pub fn Machine.bytes(self) -> Size { @states.size * state_bytes + @edges.size * edge_bytes }
 
 // Describes a state in one line, such as `receive yes -> s2, no -> s0`.

@@ -33,6 +33,7 @@ pub table Trouble | description: Str {
   both_receive    | "both arms wait to receive"
   partner_halted  | "one arm waits, but the other has halted"
   partner_loops   | "one arm waits, but the other loops for ever"
+  partner_held    | "one arm waits, but a frozen sensor holds the other"
   crash           | "an arm crashes"
 }
 
@@ -141,6 +142,16 @@ pub fn Pairing.held_after(self, pair: Pair) -> Letter? {
   if @to_a is some(threat) and threat.follows(pair.a, edges.a, edges.b.target) { return :a }
   if @to_b is some(threat) and threat.follows(pair.b, edges.b, edges.a.target) { return :b }
   none
+}
+
+// The arm that can be held after a path, and the pair that the path's last message leads to.
+pub fn Pairing.hold_at_end(self, path: [Pair]) -> (Letter, Pair) {
+  last = path.last() else return (@held_at_start() else panic("an arm can be held"), @start())
+  edges = @handshake(last) else panic("a message passes")
+  (
+    @held_after(last) else panic("an arm can be held"),
+    Pair { a: edges.a.target, b: edges.b.target },
+  )
 }
 
 fn Threat.is_at_start(self, partner: StateId) -> Bool {

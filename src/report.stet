@@ -1,14 +1,12 @@
 // Words a verdict for the person who runs the check.
-import ./checker { Exchange, Side, Verdict }
+import ./checker { Approval, Exchange, Side, Verdict }
+import ./freeze { on_or_off }
 
 pub fn write_verdict<E>(verdict: Verdict, write_line: fn(Str) fails E) {
   match verdict {
     :approved(approval) => {
       write_line("APPROVED: neither arm can be left waiting for good.")
-      write_line(
-        "A has {count(approval.a_states, "state")} and B has {approval.b_states.with_commas()}, "
-          + "and they can reach {count(approval.combinations, "combination")}."
-      )
+      write_line(describe_approval(approval))
     }
     :stuck(exchange) => write_exchange(exchange, write_line)
     :undecided(stage) => {
@@ -16,6 +14,16 @@ pub fn write_verdict<E>(verdict: Verdict, write_line: fn(Str) fails E) {
       write_line("This is not an approval. Try again with a larger --memory.")
     }
   }
+}
+
+fn describe_approval(approval: Approval) -> Text {
+  if not approval.freezes.is_empty() {
+    options = approval.freezes.map(freeze => "{freeze}").join(", ")
+    return "That holds even if these sensors freeze: {options}."
+  }
+
+  "A has {count(approval.a_states, "state")} and B has {approval.b_states.with_commas()}, "
+    + "and they can reach {count(approval.combinations, "combination")}."
 }
 
 fn write_exchange<E>(exchange: Exchange, write_line: fn(Str) fails E) {
@@ -32,10 +40,9 @@ fn write_exchange<E>(exchange: Exchange, write_line: fn(Str) fails E) {
 }
 
 fn write_readings<E>(letter: Str, side: Side, waypoint: Size, write_line: fn(Str) fails E) {
-  for reading in side.route.readings_before(waypoint) {
+  for reading in side.readings_before(waypoint) {
     sensor = side.arm.program.names[reading.sensor]
-    value = if reading.is_on { "on" } else { "off" }
-    write_line("       {letter} reads {sensor} as {value}, at {reading.address}")
+    write_line("       {letter} reads {sensor} as {on_or_off(reading.is_on)}, at {reading.address}")
   }
 }
 
@@ -48,6 +55,11 @@ fn describe_message(exchange: Exchange, waypoint: Size) -> Text {
 }
 
 fn describe_end(side: Side, waypoint: Size) -> Text {
+  if side.held is some(leg) {
+    sensors = leg.freezes.map(freeze => "{freeze.sensor} stays {on_or_off(freeze.is_on)}")
+    return "is at {leg.address}, in a loop that it can't leave while {sensors.join(" and ")}"
+  }
+
   state = side.state_at(waypoint)
   edges = side.arm.machine.edges_from(side.route.waypoints[waypoint].state)
   messages =

@@ -1,8 +1,9 @@
-import ./helpers { plenty, program_of }
+import ./helpers { freezes_of, plenty, program_of }
 
-fn report(a: Str, b: Str) -> Text {
+fn report(a: Str, b: Str, options: Str = "") -> Text {
   var lines = List<Text>()
-  write_verdict(checker.check(program_of(a), program_of(b), plenty), line => lines.push(line))
+  verdict = checker.check(program_of(a), program_of(b), plenty, freezes_of(options))
+  write_verdict(verdict, line => lines.push(line))
   lines.join("\n")
 }
 
@@ -45,4 +46,35 @@ test "an approval writes both arms' counts in the same way" {
   rest = "add c0 1; below c0 1000 -> top; halt"
   expect report("top: send a; {rest}", "top: receive a; {rest}").lines()[1]
     == "A has 1,001 states and B has 1,001, and they can reach 1,001 combinations."
+}
+
+test "B can be held too, and both arms' last readings are listed" {
+  expect report(
+    "send go; sense s -> x; receive done, late; halt; x: receive done; halt",
+    "receive go; sense t -> x; y: send done; halt; x: sense s -> y; sense t -> x; jump x",
+    "B:t=off A:s=off B:s=off",
+  ) == """
+    STUCK after 1 message: one arm waits, but a frozen sensor holds the other.
+        1. A -> B: go (A at 0, B at 0)
+           A reads s as off, at 1
+           B reads t as on, at 1
+    A waits at 2 to receive done or late.
+    B is at 4, in a loop that it can't leave while t stays off and s stays off.
+    """
+}
+
+test "an approval lists the freezes, and an arm's freeze leaves its partner's sensor alone" {
+  expect report(
+    "x: sense s -> x; send a; halt",
+    "receive a; sense s -> x; x: halt",
+    "B:s=on A:s=off",
+  ) == """
+    APPROVED: neither arm can be left waiting for good.
+    That holds even if these sensors freeze: B:s=on, A:s=off.
+    """
+}
+
+test "a loop that no reading leaves is worded as it is without freezing" {
+  (looping, waiting) = ("x: sense s -> x; y: sense s -> y; jump y", "receive a; halt")
+  expect report(looping, waiting, "A:s=on") == report(looping, waiting)
 }
