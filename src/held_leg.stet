@@ -2,7 +2,6 @@
 part of route
 
 import ./freeze { Freeze }
-import ./holds { Readings }
 
 // `freezes` are those whose sensors the loop reads, and `address` is the lowest at which it does.
 pub data HeldLeg { readings: List<Reading>, address: Address, freezes: List<Freeze> }
@@ -13,17 +12,17 @@ pub fn HeldLeg.new(arm: Arm, route: Route, budget: Budget) -> HeldLeg {
   budget.check(state_count * scout_bytes)
 
   var scout = Scout { came_from: List.filled(state_count, none) }
-  from = route.last_departure(arm)
+  (from, frozen) = (route.last_departure(arm), Readings.new(arm.holds.freezes))
   scout.enter_loop(arm, from)
   entry = scout.queue.size - 1
-  scout.go_round(arm, Readings.new(arm.holds.freezes))
+  scout.go_round(arm, frozen)
   (end, freezes) = find_frozen_readings(arm, scout.queue[entry..])
   if not scout.is_trapped(arm, end, Readings.new(freezes)) {
     panic("the sensors that the loop reads hold the arm in it")
   }
 
   var readings = List<Reading>()
-  scout.read_back(arm, from, end, edit readings)
+  scout.read_back(arm, from, end, frozen, edit readings)
   HeldLeg { readings, address: arm.unfolded.states[end].address, freezes }
 }
 

@@ -1,5 +1,6 @@
 // A slow and obvious checker, written from the spec. It runs both programs an instruction at a
-// time, in every order, and shares nothing with the real one but the Program type.
+// time, in every order, and shares nothing with the real one but the Program and Freeze types.
+import ./freeze { Freeze, Letter }
 import ./program { Program }
 
 pub data Run { address: Int = 0, counters: [Int; 4] = [0; 4], calls: List<Int> = [] }
@@ -31,13 +32,25 @@ pub fn work(arm: Program, run: Run, is_sensor_on: Bool) -> Run? {
   next
 }
 
+// The same for each reading that the arm can get, once these sensors of its own have frozen.
+fn steps(arm: Program, run: Run, frozen: [Freeze]) -> List<Run> {
+  if arm.code[run.address] is :sense(sensor, _)
+      and frozen.first_where(freeze => freeze.sensor == arm.names[sensor]) is some(freeze) {
+    return [freeze.is_on].filter_map(is_on => work(arm, run, is_on))
+  }
+
+  [false, true].filter_map(is_on => work(arm, run, is_on))
+}
+
+pub fn only(frozen: [Freeze], letter: Letter) -> List<Freeze> {
+  frozen.filter(freeze => freeze.arm == letter)
+}
+
 // Everywhere that an arm can get to by itself.
-pub fn futures(arm: Program, run: Run) -> List<Run> {
+pub fn futures(arm: Program, run: Run, frozen: [Freeze] = []) -> List<Run> {
   var seen = Set<Run>(), pending: List<Run> = [run]
   while pending.pop() is some(next) {
-    if seen.add(next) {
-      pending.append([false, true].filter_map(is_on => work(arm, next, is_on)))
-    }
+    if seen.add(next) { pending.append(steps(arm, next, frozen)) }
   }
 
   seen.keys()
@@ -72,6 +85,24 @@ pub fn is_idle(arm: Program, run: Run, counter: Int) -> Bool {
   true
 }
 
+fn without_idle(arm: Program, run: Run) -> Run {
+  var kept = copy run
+  for counter in 0..4 {
+    if is_idle(arm, run, counter) { kept.counters[counter] = 0 }
+  }
+
+  kept
+}
+
+// The arm never sends, receives or halts, and can come back from wherever it goes.
+pub fn is_in_held_loop(arm: Program, run: Run, frozen: [Freeze]) -> Bool {
+  (ahead, here) = (futures(arm, run, frozen), without_idle(arm, run))
+  ahead.all(later => work(arm, later, true) is not none) and ahead.all(later => {
+    futures(arm, later, frozen)
+      .any(back => back.address == here.address and without_idle(arm, back) == here)
+  })
+}
+
 // Everywhere that an arm can get to with such a partner, with every counter at its real value.
 pub fn all_runs(arm: Program) -> List<Run> {
   var seen = Set<Run>(), pending: List<Run> = [Run {}]
@@ -102,25 +133,36 @@ pub fn Cell.pass_message(self, a: Run, b: Run) -> (Text, Run, Run)? {
 }
 
 // An arm has crashed, or is waiting and nothing that its partner can go on to do would release it.
-pub fn Cell.is_stuck(self, a: Run, b: Run) -> Bool {
+pub fn Cell.is_stuck(self, a: Run, b: Run, frozen: [Freeze] = []) -> Bool {
   has_crashed(@a, a)
     or has_crashed(@b, b)
-    or (is_waiting(@a, a) and futures(@b, b).all(later => @pass_message(a, later) is none))
-    or (is_waiting(@b, b) and futures(@a, a).all(later => @pass_message(later, b) is none))
+    or (is_waiting(@a, a)
+      and futures(@b, b, only(frozen, :b)).all(later => @pass_message(a, later) is none))
+    or (is_waiting(@b, b)
+      and futures(@a, a, only(frozen, :a)).all(later => @pass_message(later, b) is none))
 }
 
-// The fewest messages after which the arms can be stuck, or none if they never are.
-pub fn Cell.fewest_messages_to_stuck(self) -> Int? {
-  var seen = Set<(Run, Run)>(), pending: List<(Run, Run)> = [(Run {}, Run {})], messages = 0
+// Where both arms are, and which sensors have frozen so far.
+type Scene { a: Run = Run {}, b: Run = Run {}, frozen: List<Freeze> = [] }
+
+// The fewest messages after which the arms can be stuck, or none if they never are. Each of these
+// sensors may freeze at any step.
+pub fn Cell.fewest_messages_to_stuck(self, freezes: [Freeze] = []) -> Int? {
+  var seen = Set<Scene>(), pending: List<Scene> = [Scene {}], messages = 0
   while not pending.is_empty() {
-    var after_message = List<(Run, Run)>()
-    while pending.pop() is some((a, b)) {
-      if not seen.add((a, b)) { continue }
-      if @is_stuck(a, b) { return messages }
-      if @pass_message(a, b) is some((_, next_a, next_b)) { after_message.push((next_a, next_b)) }
-      for is_on in [false, true] {
-        if work(@a, a, is_on) is some(next) { pending.push((next, b)) }
-        if work(@b, b, is_on) is some(next) { pending.push((a, next)) }
+    var after_message = List<Scene>()
+    while pending.pop() is some(now) {
+      if not seen.add(now) { continue }
+      if @is_stuck(now.a, now.b, now.frozen) { return messages }
+      if @pass_message(now.a, now.b) is some((_, a, b)) {
+        after_message.push(Scene { ..now, a, b })
+      }
+
+      for a in steps(@a, now.a, only(now.frozen, :a)) { pending.push(Scene { ..now, a }) }
+      for b in steps(@b, now.b, only(now.frozen, :b)) { pending.push(Scene { ..now, b }) }
+      for next in freezes {
+        frozen = freezes.filter(freeze => freeze == next or now.frozen.has(freeze))
+        pending.push(Scene { ..now, frozen })
       }
     }
 

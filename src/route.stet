@@ -5,6 +5,7 @@ part held_leg, proofs/route
 import splitmix
 import ./arm { Arm }
 import ./faithful { is_at }
+import ./holds { Readings }
 import ./machine { Edge, Machine, StateId, reaches_back }
 import ./meaning { Status, Steps, next_instruction, work }
 import ./memory { Budget }
@@ -119,12 +120,19 @@ fn Scout.find_leg(edit self, arm: Arm, journey: Journey, edit readings: List<Rea
 
   end = @search(arm, journey)
   readings_start = readings.size
-  @read_back(arm, journey.from, end, edit readings)
+  @read_back(arm, journey.from, end, Readings.new([]), edit readings)
   Leg { readings_start, readings_end: readings.size, end }
 }
 
 // Adds the readings that the search took on its way from its root to a state.
-fn Scout.read_back(self, arm: Arm, root: StateId, end: StateId, edit readings: List<Reading>) {
+fn Scout.read_back(
+  self,
+  arm: Arm,
+  root: StateId,
+  end: StateId,
+  frozen: Readings,
+  edit readings: List<Reading>,
+) {
   proved require @is_tree(arm, root) and @has_reached(end)
   claim (old readings).is_prefix_of(readings)
   claim travels(arm, root, readings[old readings.size..], end)
@@ -142,23 +150,35 @@ fn Scout.read_back(self, arm: Arm, root: StateId, end: StateId, edit readings: L
     invariant readings == old readings + ahead.reversed()
 
     previous = @came_from[state] else panic("the search reached this state")
+    is_on = takes_on(arm, previous, state, frozen)
     proof {
-      reads_back(arm, previous, state, ahead, end)
+      reads_back(arm, previous, state, is_on, ahead, end)
       reaches_back(arm.unfolded, previous, state, end)
     }
 
     address = arm.unfolded.states[previous].address
     if arm.program.code[address] is :sense(sensor, _) {
-      when_off = arm.unfolded.edges_from(previous)[0].target
-      readings.push(Reading { address, sensor, is_on: state != when_off })
+      readings.push(Reading { address, sensor, is_on })
     }
 
-    spec ahead = readings_of_step(arm, previous, state) + ahead
+    spec ahead = readings_of_step(arm, previous, is_on) + ahead
     state = previous
   }
 
   readings[readings_start..].reverse()
   prove readings[readings_start..] == ahead
+}
+
+// Whether a step takes a sensor's way for on. If both ways will do, it takes off unless the sensor
+// is frozen on.
+fn takes_on(arm: Arm, from: StateId, to: StateId, frozen: Readings) -> Bool {
+  proved require arm.unfolded.works_to(from, to)
+  claim arm.unfolded.outgoing(from).get(Int(result))?.target == to
+  claim never panics
+
+  [off, on] = arm.unfolded.edges_from(from) else return false
+  address = arm.unfolded.states[from].address
+  on.target == to and (off.target != to or not frozen.allow(arm.program, address, 0))
 }
 
 // Returns the nearest unfolded state at which the journey can end.

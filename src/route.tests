@@ -92,6 +92,12 @@ test "once in the loop it takes the frozen readings, though another would be qui
   expect held_leg_of(source, "A:s=on A:t=off") == "t=0|1|s t"
 }
 
+test "it takes the frozen reading even if both lead to the same place" {
+  source = "jump y; x: sense s -> y; halt; y: sense t -> z; z: jump x"
+  expect held_leg_of(source, "A:s=on A:t=on") == "t=1|1|s t"
+  expect held_leg_of(source, "A:s=on A:t=off") == "t=0|1|s t"
+}
+
 test "tries that come before the loop are listed, though they're at its address" {
   source = "x: sense s -> y; below c0 2 -> more; jump x; more: add c0 1; jump x; y: halt"
   expect held_leg_of(source, "A:s=off") == "s=0 s=0|0|s"

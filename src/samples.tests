@@ -1,5 +1,6 @@
 // Random pairs of programs, written on one line each.
 import random { Rng }
+import ./freeze { Freeze, Letter }
 
 const messages: List<Text> = ["a", "b", "c"]
 
@@ -116,4 +117,48 @@ pub fn counting_program(edit rng: Rng) -> Text {
   }
 
   source
+}
+
+// Spreads a program's readings over two sensors.
+pub fn with_two_sensors(edit rng: Rng, source: Str) -> Text {
+  var lines = List<Text>()
+  for line in source.split(';') {
+    lines.push(line.replace("sense s ", if rng.chance(0.5) { "sense s " } else { "sense t " }))
+  }
+
+  lines.join(";")
+}
+
+// Sends a message now and then, between loops that its sensors and a small counter decide.
+pub fn polling_program(edit rng: Rng) -> Text {
+  size = rng.between(3, 12)
+  var source = if rng.chance(0.7) { "send a;" } else { "" }
+  for line in 0..size {
+    label = "l{rng.below(size + 1)}"
+    instruction = match rng.below(13) {
+      0 | 1 => "send {messages[rng.below(2)]}"
+      2 | 3 => "sense s -> {label}"
+      4 | 5 => "below c0 40000 -> l{line + 1}; w{line}: sense s -> w{line}"
+      6..=8 => "add c0 16384"
+      9 => "set c0 0"
+      10 | 11 => "below c0 {rng.between(1, 3) * 16_384} -> {label}"
+      else => "jump {label}"
+    }
+
+    source.add("l{line}: {instruction};")
+  }
+
+  "{source} l{size}: send a; jump l0"
+}
+
+// Some of both arms' two sensors, or often all four, in any order.
+pub fn freezes(edit rng: Rng) -> List<Freeze> {
+  var all = List<Freeze>()
+  for arm in Letter.all {
+    for sensor in ["s", "t"] { all.push(Freeze { arm, sensor, is_on: rng.chance(0.6) }) }
+  }
+
+  rng.shuffle(edit all)
+  all.truncate(rng.between(1, 6))
+  all
 }

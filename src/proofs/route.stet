@@ -69,16 +69,10 @@ proof fn arrives_if_closed(scout: Scout, arm: Arm, journey: Journey) {
   }
 }
 
-spec fn readings_of_step(arm: Arm, from: StateId, to: StateId) -> [Reading] {
+spec fn readings_of_step(arm: Arm, from: StateId, is_on: Bool) -> [Reading] {
   state = arm.unfolded.states.get(from) else return []
   some(:sense(sensor, _)) = arm.program.code.get(state.address) else return []
-  [
-    Reading {
-      address: state.address,
-      sensor,
-      is_on: arm.unfolded.outgoing(from).first()?.target != to,
-    },
-  ]
+  [Reading { address: state.address, sensor, is_on }]
 }
 
 proof fn has_steps(program: Program, from: Status, readings: [Reading], to: Status, steps: Steps) {
@@ -92,10 +86,18 @@ proof fn reads_nothing(arm: Arm, state: StateId) {
   prove every status: Status { reads(arm.program, status, [], status) }
 }
 
-proof fn reads_back(arm: Arm, from: StateId, next: StateId, ahead: [Reading], end: StateId) {
-  spec readings = readings_of_step(arm, from, next) + ahead
+proof fn reads_back(
+  arm: Arm,
+  from: StateId,
+  next: StateId,
+  is_on: Bool,
+  ahead: [Reading],
+  end: StateId,
+) {
+  spec readings = readings_of_step(arm, from, is_on) + ahead
 
   require arm.unfolded.works_to(from, next), always_reads(arm, next, ahead, end)
+  require arm.unfolded.outgoing(from).get(Int(is_on))?.target == next
 
   claim always_reads(arm, from, readings, end)
   claim arm.unfolded.states[from].address < arm.program.code.size
@@ -103,7 +105,7 @@ proof fn reads_back(arm: Arm, from: StateId, next: StateId, ahead: [Reading], en
   prove every status: Status {
     if arm.has(from, status) { can_read(arm, status, readings, end) }
   } by {
-    reads_step(arm, from, status, next, ahead, end)
+    reads_step(arm, from, status, next, is_on, ahead, end)
   }
 }
 
@@ -112,19 +114,21 @@ proof fn reads_step(
   from: StateId,
   start: Status,
   next: StateId,
+  is_on: Bool,
   ahead: [Reading],
   end: StateId,
 ) {
-  spec readings = readings_of_step(arm, from, next) + ahead
+  spec readings = readings_of_step(arm, from, is_on) + ahead
 
   require arm.has(from, start),
     arm.unfolded.works_to(from, next),
     always_reads(arm, next, ahead, end)
+  require arm.unfolded.outgoing(from).get(Int(is_on))?.target == next
 
   claim can_read(arm, start, readings, end)
 
   keeps_ways(arm, from, start)
-  middle = work(arm.program, start, arm.unfolded.outgoing(from).first()?.target != next) else start
+  middle = work(arm.program, start, is_on) else start
   prove can_read(arm, middle, ahead, end)
   prove every goal: Status {
     every steps: Steps {
