@@ -1,5 +1,5 @@
 import random
-import ./helpers { plenty, program_of }
+import ./helpers { freezes_of, plenty, program_of }
 import ./samples
 
 // The sender marks every 31st part as the last of its batch, and the receiver treats every 37th
@@ -57,4 +57,37 @@ test "tallies that nothing tests change no verdict, in either arm" (seed: u64) {
   })
 
   expect messages_to_stuck(tallying[0], tallying[1]) == messages_to_stuck(first, second)
+}
+
+test "with less memory, a check with a freeze gives up at each stage too, and never approves" {
+  polling = receiver("part, last -> x") + "; x: sense s -> x; set c0 0; jump top"
+  freezes = freezes_of("B:s=on")
+  var stages = List<Stage>(), is_decided = false
+  for bytes in 0..60_000 by 250 {
+    match check(program_of(sender), program_of(polling), Budget { bytes }, freezes) {
+      :approved(_) => expect false
+      :stuck(exchange) => {
+        expect exchange.message_count() == 31 * 37
+        is_decided = true
+      }
+      :undecided(stage) => stages.push_unique(stage)
+    }
+  }
+
+  expect stages == Stage.all and is_decided
+}
+
+test "an early hold is found, though there isn't the memory to explore the rest" {
+  (a, b) = (program_of("x: sense s -> x; {sender}"), program_of(receiver("part, last")))
+  budget = Budget { bytes: 16_000 }
+  expect check(a, b, budget) is :undecided(:exploring)
+  expect check(a, b, budget, freezes_of("A:s=on")) is :stuck(exchange)
+    and exchange.message_count() == 0
+}
+
+test "a tally that runs in a held loop costs nothing" {
+  tallying = program_of("x: add c1 1; sense t -> y; add c2 1; y: sense s -> x; send a; halt")
+  verdict =
+    check(tallying, program_of("receive a; halt"), Budget { bytes: 4000 }, freezes_of("A:s=on"))
+  expect verdict is :stuck(exchange) and exchange.a.held?.address == 3
 }

@@ -6,6 +6,7 @@ import ./arm { Arm }
 import ./assembler
 import ./bytecode
 import ./checker { Verdict }
+import ./freeze { BadFreeze, Freeze }
 import ./listing
 import ./meaning { Cell }
 import ./memory { Budget, Limit, OverLimit }
@@ -20,9 +21,14 @@ type Command =
   | assemble(source: cli.File, AssembleOptions)  // compile assembly text to bytecode
   | list(program: cli.File)  // print a compiled program's instructions and their addresses
   // print the state machine that a compiled program reduces to
-  | machine(program: cli.File, CheckOptions)
+  | machine(program: cli.File, MemoryOptions)
 
 data CheckOptions {
+  memory: Limit = default_limit,  // how much memory to use at most
+  freezes: List<Text>,            // let a sensor freeze at any moment, as in A:belt_empty=on
+}
+
+data MemoryOptions {
   memory: Limit = default_limit,  // how much memory to use at most
 }
 
@@ -31,7 +37,8 @@ data AssembleOptions {
 }
 
 Command is cli.Cli
-CheckOptions is cli.Cli { memory as "-m --memory SIZE" }
+CheckOptions is cli.Cli { memory as "-m --memory SIZE", freezes as "--freeze SETTING" }
+MemoryOptions is cli.Cli { memory as "-m --memory SIZE" }
 AssembleOptions is cli.Cli { out as "-o --out FILE" }
 
 const default_limit = Limit { bytes: 512 << 20 }
@@ -65,6 +72,7 @@ fn main() -> u8 {
   run(command) catch e {
     (exit_code, message) = match e {
       Unusable(unusable) => (exit_error, "{unusable.file}: {unusable.reason}")
+      BadFreeze(bad) => (exit_error, "--freeze {bad.option}: {bad.problem.description}")
       io.Error(error) => (exit_error, "{error.unquoted()}")
       OverLimit(_) => (exit_over_limit, "the memory limit was reached")
     }
@@ -75,7 +83,7 @@ fn main() -> u8 {
 
 fn run(command: Command) -> u8 {
   match command {
-    :check(a, b, options) => return check(a, b, options.memory.budget())
+    :check(a, b, options) => return check(a, b, options)
     :assemble(source, options) => assemble(source, options.out.path())
     :list(file) => {
       loaded = load(file, default_limit.budget())
@@ -91,7 +99,7 @@ fn run(command: Command) -> u8 {
   0
 }
 
-fn check(a: cli.File, b: cli.File, budget: Budget) -> u8 {
+fn check(a: cli.File, b: cli.File, options: CheckOptions) -> u8 {
   // Only a search that ran to its end can lead to an approval, so hitting the limit can't.
   claim if succeeds and result == 0 { search.explore returned :clear(_) }
   claim before report.write_verdict(written, _) {
@@ -105,7 +113,7 @@ fn check(a: cli.File, b: cli.File, budget: Budget) -> u8 {
     }
   }
 
-  verdict = check_files(a, b, budget)
+  verdict = check_files(a, b, freeze.parse_all(options.freezes), options.memory.budget())
   print_lines(write_line => report.write_verdict(verdict, write_line))
   match verdict {
     :approved(_) => 0
@@ -114,12 +122,14 @@ fn check(a: cli.File, b: cli.File, budget: Budget) -> u8 {
   }
 }
 
-fn check_files(a_file: cli.File, b_file: cli.File, budget: Budget) -> Verdict {
+fn check_files(a_file: cli.File, b_file: cli.File, freezes: [Freeze], budget: Budget) -> Verdict {
   claim if succeeds { was_right_for(a_file, b_file, result) }
 
   a = load(a_file, budget) catch OverLimit(_) { return :undecided(:reducing_a) }
+  freeze.check_sensors(freezes, :a, a)
   b = load(b_file, budget.less(a.bytes())) catch OverLimit(_) { return :undecided(:reducing_b) }
-  checker.check(a, b, budget)
+  freeze.check_sensors(freezes, :b, b)
+  checker.check(a, b, budget, freezes)
 }
 
 fn assemble(source: cli.File, out: Path) {

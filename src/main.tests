@@ -266,3 +266,103 @@ test "a counter that is tested is followed through calls, beside tallies that ar
 
   expect_with_taker(source, CommandResult { exit_code: 1, stdout })
 }
+
+const picker = """
+  top:    sense left -> grip
+          sense right -> grip
+          jump top
+  grip:   set c0 0
+  hold:   sense gripped -> pass
+          add c0 1
+          below c0 1000 -> hold
+          send alarm
+          jump top
+  pass:   send part
+          receive taken
+  free:   sense gripped -> free
+          jump top
+  """
+
+const tray_taker = """
+  top:    receive part, alarm -> top
+          send taken
+          sense tray -> swap
+          jump top
+  swap:   move swap_tray
+  wait:   sense tray -> top
+          jump wait
+  """
+
+fn with_picker(scene: fn()) {
+  with_tool(() => {
+    write_file("picker.asm", picker)
+    write_file("taker.asm", tray_taker)
+    expect run_command("assemble picker.asm -o picker.arm") == CommandResult {}
+    expect run_command("assemble taker.asm -o taker.arm") == CommandResult {}
+    scene()
+  })
+}
+
+test "shows how a frozen sensor holds an arm" with scenarios {
+  with_picker(() => {
+    stdout = """
+      STUCK after 2 messages: one arm waits, but a frozen sensor holds the other.
+             A reads left as on, at 0
+             A reads gripped as on, at 4
+          1. A -> B: part (A at 9, B at 0)
+          2. B -> A: taken (A at 10, B at 1)
+             B reads tray as off, at 2
+      A is at 11, in a loop that it can't leave while gripped stays on.
+      B waits at 0 to receive part or alarm.
+
+      """
+
+    expect run_command("check picker.arm taker.arm --freeze A:gripped=on")
+      == CommandResult { exit_code: 1, stdout }
+  })
+}
+
+test "names just the sensors that the loop reads, in the order given" with scenarios {
+  with_picker(() => {
+    stdout = """
+      STUCK after 0 messages: one arm waits, but a frozen sensor holds the other.
+      A is at 0, in a loop that it can't leave while right stays off and left stays off.
+      B waits at 0 to receive part or alarm.
+
+      """
+
+    options = "--freeze A:right=off --freeze A:gripped=on --freeze A:left=off"
+    expect run_command("check picker.arm taker.arm {options}")
+      == CommandResult { exit_code: 1, stdout }
+  })
+}
+
+test "approves freezes that a timeout or another sensor gets round" with scenarios {
+  with_picker(() => {
+    stdout = """
+      APPROVED: neither arm can be left waiting for good.
+      That holds even if these sensors freeze: B:tray=on, A:gripped=off, A:left=off.
+
+      """
+
+    options = "--freeze B:tray=on --freeze A:gripped=off --freeze A:left=off"
+    expect run_command("check picker.arm taker.arm {options}") == CommandResult { stdout }
+  })
+}
+
+test "a freeze that can't be used is named, and nothing is checked" with scenarios {
+  with_picker(() => {
+    check = "check picker.arm taker.arm --freeze A:left=on --freeze"
+    unknown = each("B:gripped=on", "A:tray=on", "A:part=off", "B:swap_tray=on")
+    expect run_command("{check} {unknown}")
+      == refusal("--freeze {unknown}: that arm's program has no sense of that name")
+    expect run_command("{check} A:left=off -m 0")
+      == refusal("--freeze A:left=off: that arm's sensor is given twice")
+    expect run_command("{check} A:right -m 0") == refusal(
+      "--freeze A:right: it has to be ARM:SENSOR=VALUE, where ARM is A or B, and VALUE is on or off"
+    )
+
+    result = run_command(each(check, "machine picker.arm --freeze A:left=on"))
+    expect result.exit_code == 2 and result.stdout == "" and result.stderr.contains("--freeze")
+  })
+}
