@@ -5,7 +5,7 @@ import system
 import ./arm { Arm }
 import ./assembler
 import ./bytecode
-import ./checker { Verdict }
+import ./checker { Stage, Verdict }
 import ./freeze { BadFreeze, Freeze }
 import ./listing
 import ./meaning { Cell }
@@ -13,11 +13,14 @@ import ./memory { Budget, Limit, OverLimit }
 import ./program { Program }
 import ./report
 import ./search
+import ./survey { try_freezes }
 
 // Checks that two robot arms' programs can't leave either arm waiting for good.
 type Command =
   // approve two compiled programs, or show how they get stuck
   | check(a: cli.File, b: cli.File, CheckOptions)
+  // show what happens when each of their sensors freezes, one at a time
+  | survey(a: cli.File, b: cli.File, MemoryOptions)
   | assemble(source: cli.File, AssembleOptions)  // compile assembly text to bytecode
   | list(program: cli.File)  // print a compiled program's instructions and their addresses
   // print the state machine that a compiled program reduces to
@@ -84,6 +87,7 @@ fn main() -> u8 {
 fn run(command: Command) -> u8 {
   match command {
     :check(a, b, options) => return check(a, b, options)
+    :survey(a, b, options) => return survey_files(a, b, options.memory.budget())
     :assemble(source, options) => assemble(source, options.out.path())
     :list(file) => {
       loaded = load(file, default_limit.budget())
@@ -113,7 +117,11 @@ fn check(a: cli.File, b: cli.File, options: CheckOptions) -> u8 {
     }
   }
 
-  verdict = check_files(a, b, freeze.parse_all(options.freezes), options.memory.budget())
+  conclude(check_files(a, b, freeze.parse_all(options.freezes), options.memory.budget()))
+}
+
+// Prints a verdict, and returns its exit code.
+fn conclude(verdict: Verdict) -> u8 {
   print_lines(write_line => report.write_verdict(verdict, write_line))
   match verdict {
     :approved(_) => 0
@@ -125,11 +133,41 @@ fn check(a: cli.File, b: cli.File, options: CheckOptions) -> u8 {
 fn check_files(a_file: cli.File, b_file: cli.File, freezes: [Freeze], budget: Budget) -> Verdict {
   claim if succeeds { was_right_for(a_file, b_file, result) }
 
-  a = load(a_file, budget) catch OverLimit(_) { return :undecided(:reducing_a) }
-  freeze.check_sensors(freezes, :a, a)
-  b = load(b_file, budget.less(a.bytes())) catch OverLimit(_) { return :undecided(:reducing_b) }
-  freeze.check_sensors(freezes, :b, b)
+  (a, b) = load_both(a_file, b_file, freezes, budget) catch Stage(stage) {
+    return :undecided(stage)
+  }
+
   checker.check(a, b, budget, freezes)
+}
+
+fn survey_files(a_file: cli.File, b_file: cli.File, budget: Budget) -> u8 {
+  (a, b) = load_both(a_file, b_file, [], budget) catch Stage(stage) {
+    return conclude(:undecided(stage))
+  }
+
+  unfrozen = checker.check(a, b, budget)
+  if unfrozen is not :approved(_) { return conclude(unfrozen) }
+
+  // A line can take seconds, so each is printed as soon as it's known.
+  totals = try_freezes(a, b, budget, (tried, verdict) => {
+    io.write_stdout("{report.describe_finding(tried, verdict)}\n")
+  })
+
+  io.write_stdout("{report.describe_totals(totals)}\n")
+  if totals.stuck > 0 { exit_stuck } else if totals.undecided > 0 { exit_over_limit } else { 0 }
+}
+
+fn load_both(
+  a_file: cli.File,
+  b_file: cli.File,
+  freezes: [Freeze],
+  budget: Budget,
+) -> (Frozen<Program>, Frozen<Program>) {
+  a = load(a_file, budget) catch OverLimit(_) { fail Stage.reducing_a }
+  freeze.check_sensors(freezes, :a, a)
+  b = load(b_file, budget.less(a.bytes())) catch OverLimit(_) { fail Stage.reducing_b }
+  freeze.check_sensors(freezes, :b, b)
+  (a, b)
 }
 
 fn assemble(source: cli.File, out: Path) {

@@ -366,3 +366,107 @@ test "a freeze that can't be used is named, and nothing is checked" with scenari
     expect result.exit_code == 2 and result.stdout == "" and result.stderr.contains("--freeze")
   })
 }
+
+test "a survey tries every single freeze" with scenarios {
+  with_picker(() => {
+    stdout = """
+      A:left=on approved
+      A:left=off approved
+      A:right=on approved
+      A:right=off approved
+      A:gripped=on STUCK after 2 messages
+      A:gripped=off approved
+      B:tray=on approved
+      B:tray=off STUCK after 2 messages
+      Approved: 6. Stuck: 2. Undecided: 0.
+
+      """
+
+    expect run_command("survey picker.arm taker.arm --memory 16M")
+      == CommandResult { exit_code: 1, stdout }
+  })
+}
+
+test "a survey is a check, unless the pair is approved without freezing" with scenarios {
+  with_picker(() => {
+    stdout = """
+      STUCK after 0 messages: both arms wait to receive.
+      A waits at 0 to receive part or alarm.
+      B waits at 0 to receive part or alarm.
+
+      """
+
+    expect run_command("survey taker.arm taker.arm") == CommandResult { exit_code: 1, stdout }
+
+    arguments = each(
+      "picker.arm x",
+      "picker.asm taker.arm",
+      "picker.arm taker.arm -m 0",
+      "picker.arm taker.arm -m 1100K",
+    )
+    expect run_command("survey {arguments}") == run_command("check {arguments}")
+  })
+}
+
+fn expect_survey(a: Str, b: Str, options: Str, exit_code: u8, lines: [Str]) {
+  with_tool(() => {
+    write_file("a", bytecode.encode(program_of(a)))
+    write_file("b", bytecode.encode(program_of(b)))
+    expect run_command("survey a b {options}")
+      == CommandResult { exit_code, stdout: "{lines.join("\n")}\n" }
+  })
+}
+
+test "a survey has totals even if there are no sensors" with scenarios {
+  expect_survey("halt", "halt", "", 0, ["Approved: 0. Stuck: 0. Undecided: 0."])
+}
+
+test "a survey writes its numbers as a check does" with scenarios {
+  expect_survey(
+    "x: send a; add c0 1; below c0 1200 -> x; y: sense s -> y; send a; halt",
+    "receive a; x: sense s -> x; y: receive a; add c0 1; below c0 1200 -> y; halt",
+    "",
+    1,
+    [
+      "A:s=on STUCK after 1,200 messages",
+      "A:s=off approved",
+      "B:s=on STUCK after 1 message",
+      "B:s=off approved",
+      "Approved: 2. Stuck: 2. Undecided: 0.",
+    ],
+  )
+}
+
+// A's counter only matters if s can hold it. Each of its values then meets each of B's, since a
+// reading lets B skip ahead.
+const rarely_polling = "x: send a; add c0 1; below c0 500 -> x; set c0 0; y: sense s -> y; jump x"
+
+const skipping =
+  "x: sense t -> y; add c0 1; y: add c0 1; receive a; below c0 900 -> x; z: receive a -> z"
+
+test "an undecided line doesn't stop a survey, and is no approval" with scenarios {
+  lines: List<Str> = ["A:s=on UNDECIDED", "A:s=off approved", "B:t=on approved", "B:t=off approved"]
+  expect_survey(
+    rarely_polling,
+    skipping,
+    "-m 4M",
+    3,
+    lines + ["Approved: 3. Stuck: 0. Undecided: 1."],
+  )
+}
+
+test "a stuck line outranks an undecided one" with scenarios {
+  lines: List<Str> = [
+    "A:s=on UNDECIDED",
+    "A:s=off approved",
+    "B:t=on STUCK after 0 messages",
+    "B:t=off approved",
+  ]
+  expect_survey(
+    rarely_polling,
+    "w: sense t -> w; {skipping}",
+    "-m 4M",
+    1,
+    lines + ["Approved: 2. Stuck: 1. Undecided: 1."],
+  )
+}

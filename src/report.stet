@@ -1,6 +1,7 @@
 // Words a verdict for the person who runs the check.
 import ./checker { Approval, Exchange, Side, Verdict }
-import ./freeze { on_or_off }
+import ./freeze { Freeze, on_or_off }
+import ./survey { Totals }
 
 pub fn write_verdict<E>(verdict: Verdict, write_line: fn(Str) fails E) {
   match verdict {
@@ -14,6 +15,20 @@ pub fn write_verdict<E>(verdict: Verdict, write_line: fn(Str) fails E) {
       write_line("This is not an approval. Try again with a larger --memory.")
     }
   }
+}
+
+// A survey's line for one freeze.
+pub fn describe_finding(freeze: Freeze, verdict: Verdict) -> Text {
+  match verdict {
+    :approved(_) => "{freeze} approved"
+    :stuck(exchange) => "{freeze} STUCK after {count(exchange.message_count(), "message")}"
+    :undecided(_) => "{freeze} UNDECIDED"
+  }
+}
+
+pub fn describe_totals(totals: Totals) -> Text {
+  "Approved: {totals.approved.with_commas()}. Stuck: {totals.stuck.with_commas()}. "
+    + "Undecided: {totals.undecided.with_commas()}."
 }
 
 fn describe_approval(approval: Approval) -> Text {
