@@ -50,9 +50,68 @@ A is the first program and B the second. A number after "at" is an instruction's
 The limit is 512M, unless you give another of up to 32G, as in `--memory 64M`. The default holds up to 30 million combinations, which take under two seconds. Part of the limit is held back for the allocator: about two thirds of it up to 216M, and a quarter from 576M. The process itself needs up to 1M, so with no more than that a check is always undecided. The limit rests on measured margins, so if you need a hard limit, set the operating system's too.
 
 Three more things to know before you rely on a check:
-- A polling loop that some reading leaves isn't waiting for good, so an approval doesn't cover a sensor that never changes.
+- A polling loop that some reading leaves isn't waiting for good, so an approval doesn't cover a sensor that stops changing, unless you freeze it.
 - Two readings of one sensor are unrelated, so an exchange may need readings that a real sensor wouldn't give.
 - Neither a check's time nor a report's length has a limit, and a report lists every reading.
+
+## When a sensor freezes
+
+`survey` finds the waits that need a timeout. It lets each sensor freeze, one at a time, at each value:
+
+    tmp/main assemble examples/feeder.asm -o tmp/feeder.arm
+    tmp/main survey tmp/feeder.arm tmp/packer.arm
+
+```text
+A:belt_empty=on STUCK after 0 messages
+A:belt_empty=off approved
+B:cracked=on approved
+B:cracked=off approved
+B:rack_empty=on approved
+B:rack_empty=off approved
+Approved: 5. Stuck: 1. Undecided: 0.
+```
+
+`check` shows the exchange behind a line:
+
+    tmp/main check tmp/feeder.arm tmp/packer.arm --freeze A:belt_empty=on
+
+```text
+STUCK after 0 messages: one arm waits, but a frozen sensor holds the other.
+A is at 11, in a loop that it can't leave while belt_empty stays on.
+B waits at 1 to receive offer.
+```
+
+A timeout cures that, if it ends in a message. One that only tries again leaves the arm in a longer loop. The timed feeder picks like this, and its packer has `receive offer, starved -> part`:
+
+```text
+pick:   set c1 0
+poll:   sense belt_empty -> empty
+        move grip
+        ret
+
+empty:  add c1 1
+        below c1 100 -> poll
+        send starved
+        jump pick
+```
+
+    tmp/main assemble examples/timed_feeder.asm -o tmp/feeder.arm
+    tmp/main assemble examples/timed_packer.asm -o tmp/packer.arm
+    tmp/main check tmp/feeder.arm tmp/packer.arm --freeze A:belt_empty=on --freeze B:cracked=on
+
+```text
+APPROVED: neither arm can be left waiting for good.
+That holds even if these sensors freeze: A:belt_empty=on, B:cracked=on.
+```
+
+A survey of that pair ends with `Approved: 6. Stuck: 0. Undecided: 0.`
+
+- Each `--freeze` lets one arm's sensor freeze at any moment, or never. Until then it goes either way, and from then on every reading gives that value. An option of another form, a sensor that the arm has no `sense` of, or one that's given twice, is an error.
+- An arm is *held* in a loop that never sends, receives or halts, and that it can't leave while its frozen sensors stay frozen. That's only stuck if its partner waits. The report names the given sensors that the loop reads, and the lowest address at which it reads one.
+- The report is still the exchange with the fewest messages, and one that needs no freezing wins a tie.
+- A survey only tries single freezes. For a loop that has two ways out, give `check` both sensors.
+- If the pair isn't approved without freezing, a survey prints what `check` would. Otherwise it exits with 1 if any line is stuck, else 3 if any is undecided, else 0.
+- Each line of a survey takes as long as a check, and `--memory` limits the whole run.
 
 ## Programs
 
@@ -84,10 +143,11 @@ A line of assembly is `label: instruction # comment`, and each part is optional.
 | program, bytecode, assembler, listing | The instructions, as values, bytes and text |
 | idle | Finds where each counter is idle |
 | controller, unfold | Runs one program along all of its paths, with its idle counters cleared |
+| freeze, holds | Reads the freezes, and finds the loops in which they hold an arm |
 | shorten, groups, collapse, merge, arm | Removes its silent steps, and merges the states that behave alike |
 | pairing, search | Explores two machines together, in order of the messages passed |
-| route, report | Traces a stuck path back through the programs, and words it |
-| checker, memory | Runs those stages within one budget |
+| route, held_leg, report | Traces a stuck path back through the programs, and words it |
+| checker, memory, survey | Runs those stages within one budget, once or for each single freeze |
 | meaning, faithful, proofs/ | What programs mean, what a reduction has to keep, and the lemmas. None of it runs |
 
 ## What's proved, and what's only tested

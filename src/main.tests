@@ -470,3 +470,24 @@ test "a stuck line outranks an undecided one" with scenarios {
     lines + ["Approved: 2. Stuck: 1. Undecided: 1."],
   )
 }
+
+test "a survey finds the example's wait, and a timeout cures it" with scenarios {
+  with_examples(() => {
+    others = """
+      A:belt_empty=off approved
+      B:cracked=on approved
+      B:cracked=off approved
+      B:rack_empty=on approved
+      B:rack_empty=off approved
+      """
+
+    found =
+      "A:belt_empty=on STUCK after 0 messages\n{others}\nApproved: 5. Stuck: 1. Undecided: 0.\n"
+    expect run_command("survey feeder.arm packer.arm")
+      == CommandResult { exit_code: 1, stdout: found }
+
+    cured = "A:belt_empty=on approved\n{others}\nApproved: 6. Stuck: 0. Undecided: 0.\n"
+    expect run_command("survey timed_feeder.arm timed_packer.arm")
+      == CommandResult { stdout: cured }
+  })
+}
