@@ -150,10 +150,10 @@ fn survey_files(a_file: cli.File, b_file: cli.File, budget: Budget) -> u8 {
 
   // A line can take seconds, so each is printed as soon as it's known.
   totals = try_freezes(a, b, budget, (tried, verdict) => {
-    io.write_stdout("{report.describe_finding(tried, verdict)}\n")
+    print_lines(write_line => write_line(report.describe_finding(tried, verdict)))
   })
 
-  io.write_stdout("{report.describe_totals(totals)}\n")
+  print_lines(write_line => write_line(report.describe_totals(totals)))
   if totals.stuck > 0 { exit_stuck } else if totals.undecided > 0 { exit_over_limit } else { 0 }
 }
 
