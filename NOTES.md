@@ -42,4 +42,6 @@ None.
 - When an exchange that needs no freezing wins, the report is just what it is without `--freeze`.
 - A `--freeze` is matched with its program once that's loaded. If the program doesn't fit in the
   limit, the check is undecided, even if it has no such sensor.
+- The command line is read whatever the limit, and takes about 1K for each `--freeze`. So a limit
+  that's too small for thousands of them is passed, and the check is then undecided at once.
 - A survey's line is undecided just when `check` would be, with that freeze and the same limit.

@@ -47,7 +47,7 @@ fn parse(option: Str) -> Freeze? {
 }
 
 // A generous estimate of what the options take, with each copy and table that's made of them.
-pub fn bytes_of(freezes: [Freeze]) -> Size { freezes.sum(freeze => 512 + 8 * freeze.sensor.size) }
+pub fn bytes_of(freezes: [Freeze]) -> Size { freezes.sum(freeze => 1024 + 8 * freeze.sensor.size) }
 
 pub fn of_arm(freezes: [Freeze], arm: Letter) -> List<Freeze> {
   freezes.filter(freeze => freeze.arm == arm)

@@ -98,3 +98,22 @@ done
 echo 'top: receive part -> top' | assemble taking
 timeout 60 "$PROGRAM" check diagnosing taking --memory 1G > out || true
 grep -q 'STUCK after 30,000 messages' out
+
+# One loop polls as many sensors as a command line can comfortably name, and needs them all frozen.
+{ echo 'top:'; seq -f 'sense s%g -> go' 20000; echo 'jump top; go: send part; jump top'; } |
+  assemble polling
+freezes=$(seq -f ' --freeze A:s%g=off' 19999)
+expect_check 0 'A:s19998=off, A:s19999=off.' polling taking $freezes
+expect_check 1 's19999 stays off and s20000 stays off.' polling taking $freezes --freeze A:s20000=off
+
+# The largest search again, with a freeze in each arm.
+{ echo 'w: sense s -> x; x:'; sender 4001; } | assemble sensing_sender
+{ echo 'w: sense s -> x; x:'; receiver 5003 'part, last'; } | assemble sensing_receiver
+expect_check 0 'freeze: A:s=on, B:s=on.' sensing_sender sensing_receiver \
+  --freeze A:s=on --freeze B:s=on
+
+# A survey of over a thousand sensors, each with a loop of its own, in little memory.
+{ seq 1001 | sed 's/.*/w&: sense s& -> w&; send part/'; echo 'jump w1'; } | assemble waiting
+"$PROGRAM" survey waiting taking --memory 16M > out || true
+grep -qx 'A:s1001=on STUCK after 1,000 messages' out
+[ "$(tail -n 1 out)" = 'Approved: 1,001. Stuck: 1,001. Undecided: 0.' ]

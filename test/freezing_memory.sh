@@ -1,0 +1,77 @@
+#!/bin/sh
+# Like memory.sh, for checks with freezes and for surveys.
+set -eu
+
+. "$(dirname "$0")/measuring.sh"
+
+echo halt | assemble halt
+echo 'top: sense t -> x; x: receive a -> top, b -> top' | assemble taking
+command='check --freeze A:s=on'
+
+# Finding the loops: a chain of small groups, and then one large group.
+repeat 'move m' 2260 'x: sense s -> x; halt' | assemble delay
+repeat 'sense t -> top' 2260 'set c1 0; sense s -> top; halt' | assemble polling
+repeat 'move m' 12000 'x: sense s -> x; halt' | assemble long_delay
+expect_within_limits 0 delay halt
+expect_within_limits 0 polling halt
+expect_within_limits 0 long_delay halt
+
+# Tracing: nearly every state is a reading, on the way into the loop and then on the way round it.
+senses=$(for n in $(seq 20); do echo "sense t -> x$n; x$n:"; done)
+repeat "$senses" 300 'x: sense s -> x; send a; jump x' | assemble far_loop
+repeat "$senses" 300 'set c0 0; set c1 0; sense s -> top; send a; jump top' | assemble long_loop
+expect_within_limits 1 far_loop taking
+expect_within_limits 1 long_loop taking
+
+# Every case of every receive is marked.
+repeat "receive $(seq -s , 255); x: sense s -> x" 300 halt | assemble wide_receives
+expect_within_limits 1 wide_receives halt
+
+# A long exchange before the hold, and one that's checked again because it needs no freezing.
+repeat 'send a' 1340 'x: sense s -> x; send a; jump x' | assemble late_loop
+repeat 'send a' 1340 'x: sense s -> x; ret' | assemble late_crash
+expect_within_limits 1 late_loop taking
+expect_within_limits 1 late_crash taking
+
+# Drawn pairs, checked and then surveyed, since each check starts on what the last one left.
+draw_program() {
+  draw_body "$2" "$3"
+  draw 6
+  draw $((4 << drawn))
+  repeat "$body" $((drawn + 1)) "w: sense s -> w; sense t -> w; set c1 0; $2; jump top" |
+    assemble "$1"
+}
+
+for _ in $(seq 12); do
+  draw_program drawn_sender 'send a' 'send b'
+  draw_program drawn_receiver 'receive a, b' "receive $(seq -s , 9), a, b"
+  for command in 'check --freeze A:s=on --freeze B:t=on' survey; do
+    expect_within_limits 1 drawn_sender taking
+    expect_within_limits 1 drawn_receiver drawn_sender
+  done
+done
+
+# Takes how many sensors to read on each round, and how many hundreds of rounds to make.
+many_sensors() {
+  repeat "$(seq -f 'sense s%g -> x' "$1"); x: send a" "$2" 'set c1 0; y: sense s1 -> y; jump top'
+}
+
+# A survey of many sensors.
+many_sensors 60 2 | sed 's/y: sense s1 -> y/y:/' | assemble surveyed
+command=survey
+expect_within_limits 0 surveyed taking
+
+# Twenty sensors take little more than one.
+many_sensors 20 100 | assemble twenty
+limit_kib=$((512 << 10))
+command='check --freeze A:s1=on'
+measure twenty taking
+[ "$code" = 1 ]
+
+one_kib=$peak_kib
+command="check $(seq -f ' --freeze A:s%g=on' 20)"
+measure twenty taking
+if [ "$code" != 1 ] || [ "$peak_kib" -gt $((one_kib * 11 / 10)) ]; then
+  echo "twenty freezes ended with $code and took ${peak_kib}K, where one took ${one_kib}K"
+  exit 1
+fi
