@@ -1,5 +1,6 @@
 // What programs mean, in the words that the claims use. None of this runs, and it shares nothing
-// with the checker but the Program type, so it's what to read before trusting a proof.
+// with the checker but the Program and Freeze types, so it's what to read before trusting a proof.
+import ./freeze { Freeze, Letter }
 import ./program { Instruction, NameId, Program }
 
 // Where an arm is, what its counters hold, and where its calls return to. The defaults are how it
@@ -146,4 +147,87 @@ pub spec fn Cell.is_stuck_run(self, run: Run) -> Bool { @is_run(run) and @is_stu
 
 pub spec fn Cell.is_safe(self) -> Bool {
   every run: Run { not @is_stuck_run(run) }
+}
+
+// The rest of this file is about sensors that freeze. Whenever they do, the arms take a run that's
+// among those above, since each reading may go either way. So all that changes is what an arm can
+// still go on to do, once some of them have frozen.
+
+// The instruction can get this reading, once these sensors of the arm's have frozen.
+pub spec fn allows(arm: Program, frozen: [Freeze], address: Int, is_on: Bool) -> Bool {
+  some(:sense(sensor, _)) = arm.code.get(address) else return true
+  every freeze in frozen {
+    if sensor < arm.names.size and arm.names[sensor] == freeze.sensor { freeze.is_on == is_on }
+  }
+}
+
+pub spec fn work_frozen(arm: Program, frozen: [Freeze], status: Status, is_on: Bool) -> Status? {
+  if allows(arm, frozen, status.address, is_on) { work(arm, status, is_on) } else { none }
+}
+
+// Like `can_work_to`, once these sensors of the arm's have frozen.
+pub spec fn can_work_frozen(arm: Program, frozen: [Freeze], from: Status, to: Status) -> Bool {
+  opaque
+  any steps: Steps { works_frozen_within(arm, frozen, from, to, steps.count) }
+}
+
+pub spec fn works_frozen_within(
+  arm: Program,
+  frozen: [Freeze],
+  from: Status,
+  to: Status,
+  steps: Int,
+) -> Bool {
+  decreases steps
+
+  if from == to { return true }
+  steps > 0
+    and ((work_frozen(arm, frozen, from, false) is some(next)
+        and works_frozen_within(arm, frozen, next, to, steps - 1))
+      or (work_frozen(arm, frozen, from, true) is some(next)
+        and works_frozen_within(arm, frozen, next, to, steps - 1)))
+}
+
+// The arm never sends, receives, halts or crashes, while these sensors of its own stay frozen.
+pub spec fn is_held(arm: Program, frozen: [Freeze], now: Status) -> Bool {
+  opaque
+  every later: Status {
+    if can_work_frozen(arm, frozen, now, later) { work(arm, later, false) is not none }
+  }
+}
+
+pub spec fn own(freezes: [Freeze], arm: Letter) -> [Freeze] {
+  freezes.filter(freeze => freeze.arm == arm)
+}
+
+pub spec fn are_among(chosen: [Freeze], all: [Freeze]) -> Bool {
+  every freeze in chosen { all.has(freeze) }
+}
+
+// Like `is_stuck`, once these sensors have frozen.
+pub spec fn Cell.is_stuck_while(self, frozen: [Freeze], now: Position) -> Bool {
+  a_waits_for_good = is_waiting(@a, now.a) and every b: Status {
+    if can_work_frozen(@b, own(frozen, :b), now.b, b) { not @can_pass(Position { a: now.a, b }) }
+  }
+
+  b_waits_for_good = is_waiting(@b, now.b) and every a: Status {
+    if can_work_frozen(@a, own(frozen, :a), now.a, a) { not @can_pass(Position { a, b: now.b }) }
+  }
+
+  has_crashed(@a, now.a) or has_crashed(@b, now.b) or a_waits_for_good or b_waits_for_good
+}
+
+// A run, and the sensors that have frozen by its end.
+pub spec data FrozenRun { run: Run, frozen: List<Freeze> }
+
+// Some of these sensors have frozen, or all or none, and the run is stuck.
+pub spec fn Cell.is_stuck_run_with(self, freezes: [Freeze], chosen: FrozenRun) -> Bool {
+  opaque
+  @is_run(chosen.run)
+    and are_among(chosen.frozen, freezes)
+    and @is_stuck_while(chosen.frozen, chosen.run.last)
+}
+
+pub spec fn Cell.is_safe_with(self, freezes: [Freeze]) -> Bool {
+  every chosen: FrozenRun { not @is_stuck_run_with(freezes, chosen) }
 }
