@@ -1,5 +1,5 @@
 // One arm's program, reduced to a small machine of sends and receives.
-part proofs/arm
+part proofs/arm, proofs/freezing
 
 import ./collapse { collapse }
 import ./faithful { is_faithful }
@@ -26,13 +26,17 @@ pub type Arm {
 }
   claim unfolds(@program, @unfolded, @statuses)
   claim is_faithful(@unfolded, @machine, @state_of) and @machine.choices_end()
+  claim @holds.misses_none(@program, @unfolded)
+  claim marks_risks(@unfolded, @holds, @machine, @state_of, @is_risky)
 
 pub fn Arm.new(
   take program: Frozen<Program>,
   budget: Budget,
   take freezes: List<Freeze> = [],
 ) -> Arm {
-  claim if succeeds { result.program == old program }
+  claim if succeeds {
+    result.program == old program and result.holds.freezes == old freezes
+  }
 
   for_tables = budget.less(program.bytes())
   unfolding = unfold(program, Idleness.new(program, for_tables), for_tables)
@@ -69,7 +73,8 @@ fn merge_by_risk(
   reduction: Reduction,
   budget: Budget,
 ) -> Reduction {
-  claim if succeeds and reduction.machine.is_closed() {
+  proved require faithful.maps_states(unfolded, reduction.machine, reduction.state_of)
+  claim if succeeds {
     is_faithful(reduction.machine, result.machine, result.state_of)
   }
 
@@ -85,12 +90,45 @@ fn risky_edges(
   reduction: Reduction,
   budget: Budget,
 ) -> List<Bool> {
+  proved require every reduced in reduction.state_of { reduced < reduction.machine.states.size }
+  claim if succeeds {
+    marks_risks(unfolded, holds, reduction.machine, reduction.state_of, result)
+  }
+
   if holds.freezes.is_empty() { return [] }
 
   budget.check(reduction.machine.edges.size)
   var is_risky = List.filled(reduction.machine.edges.size, false)
   for state, reduced in reduction.state_of {
+    invariant every done in 0..state {
+      marks_edges(
+        unfolded.outgoing(done),
+        holds,
+        reduction.machine,
+        reduction.state_of[done],
+        is_risky,
+      )
+    }
+
     for position, edge in unfolded.edges_from(state) {
+      invariant every done in 0..state {
+        marks_edges(
+          unfolded.outgoing(done),
+          holds,
+          reduction.machine,
+          reduction.state_of[done],
+          is_risky,
+        )
+      }
+
+      invariant marks_edges(
+        unfolded.outgoing(state)[..position],
+        holds,
+        reduction.machine,
+        reduced,
+        is_risky,
+      )
+
       if edge.message is not none and holds.is_ahead_of(edge.target) {
         is_risky[reduction.machine.first_edge(reduced) + position] = true
       }
@@ -105,6 +143,8 @@ pub fn Arm.risks_start(self) -> Bool { @holds.is_ahead_of(@unfolded.start) }
 
 // They can hold it after it leaves a state of its machine by this message, and before the next.
 pub fn Arm.risks(self, state: StateId, taken: Edge) -> Bool {
+  claim result or not @is_risk(state, taken)
+
   not @is_risky.is_empty() and any position, edge in @machine.edges_from(state) {
     edge == taken and @is_risky[@machine.first_edge(state) + position]
   }
@@ -113,4 +153,44 @@ pub fn Arm.risks(self, state: StateId, taken: Edge) -> Bool {
 pub fn Arm.bytes(self) -> Size {
   tables = @state_of.size * machine.id_bytes + @holds.bytes() + @is_risky.size
   @program.bytes() + @machine.bytes() + @unfolded.bytes() + tables
+}
+
+// The rest of this file defines the words that the claims use.
+
+pub spec fn Arm.is_risk(self, state: Int, taken: Edge) -> Bool {
+  any position, edge in @machine.outgoing(state) {
+    edge == taken and is_flagged(@machine, @is_risky, state, position)
+  }
+}
+
+spec fn is_flagged(machine: Machine, is_risky: [Bool], state: Int, position: Int) -> Bool {
+  0 <= state < machine.states.size and is_risky.get(machine.first_edge(state) + position) == true
+}
+
+// Each message that leads to a marked state is flagged in the reduced machine.
+spec fn marks_risks(
+  unfolded: Machine,
+  holds: Holds,
+  machine: Machine,
+  state_of: [StateId],
+  is_risky: [Bool],
+) -> Bool {
+  opaque
+  every state, reduced in state_of {
+    marks_edges(unfolded.outgoing(state), holds, machine, reduced, is_risky)
+  }
+}
+
+spec fn marks_edges(
+  edges: [Edge],
+  holds: Holds,
+  machine: Machine,
+  reduced: Int,
+  is_risky: [Bool],
+) -> Bool {
+  every position, edge in edges {
+    if edge.message is not none and holds.is_marked(edge.target) {
+      is_flagged(machine, is_risky, reduced, position)
+    }
+  }
 }

@@ -157,8 +157,12 @@ pub fn Machine.is_waiting(self, state: Size) -> Bool {
 // For each state, whether the arm waits there or can choose its way to a wait. Each choice has to
 // lead to earlier states.
 pub fn Machine.find_waits(self) -> List<Bool> {
+  claim @has_waits(result)
+
   var can_wait = List<Bool>()
   for id, state in @states {
+    invariant can_wait.size == id and every done in 0..id { @has_wait(can_wait, done) }
+
     can_wait.push(
       if state.activity is :working {
         @edges_from(id).any(edge => can_wait[edge.target])
@@ -173,11 +177,18 @@ pub fn Machine.find_waits(self) -> List<Bool> {
 
 // Where the arm waits, if it takes the first way that can lead to a wait at each choice.
 pub fn Machine.first_wait(self, from: StateId) -> StateId {
+  claim @reaches(from, result) and (@is_doing(result, :sending) or @is_doing(result, :receiving))
+
   can_wait = @find_waits()
   var state = from
+  proof reaches_itself(self, from)
   while not @is_waiting(state) {
+    invariant @reaches(from, state)
+
     edge = @edges_from(state).first_where(edge => can_wait[edge.target])
-    state = edge?.target else panic("the arm can wait")
+    next = edge?.target else panic("the arm can wait")
+    proof path_extends(self, from, state, next)
+    state = next
   }
 
   state
@@ -232,6 +243,19 @@ pub spec fn Machine.choices_end(self) -> Bool {
       @outgoing(id).size > 0 and every edge in @outgoing(id) { edge.target < id }
     }
   }
+}
+
+// The flags include each state that waits, or can choose its way to a wait.
+pub spec fn Machine.has_waits(self, can_wait: [Bool]) -> Bool {
+  every id in 0..@states.size { @has_wait(can_wait, id) }
+}
+
+pub spec fn Machine.has_wait(self, can_wait: [Bool], id: Int) -> Bool {
+  can_wait.get(id) == true
+    or not (@is_doing(id, :sending)
+      or @is_doing(id, :receiving)
+      or (@is_doing(id, :working)
+        and any edge in @outgoing(id) { edge.target >= id or can_wait.get(edge.target) == true }))
 }
 
 pub spec fn Machine.works_to(self, from: Int, to: Int) -> Bool {

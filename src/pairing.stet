@@ -38,7 +38,7 @@ pub table Trouble | description: Str {
 }
 
 pub fn Pairing.new(a: Arm, b: Arm) -> Pairing {
-  claim result.joins(a, b)
+  claim result.joins(a, b) and result.watches(a, b)
 
   Pairing {
     a: a.machine,
@@ -84,7 +84,7 @@ pub fn Pairing.start(self) -> Pair { Pair { a: @a.start, b: @b.start } }
 // A send has one edge and a receive has no message twice, so at most one message can pass.
 pub fn Pairing.handshake(self, pair: Pair) -> Handshake? {
   claim pair.a < @a.states.size and pair.b < @b.states.size
-  claim (result is not none) == @can_pass(pair)
+  claim (result is not none) == @can_pass(pair) and result == @edges_taken(pair)
   claim if result is some(edges) {
     @after_message(pair) == Pair { a: edges.a.target, b: edges.b.target }
       and @can_take(pair, edges.a, edges.b)
@@ -131,6 +131,8 @@ pub fn Pairing.has_threat(self) -> Bool { @to_a is not none or @to_b is not none
 
 // The arm that can be held while its partner waits, before any message has passed.
 pub fn Pairing.held_at_start(self) -> Letter? {
+  claim result is not none or not @can_hold_at_start()
+
   if @to_a is some(threat) and threat.is_at_start(@b.start) { return :a }
   if @to_b is some(threat) and threat.is_at_start(@a.start) { return :b }
   none
@@ -138,6 +140,8 @@ pub fn Pairing.held_at_start(self) -> Letter? {
 
 // The same once this pair's message has passed, and before the next.
 pub fn Pairing.held_after(self, pair: Pair) -> Letter? {
+  claim if result is none { not @can_hold_after(pair) } else { @can_pass(pair) }
+
   edges = try @handshake(pair)
   if @to_a is some(threat) and threat.follows(pair.a, edges.a, edges.b.target) { return :a }
   if @to_b is some(threat) and threat.follows(pair.b, edges.b, edges.a.target) { return :b }
@@ -146,6 +150,8 @@ pub fn Pairing.held_after(self, pair: Pair) -> Letter? {
 
 // The arm that can be held after a path, and the pair that the path's last message leads to.
 pub fn Pairing.hold_at_end(self, path: [Pair]) -> (Letter, Pair) {
+  claim result.1 == @end_of(path)
+
   last = path.last() else return (@held_at_start() else panic("an arm can be held"), @start())
   edges = @handshake(last) else panic("a message passes")
   (
@@ -180,6 +186,41 @@ pub spec fn Pairing.joins(self, a: Arm, b: Arm) -> Bool {
   }
 }
 
+// It has a threat to each of these arms that has sensors to freeze.
+pub spec fn Pairing.watches(self, a: Arm, b: Arm) -> Bool {
+  opaque
+  is_threat_to(@to_a, a, b.machine) and is_threat_to(@to_b, b, a.machine)
+}
+
+spec fn is_threat_to(threat: Threat?, arm: Arm, partner: Machine) -> Bool {
+  arm.holds.freezes.is_empty()
+    or (threat is some(found)
+      and identical(found.arm, arm)
+      and partner.has_waits(found.partner_can_wait))
+}
+
+pub spec fn Pairing.can_hold_at_start(self) -> Bool {
+  threatens_start(@to_a, @b.start) or threatens_start(@to_b, @a.start)
+}
+
+pub spec fn Pairing.can_hold_after(self, pair: Pair) -> Bool {
+  edges = @edges_taken(pair) else return false
+  threatens(@to_a, pair.a, edges.a, edges.b.target)
+    or threatens(@to_b, pair.b, edges.b, edges.a.target)
+}
+
+spec fn threatens_start(threat: Threat?, partner: StateId) -> Bool {
+  threat is some(found)
+    and found.arm.holds.is_marked(found.arm.unfolded.start)
+    and found.partner_can_wait.get(partner) == true
+}
+
+spec fn threatens(threat: Threat?, state: StateId, edge: Edge, partner: StateId) -> Bool {
+  threat is some(found)
+    and found.arm.is_risk(state, edge)
+    and found.partner_can_wait.get(partner) == true
+}
+
 // One arm is sending and the other receiving, and these are edges of theirs that agree.
 pub spec fn Pairing.can_take(self, pair: Pair, a: Edge, b: Edge) -> Bool {
   a_sends = @a.is_doing(pair.a, :sending) and @b.is_doing(pair.b, :receiving)
@@ -204,6 +245,11 @@ pub spec fn Pairing.can_pass(self, pair: Pair) -> Bool { @after_message(pair) is
 
 // Where the arms go next, if one sends a message that the other accepts.
 pub spec fn Pairing.after_message(self, pair: Pair) -> Pair? {
+  edges = try @edges_taken(pair)
+  Pair { a: edges.a.target, b: edges.b.target }
+}
+
+pub spec fn Pairing.edges_taken(self, pair: Pair) -> Handshake? {
   a_sends = @a.is_doing(pair.a, :sending) and @b.is_doing(pair.b, :receiving)
   b_sends = @b.is_doing(pair.b, :sending) and @a.is_doing(pair.a, :receiving)
   if not (a_sends or b_sends) { return none }
@@ -211,7 +257,7 @@ pub spec fn Pairing.after_message(self, pair: Pair) -> Pair? {
   b = try @b.outgoing(pair.b)
     .first_where(edge => @a.outgoing(pair.a).any(other => @agree(other, edge)))
   a = try @a.outgoing(pair.a).first_where(edge => @agree(edge, b))
-  Pair { a: a.target, b: b.target }
+  Handshake { a, b }
 }
 
 // A finishes choosing before B begins. `any_order_of_choices` proves that this loses nothing.
@@ -253,6 +299,26 @@ pub spec fn Pairing.is_run(self, path: [Pair]) -> Bool {
 
 pub spec fn Pairing.is_stuck_run(self, path: [Pair]) -> Bool {
   @is_run(path) and @is_stuck(path[path.size - 1])
+}
+
+// The path is empty, or is a run whose last pair passes a message.
+pub spec fn Pairing.is_exchange(self, path: [Pair]) -> Bool {
+  path.is_empty() or (@is_run(path) and @can_pass(path[path.size - 1]))
+}
+
+// Where the arms are after such a path.
+pub spec fn Pairing.end_of(self, path: [Pair]) -> Pair {
+  last = path.last() else return Pair { a: @a.start, b: @b.start }
+  @after_message(last) else last
+}
+
+// After the path's messages, one arm can be held while the other waits.
+pub spec fn Pairing.is_held_run(self, path: [Pair]) -> Bool {
+  if path.is_empty() {
+    @can_hold_at_start()
+  } else {
+    @is_run(path) and @can_hold_after(path[path.size - 1])
+  }
 }
 
 pub spec fn Pairing.message_count(self, path: [Pair]) -> Int { path.count(pair => @can_pass(pair)) }

@@ -41,6 +41,23 @@ pub fn explore(pairing: Pairing, budget: Budget) -> Outcome {
     }
   }
 
+  // A hold counts as stuck too, but loses a tie.
+  claim if succeeds and result is :clear(_) {
+    every run: PairRun { not pairing.is_held_run(run.pairs) }
+  }
+
+  claim if succeeds and result is :stuck(path, _) | :held(path) {
+    no_hold_before(pairing, pairing.message_count(path))
+  }
+
+  claim if succeeds and result is :held(path) {
+    pairing.is_exchange(path) and every run: PairRun {
+      if pairing.is_stuck_run(run.pairs) {
+        pairing.message_count(path) < pairing.message_count(run.pairs)
+      }
+    }
+  }
+
   // A layer has the pairs that take the same number of messages to reach. No message is followed
   // until all of a layer has been checked.
   var search = Search.new(pairing, budget), layer_start = 0
@@ -56,15 +73,30 @@ pub fn explore(pairing: Pairing, budget: Budget) -> Outcome {
     // Those layers have every pair that takes fewer than `depth` messages to reach.
     invariant covers(pairing, search.found.pairs[..layer_start], depth)
 
+    // No arm can be held after fewer than `depth` messages, and if one can after that many, it's
+    // at the start or has been found.
+    invariant no_hold_before(pairing, depth)
+    invariant layer_start > 0 or depth == 0
+    invariant if before_hold is some(number) {
+      number < search.found.pairs.size
+        and pairing.can_pass(search.found.pairs[number])
+        and search.depth_after(number) <= depth
+    } else {
+      hold_none(pairing, search.found.pairs, layer_start)
+        and (layer_start == 0 or not pairing.can_hold_at_start())
+    }
+
     if search.check_layer(layer_start) is some((number, trouble)) {
       return :stuck(search.path_to(number), trouble)
     }
+
+    proof covers_next_depth(pairing, search.found.pairs, layer_start, depth)
 
     // A hold has to wait until its layer has been checked, since it loses a tie.
     if before_hold is some(number) { return :held(search.path_to(number)) }
     if layer_start == 0 and pairing.held_at_start() is not none { return :held([]) }
 
-    proof covers_next_depth(pairing, search.found.pairs, layer_start, depth)
+    proof no_hold_at_depth(pairing, search.found.pairs, layer_start, depth)
     before_hold = search.find_hold(layer_start)
     layer_end = search.found.pairs.size
     search.follow_messages(layer_start)
@@ -73,6 +105,7 @@ pub fn explore(pairing: Pairing, budget: Budget) -> Outcome {
   }
 
   proof none_stuck_if_closed(pairing, search.found.pairs)
+  proof none_held_if_closed(pairing, search.found.pairs)
   :clear(layer_start)
 }
 
@@ -127,9 +160,18 @@ fn moved(pair: Pair, is_a: Bool, target: u32) -> Pair {
 
 // Returns the number of a pair in the last layer, after whose message an arm can be held.
 fn Search.find_hold(self, layer_start: Size) -> Size? {
+  proved require hold_none(@pairing, @found.pairs, layer_start)
+  claim if result is some(number) {
+    number < @found.pairs.size and @pairing.can_pass(@found.pairs[number])
+  } else {
+    hold_none(@pairing, @found.pairs, @found.pairs.size)
+  }
+
   if not @pairing.has_threat() { return none }
 
   for number in layer_start..@found.pairs.size {
+    invariant hold_none(@pairing, @found.pairs, number)
+
     if @pairing.held_after(@found.pairs[number]) is not none { return number }
   }
 
@@ -166,16 +208,18 @@ fn Search.visit(edit self, pair: Pair, parent: Size) {
 }
 
 fn Search.path_to(self, last: Size) -> List<Pair> {
-  proved require last < @found.pairs.size and @pairing.is_stuck(@found.pairs[last])
+  proved require last < @found.pairs.size
   claim if succeeds {
-    @pairing.is_stuck_run(result) and @pairing.message_count(result) <= @deepest()
+    @pairing.is_run(result) and result[result.size - 1] == @found.pairs[last]
   }
+
+  claim if succeeds { @pairing.message_count(result) <= @depth_after(last) }
 
   var path: List<Pair> = [@found.pairs[last]], number = last
   while number > 0 {
     invariant path[0] == @found.pairs[last] and path[path.size - 1] == @found.pairs[number]
     invariant every i in 1..path.size { @pairing.is_step(path[i], path[i - 1]) }
-    invariant @pairing.message_count(path) + @depths[number] <= @deepest()
+    invariant @pairing.message_count(path) + @depths[number] <= @depth_after(last)
 
     number = @parents[number]
     path.push(@found.pairs[number])
@@ -187,3 +231,11 @@ fn Search.path_to(self, last: Size) -> List<Pair> {
 }
 
 fn Search.bytes(self) -> Size { @found.bytes() + @parents.size * parent_bytes }
+
+// The rest of this file defines the words that the claims use.
+
+pub spec fn no_hold_before(pairing: Pairing, messages: Int) -> Bool {
+  every run: PairRun {
+    if pairing.is_held_run(run.pairs) { messages <= pairing.message_count(run.pairs) }
+  }
+}

@@ -1,7 +1,9 @@
 // Why the search can follow one message from each pair, and let A choose before B.
 part of pairing
 
+import ../arm { finds_wait, flags_hold, marks_hold }
 import ../machine { holds_along }
+import ../meaning { Position, Status, passes }
 
 // A send has one edge, and no two of a receive's messages have the same name.
 pub proof fn only_one_message_passes(
@@ -14,6 +16,7 @@ pub proof fn only_one_message_passes(
 ) {
   require pairing.joins(a, b), pairing.can_take(pair, in_a, in_b)
   claim pairing.after_message(pair) == Pair { a: in_a.target, b: in_b.target }
+  claim pairing.edges_taken(pair) == Handshake { a: in_a, b: in_b }
 }
 
 pub proof fn reaches_start(pairing: Pairing) {
@@ -70,4 +73,59 @@ pub proof fn any_order_of_choices(pairing: Pairing, from: Pair, to: Pair, messag
     to.b,
     state => 0 <= state < 1 << 32 and pairing.can_reach(Pair { a: to.a, b: u32(state) }, messages),
   )
+}
+
+// One arm can go on to be held, and the other to wait.
+pub spec fn is_at_risk(a: Arm, b: Arm, now: Position) -> Bool {
+  opaque
+  (a.can_be_held(now.a) and b.can_wait(now.b)) or (b.can_be_held(now.b) and a.can_wait(now.a))
+}
+
+pub proof fn sees_risk_at_start(pairing: Pairing, a: Arm, b: Arm) {
+  require pairing.joins(a, b), pairing.watches(a, b), is_at_risk(a, b, Position {})
+  claim pairing.can_hold_at_start()
+
+  if a.can_be_held(Status {}) and b.can_wait(Status {}) {
+    marks_hold(a, a.unfolded.start, Status {})
+    if pairing.to_a is some(threat) {
+      finds_wait(b, threat.partner_can_wait, b.unfolded.start, Status {})
+    }
+  } else {
+    marks_hold(b, b.unfolded.start, Status {})
+    if pairing.to_b is some(threat) {
+      finds_wait(a, threat.partner_can_wait, a.unfolded.start, Status {})
+    }
+  }
+}
+
+pub proof fn sees_risk(
+  pairing: Pairing,
+  a: Arm,
+  b: Arm,
+  now: Position,
+  in_a: Int,
+  in_b: Int,
+  x: NameId,
+  y: NameId,
+  next: Position,
+) {
+  spec (to_a, to_b) = (a.unfolded.target_of(in_a, x), b.unfolded.target_of(in_b, y))
+
+  require pairing.watches(a, b), is_at_risk(a, b, next)
+  require a.has(in_a, now.a), passes(a.program, now.a, x, next.a), a.has(to_a, next.a)
+  require b.has(in_b, now.b), passes(b.program, now.b, y, next.b), b.has(to_b, next.b)
+  require pairing.edges_taken(Pair { a: a.state_of[in_a], b: b.state_of[in_b] }) == Handshake {
+    a: Edge { message: x, target: a.state_of[to_a] },
+    b: Edge { message: y, target: b.state_of[to_b] },
+  }
+
+  claim pairing.can_hold_after(Pair { a: a.state_of[in_a], b: b.state_of[in_b] })
+
+  if a.can_be_held(next.a) and b.can_wait(next.b) {
+    flags_hold(a, in_a, now.a, x, next.a)
+    if pairing.to_a is some(threat) { finds_wait(b, threat.partner_can_wait, to_b, next.b) }
+  } else {
+    flags_hold(b, in_b, now.b, y, next.b)
+    if pairing.to_b is some(threat) { finds_wait(a, threat.partner_can_wait, to_a, next.a) }
+  }
 }

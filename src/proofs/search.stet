@@ -79,3 +79,37 @@ proof fn none_stuck_if_closed(pairing: Pairing, pairs: [Pair]) {
     if pairing.is_run(run.pairs) { not pairing.is_stuck_run(run.pairs) }
   }
 }
+
+// No arm can be held after the first pairs' messages.
+spec fn hold_none(pairing: Pairing, pairs: [Pair], count: Int) -> Bool {
+  every i, pair in pairs {
+    if i < count { not pairing.can_hold_after(pair) }
+  }
+}
+
+proof fn no_hold_at_depth(pairing: Pairing, pairs: [Pair], count: Int, depth: Int) {
+  require 0 <= count <= pairs.size, covers(pairing, pairs[..count], depth)
+  require hold_none(pairing, pairs, count), not pairing.can_hold_at_start()
+  claim no_hold_before(pairing, depth + 1)
+
+  prove every run: PairRun {
+    if pairing.is_held_run(run.pairs) { depth < pairing.message_count(run.pairs) }
+  } by {
+    last = run.pairs.size - 1
+    prove not pairs[..count].has(run.pairs[last])
+    prove pairing.message_count(run.pairs) == pairing.message_count(run.pairs[..last]) + 1
+  }
+}
+
+proof fn none_held_if_closed(pairing: Pairing, pairs: [Pair]) {
+  require pairs.has(pairing.start()), not pairing.can_hold_at_start()
+  require are_checked(pairing, pairs, pairs.size), are_followed(pairing, pairs, pairs.size)
+  require hold_none(pairing, pairs, pairs.size)
+  claim every run: PairRun { not pairing.is_held_run(run.pairs) }
+
+  prove every run: PairRun {
+    every i in 0..run.pairs.size {
+      if pairing.is_run(run.pairs) { pairs.has(run.pairs[i]) }
+    }
+  }
+}
