@@ -1,4 +1,5 @@
 // The sensors that a check lets freeze.
+import ./meaning
 import ./program { NameId, Program }
 
 pub table Letter | text: Str {
@@ -50,6 +51,8 @@ fn parse(option: Str) -> Freeze? {
 pub fn bytes_of(freezes: [Freeze]) -> Size { freezes.sum(freeze => 1024 + 8 * freeze.sensor.size) }
 
 pub fn of_arm(freezes: [Freeze], arm: Letter) -> List<Freeze> {
+  claim result == meaning.own(freezes, arm)
+
   freezes.filter(freeze => freeze.arm == arm)
 }
 

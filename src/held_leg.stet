@@ -2,12 +2,18 @@
 part of route
 
 import ./freeze { Freeze }
+import ./meaning { allows, are_among, is_held }
 
 // `freezes` are those whose sensors the loop reads, and `address` is the lowest at which it does.
 pub data HeldLeg { readings: List<Reading>, address: Address, freezes: List<Freeze> }
 
 // The arm has to leave each of the route's waypoints by a message, and be at risk after the last.
 pub fn HeldLeg.new(arm: Arm, route: Route, budget: Budget) -> HeldLeg {
+  claim if succeeds {
+    are_among(result.freezes, arm.holds.freezes)
+      and result.always_holds(arm, route.departure(arm, route.waypoints.size))
+  }
+
   state_count = arm.unfolded.states.size
   budget.check(state_count * scout_bytes)
 
@@ -23,10 +29,14 @@ pub fn HeldLeg.new(arm: Arm, route: Route, budget: Budget) -> HeldLeg {
 
   var readings = List<Reading>()
   scout.read_back(arm, from, end, frozen, edit readings)
-  HeldLeg { readings, address: arm.unfolded.states[end].address, freezes }
+  leg = HeldLeg { readings, address: arm.unfolded.states[end].address, freezes }
+  proof holds_if_trapped(arm, scout, leg, from, end)
+  leg
 }
 
 fn Route.last_departure(self, arm: Arm) -> StateId {
+  claim result == @departure(arm, @waypoints.size)
+
   waypoint = @waypoints.last() else return arm.unfolded.start
   edge = arm.unfolded.edges_from(@legs[@leg_to_waypoint[@waypoints.size - 1]].end)
     .first_where(edge => edge.message == waypoint.message)
@@ -35,12 +45,19 @@ fn Route.last_departure(self, arm: Arm) -> StateId {
 
 // Stops as soon as it reaches a state of a loop, which is then the last in the queue.
 fn Scout.enter_loop(edit self, arm: Arm, from: StateId) {
+  proved require @came_from.size == arm.unfolded.states.size and @queue.is_empty()
+  claim @is_tree(arm, from)
+
   @reach(from, from)
   if arm.holds.is_held_at(from) { return }
 
   var visited = 0
   while @queue.get(visited) is some(state) {
+    invariant @is_tree(arm, from)
+
     for edge in arm.unfolded.edges_from(state) {
+      invariant @is_tree(arm, from) and @has_reached(state)
+
       if edge.message is none and arm.holds.is_ahead_of(edge.target) {
         @reach(edge.target, state)
         if arm.holds.is_held_at(edge.target) { return }
@@ -55,9 +72,15 @@ fn Scout.enter_loop(edit self, arm: Arm, from: StateId) {
 
 // Goes on from the last state in the queue, by the readings that frozen sensors give.
 fn Scout.go_round(edit self, arm: Arm, frozen: Readings) {
+  claim @keeps_tree(old self, arm)
+
   var visited = @queue.size - 1
   while @queue.get(visited) is some(state) {
+    invariant @keeps_tree(old self, arm)
+
     for way, edge in arm.unfolded.edges_from(state) {
+      invariant @keeps_tree(old self, arm) and @has_reached(state)
+
       if edge.message is none
           and frozen.allow(arm.program, arm.unfolded.states[state].address, way) {
         @reach(edge.target, state)
@@ -71,6 +94,8 @@ fn Scout.go_round(edit self, arm: Arm, frozen: Readings) {
 // Returns the first of a loop's states that's at the lowest address to read a frozen sensor, and
 // the freezes of all the sensors that the loop reads.
 fn find_frozen_readings(arm: Arm, members: [StateId]) -> (StateId, List<Freeze>) {
+  claim are_among(result.1, arm.holds.freezes)
+
   var is_read = Map.of(arm.holds.freezes, freeze => (freeze.sensor[..], false))
   var lowest: StateId? = none
   for state in members {
@@ -87,8 +112,16 @@ fn find_frozen_readings(arm: Arm, members: [StateId]) -> (StateId, List<Freeze>)
   (end, arm.holds.freezes.filter(freeze => is_read.get(freeze.sensor) == true))
 }
 
-// None of that is proved, so this checks that frozen readings can't lead out of the loop.
+// None of that is proved, so this checks that the end reads a frozen sensor, and that frozen
+// readings can't lead out of its loop.
 fn Scout.is_trapped(self, arm: Arm, end: StateId, frozen: Readings) -> Bool {
+  claim if result { @traps(arm, end, frozen.freezes) }
+
+  address = arm.unfolded.states[end].address
+  if frozen.allow(arm.program, address, 0) and frozen.allow(arm.program, address, 1) {
+    return false
+  }
+
   @is_in_loop(arm, end) and every id, state in arm.unfolded.states {
     not @is_in_loop(arm, u32(id))
       or (state.activity is :working and every way, edge in arm.unfolded.edges_from(id) {
@@ -98,5 +131,29 @@ fn Scout.is_trapped(self, arm: Arm, end: StateId, frozen: Readings) -> Bool {
 }
 
 fn Scout.is_in_loop(self, arm: Arm, state: StateId) -> Bool {
+  claim result == @is_inside(arm, state)
+
   @came_from[state] is not none and arm.holds.is_held_at(state)
+}
+
+// The rest of this file defines the words that the claims use.
+
+// The program gets to `stop` by exactly the leg's readings, and is at the leg's address. There it
+// reads one of the leg's sensors, and they hold it for as long as they stay frozen.
+pub spec fn HeldLeg.holds(self, program: Program, from: Status, stop: Status) -> Bool {
+  reads(program, from, @readings, stop)
+    and stop.address == @address
+    and not (allows(program, @freezes, @address, false)
+      and allows(program, @freezes, @address, true))
+    and is_held(program, @freezes, stop)
+}
+
+// That's so from this unfolded state, whatever the idle counters hold.
+pub spec fn HeldLeg.always_holds(self, arm: Arm, from: StateId) -> Bool {
+  opaque
+  every status: Status {
+    if arm.has(from, status) {
+      any stop: Status { @holds(arm.program, status, stop) }
+    }
+  }
 }

@@ -70,6 +70,8 @@ pub fn Holds.bytes(self) -> Size { @is_in_loop.size + @leads_to_loop.size }
 
 // The state is part of a loop that the arm can't leave, once its sensors have frozen.
 pub fn Holds.is_held_at(self, state: StateId) -> Bool {
+  claim result == @has_in_loop(state)
+
   not @freezes.is_empty() and @is_in_loop[state]
 }
 
@@ -172,6 +174,10 @@ fn is_complete(unfolded: Machine, is_in_loop: [Bool], leads_to_loop: [Bool]) -> 
 }
 
 // The rest of this file defines the words that the claims use.
+
+pub spec fn Holds.has_in_loop(self, state: Int) -> Bool {
+  not @freezes.is_empty() and @is_in_loop.get(state) == true
+}
 
 pub spec fn Holds.is_marked(self, state: Int) -> Bool {
   not @freezes.is_empty() and @leads_to_loop.get(state) == true

@@ -1,6 +1,6 @@
 // Turns a path in an arm's machine back into a path in its program, with the readings that it
 // needs.
-part held_leg, proofs/route
+part held_leg, proofs/held_leg, proofs/route
 
 import splitmix
 import ./arm { Arm }
@@ -243,7 +243,7 @@ fn has_arrived(arm: Arm, state: StateId, goal: StateId) -> Bool {
 // The machine can go from each waypoint to the next, by its message and then by choices.
 pub spec fn can_visit(machine: Machine, waypoints: [Waypoint]) -> Bool {
   every i, waypoint in waypoints {
-    is_next(machine, waypoints, i) and (waypoint.message is none) == (i == waypoints.size - 1)
+    is_next(machine, waypoints, i) and (waypoint.message is not none or i == waypoints.size - 1)
   }
 }
 
