@@ -73,8 +73,7 @@ fn merge_by_risk(
   reduction: Reduction,
   budget: Budget,
 ) -> Reduction {
-  proved require faithful.maps_states(unfolded, reduction.machine, reduction.state_of)
-  claim if succeeds {
+  claim if succeeds and reduction.machine.is_closed() {
     is_faithful(reduction.machine, result.machine, result.state_of)
   }
 
@@ -90,7 +89,6 @@ fn risky_edges(
   reduction: Reduction,
   budget: Budget,
 ) -> List<Bool> {
-  proved require every reduced in reduction.state_of { reduced < reduction.machine.states.size }
   claim if succeeds {
     marks_risks(unfolded, holds, reduction.machine, reduction.state_of, result)
   }
@@ -164,7 +162,7 @@ pub spec fn Arm.is_risk(self, state: Int, taken: Edge) -> Bool {
 }
 
 spec fn is_flagged(machine: Machine, is_risky: [Bool], state: Int, position: Int) -> Bool {
-  0 <= state < machine.states.size and is_risky.get(machine.first_edge(state) + position) == true
+  is_risky.get(machine.edges_before(state) + position) == true
 }
 
 // Each message that leads to a marked state is flagged in the reduced machine.

@@ -1,11 +1,14 @@
 // The whole check of two programs, within one memory budget.
-part proofs/checker, proofs/exchange
+part proofs/checker, proofs/exchange, proofs/frozen_runs
 
 import ./arm { Arm }
 import ./controller { activity_of }
 import ./freeze { Freeze, Letter, of_arm }
 import ./machine { State }
-import ./meaning { Cell, Position, Run, Status, can_work_to, is_same_name, is_sending, passes }
+import ./meaning {
+  Cell, FrozenRun, Position, Run, Status, are_among, can_work_to, is_same_name, is_sending,
+  is_waiting, own, passes,
+}
 import ./memory { Budget, OverLimit }
 import ./pair_set { pair_bytes }
 import ./pairing { Pair, Pairing, Trouble }
@@ -30,6 +33,8 @@ fn Exchange.needs_freezing(self) -> Bool { @a.held is not none or @b.held is not
 
 // What the sensors read on the way to a message, or after the last one.
 pub fn Side.readings_before(self, message: Size) -> [Reading] {
+  claim result == @readings_to(message)
+
   if @held is some(leg) and message == @route.waypoints.size { return leg.readings }
   @route.readings_before(message)
 }
@@ -52,7 +57,7 @@ pub fn check(
   budget: Budget,
   freezes: [Freeze] = [],
 ) -> Verdict {
-  claim result.is_right_for(Cell { a: old a, b: old b })
+  claim result.is_right_for(Cell { a: old a, b: old b }, freezes)
 
   if not freezes.is_empty() {
     verdict = decide(a, b, freezes, budget) catch stage { :undecided(stage) }
@@ -70,7 +75,7 @@ fn decide(
   budget: Budget,
 ) -> Verdict fails Stage {
   claim if succeeds {
-    result.is_right_for(Cell { a: old program_a, b: old program_b })
+    result.is_right_for(Cell { a: old program_a, b: old program_b }, freezes)
   }
 
   for_arms = budget.less(freeze.bytes_of(freezes)) catch OverLimit(_) { fail Stage.reducing_a }
@@ -89,6 +94,7 @@ fn decide(
   }
 
   proof misses_no_stuck_run(a, b, pairing)
+  proof misses_no_frozen_run(a, b, pairing, freezes)
   outcome = search.explore(pairing, remaining) catch e {
     match e {
       OverLimit(_) => fail Stage.exploring
@@ -117,7 +123,7 @@ fn decide(
         b: Side { arm: b, route: route_b },
       }
 
-      proof exchange_is_real(exchange, joined)
+      proof exchange_is_real(exchange, joined, freezes)
       :stuck(exchange)
     }
     :held(path) => {
@@ -127,6 +133,7 @@ fn decide(
         fail Stage.tracing
       }
 
+      spec joined = pairing
       var exchange = Exchange {
         trouble: :partner_held,
         a: Side { arm: a, route: route_a },
@@ -134,6 +141,7 @@ fn decide(
       }
 
       if held is :a { exchange.a.held = leg } else { exchange.b.held = leg }
+      proof exchange_is_real(exchange, joined, freezes)
       :stuck(exchange)
     }
   }
@@ -164,13 +172,34 @@ fn held_routes(
   take path: List<Pair>,
   budget: Budget,
 ) -> (Route, Route, Letter, HeldLeg) {
+  proved require pairing.joins(a, b) and pairing.is_exchange(path)
+  claim if succeeds { result.0.is_traced(a) and result.1.is_traced(b) }
+  claim if succeeds {
+    are_held_stops(
+      pairing,
+      result.0.waypoints,
+      result.1.waypoints,
+      result.2,
+      pairing.message_count(old path),
+    )
+  }
+
+  claim if succeeds {
+    if result.2 is :a {
+      ends_route(result.3, a, result.0)
+    } else {
+      ends_route(result.3, b, result.1)
+    }
+  }
+
+  spec messages = pairing.message_count(path)
   (held, after) = pairing.hold_at_end(path)
   var (for_a, for_b) = waypoints(pairing, path, budget)
-  if held is :a {
-    for_b.push(Waypoint { state: b.machine.first_wait(after.b), message: none })
-  } else {
-    for_a.push(Waypoint { state: a.machine.first_wait(after.a), message: none })
-  }
+  wait = if held is :a { b.machine.first_wait(after.b) } else { a.machine.first_wait(after.a) }
+  proof ends_held(pairing, for_a, for_b, after, held, wait)
+  last = Waypoint { state: wait, message: none }
+  if held is :a { for_b.push(last) } else { for_a.push(last) }
+  prove are_held_stops(pairing, for_a, for_b, held, messages)
 
   (route_a, route_b) = trace_both(a, b, for_a, for_b, budget)
   remaining = budget.less(route_a.bytes() + route_b.bytes())
@@ -190,6 +219,10 @@ fn trace_both(
   take for_b: List<Waypoint>,
   budget: Budget,
 ) -> (Route, Route) {
+  proved require can_visit(a.machine, for_a) and can_visit(b.machine, for_b)
+  claim if succeeds { result.0.waypoints == old for_a and result.0.is_traced(a) }
+  claim if succeeds { result.1.waypoints == old for_b and result.1.is_traced(b) }
+
   route_a = Route.new(a, for_a, budget.less(for_b.size * route.waypoint_bytes))
   route_b = Route.new(b, for_b, budget.less(route_a.bytes()))
   (route_a, route_b)
@@ -200,21 +233,32 @@ fn waypoints(
   take path: List<Pair>,
   budget: Budget,
 ) -> (List<Waypoint>, List<Waypoint>) {
-  proved require pairing.is_stuck_run(path)
-  claim if succeeds { are_stops(pairing, result.0, result.1) }
-  claim if succeeds { result.0.size == pairing.message_count(old path) + 1 }
+  spec is_stuck = pairing.is_stuck_run(old path)
+  spec end = pairing.end_of(old path)
+
+  proved require pairing.is_stuck_run(path) or pairing.is_exchange(path)
+  claim if succeeds and is_stuck { are_stops(pairing, result.0, result.1) }
+  claim if succeeds and not is_stuck { lead_to(pairing, result.0, result.1, end) }
+  claim if succeeds {
+    result.0.size == pairing.message_count(old path) + Int(is_stuck)
+  }
 
   // Lists that grew side by side would leave as much again behind them, in outgrown blocks.
   var for_a = List<Waypoint>(), for_b = List<Waypoint>()
   for_a.reserve_exact(path.size + 1)
   for_b.reserve_exact(path.size + 1)
 
+  proof reaches_itself(pairing.a, pairing.a.start)
+  proof reaches_itself(pairing.b, pairing.b.start)
   for position, pair in path {
-    invariant for_a.size == pairing.message_count(path[..position]) + Int(position == path.size)
+    invariant for_a.size
+      == pairing.message_count(path[..position]) + Int(is_stuck and position == path.size)
     invariant if position < path.size {
       lead_to(pairing, for_a, for_b, path[position])
-    } else {
+    } else if is_stuck {
       are_stops(pairing, for_a, for_b)
+    } else {
+      lead_to(pairing, for_a, for_b, end)
     }
 
     handshake = pairing.handshake(pair)
@@ -239,23 +283,56 @@ fn waypoints(
 
 // The rest of this file defines the words that the claims use.
 
-pub spec fn Verdict.is_right_for(self, cell: Cell) -> Bool {
+pub spec fn Verdict.is_right_for(self, cell: Cell, freezes: [Freeze]) -> Bool {
   match self {
-    :approved(_) => cell.is_safe()
-    :stuck(exchange) => exchange.is_real(cell) and exchange.is_shortest(cell)
+    :approved(approval) =>
+      cell.is_safe() and cell.is_safe_with(freezes) and approval.freezes == freezes
+    :stuck(exchange) => {
+      exchange.is_real(cell)
+        and exchange.only_names(freezes)
+        and exchange.is_shortest(cell, freezes)
+    }
     :undecided(_) => true
   }
 }
 
-// Some run gets stuck after this many messages, and none does after fewer.
-spec fn Exchange.is_shortest(self, cell: Cell) -> Bool {
+// Some run gets stuck after this many messages, and none does after fewer, whichever of the sensors
+// freeze. If the exchange needs them to, any run that doesn't takes more messages.
+spec fn Exchange.is_shortest(self, cell: Cell, freezes: [Freeze]) -> Bool {
   messages = @message_count()
-  (any run: Run {
-    cell.is_stuck_run(run) and cell.message_count(run.earlier) == messages
+  (if @needs_freezing() {
+    gets_stuck_with(cell, freezes, messages)
+  } else {
+    gets_stuck(cell, messages)
   })
-    and every run: Run {
-      if cell.is_stuck_run(run) { messages <= cell.message_count(run.earlier) }
+    and (every run: Run {
+      if cell.is_stuck_run(run) {
+        messages + Int(@needs_freezing()) <= cell.message_count(run.earlier)
+      }
+    })
+    and every chosen: FrozenRun {
+      if cell.is_stuck_run_with(freezes, chosen) {
+        messages <= cell.message_count(chosen.run.earlier)
+      }
     }
+}
+
+spec fn gets_stuck(cell: Cell, messages: Int) -> Bool {
+  any run: Run {
+    cell.is_stuck_run(run) and cell.message_count(run.earlier) == messages
+  }
+}
+
+spec fn gets_stuck_with(cell: Cell, freezes: [Freeze], messages: Int) -> Bool {
+  any chosen: FrozenRun {
+    cell.is_stuck_run_with(freezes, chosen) and cell.message_count(chosen.run.earlier) == messages
+  }
+}
+
+// Each sensor that's said to hold an arm is one of that arm's that may freeze.
+spec fn Exchange.only_names(self, freezes: [Freeze]) -> Bool {
+  (if @a.held is some(leg) { are_among(leg.freezes, own(freezes, :a)) })
+    and if @b.held is some(leg) { are_among(leg.freezes, own(freezes, :b)) }
 }
 
 // An arm's statuses on its way to each waypoint and at it, with every counter at its real value.
@@ -273,15 +350,21 @@ spec fn Exchange.is_real(self, cell: Cell) -> Bool {
 
 // Both programs follow their routes, each message passes between them, and then they're stuck.
 spec fn Exchange.happens(self, cell: Cell, a: Trail, b: Trail) -> Bool {
-  last = @a.route.waypoints.size - 1
+  last = @a.message_count()
   last >= 0
-    and @b.route.waypoints.size == last + 1
+    and @b.message_count() == last
     and @a.follows(cell.a, a)
     and @b.follows(cell.b, b)
     and (every i in 0..last {
       @passes_message(cell, i, Position { a: a.stop(i), b: b.stop(i) })
     })
-    and cell.is_stuck(Position { a: a.stop(last), b: b.stop(last) })
+    and @is_stuck_at(cell, Position { a: a.stop(last), b: b.stop(last) })
+}
+
+spec fn Exchange.is_stuck_at(self, cell: Cell, end: Position) -> Bool {
+  if @a.held is not none { return is_waiting(cell.b, end.b) }
+  if @b.held is not none { return is_waiting(cell.a, end.a) }
+  cell.is_stuck(end)
 }
 
 spec fn Exchange.passes_message(self, cell: Cell, i: Int, now: Position) -> Bool {
@@ -292,10 +375,13 @@ spec fn Exchange.passes_message(self, cell: Cell, i: Int, now: Position) -> Bool
 }
 
 // From its start, the program gets to each waypoint by the readings that the route lists, and
-// leaves it by the route's message.
+// leaves it by the route's message. If it's held, it goes on from the last one into its loop.
 spec fn Side.follows(self, program: Program, trail: Trail) -> Bool {
   @arm.program.value == program
     and trail.departure(0) == Status {}
+    and (if @held is some(leg) {
+      leg.holds(program, trail.departure(@route.waypoints.size), trail.stop(@route.waypoints.size))
+    })
     and every i in 0..@route.waypoints.size {
       reads(program, trail.departure(i), @route.readings_to(i), trail.stop(i))
         and @describes(program, i, trail.stop(i))
@@ -315,6 +401,14 @@ spec fn Side.describes(self, program: Program, i: Int, stop: Status) -> Bool {
       if can_work_to(program, stop, later) { activity_of(program, later) is :working }
     }
     else => state.activity == activity_of(program, stop)
+  }
+}
+
+spec fn Side.readings_to(self, i: Int) -> [Reading] {
+  if @held is some(leg) and i == @route.waypoints.size {
+    leg.readings
+  } else {
+    @route.readings_to(i)
   }
 }
 

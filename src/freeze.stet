@@ -1,6 +1,6 @@
 // The sensors that a check lets freeze.
 import ./meaning
-import ./program { NameId, Program }
+import ./program { Instruction, NameId, Program }
 
 pub table Letter | text: Str {
   a              | "A"
@@ -29,8 +29,12 @@ pub fn on_or_off(is_on: Bool) -> Str {
 
 // Reads options such as `A:belt_empty=on`, and keeps their order.
 pub fn parse_all(options: [Text]) -> List<Freeze> {
+  claim if succeeds { spell(options, result) }
+
   var freezes = List<Freeze>(), given = Set<(Letter, Text)>()
-  for option in options {
+  for position, option in options {
+    invariant spell(options[..position], freezes)
+
     freeze = parse(option) else fail BadFreeze { option, problem: :wrong_form }
     if not given.add((freeze.arm, freeze.sensor)) { fail BadFreeze { option, problem: :repeated } }
     freezes.push(freeze)
@@ -40,6 +44,8 @@ pub fn parse_all(options: [Text]) -> List<Freeze> {
 }
 
 fn parse(option: Str) -> Freeze? {
+  claim if result is some(freeze) { spells(option, freeze) }
+
   (letter, rest) = option.cut(':')
   (sensor, value) = (try rest).cut('=')
   arm = try Letter.all.first_where(arm => arm.text == letter)
@@ -71,12 +77,41 @@ pub fn check_sensors(freezes: [Freeze], arm: Letter, program: Program) {
 
 // In the order of each one's first `sense`, whether or not that can be reached.
 pub fn sensors_of(program: Program) -> List<NameId> {
+  claim has_sensors(result, program.code)
+
   var sensors = List<NameId>(), is_listed = List.filled(program.names.size, false)
-  for instruction in program.code {
+  for address, instruction in program.code {
+    invariant every id, is_set in is_listed {
+      if is_set {
+        any sensor in sensors { sensor == id }
+      }
+    }
+
+    invariant has_sensors(sensors, program.code[..address])
+
     if instruction is :sense(sensor, _) and not replace(edit is_listed[sensor], true) {
       sensors.push(sensor)
     }
   }
 
   sensors
+}
+
+// The rest of this file defines the words that the claims use.
+
+pub spec fn spell(options: [Text], freezes: [Freeze]) -> Bool {
+  freezes.size == options.size and every i, option in options { spells(option, freezes[i]) }
+}
+
+spec fn spells(option: Str, freeze: Freeze) -> Bool {
+  option
+    == (if freeze.arm is :a { "A:" } else { "B:" })
+      + freeze.sensor
+      + if freeze.is_on { "=on" } else { "=off" }
+}
+
+pub spec fn has_sensors(sensors: [NameId], code: [Instruction]) -> Bool {
+  every instruction in code {
+    if instruction is :sense(sensor, _) { sensors.has(sensor) }
+  }
 }

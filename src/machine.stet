@@ -92,7 +92,8 @@ pub fn State.is_like(self, other: State) -> Bool {
 pub fn Machine.edges_from(self, state: Size) -> [Edge] {
   claim result == @outgoing(state)
 
-  @edges[@first_edge(state)..@states[state].edges_end]
+  first = if state == 0 { 0 } else { @states[state - 1].edges_end }
+  @edges[first..@states[state].edges_end]
 }
 
 // The same for claims, which need an answer for any number.
@@ -105,7 +106,13 @@ pub spec fn Machine.outgoing(self, state: Int) -> [Edge] {
 
 // Where a state's edges begin, among all of the machine's.
 pub fn Machine.first_edge(self, state: Size) -> Size {
+  claim result == @edges_before(state)
+
   if state == 0 { 0 } else { @states[state - 1].edges_end }
+}
+
+pub spec fn Machine.edges_before(self, state: Int) -> Int {
+  @states.get(state - 1)?.edges_end else 0
 }
 
 // An edge has a message if its state is sending or receiving, and is silent if it's working.

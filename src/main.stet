@@ -6,7 +6,7 @@ import ./arm { Arm }
 import ./assembler
 import ./bytecode
 import ./checker { Stage, Verdict }
-import ./freeze { BadFreeze, Freeze }
+import ./freeze { BadFreeze, Freeze, spell }
 import ./listing
 import ./meaning { Cell }
 import ./memory { Budget, Limit, OverLimit }
@@ -60,6 +60,15 @@ fn main() -> u8 {
     if result == 0 { were_safe(a, b) }
   }
 
+  // That holds whenever the sensors that its options name freeze.
+  claim after cli.read<Command>(_, _, _, _, _) returned :check(a, b, options) {
+    if result == 0 {
+      any freeze.parse_all(_) returned freezes {
+        spell(options.freezes, freezes) and were_safe_with(a, b, freezes)
+      }
+    }
+  }
+
   // The exit code that `check` chooses is the program's.
   claim after cli.read<Command>(_, _, _, _, _) returned :check(_, _, _) { check called }
   claim after check(_, _, _) returned code { result == code }
@@ -67,7 +76,13 @@ fn main() -> u8 {
   // Any verdict that's printed is right for those programs.
   claim before report.write_verdict(written, _) {
     any cli.read<Command>(_, _, _, _, _) returned command {
-      command is :check(a, b, _) and was_right_for(a, b, written)
+      match command {
+        :check(a, b, options) => any freeze.parse_all(_) returned freezes {
+          spell(options.freezes, freezes) and was_right_for(a, b, freezes, written)
+        }
+        :survey(a, b, _) => was_right_for(a, b, [], written)
+        else => false
+      }
     }
   }
 
@@ -131,7 +146,7 @@ fn conclude(verdict: Verdict) -> u8 {
 }
 
 fn check_files(a_file: cli.File, b_file: cli.File, freezes: [Freeze], budget: Budget) -> Verdict {
-  claim if succeeds { was_right_for(a_file, b_file, result) }
+  claim if succeeds { was_right_for(a_file, b_file, freezes, result) }
 
   (a, b) = load_both(a_file, b_file, freezes, budget) catch Stage(stage) {
     return :undecided(stage)
@@ -233,10 +248,23 @@ spec fn were_safe(a_file: cli.File, b_file: cli.File) -> Bool {
   }
 }
 
-spec fn was_right_for(a_file: cli.File, b_file: cli.File, verdict: Verdict) -> Bool {
+spec fn were_safe_with(a_file: cli.File, b_file: cli.File, freezes: [Freeze]) -> Bool {
+  any load(first, _) returned a {
+    any load(second, _) returned b {
+      first == a_file and second == b_file and Cell { a, b }.is_safe_with(freezes)
+    }
+  }
+}
+
+spec fn was_right_for(
+  a_file: cli.File,
+  b_file: cli.File,
+  freezes: [Freeze],
+  verdict: Verdict,
+) -> Bool {
   verdict is :undecided(_) or any load(first, _) returned a {
     any load(second, _) returned b {
-      first == a_file and second == b_file and verdict.is_right_for(Cell { a, b })
+      first == a_file and second == b_file and verdict.is_right_for(Cell { a, b }, freezes)
     }
   }
 }

@@ -1,26 +1,53 @@
 // Why the machines get stuck whenever the programs do, and after as many messages.
 part of checker
 
-import ../arm { has_message, keeps_activity, keeps_message, path_is_real }
+import ../arm { has_message, keeps_activity, keeps_message, looks_back, path_is_real }
 import ../machine { Edge, StateId, reaches_itself, stays_put }
-import ../meaning { is_waiting, works_to }
+import ../meaning { works_to }
 import ../pairing {
-  PairRun, any_order_of_choices, only_one_message_passes, reaches_next, reaches_start,
+  PairRun, any_order_of_choices, is_at_risk, only_one_message_passes, reaches_next, reaches_start,
+  sees_risk, sees_risk_at_start,
 }
 
 proof fn misses_no_stuck_run(a: Arm, b: Arm, pairing: Pairing) {
   spec cell = Cell { a: a.program, b: b.program }
 
-  require pairing.joins(a, b)
+  require pairing.joins(a, b), pairing.watches(a, b)
 
   claim every run: Run {
-    if cell.is_stuck_run(run) { machines_get_stuck(pairing, cell.message_count(run.earlier)) }
+    if cell.is_run(run) {
+      is_seen(a, b, pairing, run.last, cell.message_count(run.earlier))
+    }
   } by {
+    if is_at_risk(a, b, Position {}) {
+      sees_risk_at_start(pairing, a, b)
+      has_held_run(pairing, PairRun { pairs: [] }, 0)
+    }
+
     reaches_start(pairing)
     reaches_itself(a.machine, a.machine.start)
     reaches_itself(b.machine, b.machine.start)  // This is the same as for A.
     follow_run(a, b, pairing, run, 0, a.unfolded.start, b.unfolded.start, pairing.start())
   }
+}
+
+// If the programs are stuck there, or one can go on to be held while the other waits, so are the
+// machines after as many messages.
+spec fn is_seen(a: Arm, b: Arm, pairing: Pairing, now: Position, messages: Int) -> Bool {
+  (if Cell { a: a.program, b: b.program }.is_stuck(now) { machines_get_stuck(pairing, messages) })
+    and if is_at_risk(a, b, now) { machines_get_held(pairing, messages) }
+}
+
+spec fn machines_get_held(pairing: Pairing, messages: Int) -> Bool {
+  opaque
+  any run: PairRun {
+    pairing.is_held_run(run.pairs) and pairing.message_count(run.pairs) == messages
+  }
+}
+
+proof fn has_held_run(pairing: Pairing, run: PairRun, messages: Int) {
+  require pairing.is_held_run(run.pairs), pairing.message_count(run.pairs) == messages
+  claim machines_get_held(pairing, messages)
 }
 
 spec fn machines_get_stuck(pairing: Pairing, messages: Int) -> Bool {
@@ -47,6 +74,7 @@ spec fn is_followed(
     and pairing.can_reach(from, messages)
     and a.machine.reaches(from.a, a.state_of[in_a])
     and b.machine.reaches(from.b, b.state_of[in_b])
+    and if is_at_risk(a, b, now) { machines_get_held(pairing, messages) }
 }
 
 proof fn follow_run(
@@ -62,8 +90,8 @@ proof fn follow_run(
   spec cell = Cell { a: a.program, b: b.program }
 
   require pairing.joins(a, b),
+    pairing.watches(a, b),
     cell.is_run(run),
-    cell.is_stuck(run.last),
     0 <= done <= run.earlier.size
   require is_followed(
     a,
@@ -77,17 +105,19 @@ proof fn follow_run(
   )
   decreases run.earlier.size - done
 
-  claim machines_get_stuck(pairing, cell.message_count(run.earlier))
+  claim is_seen(a, b, pairing, run.last, cell.message_count(run.earlier))
 
   (now, next) = (run.at(done), run.at(done + 1))
   messages = cell.message_count(run.earlier[..done])
   if done == run.earlier.size {
-    stays_stuck(a, b, pairing, now, in_a, in_b, from, messages)
+    if cell.is_stuck(now) { stays_stuck(a, b, pairing, now, in_a, in_b, from, messages) }
   } else if works_to(a.program, now.a, next.a) and next.b == now.b {
+    was_at_risk(a, b, now, next)
     keeps_work(a, from.a, in_a, now.a, next.a)
     follow_run(a, b, pairing, run, done + 1, a.after_work(in_a, now.a, next.a), in_b, from)
   } else if works_to(b.program, now.b, next.b) and next.a == now.a {
     // This is the same as for A.
+    was_at_risk(a, b, now, next)
     keeps_work(b, from.b, in_b, now.b, next.b)
     follow_run(a, b, pairing, run, done + 1, in_a, b.after_work(in_b, now.b, next.b), from)
   } else {
@@ -97,7 +127,7 @@ proof fn follow_run(
         if is_same_name(a.program, x, b.program, y)
             and passes(a.program, now.a, x, next.a)
             and passes(b.program, now.b, y, next.b) {
-          machines_get_stuck(pairing, cell.message_count(run.earlier))
+          is_seen(a, b, pairing, run.last, cell.message_count(run.earlier))
         }
       }
     } by {
@@ -109,6 +139,15 @@ proof fn follow_run(
       })
     }
   }
+}
+
+proof fn was_at_risk(a: Arm, b: Arm, now: Position, next: Position) {
+  require (works_to(a.program, now.a, next.a) and next.b == now.b)
+    or (works_to(b.program, now.b, next.b) and next.a == now.a)
+  claim if is_at_risk(a, b, next) { is_at_risk(a, b, now) }
+
+  if works_to(a.program, now.a, next.a) { looks_back(a, now.a, next.a) }
+  if works_to(b.program, now.b, next.b) { looks_back(b, now.b, next.b) }
 }
 
 proof fn keeps_work(arm: Arm, start: StateId, state: Int, from: Status, to: Status) {
@@ -136,7 +175,8 @@ proof fn follow_message(
 ) {
   spec (to_a, to_b) = (a.unfolded.target_of(in_a, x), b.unfolded.target_of(in_b, y))
 
-  require pairing.joins(a, b), is_followed(a, b, pairing, now, in_a, in_b, from, messages)
+  require pairing.joins(a, b), pairing.watches(a, b)
+  require is_followed(a, b, pairing, now, in_a, in_b, from, messages)
   require is_sending(a.program, now.a) != is_sending(b.program, now.b),
     is_same_name(a.program, x, b.program, y)
   require passes(a.program, now.a, x, next.a), passes(b.program, now.b, y, next.b)
@@ -169,6 +209,21 @@ proof fn follow_message(
   )
   reaches_next(pairing, pair, to, messages)
   reaches_itself(a.machine, to.a)
+  if is_at_risk(a, b, next) {
+    sees_risk(pairing, a, b, now, in_a, in_b, x, y, next)
+    holds_after(pairing, pair, messages)
+  }
+}
+
+proof fn holds_after(pairing: Pairing, pair: Pair, messages: Int) {
+  require pairing.can_reach(pair, messages), pairing.can_hold_after(pair)
+  claim machines_get_held(pairing, messages + 1)
+
+  prove every run: PairRun {
+    if pairing.is_run_to(run.pairs, pair, messages) { machines_get_held(pairing, messages + 1) }
+  } by {
+    has_held_run(pairing, run, messages + 1)
+  }
 }
 
 // Once both arms have settled, the machines are stuck too.

@@ -2,7 +2,7 @@
 part of checker
 
 import ../arm { first_step, keeps_path, keeps_ways }
-import ../machine { Machine, path_extends }
+import ../machine { Machine, path_extends, paths_join }
 import ../meaning { Steps, works_within }
 import ../route { can_read, can_visit, departure, is_next, reading_is_work }
 
@@ -92,57 +92,200 @@ proof fn ends_stuck(pairing: Pairing, for_a: [Waypoint], for_b: [Waypoint], pair
   claim are_stops(pairing, for_a + [at_a], for_b + [at_b])
 }
 
-proof fn exchange_is_real(exchange: Exchange, pairing: Pairing) {
+// Both machines can visit their waypoints, with this many messages. The held arm has no more, and
+// its partner has one where it waits.
+spec fn are_held_stops(
+  pairing: Pairing,
+  for_a: [Waypoint],
+  for_b: [Waypoint],
+  held: Letter,
+  last: Int,
+) -> Bool {
+  last >= 0
+    and for_a.size == last + Int(held is :b)
+    and for_b.size == last + Int(held is :a)
+    and can_visit(pairing.a, for_a)
+    and can_visit(pairing.b, for_b)
+    and (every i in 0..last { meet(pairing, for_a[i], for_b[i]) })
+    and if held is :a {
+      waits_at(pairing.b, for_b[last].state)
+    } else {
+      waits_at(pairing.a, for_a[last].state)
+    }
+}
+
+spec fn waits_at(machine: Machine, state: StateId) -> Bool {
+  machine.is_doing(state, :sending) or machine.is_doing(state, :receiving)
+}
+
+proof fn ends_held(
+  pairing: Pairing,
+  for_a: [Waypoint],
+  for_b: [Waypoint],
+  pair: Pair,
+  held: Letter,
+  wait: StateId,
+) {
+  spec last = Waypoint { state: wait, message: none }
+
+  require lead_to(pairing, for_a, for_b, pair)
+  require if held is :a {
+    pairing.b.reaches(pair.b, wait) and waits_at(pairing.b, wait)
+  } else {
+    pairing.a.reaches(pair.a, wait) and waits_at(pairing.a, wait)
+  }
+
+  claim if held is :a {
+    are_held_stops(pairing, for_a, for_b + [last], held, for_a.size)
+  } else {
+    are_held_stops(pairing, for_a + [last], for_b, held, for_a.size)
+  }
+
+  if held is :a {
+    paths_join(pairing.b, departure(pairing.b, for_b, for_b.size), pair.b, wait)
+    adds_waypoint(pairing.b, for_b, last)
+  } else {
+    paths_join(pairing.a, departure(pairing.a, for_a, for_a.size), pair.a, wait)
+    adds_waypoint(pairing.a, for_a, last)
+  }
+}
+
+spec fn ends_route(leg: HeldLeg, arm: Arm, traced: Route) -> Bool {
+  are_among(leg.freezes, arm.holds.freezes)
+    and leg.always_holds(arm, traced.departure(arm, traced.waypoints.size))
+}
+
+// Its routes have been traced through the programs, from waypoints that the machines can visit.
+spec fn Exchange.is_traced(self, pairing: Pairing) -> Bool {
+  (for_a, for_b) = (@a.route.waypoints, @b.route.waypoints)
+  @a.route.is_traced(@a.arm) and @b.route.is_traced(@b.arm) and match (@a.held, @b.held) {
+    (none, none) => are_stops(pairing, for_a, for_b)
+    (some(leg), none) =>
+      ends_route(leg, @a.arm, @a.route) and are_held_stops(pairing, for_a, for_b, :a, for_a.size)
+    (none, some(leg)) =>
+      ends_route(leg, @b.arm, @b.route) and are_held_stops(pairing, for_a, for_b, :b, for_b.size)
+    (some(_), some(_)) => false
+  }
+}
+
+proof fn exchange_is_real(exchange: Exchange, pairing: Pairing, freezes: [Freeze]) {
   spec (a, b) = (exchange.a, exchange.b)
   spec cell = Cell { a: a.arm.program, b: b.arm.program }
-  spec last = a.route.waypoints.size - 1
 
-  require pairing.joins(a.arm, b.arm), are_stops(pairing, a.route.waypoints, b.route.waypoints)
-  require a.route.is_traced(a.arm), b.route.is_traced(b.arm)
+  require pairing.joins(a.arm, b.arm), exchange.is_traced(pairing)
+  require a.arm.holds.freezes == own(freezes, :a), b.arm.holds.freezes == own(freezes, :b)
 
-  claim exchange.is_real(cell) and gets_stuck(cell, last)
+  claim exchange.is_real(cell)
+    and exchange.only_names(freezes)
+    and exchange.ends_a_run(cell, freezes)
 
-  has_trail(a, last + 1)
-  has_trail(b, last + 1)
+  prove exchange.only_names(freezes)
+  has_whole_trail(a)
+  has_whole_trail(b)
   prove every in_a: Trail {
     every in_b: Trail {
-      if a.has_walked(in_a, last + 1) and b.has_walked(in_b, last + 1) {
-        exchange.happens(cell, in_a, in_b) and gets_stuck(cell, last)
+      if a.has_finished(in_a) and b.has_finished(in_b) {
+        exchange.happens(cell, in_a, in_b) and exchange.ends_a_run(cell, freezes)
       }
     }
   } by {
     exchange_happens(exchange, pairing, in_a, in_b)
-    reaches_stop(exchange, cell, in_a, in_b, last)
+    makes_stuck_run(exchange, cell, freezes, in_a, in_b)
   }
 }
 
-spec fn gets_stuck(cell: Cell, messages: Int) -> Bool {
-  any run: Run {
-    cell.is_stuck_run(run) and cell.message_count(run.earlier) == messages
+spec fn Exchange.ends_a_run(self, cell: Cell, freezes: [Freeze]) -> Bool {
+  if @needs_freezing() {
+    gets_stuck_with(cell, freezes, @message_count())
+  } else {
+    gets_stuck(cell, @message_count())
   }
 }
 
 proof fn exchange_happens(exchange: Exchange, pairing: Pairing, in_a: Trail, in_b: Trail) {
   spec (a, b) = (exchange.a, exchange.b)
   spec cell = Cell { a: a.arm.program, b: b.arm.program }
-  spec last = a.route.waypoints.size - 1
+  spec last = a.message_count()
 
-  require pairing.joins(a.arm, b.arm), are_stops(pairing, a.route.waypoints, b.route.waypoints)
-  require a.route.is_traced(a.arm), b.route.is_traced(b.arm)
-  require a.has_walked(in_a, last + 1), b.has_walked(in_b, last + 1)
+  require pairing.joins(a.arm, b.arm), exchange.is_traced(pairing)
+  require a.has_finished(in_a), b.has_finished(in_b)
 
   claim exchange.happens(cell, in_a, in_b)
 
+  prove last >= 0 and b.message_count() == last
   prove a.follows(cell.a, in_a) and b.follows(cell.b, in_b)
   prove every i in 0..last {
     exchange.passes_message(cell, i, Position { a: in_a.stop(i), b: in_b.stop(i) })
   } by {
     prove meet(pairing, a.route.waypoints[i], b.route.waypoints[i])
+    prove a.describes(cell.a, i, in_a.stop(i)) and b.describes(cell.b, i, in_b.stop(i))
   }
 
-  prove is_next(pairing.a, a.route.waypoints, last) and is_next(pairing.b, b.route.waypoints, last)
   end = Position { a: in_a.stop(last), b: in_b.stop(last) }
-  programs_are_stuck(a.arm, b.arm, pairing, end, a.route.stop(last), b.route.stop(last))
+  if a.held is not none {
+    prove b.describes(cell.b, last, end.b)
+  } else if b.held is not none {
+    prove a.describes(cell.a, last, end.a)
+  } else {
+    prove is_next(pairing.a, a.route.waypoints, last)
+      and is_next(pairing.b, b.route.waypoints, last)
+    programs_are_stuck(a.arm, b.arm, pairing, end, a.route.stop(last), b.route.stop(last))
+  }
+
+  prove exchange.is_stuck_at(cell, end)
+}
+
+// The trail follows the whole route, and any leg into a loop.
+spec fn Side.has_finished(self, trail: Trail) -> Bool {
+  @follows(@arm.program, trail)
+    and every i in 0..@route.waypoints.size { @arm.has(@route.stop(i), trail.stop(i)) }
+}
+
+spec fn Side.can_finish(self) -> Bool {
+  any trail: Trail { @has_finished(trail) }
+}
+
+proof fn has_whole_trail(side: Side) {
+  spec (arm, route, count) = (side.arm, side.route, side.route.waypoints.size)
+
+  require can_visit(arm.machine, route.waypoints), route.is_traced(arm)
+  require if side.held is some(leg) {
+    ends_route(leg, arm, route) and (count == 0 or side.message(count - 1) is not none)
+  }
+
+  claim side.can_finish()
+
+  has_trail(side, count)
+  prove every trail: Trail {
+    if side.has_walked(trail, count) { side.can_finish() }
+  } by {
+    if side.held is some(leg) {
+      prove any stop: Status { leg.holds(arm.program, trail.departure(count), stop) }
+      prove every stop: Status {
+        if leg.holds(arm.program, trail.departure(count), stop) { side.can_finish() }
+      } by {
+        finishes(side, trail, stop)
+      }
+    } else {
+      finishes(side, trail, Status {})
+    }
+  }
+}
+
+proof fn finishes(side: Side, trail: Trail, stop: Status) {
+  spec count = side.route.waypoints.size
+
+  require side.has_walked(trail, count)
+  require if side.held is some(leg) { leg.holds(side.arm.program, trail.departure(count), stop) }
+
+  claim side.can_finish()
+
+  whole = Trail { ..trail, stops: trail.stops + [stop] }
+  prove every i in 0..count {
+    side.is_leg(i, whole.departure(i), whole.stop(i), whole.departure(i + 1))
+  }
+
+  prove side.has_finished(whole)
 }
 
 // The program gets to a waypoint by the route's readings, and leaves by its message.
@@ -159,7 +302,7 @@ spec fn Side.has_walked(self, trail: Trail, count: Int) -> Bool {
   trail.stops.size == count
     and trail.departures.size == count + 1
     and trail.departure(0) == Status {}
-    and (count == @route.waypoints.size
+    and ((count > 0 and @message(count - 1) is none)
       or @arm.has(@route.departure(@arm, count), trail.departure(count)))
     and every i in 0..count {
       @is_leg(i, trail.departure(i), trail.stop(i), trail.departure(i + 1))
@@ -348,7 +491,7 @@ spec fn can_reach(cell: Cell, position: Position, messages: Int) -> Bool {
 proof fn reaches_stop(exchange: Exchange, cell: Cell, a: Trail, b: Trail, i: Int) {
   spec stop = Position { a: a.stop(i), b: b.stop(i) }
 
-  require exchange.happens(cell, a, b), 0 <= i < exchange.a.route.waypoints.size
+  require exchange.happens(cell, a, b), 0 <= i <= exchange.message_count()
   decreases i
 
   claim can_reach(cell, stop, i)
@@ -364,8 +507,8 @@ proof fn reaches_stop(exchange: Exchange, cell: Cell, a: Trail, b: Trail, i: Int
     run_extends(cell, previous, start, i - 1)
   }
 
-  reading_is_work(cell.a, start.a, exchange.a.route.readings_to(i), stop.a)
-  reading_is_work(cell.b, start.b, exchange.b.route.readings_to(i), stop.b)
+  reading_is_work(cell.a, start.a, exchange.a.readings_to(i), stop.a)
+  reading_is_work(cell.b, start.b, exchange.b.readings_to(i), stop.b)
   prove every in_a: Steps {
     every in_b: Steps {
       if works_within(cell.a, start.a, stop.a, in_a.count)
