@@ -13,7 +13,7 @@ import ./memory { Budget, Limit, OverLimit }
 import ./program { Program }
 import ./report
 import ./search
-import ./survey { try_freezes }
+import ./survey { survives_each_freeze, try_freezes }
 
 // Checks that two robot arms' programs can't leave either arm waiting for good.
 type Command =
@@ -83,6 +83,18 @@ fn main() -> u8 {
         :survey(a, b, _) => was_right_for(a, b, [], written)
         else => false
       }
+    }
+  }
+
+  // `survey` exits with 0 only if they can't get stuck, even if any one sensor freezes.
+  claim after cli.read<Command>(_, _, _, _, _) returned :survey(a, b, _) {
+    if result == 0 { were_safe(a, b) and survived_each_freeze(a, b) }
+  }
+
+  // Each of its lines has a verdict that's right for that freeze.
+  claim before report.describe_finding(tried, verdict) {
+    any cli.read<Command>(_, _, _, _, _) returned command {
+      command is :survey(a, b, _) and was_right_for(a, b, [tried], verdict)
     }
   }
 
@@ -252,6 +264,14 @@ spec fn were_safe_with(a_file: cli.File, b_file: cli.File, freezes: [Freeze]) ->
   any load(first, _) returned a {
     any load(second, _) returned b {
       first == a_file and second == b_file and Cell { a, b }.is_safe_with(freezes)
+    }
+  }
+}
+
+spec fn survived_each_freeze(a_file: cli.File, b_file: cli.File) -> Bool {
+  any load(first, _) returned a {
+    any load(second, _) returned b {
+      first == a_file and second == b_file and survives_each_freeze(Cell { a, b })
     }
   }
 }

@@ -1,12 +1,12 @@
 import random
 import ./helpers { plenty, program_of }
-import ./model { Cell }
+import ./model
 import ./samples
 
 test "each sensor is tried at both values, and each verdict agrees with the model" (seed: u64) {
   var rng = random.new(seed)
   polling = samples.with_two_sensors(edit rng, samples.polling_program(edit rng))
-  cell = Cell {
+  cell = model.Cell {
     a: program_of(polling),
     b: program_of("x: receive a -> x, b; y: sense u -> y; jump x"),
   }
