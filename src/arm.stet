@@ -98,27 +98,7 @@ fn risky_edges(
   budget.check(reduction.machine.edges.size)
   var is_risky = List.filled(reduction.machine.edges.size, false)
   for state, reduced in reduction.state_of {
-    invariant every done in 0..state {
-      marks_edges(
-        unfolded.outgoing(done),
-        holds,
-        reduction.machine,
-        reduction.state_of[done],
-        is_risky,
-      )
-    }
-
     for position, edge in unfolded.edges_from(state) {
-      invariant every done in 0..state {
-        marks_edges(
-          unfolded.outgoing(done),
-          holds,
-          reduction.machine,
-          reduction.state_of[done],
-          is_risky,
-        )
-      }
-
       invariant marks_edges(
         unfolded.outgoing(state)[..position],
         holds,

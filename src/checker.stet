@@ -192,14 +192,12 @@ fn held_routes(
     }
   }
 
-  spec messages = pairing.message_count(path)
   (held, after) = pairing.hold_at_end(path)
   var (for_a, for_b) = waypoints(pairing, path, budget)
   wait = if held is :a { b.machine.first_wait(after.b) } else { a.machine.first_wait(after.a) }
   proof ends_held(pairing, for_a, for_b, after, held, wait)
   last = Waypoint { state: wait, message: none }
   if held is :a { for_b.push(last) } else { for_a.push(last) }
-  prove are_held_stops(pairing, for_a, for_b, held, messages)
 
   (route_a, route_b) = trace_both(a, b, for_a, for_b, budget)
   remaining = budget.less(route_a.bytes() + route_b.bytes())
@@ -248,8 +246,6 @@ fn waypoints(
   for_a.reserve_exact(path.size + 1)
   for_b.reserve_exact(path.size + 1)
 
-  proof reaches_itself(pairing.a, pairing.a.start)
-  proof reaches_itself(pairing.b, pairing.b.start)
   for position, pair in path {
     invariant for_a.size
       == pairing.message_count(path[..position]) + Int(is_stuck and position == path.size)

@@ -32,9 +32,7 @@ pub fn parse_all(options: [Text]) -> List<Freeze> {
   claim if succeeds { spell(options, result) }
 
   var freezes = List<Freeze>(), given = Set<(Letter, Text)>()
-  for position, option in options {
-    invariant spell(options[..position], freezes)
-
+  for option in options {
     freeze = parse(option) else fail BadFreeze { option, problem: :wrong_form }
     if not given.add((freeze.arm, freeze.sensor)) { fail BadFreeze { option, problem: :repeated } }
     freezes.push(freeze)
@@ -80,15 +78,7 @@ pub fn sensors_of(program: Program) -> List<NameId> {
   claim has_sensors(result, program.code)
 
   var sensors = List<NameId>(), is_listed = List.filled(program.names.size, false)
-  for address, instruction in program.code {
-    invariant every id, is_set in is_listed {
-      if is_set {
-        any sensor in sensors { sensor == id }
-      }
-    }
-
-    invariant has_sensors(sensors, program.code[..address])
-
+  for instruction in program.code {
     if instruction is :sense(sensor, _) and not replace(edit is_listed[sensor], true) {
       sensors.push(sensor)
     }

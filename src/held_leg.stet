@@ -79,8 +79,6 @@ fn Scout.go_round(edit self, arm: Arm, frozen: Readings) {
     invariant @keeps_tree(old self, arm)
 
     for way, edge in arm.unfolded.edges_from(state) {
-      invariant @keeps_tree(old self, arm) and @has_reached(state)
-
       if edge.message is none
           and frozen.allow(arm.program, arm.unfolded.states[state].address, way) {
         @reach(edge.target, state)

@@ -112,9 +112,6 @@ fn frozen_machine(program: Program, unfolded: Machine, readings: Readings) -> Ma
   var frozen = Machine.new()
   for id, state in unfolded.states {
     invariant frozen.states.size == id and frozen.pending().is_empty()
-    invariant every done in 0..id {
-      is_frozen_state(program, readings.freezes, unfolded, frozen, done)
-    }
 
     spec before = frozen
     if state.activity is not :working {

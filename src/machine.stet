@@ -168,8 +168,6 @@ pub fn Machine.find_waits(self) -> List<Bool> {
 
   var can_wait = List<Bool>()
   for id, state in @states {
-    invariant can_wait.size == id and every done in 0..id { @has_wait(can_wait, done) }
-
     can_wait.push(
       if state.activity is :working {
         @edges_from(id).any(edge => can_wait[edge.target])
@@ -188,10 +186,7 @@ pub fn Machine.first_wait(self, from: StateId) -> StateId {
 
   can_wait = @find_waits()
   var state = from
-  proof reaches_itself(self, from)
   while not @is_waiting(state) {
-    invariant @reaches(from, state)
-
     edge = @edges_from(state).first_where(edge => can_wait[edge.target])
     next = edge?.target else panic("the arm can wait")
     proof path_extends(self, from, state, next)

@@ -143,7 +143,7 @@ fn Scout.read_back(
   var state = end
   spec var ahead = List<Reading>()
   while state != root {
-    invariant @has_reached(state) and arm.unfolded.reaches(state, end)
+    // The readings so far take the program from here to the end.
     invariant always_reads(arm, state, ahead, end)
 
     // The path is walked backward, so the readings from here on were pushed last one first.

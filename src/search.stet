@@ -170,8 +170,6 @@ fn Search.find_hold(self, layer_start: Size) -> Size? {
   if not @pairing.has_threat() { return none }
 
   for number in layer_start..@found.pairs.size {
-    invariant hold_none(@pairing, @found.pairs, number)
-
     if @pairing.held_after(@found.pairs[number]) is not none { return number }
   }
 

@@ -116,12 +116,10 @@ proof fn follow_run(
     keeps_work(a, from.a, in_a, now.a, next.a)
     follow_run(a, b, pairing, run, done + 1, a.after_work(in_a, now.a, next.a), in_b, from)
   } else if works_to(b.program, now.b, next.b) and next.a == now.a {
-    // This is the same as for A.
     was_at_risk(a, b, now, next)
-    keeps_work(b, from.b, in_b, now.b, next.b)
+    keeps_work(b, from.b, in_b, now.b, next.b)  // This is the same as for A.
     follow_run(a, b, pairing, run, done + 1, in_a, b.after_work(in_b, now.b, next.b), from)
   } else {
-    prove cell.passes_message(now, next)
     prove every x: NameId {
       every y: NameId {
         if is_same_name(a.program, x, b.program, y)
@@ -147,6 +145,8 @@ proof fn was_at_risk(a: Arm, b: Arm, now: Position, next: Position) {
   claim if is_at_risk(a, b, next) { is_at_risk(a, b, now) }
 
   if works_to(a.program, now.a, next.a) { looks_back(a, now.a, next.a) }
+
+  // This is the same as for A.
   if works_to(b.program, now.b, next.b) { looks_back(b, now.b, next.b) }
 }
 
@@ -218,12 +218,6 @@ proof fn follow_message(
 proof fn holds_after(pairing: Pairing, pair: Pair, messages: Int) {
   require pairing.can_reach(pair, messages), pairing.can_hold_after(pair)
   claim machines_get_held(pairing, messages + 1)
-
-  prove every run: PairRun {
-    if pairing.is_run_to(run.pairs, pair, messages) { machines_get_held(pairing, messages + 1) }
-  } by {
-    has_held_run(pairing, run, messages + 1)
-  }
 }
 
 // Once both arms have settled, the machines are stuck too.

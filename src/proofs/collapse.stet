@@ -249,15 +249,5 @@ proof fn faithful_when_done(last: Progress, reduced: Machine) {
 
   prove loses_no_step(original, reduced, state_of)
 
-  prove every from in 0..state_of.size {
-    every i, edge in reduced.outgoing(state_of[from]) {
-      if reduced.is_doing(state_of[from], :working) {
-        can_enter(original, state_of, from, edge.target)
-      }
-    }
-  } by {
-    prove original.reaches(from, last.reduced.outgoing(state_of[from])[i].target)
-  }
-
   faithful_by_steps(original, reduced, state_of)
 }

@@ -140,14 +140,6 @@ proof fn ends_held(
   } else {
     are_held_stops(pairing, for_a + [last], for_b, held, for_a.size)
   }
-
-  if held is :a {
-    paths_join(pairing.b, departure(pairing.b, for_b, for_b.size), pair.b, wait)
-    adds_waypoint(pairing.b, for_b, last)
-  } else {
-    paths_join(pairing.a, departure(pairing.a, for_a, for_a.size), pair.a, wait)
-    adds_waypoint(pairing.a, for_a, last)
-  }
 }
 
 spec fn ends_route(leg: HeldLeg, arm: Arm, traced: Route) -> Bool {
@@ -179,7 +171,6 @@ proof fn exchange_is_real(exchange: Exchange, pairing: Pairing, freezes: [Freeze
     and exchange.only_names(freezes)
     and exchange.ends_a_run(cell, freezes)
 
-  prove exchange.only_names(freezes)
   has_whole_trail(a)
   has_whole_trail(b)
   prove every in_a: Trail {
@@ -260,14 +251,11 @@ proof fn has_whole_trail(side: Side) {
     if side.has_walked(trail, count) { side.can_finish() }
   } by {
     if side.held is some(leg) {
-      prove any stop: Status { leg.holds(arm.program, trail.departure(count), stop) }
       prove every stop: Status {
         if leg.holds(arm.program, trail.departure(count), stop) { side.can_finish() }
       } by {
         finishes(side, trail, stop)
       }
-    } else {
-      finishes(side, trail, Status {})
     }
   }
 }
@@ -281,10 +269,6 @@ proof fn finishes(side: Side, trail: Trail, stop: Status) {
   claim side.can_finish()
 
   whole = Trail { ..trail, stops: trail.stops + [stop] }
-  prove every i in 0..count {
-    side.is_leg(i, whole.departure(i), whole.stop(i), whole.departure(i + 1))
-  }
-
   prove side.has_finished(whole)
 }
 

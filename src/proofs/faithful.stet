@@ -156,10 +156,6 @@ pub proof fn mirror_is_faithful(original: Machine, merged: Machine, state_of: [S
   require state_of.get(original.start) == merged.start
   claim is_faithful(original, merged, state_of)
 
-  prove every from, reduced_from in state_of {
-    can_arrive(original, merged, state_of, from, reduced_from)
-  }
-
   prove every from in 0..state_of.size {
     every i, edge in merged.outgoing(state_of[from]) {
       if merged.is_doing(state_of[from], :working) {

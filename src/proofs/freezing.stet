@@ -32,9 +32,6 @@ pub proof fn looks_back(arm: Arm, from: Status, next: Status) {
 
 pub proof fn works_nowhere(program: Program, frozen: [Freeze], status: Status) {
   claim can_work_to(program, status, status) and can_work_frozen(program, frozen, status, status)
-
-  has_steps(program, status, status, Steps { count: 0 })
-  has_frozen_steps(program, frozen, status, status, Steps { count: 0 })
 }
 
 proof fn has_frozen_steps(
@@ -187,13 +184,11 @@ proof fn held_is_marked(arm: Arm, state: Int) {
 
   claim arm.holds.is_marked(state)
 
-  prove arm.holds.misses_none(arm.program, arm.unfolded)
   prove every id in 0..frozen.states.size {
     every edge in frozen.outgoing(id) {
       if arm.has_held(id) and frozen.is_doing(id, :working) { arm.has_held(edge.target) }
     }
   } by {
-    prove is_frozen_state(arm.program, arm.holds.freezes, arm.unfolded, frozen, id)
     held_step(arm, id, edge)
   }
 
@@ -203,8 +198,6 @@ proof fn held_is_marked(arm: Arm, state: Int) {
     holds_along(frozen, state, end, id => arm.has_held(id))
     held_is_working(arm, end)
   }
-
-  prove not can_escape(frozen, state)
 }
 
 proof fn held_is_working(arm: Arm, state: Int) {
@@ -217,7 +210,6 @@ proof fn held_is_working(arm: Arm, state: Int) {
     }
   } by {
     works_nowhere(arm.program, arm.holds.freezes, status)
-    keeps_ways(arm, state, status)
   }
 }
 
@@ -251,10 +243,8 @@ pub proof fn flags_hold(arm: Arm, state: Int, from: Status, message: NameId, to:
   claim arm.has(next, to)
     and arm.is_risk(arm.state_of[state], Edge { message, target: arm.state_of[next] })
 
-  keeps_ways(arm, state, from)
   keeps_message(arm, state, from, message, to)
   marks_hold(arm, next, to)
-  prove arm.unfolded.outgoing(state).has(Edge { message, target: next })
   prove marks_edges(
     arm.unfolded.outgoing(state),
     arm.holds,

@@ -18,15 +18,10 @@ proof fn misses_no_frozen_run(a: Arm, b: Arm, pairing: Pairing, freezes: [Freeze
   } by {
     misses_no_stuck_run(a, b, pairing)
     (end, messages) = (chosen.run.last, cell.message_count(chosen.run.earlier))
-    has_run(cell, chosen.run, messages)
-    prove are_among(own(chosen.frozen, :a), a.holds.freezes)
-      and are_among(own(chosen.frozen, :b), b.holds.freezes)
     if waits_on_b(cell, own(chosen.frozen, :b), end) {
       b_is_held_or_stuck(a, b, own(chosen.frozen, :b), end, messages)
     } else if waits_on_a(cell, own(chosen.frozen, :a), end) {
       a_is_held_or_stuck(a, b, own(chosen.frozen, :a), end, messages)
-    } else {
-      prove cell.is_stuck_run(chosen.run)
     }
   }
 }
@@ -57,15 +52,10 @@ proof fn b_is_held_or_stuck(a: Arm, b: Arm, frozen: [Freeze], now: Position, mes
     prove every later: Status {
       if can_work_to(cell.b, now.b, later) { can_work_frozen(cell.b, frozen, now.b, later) }
     } by {
-      prove frozen.size == 0 or b.holds.freezes.has(frozen[0])
       none_keep_all_paths(cell.b, frozen, now.b, later)
     }
-
-    prove cell.is_stuck(now)
   } else if is_held(cell.b, b.holds.freezes, now.b) {
     works_nowhere(cell.a, frozen, now.a)
-    works_nowhere(cell.b, frozen, now.b)
-    prove b.can_be_held(now.b) and a.can_wait(now.a)
   } else {
     prove every later: Status {
       if can_work_frozen(cell.b, b.holds.freezes, now.b, later)
@@ -74,7 +64,6 @@ proof fn b_is_held_or_stuck(a: Arm, b: Arm, frozen: [Freeze], now: Position, mes
       }
     } by {
       fewer_keep_paths(cell.b, frozen, b.holds.freezes, now.b, later)
-      works_nowhere(cell.a, frozen, now.a)
       stops_stuck(cell, now, Position { a: now.a, b: later }, messages)
     }
   }
@@ -94,15 +83,10 @@ proof fn a_is_held_or_stuck(a: Arm, b: Arm, frozen: [Freeze], now: Position, mes
     prove every later: Status {
       if can_work_to(cell.a, now.a, later) { can_work_frozen(cell.a, frozen, now.a, later) }
     } by {
-      prove frozen.size == 0 or a.holds.freezes.has(frozen[0])
       none_keep_all_paths(cell.a, frozen, now.a, later)
     }
-
-    prove cell.is_stuck(now)
   } else if is_held(cell.a, a.holds.freezes, now.a) {
-    works_nowhere(cell.a, frozen, now.a)
     works_nowhere(cell.b, frozen, now.b)
-    prove a.can_be_held(now.a) and b.can_wait(now.b)
   } else {
     prove every later: Status {
       if can_work_frozen(cell.a, a.holds.freezes, now.a, later)
@@ -111,7 +95,6 @@ proof fn a_is_held_or_stuck(a: Arm, b: Arm, frozen: [Freeze], now: Position, mes
       }
     } by {
       fewer_keep_paths(cell.a, frozen, a.holds.freezes, now.a, later)
-      works_nowhere(cell.b, frozen, now.b)
       stops_stuck(cell, now, Position { a: later, b: now.b }, messages)
     }
   }
@@ -139,7 +122,6 @@ proof fn stops_stuck(cell: Cell, from: Position, to: Position, messages: Int) {
 
   stays_stopped(cell.a, to.a)
   stays_stopped(cell.b, to.b)
-  prove cell.is_stuck(to)
 }
 
 proof fn stays_stopped(program: Program, now: Status) {
@@ -162,12 +144,10 @@ proof fn makes_stuck_run(exchange: Exchange, cell: Cell, freezes: [Freeze], a: T
   reaches_stop(exchange, cell, a, b, last)
   if exchange.a.held is some(leg) {
     never_passes(cell.a, leg.freezes, own(freezes, :a), end.a)
-    prove cell.is_stuck_while(freezes, end)
     freezes_at_end(cell, freezes, end, last)
   } else if exchange.b.held is some(leg) {
     never_passes(cell.b, leg.freezes, own(freezes, :b), end.b)
-    prove cell.is_stuck_while(freezes, end)
-    freezes_at_end(cell, freezes, end, last)
+    freezes_at_end(cell, freezes, end, last)  // This is the same as for A.
   }
 }
 

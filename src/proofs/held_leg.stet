@@ -40,7 +40,6 @@ proof fn holds_if_trapped(arm: Arm, scout: Scout, leg: HeldLeg, from: StateId, e
       stop.address == leg.address and is_held(arm.program, leg.freezes, stop)
     }
   } by {
-    keeps_ways(arm, end, stop)
     prove every later: Status {
       every steps: Steps {
         if works_frozen_within(arm.program, leg.freezes, stop, later, steps.count) {
@@ -49,12 +48,6 @@ proof fn holds_if_trapped(arm: Arm, scout: Scout, leg: HeldLeg, from: StateId, e
       }
     } by {
       works_on(arm, scout, leg.freezes, end, stop, later, steps.count)
-    }
-
-    prove every later: Status {
-      if can_work_frozen(arm.program, leg.freezes, stop, later) {
-        work(arm.program, later, false) is not none
-      }
     }
   }
 }

@@ -33,21 +33,13 @@ proof fn ends_somewhere(frozen: Machine, groups: Components, is_in_loop: [Bool],
   claim can_end(frozen, is_in_loop, state)
 
   label = groups.labels[state]
-  prove is_group(frozen, groups, label)
-  prove frozen.reaches(state, state)
   if groups.members(label).first_where(member => not is_inner(frozen, groups.labels, member))
       is some(member) {
-    prove frozen.reaches(state, member)
     if frozen.is_doing(member, :working)
         and frozen.outgoing(member).first_where(edge => groups.labels.get(edge.target) != label)
           is some(exit) {
       path_extends(frozen, state, member, exit.target)
       ends_somewhere(frozen, groups, is_in_loop, exit.target)
-      prove every end in 0..frozen.states.size {
-        if frozen.reaches(exit.target, end) { frozen.reaches(state, end) }
-      } by {
-        paths_join(frozen, state, exit.target, end)
-      }
     }
   }
 }

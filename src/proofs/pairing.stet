@@ -122,7 +122,7 @@ pub proof fn sees_risk(
   claim pairing.can_hold_after(Pair { a: a.state_of[in_a], b: b.state_of[in_b] })
 
   if a.can_be_held(next.a) and b.can_wait(next.b) {
-    flags_hold(a, in_a, now.a, x, next.a)
+    flags_hold(a, in_a, now.a, x, next.a)  // A's message is flagged, and B can wait after its own.
     if pairing.to_a is some(threat) { finds_wait(b, threat.partner_can_wait, to_b, next.b) }
   } else {
     flags_hold(b, in_b, now.b, y, next.b)

@@ -91,14 +91,6 @@ proof fn no_hold_at_depth(pairing: Pairing, pairs: [Pair], count: Int, depth: In
   require 0 <= count <= pairs.size, covers(pairing, pairs[..count], depth)
   require hold_none(pairing, pairs, count), not pairing.can_hold_at_start()
   claim no_hold_before(pairing, depth + 1)
-
-  prove every run: PairRun {
-    if pairing.is_held_run(run.pairs) { depth < pairing.message_count(run.pairs) }
-  } by {
-    last = run.pairs.size - 1
-    prove not pairs[..count].has(run.pairs[last])
-    prove pairing.message_count(run.pairs) == pairing.message_count(run.pairs[..last]) + 1
-  }
 }
 
 proof fn none_held_if_closed(pairing: Pairing, pairs: [Pair]) {
