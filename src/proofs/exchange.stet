@@ -15,6 +15,8 @@ spec fn are_stops(pairing: Pairing, for_a: [Waypoint], for_b: [Waypoint]) -> Boo
     and can_visit(pairing.a, for_a)
     and can_visit(pairing.b, for_b)
     and (every i in 0..last { meet(pairing, for_a[i], for_b[i]) })
+    and for_a[last].message is none
+    and for_b[last].message is none
     and pairing.is_stuck(Pair { a: for_a[last].state, b: for_b[last].state })
 }
 
