@@ -152,23 +152,30 @@ A line of assembly is `label: instruction # comment`, and each part is optional.
 
 ## What's proved, and what's only tested
 
-The proofs are about runs of the two programs themselves, an instruction at a time, with the arms' steps in any order, any sensor readings, every counter at its real value even while it's idle, and messages matched by name. The arms are *stuck* if one has crashed, or is waiting and nothing that its partner can go on to do would release it. src/meaning.stet has those definitions, and `Verdict.is_right_for` in src/checker.stet says what a verdict has to mean.
+The proofs are about runs of the two programs themselves, an instruction at a time, with the arms' steps in any order, any sensor readings, every counter at its real value even while it's idle, and messages matched by name. The arms are *stuck* if one has crashed, or is waiting and nothing that its partner can go on to do would release it. With freezes, any of the given sensors may have frozen by the end of a run, and the partner can then only go on by the readings that those give. src/meaning.stet has those definitions, and `Verdict.is_right_for` in src/checker.stet says what a verdict has to mean.
 
-Proved, for the programs in the two files that `check` is given:
-- It only reaches an approval, or its exit code 0 (apart from `--help`), if no run of the programs gets stuck, and only after a search that finished. So hitting the limit never counts as approval.
+Proved, for the programs in the two files that `check` is given, and the freezes that its options spell:
+- It only reaches an approval, or its exit code 0 (apart from `--help`), if no run of the programs gets stuck, whichever of those sensors freeze, and only after a search that finished. So hitting the limit never counts as approval.
 - An exchange is real. Each program gets from one message to the next by exactly the readings listed, at the addresses given, and they end up stuck.
-- No run gets stuck after fewer messages than the exchange has.
+- A held arm's partner is waiting. The held arm is at a reading of a sensor that the report names, each of those is one that was given for that arm, and it can never send, receive, halt or crash while they stay frozen. That rests on a check that's made on every call.
+- No run gets stuck after fewer messages than the exchange has. If the exchange needs freezing, no run gets stuck after as many without it.
 - Unless a file or the output fails, a check that ends writes a verdict, and its exit code is that verdict's.
+
+Proved, for `survey`:
+- The verdict behind each line is right for that freeze, in the same sense. So a decided line agrees with any decided `check`, on the verdict and on the number of messages.
+- It only exits with 0 (apart from `--help`) if no run gets stuck, even if any one sensor of either arm freezes at either value.
 
 Also proved:
 - A file is only accepted if it's exactly the bytecode of a well-formed program, and no bytes can crash the decoder. In a well-formed program, targets and names are in range, nothing runs on past the end, the names differ, and so do each receive's messages.
 - Running a program along its paths can't crash the checker, and nor can finding the readings that lead from one message to the next. That leaves out the hash table that both use, and running out of 32-bit numbers.
 
-Three steps of the reduction aren't proved themselves, but are checked on every call: the search for the ways that lead to each counter's tests, the graph library's search for silent loops, and the choice of which states to merge. The proofs above rest on those checks. If one failed, `converse` would panic, with exit code 101, and give no verdict.
+Five steps aren't proved themselves, but are checked on every call: the search for the ways that lead to each counter's tests, the graph library's searches for silent loops and for the states that lead to a held arm's loop, the choice of which states to merge, and the way into that loop and round it. The proofs above rest on those checks. If one failed, `converse` would panic, with exit code 101, and give no verdict.
 
 Only tested:
 - That a check ends with a verdict when it has enough memory. The proofs allow it to panic, run for ever or be undecided. Verdicts are compared with a plain checker on generated pairs, and scripts run the largest inputs.
 - That machines are small. The proofs allow any size. Generated programs show that an idle counter's values are never explored, that a tally leaves a pair decided, and that a counter adds no states if it never decides the next reading or message.
-- The words of a report, including its reason and its counts. The proofs stop at the verdict that's handed to src/report.stet. Tests act out the printed exchanges of generated pairs on the plain checker.
+- That a held arm is inside its loop and not just bound for it, that the address is the lowest, that the readings end where they should, and that no sensor is named that the loop doesn't read.
+- Which freezes are refused, the order of a survey's lines, its totals, and its exit codes 1 and 3.
+- The words of a report, including its reason and its counts. The proofs stop at the verdict that's handed to src/report.stet. Tests act out the printed exchanges of generated pairs on the plain checker, in which each sensor may freeze at any step.
 - That every well-formed program's bytecode is accepted, the assembler, and what `list` and `machine` print.
-- The memory limit. It's checked at run time, against each stage's estimate of its tables. test/memory.sh measures the real peak of twenty pairs that stress those stages, and of sixty drawn ones, at limits from 2M to past what each needs. It needs GNU time, and is skipped without it. Run it by `stet test --thorough --scripts`, since a plain test's build is too large for its lowest limits. slow/memory.sh does the same for larger drawn programs, and is run by hand.
+- The memory limit. It's checked at run time, against each stage's estimate of its tables. test/memory.sh measures the real peak of twenty pairs that stress those stages, and of sixty drawn ones, at limits from 2M to past what each needs. test/freezing_memory.sh does the same for freezes and surveys, and compares twenty freezes with one. They need GNU time, and are skipped without it. Run them by `stet test --thorough --scripts`, since a plain test's build is too large for their lowest limits. slow/memory.sh does the same for larger drawn programs, and is run by hand.

@@ -104,7 +104,8 @@ grep -q 'STUCK after 30,000 messages' out
   assemble polling
 freezes=$(seq -f ' --freeze A:s%g=off' 19999)
 expect_check 0 'A:s19998=off, A:s19999=off.' polling taking $freezes
-expect_check 1 's19999 stays off and s20000 stays off.' polling taking $freezes --freeze A:s20000=off
+expect_check 1 's19999 stays off and s20000 stays off.' polling taking $freezes \
+  --freeze A:s20000=off
 
 # The largest search again, with a freeze in each arm.
 { echo 'w: sense s -> x; x:'; sender 4001; } | assemble sensing_sender
