@@ -1,7 +1,9 @@
 # Notes
 
 ## Open questions about the spec
-None.
+- Is a message or a reading "the same", for folding, if it's at another address? It's taken not to
+  be, so three `send a` instructions in a row stay three lines. Folded, they would say that the arm
+  was at the first address three times, which isn't a real path, and rule 3 forbids that.
 
 ## Rules that must always hold
 1. A pair is approved only if no run of the two programs, with every counter at its real value,
@@ -20,6 +22,8 @@ None.
    check needs. Its values cost nothing, and its instruction costs what a `move` there would.
 8. A survey's decided lines agree with `check`.
 9. Freezing many sensors takes little more memory than freezing one.
+10. Folding never changes a verdict, an exit code, or a report's first line or two end lines.
+11. A report of a million messages takes about as long as it would unfolded, or less.
 
 ## Other rules
 - An arm that can crash is never approved, even if its partner isn't waiting for it.
@@ -45,3 +49,6 @@ None.
 - The command line is read whatever the limit, and takes about 1K for each `--freeze`. So a limit
   that's too small for thousands of them is passed, and the check is then undecided at once.
 - A survey's line is undecided just when `check` would be, with that freeze and the same limit.
+- A report is folded from the top down. At each line, the shortest stretch of 1 to 50 lines that
+  comes at least three times running is printed once, with a count of its other whole copies. Nothing
+  is folded inside it, and messages keep their numbers.
