@@ -172,3 +172,18 @@ pub fn Cell.fewest_messages_to_stuck(self, freezes: [Freeze] = []) -> Int? {
 
   none
 }
+
+// The size of the stretch that a report prints at this line, and how many times running it comes.
+pub fn stretch_at<T: Equal>(lines: [T], at: Size) -> (Int, Int) {
+  for size in 1..=50 {
+    var copies = 1
+    while at + (copies + 1) * size <= lines.size
+        and lines[at + copies * size..][..size] == lines[at..][..size] {
+      copies += 1
+    }
+
+    if copies >= 3 { return (size, copies) }
+  }
+
+  (1, 1)
+}
