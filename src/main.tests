@@ -255,10 +255,7 @@ test "a counter that is tested is followed through calls, beside tallies that ar
     STUCK after 3 messages: one arm sends a message that the other doesn't accept there.
            A reads cracked as off, at 5
         1. A -> B: part (A at 8, B at 0)
-           A reads cracked as off, at 5
-        2. A -> B: part (A at 8, B at 0)
-           A reads cracked as off, at 5
-        3. A -> B: part (A at 8, B at 0)
+           ... the last 2 lines, 2 more times
     A waits at 3 to send batch_done.
     B waits at 0 to receive part or alarm.
 
@@ -490,4 +487,163 @@ test "a survey finds the example's wait, and a timeout cures it" with scenarios 
     expect run_command("survey timed_feeder.arm timed_packer.arm")
       == CommandResult { stdout: cured }
   })
+}
+
+const tray_feeder = """
+  tray:   set c0 0
+  part:   sense belt_empty -> part
+          send offer
+          receive packed
+          add c0 1
+          below c0 97 -> part
+          send tray_done
+          jump tray
+  """
+
+const layer_packer = """
+  tray:   set c0 0
+  part:   receive offer
+          send packed
+          add c0 1
+          below c0 48 -> part
+          below c0 49 -> layer
+          below c0 96 -> part
+          receive tray_done
+          jump tray
+  layer:  sense divider -> part
+          jump layer
+  """
+
+const timeout = """
+  poll:   sense gripped -> pass
+          add c0 1
+          below c0 5000 -> poll
+          send alarm
+  pass:   send offer
+          halt
+  """
+
+const polls = """
+  twice:  sense ready -> pass
+          add c0 1
+          below c0 2 -> twice
+  door:   sense door -> pass
+          set c0 0
+  grip:   sense gripped -> pass
+          add c0 1
+          below c0 49 -> grip
+          add c1 1
+          below c1 3 -> door
+  gate:   sense gate -> pass
+          set c0 0
+  clamp:  sense clamped -> pass
+          add c0 1
+          below c0 50 -> clamp
+          add c2 1
+          below c2 3 -> gate
+  left:   sense left -> pass
+          add c3 1
+          below c3 4 -> right
+          send alarm
+  right:  sense right -> pass
+          jump left
+  pass:   send offer
+          halt
+  """
+
+fn expect_stuck(command: Str, stdout: Str) {
+  with_tool(() => {
+    sources = [
+      ("feeder", tray_feeder),
+      ("packer", layer_packer),
+      ("timed", timeout),
+      ("polls", polls),
+    ]
+    for (name, source) in sources {
+      write_file("{name}.asm", source)
+      expect run_command("assemble {name}.asm -o {name}.arm") == CommandResult {}
+    }
+
+    expect run_command(command) == CommandResult { exit_code: 1, stdout }
+  })
+}
+
+test "a report's repeats are folded, and its messages keep their numbers" with scenarios {
+  stdout = """
+    STUCK after 192 messages: one arm sends a message that the other doesn't accept there.
+           A reads belt_empty as off, at 1
+        1. A -> B: offer (A at 2, B at 1)
+        2. B -> A: packed (A at 3, B at 2)
+           ... the last 3 lines, 47 more times
+           A reads belt_empty as off, at 1
+           B reads divider as on, at 9
+       97. A -> B: offer (A at 2, B at 1)
+       98. B -> A: packed (A at 3, B at 2)
+           A reads belt_empty as off, at 1
+           ... the last 3 lines, 47 more times
+    A waits at 2 to send offer.
+    B waits at 7 to receive tray_done.
+
+    """
+
+  expect_stuck("check feeder.arm packer.arm", stdout)
+}
+
+test "a report with a freeze is folded" with scenarios {
+  stdout = """
+    STUCK after 96 messages: one arm waits, but a frozen sensor holds the other.
+           A reads belt_empty as off, at 1
+        1. A -> B: offer (A at 2, B at 1)
+        2. B -> A: packed (A at 3, B at 2)
+           ... the last 3 lines, 47 more times
+           A reads belt_empty as off, at 1
+    A waits at 2 to send offer.
+    B is at 9, in a loop that it can't leave while divider stays off.
+
+    """
+
+  expect_stuck("check feeder.arm packer.arm --freeze B:divider=off", stdout)
+}
+
+test "the report that a survey prints is folded" with scenarios {
+  stdout = """
+    STUCK after 0 messages: one arm sends a message that the other doesn't accept there.
+           B reads gripped as off, at 0
+           ... the last line, 4,999 more times
+    A waits at 1 to receive offer.
+    B waits at 3 to send alarm.
+
+    """
+
+  expect_stuck("survey packer.arm timed.arm", stdout)
+}
+
+test "a stretch of 50 lines is folded whole, and one of 51 only inside" with scenarios {
+  grips = List.filled(49, "       A reads gripped as off, at 5").join("\n")
+  stdout = """
+    STUCK after 0 messages: one arm sends a message that the other doesn't accept there.
+           A reads ready as off, at 0
+           A reads ready as off, at 0
+           A reads door as off, at 3
+    {grips}
+           ... the last 50 lines, 2 more times
+           A reads gate as off, at 10
+           A reads clamped as off, at 12
+           ... the last line, 49 more times
+           A reads gate as off, at 10
+           A reads clamped as off, at 12
+           ... the last line, 49 more times
+           A reads gate as off, at 10
+           A reads clamped as off, at 12
+           ... the last line, 49 more times
+           A reads left as off, at 17
+           A reads right as off, at 21
+           ... the last 2 lines, 2 more times
+           A reads left as off, at 17
+    A waits at 20 to send alarm.
+    B waits at 1 to receive offer.
+
+    """
+
+  expect_stuck("check polls.arm packer.arm", stdout)
 }

@@ -117,6 +117,54 @@ fn report_on(cell: Cell, freezes: [Freeze]) -> List<Text> {
   lines
 }
 
+// Writes out the lines that a report has folded, and expects just the folds that the model makes.
+fn unfolded(printed: [Text]) -> List<Text> {
+  var lines = List<Text>()
+  for line in printed {
+    rest = line.strip_prefix("... the last ") else {
+      lines.push(line)
+      continue
+    }
+
+    (stretch, count) = rest.cut(',')
+    size = if stretch == "line" { 1 } else { number_in(stretch) }
+    messages = lines.last_items(size).count(earlier => earlier.contains(" -> "))
+    for _ in 0..size * number_in(count else "") {
+      earlier = lines[lines.size - size]
+      unnumbered = earlier.cut('.').1
+      lines.push(
+        if unnumbered is some(words) { "{number_in(earlier) + messages}.{words}" } else { earlier }
+      )
+    }
+  }
+
+  expect folded(lines) == printed
+  lines
+}
+
+// The number that some words begin with.
+fn number_in(words: Str) -> Int {
+  words.trim().cut(' ').0.trim_suffix(".").replace(",", "").to_int()
+    else panic("{words} has no number")
+}
+
+fn folded(lines: [Text]) -> List<Text> {
+  unnumbered = lines.map(line => "{line.cut('.').1 else line}")
+  var printed = List<Text>(), at = 0
+  while at < lines.size {
+    (size, copies) = model.stretch_at(unnumbered, at)
+    printed.extend(lines[at..at + size])
+    stretch = if size == 1 { "line" } else { "{size} lines" }
+    if copies > 1 {
+      printed.push("... the last {stretch}, {(copies - 1).with_commas()} more times")
+    }
+
+    at += size * copies
+  }
+
+  printed
+}
+
 // Returns the report's first line.
 fn act_out_report(first: Str, second: Str, freezes: [Freeze] = []) -> ignorable Text {
   cell = Cell { a: program_of(first), b: program_of(second) }
@@ -133,7 +181,7 @@ fn act_out_report(first: Str, second: Str, freezes: [Freeze] = []) -> ignorable 
   var a = Actor { letter: "A", arm: cell.a, freezes: model.only(freezes, :a) }
   var b = Actor { letter: "B", arm: cell.b, freezes: model.only(freezes, :b) }
   var messages = 0
-  for line in lines[1..lines.size - 2] {
+  for line in unfolded(lines[1..lines.size - 2]) {
     if line.starts_with("A reads ") {
       a.readings.push(line)
     } else if line.starts_with("B reads ") {
@@ -214,4 +262,28 @@ test "the samples with freezes include approvals, and holds after several messag
   held = headlines.filter(line => line.contains("frozen"))
   expect headlines.count(line => line.starts_with("APPROVED")) >= 50 and held.size >= 40
   expect held.count(line => not line.contains(" 0 ") and not line.contains(" 1 ")) >= 10
+}
+
+// A few sends and readings, which may be alike but for their addresses, and go round several times.
+fn repeating_program(edit rng: Rng) -> Text {
+  var source = "top:;"
+  for line in 0..rng.between(1, 5) {
+    source.add(match rng.below(5) {
+      0 | 1 => "send a;"
+      2 => "w{line}: sense s -> w{line};"
+      3 => "set c1 0; w{line}: sense s -> top; add c1 1; below c1 {rng.between(2, 5)} -> w{line};"
+      else => "set c1 0; w{line}: send b; add c1 1; below c1 {rng.between(2, 5)} -> w{line};"
+    })
+  }
+
+  "{source} add c0 1; below c0 {rng.between(2, 6)} -> top; z: sense s -> z; send a; halt"
+}
+
+test "the report on repeating programs can be unfolded and acted out" (seed: u64) {
+  var rng = random.new(seed)
+  repeating = repeating_program(edit rng)
+  for taker in [takers[0], "x: sense s -> x; receive a, b; y: receive a -> x, b -> y"] {
+    act_out_report(repeating, taker)
+    act_out_with_freezes(edit rng, taker, repeating)
+  }
 }

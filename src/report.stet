@@ -1,7 +1,16 @@
 // Words a verdict for the person who runs the check.
 import ./checker { Approval, Exchange, Side, Verdict }
-import ./freeze { Freeze, on_or_off }
+import ./fold { Folder }
+import ./freeze { Freeze, Letter, on_or_off }
+import ./program { Address, NameId }
+import ./route { Reading }
 import ./survey { Totals }
+
+// All that a line of an exchange says, apart from a message's number. Its addresses count, so that
+// a folded report still gives a real path. A message's name is one of A's.
+type Line =
+  | reading(arm: Letter, Reading)
+  | message(sender: Letter, name: NameId, a: Address, b: Address)
 
 pub fn write_verdict<E>(verdict: Verdict, write_line: fn(Str) fails E) {
   match verdict {
@@ -44,29 +53,68 @@ fn describe_approval(approval: Approval) -> Text {
 fn write_exchange<E>(exchange: Exchange, write_line: fn(Str) fails E) {
   messages = exchange.message_count()
   write_line("STUCK after {count(messages, "message")}: {exchange.trouble.description}.")
-  for waypoint in 0..=messages {
-    write_readings("A", exchange.a, waypoint, write_line)
-    write_readings("B", exchange.b, waypoint, write_line)
-    if waypoint < messages { write_line(describe_message(exchange, waypoint)) }
-  }
 
+  var folder = Folder<Line>.new(), passed = 0
+  each_line(exchange, line => {
+    folder.add(
+      line,
+      (stretch, copies) => write_run(exchange, stretch, copies, edit passed, write_line),
+    )
+  })
+
+  folder.finish((stretch, copies) => write_run(exchange, stretch, copies, edit passed, write_line))
   write_line("A {describe_end(exchange.a, messages)}.")
   write_line("B {describe_end(exchange.b, messages)}.")
 }
 
-fn write_readings<E>(letter: Str, side: Side, waypoint: Size, write_line: fn(Str) fails E) {
-  for reading in side.readings_before(waypoint) {
-    sensor = side.arm.program.names[reading.sensor]
-    write_line("       {letter} reads {sensor} as {on_or_off(reading.is_on)}, at {reading.address}")
+fn each_line<E>(exchange: Exchange, handle: fn(Line) fails E) {
+  messages = exchange.message_count()
+  for waypoint in 0..=messages {
+    for reading in exchange.a.readings_before(waypoint) { handle(:reading(:a, reading)) }
+    for reading in exchange.b.readings_before(waypoint) { handle(:reading(:b, reading)) }
+    if waypoint < messages { handle(message_at(exchange, waypoint)) }
   }
 }
 
-fn describe_message(exchange: Exchange, waypoint: Size) -> Text {
+fn message_at(exchange: Exchange, waypoint: Size) -> Line {
   (a, b) = (exchange.a.state_at(waypoint), exchange.b.state_at(waypoint))
-  message = exchange.a.route.waypoints[waypoint].message else panic("only the last has no message")
-  name = exchange.a.arm.program.names[message]
-  direction = if a.activity is :sending { "A -> B" } else { "B -> A" }
-  "{"{waypoint + 1}".pad_start(5)}. {direction}: {name} (A at {a.address}, B at {b.address})"
+  name = exchange.a.route.waypoints[waypoint].message else panic("only the last has no message")
+  :message(if a.activity is :sending { :a } else { :b }, name, a.address, b.address)
+}
+
+// `passed` counts the messages so far, including those that were folded away.
+fn write_run<E>(
+  exchange: Exchange,
+  stretch: [Line],
+  copies: Size,
+  edit passed: Int,
+  write_line: fn(Str) fails E,
+) {
+  for line in stretch {
+    if line is :message(_, _, _, _) { passed += 1 }
+    write_line(describe_line(exchange, line, passed))
+  }
+
+  if copies > 1 {
+    lines = if stretch.size == 1 { "line" } else { "{stretch.size} lines" }
+    write_line("       ... the last {lines}, {(copies - 1).with_commas()} more times")
+    passed += (copies - 1) * stretch.count(line => line is :message(_, _, _, _))
+  }
+}
+
+fn describe_line(exchange: Exchange, line: Line, number: Int) -> Text {
+  match line {
+    :reading(arm, reading) => {
+      side = if arm is :a { exchange.a } else { exchange.b }
+      sensor = side.arm.program.names[reading.sensor]
+      "       {arm.text} reads {sensor} as {on_or_off(reading.is_on)}, at {reading.address}"
+    }
+    :message(sender, message, a, b) => {
+      name = exchange.a.arm.program.names[message]
+      direction = if sender is :a { "A -> B" } else { "B -> A" }
+      "{"{number}".pad_start(5)}. {direction}: {name} (A at {a}, B at {b})"
+    }
+  }
 }
 
 fn describe_end(side: Side, waypoint: Size) -> Text {

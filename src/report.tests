@@ -78,3 +78,30 @@ test "a loop that no reading leaves is worded as it is without freezing" {
   (looping, waiting) = ("x: sense s -> x; y: sense s -> y; jump y", "receive a; halt")
   expect report(looping, waiting, "A:s=on") == report(looping, waiting)
 }
+
+test "lines that differ only in an address aren't folded, since that would be no real path" {
+  expect report("send a; send a; send a; halt", "x: receive a -> x") == """
+    STUCK after 3 messages: one arm waits, but the other has halted.
+        1. A -> B: a (A at 0, B at 0)
+        2. A -> B: a (A at 1, B at 0)
+        3. A -> B: a (A at 2, B at 0)
+    A has halted at 3.
+    B waits at 0 to receive a.
+    """
+
+  expect report("x: send a; jump x", "receive a; receive a; receive a; halt").lines().size == 6
+  expect report("sense s -> x; sense s -> x; sense s -> x; ret; x: halt", "halt").lines().size == 6
+}
+
+test "the two arms' readings aren't folded together" {
+  twice = "x: sense s -> y; y: add c0 1; below c0 2 -> x; send a; halt"
+  expect report(twice, twice) == """
+    STUCK after 0 messages: both arms wait to send.
+           A reads s as off, at 0
+           A reads s as off, at 0
+           B reads s as off, at 0
+           B reads s as off, at 0
+    A waits at 3 to send a.
+    B waits at 3 to send a.
+    """
+}

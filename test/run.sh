@@ -39,7 +39,13 @@ expect_check 3 'while exploring' sender receiver --memory 64M
 
 receiver 251 part | assemble strict_receiver
 expect_check 1 'STUCK after 1,004,250 messages' sender strict_receiver
-[ "$(grep -c 'A -> B' out)" = 1004250 ]
+
+# The messages that are printed and those that are folded away add up, and keep their numbers.
+tr -d , < out | awk '
+  /A -> B/ && $1 != ++passed "." { exit 1 }
+  /the last line / { passed += $5 }
+  /the last [0-9]+ lines / { passed += $4 * $6 }
+  END { if (passed != 1004250) exit 1 }'
 
 # Two counters that run freely have 2^32 values, which only matter if something tests them.
 counts='top: add c0 1; sense s -> top; add c1 1'
