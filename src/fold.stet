@@ -4,11 +4,14 @@
 const max_stretch = 50
 const min_copies = 3
 
-// This many lines are enough to choose a stretch.
-const lookahead = min_copies * max_stretch
+// How many lines are searched at once for the start of a repeat.
+const batch = 50
+
+// This many lines are enough to choose a stretch at any line of a batch.
+const lookahead = batch + min_copies * max_stretch
 
 // A report can be far larger than the memory limit, so only this many of its lines are held.
-const window = 4 * lookahead
+const window = 3 * lookahead
 
 // Takes lines one at a time, and passes each run to `write`, as a stretch and its number of copies.
 // `dropped_copies` belong to the run at the top of `waiting`, and came before it.
@@ -44,20 +47,37 @@ fn Folder.write_runs<T: Equal, E>(edit self, is_end: Bool, write: fn([T], Size) 
   @waiting.remove_range(0, @waiting.size - rest.size)
 }
 
-// A stretch of `size` lines, which comes `copies` times running. A line that starts no repeat is a
-// run of one copy.
+// `size` lines that come `copies` times running. Lines that start no repeat are a run of one copy.
 data Run { size: Size, copies: Size }
 
-// The shortest stretch at the top that comes often enough, with all of its whole copies.
+// The shortest stretch at the top that comes often enough, with all of its whole copies. If there's
+// none, it's the lines before the next repeat, up to a batch of them.
 fn first_run<T: Equal>(lines: [T]) -> Run {
   require not lines.is_empty()
 
-  for size in 1..=min(max_stretch, lines.size / min_copies) {
-    end = repeat_end(lines, size)
-    if end >= min_copies * size { return Run { size, copies: end / size } }
+  var plain = min(batch, lines.size)
+  for size in 1..=max_stretch {
+    plain = first_start(lines, size, plain)
+    if plain == 0 { return Run { size, copies: repeat_end(lines, size) / size } }
   }
 
-  Run { size: 1, copies: 1 }
+  Run { size: plain, copies: 1 }
+}
+
+// The first line before `limit` where a stretch of this size comes often enough, or else `limit`.
+fn first_start<T: Equal>(lines: [T], size: Size, limit: Size) -> Size {
+  var start = 0
+  while start < limit and start + min_copies * size <= lines.size {
+    // A line that doesn't come again rules out every start up to it, so the last one is tried
+    // first. Trying each size at each line would double the time of a long report that doesn't
+    // fold.
+    var next = start + (min_copies - 1) * size
+    while next > start and lines[next - 1] == lines[next - 1 + size] { next -= 1 }
+    if next == start { return start }
+    start = next
+  }
+
+  limit
 }
 
 // Where the lines stop repeating the first `size` of them.

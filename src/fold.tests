@@ -7,7 +7,9 @@ fn run_of(letters: Str) -> (Int, Int) {
 }
 
 test "a stretch has to come three times, and only its whole copies count" {
-  expect run_of(each("a", "aa", "aab", "ababa", "abbb")) == (1, 1)
+  plain = each("a", "aa", "aab", "ababa")
+  expect run_of(plain) == (plain.size, 1)
+  expect run_of("abbb") == (1, 1)
   expect run_of("aaa") == (1, 3)
   expect run_of("abcabcabcabcab") == (3, 4)
   expect run_of("ababababcababab") == (2, 4)
@@ -40,7 +42,12 @@ fn expect_as_model(lines: [Int]) {
   written = fold_all(lines)
   var unfolded = List<Int>()
   for run in written {
-    expect (run.stretch.size, run.copies) == model.stretch_at(lines, unfolded.size)
+    if run.copies == 1 {
+      for i in 0..run.stretch.size { expect model.stretch_at(lines, unfolded.size + i) == (1, 1) }
+    } else {
+      expect model.stretch_at(lines, unfolded.size) == (run.stretch.size, run.copies)
+    }
+
     for _ in 0..run.copies { unfolded.extend(run.stretch) }
   }
 
