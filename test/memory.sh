@@ -55,6 +55,11 @@ repeat 'sense s -> top; send a' 1340 halt | assemble polls_and_sends
 repeat 'sense s -> top; receive a' 1340 ret | assemble polls_and_crashes
 expect_within_limits 1 polls_and_sends polls_and_crashes
 
+# Folding: a report of five million lines, from small tables.
+repeat 'sense s -> x; x:' 10 'send a; set c1 0; jump top' | assemble many_readings
+repeat 'receive a' 50 halt | assemble few_receives
+expect_within_limits 1 many_readings few_receives
+
 # The same stages again, with peaks of over 256M.
 echo halt | assemble halt
 { yes "receive $(seq -s , 255)" | head -n 65534; echo halt; } | assemble widest

@@ -47,6 +47,16 @@ tr -d , < out | awk '
   /the last [0-9]+ lines / { passed += $4 * $6 }
   END { if (passed != 1004250) exit 1 }'
 
+# As many messages again, in an order where nothing comes three times running: the Thue-Morse word.
+word=a
+for _ in $(seq 12); do word=$word$(echo "$word" | tr ab ba); done
+{
+  echo "top: $(echo "$word" | head -c 4000 | sed 's/./call &;/g') send last; jump top"
+  echo 'a: send part; ret; b: send part; ret'
+} | assemble irregular
+expect_check 1 'STUCK after 1,004,250 messages' irregular strict_receiver
+[ "$(grep -c 'A -> B' out)" = 1004250 ]
+
 # Two counters that run freely have 2^32 values, which only matter if something tests them.
 counts='top: add c0 1; sense s -> top; add c1 1'
 echo "$counts; below c0 0 -> top; below c1 0 -> top; jump top" | assemble counting
@@ -104,6 +114,15 @@ done
 echo 'top: receive part -> top' | assemble taking
 timeout 60 "$PROGRAM" check diagnosing taking --memory 1G > out || true
 grep -q 'STUCK after 30,000 messages' out
+
+# A hundred million readings, which fold within each leg.
+{
+  echo 'top: set c0 0; poll: sense s -> next; next: add c0 1; below c0 50000 -> poll'
+  echo 'send part; jump top'
+} | assemble patient
+echo 'top: receive part; add c0 1; below c0 2000 -> top; halt' | assemble leaving
+expect_check 1 ' 2000. A -> B: part' patient leaving
+[ "$(grep -cx ' *... the last line, 49,999 more times' out)" = 2001 ]
 
 # One loop polls as many sensors as a command line can comfortably name, and needs them all frozen.
 { echo 'top:'; seq -f 'sense s%g -> go' 20000; echo 'jump top; go: send part; jump top'; } |
