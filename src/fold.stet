@@ -54,9 +54,23 @@ data Run { size: Size, copies: Size }
 // none, it's the lines before the next repeat, up to a batch of them.
 fn first_run<T: Equal>(lines: [T]) -> Run {
   require not lines.is_empty()
+  claim result.size >= 1 and result.size * result.copies <= lines.size
+  claim result.copies == 1 or is_fold(lines, result.size, result.copies)
+
+  // No repeat is missed.
+  claim if result.copies == 1 {
+    every start in 0..result.size {
+      every size in 1..=50 { not comes(lines, start, size, 3) }
+    }
+  }
 
   var plain = min(batch, lines.size)
-  for size in 1..=max_stretch {
+  for size in 1..max_stretch + 1 {
+    invariant 1 <= plain <= lines.size
+    invariant every start in 0..plain {
+      every shorter in 1..size { not comes(lines, start, shorter, 3) }
+    }
+
     plain = first_start(lines, size, plain)
     if plain == 0 { return Run { size, copies: repeat_end(lines, size) / size } }
   }
@@ -66,8 +80,13 @@ fn first_run<T: Equal>(lines: [T]) -> Run {
 
 // The first line before `limit` where a stretch of this size comes often enough, or else `limit`.
 fn first_start<T: Equal>(lines: [T], size: Size, limit: Size) -> Size {
+  claim result == limit or (result < limit and comes(lines, result, size, 3))
+  claim every earlier in 0..result { not comes(lines, earlier, size, 3) }
+
   var start = 0
   while start < limit and start + min_copies * size <= lines.size {
+    invariant every earlier in 0..start { not comes(lines, earlier, size, 3) }
+
     // A line that doesn't come again rules out every start up to it, so the last one is tried
     // first. Trying each size at each line would double the time of a long report that doesn't
     // fold.
@@ -82,7 +101,31 @@ fn first_start<T: Equal>(lines: [T], size: Size, limit: Size) -> Size {
 
 // Where the lines stop repeating the first `size` of them.
 fn repeat_end<T: Equal>(lines: [T], size: Size) -> Size {
+  require size <= lines.size
+  claim size <= result <= lines.size and every i in 0..result - size { comes_again(lines, i, size) }
+  claim not comes_again(lines, result - size, size)
+
   var end = size
   while end < lines.size and lines[end] == lines[end - size] { end += 1 }
   end
+}
+
+// The rest of this file defines the words that the claims use.
+
+// It's the shortest stretch at the top that comes three times, and it has no more whole copies.
+spec fn is_fold<T: Exact + Equal>(lines: [T], size: Int, copies: Int) -> Bool {
+  size <= 50
+    and copies >= 3
+    and comes(lines, 0, size, copies)
+    and not comes(lines, 0, size, copies + 1)
+    and every shorter in 1..size { not comes(lines, 0, shorter, 3) }
+}
+
+// The stretch of `size` lines from `start` comes at least this many times running.
+spec fn comes<T: Exact + Equal>(lines: [T], start: Int, size: Int, times: Int) -> Bool {
+  every i in start..start + (times - 1) * size { comes_again(lines, i, size) }
+}
+
+spec fn comes_again<T: Exact + Equal>(lines: [T], i: Int, size: Int) -> Bool {
+  0 <= i <= i + size < lines.size and lines[i + size] == lines[i]
 }
