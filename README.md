@@ -52,7 +52,37 @@ The limit is 512M, unless you give another of up to 32G, as in `--memory 64M`. T
 Three more things to know before you rely on a check:
 - A polling loop that some reading leaves isn't waiting for good, so an approval doesn't cover a sensor that stops changing, unless you freeze it.
 - Two readings of one sensor are unrelated, so an exchange may need readings that a real sensor wouldn't give.
-- Neither a check's time nor a report's length has a limit, and a report lists every reading.
+- Neither a check's time nor a report's length has a limit, and a report lists every reading that it doesn't fold.
+
+## When a report repeats itself
+
+A report shows a repeat once, with a count. Here, trays of 97 meet trays of 96:
+
+    tmp/main assemble examples/tray_feeder.asm -o tmp/trays.arm
+    tmp/main assemble examples/layer_packer.asm -o tmp/layers.arm
+    tmp/main check tmp/trays.arm tmp/layers.arm
+
+```text
+STUCK after 192 messages: one arm sends a message that the other doesn't accept there.
+       A reads belt_empty as off, at 1
+    1. A -> B: offer (A at 2, B at 1)
+    2. B -> A: packed (A at 3, B at 2)
+       ... the last 3 lines, 47 more times
+       A reads belt_empty as off, at 1
+       B reads divider as on, at 9
+   97. A -> B: offer (A at 2, B at 1)
+   98. B -> A: packed (A at 3, B at 2)
+       A reads belt_empty as off, at 1
+       ... the last 3 lines, 47 more times
+A waits at 2 to send offer.
+B waits at 7 to receive tray_done.
+```
+
+Read `... the last 3 lines, 47 more times` as the three lines just above it, written out 47 more times, so that they happen 48 times in all. Messages keep their numbers, which is why the next one is 97. A single line is folded as `... the last line, 4,999 more times`.
+
+- From the top down, a report folds the shortest stretch of 1 to 50 lines that comes at least three times running. Nothing is folded inside that stretch, and what's left of a last, partial copy is treated like any other lines.
+- The copies differ only in their messages' numbers. The same message or reading at another address is a different line.
+- The first line and the two end lines are never folded.
 
 ## When a sensor freezes
 
@@ -146,7 +176,7 @@ A line of assembly is `label: instruction # comment`, and each part is optional.
 | freeze, holds | Reads the freezes, and finds the loops in which they hold an arm |
 | shorten, groups, collapse, merge, arm | Removes its silent steps, and merges the states that behave alike |
 | pairing, search | Explores two machines together, in order of the messages passed |
-| route, held_leg, report | Traces a stuck path back through the programs, and words it |
+| route, held_leg, fold, report | Traces a stuck path back through the programs, folds its repeats, and words it |
 | checker, memory, survey | Runs those stages within one budget, once or for each single freeze |
 | meaning, faithful, proofs/ | What programs mean, what a reduction has to keep, and the lemmas. None of it runs |
 
@@ -156,7 +186,7 @@ The proofs are about runs of the two programs themselves, an instruction at a ti
 
 Proved, for the programs in the two files that `check` is given, and the freezes that its options spell:
 - It only reaches an approval, or its exit code 0 (apart from `--help`), if no run of the programs gets stuck, whichever of those sensors freeze, and only after a search that finished. So hitting the limit never counts as approval.
-- An exchange is real. Each program gets from one message to the next by exactly the readings listed, at the addresses given, and they end up stuck.
+- An exchange is real. Each program gets from one message to the next by exactly the readings that it lists before it's folded, at the addresses given, and they end up stuck.
 - A held arm's partner is waiting. The held arm is at a reading of a sensor that the report names, each of those is one that was given for that arm, and it can never send, receive, halt or crash while they stay frozen. That rests on a check that's made on every call.
 - No run gets stuck after fewer messages than the exchange has. If the exchange needs freezing, no run gets stuck after as many without it.
 - Unless a file or the output fails, a check that ends writes a verdict, and its exit code is that verdict's.
@@ -168,6 +198,7 @@ Proved, for `survey`:
 Also proved:
 - A file is only accepted if it's exactly the bytecode of a well-formed program, and no bytes can crash the decoder. In a well-formed program, targets and names are in range, nothing runs on past the end, the names differ, and so do each receive's messages.
 - Running a program along its paths can't crash the checker, and nor can finding the readings that lead from one message to the next. That leaves out the hash table that both use, and running out of 32-bit numbers.
+- Among the lines that folding has in hand, a stretch that it picks is the shortest that comes three times, it counts all of that stretch's whole copies, and no line that it passes over starts a repeat. It holds a few hundred lines at a time, and carrying on from one lot to the next is only tested.
 
 Five steps aren't proved themselves, but are checked on every call: the search for the ways that lead to each counter's tests, the graph library's searches for silent loops and for the states that lead to a held arm's loop, the choice of which states to merge, and the way into that loop and round it. The proofs above rest on those checks. If one failed, `converse` would panic, with exit code 101, and give no verdict.
 
@@ -176,6 +207,7 @@ Only tested:
 - That machines are small. The proofs allow any size. Generated programs show that an idle counter's values are never explored, that a tally leaves a pair decided, and that a counter adds no states if it never decides the next reading or message.
 - That a held arm is inside its loop and not just bound for it, that the address is the lowest, that the readings end where they should, and that no sensor is named that the loop doesn't read.
 - Which freezes are refused, the order of a survey's lines, its totals, and its exit codes 1 and 3.
-- The words of a report, including its reason and its counts. The proofs stop at the verdict that's handed to src/report.stet. Tests act out the printed exchanges of generated pairs on the plain checker, in which each sensor may freeze at any step.
+- The words of a report, including its reason and its counts. Apart from the choice of a stretch, the proofs stop at the verdict that's handed to src/report.stet. Tests unfold the printed exchanges of generated pairs, compare their folds with a plain folder's, and act them out on the plain checker, in which each sensor may freeze at any step.
 - That every well-formed program's bytecode is accepted, the assembler, and what `list` and `machine` print.
-- The memory limit. It's checked at run time, against each stage's estimate of its tables. test/memory.sh measures the real peak of twenty pairs that stress those stages, and of sixty drawn ones, at limits from 2M to past what each needs. test/freezing_memory.sh does the same for freezes and surveys, and compares twenty freezes with one. They need GNU time, and are skipped without it. Run them by `stet test --thorough --scripts`, since a plain test's build is too large for their lowest limits. slow/memory.sh does the same for larger drawn programs, and is run by hand.
+- That folding leaves a report's first line and its end lines alone. Its time is measured by hand: a million messages take half as long as they did unfolded if most of them fold, and about a fifth longer if few do.
+- The memory limit. It's checked at run time, against each stage's estimate of its tables. test/memory.sh measures the real peak of about twenty pairs that stress those stages, and of sixty drawn ones, at limits from 2M to past what each needs. test/freezing_memory.sh does the same for freezes and surveys, and compares twenty freezes with one. They need GNU time, and are skipped without it. Run them by `stet test --thorough --scripts`, since a plain test's build is too large for their lowest limits. slow/memory.sh does the same for larger drawn programs, and is run by hand.

@@ -489,31 +489,6 @@ test "a survey finds the example's wait, and a timeout cures it" with scenarios 
   })
 }
 
-const tray_feeder = """
-  tray:   set c0 0
-  part:   sense belt_empty -> part
-          send offer
-          receive packed
-          add c0 1
-          below c0 97 -> part
-          send tray_done
-          jump tray
-  """
-
-const layer_packer = """
-  tray:   set c0 0
-  part:   receive offer
-          send packed
-          add c0 1
-          below c0 48 -> part
-          below c0 49 -> layer
-          below c0 96 -> part
-          receive tray_done
-          jump tray
-  layer:  sense divider -> part
-          jump layer
-  """
-
 const timeout = """
   poll:   sense gripped -> pass
           add c0 1
@@ -552,14 +527,8 @@ const polls = """
   """
 
 fn expect_stuck(command: Str, stdout: Str) {
-  with_tool(() => {
-    sources = [
-      ("feeder", tray_feeder),
-      ("packer", layer_packer),
-      ("timed", timeout),
-      ("polls", polls),
-    ]
-    for (name, source) in sources {
+  with_examples(() => {
+    for (name, source) in [("timed", timeout), ("polls", polls)] {
       write_file("{name}.asm", source)
       expect run_command("assemble {name}.asm -o {name}.arm") == CommandResult {}
     }
@@ -586,7 +555,7 @@ test "a report's repeats are folded, and its messages keep their numbers" with s
 
     """
 
-  expect_stuck("check feeder.arm packer.arm", stdout)
+  expect_stuck("check tray_feeder.arm layer_packer.arm", stdout)
 }
 
 test "a report with a freeze is folded" with scenarios {
@@ -602,7 +571,7 @@ test "a report with a freeze is folded" with scenarios {
 
     """
 
-  expect_stuck("check feeder.arm packer.arm --freeze B:divider=off", stdout)
+  expect_stuck("check tray_feeder.arm layer_packer.arm --freeze B:divider=off", stdout)
 }
 
 test "the report that a survey prints is folded" with scenarios {
@@ -615,7 +584,7 @@ test "the report that a survey prints is folded" with scenarios {
 
     """
 
-  expect_stuck("survey packer.arm timed.arm", stdout)
+  expect_stuck("survey layer_packer.arm timed.arm", stdout)
 }
 
 test "a stretch of 50 lines is folded whole, and one of 51 only inside" with scenarios {
@@ -645,5 +614,5 @@ test "a stretch of 50 lines is folded whole, and one of 51 only inside" with sce
 
     """
 
-  expect_stuck("check polls.arm packer.arm", stdout)
+  expect_stuck("check polls.arm layer_packer.arm", stdout)
 }
