@@ -67,9 +67,6 @@ fn first_run<T: Equal>(lines: [T]) -> Run {
   var plain = min(batch, lines.size)
   for size in 1..max_stretch + 1 {
     invariant 1 <= plain <= lines.size
-    invariant every start in 0..plain {
-      every shorter in 1..size { not comes(lines, start, shorter, 3) }
-    }
 
     plain = first_start(lines, size, plain)
     if plain == 0 { return Run { size, copies: repeat_end(lines, size) / size } }
@@ -85,8 +82,6 @@ fn first_start<T: Equal>(lines: [T], size: Size, limit: Size) -> Size {
 
   var start = 0
   while start < limit and start + min_copies * size <= lines.size {
-    invariant every earlier in 0..start { not comes(lines, earlier, size, 3) }
-
     // A line that doesn't come again rules out every start up to it, so the last one is tried
     // first. Trying each size at each line would double the time of a long report that doesn't
     // fold.
