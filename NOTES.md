@@ -49,6 +49,3 @@
 - The command line is read whatever the limit, and takes about 1K for each `--freeze`. So a limit
   that's too small for thousands of them is passed, and the check is then undecided at once.
 - A survey's line is undecided just when `check` would be, with that freeze and the same limit.
-- A report is folded from the top down. At each line, the shortest stretch of 1 to 50 lines that
-  comes at least three times running is printed once, with a count of its other whole copies. Nothing
-  is folded inside it, and messages keep their numbers.
