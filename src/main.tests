@@ -25,6 +25,25 @@ test "says which file is wrong, and writes nothing" with scenarios {
   })
 }
 
+test "a line break that could hide an instruction is refused, and nothing is written"
+    with scenarios {
+  (source, line) = each(
+    ("top:    send a # one\r        send b\n        jump top\n", "line 1"),
+    (
+      "top:    send a\r\n        move grip # pasted\u{2028}        send b\r\n        jump top\r\n",
+      "line 2",
+    ),
+  )
+
+  with_tool(() => {
+    write_file("in", source)
+    write_file("kept", "the old program")
+    result = run_command("assemble in -o {each("new", "kept")}")
+    expect result.exit_code == 2 and result.stdout == "" and result.stderr.contains(line)
+    expect read_file("new") is none and read_file("kept") == "the old program"
+  })
+}
+
 test "won't overwrite the source" with scenarios {
   with_tool(() => {
     write_file("in", "halt")
