@@ -56,3 +56,43 @@ test "an empty or oversized program is refused" {
   expect assemble("# nothing\n") fails Flaw.empty
   expect assemble("halt\n".repeat(65_536)) fails Flaw.too_large
 }
+
+// Why a source is refused, if it is.
+fn refusal_of(source: Str) -> Text? {
+  _ = assemble(source) catch e { return "{e}" }
+  none
+}
+
+// Besides LF, these are all the characters at which Unicode says that a line must end.
+const other_breaks: List<u32> = [0x0b, 0x0c, 0x0d, 0x85, 0x2028, 0x2029]
+
+test "a comment may hold any character, unless an editor could end the line there" {
+  for code in 0..=0x10_ffff {
+    character = Char.of(u32(code)) else continue
+    refusal = refusal_of("halt # {character} halt")
+    if other_breaks.has(u32(code)) {
+      expect refusal is some(text) and text.contains("U+{code.hex(4).upper_ascii()}")
+    } else {
+      expect refusal is none
+    }
+  }
+}
+
+type Piece = Int where 0 <= it < 12
+
+test "the first such break is named with its line, whatever is around it" (drawn: List<Piece>) {
+  pieces = ["\n", "\r\n", "halt", "wave", " # ", "Å…"]
+    + other_breaks.map(code => "{Char.of(code) else ' '}")
+  source = drawn.map(piece => pieces[piece]).join("")
+  (characters, refusal) = (source.char_list(), refusal_of(source) else "")
+  for at, character in characters {
+    if other_breaks.has(u32(Int(character)))
+        and not (character == '\r' and characters.get(at + 1) == '\n') {
+      expect refusal.starts_with("line {characters[..at].count(earlier => earlier == '\n') + 1}: ")
+      expect refusal.contains("U+{Int(character).hex(4).upper_ascii()}")
+      return
+    }
+  }
+
+  expect not refusal.contains("U+")
+}
