@@ -33,7 +33,7 @@
   apart, so on rare programs an approval's counts move by a few after a harmless edit.
 - `--help` exits with 0 wherever it is on the command line, and checks nothing.
 - If a report can't be written, the exit code is 2, or 141 if its pipe was closed.
-- A line of assembly ends at LF or CR LF. A CR by itself doesn't end a line, or its comment.
+- A stray line break in a source is reported ahead of any other mistake, even on an earlier line.
 - A file that might not load within the memory limit leaves the check undecided. That's judged from
   its size alone, so at 16M it applies from about 30K. Unless it's a pipe or a device, such a file
   is still refused if its header is wrong, or if it's larger than any program.

@@ -164,7 +164,7 @@ A counter is *idle* wherever no way onward reaches a `below` on it before a `set
 | 0a | `sub COUNTER NUMBER` | Subtracts from the counter |
 | 0b | `below COUNTER NUMBER -> LABEL` | Jumps if the counter is less than the number |
 
-A line of assembly is `label: instruction # comment`, and each part is optional. Names and labels are letters, digits and underscores, and their case matters. A program has at most 65,535 instructions, and is refused if its last one could run on past the end. The file format is at the top of src/bytecode.stet.
+A line of assembly is `label: instruction # comment`, and each part is optional. It ends at LF or CR LF. A source is refused if it has any other line break, even in a comment, since that could hide an instruction: a CR with no LF straight after it, a vertical tab, a form feed, U+0085, U+2028 or U+2029. Names and labels are letters, digits and underscores, and their case matters. A program has at most 65,535 instructions, and is refused if its last one could run on past the end. The file format is at the top of src/bytecode.stet.
 
 ## How it works
 

@@ -11,6 +11,17 @@ pub type Problem =
   | unknown_label(Text)
   | repeated_label(Text)
   | flawed(InstructionFlaw)
+  | stray_break(StrayBreak)
+
+// An editor may end a line at one of these, and show the rest of a comment as an instruction.
+pub table StrayBreak  | character: Char | description: Str {
+  carriage_return     | '\r'            | "a CR (U+000D) with no LF after it"
+  vertical_tab        | '\u{b}'         | "a vertical tab (U+000B)"
+  form_feed           | '\u{c}'         | "a form feed (U+000C)"
+  next_line           | '\u{85}'        | "a next line character (U+0085)"
+  line_separator      | '\u{2028}'      | "a line separator (U+2028)"
+  paragraph_separator | '\u{2029}'      | "a paragraph separator (U+2029)"
+}
 
 Error is Shown {
   fn text(self) -> Text {
@@ -22,6 +33,7 @@ Error is Shown {
       :unknown_label(label) => "there's no label {label}"
       :repeated_label(label) => "the label {label} is already defined"
       :flawed(flaw) => "this instruction {flaw.description}"
+      :stray_break(stray) => "{stray.description} may look like a line's end, but isn't one"
     }
 
     "line {@line_number}: {reason}"
@@ -36,6 +48,8 @@ type Symbols { labels: Map<Text, Address> = Map(), names: Map<Text, NameId> = Ma
 // Fails with an Error if one line is at fault, and with a Flaw if the program is empty or too
 // large.
 pub fn assemble(source: Str) -> Program {
+  check_line_breaks(source)
+
   var symbols = Symbols {}, code = List<Instruction>()
   statements = read_statements(source, edit symbols)
   for address, statement in statements {
@@ -48,6 +62,16 @@ pub fn assemble(source: Str) -> Program {
 
   Program.new(symbols.names.keys(), code) catch :instruction(address, flaw) {
     fail Error { line_number: statements[address].line_number, problem: :flawed(flaw) }
+  }
+}
+
+fn check_line_breaks(source: Str) {
+  for index, line in source.lines() {
+    for character in line.chars {
+      if StrayBreak.all.first_where(stray => stray.character == character) is some(stray) {
+        fail Error { line_number: index + 1, problem: :stray_break(stray) }
+      }
+    }
   }
 }
 

@@ -78,6 +78,11 @@ test "a comment may hold any character, unless an editor could end the line ther
   }
 }
 
+test "a CR is stray at the very end, and before another" {
+  expect refusal_of("halt\r\n# {each("\r", "\r\r\n")}")
+    == "line 2: a CR (U+000D) with no LF after it may look like a line's end, but isn't one"
+}
+
 type Piece = Int where 0 <= it < 12
 
 test "the first such break is named with its line, whatever is around it" (drawn: List<Piece>) {
