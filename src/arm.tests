@@ -78,6 +78,12 @@ test "a counter that only decides where a polling loop is entered leaves no trac
   expect arm_of(source).machine.states.size == 3
 }
 
+test "a tally doesn't tell two endless loops apart, though only one of them runs it" {
+  source = "top: receive part, stop -> x; add c0 1; below c0 50 -> top; set c0 0; jump top;"
+    + "x: {each("", "add c1 1")}; y: below c0 49 -> y; jump x"
+  expect arm_of(source).machine.states.size == 2
+}
+
 // The unfolded machine is what a reduction's time and memory grow with.
 test "an arm is unfolded to one state for each value of the counters that aren't idle" (seed: u64) {
   var rng = random.new(seed)

@@ -635,3 +635,57 @@ test "a stretch of 50 lines is folded whole, and one of 51 only inside" with sce
 
   expect_stuck("check polls.arm layer_packer.arm", stdout)
 }
+
+const belts = """
+  top:    sense left_belt -> small
+          sense right_belt -> large
+          jump top
+  small:  call meet
+          add c1 1
+          send small
+          call count
+          jump top
+  large:  call meet
+          send large
+          call count
+          jump top
+  meet:   receive ready, new_bin
+          ret
+  count:  add c0 1
+          below c0 5000 -> done
+          set c0 0
+  wash:   sense washing -> wash
+  done:   ret
+  """
+
+const bins = """
+  top:    send ready
+  take:   receive small -> top, large
+          add c0 1
+          below c0 5000 -> top
+          set c0 0
+          send new_bin
+          jump take
+  """
+
+fn expect_check(a: Str, b: Str, options: Str, expected: CommandResult) {
+  with_tool(() => {
+    for (name, source) in [("a", a), ("b", b)] {
+      write_file("{name}.asm", source)
+      expect run_command("assemble {name}.asm -o {name}.arm") == CommandResult {}
+    }
+
+    expect run_command("check a.arm b.arm {options}") == expected
+  })
+}
+
+test "a tally or a move on one of two belts leaves their approval as it is" with scenarios {
+  stdout = """
+    APPROVED: neither arm can be left waiting for good.
+    A has 5 states and B has 10,001, and they can reach 25,003 combinations.
+
+    """
+
+  edited = belts.replace("add c1 1", each("", "add c1 1", "move m"))
+  expect_check(edited, bins, "--memory 32M", CommandResult { stdout })
+}
