@@ -84,6 +84,27 @@ test "a tally doesn't tell two endless loops apart, though only one of them runs
   expect arm_of(source).machine.states.size == 2
 }
 
+// A search's memory grows with the two machines. These samples never test c3.
+test "a tally leaves a machine's size as it is, wherever it's put" (seed: u64) {
+  var rng = random.new(seed)
+  options = if rng.chance(0.5) { "" } else { "A:t=on" }
+  sources = [
+    samples.belts_program(edit rng),
+    samples.with_two_sensors(edit rng, samples.polling_program(edit rng)),
+    samples.arbitrary_program(edit rng),
+  ]
+
+  for source in sources {
+    plain = arm_of(source, options).machine
+    lines = source.replace(":", ":;").split(';').list()
+    for at in 0..lines.size {
+      edited = "{lines[..at].join(";")}; add c3 1; {lines[at..].join(";")}"
+      tallying = arm_of(edited, options).machine
+      expect (tallying.states.size, tallying.edges.size) == (plain.states.size, plain.edges.size)
+    }
+  }
+}
+
 // The unfolded machine is what a reduction's time and memory grow with.
 test "an arm is unfolded to one state for each value of the counters that aren't idle" (seed: u64) {
   var rng = random.new(seed)

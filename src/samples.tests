@@ -151,6 +151,25 @@ pub fn polling_program(edit rng: Rng) -> Text {
   "{source} l{size}: send a; jump l0"
 }
 
+// Polls some belts, and shares its routines among them, so that different states have the same
+// address. It counts its parts, which may only decide when it polls, or how it loops for ever.
+pub fn belts_program(edit rng: Rng) -> Text {
+  (belts, batch) = (rng.between(2, 3), rng.between(2, 6))
+  var source = "top:;"
+  for belt in 0..belts { source.add("sense s -> b{belt};") }
+  source.add("jump top;")
+  for belt in 0..belts {
+    var steps: List<Text> = ["call meet", "send {messages[belt]}", "call count"]
+    for _ in 0..rng.below(3) { steps.insert(rng.below(steps.size), "move m") }
+    source.add("b{belt}:; {steps.join(";")}; jump top;")
+  }
+
+  stop = if rng.chance(0.5) { "" } else { ", stop -> x" }
+  "{source} meet:; receive ready{stop}; ret;"
+    + "count:; add c0 1; below c0 {batch} -> done; set c0 0; w:; sense t -> w; done:; ret;"
+    + "x:; y:; below c0 {batch - 1} -> y; jump x"
+}
+
 // Some of both arms' two sensors, or often all four, in any order.
 pub fn freezes(edit rng: Rng) -> List<Freeze> {
   var all = List<Freeze>()
