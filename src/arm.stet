@@ -9,7 +9,7 @@ import ./idle { Idleness }
 import ./machine { Edge, Machine, Reduction, StateId }
 import ./meaning { Status }
 import ./memory { Budget }
-import ./merge { merge }
+import ./merge { WayOrder, merge }
 import ./program { Program }
 import ./shorten { shorten }
 import ./unfold { Unfolding, unfold, unfolds }
@@ -47,9 +47,15 @@ pub fn Arm.new(
   // Some states only look alike while every reading is still there, and others only once the
   // readings that decide nothing are gone.
   var reduction = shorten(unfolded, remaining)
-  reduction.then(merge_by_risk(unfolded, holds, reduction, remaining.less(reduction.bytes())))
+  reduction.then(
+    merge_by_risk(unfolded, holds, reduction, :matters, remaining.less(reduction.bytes()))
+  )
   reduction.then(collapse(reduction.machine, remaining.less(reduction.bytes())))
-  reduction.then(merge_by_risk(unfolded, holds, reduction, remaining.less(reduction.bytes())))
+
+  // A reading's ways were off and on, but a loop's exits are in an order that a tally can change.
+  reduction.then(
+    merge_by_risk(unfolded, holds, reduction, :ignored, remaining.less(reduction.bytes()))
+  )
 
   // Merging can leave a choice whose ways all lead to the same state.
   reduction.then(collapse(reduction.machine, remaining.less(reduction.bytes())))
@@ -71,6 +77,7 @@ fn merge_by_risk(
   unfolded: Machine,
   holds: Holds,
   reduction: Reduction,
+  order: WayOrder,
   budget: Budget,
 ) -> Reduction {
   claim if succeeds and reduction.machine.is_closed() {
@@ -78,7 +85,7 @@ fn merge_by_risk(
   }
 
   is_risky = risky_edges(unfolded, holds, reduction, budget)
-  merge(reduction.machine, budget.less(is_risky.size), is_risky)
+  merge(reduction.machine, order, budget.less(is_risky.size), is_risky)
 }
 
 // For each edge of the reduced machine, whether it's a message after which the arm can be held

@@ -38,7 +38,7 @@ pub fn collapse(original: Machine, budget: Budget) -> Reduction {
 
     find_exits(original, groups, group, state_of, edit exits, edit is_exit)
 
-    // `merge` compares choices way by way, so their order mustn't depend on the way into a loop.
+    // The search tries the ways in this order, which settles ties between the shortest exchanges.
     exits.sort_by_int(exit => reduced.states[state_of[exit]].address)
     id = add_group(edit reduced, original, lowest, exits, state_of)
     assign(edit state_of, members, id)

@@ -2,15 +2,20 @@
 // algorithm. This removes the counters that are tested but never decide the next reading or
 // message, such as a count of parts between cleanings, which would multiply the combinations of two
 // arms.
-import ./faithful { is_faithful, is_mirror, mirror_is_faithful }
+import ./faithful { is_faithful, have_same_ways, is_mirror, mirror_is_faithful }
 import ./machine { Edge, Machine, Reduction, StateId, correspond }
 import ./memory { Budget }
 import ./partition { Partition }
 
-// Something that's true of a state, and that sets it apart from the states it isn't true of.
+// Whether two choices differ if they have the same ways in another order.
+pub type WayOrder = matters | ignored
+
+// Something that's true of a state, perhaps several times over. It sets the state apart from those
+// that it isn't true of as many times.
 type Feature { key: u32, state: StateId }
 
-// The edges that arrive at each state. An edge's key is its position among its source's edges.
+// The edges that arrive at each state. An edge's key is its position among its source's edges, or 0
+// if their order is ignored.
 type Arrivals { starts: List<u32>, edges: List<Feature> }
 
 // What the partition, the arrivals and the sorting of features take, apart from the new machine.
@@ -19,7 +24,12 @@ const edge_bytes = 8
 const feature_bytes = 24
 
 // `is_marked` has a flag for each edge, or none at all. States stay apart if their flags differ.
-pub fn merge(original: Machine, budget: Budget, is_marked: [Bool] = []) -> Reduction {
+pub fn merge(
+  original: Machine,
+  order: WayOrder,
+  budget: Budget,
+  is_marked: [Bool] = [],
+) -> Reduction {
   claim if succeeds and original.is_closed() {
     is_faithful(original, result.machine, result.state_of)
   }
@@ -31,7 +41,7 @@ pub fn merge(original: Machine, budget: Budget, is_marked: [Bool] = []) -> Reduc
       + max(state_count, edge_count) * feature_bytes
   )
 
-  classes = equivalence_classes(original, is_marked)
+  classes = equivalence_classes(original, order, is_marked)
   var merged = Machine.new()
   for class in 0..classes.block_count() {
     merged.add_copy(original, classes.members_of(class)[0])
@@ -55,7 +65,9 @@ fn keeps_every_state(original: Machine, reduction: Reduction) -> Bool {
   state_of.size == original.states.size and every id, state in original.states {
     merged.states.get(state_of[id]) is some(image)
       and state.is_like(image)
-      and edges_match(original.edges_from(id), merged.edges_from(state_of[id]), state_of)
+      and (edges_match(original.edges_from(id), merged.edges_from(state_of[id]), state_of)
+        or (state.activity is :working
+          and ways_match(original.edges_from(id), merged.edges_from(state_of[id]), state_of)))
   }
 }
 
@@ -67,7 +79,17 @@ fn edges_match(original: [Edge], merged: [Edge], state_of: [StateId]) -> Bool {
   }
 }
 
-fn equivalence_classes(original: Machine, is_marked: [Bool]) -> Partition {
+fn ways_match(original: [Edge], merged: [Edge], state_of: [StateId]) -> Bool {
+  claim if result { have_same_ways(original, merged, state_of) }
+
+  var expected = original.map(edge => state_of[edge.target])
+  var found = merged.map(edge => edge.target)
+  expected.sort()
+  found.sort()
+  expected == found
+}
+
+fn equivalence_classes(original: Machine, order: WayOrder, is_marked: [Bool]) -> Partition {
   var classes = Partition.new(u32(original.states.size)), features = List<Feature>()
   for id, state in original.states {
     features.push(Feature { key: u32((Int(state.activity) << 16) | state.address), state: u32(id) })
@@ -75,17 +97,15 @@ fn equivalence_classes(original: Machine, is_marked: [Bool]) -> Partition {
 
   separate(edit classes, edit features)
   if not is_marked.is_empty() {
-    features.clear()
     add_marks(edit features, original, is_marked)
     separate(edit classes, edit features)
   }
 
   // Each class is used once, to set apart the states that lead into it. If it's split later, it's
   // enough to use the smaller part, which is the one that's added at the end.
-  arrivals = Arrivals.new(original)
+  arrivals = Arrivals.new(original, order)
   var class = 0
   while class < classes.block_count() {
-    features.clear()
     for state in classes.members_of(class) { features.extend(arrivals.at(state)) }
     separate(edit classes, edit features)
     class += 1
@@ -104,16 +124,27 @@ fn add_marks(edit features: List<Feature>, original: Machine, is_marked: [Bool])
   }
 }
 
-fn separate(edit classes: Partition, edit features: [Feature]) {
+// Uses up the features. Each round takes one of every kind from each state, and keeps the repeats.
+fn separate(edit classes: Partition, edit features: List<Feature>) {
   features.sort_by_int(feature => feature.key)
-  for position, feature in features {
-    classes.mark(feature.state)
-    if features.get(position + 1)?.key != feature.key { classes.split() }
+  while not features.is_empty() {
+    var repeats = 0
+    for position in 0..features.size {
+      feature = features[position]
+      if not classes.mark(feature.state) {
+        features[repeats] = feature
+        repeats += 1
+      }
+
+      if features.get(position + 1)?.key != feature.key { classes.split() }
+    }
+
+    features.truncate(repeats)
   }
 }
 
 // A counting sort of the edges by their targets.
-fn Arrivals.new(original: Machine) -> Arrivals {
+fn Arrivals.new(original: Machine, order: WayOrder) -> Arrivals {
   var starts = List.filled(original.states.size + 1, u32(0))
   for edge in original.edges { starts[edge.target] += 1 }
   for state in 1..starts.size { starts[state] += starts[state - 1] }
@@ -121,8 +152,9 @@ fn Arrivals.new(original: Machine) -> Arrivals {
   var edges = List.filled(original.edges.size, Feature { key: 0, state: 0 })
   for source in 0..original.states.size {
     for position, edge in original.edges_from(source) {
+      key = if order is :ignored and edge.message is none { 0 } else { position }
       starts[edge.target] -= 1
-      edges[starts[edge.target]] = Feature { key: u32(position), state: u32(source) }
+      edges[starts[edge.target]] = Feature { key: u32(key), state: u32(source) }
     }
   }
 

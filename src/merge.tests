@@ -1,3 +1,4 @@
+import random
 import ./collapse { collapse }
 import ./helpers { outline, plenty, program_of, unfolding_of }
 
@@ -6,13 +7,13 @@ fn collapsed(source: Str) -> Machine { collapse(unfolding_of(program_of(source))
 test "a counter that doesn't affect the messages is merged away" {
   original = collapsed("top: send a; add c0 1; below c0 100 -> top; move clean; set c0 0; jump top")
   expect original.states.size == 100
-  expect outline(merge(original, plenty).machine, ["a"]) == "start s0; s0 send a -> s0"
-  expect merge(original, Budget { bytes: 1000 }) fails memory.OverLimit {}
+  expect outline(merge(original, :matters, plenty).machine, ["a"]) == "start s0; s0 send a -> s0"
+  expect merge(original, :matters, Budget { bytes: 1000 }) fails memory.OverLimit {}
 }
 
 test "a counter that affects them, however late, is kept" {
   original = collapsed("top: send a; add c0 1; below c0 5000 -> top; halt")
-  expect merge(original, plenty).machine.states.size == 5001
+  expect merge(original, :matters, plenty).machine.states.size == 5001
 }
 
 test "states differ if the same messages lead to the same places the other way round" {
@@ -22,7 +23,9 @@ test "states differ if the same messages lead to the same places the other way r
       + "end: below c0 1 -> stop; send x; stop: halt"
   )
 
-  expect merge(original, plenty).machine.states.count(state => state.activity is :receiving) == 2
+  expect merge(original, :matters, plenty).machine.states
+      .count(state => state.activity is :receiving)
+    == 2
 }
 
 type Sketch { address: Bool, targets: List<u8> } where targets.size <= 2
@@ -50,12 +53,63 @@ test "merges exactly the states that behave alike" (sketches: Sketches) {
     original.add_state(:working, u16(Int(sketch.address)))
   }
 
-  state_of = merge(original, plenty).state_of
+  state_of = merge(original, :matters, plenty).state_of
   for a in 0..sketches.size {
     for b in 0..a {
       expect (state_of[a] == state_of[b]) == behave_alike(original, a, b)
     }
   }
+}
+
+// Refines the classes by where each state's ways lead, a whole round at a time.
+fn classes_in_any_order(original: Machine) -> List<Int> {
+  var classes = original.states.map(state => Int(state.address))
+  for _ in original.states {
+    looks = List.filled_by(classes.size, id => {
+      (classes[id], original.edges_from(id).map(edge => classes[edge.target]).sorted())
+    })
+
+    classes = looks.map(look => looks.find(look) else panic("it's in the list"))
+  }
+
+  classes
+}
+
+test "if order is ignored, merges exactly the states with as many ways to each class" (seed: u64) {
+  var rng = random.new(seed), original = Machine.new()
+  size = rng.between(1, 12)
+  for _ in 0..size {
+    for _ in 0..rng.between(2, 3) * rng.below(2) { original.add_edge(none, u32(rng.below(size))) }
+    original.add_state(:working, u16(Int(rng.chance(0.2))))
+  }
+
+  (state_of, expected) =
+    (merge(original, :ignored, plenty).state_of, classes_in_any_order(original))
+  for a in 0..size {
+    for b in 0..a {
+      expect (state_of[a] == state_of[b]) == (expected[a] == expected[b])
+    }
+  }
+}
+
+// Two halts, and a choice with these ways.
+fn choice(targets: [StateId]) -> Machine {
+  var made = Machine.new()
+  for address in 0..2 { made.add_state(:halted, u16(address)) }
+  for target in targets { made.add_edge(none, target) }
+  made.add_state(:working, 2)
+  made
+}
+
+test "the check lets a choice's ways change places, but not lead elsewhere" {
+  state_of: List<StateId> = [0, 1, 2]
+  expect keeps_every_state(choice([0, 1]), Reduction { machine: choice([1, 0]), state_of })
+  expect not keeps_every_state(choice([0, 1]), Reduction {
+    machine: choice([each(0, 1, 2), 2]),
+    state_of,
+  })
+
+  expect not keeps_every_state(choice([0, 1]), Reduction { machine: choice([1, 1]), state_of })
 }
 
 test "the check refuses a merge that loses an address, a message or a target" {

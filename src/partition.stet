@@ -29,16 +29,17 @@ pub fn Partition.members_of(self, block: Size) -> [u32] {
   @members[@blocks[block].start..@blocks[block].end]
 }
 
-// Marks a number for the next split.
-pub fn Partition.mark(edit self, number: u32) {
+// Marks a number for the next split. Returns false if it's marked already.
+pub fn Partition.mark(edit self, number: u32) -> ignorable Bool {
   edit block = @blocks[@block_of[number]]
   position = @positions[number]
-  if position < block.marked_end { return }
+  if position < block.marked_end { return false }
   if block.marked_end == block.start { @marked_blocks.push(@block_of[number]) }
 
   @positions.swap(number, @members[block.marked_end])
   @members.swap(position, block.marked_end)
   block.marked_end += 1
+  true
 }
 
 // Separates each block's marked numbers from the others, and clears the marks. The smaller part

@@ -1,7 +1,7 @@
 // Why a reduction is faithful if each single step is, and why two in a row are.
 part of faithful
 
-import ../machine { holds_along, path_extends, reaches_itself }
+import ../machine { Edge, holds_along, path_extends, reaches_itself }
 
 pub spec fn loses_no_step(original: Machine, reduced: Machine, state_of: [StateId]) -> Bool {
   every from, reduced_from in state_of {
@@ -142,13 +142,24 @@ pub spec fn arrival(
   from
 }
 
-// Every state, whatever it's doing, stays as it was.
+// Every state, whatever it's doing, stays as it was, apart from the order of a choice's ways.
 pub spec fn is_mirror(original: Machine, merged: Machine, state_of: [StateId]) -> Bool {
   state_of.size == original.states.size and every id, state in original.states {
     state_of[id] < merged.states.size
       and state.is_like(merged.states[state_of[id]])
-      and correspond(original.outgoing(id), merged.outgoing(state_of[id]), state_of)
+      and (correspond(original.outgoing(id), merged.outgoing(state_of[id]), state_of)
+        or (state.activity is :working
+          and have_same_ways(original.outgoing(id), merged.outgoing(state_of[id]), state_of)))
   }
+}
+
+pub spec fn have_same_ways(original: [Edge], merged: [Edge], state_of: [StateId]) -> Bool {
+  (every edge in original {
+    any way in merged { state_of.get(edge.target) == way.target }
+  })
+    and every way in merged {
+      any edge in original { state_of.get(edge.target) == way.target }
+    }
 }
 
 pub proof fn mirror_is_faithful(original: Machine, merged: Machine, state_of: [StateId]) {
@@ -157,13 +168,13 @@ pub proof fn mirror_is_faithful(original: Machine, merged: Machine, state_of: [S
   claim is_faithful(original, merged, state_of)
 
   prove every from in 0..state_of.size {
-    every i, edge in merged.outgoing(state_of[from]) {
-      if merged.is_doing(state_of[from], :working) {
-        can_enter(original, state_of, from, edge.target)
+    every edge in original.outgoing(from) {
+      if original.is_doing(from, :working) {
+        can_enter(original, state_of, from, state_of[edge.target])
       }
     }
   } by {
-    path_extends(original, from, from, original.outgoing(from)[i].target)
+    path_extends(original, from, from, edge.target)
   }
 
   faithful_by_steps(original, merged, state_of)
