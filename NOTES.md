@@ -29,8 +29,9 @@
 - An arm that can crash is never approved, even if its partner isn't waiting for it.
 - An arm that works on for ever without messages is fine, so long as its partner never waits for it.
 - A call that would overflow the stack is no way onward, so a test beyond it leaves a counter idle.
-- A machine isn't always the smallest possible. Two choices with the same ways in another order stay
-  apart, so on rare programs an approval's counts move by a few after a harmless edit.
+- A machine isn't always the smallest possible, but a tally never changes its size.
+- An endless loop is reported at its lowest reading, or else at its lowest address. That leaves out
+  any `add` or `sub` that runs straight on to the top of another loop.
 - `--help` exits with 0 wherever it is on the command line, and checks nothing.
 - If a report can't be written, the exit code is 2, or 141 if its pipe was closed.
 - A stray line break in a source is reported ahead of any other mistake, even on an earlier line.

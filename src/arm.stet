@@ -46,7 +46,7 @@ pub fn Arm.new(
 
   // Some states only look alike while every reading is still there, and others only once the
   // readings that decide nothing are gone.
-  var reduction = shorten(unfolded, remaining)
+  var reduction = shorten(unfolded, program.code, remaining)
   reduction.then(
     merge_by_risk(unfolded, holds, reduction, :matters, remaining.less(reduction.bytes()))
   )

@@ -7,16 +7,17 @@ part proofs/shorten
 import ./faithful { is_faithful }
 import ./machine { Machine, Reduction, StateId }
 import ./memory { Budget }
+import ./program { Instruction }
 
 // What the lists below take, apart from the new machine.
 const state_bytes = 17
 
-pub fn shorten(original: Machine, budget: Budget) -> Reduction {
+pub fn shorten(original: Machine, code: [Instruction], budget: Budget) -> Reduction {
   proved require original.is_closed()
   claim if succeeds { is_faithful(original, result.machine, result.state_of) }
 
   remaining = budget.less(original.states.size * state_bytes)
-  ends = stretch_ends(original)
+  ends = stretch_ends(original, find_lead_ins(code))
 
   var shortened = Machine.new(), copy_of = List.filled(ends.size, StateId(0))
   for state, end in ends {
@@ -33,9 +34,26 @@ pub fn shorten(original: Machine, budget: Budget) -> Reduction {
   reduction
 }
 
+// Whether each instruction is an `add` or a `sub` that runs straight on to the top of a loop.
+fn find_lead_ins(code: [Instruction]) -> List<Bool> {
+  var is_top = List.filled(code.size, false), is_lead_in = List.filled(code.size, false)
+  for address, instruction in reverse code {
+    match instruction {
+      :jump(target) | :call(target) | :below(_, _, target) if target <= address =>
+        is_top[target] = true
+      :add(_, _) | :sub(_, _) =>
+        is_lead_in[address] = is_top[address + 1] or is_lead_in[address + 1]
+      else => {}
+    }
+  }
+
+  is_lead_in
+}
+
 // Where each state's stretch ends. One that goes round for ever ends at its loop's lowest address,
-// so that it looks the same wherever it's entered.
-fn stretch_ends(original: Machine) -> List<StateId> {
+// so that it looks the same wherever it's entered. A lead-in doesn't count, or a tally there would
+// set the loops that run it apart from those that don't.
+fn stretch_ends(original: Machine, is_lead_in: [Bool]) -> List<StateId> {
   proved require original.is_closed()
   claim are_ends(original, result)
 
@@ -49,7 +67,12 @@ fn stretch_ends(original: Machine) -> List<StateId> {
     spec seen_before = is_seen
     last = walk(original, u32(first), edit is_seen, edit stretch)
     cycle = stretch[(stretch.find(last) else stretch.size)..]
-    end = cycle.min_by(state => original.states[state].address) else ends[last]
+    top = cycle.min_by(state => {
+      address = original.states[state].address
+      (is_lead_in[address], address)
+    })
+
+    end = top else ends[last]
     for position, state in stretch {
       invariant is_assigned(ends_before, ends, stretch[..position], end)
 
