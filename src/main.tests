@@ -689,3 +689,87 @@ test "a tally or a move on one of two belts leaves their approval as it is" with
   edited = belts.replace("add c1 1", each("", "add c1 1", "move m"))
   expect_check(edited, bins, "--memory 32M", CommandResult { stdout })
 }
+
+const washer = """
+  top:    sense oily -> dirty
+  go:     send part
+          jump top
+  dirty:  add c0 1
+          below c0 5000 -> go
+          set c0 0
+  wash:   sense washing -> wash
+          jump go
+  """
+
+const binner = """
+  # Empties the bin – 5,000 pièces
+  top:    receive part
+          sense cracked -> bin
+          jump top
+  bin:    add c0 1
+          below c0 5000 -> top
+          set c0 0
+  full:   sense bin_full -> full
+          jump top
+  """
+
+test "a freeze in each arm is decided in little memory, in either order" with scenarios {
+  stdout = """
+    STUCK after 4,999 messages: one arm waits, but a frozen sensor holds the other.
+           A reads oily as on, at 0
+        1. A -> B: part (A at 1, B at 0)
+           A reads oily as on, at 0
+           B reads cracked as off, at 1
+           ... the last 3 lines, 4,998 more times
+    A is at 6, in a loop that it can't leave while washing stays on.
+    B waits at 0 to receive part.
+
+    """
+
+  freezes = each("A:washing=on --freeze B:bin_full=on", "B:bin_full=on --freeze A:washing=on")
+  expect_check(
+    washer,
+    binner.replace("\n", "\r\n"),
+    "--freeze {freezes} --memory 32M",
+    CommandResult { exit_code: 1, stdout },
+  )
+}
+
+const greased = """
+  top:    sense oily -> dirty
+  next:   sense heavy -> worn
+  go:     send part
+          receive packed -> top, new_bin -> top
+  dirty:  add c0 1
+          below c0 200 -> next
+          set c0 0
+  wash:   sense washing -> wash
+          jump next
+  worn:   add c1 1
+          below c1 200 -> go
+          set c1 0
+  grease: sense greasing -> grease
+          jump go
+  """
+
+const bin_packer = """
+  top:    receive part
+          sense cracked -> ok
+          add c0 1
+          below c0 2000 -> ok
+          set c0 0
+          send new_bin
+          jump top
+  ok:     send packed
+          jump top
+  """
+
+test "so are two freezes in one arm" with scenarios {
+  set_time_limit(120s)
+  with_tool(() => {
+    write_file("a", bytecode.encode(program_of(greased)))
+    write_file("b", bytecode.encode(program_of(bin_packer)))
+    result = run_command("check a b --freeze A:washing=on --freeze A:greasing=on --memory 200M")
+    expect result.exit_code == 1 and result.stdout.starts_with("STUCK after 398 messages: ")
+  })
+}
