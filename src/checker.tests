@@ -91,3 +91,26 @@ test "a tally that runs in a held loop costs nothing" {
     check(tallying, program_of("receive a; halt"), Budget { bytes: 4000 }, freezes_of("A:s=on"))
   expect verdict is :stuck(exchange) and exchange.a.held?.address == 3
 }
+
+test "freezes that are each decided alone are decided together in twice the memory" (seed: u64) {
+  var rng = random.new(seed)
+  (first, second) = samples.pair_with_chores(edit rng)
+  (a, b) = (program_of(first), program_of(second))
+  var freezes = freezes_of("A:s0=on A:s1=on A:dirty=on B:s0=on B:s1=on B:dirty=off")
+  rng.shuffle(edit freezes)
+
+  // No loop here reads two sensors, so together they're as bad as the worst of them.
+  var bytes = 50_000, counts = List<Int>()
+  for single in freezes {
+    while check(a, b, Budget { bytes }, [single]) is :undecided(_) { bytes += bytes / 4 }
+    if check(a, b, Budget { bytes }, [single]) is :stuck(exchange) {
+      counts.push(exchange.message_count())
+    }
+  }
+
+  match check(a, b, Budget { bytes: 2 * bytes }, freezes) {
+    :approved(approval) => expect counts.is_empty() and approval.freezes == freezes
+    :stuck(exchange) => expect counts.min() == exchange.message_count()
+    :undecided(_) => expect false
+  }
+}

@@ -170,6 +170,35 @@ pub fn belts_program(edit rng: Rng) -> Text {
     + "x:; y:; below c0 {batch - 1} -> y; jump x"
 }
 
+// Two arms that pass parts until A says goodbye. Each has one or two counters, which only decide
+// whether it polls s0 or s1: between parts, or else after the goodbye, where nobody waits for it.
+pub fn pair_with_chores(edit rng: Rng) -> (Text, Text) {
+  (a_between, a_after) = chores(edit rng)
+  (b_between, b_after) = chores(edit rng)
+  (
+    "top:; {a_between} sense more -> go; send bye; {a_after} halt; go: send part; jump top",
+    "top: receive part, bye -> end; {b_between} jump top; end:; {b_after} halt",
+  )
+}
+
+fn chores(edit rng: Rng) -> (Text, Text) {
+  var between = "", after = ""
+  count = rng.between(1, 2)
+  for n in 0..count {
+    batch = if count == 1 { rng.between(100, 300) } else { rng.between(10, 20) }
+    poll = "w{n}: sense s{n} -> w{n};"
+    between.add("sense dirty -> n{n}; add c{n} 1; below c{n} {batch} -> n{n}; set c{n} 0;")
+    if rng.chance(0.5) {
+      between.add("{poll} n{n}:;")
+    } else {
+      between.add("n{n}:;")
+      after.add("below c{n} {batch - 1} -> m{n}; {poll} m{n}:;")
+    }
+  }
+
+  (between, after)
+}
+
 // Some of both arms' two sensors, or often all four, in any order.
 pub fn freezes(edit rng: Rng) -> List<Freeze> {
   var all = List<Freeze>()
