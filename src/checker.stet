@@ -202,9 +202,9 @@ fn held_routes(
   (route_a, route_b) = trace_both(a, b, for_a, for_b, budget)
   remaining = budget.less(route_a.bytes() + route_b.bytes())
   leg = if held is :a {
-    HeldLeg.new(a, route_a, remaining)
+    HeldLeg.new(a, a.holds, route_a, remaining)
   } else {
-    HeldLeg.new(b, route_b, remaining)
+    HeldLeg.new(b, b.holds, route_b, remaining)
   }
 
   (route_a, route_b, held, leg)

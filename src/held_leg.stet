@@ -1,16 +1,18 @@
 // Traces an arm from its last message into a loop where frozen sensors hold it.
 part of route
 
+import ./arm { trap_holds }
 import ./freeze { Freeze }
+import ./holds { Holds }
 import ./meaning { allows, are_among, is_held }
 
 // `freezes` are those whose sensors the loop reads, and `address` is the lowest at which it does.
 pub data HeldLeg { readings: List<Reading>, address: Address, freezes: List<Freeze> }
 
 // The arm has to leave each of the route's waypoints by a message, and be at risk after the last.
-pub fn HeldLeg.new(arm: Arm, route: Route, budget: Budget) -> HeldLeg {
+pub fn HeldLeg.new(arm: Arm, holds: Holds, route: Route, budget: Budget) -> HeldLeg {
   claim if succeeds {
-    are_among(result.freezes, arm.holds.freezes)
+    are_among(result.freezes, holds.freezes)
       and result.always_holds(arm, route.departure(arm, route.waypoints.size))
   }
 
@@ -18,19 +20,19 @@ pub fn HeldLeg.new(arm: Arm, route: Route, budget: Budget) -> HeldLeg {
   budget.check(state_count * scout_bytes)
 
   var scout = Scout { came_from: List.filled(state_count, none) }
-  (from, frozen) = (route.last_departure(arm), Readings.new(arm.holds.freezes))
-  scout.enter_loop(arm, from)
+  (from, frozen) = (route.last_departure(arm), Readings.new(holds.freezes))
+  scout.enter_loop(arm, holds, from)
   entry = scout.queue.size - 1
   scout.go_round(arm, frozen)
-  (end, freezes) = find_frozen_readings(arm, scout.queue[entry..])
-  if not scout.is_trapped(arm, end, Readings.new(freezes)) {
+  (end, freezes) = find_frozen_readings(arm, holds.freezes, scout.queue[entry..])
+  if not scout.is_trapped(arm, holds, end, Readings.new(freezes)) {
     panic("the sensors that the loop reads hold the arm in it")
   }
 
   var readings = List<Reading>()
   scout.read_back(arm, from, end, frozen, edit readings)
   leg = HeldLeg { readings, address: arm.unfolded.states[end].address, freezes }
-  proof holds_if_trapped(arm, scout, leg, from, end)
+  proof holds_if_trapped(arm, leg, from, end)
   leg
 }
 
@@ -44,12 +46,12 @@ fn Route.last_departure(self, arm: Arm) -> StateId {
 }
 
 // Stops as soon as it reaches a state of a loop, which is then the last in the queue.
-fn Scout.enter_loop(edit self, arm: Arm, from: StateId) {
+fn Scout.enter_loop(edit self, arm: Arm, holds: Holds, from: StateId) {
   proved require @came_from.size == arm.unfolded.states.size and @queue.is_empty()
   claim @is_tree(arm, from)
 
   @reach(from, from)
-  if arm.holds.is_held_at(from) { return }
+  if holds.is_held_at(from) { return }
 
   var visited = 0
   while @queue.get(visited) is some(state) {
@@ -58,9 +60,9 @@ fn Scout.enter_loop(edit self, arm: Arm, from: StateId) {
     for edge in arm.unfolded.edges_from(state) {
       invariant @is_tree(arm, from) and @has_reached(state)
 
-      if edge.message is none and arm.holds.is_ahead_of(edge.target) {
+      if edge.message is none and holds.is_ahead_of(edge.target) {
         @reach(edge.target, state)
-        if arm.holds.is_held_at(edge.target) { return }
+        if holds.is_held_at(edge.target) { return }
       }
     }
 
@@ -91,10 +93,14 @@ fn Scout.go_round(edit self, arm: Arm, frozen: Readings) {
 
 // Returns the first of a loop's states that's at the lowest address to read a frozen sensor, and
 // the freezes of all the sensors that the loop reads.
-fn find_frozen_readings(arm: Arm, members: [StateId]) -> (StateId, List<Freeze>) {
-  claim are_among(result.1, arm.holds.freezes)
+fn find_frozen_readings(
+  arm: Arm,
+  freezes: [Freeze],
+  members: [StateId],
+) -> (StateId, List<Freeze>) {
+  claim are_among(result.1, freezes)
 
-  var is_read = Map.of(arm.holds.freezes, freeze => (freeze.sensor[..], false))
+  var is_read = Map.of(freezes, freeze => (freeze.sensor[..], false))
   var lowest: StateId? = none
   for state in members {
     address = arm.unfolded.states[state].address
@@ -107,31 +113,26 @@ fn find_frozen_readings(arm: Arm, members: [StateId]) -> (StateId, List<Freeze>)
   }
 
   end = lowest else panic("a loop that needs no freezing wins a tie")
-  (end, arm.holds.freezes.filter(freeze => is_read.get(freeze.sensor) == true))
+  (end, freezes.filter(freeze => is_read.get(freeze.sensor) == true))
 }
 
 // None of that is proved, so this checks that the end reads a frozen sensor, and that frozen
 // readings can't lead out of its loop.
-fn Scout.is_trapped(self, arm: Arm, end: StateId, frozen: Readings) -> Bool {
-  claim if result { @traps(arm, end, frozen.freezes) }
+fn Scout.is_trapped(self, arm: Arm, holds: Holds, end: StateId, frozen: Readings) -> Bool {
+  claim if result { is_held_reading(arm, frozen.freezes, end) }
 
   address = arm.unfolded.states[end].address
   if frozen.allow(arm.program, address, 0) and frozen.allow(arm.program, address, 1) {
     return false
   }
 
-  @is_in_loop(arm, end) and every id, state in arm.unfolded.states {
-    not @is_in_loop(arm, u32(id))
-      or (state.activity is :working and every way, edge in arm.unfolded.edges_from(id) {
-        not frozen.allow(arm.program, state.address, way) or @is_in_loop(arm, edge.target)
-      })
-  }
-}
-
-fn Scout.is_in_loop(self, arm: Arm, state: StateId) -> Bool {
-  claim result == @is_inside(arm, state)
-
-  @came_from[state] is not none and arm.holds.is_held_at(state)
+  is_in_loop = List.filled_by(
+    @came_from.size,
+    state => @came_from[state] is not none and holds.is_held_at(u32(state)),
+  )
+  if not (is_in_loop[end] and frozen.trap(arm.program, arm.unfolded, is_in_loop)) { return false }
+  proof trap_holds(arm, frozen.freezes, is_in_loop, end)
+  true
 }
 
 // The rest of this file defines the words that the claims use.

@@ -105,6 +105,18 @@ pub fn Readings.allow(self, program: Program, address: Size, way: Size) -> Bool 
   not if way == 1 { @off.has(name) } else { @on.has(name) }
 }
 
+// Whether an arm that's at one of the flagged states can only work its way among them.
+pub fn Readings.trap(self, program: Program, unfolded: Machine, is_inside: [Bool]) -> Bool {
+  claim if result { is_trap(program, @freezes, unfolded, is_inside) }
+
+  is_inside.size == unfolded.states.size and every id, state in unfolded.states {
+    not is_inside[id]
+      or (state.activity is :working and every way, edge in unfolded.edges_from(id) {
+        not @allow(program, state.address, way) or is_inside[edge.target]
+      })
+  }
+}
+
 // The same states, without the readings that frozen sensors can't give.
 fn frozen_machine(program: Program, unfolded: Machine, readings: Readings) -> Machine {
   claim is_frozen(program, readings.freezes, unfolded, result)
@@ -192,6 +204,21 @@ pub spec fn Holds.misses_none(self, program: Program, unfolded: Machine) -> Bool
         }
       }
     })
+}
+
+pub spec fn is_trap(
+  program: Program,
+  freezes: [Freeze],
+  unfolded: Machine,
+  is_inside: [Bool],
+) -> Bool {
+  every id, state in unfolded.states {
+    if is_inside.get(id) == true {
+      state.activity is :working and every way, edge in unfolded.outgoing(id) {
+        if allows(program, freezes, state.address, way == 1) { is_inside.get(edge.target) == true }
+      }
+    }
+  }
 }
 
 pub spec fn can_escape(frozen: Machine, state: Int) -> Bool {

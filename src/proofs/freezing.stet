@@ -1,7 +1,7 @@
 // Why an arm's marks cover each hold that its program can get into.
 part of arm
 
-import ../holds { can_escape, is_allowed, is_frozen_state }
+import ../holds { can_escape, is_allowed, is_frozen_state, is_trap }
 import ../meaning { allows, are_among, can_work_frozen, is_held, work_frozen, works_frozen_within }
 
 // The arm has sensors to freeze, and can work its way to where they would hold it.
@@ -142,6 +142,56 @@ proof fn stays_held(program: Program, frozen: [Freeze], from: Status, is_on: Boo
       prove works_frozen_within(program, frozen, next, later, max(steps.count, 0))
       has_frozen_steps(program, frozen, from, later, Steps { count: max(steps.count, 0) + 1 })
     }
+  }
+}
+
+// These sensors hold the arm at every status that the unfolded state stands for.
+pub spec fn Arm.is_held_by(self, freezes: [Freeze], state: Int) -> Bool {
+  every status: Status {
+    if @has(state, status) { is_held(@program, freezes, status) }
+  }
+}
+
+pub proof fn trap_holds(arm: Arm, freezes: [Freeze], is_inside: [Bool], state: Int) {
+  require is_trap(arm.program, freezes, arm.unfolded, is_inside), is_inside.get(state) == true
+  claim arm.is_held_by(freezes, state)
+
+  prove every now: Status {
+    if arm.has(state, now) { is_held(arm.program, freezes, now) }
+  } by {
+    prove every later: Status {
+      every steps: Steps {
+        if works_frozen_within(arm.program, freezes, now, later, steps.count) {
+          work(arm.program, later, false) is not none
+        }
+      }
+    } by {
+      works_on(arm, freezes, is_inside, state, now, later, steps.count)
+    }
+  }
+}
+
+proof fn works_on(
+  arm: Arm,
+  freezes: [Freeze],
+  is_inside: [Bool],
+  state: Int,
+  from: Status,
+  to: Status,
+  steps: Int,
+) {
+  require is_trap(arm.program, freezes, arm.unfolded, is_inside), is_inside.get(state) == true
+  require arm.has(state, from), works_frozen_within(arm.program, freezes, from, to, steps)
+  decreases steps
+  claim work(arm.program, to, false) is not none
+
+  keeps_ways(arm, state, from)
+  if from != to {
+    is_on = not (work_frozen(arm.program, freezes, from, false) is some(off)
+      and works_frozen_within(arm.program, freezes, off, to, steps - 1))
+    next = work(arm.program, from, is_on) else from
+    way = Int(is_on and meaning.next_instruction(arm.program, from) is :sense(_, _))
+    works_on(arm, freezes, is_inside, arm.unfolded.outgoing(state)[way].target, next, to, steps - 1)
   }
 }
 
