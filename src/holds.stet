@@ -40,10 +40,7 @@ pub fn Holds.new(
 
   if freezes.is_empty() { return Holds { freezes } }
 
-  budget.check(
-    unfolded.bytes() + unfolded.states.size * state_bytes + unfolded.edges.size * edge_bytes
-  )
-
+  budget.check(search_bytes(unfolded))
   (frozen, is_in_loop) = find_held_states(program, unfolded, freezes)
   leads_to_loop = silent_graph(unfolded).ancestors(is_in_loop)
   if not is_complete(unfolded, is_in_loop, leads_to_loop) {
@@ -52,6 +49,31 @@ pub fn Holds.new(
 
   proof escapes_unless_marked(program, freezes, unfolded, frozen, is_in_loop, leads_to_loop)
   Holds { freezes, is_in_loop, leads_to_loop, frozen }
+}
+
+// Whether these freezes hold the arm at each state, be it in a loop or bound for one.
+pub fn find_held(
+  program: Program,
+  unfolded: Machine,
+  freezes: [Freeze],
+  budget: Budget,
+) -> List<Bool> {
+  claim if succeeds { is_trap(program, freezes, unfolded, result) }
+
+  budget.check(search_bytes(unfolded))
+  readings = Readings.new(freezes)
+  is_stopped = unfolded.states.map(state => state.activity is not :working)
+  can_stop = silent_graph(frozen_machine(program, unfolded, readings)).ancestors(is_stopped)
+  is_held = can_stop.map(is_set => not is_set)
+  if not readings.trap(program, unfolded, is_held) {
+    panic("the library finds every state that leads to a stop")
+  }
+
+  is_held
+}
+
+fn search_bytes(unfolded: Machine) -> Size {
+  unfolded.bytes() + unfolded.states.size * state_bytes + unfolded.edges.size * edge_bytes
 }
 
 // The frozen machine is only kept for the proofs.
@@ -192,19 +214,22 @@ pub spec fn Holds.is_marked(self, state: Int) -> Bool {
   not @freezes.is_empty() and @leads_to_loop.get(state) == true
 }
 
-// From a state that isn't marked, the arm can stop working even with its sensors frozen, and it
-// can only work its way to others that aren't marked.
+// With its sensors frozen, the arm can always get to a loop or stop working. From a state that
+// isn't marked it can stop, and it can only work its way to others that aren't marked.
 pub spec fn Holds.misses_none(self, program: Program, unfolded: Machine) -> Bool {
   opaque
   @freezes.is_empty()
     or (is_frozen(program, @freezes, unfolded, @frozen) and every state in 0..unfolded.states.size {
-      if not @is_marked(state) {
-        can_escape(@frozen, state) and every edge in unfolded.outgoing(state) {
-          if edge.message is none { not @is_marked(edge.target) }
+      @can_end(state)
+        and if not @is_marked(state) {
+          can_escape(@frozen, state) and every edge in unfolded.outgoing(state) {
+            if edge.message is none { not @is_marked(edge.target) }
+          }
         }
-      }
     })
 }
+
+pub spec fn Holds.can_end(self, state: Int) -> Bool { can_end(@frozen, @is_in_loop, state) }
 
 pub spec fn is_trap(
   program: Program,

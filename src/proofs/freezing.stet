@@ -227,12 +227,15 @@ proof fn held_step(arm: Arm, state: Int, kept: Edge) {
   }
 }
 
-proof fn held_is_marked(arm: Arm, state: Int) {
+// However its sensors read from there, the arm keeps working.
+proof fn held_works_on(arm: Arm, state: Int) {
   spec frozen = arm.holds.frozen
 
   require arm.has_held(state), not arm.holds.freezes.is_empty()
 
-  claim arm.holds.is_marked(state)
+  claim every end in 0..frozen.states.size {
+    if frozen.reaches(state, end) { frozen.is_doing(end, :working) }
+  }
 
   prove every id in 0..frozen.states.size {
     every edge in frozen.outgoing(id) {
@@ -247,6 +250,40 @@ proof fn held_is_marked(arm: Arm, state: Int) {
   } by {
     holds_along(frozen, state, end, id => arm.has_held(id))
     held_is_working(arm, end)
+  }
+}
+
+proof fn held_is_marked(arm: Arm, state: Int) {
+  require arm.has_held(state), not arm.holds.freezes.is_empty()
+  claim arm.holds.is_marked(state)
+
+  held_works_on(arm, state)
+}
+
+pub proof fn held_reaches_loop(arm: Arm, state: Int, now: Status) {
+  spec frozen = arm.holds.frozen
+
+  require arm.has(state, now), is_held(arm.program, arm.holds.freezes, now)
+  require not arm.holds.freezes.is_empty()
+
+  claim any end in 0..arm.statuses.size { arm.holds.has_in_loop(end) and arm.can_end_at(now, end) }
+
+  held_works_on(arm, state)
+  prove arm.holds.can_end(state)
+  reaches_itself(arm.unfolded, state)
+  prove every id in 0..frozen.states.size {
+    every edge in frozen.outgoing(id) {
+      if frozen.is_doing(id, :working) { arm.unfolded.works_to(id, edge.target) }
+    }
+  } by {
+    prove is_frozen_state(arm.program, arm.holds.freezes, arm.unfolded, frozen, id)
+  }
+
+  prove every end in 0..frozen.states.size {
+    if frozen.reaches(state, end) { arm.can_end_at(now, end) }
+  } by {
+    holds_along(frozen, state, end, id => arm.unfolded.reaches(state, id))
+    path_is_real(arm, state, now, end)
   }
 }
 
