@@ -21,7 +21,9 @@
 7. Adding a tally that nothing tests never changes a verdict, and never multiplies the memory that a
    check needs. Its values cost nothing, and its instruction costs what a `move` there would.
 8. A survey's decided lines agree with `check`.
-9. Freezing many sensors takes little more memory than freezing one.
+9. Freezes that are each decided alone at some limit are decided together at twice that limit, in
+   either arm and in any order. That leaves out a pair with a loop that only holds an arm once several
+   of them have frozen, and the 1K that each `--freeze` takes. One may need far more than none.
 10. Folding never changes a verdict, an exit code, or a report's first line or two end lines.
 11. A report of a million messages takes about as long as it would unfolded, or less.
 
@@ -44,6 +46,9 @@
 - Until the held arm is in its loop, a report may list either reading of a sensor that's to freeze,
   since it hasn't frozen yet. In the loop, it lists the frozen one.
 - If either arm could be held after as few messages, the report may be about either.
+- Freezes that don't fit together are checked one at a time, so the limit can decide which of two
+  equally short exchanges is reported. If that fails too, the report names the stage at which they
+  didn't fit together.
 - When an exchange that needs no freezing wins, the report is just what it is without `--freeze`.
 - A `--freeze` is matched with its program once that's loaded. If the program doesn't fit in the
   limit, the check is undecided, even if it has no such sensor.

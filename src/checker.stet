@@ -1,9 +1,10 @@
 // The whole check of two programs, within one memory budget.
-part proofs/checker, proofs/exchange, proofs/frozen_runs
+part proofs/checker, proofs/exchange, proofs/frozen_runs, proofs/singly
 
 import ./arm { Arm }
 import ./controller { activity_of }
 import ./freeze { Freeze, Letter, of_arm }
+import ./holds { Holds }
 import ./machine { State }
 import ./meaning {
   Cell, FrozenRun, Position, Run, Status, are_among, can_work_to, is_same_name, is_sending,
@@ -15,6 +16,7 @@ import ./pairing { Pair, Pairing, Trouble }
 import ./program { NameId, Program }
 import ./route { HeldLeg, Reading, Route, Waypoint, reads }
 import ./search
+import ./suspects { find_suspects }
 
 pub type Verdict = approved(Approval) | stuck(Exchange) | undecided(Stage)
 
@@ -60,31 +62,83 @@ pub fn check(
   claim result.is_right_for(Cell { a: old a, b: old b }, freezes)
 
   if not freezes.is_empty() {
-    verdict = decide(a, b, freezes, budget) catch stage { :undecided(stage) }
+    verdict = decide(a, b, freezes, freezes, budget) catch stage {
+      decide_singly(a, b, freezes, budget) else :undecided(stage)
+    }
+
     if not (verdict is :stuck(exchange) and not exchange.needs_freezing()) { return verdict }
   }
 
   // Freezes keep more states apart, which could change the choice among exchanges that need none.
-  decide(a, b, [], budget) catch stage { :undecided(stage) }
+  decide(a, b, [], [], budget) catch stage { :undecided(stage) }
 }
 
+// Each freeze can keep a counter's values apart, and one search for all of them meets every
+// combination of those. A search for each takes longer, but no more memory than the largest.
+fn decide_singly(
+  a: Frozen<Program>,
+  b: Frozen<Program>,
+  freezes: [Freeze],
+  budget: Budget,
+) -> Verdict? {
+  claim if result is some(verdict) { verdict.is_right_for(Cell { a, b }, freezes) }
+
+  if freezes.size == 1 { return none }
+  worst = try (find_worst(a, b, freezes, budget) catch _ { none })
+  decide(a, b, freezes, [worst], budget) catch _ { return none }
+}
+
+// Returns a freeze that gets the arms stuck as soon as all of them together do, if they ever do.
+fn find_worst(
+  a: Frozen<Program>,
+  b: Frozen<Program>,
+  freezes: [Freeze],
+  budget: Budget,
+) -> Freeze? {
+  spec cell = Cell { a, b }
+
+  claim if succeeds and result is some(worst) { is_as_bad(cell, [worst], freezes) }
+
+  remaining = budget.less(freeze.bytes_of(freezes))
+  in_a = try find_suspects(a, of_arm(freezes, :a), remaining.less(b.bytes()))
+  in_b = try find_suspects(b, of_arm(freezes, :b), remaining.less(a.bytes()))
+
+  spec (of_a, of_b) = (in_a, in_b)
+  suspects = in_a + in_b
+  var worst = try suspects.first(), fewest: Int? = none
+  for position, suspect in suspects {
+    invariant if fewest is some(messages) { is_stuck_by(cell, [worst], messages) }
+    invariant every done in suspects[..position] { takes_at_least(cell, [done], fewest) }
+
+    :stuck(exchange) = decide(a, b, [suspect], [suspect], remaining) else continue
+    if fewest is some(messages) and messages <= exchange.message_count() { continue }
+    (worst, fewest) = (suspect, exchange.message_count())
+  }
+
+  proof worst_is_as_bad(cell, freezes, of_a, of_b, worst, fewest)
+  worst
+}
+
+// The search only looks for the holds that the `watched` freezes make.
 fn decide(
   take program_a: Frozen<Program>,
   take program_b: Frozen<Program>,
   freezes: [Freeze],
+  watched: [Freeze],
   budget: Budget,
 ) -> Verdict fails Stage {
+  proved require is_as_bad(Cell { a: program_a, b: program_b }, watched, freezes)
   claim if succeeds {
     result.is_right_for(Cell { a: old program_a, b: old program_b }, freezes)
   }
 
   for_arms = budget.less(freeze.bytes_of(freezes)) catch OverLimit(_) { fail Stage.reducing_a }
   b_bytes = program_b.bytes()
-  a = Arm.new(program_a, for_arms.less(b_bytes), of_arm(freezes, :a)) catch OverLimit(_) {
+  a = Arm.new(program_a, for_arms.less(b_bytes), of_arm(watched, :a)) catch OverLimit(_) {
     fail Stage.reducing_a
   }
 
-  b = Arm.new(program_b, for_arms.less(a.bytes()), of_arm(freezes, :b)) catch OverLimit(_) {
+  b = Arm.new(program_b, for_arms.less(a.bytes()), of_arm(watched, :b)) catch OverLimit(_) {
     fail Stage.reducing_b
   }
 
@@ -94,7 +148,7 @@ fn decide(
   }
 
   proof misses_no_stuck_run(a, b, pairing)
-  proof misses_no_frozen_run(a, b, pairing, freezes)
+  proof watches_enough(a, b, pairing, watched, freezes)
   outcome = search.explore(pairing, remaining) catch e {
     match e {
       OverLimit(_) => fail Stage.exploring
@@ -128,7 +182,7 @@ fn decide(
     }
     :held(path) => {
       (route_a, route_b, held, leg) = held_routes(
-        a, b, pairing, path, remaining,
+        a, b, pairing, path, freezes, remaining,
       ) catch OverLimit(_) {
         fail Stage.tracing
       }
@@ -170,6 +224,7 @@ fn held_routes(
   b: Arm,
   pairing: Pairing,
   take path: List<Pair>,
+  freezes: [Freeze],
   budget: Budget,
 ) -> (Route, Route, Letter, HeldLeg) {
   proved require pairing.joins(a, b) and pairing.is_exchange(path)
@@ -186,9 +241,9 @@ fn held_routes(
 
   claim if succeeds {
     if result.2 is :a {
-      ends_route(result.3, a, result.0)
+      ends_route(result.3, a, result.0) and are_among(result.3.freezes, own(freezes, :a))
     } else {
-      ends_route(result.3, b, result.1)
+      ends_route(result.3, b, result.1) and are_among(result.3.freezes, own(freezes, :b))
     }
   }
 
@@ -202,12 +257,23 @@ fn held_routes(
   (route_a, route_b) = trace_both(a, b, for_a, for_b, budget)
   remaining = budget.less(route_a.bytes() + route_b.bytes())
   leg = if held is :a {
-    HeldLeg.new(a, a.holds, route_a, remaining)
+    held_leg(a, route_a, of_arm(freezes, :a), remaining)
   } else {
-    HeldLeg.new(b, b.holds, route_b, remaining)
+    held_leg(b, route_b, of_arm(freezes, :b), remaining)
   }
 
   (route_a, route_b, held, leg)
+}
+
+// A report is about the loop that all of an arm's freezes make, even if only one was watched.
+fn held_leg(arm: Arm, route: Route, freezes: [Freeze], budget: Budget) -> HeldLeg {
+  claim if succeeds {
+    ends_route(result, arm, route) and are_among(result.freezes, freezes)
+  }
+
+  if arm.holds.freezes == freezes { return HeldLeg.new(arm, arm.holds, route, budget) }
+  holds = Holds.new(arm.program, arm.unfolded, freezes, budget)
+  HeldLeg.new(arm, holds, route, budget.less(holds.bytes()))
 }
 
 fn trace_both(
@@ -323,6 +389,24 @@ spec fn gets_stuck_with(cell: Cell, freezes: [Freeze], messages: Int) -> Bool {
   any chosen: FrozenRun {
     cell.is_stuck_run_with(freezes, chosen) and cell.message_count(chosen.run.earlier) == messages
   }
+}
+
+// Whenever a run gets stuck with the freezes, one does with just the watched ones, and as soon.
+spec fn is_as_bad(cell: Cell, watched: [Freeze], freezes: [Freeze]) -> Bool {
+  every chosen: FrozenRun {
+    if cell.is_stuck_run_with(freezes, chosen) {
+      is_stuck_by(cell, watched, cell.message_count(chosen.run.earlier))
+    }
+  }
+}
+
+spec fn is_stuck_by(cell: Cell, freezes: [Freeze], messages: Int) -> Bool {
+  (any run: Run {
+    cell.is_stuck_run(run) and cell.message_count(run.earlier) <= messages
+  })
+    or any chosen: FrozenRun {
+      cell.is_stuck_run_with(freezes, chosen) and cell.message_count(chosen.run.earlier) <= messages
+    }
 }
 
 // Each sensor that's said to hold an arm is one of that arm's that may freeze.

@@ -1,5 +1,7 @@
 import random
 import ./helpers { freezes_of, plenty, program_of }
+import ./model
+import ./printed
 import ./samples
 
 // The sender marks every 31st part as the last of its batch, and the receiver treats every 37th
@@ -113,4 +115,44 @@ test "freezes that are each decided alone are decided together in twice the memo
     :stuck(exchange) => expect counts.min() == exchange.message_count()
     :undecided(_) => expect false
   }
+}
+
+test "a verdict that's reached one freeze at a time can be acted out with them all" (seed: u64) {
+  var rng = random.new(seed)
+  (first, second) = samples.related_pair(edit rng)
+  polling = samples.polling_program(edit rng)
+  taker = "x: receive a -> x, b; y: sense s -> y; jump x"
+  for (a, b) in [(first, second), (polling, taker), (taker, polling)] {
+    cell = model.Cell {
+      a: program_of(samples.with_two_sensors(edit rng, a)),
+      b: program_of(samples.with_two_sensors(edit rng, b)),
+    }
+
+    freezes = samples.freezes(edit rng)
+    if decide_singly(cell.a, cell.b, freezes, plenty) is some(verdict) {
+      printed.act_out(cell, freezes, verdict)
+    }
+  }
+}
+
+test "its report names every given sensor that the loop reads, and not just the one it watched" {
+  a = program_of("x: sense t -> y; y: sense s -> x; send a; halt")
+  verdict = decide_singly(a, program_of("receive a; halt"), freezes_of("A:t=on A:s=on"), plenty)
+  expect verdict is some(:stuck(exchange))
+    and exchange.a.held is some(leg)
+    and leg.address == 0
+    and leg.freezes == freezes_of("A:t=on A:s=on")
+}
+
+test "a loop that takes two freezes gets no verdict one at a time, since that would miss it" {
+  chore = "sense d -> n; add c0 1; below c0 300 -> n; set c0 0; w: sense s -> w; n:"
+  a = program_of(
+    "top: send part; {chore}; add c1 1; below c1 2 -> top;"
+      + "x: sense l -> y; sense r -> y; jump x; y: set c1 0; jump top"
+  )
+
+  b = program_of("top: receive part; {chore}; jump top")
+  freezes = freezes_of("A:s=on B:s=on A:l=off A:r=off")
+  expect decide_singly(a, b, freezes, plenty) is none
+  expect check(a, b, plenty, freezes) is :stuck(exchange) and exchange.message_count() == 2
 }

@@ -1,7 +1,7 @@
 // The proofs stop at the verdict. These tests read the report's own words, and act them out on the
 // model.
 import random { Rng }
-import ./checker
+import ./checker { Verdict }
 import ./freeze { Freeze }
 import ./helpers { plenty, program_of }
 import ./model { Cell, Run }
@@ -108,12 +108,9 @@ fn headline_reason(a: Str, b: Str) -> Text {
   "one arm sends a message that the other doesn't accept there"
 }
 
-fn report_on(cell: Cell, freezes: [Freeze]) -> List<Text> {
+fn report_on(verdict: Verdict) -> List<Text> {
   var lines = List<Text>()
-  report.write_verdict(
-    checker.check(cell.a, cell.b, plenty, freezes),
-    line => lines.push(line.trim()),
-  )
+  report.write_verdict(verdict, line => lines.push(line.trim()))
   lines
 }
 
@@ -168,14 +165,21 @@ fn folded(lines: [Text]) -> List<Text> {
 // Returns the report's first line.
 fn act_out_report(first: Str, second: Str, freezes: [Freeze] = []) -> ignorable Text {
   cell = Cell { a: program_of(first), b: program_of(second) }
-  lines = report_on(cell, freezes)
+  verdict = checker.check(cell.a, cell.b, plenty, freezes)
+  if not freezes.is_empty()
+      and cell.fewest_messages_to_stuck() is some(fewest)
+      and cell.fewest_messages_to_stuck(freezes) == fewest {
+    expect report_on(verdict) == report_on(checker.check(cell.a, cell.b, plenty))
+  }
+
+  act_out(cell, freezes, verdict)
+}
+
+pub fn act_out(cell: Cell, freezes: [Freeze], verdict: Verdict) -> ignorable Text {
+  lines = report_on(verdict)
   fewest = cell.fewest_messages_to_stuck(freezes) else {
     expect lines[0].starts_with("APPROVED: ")
     return lines[0]
-  }
-
-  if not freezes.is_empty() and cell.fewest_messages_to_stuck() == fewest {
-    expect lines == report_on(cell, [])
   }
 
   var a = Actor { letter: "A", arm: cell.a, freezes: model.only(freezes, :a) }

@@ -51,6 +51,23 @@ for _ in $(seq 12); do
   done
 done
 
+# Freezes that don't fit together are checked one at a time, on top of what the first search left.
+# Takes a counter, a sensor, and how many dirty parts there are between waits for that sensor.
+chore() {
+  echo "sense dirty -> n$2; add $1 1; below $1 $3 -> n$2; set $1 0; w$2: sense $2 -> w$2; n$2:"
+}
+
+echo "top: send a; $(chore c0 s 2000); jump top" | assemble washing
+echo "top: send a; $(chore c0 s 150); $(chore c1 t 150); jump top" | assemble two_chores
+echo "top: receive a; $(chore c0 s 2000); jump top" | assemble emptying
+command='check --freeze A:s=on --freeze B:s=on'
+expect_within_limits 1 washing emptying
+command="$command --freeze A:t=on"
+limit_kib=$((200 << 10))
+measure two_chores emptying
+[ "$code" = 1 ]
+expect_within_lower_limits 1 two_chores emptying
+
 # Takes how many sensors to read on each round, and how many hundreds of rounds to make.
 many_sensors() {
   repeat "$(seq -f 'sense s%g -> x' "$1"); x: send a" "$2" 'set c1 0; y: sense s1 -> y; jump top'

@@ -132,6 +132,15 @@ expect_check 0 'A:s19998=off, A:s19999=off.' polling taking $freezes
 expect_check 1 's19999 stays off and s20000 stays off.' polling taking $freezes \
   --freeze A:s20000=off
 
+# As many again that hold nothing, beside two that only fit one at a time. A check for each of them
+# would take minutes.
+chore='sense dirty -> top; add c0 1; below c0 5000 -> top; set c0 0; w: sense s -> w; jump top'
+{ seq -f 'sense s%g -> top' 19999; echo "top: send part; $chore"; } | assemble washing
+echo "top: receive part; $chore" | assemble emptying
+timeout 30 "$PROGRAM" check washing emptying --freeze A:s=on $freezes --freeze B:s=on -m 128M \
+  > out || true
+grep -q 'STUCK after 5,000 messages' out
+
 # The largest search again, with a freeze in each arm.
 { echo 'w: sense s -> x; x:'; sender 4001; } | assemble sensing_sender
 { echo 'w: sense s -> x; x:'; receiver 5003 'part, last'; } | assemble sensing_receiver

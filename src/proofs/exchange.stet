@@ -145,8 +145,7 @@ proof fn ends_held(
 }
 
 spec fn ends_route(leg: HeldLeg, arm: Arm, traced: Route) -> Bool {
-  are_among(leg.freezes, arm.holds.freezes)
-    and leg.always_holds(arm, traced.departure(arm, traced.waypoints.size))
+  leg.always_holds(arm, traced.departure(arm, traced.waypoints.size))
 }
 
 // Its routes have been traced through the programs, from waypoints that the machines can visit.
@@ -167,11 +166,9 @@ proof fn exchange_is_real(exchange: Exchange, pairing: Pairing, freezes: [Freeze
   spec cell = Cell { a: a.arm.program, b: b.arm.program }
 
   require pairing.joins(a.arm, b.arm), exchange.is_traced(pairing)
-  require a.arm.holds.freezes == own(freezes, :a), b.arm.holds.freezes == own(freezes, :b)
+  require exchange.only_names(freezes)
 
-  claim exchange.is_real(cell)
-    and exchange.only_names(freezes)
-    and exchange.ends_a_run(cell, freezes)
+  claim exchange.is_real(cell) and exchange.ends_a_run(cell, freezes)
 
   has_whole_trail(a)
   has_whole_trail(b)

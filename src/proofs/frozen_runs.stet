@@ -18,10 +18,12 @@ proof fn misses_no_frozen_run(a: Arm, b: Arm, pairing: Pairing, freezes: [Freeze
   } by {
     misses_no_stuck_run(a, b, pairing)
     (end, messages) = (chosen.run.last, cell.message_count(chosen.run.earlier))
+    works_nowhere(cell.a, [], end.a)
+    works_nowhere(cell.b, [], end.b)
     if waits_on_b(cell, own(chosen.frozen, :b), end) {
-      b_is_held_or_stuck(a, b, own(chosen.frozen, :b), end, messages)
+      b_is_held_or_stuck(cell, b.holds.freezes, own(chosen.frozen, :b), end, messages)
     } else if waits_on_a(cell, own(chosen.frozen, :a), end) {
-      a_is_held_or_stuck(a, b, own(chosen.frozen, :a), end, messages)
+      a_is_held_or_stuck(cell, a.holds.freezes, own(chosen.frozen, :a), end, messages)
     }
   }
 }
@@ -39,62 +41,58 @@ spec fn waits_on_a(cell: Cell, frozen: [Freeze], now: Position) -> Bool {
 }
 
 // If B isn't held with all of its sensors frozen, it can stop somewhere that's stuck without them.
-proof fn b_is_held_or_stuck(a: Arm, b: Arm, frozen: [Freeze], now: Position, messages: Int) {
-  spec cell = Cell { a: a.program, b: b.program }
+proof fn b_is_held_or_stuck(
+  cell: Cell,
+  all: [Freeze],
+  frozen: [Freeze],
+  now: Position,
+  messages: Int,
+) {
+  require can_reach(cell, now, messages), waits_on_b(cell, frozen, now), are_among(frozen, all)
+  claim (not all.is_empty() and is_held(cell.b, all, now.b)) or gets_stuck(cell, messages)
 
-  require can_reach(cell, now, messages),
-    waits_on_b(cell, frozen, now),
-    are_among(frozen, b.holds.freezes)
-
-  claim is_at_risk(a, b, now) or gets_stuck(cell, messages)
-
-  if b.holds.freezes.is_empty() {
+  if all.is_empty() {
     prove every later: Status {
       if can_work_to(cell.b, now.b, later) { can_work_frozen(cell.b, frozen, now.b, later) }
     } by {
       none_keep_all_paths(cell.b, frozen, now.b, later)
     }
-  } else if is_held(cell.b, b.holds.freezes, now.b) {
-    works_nowhere(cell.a, frozen, now.a)
-  } else {
+  } else if not is_held(cell.b, all, now.b) {
     prove every later: Status {
-      if can_work_frozen(cell.b, b.holds.freezes, now.b, later)
-          and work(cell.b, later, false) is none {
+      if can_work_frozen(cell.b, all, now.b, later) and work(cell.b, later, false) is none {
         gets_stuck(cell, messages)
       }
     } by {
-      fewer_keep_paths(cell.b, frozen, b.holds.freezes, now.b, later)
+      fewer_keep_paths(cell.b, frozen, all, now.b, later)
       stops_stuck(cell, now, Position { a: now.a, b: later }, messages)
     }
   }
 }
 
 // This is the same as for B.
-proof fn a_is_held_or_stuck(a: Arm, b: Arm, frozen: [Freeze], now: Position, messages: Int) {
-  spec cell = Cell { a: a.program, b: b.program }
+proof fn a_is_held_or_stuck(
+  cell: Cell,
+  all: [Freeze],
+  frozen: [Freeze],
+  now: Position,
+  messages: Int,
+) {
+  require can_reach(cell, now, messages), waits_on_a(cell, frozen, now), are_among(frozen, all)
+  claim (not all.is_empty() and is_held(cell.a, all, now.a)) or gets_stuck(cell, messages)
 
-  require can_reach(cell, now, messages),
-    waits_on_a(cell, frozen, now),
-    are_among(frozen, a.holds.freezes)
-
-  claim is_at_risk(a, b, now) or gets_stuck(cell, messages)
-
-  if a.holds.freezes.is_empty() {
+  if all.is_empty() {
     prove every later: Status {
       if can_work_to(cell.a, now.a, later) { can_work_frozen(cell.a, frozen, now.a, later) }
     } by {
       none_keep_all_paths(cell.a, frozen, now.a, later)
     }
-  } else if is_held(cell.a, a.holds.freezes, now.a) {
-    works_nowhere(cell.b, frozen, now.b)
-  } else {
+  } else if not is_held(cell.a, all, now.a) {
     prove every later: Status {
-      if can_work_frozen(cell.a, a.holds.freezes, now.a, later)
-          and work(cell.a, later, false) is none {
+      if can_work_frozen(cell.a, all, now.a, later) and work(cell.a, later, false) is none {
         gets_stuck(cell, messages)
       }
     } by {
-      fewer_keep_paths(cell.a, frozen, a.holds.freezes, now.a, later)
+      fewer_keep_paths(cell.a, frozen, all, now.a, later)
       stops_stuck(cell, now, Position { a: later, b: now.b }, messages)
     }
   }
@@ -109,6 +107,17 @@ proof fn stops_stuck(cell: Cell, from: Position, to: Position, messages: Int) {
   require is_waiting(cell.a, to.a) or is_waiting(cell.b, to.b), not cell.can_pass(to)
   claim gets_stuck(cell, messages)
 
+  both_work(cell, from, to, messages)
+  stays_stopped(cell.a, to.a)
+  stays_stopped(cell.b, to.b)
+}
+
+proof fn both_work(cell: Cell, from: Position, to: Position, messages: Int) {
+  require can_reach(cell, from, messages),
+    can_work_to(cell.a, from.a, to.a),
+    can_work_to(cell.b, from.b, to.b)
+  claim can_reach(cell, to, messages)
+
   prove every in_a: Steps {
     every in_b: Steps {
       if works_within(cell.a, from.a, to.a, in_a.count)
@@ -119,9 +128,6 @@ proof fn stops_stuck(cell: Cell, from: Position, to: Position, messages: Int) {
   } by {
     run_works(cell, from, to, messages, in_a.count, in_b.count)
   }
-
-  stays_stopped(cell.a, to.a)
-  stays_stopped(cell.b, to.b)
 }
 
 proof fn stays_stopped(program: Program, now: Status) {
