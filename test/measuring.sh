@@ -1,4 +1,4 @@
-# What test/memory.sh and slow/memory.sh share.
+# What the scripts that measure memory or time share.
 
 if ! /usr/bin/time -f %M -o peak true; then
   echo "measuring peak memory needs GNU time" > "$SKIP_FILE"

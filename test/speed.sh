@@ -1,0 +1,64 @@
+#!/bin/sh
+# Checks that tracing an exchange takes about as long as reducing its program, however often the
+# exchange passes a large routine. It compares processor time, so a busy machine doesn't matter.
+set -eu
+
+. "$(dirname "$0")/measuring.sh"
+
+# Runs the program with these arguments, and sets $centiseconds.
+time_run() {
+  /usr/bin/time -f '%U %S' -o times timeout 60 "$PROGRAM" "$@" > out || true
+  centiseconds=$(tail -n 1 times | awk '{ print int(($1 + $2) * 100) }')
+}
+
+# Takes the large program, how many messages it takes to get stuck, a limit, and the check's files.
+expect_quick() {
+  time_run machine "$1" -m "$3"
+  allowed=$((3 * centiseconds + 30))
+  time_run check "$4" "$5" -m "$3"
+  if ! grep -q "^STUCK after $2 messages" out || [ "$centiseconds" -gt "$allowed" ]; then
+    echo "check $4 $5 took ${centiseconds}0 ms of ${allowed}0, and said: $(head -n 1 out)"
+    exit 1
+  fi
+}
+
+# A routine that reads this many bits into c0 and c1, and then forgets them.
+diagnosis() {
+  echo 'set c0 0'
+  for bit in $(seq 0 $(($1 - 1))); do
+    echo "sense s -> d$bit; add c$((bit / 16)) $((1 << bit % 16)); d$bit:"
+  done
+  echo 'below c0 0 -> top; below c1 0 -> top; set c0 0; set c1 0'
+}
+
+echo 'top: receive part -> top, alarm -> top' | assemble taker
+
+assemble dwelling << 'END'
+top:    send part
+        sense fault -> test
+        set c1 0
+dwell:  add c1 1
+        below c1 1000 -> dwell
+        add c0 1
+        below c0 5000 -> top
+        halt
+test:   set c0 0
+        set c2 0
+        set c3 0
+again:  sense good -> pass
+        add c2 1
+        below c2 500 -> again
+        send alarm
+        jump top
+pass:   add c3 1
+        below c3 500 -> again
+        jump top
+END
+expect_quick dwelling 5,000 2G dwelling taker
+
+{
+  echo 'top: send part; sense fault -> test; wait: add c2 1; below c2 30 -> wait; set c2 0'
+  echo "add c0 1; below c0 30000 -> top; halt; test: $(diagnosis 19)"
+  echo 'sense bad -> alarm; jump top; alarm: send alarm; jump top'
+} | assemble diagnosing
+expect_quick diagnosing 30,000 1G diagnosing taker
