@@ -62,3 +62,22 @@ expect_quick dwelling 5,000 2G dwelling taker
   echo 'sense bad -> alarm; jump top; alarm: send alarm; jump top'
 } | assemble diagnosing
 expect_quick diagnosing 30,000 1G diagnosing taker
+
+# Each way that the routine can end, with each kind of counter beside it: one that ends the
+# exchange, one that the machine merges away, and one that it keeps a part of. Either arm has it.
+echo 'top: receive part, alarm, full; add c0 1; below c0 5000 -> top; halt' | assemble counter
+alarm='send alarm; jump top'
+choice="sense bad -> top; $alarm"
+tray='tray: add c3 1; below c3 3 -> top; set c3 0; send full; jump top'
+for ending in 'jump top' 'jump poll' "$alarm" "$choice" "sense retry -> poll; $choice"; do
+  for counting in 'below c0 4990 -> top; halt' 'below c0 6000 -> top; set c0 0; jump top' \
+    "below c0 1999 -> tray; set c0 0; $tray"; do
+    {
+      echo 'top: send part; poll: sense fault -> test; wait: add c2 1; below c2 30 -> wait; set c2 0'
+      echo "add c0 1; $counting; test: set c3 0; $(diagnosis 16)"
+      echo "rest: add c2 1; below c2 50 -> rest; set c2 0; $ending"
+    } | assemble routine
+    expect_quick routine '[0-9,]*' 512M routine counter
+    expect_quick routine '[0-9,]*' 512M counter routine
+  done
+done
