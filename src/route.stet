@@ -1,6 +1,6 @@
 // Turns a path in an arm's machine back into a path in its program, with the readings that it
 // needs.
-part held_leg, proofs/held_leg, proofs/route
+part guide, held_leg, proofs/held_leg, proofs/route
 
 import splitmix
 import ./arm { Arm }
@@ -60,10 +60,12 @@ pub fn Route.new(arm: Arm, take waypoints: List<Waypoint>, budget: Budget) -> Ro
   remaining = budget.less(state_count * scout_bytes)
 
   var route = Route { waypoints }, scout = Scout { came_from: List.filled(state_count, none) }
-  var journeys = Numbering<Journey>.new(), from = arm.unfolded.start
+  var journeys = Numbering<Journey>.new(), guide = Guide.new(arm), from = arm.unfolded.start
   route.leg_to_waypoint.reserve_exact(route.waypoints.size)
   for position, waypoint in route.waypoints {
-    invariant route.waypoints == old waypoints and scout.came_from.size == state_count
+    invariant route.waypoints == old waypoints
+      and scout.came_from.size == state_count
+      and guide.suits(arm)
     invariant route.leg_to_waypoint.size == position and route.has_legs(arm, journeys.items)
     invariant every i in 0..position { route.has_leg_to(arm, journeys.items, i) }
     invariant position == route.waypoints.size
@@ -76,7 +78,10 @@ pub fn Route.new(arm: Arm, take waypoints: List<Waypoint>, budget: Budget) -> Ro
     journey = Journey { from, to: waypoint.state }
     leg = journeys.add(journey)
     if leg == route.legs.size {
-      route.legs.push(scout.find_leg(arm, journey, edit route.readings))
+      guide.prepare(arm, edit scout, journey.to, remaining.bytes - route.bytes())
+      route.legs.push(scout.find_leg(arm, journey, guide, edit route.readings))
+      guide.earn(scout)
+      guide.shrink_to(arm, remaining.bytes - route.bytes())
     }
 
     route.leg_to_waypoint.push(leg)
@@ -112,13 +117,25 @@ pub fn Route.bytes(self) -> Size {
   @waypoints.size * (waypoint_bytes + 4) + @legs.size * leg_bytes + @readings.size * reading_bytes
 }
 
-fn Scout.find_leg(edit self, arm: Arm, journey: Journey, edit readings: List<Reading>) -> Leg {
+fn Scout.find_leg(
+  edit self,
+  arm: Arm,
+  journey: Journey,
+  guide: Guide,
+  edit readings: List<Reading>,
+) -> Leg {
   proved require @came_from.size == arm.unfolded.states.size and can_travel(arm, journey)
   claim @came_from.size == old @came_from.size and (old readings).is_prefix_of(readings)
   claim result.makes(arm, journey, readings)
   claim never panics
 
-  end = @search(arm, journey)
+  signposted = if guide.signs_to(journey.to) is some(signs) {
+    @follow(arm, journey, signs)
+  } else {
+    none
+  }
+
+  end = signposted else @search(arm, journey)
   readings_start = readings.size
   @read_back(arm, journey.from, end, Readings.new([]), edit readings)
   Leg { readings_start, readings_end: readings.size, end }
@@ -187,7 +204,7 @@ fn Scout.search(edit self, arm: Arm, journey: Journey) -> StateId {
   claim @is_tree(arm, journey.from) and @has_reached(result) and ends_at(arm, result, journey.to)
   claim never panics
 
-  while @queue.pop() is some(state) { @came_from[state] = none }
+  @clear()
   @reach(journey.from, journey.from)
 
   var visited = 0
@@ -210,6 +227,12 @@ fn Scout.search(edit self, arm: Arm, journey: Journey) -> StateId {
 
   proof arrives_if_closed(self, arm, journey)
   panic("every path in the machine comes from one in the program")
+}
+
+fn Scout.clear(edit self) {
+  claim @queue.is_empty() and @came_from.size == old @came_from.size
+
+  while @queue.pop() is some(state) { @came_from[state] = none }
 }
 
 fn Scout.reach(edit self, state: StateId, from: StateId) {

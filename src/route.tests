@@ -1,5 +1,6 @@
 import random
 import ./helpers { arm_of, plenty }
+import ./samples
 
 // Follows the states at these addresses, leaving each by its first edge, and lists the readings.
 fn readings_along(source: Str, addresses: [Address]) -> Text {
@@ -65,6 +66,53 @@ test "a branch that's bound for another message costs nothing, whatever it holds
   start = "sense fault -> side; wait: add c0 1; below c0 20 -> wait; ret; side:;"
   end = "l{size}: {each("send a; jump l{size}", "receive a -> side", "halt")}"
   expect states_scouted(start + branch + end) == states_scouted(start + end)
+}
+
+test "signs lead by the path that a search finds, from anywhere to any goal" (seed: u64) {
+  var rng = random.new(seed)
+  for source in [
+    samples.polling_program(edit rng),
+    samples.arbitrary_program(edit rng),
+    samples.belts_program(edit rng),
+  ] {
+    traced = arm_of(source)
+    var scout = Scout { came_from: List.filled(traced.unfolded.states.size, none) }
+    var guide = Guide { credit: 1 << 40 }
+    for goal, state in traced.machine.states {
+      if state.activity is :working { continue }
+      guide.prepare(traced, edit scout, u32(goal), plenty.bytes)
+      signs = guide.signs_to(u32(goal)) else panic("there's the credit and the room")
+      for from in copy scout.queue {
+        journey = Journey { from, to: u32(goal) }
+        end = scout.follow(traced, journey, signs)
+        path = copy scout.queue
+        expect end == scout.search(traced, journey)
+        expect every i in 1..path.size { scout.came_from[path[i]] == path[i - 1] }
+      }
+    }
+  }
+}
+
+test "a route is the same with any memory that it fits in, whatever is left for the guide" {
+  traced = arm_of(
+    "top: send a; sense fault -> test; add c0 1; below c0 40 -> top; halt;"
+      + "test: set c0 0; x: sense s -> y; add c0 1; below c0 90 -> x; y: set c0 0; sense t -> top; ret"
+  )
+
+  var waypoints = List<Waypoint>(), at = traced.unfolded.start
+  while traced.unfolded.edges_from(at).first() is some(edge) {
+    if edge.message is not none {
+      waypoints.push(Waypoint { state: traced.state_of[at], message: edge.message })
+    }
+
+    at = edge.target
+  }
+
+  expected = Route.new(traced, waypoints, plenty)
+  least = expected.bytes() + traced.unfolded.states.size * scout_bytes
+  for bytes in least..least + 16_000 by 100 {
+    expect Route.new(traced, waypoints, Budget { bytes }) == expected
+  }
 }
 
 // The readings from a program's start into its loop, the address that they end at, and the sensors.

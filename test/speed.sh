@@ -31,7 +31,7 @@ diagnosis() {
   echo 'below c0 0 -> top; below c1 0 -> top; set c0 0; set c1 0'
 }
 
-echo 'top: receive part -> top, alarm -> top' | assemble taker
+echo 'top: receive part -> top, alarm -> top, full -> top' | assemble taker
 
 assemble dwelling << 'END'
 top:    send part
@@ -70,14 +70,20 @@ alarm='send alarm; jump top'
 choice="sense bad -> top; $alarm"
 tray='tray: add c3 1; below c3 3 -> top; set c3 0; send full; jump top'
 for ending in 'jump top' 'jump poll' "$alarm" "$choice" "sense retry -> poll; $choice"; do
-  for counting in 'below c0 4990 -> top; halt' 'below c0 6000 -> top; set c0 0; jump top' \
+  for counting in 'below c0 5000 -> top; halt' 'below c0 6000 -> top; set c0 0; jump top' \
     "below c0 1999 -> tray; set c0 0; $tray"; do
     {
       echo 'top: send part; poll: sense fault -> test; wait: add c2 1; below c2 30 -> wait; set c2 0'
       echo "add c0 1; $counting; test: set c3 0; $(diagnosis 16)"
       echo "rest: add c2 1; below c2 50 -> rest; set c2 0; $ending"
     } | assemble routine
-    expect_quick routine '[0-9,]*' 512M routine counter
-    expect_quick routine '[0-9,]*' 512M counter routine
+
+    # One arm's count ends the exchange. If both did, the search would take longer than tracing.
+    case $counting in
+      *halt) partner=taker ;;
+      *) partner=counter ;;
+    esac
+    expect_quick routine 5,000 512M routine $partner
+    expect_quick routine 5,000 512M $partner routine
   done
 done
