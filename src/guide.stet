@@ -1,31 +1,36 @@
 // Keeps the scout from searching the same states again and again, as it would if an exchange passed
 // a large routine at every message.
 //
-// One search backward from a goal puts up signs that lead there from anywhere, by the very path
-// that the scout would find. That can be as wasteful, if a large routine leads to many goals, so
-// the guide never visits more states than the scout has.
+// One search backward from a goal puts up signs for all the legs that end there, along the very
+// paths that the scout would find. That can be as wasteful, if a large routine leads to many goals,
+// so the guide pays for each state that it visits out of those that the scout has visited.
 part of route
 
 type Guide {
-  credit: Int,  // How many more states it may visit.
+  credit: Int,
   // Linked lists of the silent edges that lead to each unfolded state, and after those, of the
   // states that are at each goal. A link is twice its state, plus one for a sensor's way for on.
   first_links: List<u32> = [],
   next_links: List<u32> = [],
-  // For each goal, a sorted range of the states at which to take the way for on.
-  signs: List<StateId> = [],
-  sign_ranges: Map<StateId, (Size, Size)> = Map(),
+  signs: List<StateId> = [],  // The states at which to take the way for on.
+  areas: Map<StateId, Area> = Map(),
 }
 
+// The `size` states that are at most `distance` steps from a goal, and their sorted range of signs.
+type Area { size: Size, distance: Size, signs_start: Size, signs_end: Size }
+
 const no_link = u32.max_value()
-const range_bytes = 96
+const area_bytes = 128
+
+// A visit takes the guide about three times as long as the scout. At this price, signs that turn
+// out to be useless add about a third to the time.
+const visit_price = 8
 
 // It starts in debt for its links, so an exchange that's quick to trace never needs them.
 fn Guide.new(arm: Arm) -> Guide { Guide { credit: -arm.unfolded.states.size } }
 
 fn Guide.bytes(self) -> Size {
-  (@first_links.size + @next_links.size + @signs.size) * machine.id_bytes
-    + @sign_ranges.size * range_bytes
+  (@first_links.size + @next_links.size + @signs.size) * machine.id_bytes + @areas.size * area_bytes
 }
 
 // The guide only saves time, so it gives up its tables whenever they're in the way.
@@ -39,40 +44,84 @@ fn Guide.earn(edit self, scout: Scout) {
   @credit = min(@credit, scout.came_from.size) + scout.queue.size
 }
 
-fn Guide.signs_to(self, goal: StateId) -> [StateId]? {
-  (start, end) = try @sign_ranges.get(goal)
-  @signs.slice(start, end)
-}
-
-// Puts up the signs to a goal, if there's the credit and the room.
-fn Guide.prepare(edit self, arm: Arm, edit scout: Scout, goal: StateId, room: Int) {
-  proved require scout.came_from.size == arm.unfolded.states.size < 1 << 31 and @suits(arm)
+// Takes the scout to the journey's end, unless there isn't the credit or the room for the signs.
+fn Guide.lead(edit self, arm: Arm, edit scout: Scout, journey: Journey, room: Int) -> StateId? {
+  proved require scout.came_from.size == arm.unfolded.states.size < 1 << 31
+  proved require @suits(arm) and can_travel(arm, journey)
   claim scout.came_from.size == old scout.came_from.size and @suits(arm)
+  claim if result is some(end) { scout.has_traveled(arm, journey, end) }
   claim never panics
 
-  if @credit <= 0 or @sign_ranges.has(goal) { return }
+  if @follow_signs(arm, edit scout, journey) is some(end) { return end }
+  if @credit <= 0 { return none }
   if @first_links.is_empty() {
-    if (3 * arm.unfolded.states.size + arm.machine.states.size) * machine.id_bytes > room { return }
+    if (3 * arm.unfolded.states.size + arm.machine.states.size) * machine.id_bytes > room {
+      return none
+    }
+
     @link_states(arm)
   }
 
-  @search_back(arm, edit scout, goal)
-  @credit -= scout.queue.size
+  @put_up_signs(arm, edit scout, journey, room)
+  @follow_signs(arm, edit scout, journey)
+}
+
+// Returns none if the journey starts outside its goal's area.
+fn Guide.follow_signs(self, arm: Arm, edit scout: Scout, journey: Journey) -> StateId? {
+  proved require scout.came_from.size == arm.unfolded.states.size and can_travel(arm, journey)
+  claim scout.came_from.size == old scout.came_from.size
+  claim if result is some(end) { scout.has_traveled(arm, journey, end) }
+  claim never panics
+
+  area = try @areas.get(journey.to)
+  signs = try @signs.slice(area.signs_start, area.signs_end)
+  scout.clear()
+  scout.reach(journey.from, journey.from)
+
+  var state = journey.from
+  for _ in 0..=area.distance {
+    invariant scout.is_tree(arm, journey.from) and scout.has_reached(state)
+
+    if has_arrived(arm, state, journey.to) { return state }
+    edges = arm.unfolded.edges_from(state)
+    is_on = edges.size > 1 and signs.get(signs.partition_point(sign => sign < state)) == state
+    edge = try edges.get(Int(is_on))
+    if edge.message is not none { return none }
+    scout.reach(edge.target, state)
+    state = edge.target
+  }
+
+  none
+}
+
+fn Guide.put_up_signs(edit self, arm: Arm, edit scout: Scout, journey: Journey, room: Int) {
+  proved require scout.came_from.size == arm.unfolded.states.size and can_travel(arm, journey)
+  proved require @suits(arm) and @credit > 0
+  claim scout.came_from.size == old scout.came_from.size and @suits(arm)
+  claim never panics
+
+  distance = @search_back(arm, edit scout, journey)
+  @credit -= visit_price * scout.queue.size
 
   // Sorting takes as much again.
   count = scout.queue.count(state => scout.leaves_by_on(arm, state))
-  if @bytes() + range_bytes + 2 * count * machine.id_bytes > room {
+  if @bytes() + area_bytes + 2 * count * machine.id_bytes > room {
     self = Guide.new(arm)
     return
   }
 
-  start = @signs.size
+  signs_start = @signs.size
   for state in scout.queue {
     if scout.leaves_by_on(arm, state) { @signs.push(state) }
   }
 
-  @signs[start..].sort()
-  @sign_ranges[goal] = (start, @signs.size)
+  @signs[signs_start..].sort()
+  @areas[journey.to] = Area {
+    size: scout.queue.size,
+    distance,
+    signs_start,
+    signs_end: @signs.size,
+  }
 }
 
 fn Guide.link_states(edit self, arm: Arm) {
@@ -97,18 +146,24 @@ fn Guide.link_states(edit self, arm: Arm) {
   (@first_links, @next_links) = (first, next)
 }
 
-// Leaves the scout with each state that can reach the goal, and where to go next from it. The ways
-// for off go first at each distance, since those are what a forward search prefers.
-fn Guide.search_back(self, arm: Arm, edit scout: Scout, goal: StateId) {
-  proved require scout.came_from.size == arm.unfolded.states.size and @suits(arm)
+// Leaves the scout with the states near the goal, and where to go next from each. Returns how far
+// it looked, which is as far as the journey's start, and enough to double any earlier area.
+fn Guide.search_back(self, arm: Arm, edit scout: Scout, journey: Journey) -> Size {
+  proved require scout.came_from.size == arm.unfolded.states.size and can_travel(arm, journey)
+  proved require @suits(arm)
   claim scout.came_from.size == old scout.came_from.size
   claim never panics
 
   scout.clear()
-  @each_source(arm.unfolded.states.size + goal, 0, state => scout.reach(state, state))
+  @each_source(arm.unfolded.states.size + journey.to, 0, state => scout.reach(state, state))
 
-  var layer_start = 0
-  while layer_start < scout.queue.size {
+  least_size = 2 * (@areas.get(journey.to)?.size else 0)
+  var distance = 0, layer_start = 0
+  while layer_start < scout.queue.size
+      and (scout.came_from[journey.from] is none or scout.queue.size < least_size) {
+    invariant 0 <= distance <= layer_start <= scout.queue.size
+
+    // The ways for off go first, since those are what a forward search prefers.
     layer_end = scout.queue.size
     for way in 0..2 {
       for position in layer_start..layer_end {
@@ -118,7 +173,10 @@ fn Guide.search_back(self, arm: Arm, edit scout: Scout, goal: StateId) {
     }
 
     layer_start = layer_end
+    distance += 1
   }
+
+  distance
 }
 
 inline fn Guide.each_source(self, list: Int, way: Int, visit: fn(StateId)) {
@@ -133,34 +191,6 @@ inline fn Guide.each_source(self, list: Int, way: Int, visit: fn(StateId)) {
 fn Scout.leaves_by_on(self, arm: Arm, state: StateId) -> Bool {
   [off, _] = arm.unfolded.edges_from(state) else return false
   @came_from[state] != off.target and @came_from[state] != state
-}
-
-// Returns where the signs lead. They aren't proved, so this returns none if they go astray.
-fn Scout.follow(edit self, arm: Arm, journey: Journey, signs: [StateId]) -> StateId? {
-  proved require @came_from.size == arm.unfolded.states.size and can_travel(arm, journey)
-  claim @came_from.size == old @came_from.size
-  claim if result is some(end) {
-    @is_tree(arm, journey.from) and @has_reached(end) and ends_at(arm, end, journey.to)
-  }
-
-  claim never panics
-
-  @clear()
-  @reach(journey.from, journey.from)
-
-  var state = journey.from
-  while not has_arrived(arm, state, journey.to) {
-    invariant @is_tree(arm, journey.from) and @has_reached(state)
-
-    edges = arm.unfolded.edges_from(state)
-    is_on = edges.size > 1 and signs.get(signs.partition_point(sign => sign < state)) == state
-    edge = try edges.get(Int(is_on))
-    if edge.message is not none or @came_from[edge.target] is not none { return none }
-    @reach(edge.target, state)
-    state = edge.target
-  }
-
-  state
 }
 
 // The rest of this file defines the words that the claims use.

@@ -78,8 +78,9 @@ pub fn Route.new(arm: Arm, take waypoints: List<Waypoint>, budget: Budget) -> Ro
     journey = Journey { from, to: waypoint.state }
     leg = journeys.add(journey)
     if leg == route.legs.size {
-      guide.prepare(arm, edit scout, journey.to, remaining.bytes - route.bytes())
-      route.legs.push(scout.find_leg(arm, journey, guide, edit route.readings))
+      end = guide.lead(arm, edit scout, journey, remaining.bytes - route.bytes())
+        else scout.search(arm, journey)
+      route.legs.push(scout.read_leg(arm, journey, end, edit route.readings))
       guide.earn(scout)
       guide.shrink_to(arm, remaining.bytes - route.bytes())
     }
@@ -117,25 +118,17 @@ pub fn Route.bytes(self) -> Size {
   @waypoints.size * (waypoint_bytes + 4) + @legs.size * leg_bytes + @readings.size * reading_bytes
 }
 
-fn Scout.find_leg(
-  edit self,
+fn Scout.read_leg(
+  self,
   arm: Arm,
   journey: Journey,
-  guide: Guide,
+  end: StateId,
   edit readings: List<Reading>,
 ) -> Leg {
-  proved require @came_from.size == arm.unfolded.states.size and can_travel(arm, journey)
-  claim @came_from.size == old @came_from.size and (old readings).is_prefix_of(readings)
-  claim result.makes(arm, journey, readings)
+  proved require @has_traveled(arm, journey, end)
+  claim (old readings).is_prefix_of(readings) and result.makes(arm, journey, readings)
   claim never panics
 
-  signposted = if guide.signs_to(journey.to) is some(signs) {
-    @follow(arm, journey, signs)
-  } else {
-    none
-  }
-
-  end = signposted else @search(arm, journey)
   readings_start = readings.size
   @read_back(arm, journey.from, end, Readings.new([]), edit readings)
   Leg { readings_start, readings_end: readings.size, end }
@@ -201,7 +194,7 @@ fn takes_on(arm: Arm, from: StateId, to: StateId, frozen: Readings) -> Bool {
 // Returns the nearest unfolded state at which the journey can end.
 fn Scout.search(edit self, arm: Arm, journey: Journey) -> StateId {
   proved require @came_from.size == arm.unfolded.states.size and can_travel(arm, journey)
-  claim @is_tree(arm, journey.from) and @has_reached(result) and ends_at(arm, result, journey.to)
+  claim @has_traveled(arm, journey, result)
   claim never panics
 
   @clear()

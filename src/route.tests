@@ -78,17 +78,19 @@ test "signs lead by the path that a search finds, from anywhere to any goal" (se
     traced = arm_of(source)
     var scout = Scout { came_from: List.filled(traced.unfolded.states.size, none) }
     var guide = Guide { credit: 1 << 40 }
-    for goal, state in traced.machine.states {
-      if state.activity is :working { continue }
-      guide.prepare(traced, edit scout, u32(goal), plenty.bytes)
-      signs = guide.signs_to(u32(goal)) else panic("there's the credit and the room")
-      for from in copy scout.queue {
-        journey = Journey { from, to: u32(goal) }
-        end = scout.follow(traced, journey, signs)
-        path = copy scout.queue
-        expect end == scout.search(traced, journey)
-        expect every i in 1..path.size { scout.came_from[path[i]] == path[i - 1] }
+    for _ in 0..60 {
+      // A walk in the reduced machine finds a goal that can be reached.
+      from = u32(rng.below(traced.unfolded.states.size))
+      var to = traced.state_of[from]
+      while traced.machine.states[to].activity is :working {
+        edges = traced.machine.edges_from(to)
+        to = edges[rng.below(edges.size)].target
       }
+
+      end = guide.lead(traced, edit scout, Journey { from, to }, plenty.bytes)
+      path = copy scout.queue
+      expect end == scout.search(traced, Journey { from, to })
+      expect every i in 1..path.size { scout.came_from[path[i]] == path[i - 1] }
     }
   }
 }

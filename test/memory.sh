@@ -55,6 +55,15 @@ repeat 'sense s -> top; send a' 1340 halt | assemble polls_and_sends
 repeat 'sense s -> top; receive a' 1340 ret | assemble polls_and_crashes
 expect_within_limits 1 polls_and_sends polls_and_crashes
 
+# Tracing by signs, since every leg passes a long branch: a few for each goal, and then many.
+branch='test: set c0 0; set c1 0; x: sense s -> y; add c2 1; below c2 3000 -> x; y: set c2 0; jump top'
+echo 'top: receive a -> top' | assemble taking
+for wait in 'add c2 1' 'sense s -> z; jump test; z: add c2 1'; do
+  repeat "send a; sense t -> test; w: $wait; below c2 40 -> w; set c2 0" 60 "send b; halt; $branch" |
+    assemble branching
+  expect_within_limits 1 branching taking
+done
+
 # Folding: a report of five million lines, from small tables.
 repeat 'sense s -> x; x:' 10 'send a; set c1 0; jump top' | assemble many_readings
 repeat 'receive a' 50 halt | assemble few_receives

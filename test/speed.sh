@@ -87,3 +87,12 @@ for ending in 'jump top' 'jump poll' "$alarm" "$choice" "sense retry -> poll; $c
     expect_quick routine 5,000 512M $partner routine
   done
 done
+
+# A routine that ends by counting the tray again, so that it can lead to every message.
+{
+  echo 'top: send part; sense fault -> test; wait: add c2 1; below c2 30 -> wait; set c2 0'
+  echo 'counted: add c0 1; below c0 400 -> top; set c0 0; send full; jump top'
+  echo "test: $(diagnosis 18); rest: add c2 1; below c2 50 -> rest; set c2 0"
+  echo 'recount: sense empty -> counted; add c0 1; below c0 399 -> recount; jump counted'
+} | assemble recounting
+expect_quick recounting 5,000 512M recounting counter

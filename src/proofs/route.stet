@@ -28,6 +28,10 @@ spec fn Scout.is_tree(self, arm: Arm, root: StateId) -> Bool {
     }
 }
 
+spec fn Scout.has_traveled(self, arm: Arm, journey: Journey, end: StateId) -> Bool {
+  @is_tree(arm, journey.from) and @has_reached(end) and ends_at(arm, end, journey.to)
+}
+
 // None of the first states in the queue is the goal, and their silent edges have been followed.
 spec fn Scout.has_visited(self, arm: Arm, goal: StateId, count: Int) -> Bool {
   0 <= count <= @queue.size and every i in 0..count {
