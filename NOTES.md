@@ -1,31 +1,33 @@
 # Notes
 
 ## Open questions about the spec
-- Is a message or a reading "the same", for folding, if it's at another address? It's taken not to
-  be, so three `send a` instructions in a row stay three lines. Folded, they would say that the arm
-  was at the first address three times, which isn't a real path, and rule 3 forbids that.
+None.
 
 ## Rules that must always hold
 1. A pair is approved only if no run of the two programs, with every counter at its real value,
    leaves an arm waiting for good, which means that no later readings of the sensors could release
-   it. With `--freeze`, and for a survey's line, that holds whenever those sensors freeze.
+   it. With `--freeze`, and for a survey's line, that holds whenever any or all of those sensors
+   freeze, however many are given.
 2. Hitting the memory limit never counts as approval.
 3. A reported exchange follows real paths in both programs, and really leaves them stuck. An arm that
    it calls held really can't leave its loop while the sensors that it names stay frozen.
 4. No exchange with fewer messages than the reported one leaves them stuck, with or without
    freezing. One that needs no freezing wins a tie.
 5. A check stays within its memory limit, if that is at least 1M. With less, it's undecided at once.
-   So does a whole survey, however many sensors it tries.
+   So does a whole survey, however many sensors it tries. The exception is the 1K that each
+   `--freeze` takes whatever the limit.
 6. A file that isn't a well-formed program is never checked, and never crashes the checker. It's
    refused if there's the memory to load it.
 7. Adding a tally that nothing tests never changes a verdict, and never multiplies the memory that a
    check needs. Its values cost nothing, and its instruction costs what a `move` there would.
 8. A survey's decided lines agree with `check`.
 9. Freezes that are each decided alone at some limit are decided together at twice that limit, in
-   either arm and in any order. That leaves out a pair with a loop that only holds an arm once several
-   of them have frozen, and the 1K that each `--freeze` takes. One may need far more than none.
+   either arm and in any order. The exceptions are a pair with a loop that only holds an arm once
+   several of them have frozen, and the 1K that each takes. One may need far more memory than none.
 10. Folding never changes a verdict, an exit code, or a report's first line or two end lines.
-11. A report of a million messages takes about as long as it would unfolded, or less.
+11. A report of a million messages takes about as long as it would unfolded, or less. With many
+    short folds, it may take up to twice as long.
+12. A source is refused if it has a line break that could hide an instruction.
 
 ## Other rules
 - An arm that can crash is never approved, even if its partner isn't waiting for it.
@@ -34,7 +36,6 @@
 - A machine isn't always the smallest possible, but a tally never changes its size.
 - An endless loop is reported at its lowest reading, or else at its lowest address. That leaves out
   any `add` or `sub` that runs straight on to the top of another loop.
-- `--help` exits with 0 wherever it is on the command line, and checks nothing.
 - If a report can't be written, the exit code is 2, or 141 if its pipe was closed.
 - A stray line break in a source is reported ahead of any other mistake, even on an earlier line.
 - A file that might not load within the memory limit leaves the check undecided. That's judged from
@@ -52,6 +53,5 @@
 - When an exchange that needs no freezing wins, the report is just what it is without `--freeze`.
 - A `--freeze` is matched with its program once that's loaded. If the program doesn't fit in the
   limit, the check is undecided, even if it has no such sensor.
-- The command line is read whatever the limit, and takes about 1K for each `--freeze`. So a limit
-  that's too small for thousands of them is passed, and the check is then undecided at once.
+- If the limit is too small for the 1K of each `--freeze`, the check is undecided at once.
 - A survey's line is undecided just when `check` would be, with that freeze and the same limit.

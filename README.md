@@ -47,7 +47,9 @@ A is the first program and B the second. A number after "at" is an instruction's
 | 2 | A wrong argument, or a file that can't be used |
 | 3 | Undecided, because the memory limit was reached |
 
-The limit is 512M, unless you give another of up to 32G, as in `--memory 64M`. The default holds up to 30 million combinations, which take under two seconds. Part of the limit is held back for the allocator: about two thirds of it up to 216M, and a quarter from 576M. The process itself needs up to 1M, so with no more than that a check is always undecided. The limit rests on measured margins, so if you need a hard limit, set the operating system's too.
+`--help` exits with 0 too, wherever it is on the command line, and checks nothing.
+
+The limit is 512M, unless you give another of up to 32G, as in `--memory 64M`. The default holds up to 30 million combinations, which take under two seconds if the receives are narrow. Combinations take longer with wide receives: 25 million took 14 seconds with 255 cases. Part of the limit is held back for the allocator: about two thirds of it up to 216M, and a quarter from 576M. The process itself needs up to 1M, so with no more than that a check is always undecided. The limit rests on measured margins, so if you need a hard limit, set the operating system's too.
 
 Three more things to know before you rely on a check:
 - A polling loop that some reading leaves isn't waiting for good, so an approval doesn't cover a sensor that stops changing, unless you freeze it.
@@ -83,6 +85,7 @@ Read `... the last 3 lines, 47 more times` as the three lines just above it, wri
 - From the top down, a report folds the shortest stretch of 1 to 50 lines that comes at least three times running. Nothing is folded inside that stretch, and what's left of a last, partial copy is treated like any other lines.
 - The copies differ only in their messages' numbers. The same message or reading at another address is a different line.
 - The first line and the two end lines are never folded.
+- A report with many short folds may take up to twice as long as it would unfolded.
 
 ## When a sensor freezes
 
@@ -141,7 +144,12 @@ A survey of that pair ends with `Approved: 6. Stuck: 0. Undecided: 0.`
 - The report is still the exchange with the fewest messages, and one that needs no freezing wins a tie.
 - A survey only tries single freezes. For a loop that has two ways out, give `check` both sensors.
 - If the pair isn't approved without freezing, a survey prints what `check` would. Otherwise it exits with 1 if any line is stuck, else 3 if any is undecided, else 0.
-- Each line of a survey takes as long as a check, and `--memory` limits the whole run.
+- A survey takes one check for each single freeze, and `--memory` limits the whole run.
+
+Freezes cost memory:
+- One freeze can need far more memory than none, and so can a loop that takes several freezes to hold an arm.
+- Apart from such a loop, freezes that are each decided alone at some limit are decided together at twice that limit. If they don't fit together, `check` goes on to try each one that can hold an arm, which takes a check for each.
+- Each `--freeze` takes about 1K whatever the limit, so thousands of them can pass a small one.
 
 ## Programs
 
@@ -173,10 +181,10 @@ A line of assembly is `label: instruction # comment`, and each part is optional.
 | program, bytecode, assembler, listing | The instructions, as values, bytes and text |
 | idle | Finds where each counter is idle |
 | controller, unfold | Runs one program along all of its paths, with its idle counters cleared |
-| freeze, holds | Reads the freezes, and finds the loops in which they hold an arm |
+| freeze, holds, suspects | Reads the freezes, and finds the loops in which they hold an arm, and which freezes do so alone |
 | shorten, groups, collapse, merge, arm | Removes its silent steps, and merges the states that behave alike |
 | pairing, search | Explores two machines together, in order of the messages passed |
-| route, held_leg, fold, report | Traces a stuck path back through the programs, folds its repeats, and words it |
+| route, guide, held_leg, fold, report | Traces a stuck path back through the programs, folds its repeats, and words it |
 | checker, memory, survey | Runs those stages within one budget, once or for each single freeze |
 | meaning, faithful, proofs/ | What programs mean, what a reduction has to keep, and the lemmas. None of it runs |
 
@@ -186,7 +194,7 @@ The proofs are about runs of the two programs themselves, an instruction at a ti
 
 The proofs cover the verdict that the checker reaches, and `check`'s exit code for it. Turning that verdict into the text that you read is only tested. So is reaching a verdict at all: the proofs allow a check to refuse its input, panic, run for ever or be undecided.
 
-Proved, for `check`, of the two programs and the freezes that it's given:
+Proved, for `check`, of the two programs and all the freezes that it's given, whether it tries them together or one at a time:
 - It only approves, or exits with 0 (apart from `--help`), if no run of the programs gets stuck, whichever of those sensors freeze. That takes a search that finished, so hitting the limit never counts as approval.
 - The exchange that it finds is real. Each program gets from one message to the next by exactly that exchange's readings, at its addresses, and they end up stuck.
 - An arm that it calls held is at a reading of one of the sensors that it names, and can never send, receive, halt or crash while they stay frozen. Those sensors were given for that arm, and its partner is waiting.
@@ -202,10 +210,11 @@ Also proved:
 - Running a program along its paths can't crash the checker, and nor can finding the readings that lead from one message to the next. That leaves out the hash table that both use, and running out of 32-bit numbers.
 - Folding looks at up to 600 lines at a time. Among those, it picks the shortest stretch that comes three times running, and passes over no repeat.
 
-Five steps aren't proved themselves, but are checked on every call, and the proofs above rest on those checks. If one failed, `converse` would panic, with exit code 101, and give no verdict. The steps are:
+Six steps aren't proved themselves, but are checked on every call, and the proofs above rest on those checks. If one failed, `converse` would panic, with exit code 101, and give no verdict. The steps are:
 - finding where each counter is idle
 - finding the loops that pass no message
 - finding the states that lead to a held arm's loop
+- finding the states at which some of the freezes hold an arm
 - confirming that the sensors named for a held arm keep it in its loop
 - choosing which states to merge
 
@@ -216,9 +225,10 @@ Only tested:
 - That a held arm is inside its loop and not just bound for it, that the address is the lowest, that the readings end where they should, and that no sensor is named that the loop doesn't read.
 - That a survey prints both lines for every sensor, in order, with the right totals, and that it chooses rightly between exit codes 1 and 3.
 - Which freezes are refused, that every well-formed program's bytecode is accepted, and what `list` and `machine` print.
-- The assembler. So a proved verdict is about the compiled files, and not about their assembly text.
-- That machines are small. Generated programs show that an idle counter's values are never explored, that a tally leaves a pair decided, and that a counter adds no states if it never decides the next reading or message.
+- The assembler, including that it refuses stray line breaks. So a proved verdict is about the compiled files, and not about their assembly text.
+- That machines are small. Generated programs show that an idle counter's values are never explored, that a tally leaves a machine's size as it is wherever it's put, and that a counter adds no states if it never decides the next reading or message.
 - The memory limit. It's checked at run time, against each stage's estimate of its tables. test/memory.sh measures the real peak of about twenty pairs that stress those stages, and of sixty drawn ones, at limits from 2M to past what each needs. test/freezing_memory.sh does the same for freezes and surveys. They need GNU time, and are skipped without it. Run them by `stet test --thorough --scripts`, since a plain test's build is too large for their lowest limits. slow/memory.sh does the same for larger drawn programs, and is run by hand.
-- That many freezes take little more memory than one. That's tested for twenty sensors of one arm. It can fail with a freeze in each arm, as REVIEWS.md shows.
+- That freezes are decided together at twice the limit that each needs alone. That's tested on generated pairs, with freezes in both arms.
+- That tracing an exchange is quick, however often it passes a large routine. test/speed.sh holds about thirty such checks to three times what `machine` takes. Tracing can still take longer if the exchange goes through a large routine, or within a few steps of both its ends, on the way to many different states, or if there's hardly the memory for it.
 
 Folding's time is only measured by hand. Compared with an unfolded report, a million messages take less time if most of them fold, about a fifth longer if few do, and about three quarters longer if there's a short fold before every message.

@@ -1,5 +1,7 @@
 # Reviews
 
+These are the reviews as they were written. Bugs 1, 3 and 4, the stray line breaks and the slow check have since been mended. The owner has settled bug 2 and the other questions, as README.md and NOTES.md now say.
+
 ## 2027-01-08, of 241c81e
 
 I found no wrong approval, exchange or fold, and no panic. Two rules about cost are broken.
