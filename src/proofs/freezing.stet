@@ -270,7 +270,6 @@ pub proof fn held_reaches_loop(arm: Arm, state: Int, now: Status) {
 
   held_works_on(arm, state)
   prove arm.holds.can_end(state)
-  reaches_itself(arm.unfolded, state)
   prove every id in 0..frozen.states.size {
     every edge in frozen.outgoing(id) {
       if frozen.is_doing(id, :working) { arm.unfolded.works_to(id, edge.target) }
@@ -332,13 +331,6 @@ pub proof fn flags_hold(arm: Arm, state: Int, from: Status, message: NameId, to:
 
   keeps_message(arm, state, from, message, to)
   marks_hold(arm, next, to)
-  prove marks_edges(
-    arm.unfolded.outgoing(state),
-    arm.holds,
-    arm.machine,
-    arm.state_of[state],
-    arm.is_risky,
-  )
 }
 
 // The machine can wait wherever the program can.

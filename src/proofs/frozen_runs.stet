@@ -108,7 +108,7 @@ proof fn stops_stuck(cell: Cell, from: Position, to: Position, messages: Int) {
   claim gets_stuck(cell, messages)
 
   both_work(cell, from, to, messages)
-  stays_stopped(cell.a, to.a)
+  stays_stopped(cell.a, to.a)  // This is the same as for B.
   stays_stopped(cell.b, to.b)
 }
 

@@ -18,10 +18,4 @@ proof fn holds_if_trapped(arm: Arm, leg: HeldLeg, from: StateId, end: StateId) {
   require is_held_reading(arm, leg.freezes, end), always_reads(arm, from, leg.readings, end)
   require leg.address == arm.unfolded.states[end].address
   claim leg.always_holds(arm, from)
-
-  prove every stop: Status {
-    if arm.has(end, stop) {
-      stop.address == leg.address and is_held(arm.program, leg.freezes, stop)
-    }
-  }
 }

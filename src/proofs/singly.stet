@@ -59,7 +59,6 @@ proof fn one_is_enough(cell: Cell, all: [Freeze], suspects: [Freeze], held: Lett
 
   claim any suspect in suspects { gets_stuck_with(cell, [suspect], messages) }
 
-  prove is_explained_at(program, all, suspects, now)
   prove every suspect in suspects {
     every later: Status {
       if can_work_to(program, now, later) and is_held(program, [suspect], later) {
@@ -73,10 +72,9 @@ proof fn one_is_enough(cell: Cell, all: [Freeze], suspects: [Freeze], held: Lett
       Position { ..run.last, b: later }
     }
 
-    works_nowhere(cell.a, [], run.last.a)
-    works_nowhere(cell.b, [], run.last.b)
-    has_run(cell, run, messages)
     both_work(cell, run.last, end, messages)
+
+    // The suspect freezes there, and the partner waits for good.
     never_passes(program, [suspect], own([suspect], held), later)
     freezes_at_end(cell, [suspect], end, messages)
   }
@@ -99,6 +97,5 @@ proof fn watches_enough(a: Arm, b: Arm, pairing: Pairing, watched: [Freeze], fre
   } by {
     misses_no_stuck_run(a, b, pairing)
     misses_no_frozen_run(a, b, pairing, watched)
-    prove is_stuck_by(cell, watched, cell.message_count(chosen.run.earlier))
   }
 }

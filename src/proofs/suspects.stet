@@ -52,7 +52,6 @@ proof fn explains_run(
   } else if works_to(arm.program, now, next) {
     explains_run(arm, suspects, cell, run, letter, done + 1, arm.after_work(state, now, next))
   } else {
-    prove cell.is_step(run.at(done), run.at(done + 1))
     prove every message: NameId {
       if passes(arm.program, now, message, next) {
         is_explained_at(arm.program, arm.holds.freezes, suspects, status_in(run.last, letter))
