@@ -229,6 +229,6 @@ Only tested:
 - That machines are small. Generated programs show that an idle counter's values are never explored, that a tally leaves a machine's size as it is wherever it's put, and that a counter adds no states if it never decides the next reading or message.
 - The memory limit. It's checked at run time, against each stage's estimate of its tables. test/memory.sh measures the real peak of about twenty pairs that stress those stages, and of sixty drawn ones, at limits from 2M to past what each needs. test/freezing_memory.sh does the same for freezes and surveys. They need GNU time, and are skipped without it. Run them by `stet test --thorough --scripts`, since a plain test's build is too large for their lowest limits. slow/memory.sh does the same for larger drawn programs, and is run by hand.
 - That freezes are decided together at twice the limit that each needs alone. That's tested on generated pairs, with freezes in both arms.
-- That tracing an exchange is quick, however often it passes a large routine. test/speed.sh holds about thirty such checks to three times what `machine` takes. Tracing can still take longer if the exchange goes through a large routine, or within a few steps of both its ends, on the way to many different states, or if there's hardly the memory for it.
+- That tracing an exchange is quick, however often it passes a large routine. test/speed.sh holds about thirty such checks to three times what `machine` takes. Tracing can still be slow if a large routine is the quickest way, or nearly so, to many different states of the exchange, or if the check only just fits in its limit.
 
 Folding's time is only measured by hand. Compared with an unfolded report, a million messages take less time if most of them fold, about a fifth longer if few do, and about three quarters longer if there's a short fold before every message.

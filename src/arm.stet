@@ -52,7 +52,8 @@ pub fn Arm.new(
   )
   reduction.then(collapse(reduction.machine, remaining.less(reduction.bytes())))
 
-  // A reading's ways were off and on, but a loop's exits are in an order that a tally can change.
+  // A loop's exits are in an order that a tally can change. A reading's ways weren't, and merging
+  // more of those can leave a larger machine in the end.
   reduction.then(
     merge_by_risk(unfolded, holds, reduction, :ignored, remaining.less(reduction.bytes()))
   )

@@ -40,6 +40,7 @@ fn Guide.shrink_to(edit self, arm: Arm, room: Int) {
   if @bytes() > room { self = Guide.new(arm) }
 }
 
+// Credit that there was no room to spend doesn't pile up.
 fn Guide.earn(edit self, scout: Scout) {
   @credit = min(@credit, scout.came_from.size) + scout.queue.size
 }

@@ -64,7 +64,7 @@ pub fn find_suspects(
 
 // The rest of this file defines the words that the claims use.
 
-// That's so at the end of every run that the program takes part in, as either arm.
+// The suspects explain any hold at the end of a run that the program takes part in, as either arm.
 pub spec fn explain_holds(program: Program, freezes: [Freeze], suspects: [Freeze]) -> Bool {
   freezes.is_empty() or every cell: Cell {
     every run: Run {
