@@ -1,30 +1,31 @@
 # Notes
 
-## Open questions about the spec
-None.
-
 ## Rules that must always hold
 1. A pair is approved only if no run of the two programs, with every counter at its real value,
    leaves an arm waiting for good, which means that no later readings of the sensors could release
    it. With `--freeze`, and for a survey's line, that holds whenever any or all of those sensors
    freeze, however many are given.
 2. Hitting the memory limit never counts as approval.
-3. A reported exchange follows real paths in both programs, and really leaves them stuck. An arm that
-   it calls held really can't leave its loop while the sensors that it names stay frozen.
+3. A reported exchange, folded or not, follows real paths in both programs, and really leaves them
+   stuck. An arm that it calls held really can't leave its loop while the sensors that it names stay
+   frozen.
 4. No exchange with fewer messages than the reported one leaves them stuck, with or without
-   freezing. One that needs no freezing wins a tie.
+   freezing. One that needs no freezing wins a tie, and its report is then just what it is without
+   `--freeze`.
 5. A check stays within its memory limit, if that is at least 1M. With less, it's undecided at once.
-   So does a whole survey, however many sensors it tries. The exception is the 1K that each
-   `--freeze` takes whatever the limit.
-6. A file that isn't a well-formed program is never checked, and never crashes the checker. It's
+   So does a whole survey, however many sensors it tries.
+6. Freezes that are each decided alone at some limit are decided together at twice that limit, in
+   either arm and in any order, unless the pair has a loop that only holds an arm once several of
+   them have frozen. One freeze may need far more memory than none.
+7. Rules 5 and 6 leave out the 1K that each `--freeze` takes whatever the limit. If the limit is too
+   small for that, the check is undecided at once.
+8. A file that isn't a well-formed program is never checked, and never crashes the checker. It's
    refused if there's the memory to load it.
-7. Adding a tally that nothing tests never changes a verdict, and never multiplies the memory that a
-   check needs. Its values cost nothing, and its instruction costs what a `move` there would.
-8. A survey's decided lines agree with `check`.
-9. Freezes that are each decided alone at some limit are decided together at twice that limit, in
-   either arm and in any order. The exceptions are a pair with a loop that only holds an arm once
-   several of them have frozen, and the 1K that each takes. One may need far more memory than none.
-10. Folding never changes a verdict, an exit code, or a report's first line or two end lines.
+9. Adding a tally that nothing tests never changes a verdict or a machine's size, and never
+   multiplies the memory that a check needs. Its values cost nothing, and its instruction costs what
+   a `move` there would.
+10. A survey's line agrees with `check`, given that freeze and the same limit. So it's undecided
+    just when `check` would be.
 11. A report of a million messages takes about as long as it would unfolded, or less. With many
     short folds, it may take up to twice as long.
 12. A source is refused if it has a line break that could hide an instruction.
@@ -33,7 +34,7 @@ None.
 - An arm that can crash is never approved, even if its partner isn't waiting for it.
 - An arm that works on for ever without messages is fine, so long as its partner never waits for it.
 - A call that would overflow the stack is no way onward, so a test beyond it leaves a counter idle.
-- A machine isn't always the smallest possible, but a tally never changes its size.
+- A machine isn't always the smallest possible.
 - An endless loop is reported at its lowest reading, or else at its lowest address. That leaves out
   any `add` or `sub` that runs straight on to the top of another loop.
 - If a report can't be written, the exit code is 2, or 141 if its pipe was closed.
@@ -47,11 +48,7 @@ None.
 - Until the held arm is in its loop, a report may list either reading of a sensor that's to freeze,
   since it hasn't frozen yet. In the loop, it lists the frozen one.
 - If either arm could be held after as few messages, the report may be about either.
-- Freezes that don't fit together are checked one at a time, so the limit can decide which of two
-  equally short exchanges is reported. If that fails too, the report names the stage at which they
-  didn't fit together.
-- When an exchange that needs no freezing wins, the report is just what it is without `--freeze`.
+- When freezes are checked one at a time, the limit can decide which of two equally short exchanges
+  is reported. If that fails too, the report names the stage at which they didn't fit together.
 - A `--freeze` is matched with its program once that's loaded. If the program doesn't fit in the
   limit, the check is undecided, even if it has no such sensor.
-- If the limit is too small for the 1K of each `--freeze`, the check is undecided at once.
-- A survey's line is undecided just when `check` would be, with that freeze and the same limit.

@@ -84,7 +84,7 @@ Read `... the last 3 lines, 47 more times` as the three lines just above it, wri
 
 - From the top down, a report folds the shortest stretch of 1 to 50 lines that comes at least three times running. Nothing is folded inside that stretch, and what's left of a last, partial copy is treated like any other lines.
 - The copies differ only in their messages' numbers. The same message or reading at another address is a different line.
-- The first line and the two end lines are never folded.
+- The first line and the two end lines are never folded, and folding has no bearing on the verdict or the exit code.
 - A report with many short folds may take up to twice as long as it would unfolded.
 
 ## When a sensor freezes
