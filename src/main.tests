@@ -1,8 +1,36 @@
 // These tests run the real main on a simulated machine.
 import server/scenarios { CommandResult, check_all_or_nothing, read_file, run_command, write_file }
-import ./helpers { every_instruction, program_of }
+import ./helpers { every_instruction }
 
 fn with_tool(scene: fn()) { scenarios.run(main, autostart: false, scene) }
+
+// Writes NAME.asm and assembles it to NAME.arm. A semicolon stands for a line break.
+fn compile(name: Str, source: Str) {
+  write_file("{name}.asm", source.replace(";", "\n"))
+  expect run_command("assemble {name}.asm -o {name}.arm") == CommandResult {}
+}
+
+// Runs on a machine that has the two programs compiled, as a.arm and b.arm.
+fn with_pair(a: Str, b: Str, scene: fn()) {
+  with_tool(() => {
+    compile("a", a)
+    compile("b", b)
+    scene()
+  })
+}
+
+fn expect_output(a: Str, b: Str, command: Str, exit_code: u8, stdout: Str) {
+  with_pair(a, b, () => {
+    expect run_command(command) == CommandResult { exit_code, stdout }
+  })
+}
+
+const examples = embed "../examples/"
+
+fn example(name: Str) -> Str {
+  file = examples.first_where(file => file.0 == "{name}.asm") else panic("no such example")
+  file.1.utf8() else panic("an example is text")
+}
 
 fn refusal(message: Str) -> CommandResult {
   CommandResult { exit_code: 2, stderr: "converse: {message}\n" }
@@ -60,84 +88,68 @@ test "whatever fails, the output is the old program or the new one" with scenari
   })
 }
 
-const examples = embed "../examples/"
-
-// Runs on a machine that has the examples compiled, as feeder.arm and so on.
-fn with_examples(scene: fn()) {
-  with_tool(() => {
-    for (name, source) in examples {
-      write_file(name, source)
-      expect run_command("assemble {name} -o {name.trim_suffix(".asm")}.arm") == CommandResult {}
-    }
-
-    scene()
-  })
-}
-
 test "approves the example pair" with scenarios {
-  with_examples(() => {
-    stdout = """
-      APPROVED: neither arm can be left waiting for good.
-      A has 9 states and B has 15, and they can reach 15 combinations.
+  stdout = """
+    APPROVED: neither arm can be left waiting for good.
+    A has 9 states and B has 15, and they can reach 15 combinations.
 
-      """
+    """
 
-    expect run_command("check feeder.arm packer.arm") == CommandResult { stdout }
-  })
+  expect_output(example("feeder"), example("packer"), "check a.arm b.arm", 0, stdout)
 }
 
 test "shows how the edited feeder gets stuck" with scenarios {
-  with_examples(() => {
-    stdout = """
-      STUCK after 6 messages: one arm sends a message that the other doesn't accept there.
-             A reads belt_empty as off, at 11
-          1. A -> B: offer (A at 2, B at 1)
-          2. B -> A: gripped (A at 3, B at 3)
-             B reads cracked as off, at 4
-          3. B -> A: packed (A at 5, B at 6)
-             A reads belt_empty as off, at 11
-          4. A -> B: offer (A at 2, B at 1)
-          5. B -> A: gripped (A at 3, B at 3)
-             B reads cracked as on, at 4
-          6. B -> A: rejected (A at 5, B at 15)
-      A waits at 8 to send tray_done.
-      B waits at 1 to receive offer.
+  stdout = """
+    STUCK after 6 messages: one arm sends a message that the other doesn't accept there.
+           A reads belt_empty as off, at 11
+        1. A -> B: offer (A at 2, B at 1)
+        2. B -> A: gripped (A at 3, B at 3)
+           B reads cracked as off, at 4
+        3. B -> A: packed (A at 5, B at 6)
+           A reads belt_empty as off, at 11
+        4. A -> B: offer (A at 2, B at 1)
+        5. B -> A: gripped (A at 3, B at 3)
+           B reads cracked as on, at 4
+        6. B -> A: rejected (A at 5, B at 15)
+    A waits at 8 to send tray_done.
+    B waits at 1 to receive offer.
 
-      """
+    """
 
-    result = run_command("check edited_feeder.arm packer.arm")
-    expect result == CommandResult { exit_code: 1, stdout }
-  })
+  expect_output(example("edited_feeder"), example("packer"), "check a.arm b.arm", 1, stdout)
 }
 
 test "too little memory is undecided, even for a good pair" with scenarios {
-  with_examples(() => {
-    stdout = """
-      UNDECIDED: the memory limit was reached while reading and reducing program A.
-      This is not an approval. Try again with a larger --memory.
+  stdout = """
+    UNDECIDED: the memory limit was reached while reading and reducing program A.
+    This is not an approval. Try again with a larger --memory.
 
-      """
+    """
 
-    result =
-      run_command("check feeder.arm packer.arm --memory {each("0", "100", "2K", "1025K", "1027K")}")
-    expect result == CommandResult { exit_code: 3, stdout }
-  })
+  limit = each("0", "100", "2K", "1025K", "1027K")
+  expect_output(
+    example("feeder"),
+    example("packer"),
+    "check a.arm b.arm --memory {limit}",
+    3,
+    stdout,
+  )
 }
 
 test "a missing file or an impossible limit is an error" with scenarios {
-  with_examples(() => {
-    expect run_command("check feeder.arm x") == refusal("x: no such file or folder")
-    result = run_command("check feeder.arm packer.arm --memory={each("lots", "-1", "33G")}")
+  with_pair(example("feeder"), example("packer"), () => {
+    expect run_command("check a.arm x") == refusal("x: no such file or folder")
+    result = run_command("check a.arm b.arm --memory={each("lots", "-1", "33G")}")
     expect result.exit_code == 2 and result.stdout == "" and result.stderr.contains("at most 32G")
   })
 }
 
 test "prints a program's machine" with scenarios {
   with_tool(() => {
-    write_file("in", bytecode.encode(program_of("x: move m; send a; receive b -> x")))
+    compile("in", "x: move m; send a; receive b -> x")
     stdout = "start in s1\ns0 at 2: receive b -> s1\ns1 at 1: send a -> s0\n"
-    expect run_command("machine in") == CommandResult { stdout }
-    expect run_command("machine in -m 200")
+    expect run_command("machine in.arm") == CommandResult { stdout }
+    expect run_command("machine in.arm -m 200")
       == CommandResult { exit_code: 3, stderr: "converse: the memory limit was reached\n" }
   })
 }
@@ -145,15 +157,16 @@ test "prints a program's machine" with scenarios {
 test "a machine has no states for its tallies, and keeps the program's addresses" with scenarios {
   with_tool(() => {
     source = "x: add c0 1; sub c1 1; send a; add c2 3; sense s -> x; add c3 5; jump x"
-    write_file("in", bytecode.encode(program_of(source)))
+    compile("in", source)
     stdout = "start in s0\ns0 at 2: send a -> s0\n"
-    expect run_command("machine in -m 2M") == CommandResult { stdout }
+    expect run_command("machine in.arm -m 2M") == CommandResult { stdout }
   })
 }
 
 test "a source file in place of its bytecode is refused, and isn't a lack of memory"
     with scenarios {
-  with_examples(() => {
+  with_tool(() => {
+    compile("packer", example("packer"))
     write_file("long.asm", "send offer\n".repeat(10_000))
     expect run_command("check long.asm packer.arm -m 16M")
       == refusal("long.asm: it isn't a compiled arm program of version 1")
@@ -171,36 +184,21 @@ test "any file without the header is refused at any limit" (bytes: List<u8>, lim
 }
 
 test "tallies that nothing tests leave the example's approval as it is" with scenarios {
-  with_examples(() => {
-    tray = each("2", "500")
-    for name in ["feeder", "packer"] {
-      source = read_file("{name}.asm") else panic("no such example")
-      write_file("{name}.asm", source.replace("below c0 2", "below c0 {tray}"))
-      expect run_command("assemble {name}.asm -o {name}.arm") == CommandResult {}
-    }
-
-    approval = run_command("check feeder.arm packer.arm -m 16M")
+  tray = "below c0 {each("2", "500")}"
+  packer = example("packer").replace("below c0 2", tray)
+  with_pair(example("feeder").replace("below c0 2", tray), packer, () => {
+    approval = run_command("check a.arm b.arm -m 16M")
     expect approval.exit_code == 0
 
-    packer = read_file("packer.asm") else panic("no such example")
     tallying = packer
-      .replace("move pack", "move pack\nadd c1 1")
-      .replace("move discard", "move discard\nadd c2 1")
-    write_file("in", bytecode.encode(assembler.assemble(tallying)))
-    expect run_command("check feeder.arm in -m 16M") == approval
+      .replace("move pack", "move pack; add c1 1")
+      .replace("move discard", "move discard; add c2 1")
+    compile("tallying", tallying)
+    expect run_command("check a.arm tallying.arm -m 16M") == approval
   })
 }
 
-// Checks a program in 16M, against a partner that takes every part and every alarm.
-fn expect_with_taker(source: Str, expected: CommandResult) {
-  with_tool(() => {
-    write_file("in.asm", source)
-    write_file("taker.asm", "top: receive part -> top, alarm -> top")
-    expect run_command("assemble in.asm -o in.arm") == CommandResult {}
-    expect run_command("assemble taker.asm -o taker.arm") == CommandResult {}
-    expect run_command("check in.arm taker.arm --memory 16M") == expected
-  })
-}
+const taker = "top: receive part -> top, alarm -> top"
 
 test "two tallies that run freely are approved" with scenarios {
   source = """
@@ -219,7 +217,7 @@ test "two tallies that run freely are approved" with scenarios {
 
     """
 
-  expect_with_taker(source, CommandResult { stdout })
+  expect_output(source, taker, "check a.arm b.arm --memory 16M", 0, stdout)
 }
 
 test "two waits that share a routine are approved, with a counter each" with scenarios {
@@ -249,7 +247,7 @@ test "two waits that share a routine are approved, with a counter each" with sce
 
     """
 
-  expect_with_taker(source, CommandResult { stdout })
+  expect_output(source, taker, "check a.arm b.arm --memory 16M", 0, stdout)
 }
 
 test "a counter that is tested is followed through calls, beside tallies that aren't"
@@ -280,7 +278,7 @@ test "a counter that is tested is followed through calls, beside tallies that ar
 
     """
 
-  expect_with_taker(source, CommandResult { exit_code: 1, stdout })
+  expect_output(source, taker, "check a.arm b.arm --memory 16M", 1, stdout)
 }
 
 const picker = """
@@ -309,66 +307,48 @@ const tray_taker = """
           jump wait
   """
 
-fn with_picker(scene: fn()) {
-  with_tool(() => {
-    write_file("picker.asm", picker)
-    write_file("taker.asm", tray_taker)
-    expect run_command("assemble picker.asm -o picker.arm") == CommandResult {}
-    expect run_command("assemble taker.asm -o taker.arm") == CommandResult {}
-    scene()
-  })
-}
-
 test "shows how a frozen sensor holds an arm" with scenarios {
-  with_picker(() => {
-    stdout = """
-      STUCK after 2 messages: one arm waits, but a frozen sensor holds the other.
-             A reads left as on, at 0
-             A reads gripped as on, at 4
-          1. A -> B: part (A at 9, B at 0)
-          2. B -> A: taken (A at 10, B at 1)
-             B reads tray as off, at 2
-      A is at 11, in a loop that it can't leave while gripped stays on.
-      B waits at 0 to receive part or alarm.
+  stdout = """
+    STUCK after 2 messages: one arm waits, but a frozen sensor holds the other.
+           A reads left as on, at 0
+           A reads gripped as on, at 4
+        1. A -> B: part (A at 9, B at 0)
+        2. B -> A: taken (A at 10, B at 1)
+           B reads tray as off, at 2
+    A is at 11, in a loop that it can't leave while gripped stays on.
+    B waits at 0 to receive part or alarm.
 
-      """
+    """
 
-    expect run_command("check picker.arm taker.arm --freeze A:gripped=on")
-      == CommandResult { exit_code: 1, stdout }
-  })
+  expect_output(picker, tray_taker, "check a.arm b.arm --freeze A:gripped=on", 1, stdout)
 }
 
 test "names just the sensors that the loop reads, in the order given" with scenarios {
-  with_picker(() => {
-    stdout = """
-      STUCK after 0 messages: one arm waits, but a frozen sensor holds the other.
-      A is at 0, in a loop that it can't leave while right stays off and left stays off.
-      B waits at 0 to receive part or alarm.
+  stdout = """
+    STUCK after 0 messages: one arm waits, but a frozen sensor holds the other.
+    A is at 0, in a loop that it can't leave while right stays off and left stays off.
+    B waits at 0 to receive part or alarm.
 
-      """
+    """
 
-    options = "--freeze A:right=off --freeze A:gripped=on --freeze A:left=off"
-    expect run_command("check picker.arm taker.arm {options}")
-      == CommandResult { exit_code: 1, stdout }
-  })
+  options = "--freeze A:right=off --freeze A:gripped=on --freeze A:left=off"
+  expect_output(picker, tray_taker, "check a.arm b.arm {options}", 1, stdout)
 }
 
 test "approves freezes that a timeout or another sensor gets round" with scenarios {
-  with_picker(() => {
-    stdout = """
-      APPROVED: neither arm can be left waiting for good.
-      That holds even if these sensors freeze: B:tray=on, A:gripped=off, A:left=off.
+  stdout = """
+    APPROVED: neither arm can be left waiting for good.
+    That holds even if these sensors freeze: B:tray=on, A:gripped=off, A:left=off.
 
-      """
+    """
 
-    options = "--freeze B:tray=on --freeze A:gripped=off --freeze A:left=off"
-    expect run_command("check picker.arm taker.arm {options}") == CommandResult { stdout }
-  })
+  options = "--freeze B:tray=on --freeze A:gripped=off --freeze A:left=off"
+  expect_output(picker, tray_taker, "check a.arm b.arm {options}", 0, stdout)
 }
 
 test "a freeze that can't be used is named, and nothing is checked" with scenarios {
-  with_picker(() => {
-    check = "check picker.arm taker.arm --freeze A:left=on --freeze"
+  with_pair(picker, tray_taker, () => {
+    check = "check a.arm b.arm --freeze A:left=on --freeze"
     unknown = each("B:gripped=on", "A:tray=on", "A:part=off", "B:swap_tray=on")
     expect run_command("{check} {unknown}")
       == refusal("--freeze {unknown}: that arm's program has no sense of that name")
@@ -378,33 +358,30 @@ test "a freeze that can't be used is named, and nothing is checked" with scenari
       "--freeze A:right: it has to be ARM:SENSOR=VALUE, where ARM is A or B, and VALUE is on or off"
     )
 
-    result = run_command(each(check, "machine picker.arm --freeze A:left=on"))
+    result = run_command(each(check, "machine a.arm --freeze A:left=on"))
     expect result.exit_code == 2 and result.stdout == "" and result.stderr.contains("--freeze")
   })
 }
 
 test "a survey tries every single freeze" with scenarios {
-  with_picker(() => {
-    stdout = """
-      A:left=on approved
-      A:left=off approved
-      A:right=on approved
-      A:right=off approved
-      A:gripped=on STUCK after 2 messages
-      A:gripped=off approved
-      B:tray=on approved
-      B:tray=off STUCK after 2 messages
-      Approved: 6. Stuck: 2. Undecided: 0.
+  stdout = """
+    A:left=on approved
+    A:left=off approved
+    A:right=on approved
+    A:right=off approved
+    A:gripped=on STUCK after 2 messages
+    A:gripped=off approved
+    B:tray=on approved
+    B:tray=off STUCK after 2 messages
+    Approved: 6. Stuck: 2. Undecided: 0.
 
-      """
+    """
 
-    expect run_command("survey picker.arm taker.arm --memory 16M")
-      == CommandResult { exit_code: 1, stdout }
-  })
+  expect_output(picker, tray_taker, "survey a.arm b.arm --memory 16M", 1, stdout)
 }
 
 test "a survey is a check, unless the pair is approved without freezing" with scenarios {
-  with_picker(() => {
+  with_pair(picker, tray_taker, () => {
     stdout = """
       STUCK after 0 messages: both arms wait to receive.
       A waits at 0 to receive part or alarm.
@@ -412,45 +389,31 @@ test "a survey is a check, unless the pair is approved without freezing" with sc
 
       """
 
-    expect run_command("survey taker.arm taker.arm") == CommandResult { exit_code: 1, stdout }
+    expect run_command("survey b.arm b.arm") == CommandResult { exit_code: 1, stdout }
 
-    arguments = each(
-      "picker.arm x",
-      "picker.asm taker.arm",
-      "picker.arm taker.arm -m 0",
-      "picker.arm taker.arm -m 1100K",
-    )
+    arguments = each("a.arm x", "a.asm b.arm", "a.arm b.arm -m 0", "a.arm b.arm -m 1100K")
     expect run_command("survey {arguments}") == run_command("check {arguments}")
   })
 }
 
-fn expect_survey(a: Str, b: Str, options: Str, exit_code: u8, lines: [Str]) {
-  with_tool(() => {
-    write_file("a", bytecode.encode(program_of(a)))
-    write_file("b", bytecode.encode(program_of(b)))
-    expect run_command("survey a b {options}")
-      == CommandResult { exit_code, stdout: "{lines.join("\n")}\n" }
-  })
-}
-
 test "a survey has totals even if there are no sensors" with scenarios {
-  expect_survey("halt", "halt", "", 0, ["Approved: 0. Stuck: 0. Undecided: 0."])
+  stdout = "Approved: 0. Stuck: 0. Undecided: 0.\n"
+  expect_output("halt", "halt", "survey a.arm b.arm", 0, stdout)
 }
 
 test "a survey writes its numbers as a check does" with scenarios {
-  expect_survey(
-    "x: send a; add c0 1; below c0 1200 -> x; y: sense s -> y; send a; halt",
-    "receive a; x: sense s -> x; y: receive a; add c0 1; below c0 1200 -> y; halt",
-    "",
-    1,
-    [
-      "A:s=on STUCK after 1,200 messages",
-      "A:s=off approved",
-      "B:s=on STUCK after 1 message",
-      "B:s=off approved",
-      "Approved: 2. Stuck: 2. Undecided: 0.",
-    ],
-  )
+  a = "x: send a; add c0 1; below c0 1200 -> x; y: sense s -> y; send a; halt"
+  b = "receive a; x: sense s -> x; y: receive a; add c0 1; below c0 1200 -> y; halt"
+  stdout = """
+    A:s=on STUCK after 1,200 messages
+    A:s=off approved
+    B:s=on STUCK after 1 message
+    B:s=off approved
+    Approved: 2. Stuck: 2. Undecided: 0.
+
+    """
+
+  expect_output(a, b, "survey a.arm b.arm", 1, stdout)
 }
 
 // A's counter only matters if s can hold it. Each of its values then meets each of B's, since a
@@ -461,51 +424,51 @@ const skipping =
   "x: sense t -> y; add c0 1; y: add c0 1; receive a; below c0 900 -> x; z: receive a -> z"
 
 test "an undecided line doesn't stop a survey, and is no approval" with scenarios {
-  lines: List<Str> = ["A:s=on UNDECIDED", "A:s=off approved", "B:t=on approved", "B:t=off approved"]
-  expect_survey(
-    rarely_polling,
-    skipping,
-    "-m 4M",
-    3,
-    lines + ["Approved: 3. Stuck: 0. Undecided: 1."],
-  )
+  stdout = """
+    A:s=on UNDECIDED
+    A:s=off approved
+    B:t=on approved
+    B:t=off approved
+    Approved: 3. Stuck: 0. Undecided: 1.
+
+    """
+
+  expect_output(rarely_polling, skipping, "survey a.arm b.arm -m 4M", 3, stdout)
 }
 
 test "a stuck line outranks an undecided one" with scenarios {
-  lines: List<Str> = [
-    "A:s=on UNDECIDED",
-    "A:s=off approved",
-    "B:t=on STUCK after 0 messages",
-    "B:t=off approved",
-  ]
-  expect_survey(
+  stdout = """
+    A:s=on UNDECIDED
+    A:s=off approved
+    B:t=on STUCK after 0 messages
+    B:t=off approved
+    Approved: 2. Stuck: 1. Undecided: 1.
+
+    """
+
+  expect_output(
     rarely_polling,
     "w: sense t -> w; {skipping}",
-    "-m 4M",
+    "survey a.arm b.arm -m 4M",
     1,
-    lines + ["Approved: 2. Stuck: 1. Undecided: 1."],
+    stdout,
   )
 }
 
 test "a survey finds the example's wait, and a timeout cures it" with scenarios {
-  with_examples(() => {
-    others = """
-      A:belt_empty=off approved
-      B:cracked=on approved
-      B:cracked=off approved
-      B:rack_empty=on approved
-      B:rack_empty=off approved
-      """
+  others = """
+    A:belt_empty=off approved
+    B:cracked=on approved
+    B:cracked=off approved
+    B:rack_empty=on approved
+    B:rack_empty=off approved
+    """
 
-    found =
-      "A:belt_empty=on STUCK after 0 messages\n{others}\nApproved: 5. Stuck: 1. Undecided: 0.\n"
-    expect run_command("survey feeder.arm packer.arm")
-      == CommandResult { exit_code: 1, stdout: found }
-
-    cured = "A:belt_empty=on approved\n{others}\nApproved: 6. Stuck: 0. Undecided: 0.\n"
-    expect run_command("survey timed_feeder.arm timed_packer.arm")
-      == CommandResult { stdout: cured }
-  })
+  found = "A:belt_empty=on STUCK after 0 messages\n{others}\nApproved: 5. Stuck: 1. Undecided: 0.\n"
+  cured = "A:belt_empty=on approved\n{others}\nApproved: 6. Stuck: 0. Undecided: 0.\n"
+  (feeder, packer, exit_code, stdout) =
+    each(("feeder", "packer", u8(1), found), ("timed_feeder", "timed_packer", u8(0), cured))
+  expect_output(example(feeder), example(packer), "survey a.arm b.arm", exit_code, stdout)
 }
 
 const timeout = """
@@ -545,17 +508,6 @@ const polls = """
           halt
   """
 
-fn expect_stuck(command: Str, stdout: Str) {
-  with_examples(() => {
-    for (name, source) in [("timed", timeout), ("polls", polls)] {
-      write_file("{name}.asm", source)
-      expect run_command("assemble {name}.asm -o {name}.arm") == CommandResult {}
-    }
-
-    expect run_command(command) == CommandResult { exit_code: 1, stdout }
-  })
-}
-
 test "a report's repeats are folded, and its messages keep their numbers" with scenarios {
   stdout = """
     STUCK after 192 messages: one arm sends a message that the other doesn't accept there.
@@ -574,7 +526,7 @@ test "a report's repeats are folded, and its messages keep their numbers" with s
 
     """
 
-  expect_stuck("check tray_feeder.arm layer_packer.arm", stdout)
+  expect_output(example("tray_feeder"), example("layer_packer"), "check a.arm b.arm", 1, stdout)
 }
 
 test "a report with a freeze is folded" with scenarios {
@@ -590,7 +542,8 @@ test "a report with a freeze is folded" with scenarios {
 
     """
 
-  expect_stuck("check tray_feeder.arm layer_packer.arm --freeze B:divider=off", stdout)
+  command = "check a.arm b.arm --freeze B:divider=off"
+  expect_output(example("tray_feeder"), example("layer_packer"), command, 1, stdout)
 }
 
 test "the report that a survey prints is folded" with scenarios {
@@ -603,7 +556,7 @@ test "the report that a survey prints is folded" with scenarios {
 
     """
 
-  expect_stuck("survey layer_packer.arm timed.arm", stdout)
+  expect_output(example("layer_packer"), timeout, "survey a.arm b.arm", 1, stdout)
 }
 
 test "a stretch of 50 lines is folded whole, and one of 51 only inside" with scenarios {
@@ -633,7 +586,7 @@ test "a stretch of 50 lines is folded whole, and one of 51 only inside" with sce
 
     """
 
-  expect_stuck("check polls.arm layer_packer.arm", stdout)
+  expect_output(polls, example("layer_packer"), "check a.arm b.arm", 1, stdout)
 }
 
 const belts = """
@@ -668,17 +621,6 @@ const bins = """
           jump take
   """
 
-fn expect_check(a: Str, b: Str, options: Str, expected: CommandResult) {
-  with_tool(() => {
-    for (name, source) in [("a", a), ("b", b)] {
-      write_file("{name}.asm", source)
-      expect run_command("assemble {name}.asm -o {name}.arm") == CommandResult {}
-    }
-
-    expect run_command("check a.arm b.arm {options}") == expected
-  })
-}
-
 test "a tally or a move on one of two belts leaves their approval as it is" with scenarios {
   stdout = """
     APPROVED: neither arm can be left waiting for good.
@@ -687,7 +629,7 @@ test "a tally or a move on one of two belts leaves their approval as it is" with
     """
 
   edited = belts.replace("add c1 1", each("", "add c1 1", "move m"))
-  expect_check(edited, bins, "--memory 32M", CommandResult { stdout })
+  expect_output(edited, bins, "check a.arm b.arm --memory 32M", 0, stdout)
 }
 
 const washer = """
@@ -727,12 +669,8 @@ test "a freeze in each arm is decided in little memory, in either order" with sc
     """
 
   freezes = each("A:washing=on --freeze B:bin_full=on", "B:bin_full=on --freeze A:washing=on")
-  expect_check(
-    washer,
-    binner.replace("\n", "\r\n"),
-    "--freeze {freezes} --memory 32M",
-    CommandResult { exit_code: 1, stdout },
-  )
+  command = "check a.arm b.arm --freeze {freezes} --memory 32M"
+  expect_output(washer, binner.replace("\n", "\r\n"), command, 1, stdout)
 }
 
 const greased = """
@@ -764,12 +702,11 @@ const bin_packer = """
           jump top
   """
 
-test "so are two freezes in one arm" with scenarios {
+test "two freezes in one arm are decided in little memory" with scenarios {
   set_time_limit(120s)
-  with_tool(() => {
-    write_file("a", bytecode.encode(program_of(greased)))
-    write_file("b", bytecode.encode(program_of(bin_packer)))
-    result = run_command("check a b --freeze A:washing=on --freeze A:greasing=on --memory 200M")
+  with_pair(greased, bin_packer, () => {
+    options = "--freeze A:washing=on --freeze A:greasing=on"
+    result = run_command("check a.arm b.arm {options} --memory 200M")
     expect result.exit_code == 1 and result.stdout.starts_with("STUCK after 398 messages: ")
   })
 }
