@@ -1,6 +1,6 @@
 // Runs `check` on a simulated machine, with no sensor frozen.
 import server/scenarios { run_command }
-import ./main { compile, example, expect_output, with_pair }
+import ./main { compile, example, expect_output, faller, with_pair }
 
 // Each kind of verdict
 
@@ -35,21 +35,57 @@ test "shows how the edited feeder gets stuck" with scenarios {
   expect_output(example("edited_feeder"), example("packer"), "check a.arm b.arm", 1, stdout)
 }
 
-test "too little memory is undecided, even for a good pair" with scenarios {
+const jammer = """
+  top:    send part
+          add c0 1
+          below c0 2 -> top
+          set c0 0
+          sense jam -> stir
+          jump top
+  stir:   move shake
+          jump stir
+  """
+
+test "shows how an arm gets into an endless loop" with scenarios {
   stdout = """
-    UNDECIDED: the memory limit was reached while reading and reducing program A.
-    This is not an approval. Try again with a larger --memory.
+    STUCK after 2 messages: one arm waits, but the other loops for ever.
+        1. A -> B: part (A at 0, B at 0)
+        2. A -> B: part (A at 0, B at 0)
+           A reads jam as on, at 4
+    A is at 6, in a loop that never sends, receives or halts.
+    B waits at 0 to receive part.
 
     """
 
-  limit = each("0", "100", "2K", "1025K", "1027K")
-  expect_output(
-    example("feeder"),
-    example("packer"),
-    "check a.arm b.arm --memory {limit}",
-    3,
-    stdout,
-  )
+  expect_output(jammer, "top: receive part -> top", "check a.arm b.arm", 1, stdout)
+}
+
+test "shows how an arm crashes" with scenarios {
+  stdout = """
+    STUCK after 1 message: an arm crashes.
+        1. A -> B: part (A at 0, B at 0)
+           B reads last as on, at 3
+    A waits at 0 to send part.
+    B crashes at 5, with no call to return from.
+
+    """
+
+  expect_output(jammer, faller, "check a.arm b.arm", 1, stdout)
+}
+
+const undecided = """
+  UNDECIDED: the memory limit was reached while reading and reducing program A.
+  This is not an approval. Try again with a larger --memory.
+
+  """
+
+test "a limit of 1M is undecided, even for a pair that gets stuck" with scenarios {
+  expect_output(jammer, "top: receive part -> top", "check a.arm b.arm --memory 1M", 3, undecided)
+}
+
+test "too little memory is undecided, even for a good pair" with scenarios {
+  command = "check a.arm b.arm --memory {each("0", "100", "2K", "1025K", "1027K")}"
+  expect_output(example("feeder"), example("packer"), command, 3, undecided)
 }
 
 // Counters and tallies

@@ -94,6 +94,41 @@ test "whatever fails, the output is the old program or the new one" with scenari
 
 // Showing a compiled program
 
+pub const faller = """
+  # Counts down, and then returns with no call
+  top:    receive part, alarm -> top
+          sub c1 1
+          below c1 65535 -> top
+          sense last -> out
+          jump top
+  out:    ret
+  """
+
+test "a listing has an address for each label, and for a case that had none" with scenarios {
+  stdout = """
+        0: receive part -> 1, alarm -> 0
+        1: sub c1 1
+        2: below c1 65535 -> 0
+        3: sense last -> 5
+        4: jump 0
+        5: ret
+
+    """
+
+  with_tool(() => {
+    compile("in", faller)
+    expect run_command("list in.arm") == CommandResult { stdout }
+  })
+}
+
+test "prints a machine of one state" with scenarios {
+  with_tool(() => {
+    compile("in", "top: receive part -> top")
+    stdout = "start in s0\ns0 at 0: receive part -> s0\n"
+    expect run_command("machine in.arm") == CommandResult { stdout }
+  })
+}
+
 test "prints a program's machine" with scenarios {
   with_tool(() => {
     compile("in", "x: move m; send a; receive b -> x")
