@@ -4,6 +4,7 @@
 set -eu
 
 . "$(dirname "$0")/../test/measuring.sh"
+. "$(dirname "$0")/../test/programs.sh"
 
 repeat 'receive a, b' 41 'set c1 0; receive a, b; jump top' | assemble receiver
 

@@ -3,6 +3,7 @@
 set -eu
 
 . "$(dirname "$0")/measuring.sh"
+. "$(dirname "$0")/programs.sh"
 
 echo halt | assemble halt
 echo 'top: sense t -> x; x: receive a -> top, b -> top' | assemble taking
@@ -34,17 +35,11 @@ expect_within_limits 1 late_loop taking
 expect_within_limits 1 late_crash taking
 
 # Drawn pairs, checked and then surveyed, since each check starts on what the last one left.
-draw_program() {
-  draw_body "$2" "$3"
-  draw 6
-  draw $((4 << drawn))
-  repeat "$body" $((drawn + 1)) "w: sense s -> w; sense t -> w; set c1 0; $2; jump top" |
-    assemble "$1"
-}
-
+poll='w: sense s -> w; sense t -> w; set c1 0'
 for _ in $(seq 12); do
-  draw_program drawn_sender 'send a' 'send b'
-  draw_program drawn_receiver 'receive a, b' "receive $(seq -s , 9), a, b"
+  draw_program drawn_sender 'send a' 'send b' 6 "$poll; send a; jump top"
+  draw_program drawn_receiver 'receive a, b' "receive $(seq -s , 9), a, b" 6 \
+    "$poll; receive a, b; jump top"
   for command in 'check --freeze A:s=on --freeze B:t=on' survey; do
     expect_within_limits 1 drawn_sender taking
     expect_within_limits 1 drawn_receiver drawn_sender

@@ -5,12 +5,6 @@ if ! /usr/bin/time -f %M -o peak true; then
   exit 0
 fi
 
-# Assembles standard input to the named file. A semicolon stands for a line break.
-assemble() {
-  tr ';' '\n' > source.asm
-  "$PROGRAM" assemble source.asm -o "$1"
-}
-
 # What `measure` runs, with any options but the limit.
 command=check
 
@@ -48,28 +42,4 @@ expect_within_lower_limits() {
       exit 1
     fi
   done
-}
-
-# Takes some instructions, how many hundreds of times to run them, and what to do after that.
-repeat() {
-  echo "top: $1; add c0 1; below c0 100 -> top; set c0 0; add c1 1; below c1 $2 -> top; $3"
-}
-
-seed=1
-
-# Sets $drawn to a number below the one that it takes.
-draw() {
-  seed=$((seed * 48271 % 2147483647))
-  drawn=$((seed % $1))
-}
-
-# Takes two instructions that pass messages, and sets $body to some code that uses them.
-draw_body() {
-  draw 4
-  case $drawn in
-    0) body=$1 ;;
-    1) body="sense s -> top; $1" ;;
-    2) body="sense s -> x; $2; x: $1" ;;
-    3) body="move m; below c0 99 -> x; $1; x:" ;;
-  esac
 }

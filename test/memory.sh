@@ -8,6 +8,7 @@
 set -eu
 
 . "$(dirname "$0")/measuring.sh"
+. "$(dirname "$0")/programs.sh"
 
 # Loading, and matching names. A name of 33 bytes is just too long for a block of 32.
 { seq -f 'receive %033g' 65534; echo halt; } | assemble many_names
@@ -32,16 +33,6 @@ expect_within_limits 0 sends receives
 expect_within_limits 1 sends wide_receives
 
 # Searching. Batches of two sizes with no common factor line up after the product of those sizes.
-sender() {
-  echo "top: add c0 1; below c0 $1 -> plain; send last; set c0 0; jump top"
-  echo "plain: send part; jump top"
-}
-
-receiver() {
-  echo "top: add c0 1; below c0 $1 -> plain; receive $2; set c0 0; jump top"
-  echo "plain: receive part -> top, last -> top"
-}
-
 sender 2501 | assemble sender
 receiver 2500 'part, last' | assemble receiver
 expect_within_limits 0 sender receiver
@@ -103,17 +94,9 @@ repeat 'sense s -> x; send last; x: send a' 100 'send last; set c1 0; jump top' 
 for limit_kib in 16500 16750 17000; do measure few_wide_receives choosing; done
 
 # Drawn pairs, since what one stage leaves with the allocator adds to a later stage's peak.
-# Takes a file's name, and two instructions that pass messages.
-draw_program() {
-  draw_body "$2" "$3"
-  draw 7
-  draw $((4 << drawn))
-  repeat "$body" $((drawn + 1)) ret | assemble "$1"
-}
-
 for _ in $(seq 60); do
-  draw_program drawn_sender 'send a' 'send b'
-  draw_program drawn_receiver 'receive a, b' "receive $(seq -s , 9), a, b"
+  draw_program drawn_sender 'send a' 'send b' 7 ret
+  draw_program drawn_receiver 'receive a, b' "receive $(seq -s , 9), a, b" 7 ret
   expect_within_limits 1 drawn_sender drawn_receiver
   expect_within_limits 1 drawn_receiver drawn_sender
 done

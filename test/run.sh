@@ -2,11 +2,7 @@
 # Runs the built program, $PROGRAM, on inputs that are too large for the other tests.
 set -eu
 
-# Assembles standard input to the named file. A semicolon stands for a line break.
-assemble() {
-  tr ';' '\n' > source.asm
-  "$PROGRAM" assemble source.asm -o "$1"
-}
+. "$(dirname "$0")/programs.sh"
 
 # Takes the expected exit code, some text that the output must have, and the check's arguments.
 expect_check() {
@@ -22,16 +18,6 @@ expect_check() {
 }
 
 # Batches of two prime sizes only line up after the product of those sizes.
-sender() {
-  echo "top: add c0 1; below c0 $1 -> plain; send last; set c0 0; jump top"
-  echo "plain: send part; jump top"
-}
-
-receiver() {
-  echo "top: add c0 1; below c0 $1 -> plain; receive $2; set c0 0; jump top"
-  echo "plain: receive part -> top, last -> top"
-}
-
 sender 4001 | assemble sender
 receiver 5003 'part, last' | assemble receiver
 expect_check 0 '20,017,003 combinations' sender receiver
@@ -105,11 +91,7 @@ done
 # Each part passes a large diagnosis that the exchange never enters. Tracing takes about a second.
 {
   echo 'top: send part; sense fault -> diagnose; wait: add c2 1; below c2 30 -> wait; set c2 0'
-  echo 'add c0 1; below c0 30000 -> top; halt; diagnose: set c0 0'
-  for bit in $(seq 0 18); do
-    echo "sense s -> d$bit; add c$((bit / 16)) $((1 << bit % 16)); d$bit:"
-  done
-  echo 'below c0 0 -> top; below c1 0 -> top; set c0 0; set c1 0; jump top'
+  echo "add c0 1; below c0 30000 -> top; halt; diagnose: $(diagnosis 19); jump top"
 } | assemble diagnosing
 echo 'top: receive part -> top' | assemble taking
 timeout 60 "$PROGRAM" check diagnosing taking --memory 1G > out || true

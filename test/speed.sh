@@ -4,6 +4,7 @@
 set -eu
 
 . "$(dirname "$0")/measuring.sh"
+. "$(dirname "$0")/programs.sh"
 
 # Runs the program with these arguments, and sets $centiseconds.
 time_run() {
@@ -20,15 +21,6 @@ expect_quick() {
     echo "check $4 $5 took ${centiseconds}0 ms of ${allowed}0, and said: $(head -n 1 out)"
     exit 1
   fi
-}
-
-# A routine that reads this many bits into c0 and c1, and then forgets them.
-diagnosis() {
-  echo 'set c0 0'
-  for bit in $(seq 0 $(($1 - 1))); do
-    echo "sense s -> d$bit; add c$((bit / 16)) $((1 << bit % 16)); d$bit:"
-  done
-  echo 'below c0 0 -> top; below c1 0 -> top; set c0 0; set c1 0'
 }
 
 echo 'top: receive part -> top, alarm -> top, full -> top' | assemble taker
