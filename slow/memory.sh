@@ -12,23 +12,16 @@ for _ in $(seq 16); do
   draw_body 'send a' 'send b'
   draw 4000
   repeat "$body" $((drawn + 3000)) 'send b; set c1 0; jump top' | assemble sender
-
-  limit_kib=$((512 << 10))
-  measure sender receiver
-  expect_within_lower_limits 0 sender receiver
+  step_down 0 $((512 << 10)) check sender receiver
 done
 
 # A survey's checks each start on what the earlier ones left, and fill the budget in other ways.
 repeat 'sense t -> x; receive a, b; x: receive a, b' 41 'set c1 0; w: sense s -> w; jump top' |
   assemble polling_receiver
-command=survey
 
 for _ in $(seq 6); do
   draw_body 'send a' 'send b'
   draw 4000
   repeat "$body" $((drawn + 1000)) 'w: sense t -> w; send b; set c1 0; jump top' | assemble sender
-
-  limit_kib=$((512 << 10))
-  measure sender polling_receiver
-  expect_within_lower_limits 1 sender polling_receiver
+  step_down 1 $((512 << 10)) survey sender polling_receiver
 done
