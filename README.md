@@ -190,7 +190,7 @@ A line of assembly is `label: instruction # comment`, and each part is optional.
 
 ## What's proved, and what's only tested
 
-The proofs are about runs of the two programs themselves, an instruction at a time. They cover the arms' steps in any order, any sensor readings, and every counter at its real value, even while it's idle. The arms are *stuck* if one has crashed, or is waiting and nothing that its partner can go on to do would release it. With freezes, any of the given sensors may have frozen by then, and a frozen sensor only gives its frozen reading. src/meaning.stet has those definitions, and `Verdict.is_right_for` in src/checker.stet says what a verdict has to mean.
+The proofs are about runs of the two programs themselves, an instruction at a time. They cover the arms' steps in any order, any sensor readings, and every counter at its real value, even while it's idle. The arms are *stuck* if one has crashed, or is waiting and nothing that its partner can go on to do would release it. With freezes, any of the given sensors may have frozen by then, and a frozen sensor only gives its frozen reading. src/meaning.stet has those definitions, and `Verdict.is_right_for` in src/verdict_meaning.stet says what a verdict has to mean.
 
 The proofs cover the verdict that the checker reaches, and `check`'s exit code for it. Turning that verdict into the text that you read is only tested. So is reaching a verdict at all: the proofs allow a check to refuse its input, panic, run for ever or be undecided.
 

@@ -1,0 +1,150 @@
+// Turns the search's path of combinations into a route through each arm's program.
+part of checker
+
+import ./freeze { Letter }
+import ./holds { Holds }
+import ./pair_set { pair_bytes }
+import ./pairing { Pair }
+import ./route { Waypoint }
+
+fn routes(
+  a: Arm,
+  b: Arm,
+  pairing: Pairing,
+  take path: List<Pair>,
+  budget: Budget,
+) -> (Route, Route) {
+  proved require pairing.joins(a, b) and pairing.is_stuck_run(path)
+  claim if succeeds { are_stops(pairing, result.0.waypoints, result.1.waypoints) }
+  claim if succeeds { result.0.is_traced(a) and result.1.is_traced(b) }
+  claim if succeeds {
+    result.0.waypoints.size == pairing.message_count(old path) + 1
+  }
+
+  (for_a, for_b) = waypoints(pairing, path, budget)
+  trace_both(a, b, for_a, for_b, budget)
+}
+
+fn held_routes(
+  a: Arm,
+  b: Arm,
+  pairing: Pairing,
+  take path: List<Pair>,
+  freezes: [Freeze],
+  budget: Budget,
+) -> (Route, Route, Letter, HeldLeg) {
+  proved require pairing.joins(a, b) and pairing.is_exchange(path)
+  claim if succeeds { result.0.is_traced(a) and result.1.is_traced(b) }
+  claim if succeeds {
+    are_held_stops(
+      pairing,
+      result.0.waypoints,
+      result.1.waypoints,
+      result.2,
+      pairing.message_count(old path),
+    )
+  }
+
+  claim if succeeds {
+    if result.2 is :a {
+      ends_route(result.3, a, result.0) and are_among(result.3.freezes, own(freezes, :a))
+    } else {
+      ends_route(result.3, b, result.1) and are_among(result.3.freezes, own(freezes, :b))
+    }
+  }
+
+  (held, after) = pairing.hold_at_end(path)
+  var (for_a, for_b) = waypoints(pairing, path, budget)
+  wait = if held is :a { b.machine.first_wait(after.b) } else { a.machine.first_wait(after.a) }
+  proof ends_held(pairing, for_a, for_b, after, held, wait)
+  last = Waypoint { state: wait, message: none }
+  if held is :a { for_b.push(last) } else { for_a.push(last) }
+
+  (route_a, route_b) = trace_both(a, b, for_a, for_b, budget)
+  remaining = budget.less(route_a.bytes() + route_b.bytes())
+  leg = if held is :a {
+    held_leg(a, route_a, of_arm(freezes, :a), remaining)
+  } else {
+    held_leg(b, route_b, of_arm(freezes, :b), remaining)
+  }
+
+  (route_a, route_b, held, leg)
+}
+
+// A report is about the loop that all of an arm's freezes make, even if only one was watched.
+fn held_leg(arm: Arm, route: Route, freezes: [Freeze], budget: Budget) -> HeldLeg {
+  claim if succeeds {
+    ends_route(result, arm, route) and are_among(result.freezes, freezes)
+  }
+
+  if arm.holds.freezes == freezes { return HeldLeg.new(arm, arm.holds, route, budget) }
+  holds = Holds.new(arm.program, arm.unfolded, freezes, budget)
+  HeldLeg.new(arm, holds, route, budget.less(holds.bytes()))
+}
+
+fn trace_both(
+  a: Arm,
+  b: Arm,
+  take for_a: List<Waypoint>,
+  take for_b: List<Waypoint>,
+  budget: Budget,
+) -> (Route, Route) {
+  proved require can_visit(a.machine, for_a) and can_visit(b.machine, for_b)
+  claim if succeeds { result.0.waypoints == old for_a and result.0.is_traced(a) }
+  claim if succeeds { result.1.waypoints == old for_b and result.1.is_traced(b) }
+
+  route_a = Route.new(a, for_a, budget.less(for_b.size * route.waypoint_bytes))
+  route_b = Route.new(b, for_b, budget.less(route_a.bytes()))
+  (route_a, route_b)
+}
+
+fn waypoints(
+  pairing: Pairing,
+  take path: List<Pair>,
+  budget: Budget,
+) -> (List<Waypoint>, List<Waypoint>) {
+  spec is_stuck = pairing.is_stuck_run(old path)
+  spec end = pairing.end_of(old path)
+
+  proved require pairing.is_stuck_run(path) or pairing.is_exchange(path)
+  claim if succeeds and is_stuck { are_stops(pairing, result.0, result.1) }
+  claim if succeeds and not is_stuck { lead_to(pairing, result.0, result.1, end) }
+  claim if succeeds {
+    result.0.size == pairing.message_count(old path) + Int(is_stuck)
+  }
+
+  // Lists that grew side by side would leave as much again behind them, in outgrown blocks.
+  var for_a = List<Waypoint>(), for_b = List<Waypoint>()
+  for_a.reserve_exact(path.size + 1)
+  for_b.reserve_exact(path.size + 1)
+
+  for position, pair in path {
+    invariant for_a.size
+      == pairing.message_count(path[..position]) + Int(is_stuck and position == path.size)
+    invariant if position < path.size {
+      lead_to(pairing, for_a, for_b, path[position])
+    } else if is_stuck {
+      are_stops(pairing, for_a, for_b)
+    } else {
+      lead_to(pairing, for_a, for_b, end)
+    }
+
+    handshake = pairing.handshake(pair)
+    if handshake is none and position < path.size - 1 {
+      proof follows_choice(pairing, for_a, for_b, pair, path[position + 1])
+      continue
+    }
+
+    proof if handshake is some(edges) {
+      follows_handshake(pairing, for_a, for_b, pair, edges.a, edges.b)
+    } else {
+      ends_stuck(pairing, for_a, for_b, pair)
+    }
+
+    for_a.push(Waypoint { state: pair.a, message: handshake?.a.message })
+    for_b.push(Waypoint { state: pair.b, message: handshake?.b.message })
+    budget.check(path.size * pair_bytes + 2 * for_a.size * route.waypoint_bytes)
+  }
+
+  (for_a, for_b)
+}
