@@ -67,47 +67,19 @@ fn decide(
     }
   }
 
-  match take outcome {
+  routes = match take outcome {
     :clear(combinations) => {
-      :approved(Approval {
-        a_states: a.machine.states.size,
-        b_states: b.machine.states.size,
-        combinations,
-        freezes,
-      })
+      (a_states, b_states) = (a.machine.states.size, b.machine.states.size)
+      return :approved(Approval { a_states, b_states, combinations, freezes })
     }
-    :stuck(path, trouble) => {
-      (route_a, route_b) = routes(a, b, pairing, path, remaining) catch OverLimit(_) {
-        fail Stage.tracing
-      }
-
-      spec joined = pairing
-      exchange = Exchange {
-        trouble,
-        a: Side { arm: a, route: route_a },
-        b: Side { arm: b, route: route_b },
-      }
-
-      proof exchange_is_real(exchange, joined, freezes)
-      :stuck(exchange)
-    }
-    :held(path) => {
-      (route_a, route_b, held, leg) = held_routes(
-        a, b, pairing, path, freezes, remaining,
-      ) catch OverLimit(_) {
-        fail Stage.tracing
-      }
-
-      spec joined = pairing
-      var exchange = Exchange {
-        trouble: :partner_held,
-        a: Side { arm: a, route: route_a },
-        b: Side { arm: b, route: route_b },
-      }
-
-      if held is :a { exchange.a.held = leg } else { exchange.b.held = leg }
-      proof exchange_is_real(exchange, joined, freezes)
-      :stuck(exchange)
-    }
+    :stuck(path, trouble) => stuck_routes(a, b, pairing, path, trouble, remaining)
+    :held(path) => held_routes(a, b, pairing, path, freezes, remaining)
+  } catch OverLimit(_) {
+    fail Stage.tracing
   }
+
+  spec joined = pairing
+  exchange = routes.into_exchange(a, b)
+  proof exchange_is_real(exchange, joined, freezes)
+  :stuck(exchange)
 }

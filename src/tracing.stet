@@ -7,24 +7,46 @@ import ./pair_set { pair_bytes }
 import ./pairing { Pair }
 import ./route { Waypoint }
 
-fn routes(
+// All of an exchange but its arms, which the pairing still borrows while they're traced.
+data Routes {
+  trouble: Trouble,
+  a: Route,
+  b: Route,
+  a_held: HeldLeg? = none,
+  b_held: HeldLeg? = none,
+}
+
+fn Routes.into_exchange(take self, take a: Arm, take b: Arm) -> Exchange {
+  Exchange {
+    trouble: @trouble,
+    a: Side { arm: a, route: take @a, held: take @a_held },
+    b: Side { arm: b, route: take @b, held: take @b_held },
+  }
+}
+
+// Both routes end at the path's last pair, where the arms are stuck.
+fn stuck_routes(
   a: Arm,
   b: Arm,
   pairing: Pairing,
   take path: List<Pair>,
+  trouble: Trouble,
   budget: Budget,
-) -> (Route, Route) {
+) -> Routes {
   proved require pairing.joins(a, b) and pairing.is_stuck_run(path)
-  claim if succeeds { are_stops(pairing, result.0.waypoints, result.1.waypoints) }
-  claim if succeeds { result.0.is_traced(a) and result.1.is_traced(b) }
   claim if succeeds {
-    result.0.waypoints.size == pairing.message_count(old path) + 1
+    exchange = result.into_exchange(a, b)
+    exchange.is_traced(pairing)
+      and exchange.message_count() == pairing.message_count(old path)
+      and not exchange.needs_freezing()
   }
 
   (for_a, for_b) = waypoints(pairing, path, budget)
-  trace_both(a, b, for_a, for_b, budget)
+  (route_a, route_b) = trace_both(a, b, for_a, for_b, budget)
+  Routes { trouble, a: route_a, b: route_b }
 }
 
+// After the path's last message, one arm goes on into its loop, and its partner to a wait.
 fn held_routes(
   a: Arm,
   b: Arm,
@@ -32,25 +54,14 @@ fn held_routes(
   take path: List<Pair>,
   freezes: [Freeze],
   budget: Budget,
-) -> (Route, Route, Letter, HeldLeg) {
+) -> Routes {
   proved require pairing.joins(a, b) and pairing.is_exchange(path)
-  claim if succeeds { result.0.is_traced(a) and result.1.is_traced(b) }
   claim if succeeds {
-    are_held_stops(
-      pairing,
-      result.0.waypoints,
-      result.1.waypoints,
-      result.2,
-      pairing.message_count(old path),
-    )
-  }
-
-  claim if succeeds {
-    if result.2 is :a {
-      ends_route(result.3, a, result.0) and are_among(result.3.freezes, own(freezes, :a))
-    } else {
-      ends_route(result.3, b, result.1) and are_among(result.3.freezes, own(freezes, :b))
-    }
+    exchange = result.into_exchange(a, b)
+    exchange.is_traced(pairing)
+      and exchange.message_count() == pairing.message_count(old path)
+      and exchange.needs_freezing()
+      and exchange.only_names(freezes)
   }
 
   (held, after) = pairing.hold_at_end(path)
@@ -62,13 +73,14 @@ fn held_routes(
 
   (route_a, route_b) = trace_both(a, b, for_a, for_b, budget)
   remaining = budget.less(route_a.bytes() + route_b.bytes())
-  leg = if held is :a {
-    held_leg(a, route_a, of_arm(freezes, :a), remaining)
+  var routes = Routes { trouble: :partner_held, a: route_a, b: route_b }
+  if held is :a {
+    routes.a_held = held_leg(a, routes.a, of_arm(freezes, :a), remaining)
   } else {
-    held_leg(b, route_b, of_arm(freezes, :b), remaining)
+    routes.b_held = held_leg(b, routes.b, of_arm(freezes, :b), remaining)
   }
 
-  (route_a, route_b, held, leg)
+  routes
 }
 
 // A report is about the loop that all of an arm's freezes make, even if only one was watched.
