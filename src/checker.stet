@@ -18,31 +18,43 @@ pub fn check(
 ) -> Verdict {
   claim result.is_right_for(Cell { a: old a, b: old b }, freezes)
 
-  if not freezes.is_empty() {
-    verdict = decide(a, b, freezes, freezes, budget) catch stage {
-      decide_singly(a, b, freezes, budget) else :undecided(stage)
-    }
+  if freezes.is_empty() { return check_unfrozen(a, b, budget) }
 
-    if not (verdict is :stuck(exchange) and not exchange.needs_freezing()) { return verdict }
+  verdict = decide(a, b, freezes, budget) catch stage {
+    decide_singly(a, b, freezes, budget) else :undecided(stage)
   }
 
   // Freezes keep more states apart, which could change the choice among exchanges that need none.
-  decide(a, b, [], [], budget) catch stage { :undecided(stage) }
+  if verdict.is_stuck_without_freezing() {
+    _ = take verdict  // The second search needs the memory that its arms take.
+    return check_unfrozen(a, b, budget)
+  }
+
+  verdict
 }
 
-// The search only looks for the holds that the `watched` freezes make.
+fn check_unfrozen(take a: Frozen<Program>, take b: Frozen<Program>, budget: Budget) -> Verdict {
+  decide(a, b, [], budget) catch stage { :undecided(stage) }
+}
+
+// Reaches a verdict on all of the freezes by one search, or fails with the stage that didn't fit.
+// Given a `stand_in` that's as bad as all of them, it only searches for the holds that one makes.
 fn decide(
   take program_a: Frozen<Program>,
   take program_b: Frozen<Program>,
   freezes: [Freeze],
-  watched: [Freeze],
   budget: Budget,
+  stand_in: Freeze? = none,
 ) -> Verdict fails Stage {
-  proved require is_as_bad(Cell { a: program_a, b: program_b }, watched, freezes)
+  proved require if stand_in is some(single) {
+    is_as_bad(Cell { a: program_a, b: program_b }, [single], freezes)
+  }
+
   claim if succeeds {
     result.is_right_for(Cell { a: old program_a, b: old program_b }, freezes)
   }
 
+  watched = if stand_in is some(single) { [single][..] } else { freezes }
   for_arms = budget.less(freeze.bytes_of(freezes)) catch OverLimit(_) { fail Stage.reducing_a }
   b_bytes = program_b.bytes()
   a = Arm.new(program_a, for_arms.less(b_bytes), of_arm(watched, :a)) catch OverLimit(_) {

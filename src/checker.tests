@@ -153,6 +153,12 @@ test "a loop that takes two freezes gets no verdict one at a time, since that wo
 
   b = program_of("top: receive part; {chore}; jump top")
   freezes = freezes_of("A:s=on B:s=on A:l=off A:r=off")
+  expect find_worst(a, b, freezes, plenty) is :loop_takes_several
   expect decide_singly(a, b, freezes, plenty) is none
   expect check(a, b, plenty, freezes) is :stuck(exchange) and exchange.message_count() == 2
+}
+
+test "there's no worst among freezes that hold nothing" {
+  (a, b) = (program_of("sense s -> x; x: sense t -> y; y: halt"), program_of("halt"))
+  expect find_worst(a, b, freezes_of("A:s=on A:t=off"), plenty) is :nothing_holds
 }

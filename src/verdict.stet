@@ -14,6 +14,10 @@ pub data Approval { a_states: Size, b_states: Size, combinations: Size, freezes:
 pub data Exchange { trouble: Trouble, a: Side, b: Side }
 pub data Side { arm: Arm, route: Route, held: HeldLeg? = none }
 
+fn Verdict.is_stuck_without_freezing(self) -> Bool {
+  self is :stuck(exchange) and not exchange.needs_freezing()
+}
+
 pub fn Exchange.message_count(self) -> Int { @a.message_count() }
 
 fn Side.message_count(self) -> Int { @route.waypoints.size - Int(@held is none) }
