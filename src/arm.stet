@@ -22,12 +22,12 @@ pub type Arm {
   pub readonly state_of: List<StateId>,
   pub readonly statuses: ProofOnly<List<Status>>,
   pub readonly holds: Holds,
-  is_risky: List<Bool>,  // This is what `risky_edges` says of the machine.
+  at_risk_after: List<Bool>,  // This is what `find_risks` says of the machine.
 }
   claim unfolds(@program, @unfolded, @statuses)
   claim is_faithful(@unfolded, @machine, @state_of) and @machine.choices_end()
   claim @holds.misses_none(@program, @unfolded)
-  claim marks_risks(@unfolded, @holds, @machine, @state_of, @is_risky)
+  claim lists_risks(@unfolded, @holds, @machine, @state_of, @at_risk_after)
 
 pub fn Arm.new(
   take program: Frozen<Program>,
@@ -60,7 +60,7 @@ pub fn Arm.new(
 
   // Merging can leave a choice whose ways all lead to the same state.
   reduction.then(collapse(reduction.machine, remaining.less(reduction.bytes())))
-  is_risky = risky_edges(unfolded, holds, reduction, remaining.less(reduction.bytes()))
+  at_risk_after = find_risks(unfolded, holds, reduction, remaining.less(reduction.bytes()))
 
   Arm {
     program,
@@ -69,7 +69,7 @@ pub fn Arm.new(
     state_of: take reduction.state_of,
     statuses,
     holds,
-    is_risky,
+    at_risk_after,
   }
 }
 
@@ -85,98 +85,92 @@ fn merge_by_risk(
     is_faithful(reduction.machine, result.machine, result.state_of)
   }
 
-  is_risky = risky_edges(unfolded, holds, reduction, budget)
-  merge(reduction.machine, order, budget.less(is_risky.size), is_risky)
+  at_risk_after = find_risks(unfolded, holds, reduction, budget)
+  merge(reduction.machine, order, budget.less(at_risk_after.size), at_risk_after)
 }
 
-// For each edge of the reduced machine, whether it's a message after which the arm can be held
-// before its next one. The list is empty if nothing freezes.
-fn risky_edges(
-  unfolded: Machine,
-  holds: Holds,
-  reduction: Reduction,
-  budget: Budget,
-) -> List<Bool> {
+// For each edge of the reduced machine, whether it's a message that leaves the arm at risk, as
+// holds.stet defines that. The list is empty if nothing freezes.
+fn find_risks(unfolded: Machine, holds: Holds, reduction: Reduction, budget: Budget) -> List<Bool> {
   claim if succeeds {
-    marks_risks(unfolded, holds, reduction.machine, reduction.state_of, result)
+    lists_risks(unfolded, holds, reduction.machine, reduction.state_of, result)
   }
 
   if holds.freezes.is_empty() { return [] }
 
   budget.check(reduction.machine.edges.size)
-  var is_risky = List.filled(reduction.machine.edges.size, false)
+  var at_risk_after = List.filled(reduction.machine.edges.size, false)
   for state, reduced in reduction.state_of {
     for position, edge in unfolded.edges_from(state) {
-      invariant marks_edges(
+      invariant lists_risks_of(
         unfolded.outgoing(state)[..position],
         holds,
         reduction.machine,
         reduced,
-        is_risky,
+        at_risk_after,
       )
 
-      if edge.message is not none and holds.is_ahead_of(edge.target) {
-        is_risky[reduction.machine.first_edge(reduced) + position] = true
+      if edge.message is not none and holds.is_at_risk(edge.target) {
+        at_risk_after[reduction.machine.first_edge(reduced) + position] = true
       }
     }
   }
 
-  is_risky
+  at_risk_after
 }
 
-// Frozen sensors can hold the arm before its first message.
-pub fn Arm.risks_start(self) -> Bool { @holds.is_ahead_of(@unfolded.start) }
+pub fn Arm.starts_at_risk(self) -> Bool { @holds.is_at_risk(@unfolded.start) }
 
-// They can hold it after it leaves a state of its machine by this message, and before the next.
-pub fn Arm.risks(self, state: StateId, taken: Edge) -> Bool {
-  claim result or not @is_risk(state, taken)
+// Whether the arm is at risk once it has left a state of its machine by this message.
+pub fn Arm.is_at_risk_after(self, state: StateId, taken: Edge) -> Bool {
+  claim result or not @has_at_risk_after(state, taken)
 
-  not @is_risky.is_empty() and any position, edge in @machine.edges_from(state) {
-    edge == taken and @is_risky[@machine.first_edge(state) + position]
+  not @at_risk_after.is_empty() and any position, edge in @machine.edges_from(state) {
+    edge == taken and @at_risk_after[@machine.first_edge(state) + position]
   }
 }
 
 pub fn Arm.bytes(self) -> Size {
-  tables = @state_of.size * machine.id_bytes + @holds.bytes() + @is_risky.size
+  tables = @state_of.size * machine.id_bytes + @holds.bytes() + @at_risk_after.size
   @program.bytes() + @machine.bytes() + @unfolded.bytes() + tables
 }
 
 // The rest of this file defines the words that the claims use.
 
-pub spec fn Arm.is_risk(self, state: Int, taken: Edge) -> Bool {
+pub spec fn Arm.has_at_risk_after(self, state: Int, taken: Edge) -> Bool {
   any position, edge in @machine.outgoing(state) {
-    edge == taken and is_flagged(@machine, @is_risky, state, position)
+    edge == taken and is_risk_listed(@machine, @at_risk_after, state, position)
   }
 }
 
-spec fn is_flagged(machine: Machine, is_risky: [Bool], state: Int, position: Int) -> Bool {
-  is_risky.get(machine.edges_before(state) + position) == true
+spec fn is_risk_listed(machine: Machine, at_risk_after: [Bool], state: Int, position: Int) -> Bool {
+  at_risk_after.get(machine.edges_before(state) + position) == true
 }
 
-// Each message that leads to a marked state is flagged in the reduced machine.
-spec fn marks_risks(
+// Each message that leaves the unfolded machine at risk is listed for the reduced one.
+spec fn lists_risks(
   unfolded: Machine,
   holds: Holds,
   machine: Machine,
   state_of: [StateId],
-  is_risky: [Bool],
+  at_risk_after: [Bool],
 ) -> Bool {
   opaque
   every state, reduced in state_of {
-    marks_edges(unfolded.outgoing(state), holds, machine, reduced, is_risky)
+    lists_risks_of(unfolded.outgoing(state), holds, machine, reduced, at_risk_after)
   }
 }
 
-spec fn marks_edges(
+spec fn lists_risks_of(
   edges: [Edge],
   holds: Holds,
   machine: Machine,
   reduced: Int,
-  is_risky: [Bool],
+  at_risk_after: [Bool],
 ) -> Bool {
   every position, edge in edges {
-    if edge.message is not none and holds.is_marked(edge.target) {
-      is_flagged(machine, is_risky, reduced, position)
+    if edge.message is not none and holds.has_at_risk(edge.target) {
+      is_risk_listed(machine, at_risk_after, reduced, position)
     }
   }
 }

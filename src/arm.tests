@@ -124,12 +124,12 @@ test "an arm is unfolded to one state for each value of the counters that aren't
   }
 }
 
-// Follows each state's first message, and writes a 1 for each one after which the arm can be held.
+// Follows each state's first message, and writes a 1 for each one that leaves the arm at risk.
 fn risks_along(reduced: Arm, messages: Int) -> Text {
   var state = reduced.machine.start, risks = ""
   for _ in 0..messages {
     edge = reduced.machine.edges_from(state)[0]
-    risks.add_int(Int(reduced.risks(state, edge)))
+    risks.add_int(Int(reduced.is_at_risk_after(state, edge)))
     state = edge.target
   }
 
@@ -146,12 +146,13 @@ test "a counter that decides nothing is still merged away" {
   source = "top: send a; x: sense s -> x; add c0 1; below c0 100 -> top; set c0 0; jump top"
   reduced = arm_of(source, "A:s=on")
   expect reduced.machine.states.size == 1 and risks_along(reduced, 2) == "11"
-  expect not reduced.risks_start()
+  expect not reduced.starts_at_risk()
 }
 
 test "each case of a receive has its own risk, and so does the start" {
   reduced = arm_of("x: sense s -> x; y: receive a -> y, b -> x", "A:s=on")
   start = reduced.machine.start
-  expect reduced.machine.edges_from(start).map(edge => reduced.risks(start, edge)) == [false, true]
-  expect reduced.risks_start()
+  expect reduced.machine.edges_from(start).map(edge => reduced.is_at_risk_after(start, edge))
+    == [false, true]
+  expect reduced.starts_at_risk()
 }

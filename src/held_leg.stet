@@ -20,12 +20,12 @@ pub fn HeldLeg.new(arm: Arm, holds: Holds, route: Route, budget: Budget) -> Held
   budget.check(state_count * scout_bytes)
 
   var scout = Scout { came_from: List.filled(state_count, none) }
-  (from, frozen) = (route.last_departure(arm), Readings.new(holds.freezes))
+  (from, frozen) = (route.last_departure(arm), FrozenSensors.new(holds.freezes))
   scout.enter_loop(arm, holds, from)
   entry = scout.queue.size - 1
   scout.go_round(arm, frozen)
   (end, freezes) = find_frozen_readings(arm, holds.freezes, scout.queue[entry..])
-  if not scout.is_trapped(arm, holds, end, Readings.new(freezes)) {
+  if not scout.is_trapped(arm, holds, end, FrozenSensors.new(freezes)) {
     panic("the sensors that the loop reads hold the arm in it")
   }
 
@@ -51,7 +51,7 @@ fn Scout.enter_loop(edit self, arm: Arm, holds: Holds, from: StateId) {
   claim @is_tree(arm, from)
 
   @reach(from, from)
-  if holds.is_held_at(from) { return }
+  if holds.is_in_loop(from) { return }
 
   var visited = 0
   while @queue.get(visited) is some(state) {
@@ -60,9 +60,9 @@ fn Scout.enter_loop(edit self, arm: Arm, holds: Holds, from: StateId) {
     for edge in arm.unfolded.edges_from(state) {
       invariant @is_tree(arm, from) and @has_reached(state)
 
-      if edge.message is none and holds.is_ahead_of(edge.target) {
+      if edge.message is none and holds.is_at_risk(edge.target) {
         @reach(edge.target, state)
-        if holds.is_held_at(edge.target) { return }
+        if holds.is_in_loop(edge.target) { return }
       }
     }
 
@@ -73,7 +73,7 @@ fn Scout.enter_loop(edit self, arm: Arm, holds: Holds, from: StateId) {
 }
 
 // Goes on from the last state in the queue, by the readings that frozen sensors give.
-fn Scout.go_round(edit self, arm: Arm, frozen: Readings) {
+fn Scout.go_round(edit self, arm: Arm, frozen: FrozenSensors) {
   claim @keeps_tree(old self, arm)
 
   var visited = @queue.size - 1
@@ -118,7 +118,7 @@ fn find_frozen_readings(
 
 // None of that is proved, so this checks that the end reads a frozen sensor, and that frozen
 // readings can't lead out of its loop.
-fn Scout.is_trapped(self, arm: Arm, holds: Holds, end: StateId, frozen: Readings) -> Bool {
+fn Scout.is_trapped(self, arm: Arm, holds: Holds, end: StateId, frozen: FrozenSensors) -> Bool {
   claim if result { is_held_reading(arm, frozen.freezes, end) }
 
   address = arm.unfolded.states[end].address
@@ -126,12 +126,12 @@ fn Scout.is_trapped(self, arm: Arm, holds: Holds, end: StateId, frozen: Readings
     return false
   }
 
-  is_in_loop = List.filled_by(
+  in_loop = List.filled_by(
     @came_from.size,
-    state => @came_from[state] is not none and holds.is_held_at(u32(state)),
+    state => @came_from[state] is not none and holds.is_in_loop(u32(state)),
   )
-  if not (is_in_loop[end] and frozen.trap(arm.program, arm.unfolded, is_in_loop)) { return false }
-  proof trap_holds(arm, frozen.freezes, is_in_loop, end)
+  if not (in_loop[end] and frozen.trap(arm.program, arm.unfolded, in_loop)) { return false }
+  proof trap_holds(arm, frozen.freezes, in_loop, end)
   true
 }
 

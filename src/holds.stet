@@ -1,4 +1,8 @@
-// Finds the loops in which frozen sensors hold an arm, and the states that can lead to them.
+// Finds where frozen sensors can hold an arm. Three terms describe its states, here and elsewhere,
+// and each takes in the one before:
+// - The arm is *in a loop* at the states that it goes round for good once its sensors have frozen.
+// - It's *held* wherever they leave it no way to stop working, so it's in a loop or bound for one.
+// - It's *at risk* wherever it can go on to be held without a message, by any readings on the way.
 //
 // A sensor can freeze as late as it likes, so freezing never takes an arm anywhere new, and the
 // worst that can happen is that all of them freeze at once. One pass covers any number of sensors.
@@ -15,13 +19,17 @@ import ./program { Program }
 // The lists have an entry for each state of the unfolded machine, or none if nothing freezes.
 pub type Holds {
   pub readonly freezes: List<Freeze>,
-  is_in_loop: List<Bool> = [],
-  leads_to_loop: List<Bool> = [],
+  in_loop: List<Bool> = [],
+  at_risk: List<Bool> = [],
   pub readonly frozen: ProofOnly<Machine> = proof_only(Machine.new()),
 }
 
-// The sensors that are frozen at each value.
-pub type Readings { pub readonly freezes: ProofOnly<List<Freeze>>, on: Set<Str>, off: Set<Str> }
+// The names of the sensors that are frozen at each value.
+pub type FrozenSensors {
+  pub readonly freezes: ProofOnly<List<Freeze>>,
+  on: Set<Str>,
+  off: Set<Str>,
+}
   claim are_sensors(@freezes, true, @on) and are_sensors(@freezes, false, @off)
 
 // What a graph and the search of it take, apart from the frozen machine.
@@ -41,17 +49,17 @@ pub fn Holds.new(
   if freezes.is_empty() { return Holds { freezes } }
 
   budget.check(search_bytes(unfolded))
-  (frozen, is_in_loop) = find_held_states(program, unfolded, freezes)
-  leads_to_loop = silent_graph(unfolded).ancestors(is_in_loop)
-  if not is_complete(unfolded, is_in_loop, leads_to_loop) {
+  (frozen, in_loop) = find_loop_states(program, unfolded, freezes)
+  at_risk = silent_graph(unfolded).ancestors(in_loop)
+  if not is_complete(unfolded, in_loop, at_risk) {
     panic("the library finds every state that leads to a loop")
   }
 
-  proof escapes_unless_marked(program, freezes, unfolded, frozen, is_in_loop, leads_to_loop)
-  Holds { freezes, is_in_loop, leads_to_loop, frozen }
+  proof escapes_unless_at_risk(program, freezes, unfolded, frozen, in_loop, at_risk)
+  Holds { freezes, in_loop, at_risk, frozen }
 }
 
-// Whether these freezes hold the arm at each state, be it in a loop or bound for one.
+// For each state, whether these freezes hold the arm there.
 pub fn find_held(
   program: Program,
   unfolded: Machine,
@@ -61,11 +69,11 @@ pub fn find_held(
   claim if succeeds { is_trap(program, freezes, unfolded, result) }
 
   budget.check(search_bytes(unfolded))
-  readings = Readings.new(freezes)
+  sensors = FrozenSensors.new(freezes)
   is_stopped = unfolded.states.map(state => state.activity is not :working)
-  can_stop = silent_graph(frozen_machine(program, unfolded, readings)).ancestors(is_stopped)
+  can_stop = silent_graph(frozen_machine(program, unfolded, sensors)).ancestors(is_stopped)
   is_held = can_stop.map(is_set => not is_set)
-  if not readings.trap(program, unfolded, is_held) {
+  if not sensors.trap(program, unfolded, is_held) {
     panic("the library finds every state that leads to a stop")
   }
 
@@ -77,34 +85,32 @@ fn search_bytes(unfolded: Machine) -> Size {
 }
 
 // The frozen machine is only kept for the proofs.
-fn find_held_states(
+fn find_loop_states(
   program: Program,
   unfolded: Machine,
   freezes: [Freeze],
 ) -> (ProofOnly<Machine>, List<Bool>) {
   claim is_frozen(program, freezes, unfolded, result.0) and are_loops(result.0, result.1)
 
-  frozen = frozen_machine(program, unfolded, Readings.new(freezes))
+  frozen = frozen_machine(program, unfolded, FrozenSensors.new(freezes))
   (proof_only(frozen), find_loops(frozen))
 }
 
-pub fn Holds.bytes(self) -> Size { @is_in_loop.size + @leads_to_loop.size }
+pub fn Holds.bytes(self) -> Size { @in_loop.size + @at_risk.size }
 
-// The state is part of a loop that the arm can't leave, once its sensors have frozen.
-pub fn Holds.is_held_at(self, state: StateId) -> Bool {
+pub fn Holds.is_in_loop(self, state: StateId) -> Bool {
   claim result == @has_in_loop(state)
 
-  not @freezes.is_empty() and @is_in_loop[state]
+  not @freezes.is_empty() and @in_loop[state]
 }
 
-// The arm can work its way into such a loop before they freeze, if it isn't there already.
-pub fn Holds.is_ahead_of(self, state: StateId) -> Bool {
-  claim result == @is_marked(state)
+pub fn Holds.is_at_risk(self, state: StateId) -> Bool {
+  claim result == @has_at_risk(state)
 
-  not @freezes.is_empty() and @leads_to_loop[state]
+  not @freezes.is_empty() and @at_risk[state]
 }
 
-pub fn Readings.new(freezes: [Freeze]) -> Readings {
+pub fn FrozenSensors.new(freezes: [Freeze]) -> FrozenSensors {
   claim result.freezes == freezes
 
   var on = Set<Str>(), off = Set<Str>()
@@ -115,11 +121,11 @@ pub fn Readings.new(freezes: [Freeze]) -> Readings {
     if freeze.is_on { on.add(freeze.sensor) } else { off.add(freeze.sensor) }
   }
 
-  Readings { freezes: proof_only(freezes), on, off }
+  FrozenSensors { freezes: proof_only(freezes), on, off }
 }
 
 // Whether an instruction can still end in this way. A sensor's ways are in the order off, on.
-pub fn Readings.allow(self, program: Program, address: Size, way: Size) -> Bool {
+pub fn FrozenSensors.allow(self, program: Program, address: Size, way: Size) -> Bool {
   claim result == allows(program, @freezes, address, way == 1)
 
   :sense(sensor, _) = program.code[address] else return true
@@ -127,8 +133,8 @@ pub fn Readings.allow(self, program: Program, address: Size, way: Size) -> Bool 
   not if way == 1 { @off.has(name) } else { @on.has(name) }
 }
 
-// Whether an arm that's at one of the flagged states can only work its way among them.
-pub fn Readings.trap(self, program: Program, unfolded: Machine, is_inside: [Bool]) -> Bool {
+// Whether an arm that's at one of the states inside can only work its way among them.
+pub fn FrozenSensors.trap(self, program: Program, unfolded: Machine, is_inside: [Bool]) -> Bool {
   claim if result { is_trap(program, @freezes, unfolded, is_inside) }
 
   is_inside.size == unfolded.states.size and every id, state in unfolded.states {
@@ -140,8 +146,8 @@ pub fn Readings.trap(self, program: Program, unfolded: Machine, is_inside: [Bool
 }
 
 // The same states, without the readings that frozen sensors can't give.
-fn frozen_machine(program: Program, unfolded: Machine, readings: Readings) -> Machine {
-  claim is_frozen(program, readings.freezes, unfolded, result)
+fn frozen_machine(program: Program, unfolded: Machine, sensors: FrozenSensors) -> Machine {
+  claim is_frozen(program, sensors.freezes, unfolded, result)
 
   var frozen = Machine.new()
   for id, state in unfolded.states {
@@ -156,10 +162,10 @@ fn frozen_machine(program: Program, unfolded: Machine, readings: Readings) -> Ma
     for way, edge in unfolded.edges_from(id) {
       invariant frozen.extends(before) and frozen.states.size == id
       invariant every kept in frozen.pending() {
-        is_allowed(program, readings.freezes, unfolded, id, kept)
+        is_allowed(program, sensors.freezes, unfolded, id, kept)
       }
 
-      if readings.allow(program, state.address, way) { frozen.add_edge(none, edge.target) }
+      if sensors.allow(program, state.address, way) { frozen.add_edge(none, edge.target) }
     }
 
     frozen.add_state(:working, state.address)
@@ -177,12 +183,12 @@ fn find_loops(frozen: Machine) -> List<Bool> {
     groups.members(group).all(member => stays_in_group(frozen, groups, member))
   })
 
-  is_in_loop = groups.labels.map(group => is_loop[group])
-  prove every state in 0..frozen.states.size { can_end(frozen, is_in_loop, state) } by {
-    ends_somewhere(frozen, groups, is_in_loop, state)
+  in_loop = groups.labels.map(group => is_loop[group])
+  prove every state in 0..frozen.states.size { can_end(frozen, in_loop, state) } by {
+    ends_somewhere(frozen, groups, in_loop, state)
   }
 
-  is_in_loop
+  in_loop
 }
 
 fn stays_in_group(frozen: Machine, groups: Components, state: StateId) -> Bool {
@@ -193,43 +199,44 @@ fn stays_in_group(frozen: Machine, groups: Components, state: StateId) -> Bool {
 }
 
 // The graph library's search isn't proved, so this checks its answer, in one pass over the edges.
-fn is_complete(unfolded: Machine, is_in_loop: [Bool], leads_to_loop: [Bool]) -> Bool {
-  claim if result { marks_every_way(unfolded, is_in_loop, leads_to_loop) }
+fn is_complete(unfolded: Machine, in_loop: [Bool], at_risk: [Bool]) -> Bool {
+  claim if result { has_every_risk(unfolded, in_loop, at_risk) }
 
-  leads_to_loop.size == unfolded.states.size and every state, is_marked in leads_to_loop {
-    is_marked
-      or (not is_in_loop[state]
+  at_risk.size == unfolded.states.size and every state, is_at_risk in at_risk {
+    is_at_risk
+      or (not in_loop[state]
         and unfolded.edges_from(state)
-          .all(edge => edge.message is not none or not leads_to_loop[edge.target]))
+          .all(edge => edge.message is not none or not at_risk[edge.target]))
   }
 }
 
 // The rest of this file defines the words that the claims use.
 
+// These two are `is_in_loop` and `is_at_risk` for claims, which need an answer for any number.
 pub spec fn Holds.has_in_loop(self, state: Int) -> Bool {
-  not @freezes.is_empty() and @is_in_loop.get(state) == true
+  not @freezes.is_empty() and @in_loop.get(state) == true
 }
 
-pub spec fn Holds.is_marked(self, state: Int) -> Bool {
-  not @freezes.is_empty() and @leads_to_loop.get(state) == true
+pub spec fn Holds.has_at_risk(self, state: Int) -> Bool {
+  not @freezes.is_empty() and @at_risk.get(state) == true
 }
 
 // With its sensors frozen, the arm can always get to a loop or stop working. From a state that
-// isn't marked it can stop, and it can only work its way to others that aren't marked.
+// isn't at risk it can stop, and it can only work its way to others that aren't at risk.
 pub spec fn Holds.misses_none(self, program: Program, unfolded: Machine) -> Bool {
   opaque
   @freezes.is_empty()
     or (is_frozen(program, @freezes, unfolded, @frozen) and every state in 0..unfolded.states.size {
       @can_end(state)
-        and if not @is_marked(state) {
+        and if not @has_at_risk(state) {
           can_escape(@frozen, state) and every edge in unfolded.outgoing(state) {
-            if edge.message is none { not @is_marked(edge.target) }
+            if edge.message is none { not @has_at_risk(edge.target) }
           }
         }
     })
 }
 
-pub spec fn Holds.can_end(self, state: Int) -> Bool { can_end(@frozen, @is_in_loop, state) }
+pub spec fn Holds.can_end(self, state: Int) -> Bool { can_end(@frozen, @in_loop, state) }
 
 pub spec fn is_trap(
   program: Program,

@@ -1,16 +1,16 @@
 import ./helpers { freezes_of, plenty, program_of, unfolding_of }
 
-// The addresses of the states that are in a loop, and then of those that only lead to one.
+// The addresses of the states that are in a loop, and then of the others that are at risk.
 fn holds_in(source: Str, options: Str) -> Text {
   code = program_of(source)
   unfolded = unfolding_of(code)
   holds = Holds.new(code, unfolded, freezes_of(options), plenty)
   var inside = Set<Int>(), before = Set<Int>()
   for id, state in unfolded.states {
-    if holds.is_held_at(u32(id)) {
-      expect holds.is_ahead_of(u32(id))
+    if holds.is_in_loop(u32(id)) {
+      expect holds.is_at_risk(u32(id))
       inside.add(state.address)
-    } else if holds.is_ahead_of(u32(id)) {
+    } else if holds.is_at_risk(u32(id)) {
       before.add(state.address)
     }
   }

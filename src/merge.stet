@@ -23,12 +23,12 @@ const state_bytes = partition.item_bytes + 4
 const edge_bytes = 8
 const feature_bytes = 24
 
-// `is_marked` has a flag for each edge, or none at all. States stay apart if their flags differ.
+// `at_risk_after` has an entry for each edge, or none at all. States stay apart if theirs differ.
 pub fn merge(
   original: Machine,
   order: WayOrder,
   budget: Budget,
-  is_marked: [Bool] = [],
+  at_risk_after: [Bool] = [],
 ) -> Reduction {
   claim if succeeds and original.is_closed() {
     is_faithful(original, result.machine, result.state_of)
@@ -41,7 +41,7 @@ pub fn merge(
       + max(state_count, edge_count) * feature_bytes
   )
 
-  classes = equivalence_classes(original, order, is_marked)
+  classes = equivalence_classes(original, order, at_risk_after)
   var merged = Machine.new()
   for class in 0..classes.block_count() {
     merged.add_copy(original, classes.members_of(class)[0])
@@ -89,15 +89,15 @@ fn ways_match(original: [Edge], merged: [Edge], state_of: [StateId]) -> Bool {
   expected == found
 }
 
-fn equivalence_classes(original: Machine, order: WayOrder, is_marked: [Bool]) -> Partition {
+fn equivalence_classes(original: Machine, order: WayOrder, at_risk_after: [Bool]) -> Partition {
   var classes = Partition.new(u32(original.states.size)), features = List<Feature>()
   for id, state in original.states {
     features.push(Feature { key: u32((Int(state.activity) << 16) | state.address), state: u32(id) })
   }
 
   separate(edit classes, edit features)
-  if not is_marked.is_empty() {
-    add_marks(edit features, original, is_marked)
+  if not at_risk_after.is_empty() {
+    add_risks(edit features, original, at_risk_after)
     separate(edit classes, edit features)
   }
 
@@ -114,10 +114,10 @@ fn equivalence_classes(original: Machine, order: WayOrder, is_marked: [Bool]) ->
   classes
 }
 
-fn add_marks(edit features: List<Feature>, original: Machine, is_marked: [Bool]) {
+fn add_risks(edit features: List<Feature>, original: Machine, at_risk_after: [Bool]) {
   for state in 0..original.states.size {
     for position in 0..original.edges_from(state).size {
-      if is_marked[original.first_edge(state) + position] {
+      if at_risk_after[original.first_edge(state) + position] {
         features.push(Feature { key: u32(position), state: u32(state) })
       }
     }

@@ -161,11 +161,11 @@ pub fn Pairing.hold_at_end(self, path: [Pair]) -> (Letter, Pair) {
 }
 
 fn Threat.is_at_start(self, partner: StateId) -> Bool {
-  @arm.risks_start() and @partner_can_wait[partner]
+  @arm.starts_at_risk() and @partner_can_wait[partner]
 }
 
 fn Threat.follows(self, state: StateId, edge: Edge, partner: StateId) -> Bool {
-  @arm.risks(state, edge) and @partner_can_wait[partner]
+  @arm.is_at_risk_after(state, edge) and @partner_can_wait[partner]
 }
 
 fn Pairing.activities(self, pair: Pair) -> (Activity, Activity) {
@@ -211,13 +211,13 @@ pub spec fn Pairing.can_hold_after(self, pair: Pair) -> Bool {
 
 spec fn threatens_start(threat: Threat?, partner: StateId) -> Bool {
   threat is some(found)
-    and found.arm.holds.is_marked(found.arm.unfolded.start)
+    and found.arm.holds.has_at_risk(found.arm.unfolded.start)
     and found.partner_can_wait.get(partner) == true
 }
 
 spec fn threatens(threat: Threat?, state: StateId, edge: Edge, partner: StateId) -> Bool {
   threat is some(found)
-    and found.arm.is_risk(state, edge)
+    and found.arm.has_at_risk_after(state, edge)
     and found.partner_can_wait.get(partner) == true
 }
 

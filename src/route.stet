@@ -5,7 +5,7 @@ part guide, held_leg, proofs/held_leg, proofs/route
 import splitmix
 import ./arm { Arm }
 import ./faithful { is_at }
-import ./holds { Readings }
+import ./holds { FrozenSensors }
 import ./machine { Edge, Machine, StateId, reaches_back }
 import ./meaning { Status, Steps, next_instruction, work }
 import ./memory { Budget }
@@ -130,7 +130,7 @@ fn Scout.read_leg(
   claim never panics
 
   readings_start = readings.size
-  @read_back(arm, journey.from, end, Readings.new([]), edit readings)
+  @read_back(arm, journey.from, end, FrozenSensors.new([]), edit readings)
   Leg { readings_start, readings_end: readings.size, end }
 }
 
@@ -140,7 +140,7 @@ fn Scout.read_back(
   arm: Arm,
   root: StateId,
   end: StateId,
-  frozen: Readings,
+  frozen: FrozenSensors,
   edit readings: List<Reading>,
 ) {
   proved require @is_tree(arm, root) and @has_reached(end)
@@ -181,7 +181,7 @@ fn Scout.read_back(
 
 // Whether a step takes a sensor's way for on. If both ways will do, it takes off unless the sensor
 // is frozen on.
-fn takes_on(arm: Arm, from: StateId, to: StateId, frozen: Readings) -> Bool {
+fn takes_on(arm: Arm, from: StateId, to: StateId, frozen: FrozenSensors) -> Bool {
   proved require arm.unfolded.works_to(from, to)
   claim arm.unfolded.outgoing(from).get(Int(result))?.target == to
   claim never panics

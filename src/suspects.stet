@@ -28,7 +28,7 @@ pub fn find_suspects(
 
   // If some freezes don't hold the arm together, none of them does alone. So halving the list
   // passes over any number of harmless ones in a few steps.
-  var is_unexplained = List.filled_by(state_count, state => arm.holds.is_held_at(u32(state)))
+  var is_unexplained = List.filled_by(state_count, state => arm.holds.is_in_loop(u32(state)))
   var suspects = List<Freeze>(), pending: List<(Size, Size)> = [(0, freezes.size)]
   while is_unexplained.has(true) {
     invariant every range in pending { range.0 < range.1 }

@@ -23,7 +23,7 @@ repeat "$senses" 300 'set c0 0; set c1 0; sense s -> top; send a; jump top' | as
 expect_within_limits 1 check far_loop taking --freeze A:s=on
 expect_within_limits 1 check long_loop taking --freeze A:s=on
 
-# Every case of every receive is marked.
+# Every case of every receive leaves the arm at risk.
 repeat "receive $(seq -s , 255); x: sense s -> x" 300 halt | assemble wide_receives
 expect_within_limits 1 check wide_receives halt --freeze A:s=on
 

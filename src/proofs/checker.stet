@@ -5,8 +5,8 @@ import ../arm { has_message, keeps_activity, keeps_message, looks_back, path_is_
 import ../machine { Edge, StateId, reaches_itself, stays_put }
 import ../meaning { works_to }
 import ../pairing {
-  PairRun, any_order_of_choices, is_at_risk, only_one_message_passes, reaches_next, reaches_start,
-  sees_risk, sees_risk_at_start,
+  PairRun, any_order_of_choices, is_threatened, only_one_message_passes, reaches_next,
+  reaches_start, sees_threat, sees_threat_at_start,
 }
 
 proof fn misses_no_stuck_run(a: Arm, b: Arm, pairing: Pairing) {
@@ -19,8 +19,8 @@ proof fn misses_no_stuck_run(a: Arm, b: Arm, pairing: Pairing) {
       is_seen(a, b, pairing, run.last, cell.message_count(run.earlier))
     }
   } by {
-    if is_at_risk(a, b, Position {}) {
-      sees_risk_at_start(pairing, a, b)
+    if is_threatened(a, b, Position {}) {
+      sees_threat_at_start(pairing, a, b)
       has_held_run(pairing, PairRun { pairs: [] }, 0)
     }
 
@@ -35,7 +35,7 @@ proof fn misses_no_stuck_run(a: Arm, b: Arm, pairing: Pairing) {
 // machines after as many messages.
 spec fn is_seen(a: Arm, b: Arm, pairing: Pairing, now: Position, messages: Int) -> Bool {
   (if Cell { a: a.program, b: b.program }.is_stuck(now) { machines_get_stuck(pairing, messages) })
-    and if is_at_risk(a, b, now) { machines_get_held(pairing, messages) }
+    and if is_threatened(a, b, now) { machines_get_held(pairing, messages) }
 }
 
 spec fn machines_get_held(pairing: Pairing, messages: Int) -> Bool {
@@ -74,7 +74,7 @@ spec fn is_followed(
     and pairing.can_reach(from, messages)
     and a.machine.reaches(from.a, a.state_of[in_a])
     and b.machine.reaches(from.b, b.state_of[in_b])
-    and if is_at_risk(a, b, now) { machines_get_held(pairing, messages) }
+    and if is_threatened(a, b, now) { machines_get_held(pairing, messages) }
 }
 
 proof fn follow_run(
@@ -112,11 +112,11 @@ proof fn follow_run(
   if done == run.earlier.size {
     if cell.is_stuck(now) { stays_stuck(a, b, pairing, now, in_a, in_b, from, messages) }
   } else if works_to(a.program, now.a, next.a) and next.b == now.b {
-    was_at_risk(a, b, now, next)
+    was_threatened(a, b, now, next)
     keeps_work(a, from.a, in_a, now.a, next.a)
     follow_run(a, b, pairing, run, done + 1, a.after_work(in_a, now.a, next.a), in_b, from)
   } else if works_to(b.program, now.b, next.b) and next.a == now.a {
-    was_at_risk(a, b, now, next)
+    was_threatened(a, b, now, next)
     keeps_work(b, from.b, in_b, now.b, next.b)  // This is the same as for A.
     follow_run(a, b, pairing, run, done + 1, in_a, b.after_work(in_b, now.b, next.b), from)
   } else {
@@ -139,10 +139,10 @@ proof fn follow_run(
   }
 }
 
-proof fn was_at_risk(a: Arm, b: Arm, now: Position, next: Position) {
+proof fn was_threatened(a: Arm, b: Arm, now: Position, next: Position) {
   require (works_to(a.program, now.a, next.a) and next.b == now.b)
     or (works_to(b.program, now.b, next.b) and next.a == now.a)
-  claim if is_at_risk(a, b, next) { is_at_risk(a, b, now) }
+  claim if is_threatened(a, b, next) { is_threatened(a, b, now) }
 
   if works_to(a.program, now.a, next.a) { looks_back(a, now.a, next.a) }
 
@@ -209,8 +209,8 @@ proof fn follow_message(
   )
   reaches_next(pairing, pair, to, messages)
   reaches_itself(a.machine, to.a)
-  if is_at_risk(a, b, next) {
-    sees_risk(pairing, a, b, now, in_a, in_b, x, y, next)
+  if is_threatened(a, b, next) {
+    sees_threat(pairing, a, b, now, in_a, in_b, x, y, next)
     holds_after(pairing, pair, messages)
   }
 }

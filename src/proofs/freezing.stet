@@ -1,11 +1,11 @@
-// Why an arm's marks cover each hold that its program can get into.
+// Why an arm's tables show it at risk wherever its program is.
 part of arm
 
 import ../holds { can_escape, is_allowed, is_frozen_state, is_trap }
 import ../meaning { allows, are_among, can_work_frozen, is_held, work_frozen, works_frozen_within }
 
 // The arm has sensors to freeze, and can work its way to where they would hold it.
-pub spec fn Arm.can_be_held(self, now: Status) -> Bool {
+pub spec fn Arm.is_at_risk(self, now: Status) -> Bool {
   not @holds.freezes.is_empty() and any later: Status {
     can_work_to(@program, now, later) and is_held(@program, @holds.freezes, later)
   }
@@ -20,7 +20,7 @@ pub spec fn Arm.can_wait(self, now: Status) -> Bool {
 // Whatever the arm can do after a step of work, it could do before.
 pub proof fn looks_back(arm: Arm, from: Status, next: Status) {
   require works_to(arm.program, from, next)
-  claim if arm.can_be_held(next) { arm.can_be_held(from) }
+  claim if arm.is_at_risk(next) { arm.is_at_risk(from) }
   claim if arm.can_wait(next) { arm.can_wait(from) }
 
   prove every later: Status {
@@ -253,9 +253,9 @@ proof fn held_works_on(arm: Arm, state: Int) {
   }
 }
 
-proof fn held_is_marked(arm: Arm, state: Int) {
+proof fn held_is_at_risk(arm: Arm, state: Int) {
   require arm.has_held(state), not arm.holds.freezes.is_empty()
-  claim arm.holds.is_marked(state)
+  claim arm.holds.has_at_risk(state)
 
   held_works_on(arm, state)
 }
@@ -299,38 +299,38 @@ proof fn held_is_working(arm: Arm, state: Int) {
   }
 }
 
-pub proof fn marks_hold(arm: Arm, state: Int, now: Status) {
-  require arm.has(state, now), arm.can_be_held(now)
-  claim arm.holds.is_marked(state)
+pub proof fn finds_risk(arm: Arm, state: Int, now: Status) {
+  require arm.has(state, now), arm.is_at_risk(now)
+  claim arm.holds.has_at_risk(state)
 
   prove every later: Status {
     if can_work_to(arm.program, now, later) and is_held(arm.program, arm.holds.freezes, later) {
-      arm.holds.is_marked(state)
+      arm.holds.has_at_risk(state)
     }
   } by {
     keeps_path(arm, state, now, later)
     prove every end in 0..arm.statuses.size {
-      if arm.has(end, later) and arm.unfolded.reaches(state, end) { arm.holds.is_marked(state) }
+      if arm.has(end, later) and arm.unfolded.reaches(state, end) { arm.holds.has_at_risk(state) }
     } by {
-      held_is_marked(arm, end)
-      if not arm.holds.is_marked(state) {
-        holds_along(arm.unfolded, state, end, id => not arm.holds.is_marked(id))
+      held_is_at_risk(arm, end)
+      if not arm.holds.has_at_risk(state) {
+        holds_along(arm.unfolded, state, end, id => not arm.holds.has_at_risk(id))
       }
     }
   }
 }
 
-// The machine flags each message after which the program can be held.
-pub proof fn flags_hold(arm: Arm, state: Int, from: Status, message: NameId, to: Status) {
+// The machine lists each message that leaves the program at risk.
+pub proof fn finds_risk_after(arm: Arm, state: Int, from: Status, message: NameId, to: Status) {
   spec next = arm.unfolded.target_of(state, message)
 
-  require arm.has(state, from), passes(arm.program, from, message, to), arm.can_be_held(to)
+  require arm.has(state, from), passes(arm.program, from, message, to), arm.is_at_risk(to)
 
   claim arm.has(next, to)
-    and arm.is_risk(arm.state_of[state], Edge { message, target: arm.state_of[next] })
+    and arm.has_at_risk_after(arm.state_of[state], Edge { message, target: arm.state_of[next] })
 
   keeps_message(arm, state, from, message, to)
-  marks_hold(arm, next, to)
+  finds_risk(arm, next, to)
 }
 
 // The machine can wait wherever the program can.

@@ -1,7 +1,7 @@
 // Why the search can follow one message from each pair, and let A choose before B.
 part of pairing
 
-import ../arm { finds_wait, flags_hold, marks_hold }
+import ../arm { finds_wait, finds_risk_after, finds_risk }
 import ../machine { holds_along }
 import ../meaning { Position, Status, passes }
 
@@ -75,30 +75,30 @@ pub proof fn any_order_of_choices(pairing: Pairing, from: Pair, to: Pair, messag
   )
 }
 
-// One arm can go on to be held, and the other to wait.
-pub spec fn is_at_risk(a: Arm, b: Arm, now: Position) -> Bool {
+// One arm is at risk, and the other can go on to wait.
+pub spec fn is_threatened(a: Arm, b: Arm, now: Position) -> Bool {
   opaque
-  (a.can_be_held(now.a) and b.can_wait(now.b)) or (b.can_be_held(now.b) and a.can_wait(now.a))
+  (a.is_at_risk(now.a) and b.can_wait(now.b)) or (b.is_at_risk(now.b) and a.can_wait(now.a))
 }
 
-pub proof fn sees_risk_at_start(pairing: Pairing, a: Arm, b: Arm) {
-  require pairing.joins(a, b), pairing.watches(a, b), is_at_risk(a, b, Position {})
+pub proof fn sees_threat_at_start(pairing: Pairing, a: Arm, b: Arm) {
+  require pairing.joins(a, b), pairing.watches(a, b), is_threatened(a, b, Position {})
   claim pairing.can_hold_at_start()
 
-  if a.can_be_held(Status {}) and b.can_wait(Status {}) {
-    marks_hold(a, a.unfolded.start, Status {})
+  if a.is_at_risk(Status {}) and b.can_wait(Status {}) {
+    finds_risk(a, a.unfolded.start, Status {})
     if pairing.to_a is some(threat) {
       finds_wait(b, threat.partner_can_wait, b.unfolded.start, Status {})
     }
   } else {
-    marks_hold(b, b.unfolded.start, Status {})
+    finds_risk(b, b.unfolded.start, Status {})
     if pairing.to_b is some(threat) {
       finds_wait(a, threat.partner_can_wait, a.unfolded.start, Status {})
     }
   }
 }
 
-pub proof fn sees_risk(
+pub proof fn sees_threat(
   pairing: Pairing,
   a: Arm,
   b: Arm,
@@ -111,7 +111,7 @@ pub proof fn sees_risk(
 ) {
   spec (to_a, to_b) = (a.unfolded.target_of(in_a, x), b.unfolded.target_of(in_b, y))
 
-  require pairing.watches(a, b), is_at_risk(a, b, next)
+  require pairing.watches(a, b), is_threatened(a, b, next)
   require a.has(in_a, now.a), passes(a.program, now.a, x, next.a), a.has(to_a, next.a)
   require b.has(in_b, now.b), passes(b.program, now.b, y, next.b), b.has(to_b, next.b)
   require pairing.edges_taken(Pair { a: a.state_of[in_a], b: b.state_of[in_b] }) == Handshake {
@@ -121,11 +121,11 @@ pub proof fn sees_risk(
 
   claim pairing.can_hold_after(Pair { a: a.state_of[in_a], b: b.state_of[in_b] })
 
-  if a.can_be_held(next.a) and b.can_wait(next.b) {
-    flags_hold(a, in_a, now.a, x, next.a)  // A's message is flagged, and B can wait after its own.
+  if a.is_at_risk(next.a) and b.can_wait(next.b) {
+    finds_risk_after(a, in_a, now.a, x, next.a)  // A is at risk after its message, and B can wait.
     if pairing.to_a is some(threat) { finds_wait(b, threat.partner_can_wait, to_b, next.b) }
   } else {
-    flags_hold(b, in_b, now.b, y, next.b)
+    finds_risk_after(b, in_b, now.b, y, next.b)
     if pairing.to_b is some(threat) { finds_wait(a, threat.partner_can_wait, to_a, next.a) }
   }
 }
