@@ -3,6 +3,7 @@ part of checker
 
 import ../arm { fewer_keep_paths, none_keep_all_paths, works_nowhere }
 import ../meaning { can_work_frozen, is_held, work }
+import ../suspects { program_in, status_in }
 
 proof fn misses_no_frozen_run(a: Arm, b: Arm, pairing: Pairing, freezes: [Freeze]) {
   spec cell = Cell { a: a.program, b: b.program }
@@ -20,80 +21,63 @@ proof fn misses_no_frozen_run(a: Arm, b: Arm, pairing: Pairing, freezes: [Freeze
     (end, messages) = (chosen.run.last, cell.message_count(chosen.run.earlier))
     works_nowhere(cell.a, [], end.a)
     works_nowhere(cell.b, [], end.b)
-    if waits_on_b(cell, own(chosen.frozen, :b), end) {
-      b_is_held_or_stuck(cell, b.holds.freezes, own(chosen.frozen, :b), end, messages)
-    } else if waits_on_a(cell, own(chosen.frozen, :a), end) {
-      a_is_held_or_stuck(cell, a.holds.freezes, own(chosen.frozen, :a), end, messages)
+    if waits_on(cell, :b, own(chosen.frozen, :b), end) {
+      is_held_or_stuck(cell, :b, b.holds.freezes, own(chosen.frozen, :b), end, messages)
+    } else if waits_on(cell, :a, own(chosen.frozen, :a), end) {
+      is_held_or_stuck(cell, :a, a.holds.freezes, own(chosen.frozen, :a), end, messages)
     }
   }
 }
 
-spec fn waits_on_b(cell: Cell, frozen: [Freeze], now: Position) -> Bool {
-  is_waiting(cell.a, now.a) and every b: Status {
-    if can_work_frozen(cell.b, frozen, now.b, b) { not cell.can_pass(Position { a: now.a, b }) }
+// This arm's partner waits, and nothing that the arm can do with these sensors frozen releases it.
+spec fn waits_on(cell: Cell, letter: Letter, frozen: [Freeze], now: Position) -> Bool {
+  partner_waits(cell, letter, now) and every later: Status {
+    if can_work_frozen(program_in(cell, letter), frozen, status_in(now, letter), later) {
+      not cell.can_pass(with_status(now, letter, later))
+    }
   }
 }
 
-spec fn waits_on_a(cell: Cell, frozen: [Freeze], now: Position) -> Bool {
-  is_waiting(cell.b, now.b) and every a: Status {
-    if can_work_frozen(cell.a, frozen, now.a, a) { not cell.can_pass(Position { a, b: now.b }) }
-  }
+spec fn partner_waits(cell: Cell, letter: Letter, now: Position) -> Bool {
+  if letter is :a { is_waiting(cell.b, now.b) } else { is_waiting(cell.a, now.a) }
 }
 
-// If B isn't held with all of its sensors frozen, it can stop somewhere that's stuck without them.
-proof fn b_is_held_or_stuck(
+spec fn with_status(now: Position, letter: Letter, status: Status) -> Position {
+  if letter is :a { Position { ..now, a: status } } else { Position { ..now, b: status } }
+}
+
+// If the arm isn't held with all of its sensors frozen, it can stop somewhere that's stuck without
+// them.
+proof fn is_held_or_stuck(
   cell: Cell,
+  letter: Letter,
   all: [Freeze],
   frozen: [Freeze],
   now: Position,
   messages: Int,
 ) {
-  require can_reach(cell, now, messages), waits_on_b(cell, frozen, now), are_among(frozen, all)
-  claim (not all.is_empty() and is_held(cell.b, all, now.b)) or gets_stuck(cell, messages)
+  spec (program, status) = (program_in(cell, letter), status_in(now, letter))
+
+  require can_reach(cell, now, messages),
+    waits_on(cell, letter, frozen, now),
+    are_among(frozen, all)
+
+  claim (not all.is_empty() and is_held(program, all, status)) or gets_stuck(cell, messages)
 
   if all.is_empty() {
     prove every later: Status {
-      if can_work_to(cell.b, now.b, later) { can_work_frozen(cell.b, frozen, now.b, later) }
+      if can_work_to(program, status, later) { can_work_frozen(program, frozen, status, later) }
     } by {
-      none_keep_all_paths(cell.b, frozen, now.b, later)
+      none_keep_all_paths(program, frozen, status, later)
     }
-  } else if not is_held(cell.b, all, now.b) {
+  } else if not is_held(program, all, status) {
     prove every later: Status {
-      if can_work_frozen(cell.b, all, now.b, later) and work(cell.b, later, false) is none {
+      if can_work_frozen(program, all, status, later) and work(program, later, false) is none {
         gets_stuck(cell, messages)
       }
     } by {
-      fewer_keep_paths(cell.b, frozen, all, now.b, later)
-      stops_stuck(cell, now, Position { a: now.a, b: later }, messages)
-    }
-  }
-}
-
-// This is the same as for B.
-proof fn a_is_held_or_stuck(
-  cell: Cell,
-  all: [Freeze],
-  frozen: [Freeze],
-  now: Position,
-  messages: Int,
-) {
-  require can_reach(cell, now, messages), waits_on_a(cell, frozen, now), are_among(frozen, all)
-  claim (not all.is_empty() and is_held(cell.a, all, now.a)) or gets_stuck(cell, messages)
-
-  if all.is_empty() {
-    prove every later: Status {
-      if can_work_to(cell.a, now.a, later) { can_work_frozen(cell.a, frozen, now.a, later) }
-    } by {
-      none_keep_all_paths(cell.a, frozen, now.a, later)
-    }
-  } else if not is_held(cell.a, all, now.a) {
-    prove every later: Status {
-      if can_work_frozen(cell.a, all, now.a, later) and work(cell.a, later, false) is none {
-        gets_stuck(cell, messages)
-      }
-    } by {
-      fewer_keep_paths(cell.a, frozen, all, now.a, later)
-      stops_stuck(cell, now, Position { a: later, b: now.b }, messages)
+      fewer_keep_paths(program, frozen, all, status, later)
+      stops_stuck(cell, now, with_status(now, letter, later), messages)
     }
   }
 }
@@ -108,7 +92,9 @@ proof fn stops_stuck(cell: Cell, from: Position, to: Position, messages: Int) {
   claim gets_stuck(cell, messages)
 
   both_work(cell, from, to, messages)
-  stays_stopped(cell.a, to.a)  // This is the same as for B.
+
+  // Neither arm can work any further, so no later position lets a message pass either.
+  stays_stopped(cell.a, to.a)
   stays_stopped(cell.b, to.b)
 }
 
@@ -148,12 +134,14 @@ proof fn makes_stuck_run(exchange: Exchange, cell: Cell, freezes: [Freeze], a: T
   claim exchange.ends_a_run(cell, freezes)
 
   reaches_stop(exchange, cell, a, b, last)
+
+  // A held arm never gets to a send or a receive, so its partner waits for good.
   if exchange.a.held is some(leg) {
     never_passes(cell.a, leg.freezes, own(freezes, :a), end.a)
     freezes_at_end(cell, freezes, end, last)
   } else if exchange.b.held is some(leg) {
     never_passes(cell.b, leg.freezes, own(freezes, :b), end.b)
-    freezes_at_end(cell, freezes, end, last)  // This is the same as for A.
+    freezes_at_end(cell, freezes, end, last)
   }
 }
 

@@ -1,7 +1,7 @@
 // Why the worst of the suspects gets the arms stuck as soon as all of the freezes do.
 part of checker
 
-import ../suspects { explain_holds, is_explained_at, program_in, status_in }
+import ../suspects { explain_holds, is_explained_at }
 
 // No run gets stuck after fewer messages, or at all if there's no such number.
 spec fn takes_at_least(cell: Cell, freezes: [Freeze], fewest: Int?) -> Bool {
@@ -32,15 +32,12 @@ proof fn worst_is_as_bad(
     }
   } by {
     (end, messages) = (chosen.run.last, cell.message_count(chosen.run.earlier))
-    if waits_on_b(cell, own(chosen.frozen, :b), end) {
-      b_is_held_or_stuck(cell, own(freezes, :b), own(chosen.frozen, :b), end, messages)
+    letter: Letter = if waits_on(cell, :b, own(chosen.frozen, :b), end) { :b } else { :a }
+    (all, frozen) = (own(freezes, letter), own(chosen.frozen, letter))
+    if waits_on(cell, letter, frozen, end) {
+      is_held_or_stuck(cell, letter, all, frozen, end, messages)
       if not gets_stuck(cell, messages) {
-        one_is_enough(cell, own(freezes, :b), in_b, :b, chosen.run)
-      }
-    } else if waits_on_a(cell, own(chosen.frozen, :a), end) {
-      a_is_held_or_stuck(cell, own(freezes, :a), own(chosen.frozen, :a), end, messages)
-      if not gets_stuck(cell, messages) {
-        one_is_enough(cell, own(freezes, :a), in_a, :a, chosen.run)
+        one_is_enough(cell, all, if letter is :a { in_a } else { in_b }, letter, chosen.run)
       }
     } else {
       prove cell.is_stuck_run(chosen.run)
@@ -54,7 +51,7 @@ proof fn one_is_enough(cell: Cell, all: [Freeze], suspects: [Freeze], held: Lett
   spec messages = cell.message_count(run.earlier)
 
   require cell.is_run(run), not all.is_empty(), is_held(program, all, now)
-  require if held is :a { is_waiting(cell.b, run.last.b) } else { is_waiting(cell.a, run.last.a) }
+  require partner_waits(cell, held, run.last)
   require explain_holds(program, all, suspects), every suspect in suspects { suspect.arm == held }
 
   claim any suspect in suspects { gets_stuck_with(cell, [suspect], messages) }
@@ -66,12 +63,7 @@ proof fn one_is_enough(cell: Cell, all: [Freeze], suspects: [Freeze], held: Lett
       }
     }
   } by {
-    end = if held is :a {
-      Position { ..run.last, a: later }
-    } else {
-      Position { ..run.last, b: later }
-    }
-
+    end = with_status(run.last, held, later)
     both_work(cell, run.last, end, messages)
 
     // The suspect freezes there, and the partner waits for good.
