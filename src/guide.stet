@@ -8,9 +8,10 @@ part of route
 
 type Guide {
   credit: Int,
-  // Linked lists of the silent edges that lead to each unfolded state, and after those, of the
-  // states that are at each goal. A link is twice its state, plus one for a sensor's way for on.
-  first_links: List<u32> = [],
+  // Each unfolded state is in the linked list of the goal that it's at, or else in the list of each
+  // state that it has an edge into. A link is twice its state, plus one for a sensor's way for on.
+  first_at_goal: List<u32> = [],
+  first_into: List<u32> = [],
   next_links: List<u32> = [],
   signs: List<StateId> = [],  // The states at which to take the way for on.
   areas: Map<StateId, Area> = Map(),
@@ -30,7 +31,8 @@ const visit_price = 8
 fn Guide.new(arm: Arm) -> Guide { Guide { credit: -arm.unfolded.states.size } }
 
 fn Guide.bytes(self) -> Size {
-  (@first_links.size + @next_links.size + @signs.size) * machine.id_bytes + @areas.size * area_bytes
+  links = @first_at_goal.size + @first_into.size + @next_links.size
+  (links + @signs.size) * machine.id_bytes + @areas.size * area_bytes
 }
 
 // The guide only saves time, so it gives up its tables whenever they're in the way.
@@ -42,20 +44,20 @@ fn Guide.shrink_to(edit self, arm: Arm, room: Int) {
 
 // Credit that there was no room to spend doesn't pile up.
 fn Guide.earn(edit self, scout: Scout) {
-  @credit = min(@credit, scout.came_from.size) + scout.queue.size
+  @credit = min(@credit, scout.parents.size) + scout.queue.size
 }
 
 // Takes the scout to the journey's end, unless there isn't the credit or the room for the signs.
 fn Guide.lead(edit self, arm: Arm, edit scout: Scout, journey: Journey, room: Int) -> StateId? {
-  proved require scout.came_from.size == arm.unfolded.states.size < 1 << 31
+  proved require scout.parents.size == arm.unfolded.states.size < 1 << 31
   proved require @suits(arm) and can_travel(arm, journey)
-  claim scout.came_from.size == old scout.came_from.size and @suits(arm)
+  claim scout.parents.size == old scout.parents.size and @suits(arm)
   claim if result is some(end) { scout.has_traveled(arm, journey, end) }
   claim never panics
 
   if @follow_signs(arm, edit scout, journey) is some(end) { return end }
   if @credit <= 0 { return none }
-  if @first_links.is_empty() {
+  if @first_into.is_empty() {
     if (3 * arm.unfolded.states.size + arm.machine.states.size) * machine.id_bytes > room {
       return none
     }
@@ -69,8 +71,8 @@ fn Guide.lead(edit self, arm: Arm, edit scout: Scout, journey: Journey, room: In
 
 // Returns none if the journey starts outside its goal's area.
 fn Guide.follow_signs(self, arm: Arm, edit scout: Scout, journey: Journey) -> StateId? {
-  proved require scout.came_from.size == arm.unfolded.states.size and can_travel(arm, journey)
-  claim scout.came_from.size == old scout.came_from.size
+  proved require scout.parents.size == arm.unfolded.states.size and can_travel(arm, journey)
+  claim scout.parents.size == old scout.parents.size
   claim if result is some(end) { scout.has_traveled(arm, journey, end) }
   claim never panics
 
@@ -96,9 +98,9 @@ fn Guide.follow_signs(self, arm: Arm, edit scout: Scout, journey: Journey) -> St
 }
 
 fn Guide.put_up_signs(edit self, arm: Arm, edit scout: Scout, journey: Journey, room: Int) {
-  proved require scout.came_from.size == arm.unfolded.states.size and can_travel(arm, journey)
+  proved require scout.parents.size == arm.unfolded.states.size and can_travel(arm, journey)
   proved require @suits(arm) and @credit > 0
-  claim scout.came_from.size == old scout.came_from.size and @suits(arm)
+  claim scout.parents.size == old scout.parents.size and @suits(arm)
   claim never panics
 
   distance = @search_back(arm, edit scout, journey)
@@ -131,37 +133,38 @@ fn Guide.link_states(edit self, arm: Arm) {
   claim never panics
 
   state_count = arm.unfolded.states.size
-  var first = List.filled(state_count + arm.machine.states.size, no_link)
+  var first_at_goal = List.filled(arm.machine.states.size, no_link)
+  var first_into = List.filled(state_count, no_link)
   var next = List.filled(2 * state_count, no_link)
   for state, goal in arm.state_of {
     link = u32(2 * state)
     if arm.machine.states[goal].activity is not :working and has_arrived(arm, u32(state), goal) {
-      next[link] = replace(edit first[state_count + goal], link)
+      next[link] = replace(edit first_at_goal[goal], link)
     } else {
       for way, edge in arm.unfolded.edges_from(state).first_items(2) {
-        next[link + way] = replace(edit first[edge.target], link + u32(way))
+        next[link + way] = replace(edit first_into[edge.target], link + u32(way))
       }
     }
   }
 
-  (@first_links, @next_links) = (first, next)
+  (@first_at_goal, @first_into, @next_links) = (first_at_goal, first_into, next)
 }
 
-// Leaves the scout with the states near the goal, and where to go next from each. Returns how far
-// it looked, which is as far as the journey's start, and enough to double any earlier area.
+// Leaves the scout with the states near the goal, each with its next step as its parent. Returns
+// how far it looked, which is as far as the journey's start, and enough to double any earlier area.
 fn Guide.search_back(self, arm: Arm, edit scout: Scout, journey: Journey) -> Size {
-  proved require scout.came_from.size == arm.unfolded.states.size and can_travel(arm, journey)
+  proved require scout.parents.size == arm.unfolded.states.size and can_travel(arm, journey)
   proved require @suits(arm)
-  claim scout.came_from.size == old scout.came_from.size
+  claim scout.parents.size == old scout.parents.size
   claim never panics
 
   scout.clear()
-  @each_source(arm.unfolded.states.size + journey.to, 0, state => scout.reach(state, state))
+  @each_linked(@first_at_goal.get(journey.to), 0, state => scout.reach(state, state))
 
   least_size = 2 * (@areas.get(journey.to)?.size else 0)
   var distance = 0, layer_start = 0
   while layer_start < scout.queue.size
-      and (scout.came_from[journey.from] is none or scout.queue.size < least_size) {
+      and (scout.parents[journey.from] is none or scout.queue.size < least_size) {
     invariant 0 <= distance <= layer_start <= scout.queue.size
 
     // The ways for off go first, since those are what a forward search prefers.
@@ -169,7 +172,7 @@ fn Guide.search_back(self, arm: Arm, edit scout: Scout, journey: Journey) -> Siz
     for way in 0..2 {
       for position in layer_start..layer_end {
         state = scout.queue[position]
-        @each_source(state, way, source => scout.reach(source, state))
+        @each_linked(@first_into.get(state), way, source => scout.reach(source, state))
       }
     }
 
@@ -180,18 +183,19 @@ fn Guide.search_back(self, arm: Arm, edit scout: Scout, journey: Journey) -> Siz
   distance
 }
 
-inline fn Guide.each_source(self, list: Int, way: Int, visit: fn(StateId)) {
-  var link = @first_links.get(list) else no_link
+// Visits the states of one list that are linked by this way.
+inline fn Guide.each_linked(self, first: u32?, way: Int, visit: fn(StateId)) {
+  var link = first else no_link
   while @next_links.get(link) is some(next) {
     if link % 2 == way { visit(link / 2) }
     link = next
   }
 }
 
-// After a backward search, `came_from` is where a state goes next, or itself at the goal.
+// After a backward search, whether a state's step toward the goal is a sensor's way for on.
 fn Scout.leaves_by_on(self, arm: Arm, state: StateId) -> Bool {
   [off, _] = arm.unfolded.edges_from(state) else return false
-  @came_from[state] != off.target and @came_from[state] != state
+  @parents[state] != off.target and @parents[state] != state
 }
 
 // The rest of this file defines the words that the claims use.

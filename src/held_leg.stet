@@ -19,7 +19,7 @@ pub fn HeldLeg.new(arm: Arm, holds: Holds, route: Route, budget: Budget) -> Held
   state_count = arm.unfolded.states.size
   budget.check(state_count * scout_bytes)
 
-  var scout = Scout { came_from: List.filled(state_count, none) }
+  var scout = Scout { parents: List.filled(state_count, none) }
   (from, frozen) = (route.last_departure(arm), FrozenSensors.new(holds.freezes))
   scout.enter_loop(arm, holds, from)
   entry = scout.queue.size - 1
@@ -47,7 +47,7 @@ fn Route.last_departure(self, arm: Arm) -> StateId {
 
 // Stops as soon as it reaches a state of a loop, which is then the last in the queue.
 fn Scout.enter_loop(edit self, arm: Arm, holds: Holds, from: StateId) {
-  proved require @came_from.size == arm.unfolded.states.size and @queue.is_empty()
+  proved require @parents.size == arm.unfolded.states.size and @queue.is_empty()
   claim @is_tree(arm, from)
 
   @reach(from, from)
@@ -127,8 +127,8 @@ fn Scout.is_trapped(self, arm: Arm, holds: Holds, end: StateId, frozen: FrozenSe
   }
 
   in_loop = List.filled_by(
-    @came_from.size,
-    state => @came_from[state] is not none and holds.is_in_loop(u32(state)),
+    @parents.size,
+    state => @parents[state] is not none and holds.is_in_loop(u32(state)),
   )
   if not (in_loop[end] and frozen.trap(arm.program, arm.unfolded, in_loop)) { return false }
   proof trap_holds(arm, frozen.freezes, in_loop, end)

@@ -37,11 +37,13 @@ pub type Route {
   readings: List<Reading> = [],
 }
 
-// A breadth-first search of the unfolded machine's silent edges.
-type Scout { came_from: List<StateId?>, queue: List<StateId> = [] }
-  claim every state in @queue { state < @came_from.size and @came_from[state] is not none }
-  claim every state, from in @came_from {
-    from is none or any queued in @queue { queued == state }
+// A breadth-first search of the unfolded machine's silent edges, forward from a state or backward
+// from a goal. A state's parent is one step nearer to where the search began, and a root is its
+// own.
+type Scout { parents: List<StateId?>, queue: List<StateId> = [] }
+  claim every state in @queue { state < @parents.size and @parents[state] is not none }
+  claim every state, parent in @parents {
+    parent is none or any queued in @queue { queued == state }
   }
 
 pub const waypoint_bytes = 8
@@ -59,12 +61,12 @@ pub fn Route.new(arm: Arm, take waypoints: List<Waypoint>, budget: Budget) -> Ro
   state_count = arm.unfolded.states.size
   remaining = budget.less(state_count * scout_bytes)
 
-  var route = Route { waypoints }, scout = Scout { came_from: List.filled(state_count, none) }
+  var route = Route { waypoints }, scout = Scout { parents: List.filled(state_count, none) }
   var journeys = Numbering<Journey>.new(), guide = Guide.new(arm), from = arm.unfolded.start
   route.leg_to_waypoint.reserve_exact(route.waypoints.size)
   for position, waypoint in route.waypoints {
     invariant route.waypoints == old waypoints
-      and scout.came_from.size == state_count
+      and scout.parents.size == state_count
       and guide.suits(arm)
     invariant route.leg_to_waypoint.size == position and route.has_legs(arm, journeys.items)
     invariant every i in 0..position { route.has_leg_to(arm, journeys.items, i) }
@@ -159,7 +161,7 @@ fn Scout.read_back(
     // The path is walked backward, so the readings from here on were pushed last one first.
     invariant readings == old readings + ahead.reversed()
 
-    previous = @came_from[state] else panic("the search reached this state")
+    previous = @parents[state] else panic("the search reached this state")
     is_on = takes_on(arm, previous, state, frozen)
     proof {
       reads_back(arm, previous, state, is_on, ahead, end)
@@ -193,7 +195,7 @@ fn takes_on(arm: Arm, from: StateId, to: StateId, frozen: FrozenSensors) -> Bool
 
 // Returns the nearest unfolded state at which the journey can end.
 fn Scout.search(edit self, arm: Arm, journey: Journey) -> StateId {
-  proved require @came_from.size == arm.unfolded.states.size and can_travel(arm, journey)
+  proved require @parents.size == arm.unfolded.states.size and can_travel(arm, journey)
   claim @has_traveled(arm, journey, result)
   claim never panics
 
@@ -223,14 +225,14 @@ fn Scout.search(edit self, arm: Arm, journey: Journey) -> StateId {
 }
 
 fn Scout.clear(edit self) {
-  claim @queue.is_empty() and @came_from.size == old @came_from.size
+  claim @queue.is_empty() and @parents.size == old @parents.size
 
-  while @queue.pop() is some(state) { @came_from[state] = none }
+  while @queue.pop() is some(state) { @parents[state] = none }
 }
 
-fn Scout.reach(edit self, state: StateId, from: StateId) {
-  if @came_from[state] is not none { return }
-  @came_from[state] = from
+fn Scout.reach(edit self, state: StateId, parent: StateId) {
+  if @parents[state] is not none { return }
+  @parents[state] = parent
   @queue.push(state)
 }
 

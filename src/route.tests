@@ -49,7 +49,7 @@ fn states_scouted(source: Str) -> Size {
   traced = arm_of(source)
   goal = traced.machine.states.find_where(state => state.activity is :crashed)
     else panic("no such state")
-  var scout = Scout { came_from: List.filled(traced.unfolded.states.size, none) }
+  var scout = Scout { parents: List.filled(traced.unfolded.states.size, none) }
   _ = scout.search(traced, Journey { from: traced.unfolded.start, to: u32(goal) })
   scout.queue.size
 }
@@ -76,7 +76,7 @@ test "signs lead by the path that a search finds, from anywhere to any goal" (se
     samples.belts_program(edit rng),
   ] {
     traced = arm_of(source)
-    var scout = Scout { came_from: List.filled(traced.unfolded.states.size, none) }
+    var scout = Scout { parents: List.filled(traced.unfolded.states.size, none) }
     var guide = Guide { credit: 1 << 40 }
     for _ in 0..60 {
       // A walk in the reduced machine finds a goal that can be reached.
@@ -90,7 +90,7 @@ test "signs lead by the path that a search finds, from anywhere to any goal" (se
       end = guide.lead(traced, edit scout, Journey { from, to }, plenty.bytes)
       path = copy scout.queue
       expect end == scout.search(traced, Journey { from, to })
-      expect every i in 1..path.size { scout.came_from[path[i]] == path[i - 1] }
+      expect every i in 1..path.size { scout.parents[path[i]] == path[i - 1] }
     }
   }
 }

@@ -14,15 +14,15 @@ spec fn can_travel(arm: Arm, journey: Journey) -> Bool {
 }
 
 spec fn Scout.has_reached(self, state: Int) -> Bool {
-  0 <= state < @came_from.size and @came_from[state] is not none
+  0 <= state < @parents.size and @parents[state] is not none
 }
 
 // Each state that has been reached, apart from the root, is one silent step from another.
 spec fn Scout.is_tree(self, arm: Arm, root: StateId) -> Bool {
-  @came_from.size == arm.unfolded.states.size
+  @parents.size == arm.unfolded.states.size
     and @has_reached(root)
-    and every state, from in @came_from {
-      if from is some(previous) and state != root {
+    and every state, parent in @parents {
+      if parent is some(previous) and state != root {
         @has_reached(previous) and arm.unfolded.works_to(previous, state)
       }
     }
