@@ -35,16 +35,39 @@ fn Guide.bytes(self) -> Size {
   (links + @signs.size) * machine.id_bytes + @areas.size * area_bytes
 }
 
-// The guide only saves time, so it gives up its tables whenever they're in the way.
-fn Guide.shrink_to(edit self, arm: Arm, room: Int) {
-  claim if (old self).suits(arm) { @suits(arm) }
+// Makes a journey by signs or else by the scout's own search, and adds its readings to the list.
+// `room` is what's left of the budget for the guide's tables and the new leg together.
+fn Guide.find_leg(
+  edit self,
+  arm: Arm,
+  edit scout: Scout,
+  journey: Journey,
+  edit readings: List<Reading>,
+  room: Int,
+) -> Leg {
+  proved require scout.parents.size == arm.unfolded.states.size < 1 << 31
+  proved require @suits(arm) and can_travel(arm, journey)
+  claim scout.parents.size == old scout.parents.size and @suits(arm)
+  claim (old readings).is_prefix_of(readings) and result.makes(arm, journey, readings)
+  claim never panics
 
-  if @bytes() > room { self = Guide.new(arm) }
+  end = @lead(arm, edit scout, journey, room) else scout.search(arm, journey)
+  leg = scout.read_leg(arm, journey, end, edit readings)
+  @earn(scout)
+  if @bytes() + leg.bytes() > room { @start_over(arm) }
+  leg
 }
 
 // Credit that there was no room to spend doesn't pile up.
 fn Guide.earn(edit self, scout: Scout) {
   @credit = min(@credit, scout.parents.size) + scout.queue.size
+}
+
+// The guide only saves time, so it drops everything whenever its tables are in the way.
+fn Guide.start_over(edit self, arm: Arm) {
+  claim @suits(arm)
+
+  self = Guide.new(arm)
 }
 
 // Takes the scout to the journey's end, unless there isn't the credit or the room for the signs.
@@ -109,7 +132,7 @@ fn Guide.put_up_signs(edit self, arm: Arm, edit scout: Scout, journey: Journey, 
   // Sorting takes as much again.
   count = scout.queue.count(state => scout.leaves_by_on(arm, state))
   if @bytes() + area_bytes + 2 * count * machine.id_bytes > room {
-    self = Guide.new(arm)
+    @start_over(arm)
     return
   }
 

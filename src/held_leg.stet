@@ -10,17 +10,36 @@ import ./meaning { allows, are_among, is_held }
 pub data HeldLeg { readings: List<Reading>, address: Address, freezes: List<Freeze> }
 
 // The arm has to leave each of the route's waypoints by a message, and be at risk after the last.
-pub fn HeldLeg.new(arm: Arm, holds: Holds, route: Route, budget: Budget) -> HeldLeg {
+//
+// A report is about the loop that all of the arm's freezes make. If the search only watched one
+// that stood in for them, `arm.holds` has just that one's loops, so they're found again for all.
+pub fn HeldLeg.new(arm: Arm, route: Route, freezes: [Freeze], budget: Budget) -> HeldLeg {
   claim if succeeds {
-    are_among(result.freezes, holds.freezes)
+    are_among(result.freezes, freezes)
       and result.always_holds(arm, route.departure(arm, route.waypoints.size))
+  }
+
+  from = if route.waypoints.is_empty() {
+    arm.unfolded.start
+  } else {
+    route.departure_after(arm, route.waypoints.size - 1)
+  }
+
+  if arm.holds.freezes == freezes { return trace_into_loop(arm, arm.holds, from, budget) }
+  holds = Holds.new(arm.program, arm.unfolded, freezes, budget)
+  trace_into_loop(arm, holds, from, budget.less(holds.bytes()))
+}
+
+fn trace_into_loop(arm: Arm, holds: Holds, from: StateId, budget: Budget) -> HeldLeg {
+  claim if succeeds {
+    are_among(result.freezes, holds.freezes) and result.always_holds(arm, from)
   }
 
   state_count = arm.unfolded.states.size
   budget.check(state_count * scout_bytes)
 
   var scout = Scout { parents: List.filled(state_count, none) }
-  (from, frozen) = (route.last_departure(arm), FrozenSensors.new(holds.freezes))
+  frozen = FrozenSensors.new(holds.freezes)
   scout.enter_loop(arm, holds, from)
   entry = scout.queue.size - 1
   scout.go_round(arm, frozen)
@@ -34,15 +53,6 @@ pub fn HeldLeg.new(arm: Arm, holds: Holds, route: Route, budget: Budget) -> Held
   leg = HeldLeg { readings, address: arm.unfolded.states[end].address, freezes }
   proof holds_if_trapped(arm, leg, from, end)
   leg
-}
-
-fn Route.last_departure(self, arm: Arm) -> StateId {
-  claim result == @departure(arm, @waypoints.size)
-
-  waypoint = @waypoints.last() else return arm.unfolded.start
-  edge = arm.unfolded.edges_from(@legs[@leg_to_waypoint[@waypoints.size - 1]].end)
-    .first_where(edge => edge.message == waypoint.message)
-  edge?.target else panic("a state has the messages of the one that stands for it")
 }
 
 // Stops as soon as it reaches a state of a loop, which is then the last in the queue.
@@ -116,8 +126,9 @@ fn find_frozen_readings(
   (end, freezes.filter(freeze => is_read.get(freeze.sensor) == true))
 }
 
-// None of that is proved, so this checks that the end reads a frozen sensor, and that frozen
-// readings can't lead out of its loop.
+// `go_round` and `find_frozen_readings` aren't proved to find a loop and the sensors that hold the
+// arm in it. So this checks that `end` reads a frozen sensor, and that frozen readings can't leave
+// its loop.
 fn Scout.is_trapped(self, arm: Arm, holds: Holds, end: StateId, frozen: FrozenSensors) -> Bool {
   claim if result { is_held_reading(arm, frozen.freezes, end) }
 

@@ -80,11 +80,8 @@ pub fn Route.new(arm: Arm, take waypoints: List<Waypoint>, budget: Budget) -> Ro
     journey = Journey { from, to: waypoint.state }
     leg = journeys.add(journey)
     if leg == route.legs.size {
-      end = guide.lead(arm, edit scout, journey, remaining.bytes - route.bytes())
-        else scout.search(arm, journey)
-      route.legs.push(scout.read_leg(arm, journey, end, edit route.readings))
-      guide.earn(scout)
-      guide.shrink_to(arm, remaining.bytes - route.bytes())
+      room = remaining.bytes - route.bytes()
+      route.legs.push(guide.find_leg(arm, edit scout, journey, edit route.readings, room))
     }
 
     route.leg_to_waypoint.push(leg)
@@ -98,14 +95,19 @@ pub fn Route.new(arm: Arm, take waypoints: List<Waypoint>, budget: Budget) -> Ro
 
     if waypoint.message is not none {
       proof leaves_waypoint(arm, route.legs[leg].end, waypoint)
-      edge = arm.unfolded.edges_from(route.legs[leg].end)
-        .first_where(edge => edge.message == waypoint.message)
-      from = edge?.target else panic("a state has the messages of the one that stands for it")
+      from = route.departure_after(arm, position)
     }
   }
 
   proof traced_when_done(arm, route, journeys.items)
   route
+}
+
+// The unfolded state that a waypoint's message leads to, where the next leg begins.
+inline fn Route.departure_after(self, arm: Arm, waypoint: Size) -> StateId {
+  (stop, message) = (@legs[@leg_to_waypoint[waypoint]].end, @waypoints[waypoint].message)
+  edge = arm.unfolded.edges_from(stop).first_where(edge => edge.message == message)
+  edge?.target else panic("a state has the messages of the one that stands for it")
 }
 
 // What the sensors read on the way to a waypoint, in order.
@@ -118,6 +120,10 @@ pub fn Route.readings_before(self, waypoint: Size) -> [Reading] {
 
 pub fn Route.bytes(self) -> Size {
   @waypoints.size * (waypoint_bytes + 4) + @legs.size * leg_bytes + @readings.size * reading_bytes
+}
+
+fn Leg.bytes(self) -> Int {
+  leg_bytes + (@readings_end - @readings_start) * reading_bytes
 }
 
 fn Scout.read_leg(

@@ -120,7 +120,7 @@ test "a route is the same with any memory that it fits in, whatever is left for 
 // The readings from a program's start into its loop, the address that they end at, and the sensors.
 fn held_leg_of(source: Str, options: Str) -> Text {
   traced = arm_of(source, options)
-  leg = HeldLeg.new(traced, traced.holds, Route.new(traced, [], plenty), plenty)
+  leg = HeldLeg.new(traced, Route.new(traced, [], plenty), traced.holds.freezes, plenty)
   readings =
     leg.readings.map(reading => "{traced.program.names[reading.sensor]}={Int(reading.is_on)}")
   "{readings.join(" ")}|{leg.address}|{leg.freezes.map(freeze => freeze.sensor).join(" ")}"

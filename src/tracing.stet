@@ -2,7 +2,6 @@
 part of checker
 
 import ./freeze { Letter }
-import ./holds { Holds }
 import ./pair_set { pair_bytes }
 import ./pairing { Pair }
 import ./route { Waypoint }
@@ -75,23 +74,12 @@ fn held_routes(
   remaining = budget.less(route_a.bytes() + route_b.bytes())
   var routes = Routes { trouble: :partner_held, a: route_a, b: route_b }
   if held is :a {
-    routes.a_held = held_leg(a, routes.a, of_arm(freezes, :a), remaining)
+    routes.a_held = HeldLeg.new(a, routes.a, of_arm(freezes, :a), remaining)
   } else {
-    routes.b_held = held_leg(b, routes.b, of_arm(freezes, :b), remaining)
+    routes.b_held = HeldLeg.new(b, routes.b, of_arm(freezes, :b), remaining)
   }
 
   routes
-}
-
-// A report is about the loop that all of an arm's freezes make, even if only one was watched.
-fn held_leg(arm: Arm, route: Route, freezes: [Freeze], budget: Budget) -> HeldLeg {
-  claim if succeeds {
-    ends_route(result, arm, route) and are_among(result.freezes, freezes)
-  }
-
-  if arm.holds.freezes == freezes { return HeldLeg.new(arm, arm.holds, route, budget) }
-  holds = Holds.new(arm.program, arm.unfolded, freezes, budget)
-  HeldLeg.new(arm, holds, route, budget.less(holds.bytes()))
 }
 
 fn trace_both(
