@@ -43,23 +43,7 @@ pub fn Arm.new(
   Unfolding { machine: unfolded, statuses } = take unfolding
   holds = Holds.new(program, unfolded, freezes, for_tables.less(unfolded.bytes()))
   remaining = for_tables.less(unfolded.bytes() + holds.bytes())
-
-  // Some states only look alike while every reading is still there, and others only once the
-  // readings that decide nothing are gone.
-  var reduction = shorten(unfolded, program.code, remaining)
-  reduction.then(
-    merge_by_risk(unfolded, holds, reduction, :matters, remaining.less(reduction.bytes()))
-  )
-  reduction.then(collapse(reduction.machine, remaining.less(reduction.bytes())))
-
-  // A loop's exits are in an order that a tally can change. A reading's ways weren't, and merging
-  // more of those can leave a larger machine in the end.
-  reduction.then(
-    merge_by_risk(unfolded, holds, reduction, :ignored, remaining.less(reduction.bytes()))
-  )
-
-  // Merging can leave a choice whose ways all lead to the same state.
-  reduction.then(collapse(reduction.machine, remaining.less(reduction.bytes())))
+  var reduction = reduce(program, unfolded, holds, remaining)
   at_risk_after = find_risks(unfolded, holds, reduction, remaining.less(reduction.bytes()))
 
   Arm {
@@ -73,8 +57,47 @@ pub fn Arm.new(
   }
 }
 
-// A machine has no states for its polling loops, so it's the messages before them that differ.
-fn merge_by_risk(
+// The search meets every combination of two machines' states, so a counter that's left in either
+// can multiply its memory. These passes go after the counters that don't affect the messages.
+fn reduce(program: Program, unfolded: Machine, holds: Holds, budget: Budget) -> Reduction {
+  proved require unfolded.is_closed()
+  claim if succeeds {
+    is_faithful(unfolded, result.machine, result.state_of) and result.machine.choices_end()
+  }
+
+  // 1. Skip the silent steps that aren't readings. A counter's values can take different steps
+  // between the same two readings, and the next pass would keep them apart for that.
+  var reduction = shorten(unfolded, program.code, budget)
+
+  // 2. Merge the states that go on to the same readings and messages, which removes a counter that
+  // never decides one. This can't wait, since pass 3 drops a reading whose two ways lead to one
+  // state. If that's so at only some of a counter's values, those would stand out for good. Merging
+  // readings that have off and on the other way round can cause the same, so their order matters.
+  reduction.then(
+    merge_keeping_risks(unfolded, holds, reduction, :matters, budget.less(reduction.bytes()))
+  )
+
+  // 3. Drop the readings that decide nothing, and make each polling loop one choice of its exits,
+  // or skip it if it has one exit. Until then, a state that polls differs from one that doesn't.
+  reduction.then(collapse(reduction.machine, budget.less(reduction.bytes())))
+
+  // 4. Merge again, which removes a counter that only decided whether or where the arm polled.
+  // Pass 3 lists a choice's exits by address, and a tally can reorder those at the same one. So
+  // their order is ignored, or the tally could keep all of another counter's values apart.
+  reduction.then(
+    merge_keeping_risks(unfolded, holds, reduction, :ignored, budget.less(reduction.bytes()))
+  )
+
+  // 5. Drop the choices whose ways now all lead to one state. This also numbers the states so that
+  // each choice leads to earlier ones, which `Machine.find_waits` needs and merging doesn't keep.
+  reduction.then(collapse(reduction.machine, budget.less(reduction.bytes())))
+  reduction
+}
+
+// Merges the states that behave alike, unless a message leaves the arm at risk from only one of
+// them. Once polling loops are gone, nothing else tells those apart. If they were merged, the
+// search would see a risk that the program doesn't have there.
+fn merge_keeping_risks(
   unfolded: Machine,
   holds: Holds,
   reduction: Reduction,

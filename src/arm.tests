@@ -78,6 +78,13 @@ test "a counter that only decides where a polling loop is entered leaves no trac
   expect arm_of(source).machine.states.size == 3
 }
 
+// It keeps four states if the first merge lets off and on change places.
+test "a counter leaves no trace, though a reading's ways trade places at some of its values" {
+  source = "top: receive a, b; add c1 8192; below c1 32769 -> x; w: sense s -> w;"
+    + "x: sense s -> y; add c1 32768; y: jump top"
+  expect arm_of(source).machine.states.size == 1
+}
+
 test "a tally doesn't tell two endless loops apart, though only one of them runs it" {
   source = "top: receive part, stop -> x; add c0 1; below c0 50 -> top; set c0 0; jump top;"
     + "x: {each("", "add c1 1")}; y: below c0 49 -> y; jump x"
