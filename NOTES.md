@@ -31,24 +31,37 @@
 12. A source is refused if it has a line break that could hide an instruction.
 
 ## Other rules
-- An arm that can crash is never approved, even if its partner isn't waiting for it.
 - An arm that works on for ever without messages is fine, so long as its partner never waits for it.
-- A call that would overflow the stack is no way onward, so a test beyond it leaves a counter idle.
+- A counter is idle wherever no way onward reaches a `below` on it before a `set` of it. That counts
+  both ways of every `sense` and `below`, and every case of a `receive`, whether or not they can
+  happen. But a `ret` only goes back to its own call, and a call that would overflow the stack is no
+  way onward.
 - A machine isn't always the smallest possible.
 - An endless loop is reported at its lowest reading, or else at its lowest address. That leaves out
   any `add` or `sub` that runs straight on to the top of another loop.
+- From the top down, a report folds the shortest stretch that comes at least three times running,
+  and nothing inside it. The lines of a last, partial copy are treated like any others. Copies can
+  differ in their messages' numbers, but not in their addresses.
+- Later messages keep their numbers after a fold. The first line and the two end lines are never
+  folded, and folding has no bearing on the verdict or the exit code. A single line is folded as
+  `... the last line, 4,999 more times`.
 - If a report can't be written, the exit code is 2, or 141 if its pipe was closed.
-- A stray line break in a source is reported ahead of any other mistake, even on an earlier line.
+- A source's lines end at LF or CR LF. A lone CR, a vertical tab, a form feed, U+0085, U+2028 or
+  U+2029 is refused even in a comment, and ahead of any other mistake, even on an earlier line.
 - A file that might not load within the memory limit leaves the check undecided. That's judged from
   its size alone, so at 16M it applies from about 30K. Unless it's a pipe or a device, such a file
   is still refused if its header is wrong, or if it's larger than any program.
 - A loop is what a held arm goes round for good, counting its calls and the counters that aren't
   idle. So if a counter has yet to settle, the arm isn't in the loop yet, and a report lists the
   readings until it has.
+- For a held arm, a report names the given sensors that the loop reads, and the lowest address at
+  which it reads one.
 - Until the held arm is in its loop, a report may list either reading of a sensor that's to freeze,
   since it hasn't frozen yet. In the loop, it lists the frozen one.
 - If either arm could be held after as few messages, the report may be about either.
 - When freezes are checked one at a time, the limit can decide which of two equally short exchanges
   is reported. If that fails too, the report names the stage at which they didn't fit together.
+- A `--freeze` is an error if it isn't of the form `A:belt_empty=on`, if its arm has no `sense` of
+  that sensor, or if that arm's sensor is given twice.
 - A `--freeze` is matched with its program once that's loaded. If the program doesn't fit in the
   limit, the check is undecided, even if it has no such sensor.
