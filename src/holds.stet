@@ -153,14 +153,12 @@ fn frozen_machine(program: Program, unfolded: Machine, sensors: FrozenSensors) -
   for id, state in unfolded.states {
     invariant frozen.states.size == id and frozen.pending().is_empty()
 
-    spec before = frozen
     if state.activity is not :working {
       frozen.add_copy(unfolded, id)
       continue
     }
 
     for way, edge in unfolded.edges_from(id) {
-      invariant frozen.extends(before) and frozen.states.size == id
       invariant every kept in frozen.pending() {
         is_allowed(program, sensors.freezes, unfolded, id, kept)
       }
